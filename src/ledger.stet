@@ -1,0 +1,153 @@
+// Keeps each unit's price and the discounts that led to it. Only this module can change a price or
+// put a unit in a bundle, so the rules about both are stated here.
+
+import decimal
+
+pub type Cents = Int where it >= 0
+
+// One physical item. A line with a quantity of three has three units.
+pub data Unit {
+  line: Size,  // The position of the line that it came from.
+  list_price: Cents,
+  price: Int,
+  bundle: Size? = none,  // The position among the discounts of the bundle that it fills.
+}
+
+// The part of a discount that falls on the unit at this position.
+pub data Share { unit: Size, amount: Int }
+
+// One use of an offer. A bundle has a share for each of its units, even if that share is zero.
+pub data Discount { offer: Text, amount: Cents, is_bundle: Bool, shares: List<Share> }
+
+pub type Ledger { pub readonly units: List<Unit>, pub readonly discounts: List<Discount> }
+  claim prices_are_in_range(@units)
+  claim shares_add_up(@discounts)
+  claim no_unit_is_bundled_twice(@units, @discounts)
+  claim prices_follow_shares(@units, @discounts)
+  claim @units.sum(unit => unit.price)
+    == @units.sum(unit => unit.list_price) - @discounts.sum(discount => discount.amount)
+
+pub spec fn prices_are_in_range(units: [Unit]) -> Bool {
+  every unit in units { 0 <= unit.price <= unit.list_price }
+}
+
+pub spec fn shares_add_up(discounts: [Discount]) -> Bool {
+  every discount in discounts {
+    discount.shares.sum(share => share.amount) == discount.amount
+      and every share in discount.shares { share.amount >= 0 }
+  }
+}
+
+// Each unit that a bundle lists names that bundle as its only one, and is listed there just once.
+pub spec fn no_unit_is_bundled_twice(units: [Unit], discounts: [Discount]) -> Bool {
+  every at, discount in discounts {
+    names_units_once(discount.shares, units.size)
+      and if discount.is_bundle {
+        every share in discount.shares { units[share.unit].bundle == at }
+      }
+  }
+}
+
+pub spec fn names_units_once(shares: [Share], unit_count: Int) -> Bool {
+  every i, share in shares {
+    share.unit < unit_count and every j in 0..i { shares[j].unit < share.unit }
+  }
+}
+
+pub spec fn prices_follow_shares(units: [Unit], discounts: [Discount]) -> Bool {
+  every at, unit in units {
+    unit.price == unit.list_price - discounts.sum(discount => share_of(at, discount.shares))
+  }
+}
+
+pub spec fn share_of(unit: Int, shares: [Share]) -> Int {
+  shares.sum(share => if share.unit == unit { share.amount } else { 0 })
+}
+
+pub fn Ledger.new(take units: List<Unit>) -> Ledger {
+  proved require every unit in units { unit.price == unit.list_price and unit.bundle is none }
+  claim result.units == old units and result.discounts.is_empty()
+
+  Ledger { units, discounts: [] }
+}
+
+// Spreads a discount over the units at these positions, in proportion to their current prices.
+pub fn Ledger.grant(edit self, offer: Str, amount: Cents, members: [Size], is_bundle: Bool) {
+  proved require are_positions(members, @units.size)
+  proved require 0 < amount <= members.sum(member => price_at(@units, member))
+  proved require if is_bundle {
+    every member in members { @units[member].bundle is none }
+  }
+
+  claim @units.size == old @units.size
+  claim @units.sum(unit => unit.list_price) == (old @units).sum(unit => unit.list_price)
+  claim @units.sum(unit => unit.price) == (old @units).sum(unit => unit.price) - amount
+  claim every at, unit in @units { members.has(at) or unit == (old @units)[at] }
+
+  shares = spread(amount, members, @units)
+  deduct(edit @units, shares, if is_bundle { @discounts.size } else { none })
+  @discounts.push(Discount { offer, amount, is_bundle, shares })
+}
+
+// True if these are positions in a list of this size, in rising order and so without repeats.
+pub spec fn are_positions(members: [Size], size: Int) -> Bool {
+  every i, member in members {
+    member < size and every j in 0..i { members[j] < member }
+  }
+}
+
+pub spec fn price_at(units: [Unit], at: Int) -> Int {
+  if 0 <= at < units.size { units[at].price } else { 0 }
+}
+
+fn spread(amount: Cents, members: [Size], units: [Unit]) -> List<Share> {
+  proved require are_positions(members, units.size), prices_are_in_range(units)
+  proved require 0 < amount <= members.sum(member => price_at(units, member))
+  claim result.size == members.size and result.sum(share => share.amount) == amount
+  claim every i, share in result {
+    share.unit == members[i] and 0 <= share.amount <= units[share.unit].price
+  }
+
+  amounts = split(amount, members.map(member => units[member].price))
+  var shares = List<Share>()
+  for i, member in members { shares.push(Share { unit: member, amount: amounts[i] }) }
+  shares
+}
+
+fn split(amount: Cents, prices: [Int]) -> List<Int> {
+  proved require 0 < amount <= prices.sum(), every price in prices { price >= 0 }
+  claim result.size == prices.size and result.sum() == amount
+  claim every i, part in result { 0 <= part <= prices[i] }
+
+  decimal.split_by_weights(amount, prices) else panic("a discount has a price to come out of")
+}
+
+fn deduct(edit units: List<Unit>, shares: [Share], bundle: Size?) {
+  proved require names_units_once(shares, units.size)
+  claim units.size == old units.size
+  claim units.sum(unit => unit.list_price) == (old units).sum(unit => unit.list_price)
+  claim units.sum(unit => unit.price)
+    == (old units).sum(unit => unit.price) - shares.sum(share => share.amount)
+  claim is_deducted(old units, units, shares, bundle)
+
+  for done, share in shares {
+    invariant is_deducted(old units, units, shares[..done], bundle)
+
+    units[share.unit].price -= share.amount
+    if bundle is not none { units[share.unit].bundle = bundle }
+  }
+}
+
+spec fn is_deducted(before: [Unit], after: [Unit], shares: [Share], bundle: Size?) -> Bool {
+  after.size == before.size
+    and (every at, unit in after {
+      unit.list_price == before[at].list_price
+        and unit.price == before[at].price - share_of(at, shares)
+        and (unit == before[at] or any share in shares { share.unit == at })
+    })
+    and every share in shares {
+      share.unit < after.size
+        and after[share.unit].price == before[share.unit].price - share.amount
+        and after[share.unit].bundle == (bundle else before[share.unit].bundle)
+    }
+}
