@@ -1,11 +1,68 @@
-// Applies bundles, coupons and spending thresholds to a shopping cart.
+// Applies bundles, coupons and spending thresholds to a shopping cart. All money is in cents.
 
-pub module
+import ./src/cart {
+  Cart, CartError, Line, are_acceptable, check_lines, open_ledger, sorting_forgets_the_order, worth,
+}
+import ./src/ledger {
+  Discount, Unit, no_unit_is_bundled_twice, prices_are_in_range, prices_follow_shares,
+  shares_add_up,
+}
 
-import ./src/ledger
+// A quote lists every unit, so without a limit a shopper could fill the memory with one quantity.
+export const default_max_units = 10_000
 
-pub type Cents = ledger.Cents
+// A shop's rules, ready to price carts. Pricing never changes it, so threads can share one.
+pub type Engine { max_units: Int }
 
-pub type Unit = ledger.Unit
-pub type Share = ledger.Share
-pub type Discount = ledger.Discount
+pub data Quote {
+  subtotal: Int,  // What the cart costs at its list prices.
+  total: Int,
+  units: List<Unit>,          // These are sorted by SKU, and each names its line in the cart.
+  discounts: List<Discount>,  // These are in the order that they were applied.
+}
+
+export fn compile(max_units: Int = default_max_units) -> Engine { Engine { max_units } }
+
+export fn Engine.quote(self, cart: Cart) -> Quote fails CartError {
+  claim succeeds == are_acceptable(cart.lines, @max_units)
+  claim if succeeds { no_unit_is_bundled_twice(result.units, result.discounts) }
+  claim if succeeds { prices_are_in_range(result.units) }
+  claim if succeeds { shares_add_up(result.discounts) }
+  claim if succeeds { prices_follow_shares(result.units, result.discounts) }
+  claim if succeeds {
+    result.units.size == cart.lines.sum(line => line.quantity)
+      and result.subtotal == worth(cart.lines)
+      and result.total == result.units.sum(unit => unit.price)
+      and result.total == result.subtotal - result.discounts.sum(discount => discount.amount)
+  }
+
+  check_lines(cart.lines, @max_units)
+
+  // Pricing only ever sees the sorted lines, so their order in the cart can't affect it.
+  ledger = open_ledger(cart.lines.sorted())
+  origins = sorted_positions(cart.lines)
+  Quote {
+    subtotal: ledger.units.sum(unit => unit.list_price),
+    total: ledger.units.sum(unit => unit.price),
+    units: ledger.units.map(unit => Unit { ..unit, line: origins[unit.line] }),
+    discounts: ledger.discounts,
+  }
+}
+
+// Returns the position that each of the sorted lines had before sorting.
+fn sorted_positions(lines: [Line]) -> List<Size> {
+  var positions: List<Size> = List.filled_by(lines.size, at => at)
+  positions.sort_with((a, b) => lines[a] < lines[b])
+  positions
+}
+
+pub proof fn order_never_changes_the_total(engine: Engine, a: Cart, b: Cart) {
+  require is_permutation(a.lines, b.lines)
+  require a.now == b.now and a.coupons == b.coupons and a.customer_tags == b.customer_tags
+  claim are_acceptable(a.lines, engine.max_units) == are_acceptable(b.lines, engine.max_units)
+  claim if engine.quote(a) returns first and engine.quote(b) returns second {
+    first.total == second.total
+  }
+
+  sorting_forgets_the_order(a.lines, b.lines)
+}

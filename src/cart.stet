@@ -1,0 +1,84 @@
+// A shopper's cart, and how its lines become individual units.
+
+import ./ledger { Ledger, Unit }
+
+// Several lines may have the same SKU. The price of one unit is in cents, and the tags are whatever
+// the caller's catalog says about the product, such as its category and its brand.
+pub data Line { sku: Text, price: Int, tags: List<Text> = [], quantity: Int = 1 }
+
+// The quantity is compared last, so that splitting a line doesn't change the order of the units.
+Line is Ordered
+
+pub data Cart {
+  lines: List<Line>,
+  now: Moment,
+  coupons: List<Text> = [],        // The codes as the shopper typed them.
+  customer_tags: List<Text> = [],  // What the caller knows of the shopper, such as "member".
+}
+
+pub type CartError =
+  | negative_price(Size)  // This holds the line's position, and so does the next.
+  | negative_quantity(Size)
+  | too_many_units(Int)  // This holds the limit.
+  | too_expensive
+
+CartError is Shown {
+  fn text(self) -> Text {
+    match self {
+      :negative_price(line) => "the line at index {line} has a negative price"
+      :negative_quantity(line) => "the line at index {line} has a negative quantity"
+      :too_many_units(limit) => "the cart has more units than the limit of {limit}"
+      :too_expensive => "the cart's subtotal doesn't fit in 64 bits"
+    }
+  }
+}
+
+pub fn check_lines(lines: [Line], max_units: Int) fails CartError {
+  claim succeeds == are_acceptable(lines, max_units)
+
+  if lines.find_where(line => line.price < 0) is some(at) { fail :negative_price(at) }
+  if lines.find_where(line => line.quantity < 0) is some(at) { fail :negative_quantity(at) }
+  if lines.sum(line => i128(line.quantity)) > max_units { fail :too_many_units(max_units) }
+
+  // The quantities add up to an Int, so this sum fits.
+  if lines.sum(line => i128(line.price) * line.quantity) > Int.max_value() { fail :too_expensive }
+}
+
+pub spec fn are_acceptable(lines: [Line], max_units: Int) -> Bool {
+  lines.all(line => line.price >= 0 and line.quantity >= 0)
+    and lines.sum(line => line.quantity) <= max_units
+    and worth(lines) <= Int.max_value()
+}
+
+pub spec fn worth(lines: [Line]) -> Int { lines.sum(line => line.price * line.quantity) }
+
+// Starts a ledger that has every unit of these lines at its list price.
+pub fn open_ledger(lines: [Line]) -> Ledger {
+  proved require lines.all(line => line.price >= 0 and line.quantity >= 0)
+  claim result.units.size == lines.sum(line => line.quantity)
+  claim result.units.sum(unit => unit.list_price) == worth(lines)
+  claim result.discounts.is_empty()
+
+  var units = List<Unit>()
+  for at, line in lines {
+    units.grow_by(line.quantity, Unit { line: at, list_price: line.price, price: line.price })
+  }
+
+  Ledger(units)
+}
+
+pub proof fn sorting_forgets_the_order(a: [Line], b: [Line]) {
+  require is_permutation(a, b)
+  claim a.sorted() == b.sorted()
+
+  spec sorted = b.sorted()
+  prove every i in 1..sorted.size {
+    sorted[i - 1] < sorted[i] or identical(sorted[i - 1], sorted[i])
+  } by {
+    only_equal_lines_tie(sorted[i - 1], sorted[i])
+  }
+
+  permutation_sorted(a.sorted(), sorted, (x, y) => x < y)
+}
+
+proof fn only_equal_lines_tie(a: Line, b: Line) { claim a < b or b < a or identical(a, b) }
