@@ -1,27 +1,35 @@
 // Applies bundles, coupons and spending thresholds to a shopping cart. All money is in cents.
 
 import ./src/cart {
-  Cart, CartError, Line, are_acceptable, check_lines, open_ledger, sorting_forgets_the_order, worth,
+  Cart, CartError, Line, are_acceptable, check_lines, sorting_forgets_the_order, worth,
 }
+import ./src/explanation { SkippedOffer, UsedOffer }
 import ./src/ledger {
   Discount, Unit, no_unit_is_bundled_twice, prices_are_in_range, prices_follow_shares,
   shares_add_up,
 }
+import ./src/offer { Offer, OfferError }
+import ./src/pricing { price }
+import ./src/rulebook { Rulebook }
 
 // A quote lists every unit, so without a limit a shopper could fill the memory with one quantity.
 export const default_max_units = 10_000
 
-// A shop's rules, ready to price carts. Pricing never changes it, so threads can share one.
-pub type Engine { max_units: Int }
+// A shop's offers, ready to price carts. Pricing never changes it, so threads can share one.
+pub type Engine { rulebook: Rulebook, max_units: Int }
 
 pub data Quote {
   subtotal: Int,  // What the cart costs at its list prices.
   total: Int,
   units: List<Unit>,          // These are sorted by SKU, and each names its line in the cart.
   discounts: List<Discount>,  // These are in the order that they were applied.
+  used: List<UsedOffer>,
+  skipped: List<SkippedOffer>,
 }
 
-export fn compile(max_units: Int = default_max_units) -> Engine { Engine { max_units } }
+export fn compile(offers: [Offer], max_units: Int = default_max_units) -> Engine fails OfferError {
+  Engine { rulebook: Rulebook(offers), max_units }
+}
 
 export fn Engine.quote(self, cart: Cart) -> Quote fails CartError {
   claim succeeds == are_acceptable(cart.lines, @max_units)
@@ -39,13 +47,15 @@ export fn Engine.quote(self, cart: Cart) -> Quote fails CartError {
   check_lines(cart.lines, @max_units)
 
   // Pricing only ever sees the sorted lines, so their order in the cart can't affect it.
-  ledger = open_ledger(cart.lines.sorted())
+  (ledger, verdicts) = price(@rulebook, cart.lines.sorted())
   origins = sorted_positions(cart.lines)
   Quote {
     subtotal: ledger.units.sum(unit => unit.list_price),
     total: ledger.units.sum(unit => unit.price),
     units: ledger.units.map(unit => Unit { ..unit, line: origins[unit.line] }),
     discounts: ledger.discounts,
+    used: verdicts.used,
+    skipped: verdicts.skipped,
   }
 }
 

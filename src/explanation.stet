@@ -1,0 +1,12 @@
+// What a quote says about each offer.
+
+pub data UsedOffer { offer: Text, saving: Int }
+
+pub data SkippedOffer { offer: Text, reasons: List<Reason> } where not reasons.is_empty()
+
+pub type Reason =
+  | needs_units(Gap)
+  | no_saving  // The units already cost no more than the offer would make them.
+
+// A slot is short of this many units. An offer that isn't a bundle has just slot 0.
+pub data Gap { slot: Size, count: Int }

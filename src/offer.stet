@@ -1,0 +1,67 @@
+// Offers as a shop describes them, and what makes one invalid.
+
+import ./ledger { Cents }
+import ./selector { Selector }
+
+pub data Offer {
+  id: Text,
+  priority: Int = 0,  // Higher goes first. Ties go to the larger saving, and then the lower id.
+  target: Target,
+  reward: Reward,
+  max_saving: Int? = none,  // The most cents that the offer takes off one cart.
+}
+
+pub type Target =
+  | items(Selector)  // The reward is given once, on all of these units together.
+
+pub type Reward =
+  | percent_off(Int)  // This is in basis points, so 12.5% is 1250.
+  | amount_off(Int)
+  | fixed_price(Int)
+
+const hundred_percent = 10_000
+
+pub fn Reward.is_valid(self) -> Bool {
+  match self {
+    :percent_off(basis_points) => 0 < basis_points <= hundred_percent
+    :amount_off(amount) => amount > 0
+    :fixed_price(price) => price >= 0
+  }
+}
+
+// Returns what the reward takes off units that together cost `worth`.
+pub fn Reward.saving(self, worth: Cents) -> Cents {
+  require @is_valid()
+  claim result <= worth
+
+  match self {
+    :percent_off(basis_points) => worth.mul_div(basis_points, hundred_percent, :half_up) else never
+    :amount_off(amount) => min(amount, worth)
+    :fixed_price(price) => max(worth - price, 0)
+  }
+}
+
+pub table Fault  | message: Str {
+  empty_id       | "its id is empty"
+  duplicate_id   | "another offer has the same id"
+  empty_selector | "a selector has no SKUs or tags, and doesn't ask for everything"
+  invalid_reward | "its reward is negative, takes nothing off, or is over 100%"
+  invalid_limit  | "a limit is less than 1"
+}
+
+pub data OfferError { offer: Text, fault: Fault }
+
+OfferError is Shown {
+  fn text(self) -> Text { "offer \"{@offer}\": {@fault.message}" }
+}
+
+// Returns the first fault that can be seen without looking at the other offers.
+pub fn Offer.fault(self) -> Fault? {
+  if @id.is_empty() { return :empty_id }
+  if not @reward.is_valid() { return :invalid_reward }
+  if @max_saving is some(limit) and limit < 1 { return :invalid_limit }
+
+  match @target {
+    :items(selector) => if selector.is_empty() { :empty_selector } else { none }
+  }
+}

@@ -1,0 +1,40 @@
+// Compiles offers, doing once all the work that doesn't depend on a cart.
+
+import ./offer { Offer, OfferError }
+import ./selector { SelectorId, SelectorIndex }
+
+// A valid offer, with its selectors indexed.
+pub data Rule { offer: Offer, selectors: List<SelectorId> }
+
+pub type Rulebook {
+  pub readonly rules: List<Rule>,        // These are sorted by falling priority, and then by id.
+  pub readonly tiers: List<List<Size>>,  // The positions of the rules that share each priority.
+  pub readonly selectors: SelectorIndex,
+}
+
+pub fn Rulebook.new(offers: [Offer]) -> Rulebook fails OfferError {
+  check_offers(offers)
+
+  sorted = offers.sorted_by(offer => (-i128(offer.priority), offer.id[..]))
+  var selectors = SelectorIndex()
+  rules = sorted.map(offer => compile_rule(offer, edit selectors))
+  positions: List<Size> = List.filled_by(rules.size, at => at)
+  tiers = positions.chunks_by(at => sorted[at].priority).map(tier => copy tier)
+  Rulebook { rules, tiers, selectors }
+}
+
+fn check_offers(offers: [Offer]) fails OfferError {
+  var ids = Set<Text>()
+  for offer in offers {
+    if offer.fault() is some(fault) { fail OfferError { offer: offer.id, fault } }
+    if not ids.add(offer.id) { fail OfferError { offer: offer.id, fault: :duplicate_id } }
+  }
+}
+
+fn compile_rule(offer: Offer, edit index: SelectorIndex) -> Rule {
+  selectors: List<SelectorId> = match offer.target {
+    :items(selector) => [index.add(selector)]
+  }
+
+  Rule { offer, selectors }
+}

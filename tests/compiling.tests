@@ -1,0 +1,28 @@
+import /promotions { compile }
+import /src/offer { Fault, Offer, OfferError, Reward }
+import /src/selector { Selector }
+import ./shop { sale, teas }
+
+const valid = sale("valid", teas, :amount_off(100))
+
+fn fault_of(offer: Offer) -> Fault? {
+  _ = compile([offer]) catch e { return e.fault }
+  none
+}
+
+test "every offer needs an id of its own" {
+  expect fault_of(valid) is none
+  expect fault_of(Offer { ..valid, id: "" }) == :empty_id
+  expect compile([valid, valid]) fails OfferError { offer: "valid", fault: :duplicate_id }
+}
+
+test "a reward or a limit that's out of range is refused" {
+  reward: Reward = each(:percent_off(0), :percent_off(10_001), :amount_off(0), :fixed_price(-1))
+  expect fault_of(Offer { ..valid, reward }) == :invalid_reward
+  expect fault_of(Offer { ..valid, max_saving: 0 }) == :invalid_limit
+}
+
+test "a selector that only has exceptions is refused" {
+  expect fault_of(Offer { ..valid, target: :items(Selector { except_tags: ["tea"] }) })
+    == :empty_selector
+}

@@ -1,0 +1,40 @@
+// A small tea shop for the other tests to use.
+
+import /promotions { Quote, compile }
+import /src/cart { Cart, Line }
+import /src/explanation { Reason }
+import /src/offer { Offer, Reward }
+import /src/selector { Selector }
+
+pub const everything = Selector { everything: true }
+pub const teas = Selector { tags: ["tea"] }
+pub const mugs = Selector { tags: ["mug"] }
+
+pub fn tea(price: Int, quantity: Int = 1) -> Line {
+  Line { sku: "tea-{price}", price, tags: ["tea"], quantity }
+}
+
+pub fn mug(price: Int, quantity: Int = 1) -> Line {
+  Line { sku: "mug-{price}", price, tags: ["mug"], quantity }
+}
+
+pub fn sale(id: Str, items: Selector, reward: Reward, priority: Int = 0) -> Offer {
+  Offer { id, priority, target: :items(items), reward }
+}
+
+pub fn cart_of(lines: [Line]) -> Cart { Cart { lines, now: Moment.epoch() } }
+
+pub fn quote_for(offers: [Offer], lines: [Line]) -> Quote { compile(offers).quote(cart_of(lines)) }
+
+// Returns the units' prices in the cart's order.
+pub fn prices(quote: Quote) -> List<Int> {
+  quote.units.sorted_by(unit => unit.line).map(unit => unit.price)
+}
+
+pub fn savings(quote: Quote) -> List<(Text, Int)> {
+  quote.used.map(used => (used.offer, used.saving))
+}
+
+pub fn reasons(quote: Quote, offer: Str) -> List<Reason> {
+  quote.skipped.filter(skipped => skipped.offer == offer).flat_map(skipped => skipped.reasons)
+}
