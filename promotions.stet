@@ -3,6 +3,7 @@
 import ./src/cart {
   Cart, CartError, Line, are_acceptable, check_lines, sorting_forgets_the_order, worth,
 }
+import ./src/conditions { Shopper }
 import ./src/explanation { SkippedOffer, UsedOffer }
 import ./src/ledger {
   Discount, Unit, no_unit_is_bundled_twice, prices_are_in_range, prices_follow_shares,
@@ -25,6 +26,7 @@ pub data Quote {
   discounts: List<Discount>,  // These are in the order that they were applied.
   used: List<UsedOffer>,
   skipped: List<SkippedOffer>,
+  unknown_coupons: List<Text>,  // The cart's codes that no offer has, as they were typed.
 }
 
 export fn compile(offers: [Offer], max_units: Int = default_max_units) -> Engine fails OfferError {
@@ -47,7 +49,7 @@ export fn Engine.quote(self, cart: Cart) -> Quote fails CartError {
   check_lines(cart.lines, @max_units)
 
   // Pricing only ever sees the sorted lines, so their order in the cart can't affect it.
-  (ledger, verdicts) = price(@rulebook, cart.lines.sorted())
+  (ledger, verdicts) = price(@rulebook, cart.lines.sorted(), Shopper(cart))
   origins = sorted_positions(cart.lines)
   Quote {
     subtotal: ledger.units.sum(unit => unit.list_price),
@@ -56,6 +58,7 @@ export fn Engine.quote(self, cart: Cart) -> Quote fails CartError {
     discounts: ledger.discounts,
     used: verdicts.used,
     skipped: verdicts.skipped,
+    unknown_coupons: cart.coupons.filter(code => not @rulebook.has_coupon(code)),
   }
 }
 

@@ -5,6 +5,11 @@ pub data UsedOffer { offer: Text, saving: Int }
 pub data SkippedOffer { offer: Text, reasons: List<Reason> } where not reasons.is_empty()
 
 pub type Reason =
+  | not_started
+  | ended
+  | needs_customer_tag(Text)
+  | needs_coupon      // This leaves out the code, so that showing a quote can't give one away.
+  | needs_spend(Int)  // The threshold's units are this many cents short.
   | needs_units(Gap)
   | no_saving  // The units already cost no more than the offer would make them.
 

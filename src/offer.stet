@@ -1,5 +1,6 @@
 // Offers as a shop describes them, and what makes one invalid.
 
+import unicode
 import ./ledger { Cents }
 import ./selector { Selector }
 
@@ -9,7 +10,17 @@ pub data Offer {
   target: Target,
   reward: Reward,
   max_saving: Int? = none,  // The most cents that the offer takes off one cart.
+
+  // The offer only applies if all of these conditions hold.
+  starts: Moment? = none,
+  ends: Moment? = none,  // The first moment at which it no longer applies.
+  customer_tag: Text? = none,
+  coupon: Text? = none,
+  threshold: Threshold? = none,
 }
+
+// The selected units have to cost at least this much, after the offers of higher priority.
+pub data Threshold { items: Selector, amount: Int }
 
 pub type Target =
   | items(Selector)  // The reward is given once, on all of these units together.
@@ -41,12 +52,15 @@ pub fn Reward.saving(self, worth: Cents) -> Cents {
   }
 }
 
-pub table Fault  | message: Str {
-  empty_id       | "its id is empty"
-  duplicate_id   | "another offer has the same id"
-  empty_selector | "a selector has no SKUs or tags, and doesn't ask for everything"
-  invalid_reward | "its reward is negative, takes nothing off, or is over 100%"
-  invalid_limit  | "a limit is less than 1"
+pub table Fault     | message: Str {
+  empty_id          | "its id is empty"
+  duplicate_id      | "another offer has the same id"
+  empty_selector    | "a selector has no SKUs or tags, and doesn't ask for everything"
+  invalid_reward    | "its reward is negative, takes nothing off, or is over 100%"
+  invalid_limit     | "a limit is less than 1"
+  invalid_threshold | "its threshold is negative"
+  invalid_dates     | "it doesn't end after it starts"
+  blank_coupon      | "its coupon is blank"
 }
 
 pub data OfferError { offer: Text, fault: Fault }
@@ -60,6 +74,12 @@ pub fn Offer.fault(self) -> Fault? {
   if @id.is_empty() { return :empty_id }
   if not @reward.is_valid() { return :invalid_reward }
   if @max_saving is some(limit) and limit < 1 { return :invalid_limit }
+  if @starts is some(starts) and @ends is some(ends) and ends <= starts { return :invalid_dates }
+  if @coupon is some(code) and unicode.trim(code).is_empty() { return :blank_coupon }
+  if @threshold is some(threshold) {
+    if threshold.amount < 0 { return :invalid_threshold }
+    if threshold.items.is_empty() { return :empty_selector }
+  }
 
   match @target {
     :items(selector) => if selector.is_empty() { :empty_selector } else { none }

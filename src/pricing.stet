@@ -1,6 +1,7 @@
 // Decides which offers a cart gets, and in what order.
 
 import ./cart { Line, open_ledger, worth }
+import ./conditions { Shopper, spend_toward, unmet_conditions }
 import ./explanation { Reason, SkippedOffer, UsedOffer }
 import ./ledger { Ledger }
 import ./plan { Plan, attempt }
@@ -10,9 +11,12 @@ import ./selector { Matches }
 // The offers that have been settled so far.
 pub data Verdicts { used: List<UsedOffer> = [], skipped: List<SkippedOffer> = [] }
 
+// An offer of the current priority that hasn't been settled yet.
+type Contender { rule: Size, unmet: List<Reason> }
+
 type Choice { rule: Size, plan: Plan }
 
-pub fn price(rulebook: Rulebook, lines: [Line]) -> (Ledger, Verdicts) {
+pub fn price(rulebook: Rulebook, lines: [Line], shopper: Shopper) -> (Ledger, Verdicts) {
   proved require lines.all(line => line.price >= 0 and line.quantity >= 0)
   claim result.0.units.size == lines.sum(line => line.quantity)
   claim result.0.units.sum(unit => unit.list_price) == worth(lines)
@@ -20,7 +24,13 @@ pub fn price(rulebook: Rulebook, lines: [Line]) -> (Ledger, Verdicts) {
   matches = rulebook.selectors.matches(lines)
   var ledger = open_ledger(lines), verdicts = Verdicts {}
   for tier in rulebook.tiers {
-    var waiting = copy tier
+    // Conditions are tested up front, so that an offer can't cost an equal one its threshold.
+    var waiting = tier.map(at => {
+      rule = rulebook.rules[at]
+      spend = spend_toward(rule, ledger.units, matches)
+      Contender { rule: at, unmet: unmet_conditions(rule, shopper, spend) }
+    })
+
     while choose(edit waiting, rulebook.rules, ledger, matches, edit verdicts) is some(choice) {
       offer = rulebook.rules[choice.rule].offer
       saving = choice.plan.apply(offer, edit ledger)
@@ -34,32 +44,32 @@ pub fn price(rulebook: Rulebook, lines: [Line]) -> (Ledger, Verdicts) {
 // Removes and returns the waiting offer that would save the most. Those that can't apply are
 // removed too, and explained.
 fn choose(
-  edit waiting: List<Size>,
+  edit waiting: List<Contender>,
   rules: [Rule],
   ledger: Ledger,
   matches: Matches,
   edit verdicts: Verdicts,
 ) -> Choice? {
   var best: Choice? = none
-  for at in replace(edit waiting, []) {
-    rule = rules[at]
-    var reasons = List<Reason>()
+  for contender in replace(edit waiting, []) {
+    rule = rules[contender.rule]
+    var reasons = copy contender.unmet
     match attempt(rule, ledger.units, matches) {
       :short(gaps) => for gap in gaps { reasons.push(:needs_units(gap)) }
       :planned(plan) if plan.saving == 0 => reasons.push(:no_saving)
       :planned(plan) => if plan.saving > (best?.plan.saving else 0) {
-        best = Choice { rule: at, plan }
+        best = Choice { rule: contender.rule, plan }
       }
     }
 
     if reasons.is_empty() {
-      waiting.push(at)
+      waiting.push(contender)
     } else {
       verdicts.skipped.push(SkippedOffer { offer: rule.offer.id, reasons })
     }
   }
 
   chosen = try best
-  waiting.retain(at => at != chosen.rule)
+  waiting.retain(contender => contender.rule != chosen.rule)
   chosen
 }

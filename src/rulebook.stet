@@ -1,15 +1,22 @@
 // Compiles offers, doing once all the work that doesn't depend on a cart.
 
+import ./conditions { coupon_key }
 import ./offer { Offer, OfferError }
 import ./selector { SelectorId, SelectorIndex }
 
 // A valid offer, with its selectors indexed.
-pub data Rule { offer: Offer, selectors: List<SelectorId> }
+pub data Rule {
+  offer: Offer,
+  selectors: List<SelectorId>,  // There's one for each slot of the target.
+  threshold_selector: SelectorId?,
+  coupon_key: Text?,
+}
 
 pub type Rulebook {
   pub readonly rules: List<Rule>,        // These are sorted by falling priority, and then by id.
   pub readonly tiers: List<List<Size>>,  // The positions of the rules that share each priority.
   pub readonly selectors: SelectorIndex,
+  coupon_keys: Set<Text>,
 }
 
 pub fn Rulebook.new(offers: [Offer]) -> Rulebook fails OfferError {
@@ -20,8 +27,11 @@ pub fn Rulebook.new(offers: [Offer]) -> Rulebook fails OfferError {
   rules = sorted.map(offer => compile_rule(offer, edit selectors))
   positions: List<Size> = List.filled_by(rules.size, at => at)
   tiers = positions.chunks_by(at => sorted[at].priority).map(tier => copy tier)
-  Rulebook { rules, tiers, selectors }
+  coupon_keys = Set.of(rules.filter_map(rule => rule.coupon_key))
+  Rulebook { rules, tiers, selectors, coupon_keys }
 }
+
+pub fn Rulebook.has_coupon(self, code: Str) -> Bool { @coupon_keys.has(coupon_key(code)) }
 
 fn check_offers(offers: [Offer]) fails OfferError {
   var ids = Set<Text>()
@@ -36,5 +46,10 @@ fn compile_rule(offer: Offer, edit index: SelectorIndex) -> Rule {
     :items(selector) => [index.add(selector)]
   }
 
-  Rule { offer, selectors }
+  Rule {
+    offer,
+    selectors,
+    threshold_selector: offer.threshold.map(threshold => index.add(threshold.items)),
+    coupon_key: offer.coupon.map(code => coupon_key(code)),
+  }
 }

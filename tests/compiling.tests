@@ -1,5 +1,5 @@
 import /promotions { compile }
-import /src/offer { Fault, Offer, OfferError, Reward }
+import /src/offer { Fault, Offer, OfferError, Reward, Threshold }
 import /src/selector { Selector }
 import ./shop { sale, teas }
 
@@ -25,4 +25,15 @@ test "a reward or a limit that's out of range is refused" {
 test "a selector that only has exceptions is refused" {
   expect fault_of(Offer { ..valid, target: :items(Selector { except_tags: ["tea"] }) })
     == :empty_selector
+}
+
+test "a condition that makes no sense is refused" {
+  now = Moment.epoch()
+  expect fault_of(Offer { ..valid, starts: now, ends: now }) == :invalid_dates
+  expect fault_of(Offer { ..valid, coupon: " " }) == :blank_coupon
+
+  negative = Threshold { items: teas, amount: -1 }
+  expect fault_of(Offer { ..valid, threshold: negative }) == :invalid_threshold
+  on_nothing = Threshold { items: Selector {}, amount: 1 }
+  expect fault_of(Offer { ..valid, threshold: on_nothing }) == :empty_selector
 }

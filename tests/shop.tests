@@ -3,7 +3,7 @@
 import /promotions { Quote, compile }
 import /src/cart { Cart, Line }
 import /src/explanation { Reason }
-import /src/offer { Offer, Reward }
+import /src/offer { Offer, Reward, Threshold }
 import /src/selector { Selector }
 
 pub const everything = Selector { everything: true }
@@ -20,6 +20,11 @@ pub fn mug(price: Int, quantity: Int = 1) -> Line {
 
 pub fn sale(id: Str, items: Selector, reward: Reward, priority: Int = 0) -> Offer {
   Offer { id, priority, target: :items(items), reward }
+}
+
+pub fn spend_and_save(id: Str, amount: Int, saving: Int) -> Offer {
+  threshold = Threshold { items: everything, amount }
+  Offer { ..sale(id, everything, :amount_off(saving)), threshold }
 }
 
 pub fn cart_of(lines: [Line]) -> Cart { Cart { lines, now: Moment.epoch() } }

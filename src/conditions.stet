@@ -1,0 +1,49 @@
+// Tests an offer's dates, coupon, customer and spending threshold against a cart.
+
+import unicode
+import ./cart { Cart }
+import ./explanation { Reason }
+import ./ledger { Unit }
+import ./rulebook { Rule }
+import ./selector { Matches }
+
+// Everything about a cart apart from its lines. The coupons are in the form that they're compared
+// in.
+pub data Shopper { now: Moment, coupon_keys: List<Text>, tags: List<Text> }
+
+pub fn Shopper.new(cart: Cart) -> Shopper {
+  Shopper {
+    now: cart.now,
+    coupon_keys: cart.coupons.map(code => coupon_key(code)),
+    tags: cart.customer_tags,
+  }
+}
+
+// People type coupons, so case and surrounding spaces don't count.
+pub fn coupon_key(code: Str) -> Text { unicode.name_key(code) }
+
+// Returns what the units that count toward the rule's threshold cost now, or 0 if it has none.
+pub fn spend_toward(rule: Rule, units: [Unit], matches: Matches) -> Int {
+  selector = rule.threshold_selector else return 0
+  units.sum(unit => if matches.selects(selector, unit.line) { unit.price } else { 0 })
+}
+
+pub fn unmet_conditions(rule: Rule, shopper: Shopper, spend: Int) -> List<Reason> {
+  offer = rule.offer
+  var reasons = List<Reason>()
+  if offer.starts is some(starts) and shopper.now < starts { reasons.push(:not_started) }
+  if offer.ends is some(ends) and shopper.now >= ends { reasons.push(:ended) }
+  if offer.customer_tag is some(tag) and not shopper.tags.has(tag) {
+    reasons.push(:needs_customer_tag(tag))
+  }
+
+  if rule.coupon_key is some(key) and not shopper.coupon_keys.has(key) {
+    reasons.push(:needs_coupon)
+  }
+
+  if offer.threshold is some(threshold) and spend < threshold.amount {
+    reasons.push(:needs_spend(threshold.amount - spend))
+  }
+
+  reasons
+}

@@ -1,0 +1,55 @@
+import /promotions { compile }
+import /src/cart { Cart }
+import /src/explanation { Gap }
+import /src/offer { Offer, Threshold }
+import ./shop { cart_of, everything, mug, quote_for, reasons, sale, spend_and_save, tea, teas }
+
+const dollar = sale("dollar", everything, :amount_off(100))
+const one_tea = cart_of([tea(1000)])
+
+test "an offer runs from its start until just before its end" {
+  starts = Moment.epoch() + 1h
+  engine = compile([Offer { ..dollar, starts, ends: starts + 1h }])
+  expect reasons(engine.quote(Cart { ..one_tea, now: starts - 1us }), "dollar") == [:not_started]
+  expect engine.quote(Cart { ..one_tea, now: starts }).total == 900
+  expect engine.quote(Cart { ..one_tea, now: starts + 1h - 1us }).total == 900
+  expect reasons(engine.quote(Cart { ..one_tea, now: starts + 1h }), "dollar") == [:ended]
+}
+
+test "a coupon ignores case and spaces, and counts once however often it's typed" {
+  engine = compile([Offer { ..dollar, coupon: "Été" }])
+  quote = engine.quote(Cart { ..one_tea, coupons: [" ÉTÉ ", "été"] })
+  expect quote.total == 900 and quote.unknown_coupons.is_empty()
+}
+
+test "a mistyped coupon is reported, and unlocks nothing" {
+  quote =
+    compile([Offer { ..dollar, coupon: "SAVE" }]).quote(Cart { ..one_tea, coupons: ["Sav", ""] })
+  expect reasons(quote, "dollar") == [:needs_coupon] and quote.unknown_coupons == ["Sav", ""]
+}
+
+test "an offer for members is only for them" {
+  engine = compile([Offer { ..dollar, customer_tag: "member" }])
+  expect engine.quote(Cart { ..one_tea, customer_tags: ["new", "member"] }).total == 900
+  expect reasons(engine.quote(one_tea), "dollar") == [:needs_customer_tag("member")]
+}
+
+test "a threshold is met by its exact amount, and only counts its own items" {
+  offers = [Offer { ..dollar, threshold: Threshold { items: teas, amount: 1000 } }]
+  expect quote_for(offers, [tea(1000)]).total == 900
+  expect reasons(quote_for(offers, [tea(999), mug(5000)]), "dollar") == [:needs_spend(1)]
+}
+
+test "a threshold counts prices after higher priorities, and before its own" {
+  spend = spend_and_save("spend", 1000, 50)
+  expect quote_for([dollar, spend], [tea(1000)]).total == 850
+
+  quote = quote_for([Offer { ..dollar, priority: 1 }, spend], [tea(1000)])
+  expect reasons(quote, "spend") == [:needs_spend(100)]
+}
+
+test "everything that's missing is listed" {
+  offer = Offer { ..spend_and_save("spend", 1000, 50), coupon: "SAVE", ends: Moment.epoch() }
+  expect reasons(quote_for([offer], []), "spend")
+    == [:ended, :needs_coupon, :needs_spend(1000), :needs_units(Gap { slot: 0, count: 1 })]
+}
