@@ -8,8 +8,9 @@ pub type Reason =
   | not_started
   | ended
   | needs_customer_tag(Text)
-  | needs_coupon      // This leaves out the code, so that showing a quote can't give one away.
-  | needs_spend(Int)  // The threshold's units are this many cents short.
+  | needs_coupon          // This leaves out the code, so that showing a quote can't give one away.
+  | needs_spend(Int)      // The threshold's units are this many cents short.
+  | conflicts_with(Text)  // It can't be combined with this offer, which was used.
   | needs_units(Gap)
   | no_saving  // The units already cost no more than the offer would make them.
 

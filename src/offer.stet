@@ -17,6 +17,20 @@ pub data Offer {
   customer_tag: Text? = none,
   coupon: Text? = none,
   threshold: Threshold? = none,
+
+  // These limit how it combines. Of two offers that can't combine, the one that goes first is used.
+  is_exclusive: Bool = false,     // It combines with no other offer.
+  group: Text? = none,            // It combines with no other offer of this group.
+  excludes: List<Text> = [],      // It combines with none of the offers that have these ids.
+  full_price_only: Bool = false,  // It leaves out units that are already discounted or bundled.
+}
+
+pub fn Offer.conflicts_with(self, other: Offer) -> Bool {
+  @id != other.id and (@rules_out(other) or other.rules_out(self))
+}
+
+fn Offer.rules_out(self, other: Offer) -> Bool {
+  @is_exclusive or @excludes.has(other.id) or (@group is not none and @group == other.group)
 }
 
 // The selected units have to cost at least this much, after the offers of higher priority.
@@ -61,6 +75,7 @@ pub table Fault     | message: Str {
   invalid_threshold | "its threshold is negative"
   invalid_dates     | "it doesn't end after it starts"
   blank_coupon      | "its coupon is blank"
+  unknown_exclusion | "it excludes an offer that doesn't exist"
 }
 
 pub data OfferError { offer: Text, fault: Fault }

@@ -53,23 +53,29 @@ fn choose(
   var best: Choice? = none
   for contender in replace(edit waiting, []) {
     rule = rules[contender.rule]
-    var reasons = copy contender.unmet
-    match attempt(rule, ledger.units, matches) {
-      :short(gaps) => for gap in gaps { reasons.push(:needs_units(gap)) }
-      :planned(plan) if plan.saving == 0 => reasons.push(:no_saving)
-      :planned(plan) => if plan.saving > (best?.plan.saving else 0) {
-        best = Choice { rule: contender.rule, plan }
-      }
+    outcome = attempt(rule, ledger.units, matches)
+    reasons = contender.unmet + conflicts(rule, verdicts.used) + outcome.obstacles()
+    if not reasons.is_empty() {
+      verdicts.skipped.push(SkippedOffer { offer: rule.offer.id, reasons })
+      continue
     }
 
-    if reasons.is_empty() {
-      waiting.push(contender)
-    } else {
-      verdicts.skipped.push(SkippedOffer { offer: rule.offer.id, reasons })
+    waiting.push(contender)
+    if outcome is :planned(plan) and plan.saving > (best?.plan.saving else 0) {
+      best = Choice { rule: contender.rule, plan }
     }
   }
 
   chosen = try best
   waiting.retain(contender => contender.rule != chosen.rule)
   chosen
+}
+
+fn conflicts(rule: Rule, used: [UsedOffer]) -> List<Reason> {
+  var reasons = List<Reason>()
+  for other in used {
+    if rule.rivals.has(other.offer) { reasons.push(:conflicts_with(other.offer)) }
+  }
+
+  reasons
 }

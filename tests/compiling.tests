@@ -37,3 +37,7 @@ test "a condition that makes no sense is refused" {
   on_nothing = Threshold { items: Selector {}, amount: 1 }
   expect fault_of(Offer { ..valid, threshold: on_nothing }) == :empty_selector
 }
+
+test "an offer can only exclude one that exists" {
+  expect fault_of(Offer { ..valid, excludes: ["missing"] }) == :unknown_exclusion
+}

@@ -40,6 +40,8 @@ pub fn savings(quote: Quote) -> List<(Text, Int)> {
   quote.used.map(used => (used.offer, used.saving))
 }
 
+// Returns why an offer was skipped, after checking that it really was.
 pub fn reasons(quote: Quote, offer: Str) -> List<Reason> {
+  expect quote.discounts.all(discount => discount.offer != offer)
   quote.skipped.filter(skipped => skipped.offer == offer).flat_map(skipped => skipped.reasons)
 }
