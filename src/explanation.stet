@@ -1,6 +1,7 @@
 // What a quote says about each offer.
 
-pub data UsedOffer { offer: Text, saving: Int }
+// `times` counts the offer's bundles, and is 1 for any other offer.
+pub data UsedOffer { offer: Text, saving: Int, times: Int }
 
 pub data SkippedOffer { offer: Text, reasons: List<Reason> } where not reasons.is_empty()
 

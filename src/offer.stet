@@ -38,6 +38,25 @@ pub data Threshold { items: Selector, amount: Int }
 
 pub type Target =
   | items(Selector)  // The reward is given once, on all of these units together.
+  | bundles(Bundle)  // The reward is given for each bundle that's filled.
+
+pub data Bundle {
+  slots: List<Slot>,
+  cheapest: Int? = none,  // The reward is only on this many of the cheapest units, as in "3 for 2".
+  max_times: Int? = none,  // The most bundles that one cart gets.
+}
+
+pub data Slot {
+  items: Selector,
+  count: Int = 1,
+  only_qualifies: Bool = false,  // Its units have to be bought, but the reward isn't on them.
+}
+
+// Says whether a unit in this slot is rewarded, given how many cheaper ones in its bundle are.
+pub fn Bundle.rewards_next(self, slot: Size, rewarded_count: Int) -> Bool {
+  if @cheapest is some(limit) and rewarded_count >= limit { return false }
+  not @slots[slot].only_qualifies
+}
 
 pub type Reward =
   | percent_off(Int)  // This is in basis points, so 12.5% is 1250.
@@ -76,6 +95,8 @@ pub table Fault     | message: Str {
   invalid_dates     | "it doesn't end after it starts"
   blank_coupon      | "its coupon is blank"
   unknown_exclusion | "it excludes an offer that doesn't exist"
+  invalid_slot      | "a slot's count is less than 1"
+  nothing_rewarded  | "its bundle has no slot for the reward to be on"
 }
 
 pub data OfferError { offer: Text, fault: Fault }
@@ -88,7 +109,7 @@ OfferError is Shown {
 pub fn Offer.fault(self) -> Fault? {
   if @id.is_empty() { return :empty_id }
   if not @reward.is_valid() { return :invalid_reward }
-  if @max_saving is some(limit) and limit < 1 { return :invalid_limit }
+  if allows_nothing(@max_saving) { return :invalid_limit }
   if @starts is some(starts) and @ends is some(ends) and ends <= starts { return :invalid_dates }
   if @coupon is some(code) and unicode.trim(code).is_empty() { return :blank_coupon }
   if @threshold is some(threshold) {
@@ -98,5 +119,16 @@ pub fn Offer.fault(self) -> Fault? {
 
   match @target {
     :items(selector) => if selector.is_empty() { :empty_selector } else { none }
+    :bundles(bundle) => bundle.fault()
   }
 }
+
+fn Bundle.fault(self) -> Fault? {
+  if @slots.any(slot => slot.items.is_empty()) { return :empty_selector }
+  if @slots.any(slot => slot.count < 1) { return :invalid_slot }
+  if @slots.all(slot => slot.only_qualifies) { return :nothing_rewarded }
+  if allows_nothing(@cheapest) or allows_nothing(@max_times) { return :invalid_limit }
+  none
+}
+
+fn allows_nothing(limit: Int?) -> Bool { limit is some(most) and most < 1 }

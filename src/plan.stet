@@ -1,14 +1,17 @@
 // Works out what one offer would do to a cart, and does it if that offer is chosen.
 
-import ./explanation { Gap, Reason }
-import ./ledger { Ledger, Unit, are_positions, price_at }
-import ./offer { Offer }
+import ./bundling { Layout, Place, Pool }
+import ./explanation { Gap, Reason, UsedOffer }
+import ./ledger { Ledger, Unit }
+import ./offer { Bundle, Offer }
 import ./rulebook { Rule }
 import ./selector { Matches }
 
-pub data Plan { members: List<Size>, saving: Int }
+pub data Plan { layout: Layout, saving: Int }
 
 pub type Attempt = planned(Plan) | short(List<Gap>)
+
+type Member { unit: Size, is_rewarded: Bool }
 
 pub fn Attempt.obstacles(self) -> List<Reason> {
   match self {
@@ -18,24 +21,81 @@ pub fn Attempt.obstacles(self) -> List<Reason> {
 }
 
 pub fn attempt(rule: Rule, units: [Unit], matches: Matches) -> Attempt {
-  var members = List<Size>()
+  match rule.offer.target {
+    :items(_) => attempt_sale(rule, units, matches)
+    :bundles(bundle) => attempt_bundles(rule, bundle, units, matches)
+  }
+}
+
+fn attempt_sale(rule: Rule, units: [Unit], matches: Matches) -> Attempt {
+  members =
+    available(units, rule.offer).filter(at => matches.selects(rule.selectors[0], units[at].line))
+  if members.is_empty() { return :short([Gap { slot: 0, count: 1 }]) }
+
+  var places: List<Place?> = List.filled(units.size, none)
+  for member in members { places[member] = Place { basket: 0, is_rewarded: true } }
+  worth = members.sum(member => units[member].price)
+  :planned(Plan(rule.offer, Layout { places, rewarded_worths: [worth] }))
+}
+
+fn attempt_bundles(rule: Rule, bundle: Bundle, units: [Unit], matches: Matches) -> Attempt {
+  // The slots that only qualify get first pick, so that it's the cheaper unit that's rewarded.
+  var slots: List<Size> = List.filled_by(bundle.slots.size, at => at)
+  slots.sort_by(slot => not bundle.slots[slot].only_qualifies)
+  fits_by_line = List.filled_by(matches.line_count(), line => {
+    slots.filter(slot => matches.selects(rule.selectors[slot], line))
+  })
+
+  pool = Pool(bundle, units, available(units, rule.offer), fits_by_line)
+  gaps = pool.gaps()
+  if not gaps.is_empty() { return :short(gaps) }
+  :planned(Plan(rule.offer, pool.best_layout(rule.offer.reward)))
+}
+
+// Returns the positions of the units that the offer's limits on combining let it use.
+fn available(units: [Unit], offer: Offer) -> List<Size> {
+  var positions = List<Size>()
   for at, unit in units {
-    if is_available(unit, rule.offer) and matches.selects(rule.selectors[0], unit.line) {
-      members.push(at)
+    is_untouched = unit.bundle is none and unit.price == unit.list_price
+    if is_untouched or not offer.full_price_only { positions.push(at) }
+  }
+
+  positions
+}
+
+fn Plan.new(offer: Offer, take layout: Layout) -> Plan {
+  saving = layout.rewarded_worths.sum(worth => Int(offer.reward.saving(worth)))
+  Plan { layout, saving: min(saving, offer.max_saving else saving) }
+}
+
+// Grants a discount for each basket. One that would save nothing, as when the offer has reached its
+// limit, is left out, so its units stay free for other bundles.
+pub fn Plan.apply(self, offer: Offer, edit ledger: Ledger) -> UsedOffer {
+  var saving = 0, times = 0
+  for basket in baskets_of(@layout) {
+    worth = rewarded_worth(basket, ledger.units)
+    amount = min(offer.reward.saving(worth), @saving - saving)
+    if amount > 0 {
+      ledger.grant(offer.id, amount, basket.map(member => member.unit), offer.target is :bundles(_))
+      saving += amount
+      times += 1
     }
   }
 
-  if members.is_empty() { return :short([Gap { slot: 0, count: 1 }]) }
-  saving = rule.offer.reward.saving(members.sum(member => units[member].price))
-  :planned(Plan { members, saving: min(saving, rule.offer.max_saving else saving) })
+  UsedOffer { offer: offer.id, saving, times }
 }
 
-fn is_available(unit: Unit, offer: Offer) -> Bool {
-  not offer.full_price_only or (unit.bundle is none and unit.price == unit.list_price)
+fn baskets_of(layout: Layout) -> List<List<Member>> {
+  var baskets = List.filled(layout.rewarded_worths.size, List<Member>())
+  for unit, place in layout.places {
+    if place is some(Place { basket, is_rewarded }) {
+      baskets[basket].push(Member { unit, is_rewarded })
+    }
+  }
+
+  baskets
 }
 
-// Grants the plan's discount, and returns what it saved.
-pub fn Plan.apply(self, offer: Offer, edit ledger: Ledger) -> Int {
-  ledger.grant(offer.id, @saving, @members, false)
-  @saving
+fn rewarded_worth(basket: [Member], units: [Unit]) -> Int {
+  basket.sum(member => if member.is_rewarded { units[member.unit].price } else { 0 })
 }

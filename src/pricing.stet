@@ -33,8 +33,7 @@ pub fn price(rulebook: Rulebook, lines: [Line], shopper: Shopper) -> (Ledger, Ve
 
     while choose(edit waiting, rulebook.rules, ledger, matches, edit verdicts) is some(choice) {
       offer = rulebook.rules[choice.rule].offer
-      saving = choice.plan.apply(offer, edit ledger)
-      verdicts.used.push(UsedOffer { offer: offer.id, saving })
+      verdicts.used.push(choice.plan.apply(offer, edit ledger))
     }
   }
 

@@ -50,6 +50,7 @@ fn check_offers(offers: [Offer]) fails OfferError {
 fn compile_rule(offer: Offer, all: [Offer], edit index: SelectorIndex) -> Rule {
   selectors: List<SelectorId> = match offer.target {
     :items(selector) => [index.add(selector)]
+    :bundles(bundle) => bundle.slots.map(slot => index.add(slot.items))
   }
 
   rivals = all.filter_map(other => if offer.conflicts_with(other) { copy other.id } else { none })

@@ -66,3 +66,5 @@ fn SelectorIndex.match_line(self, line: Line) -> List<Bool> {
 }
 
 pub fn Matches.selects(self, selector: SelectorId, line: Size) -> Bool { @by_line[line][selector] }
+
+pub fn Matches.line_count(self) -> Size { @by_line.size }

@@ -1,7 +1,7 @@
 import /promotions { compile }
-import /src/offer { Fault, Offer, OfferError, Reward, Threshold }
+import /src/offer { Bundle, Fault, Offer, OfferError, Reward, Slot, Threshold }
 import /src/selector { Selector }
-import ./shop { sale, teas }
+import ./shop { sale, slot, teas }
 
 const valid = sale("valid", teas, :amount_off(100))
 
@@ -40,4 +40,16 @@ test "a condition that makes no sense is refused" {
 
 test "an offer can only exclude one that exists" {
   expect fault_of(Offer { ..valid, excludes: ["missing"] }) == :unknown_exclusion
+}
+
+fn fault_in(bundle: Bundle) -> Fault? { fault_of(Offer { ..valid, target: :bundles(bundle) }) }
+
+test "a bundle that makes no sense is refused" {
+  expect fault_in(Bundle { slots: [] }) == :nothing_rewarded
+  expect fault_in(Bundle { slots: [Slot { items: teas, only_qualifies: true }] })
+    == :nothing_rewarded
+  expect fault_in(Bundle { slots: [slot(teas, 0)] }) == :invalid_slot
+  expect fault_in(Bundle { slots: [slot(Selector {})] }) == :empty_selector
+  expect fault_in(Bundle { slots: [slot(teas)], cheapest: 0 }) == :invalid_limit
+  expect fault_in(Bundle { slots: [slot(teas)], max_times: 0 }) == :invalid_limit
 }

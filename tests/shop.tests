@@ -3,7 +3,7 @@
 import /promotions { Quote, compile }
 import /src/cart { Cart, Line }
 import /src/explanation { Reason }
-import /src/offer { Offer, Reward, Threshold }
+import /src/offer { Bundle, Offer, Reward, Slot, Threshold }
 import /src/selector { Selector }
 
 pub const everything = Selector { everything: true }
@@ -20,6 +20,12 @@ pub fn mug(price: Int, quantity: Int = 1) -> Line {
 
 pub fn sale(id: Str, items: Selector, reward: Reward, priority: Int = 0) -> Offer {
   Offer { id, priority, target: :items(items), reward }
+}
+
+pub fn slot(items: Selector, count: Int = 1) -> Slot { Slot { items, count } }
+
+pub fn deal(id: Str, bundle: Bundle, reward: Reward, priority: Int = 0) -> Offer {
+  Offer { id, priority, target: :bundles(bundle), reward }
 }
 
 pub fn spend_and_save(id: Str, amount: Int, saving: Int) -> Offer {

@@ -1,0 +1,73 @@
+import /src/explanation { Gap, UsedOffer }
+import /src/offer { Bundle, Offer, Reward, Slot }
+import ./shop {
+  deal, everything, mug, mugs, prices, quote_for, reasons, sale, savings, slot, tea, teas,
+}
+
+const free = Reward.percent_off(10_000)
+const two_teas = Bundle { slots: [slot(teas, 2)] }
+
+test "3 for 2 gives the cheapest of each three, from the dearest down" {
+  offers = [deal("3 for 2", Bundle { slots: [slot(teas, 3)], cheapest: 1 }, free)]
+  quote = quote_for(offers, [1, 7, 3, 6, 2, 5, 4].map(dollars => tea(dollars * 100)))
+  expect quote.discounts.map(discount => Int(discount.amount)) == [500, 200]
+  expect quote.units.map(unit => unit.bundle) == [none, 1, 1, 1, 0, 0, 0]
+}
+
+test "a gift is worth its own price, and is spread over the whole bundle" {
+  bundle = Bundle { slots: [Slot { items: teas, only_qualifies: true }, slot(mugs)] }
+  expect prices(quote_for([deal("gift", bundle, free)], [tea(400), mug(600)])) == [160, 240]
+}
+
+test "of two units that could each be the gift, the cheaper one is" {
+  bundle = Bundle { slots: [slot(teas), Slot { items: teas, only_qualifies: true }] }
+  quote = quote_for([deal("bogo", bundle, free)], [tea(900), tea(800), tea(200), tea(100)])
+  expect savings(quote) == [("bogo", 900)]
+}
+
+test "a wide slot gives up a unit that a narrow one needs" {
+  offers = [deal("set", Bundle { slots: [slot(everything), slot(mugs)] }, :fixed_price(1000))]
+  expect quote_for(offers, [mug(900), tea(300)]).total == 1000
+}
+
+test "cheap units aren't put in a bundle that would make them dearer" {
+  offers = [deal("set", Bundle { slots: [slot(everything), slot(mugs)] }, :fixed_price(1000))]
+  expect prices(quote_for(offers, [mug(1000, 2), tea(100, 2)])) == [500, 500, 100, 100]
+}
+
+test "a bundle takes the dearest units, and leaves the rest for the next" {
+  offers = [
+    deal("once", Bundle { ..two_teas, max_times: 1 }, :percent_off(5000), priority: 1),
+    deal("rest", two_teas, :amount_off(10)),
+  ]
+
+  expect prices(quote_for(offers, [tea(100, 3), tea(400, 2)])) == [95, 95, 100, 200, 200]
+}
+
+test "an offer that has reached its saving limit takes no more units" {
+  offers = [
+    Offer { ..deal("capped", two_teas, :amount_off(100), priority: 1), max_saving: 150 },
+    deal("rest", two_teas, :amount_off(10)),
+  ]
+
+  expect quote_for(offers, [tea(400, 8)]).used == [
+    UsedOffer { offer: "capped", saving: 150, times: 2 },
+    UsedOffer { offer: "rest", saving: 20, times: 2 },
+  ]
+}
+
+test "a sale applies on top of a bundle, unless it's for full prices" {
+  pair = deal("pair", two_teas, :fixed_price(600), priority: 1)
+  half = sale("half", teas, :percent_off(5000))
+  expect prices(quote_for([pair, half], [tea(400, 3)])) == [150, 150, 200]
+
+  picky = Offer { ..half, full_price_only: true }
+  expect prices(quote_for([pair, picky], [tea(400, 3)])) == [300, 300, 200]
+}
+
+test "each slot says how many units it lacks" {
+  most = Int.max_value()
+  offers = [deal("set", Bundle { slots: [slot(teas, 3), slot(mugs), slot(mugs, most)] }, free)]
+  expect reasons(quote_for(offers, [tea(400), mug(900)]), "set")
+    == [:needs_units(Gap { slot: 0, count: 2 }), :needs_units(Gap { slot: 2, count: most })]
+}
