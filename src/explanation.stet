@@ -1,9 +1,18 @@
-// What a quote says about each offer.
+// What a quote says about each offer, and how a skipped one is explained.
+
+import ./ledger { Discount, Ledger, Share }
+import ./offer { Offer }
+import ./rulebook { Rule }
+import ./selector { Matches }
 
 // `times` counts the offer's bundles, and is 1 for any other offer.
 pub data UsedOffer { offer: Text, saving: Int, times: Int }
 
-pub data SkippedOffer { offer: Text, reasons: List<Reason> } where not reasons.is_empty()
+pub data SkippedOffer {
+  offer: Text,
+  reasons: List<Reason>,
+  is_near: Bool,  // The shopper has made a start on it, and only lacks items.
+} where not reasons.is_empty()
 
 pub type Reason =
   | not_started
@@ -13,7 +22,56 @@ pub type Reason =
   | needs_spend(Int)      // The threshold's units are this many cents short.
   | conflicts_with(Text)  // It can't be combined with this offer, which was used.
   | needs_units(Gap)
-  | no_saving  // The units already cost no more than the offer would make them.
+  | units_taken_by(Text)  // This offer used units that would have fit a slot that's short.
+  | no_saving             // The units already cost no more than the offer would make them.
 
 // A slot is short of this many units. An offer that isn't a bundle has just slot 0.
 pub data Gap { slot: Size, count: Int }
+
+pub fn Reason.is_mended_by_buying(self) -> Bool {
+  match self {
+    :needs_spend(_) | :needs_units(_) | :units_taken_by(_) => true
+    :not_started | :ended | :needs_customer_tag(_) | :needs_coupon => false
+    :conflicts_with(_) | :no_saving => false
+  }
+}
+
+pub fn conflicts(rule: Rule, used: [UsedOffer]) -> List<Reason> {
+  var reasons = List<Reason>()
+  for other in used {
+    if rule.rivals.has(other.offer) { reasons.push(:conflicts_with(other.offer)) }
+  }
+
+  reasons
+}
+
+// Lists the gaps, and then the offers that took units which could have filled them.
+pub fn explain_gaps(gaps: [Gap], rule: Rule, ledger: Ledger, matches: Matches) -> List<Reason> {
+  var reasons = gaps.map(gap => Reason.needs_units(gap))
+  for discount in ledger.discounts {
+    is_in_the_way = discount.shares.any(share => {
+      line = ledger.units[share.unit].line
+      withholds(discount, share, rule.offer)
+        and gaps.any(gap => matches.selects(rule.selectors[gap.slot], line))
+    })
+
+    if is_in_the_way { _ = reasons.push_unique(:units_taken_by(discount.offer)) }
+  }
+
+  reasons
+}
+
+// Says whether having this share of a discount stops a unit from getting the offer.
+fn withholds(discount: Discount, share: Share, offer: Offer) -> Bool {
+  if offer.full_price_only { return discount.is_bundle or share.amount > 0 }
+  discount.is_bundle and offer.target is :bundles(_)
+}
+
+// Says whether some of the offer's places are filled, despite these gaps.
+pub fn is_partly_filled(offer: Offer, gaps: [Gap]) -> Bool {
+  match offer.target {
+    :items(_) => false
+    :bundles(bundle) =>
+      gaps.size < bundle.slots.size or gaps.any(gap => gap.count < bundle.slots[gap.slot].count)
+  }
+}

@@ -1,7 +1,7 @@
 // Works out what one offer would do to a cart, and does it if that offer is chosen.
 
 import ./bundling { Layout, Place, Pool }
-import ./explanation { Gap, Reason, UsedOffer }
+import ./explanation { Gap, UsedOffer }
 import ./ledger { Ledger, Unit }
 import ./offer { Bundle, Offer }
 import ./rulebook { Rule }
@@ -12,13 +12,6 @@ pub data Plan { layout: Layout, saving: Int }
 pub type Attempt = planned(Plan) | short(List<Gap>)
 
 type Member { unit: Size, is_rewarded: Bool }
-
-pub fn Attempt.obstacles(self) -> List<Reason> {
-  match self {
-    :planned(plan) => if plan.saving == 0 { [:no_saving] } else { [] }
-    :short(gaps) => gaps.map(gap => Reason.needs_units(gap))
-  }
-}
 
 pub fn attempt(rule: Rule, units: [Unit], matches: Matches) -> Attempt {
   match rule.offer.target {

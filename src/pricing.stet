@@ -2,9 +2,9 @@
 
 import ./cart { Line, open_ledger, worth }
 import ./conditions { Shopper, spend_toward, unmet_conditions }
-import ./explanation { Reason, SkippedOffer, UsedOffer }
+import ./explanation { Reason, SkippedOffer, UsedOffer, conflicts, explain_gaps, is_partly_filled }
 import ./ledger { Ledger }
-import ./plan { Plan, attempt }
+import ./plan { Attempt, Plan, attempt }
 import ./rulebook { Rule, Rulebook }
 import ./selector { Matches }
 
@@ -12,7 +12,7 @@ import ./selector { Matches }
 pub data Verdicts { used: List<UsedOffer> = [], skipped: List<SkippedOffer> = [] }
 
 // An offer of the current priority that hasn't been settled yet.
-type Contender { rule: Size, unmet: List<Reason> }
+type Contender { rule: Size, spend: Int, unmet: List<Reason> }
 
 type Choice { rule: Size, plan: Plan }
 
@@ -28,7 +28,7 @@ pub fn price(rulebook: Rulebook, lines: [Line], shopper: Shopper) -> (Ledger, Ve
     var waiting = tier.map(at => {
       rule = rulebook.rules[at]
       spend = spend_toward(rule, ledger.units, matches)
-      Contender { rule: at, unmet: unmet_conditions(rule, shopper, spend) }
+      Contender { rule: at, spend, unmet: unmet_conditions(rule, shopper, spend) }
     })
 
     while choose(edit waiting, rulebook.rules, ledger, matches, edit verdicts) is some(choice) {
@@ -53,9 +53,8 @@ fn choose(
   for contender in replace(edit waiting, []) {
     rule = rules[contender.rule]
     outcome = attempt(rule, ledger.units, matches)
-    reasons = contender.unmet + conflicts(rule, verdicts.used) + outcome.obstacles()
-    if not reasons.is_empty() {
-      verdicts.skipped.push(SkippedOffer { offer: rule.offer.id, reasons })
+    if contender.refusal(rule, outcome, verdicts.used, ledger, matches) is some(skipped) {
+      verdicts.skipped.push(skipped)
       continue
     }
 
@@ -70,11 +69,28 @@ fn choose(
   chosen
 }
 
-fn conflicts(rule: Rule, used: [UsedOffer]) -> List<Reason> {
-  var reasons = List<Reason>()
-  for other in used {
-    if rule.rivals.has(other.offer) { reasons.push(:conflicts_with(other.offer)) }
+// Returns why the offer can't apply, or none if it can.
+fn Contender.refusal(
+  self,
+  rule: Rule,
+  outcome: Attempt,
+  used: [UsedOffer],
+  ledger: Ledger,
+  matches: Matches,
+) -> SkippedOffer? {
+  var reasons = @unmet + conflicts(rule, used), has_units = true
+  match outcome {
+    :planned(plan) => if plan.saving == 0 { reasons.push(:no_saving) }
+    :short(gaps) => {
+      reasons += explain_gaps(gaps, rule, ledger, matches)
+      has_units = is_partly_filled(rule.offer, gaps)
+    }
   }
 
-  reasons
+  if reasons.is_empty() { return none }
+
+  has_coupon = rule.coupon_key is not none and not reasons.has(:needs_coupon)
+  has_started = has_units or has_coupon or @spend > 0
+  is_near = has_started and reasons.all(reason => reason.is_mended_by_buying())
+  SkippedOffer { offer: rule.offer.id, reasons, is_near }
 }
