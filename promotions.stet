@@ -44,6 +44,7 @@ export fn Engine.quote(self, cart: Cart) -> Quote fails CartError {
       and result.subtotal == worth(cart.lines)
       and result.total == result.units.sum(unit => unit.price)
       and result.total == result.subtotal - result.discounts.sum(discount => discount.amount)
+      and result.total == result.subtotal - result.used.sum(used => used.saving)
   }
 
   check_lines(cart.lines, @max_units)

@@ -14,13 +14,22 @@ pub data Layout {
   rewarded_worths: List<Int>,  // There's one for each basket, from the dearest.
 }
 
+// The layout has an entry for each of these units, and if it's of bundles, only uses free ones.
+pub spec fn Layout.suits(self, units: [Unit], is_bundle: Bool) -> Bool {
+  @places.size == units.size
+    and if is_bundle {
+      every at, place in @places { place is none or units[at].bundle is none }
+    }
+}
+
 // The units that could go in a bundle.
 pub type Pool {
   bundle: read Bundle,
-  units: [Unit],
+  pub readonly units: [Unit],
   candidates: List<Size>,  // These are positions in `units`, from the dearest.
   fits: List<[Size]>,      // The slots that each candidate fits.
 }
+  claim every at in @candidates { at < @units.size and @units[at].bundle is none }
 
 pub fn Pool.new(
   bundle: Bundle,
@@ -28,6 +37,8 @@ pub fn Pool.new(
   available: [Size],
   fits_by_line: [List<Size>],
 ) -> Pool {
+  claim result.units == units
+
   var candidates = available.filter(at => units[at].bundle is none)
   candidates.retain(at => not fits_by_line[units[at].line].is_empty())
   candidates.sort_by_int(at => -units[at].price)
@@ -53,6 +64,8 @@ pub fn Pool.gaps(self) -> List<Gap> {
 // the best count. When only part is, and slots overlap, it finds a count that one more won't
 // improve.
 pub fn Pool.best_layout(self, reward: Reward) -> Layout {
+  claim result.suits(@units, true)
+
   var low = 1, high = @most_bundles()
   var count = high  // Usually every bundle pays, so that's tried first.
   while low < high {
@@ -82,6 +95,8 @@ fn Pool.last_one_pays(self, count: Int, reward: Reward) -> Bool {
 
 // Fills this many bundles with the dearest units that can, or returns none if there are too few.
 fn Pool.lay_out(self, count: Int) -> Layout? {
+  claim if result is some(layout) { layout.suits(@units, true) }
+
   matching = @match_units(count)
   if not matching.is_full() { return none }
 

@@ -64,7 +64,7 @@ pub fn explain_gaps(gaps: [Gap], rule: Rule, ledger: Ledger, matches: Matches) -
 // Says whether having this share of a discount stops a unit from getting the offer.
 fn withholds(discount: Discount, share: Share, offer: Offer) -> Bool {
   if offer.full_price_only { return discount.is_bundle or share.amount > 0 }
-  discount.is_bundle and offer.target is :bundles(_)
+  discount.is_bundle and offer.is_bundle()
 }
 
 // Says whether some of the offer's places are filled, despite these gaps.

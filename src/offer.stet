@@ -25,6 +25,8 @@ pub data Offer {
   full_price_only: Bool = false,  // It leaves out units that are already discounted or bundled.
 }
 
+pub fn Offer.is_bundle(self) -> Bool { @target is :bundles(_) }
+
 pub fn Offer.conflicts_with(self, other: Offer) -> Bool {
   @id != other.id and (@rules_out(other) or other.rules_out(self))
 }

@@ -2,7 +2,7 @@
 
 import ./bundling { Layout, Place, Pool }
 import ./explanation { Gap, UsedOffer }
-import ./ledger { Ledger, Unit }
+import ./ledger { Ledger, Unit, price_at, prices_are_in_range }
 import ./offer { Bundle, Offer }
 import ./rulebook { Rule }
 import ./selector { Matches }
@@ -14,6 +14,8 @@ pub type Attempt = planned(Plan) | short(List<Gap>)
 type Member { unit: Size, is_rewarded: Bool }
 
 pub fn attempt(rule: Rule, units: [Unit], matches: Matches) -> Attempt {
+  claim if result is :planned(plan) { plan.layout.suits(units, rule.offer.is_bundle()) }
+
   match rule.offer.target {
     :items(_) => attempt_sale(rule, units, matches)
     :bundles(bundle) => attempt_bundles(rule, bundle, units, matches)
@@ -21,6 +23,8 @@ pub fn attempt(rule: Rule, units: [Unit], matches: Matches) -> Attempt {
 }
 
 fn attempt_sale(rule: Rule, units: [Unit], matches: Matches) -> Attempt {
+  claim if result is :planned(plan) { plan.layout.suits(units, false) }
+
   members =
     available(units, rule.offer).filter(at => matches.selects(rule.selectors[0], units[at].line))
   if members.is_empty() { return :short([Gap { slot: 0, count: 1 }]) }
@@ -32,6 +36,8 @@ fn attempt_sale(rule: Rule, units: [Unit], matches: Matches) -> Attempt {
 }
 
 fn attempt_bundles(rule: Rule, bundle: Bundle, units: [Unit], matches: Matches) -> Attempt {
+  claim if result is :planned(plan) { plan.layout.suits(units, true) }
+
   // The slots that only qualify get first pick, so that it's the cheaper unit that's rewarded.
   var slots: List<Size> = List.filled_by(bundle.slots.size, at => at)
   slots.sort_by(slot => not bundle.slots[slot].only_qualifies)
@@ -64,12 +70,31 @@ fn Plan.new(offer: Offer, take layout: Layout) -> Plan {
 // Grants a discount for each basket. One that would save nothing, as when the offer has reached its
 // limit, is left out, so its units stay free for other bundles.
 pub fn Plan.apply(self, offer: Offer, edit ledger: Ledger) -> UsedOffer {
+  proved require @layout.suits(ledger.units, offer.is_bundle())
+  claim ledger.units.size == old ledger.units.size
+  claim ledger.units.sum(unit => unit.list_price) == (old ledger.units).sum(unit => unit.list_price)
+  claim ledger.units.sum(unit => unit.price)
+    == (old ledger.units).sum(unit => unit.price) - result.saving
+
   var saving = 0, times = 0
-  for basket in baskets_of(@layout) {
+  for done, basket in baskets_of(@layout) {
+    invariant ledger.units.size == @layout.places.size
+    invariant ledger.units.sum(unit => unit.list_price)
+      == (old ledger.units).sum(unit => unit.list_price)
+    invariant ledger.units.sum(unit => unit.price)
+      == (old ledger.units).sum(unit => unit.price) - saving
+
+    // The units of the baskets that are still to come haven't been touched.
+    invariant every at, place in @layout.places {
+      if place is some(later) and later.basket >= done {
+        ledger.units[at] == (old ledger.units)[at]
+      }
+    }
+
     worth = rewarded_worth(basket, ledger.units)
     amount = min(offer.reward.saving(worth), @saving - saving)
     if amount > 0 {
-      ledger.grant(offer.id, amount, basket.map(member => member.unit), offer.target is :bundles(_))
+      ledger.grant(offer.id, amount, basket.map(member => member.unit), offer.is_bundle())
       saving += amount
       times += 1
     }
@@ -79,8 +104,12 @@ pub fn Plan.apply(self, offer: Offer, edit ledger: Ledger) -> UsedOffer {
 }
 
 fn baskets_of(layout: Layout) -> List<List<Member>> {
+  claim follows_places(result, layout.places, layout.places.size)
+
   var baskets = List.filled(layout.rewarded_worths.size, List<Member>())
   for unit, place in layout.places {
+    invariant follows_places(baskets, layout.places, unit)
+
     if place is some(Place { basket, is_rewarded }) {
       baskets[basket].push(Member { unit, is_rewarded })
     }
@@ -89,6 +118,20 @@ fn baskets_of(layout: Layout) -> List<List<Member>> {
   baskets
 }
 
+// Each basket lists, in rising order, only units before `end` that were placed in it.
+spec fn follows_places(baskets: [List<Member>], places: [Place?], end: Int) -> Bool {
+  every at, basket in baskets {
+    every i, member in basket {
+      member.unit < end <= places.size
+        and (places[member.unit] is some(place) and place.basket == at)
+        and every j in 0..i { basket[j].unit < member.unit }
+    }
+  }
+}
+
 fn rewarded_worth(basket: [Member], units: [Unit]) -> Int {
+  proved require prices_are_in_range(units), every member in basket { member.unit < units.size }
+  claim result <= basket.map(member => member.unit).sum(unit => price_at(units, unit))
+
   basket.sum(member => if member.is_rewarded { units[member.unit].price } else { 0 })
 }

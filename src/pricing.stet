@@ -16,10 +16,16 @@ type Contender { rule: Size, spend: Int, unmet: List<Reason> }
 
 type Choice { rule: Size, plan: Plan }
 
+spec fn Choice.suits(self, rules: [Rule], ledger: Ledger) -> Bool {
+  @rule < rules.size and @plan.layout.suits(ledger.units, rules[@rule].offer.is_bundle())
+}
+
 pub fn price(rulebook: Rulebook, lines: [Line], shopper: Shopper) -> (Ledger, Verdicts) {
   proved require lines.all(line => line.price >= 0 and line.quantity >= 0)
   claim result.0.units.size == lines.sum(line => line.quantity)
   claim result.0.units.sum(unit => unit.list_price) == worth(lines)
+  claim result.0.units.sum(unit => unit.price)
+    == worth(lines) - result.1.used.sum(used => used.saving)
 
   matches = rulebook.selectors.matches(lines)
   var ledger = open_ledger(lines), verdicts = Verdicts {}
@@ -49,8 +55,13 @@ fn choose(
   matches: Matches,
   edit verdicts: Verdicts,
 ) -> Choice? {
+  claim verdicts.used == old verdicts.used
+  claim if result is some(choice) { choice.suits(rules, ledger) }
+
   var best: Choice? = none
   for contender in replace(edit waiting, []) {
+    invariant if best is some(choice) { choice.suits(rules, ledger) }
+
     rule = rules[contender.rule]
     outcome = attempt(rule, ledger.units, matches)
     if contender.refusal(rule, outcome, verdicts.used, ledger, matches) is some(skipped) {
