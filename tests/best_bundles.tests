@@ -1,0 +1,88 @@
+// Compares one offer's bundles, and what it says is missing, with a search of every possibility.
+
+import /src/cart { Line }
+import /src/offer { Bundle, Slot }
+import /src/selector { Selector }
+import ./drawn { DrawnLine, DrawnSlot, Few, most_placed, selects }
+import ./shop { deal, mugs, quote_for, teas }
+
+type SlotCount = Int where 1 <= it <= 3
+
+fn single_units(drawn_lines: [DrawnLine]) -> List<Line> {
+  drawn_lines.map(line => Line { ..line.line(), quantity: 1 })
+}
+
+// Returns the most that any choice of bundles saves, when the rewarded part of each costs `price`.
+// `chosen` has the units that fill the first places of the current bundle.
+fn best_saving(bundle: Bundle, price: Int, units: [Line], chosen: [Line] = []) -> Int {
+  places = bundle.slots.flat_map(slot => List.filled(slot.count, slot))
+  if chosen.size == places.size {
+    var prices = List<Int>()
+    for at, unit in chosen {
+      if not places[at].only_qualifies { prices.push(unit.price) }
+    }
+
+    worth = prices.sorted().first_items(bundle.cheapest else prices.size).sum()
+    return max(worth - price, 0) + best_saving(bundle, price, units)
+  }
+
+  var best = 0
+  for at, unit in units {
+    if not selects(places[chosen.size].items, unit) or units[..at].has(unit) { continue }
+    var rest = copy units, longer = copy chosen
+    longer.push(rest.remove(at))
+    best = max(best, best_saving(bundle, price, rest, longer))
+  }
+
+  best
+}
+
+fn expect_best(bundle: Bundle, price_choice: Few, units: [Line]) {
+  price = [0, 500, 1333, 2000][price_choice]
+  quote = quote_for([deal("deal", bundle, :fixed_price(price))], units)
+  expect quote.subtotal - quote.total == best_saving(bundle, price, units)
+}
+
+test "bundles at a fixed price save the most that they can, however their slots overlap" (
+  drawn_slots: [DrawnSlot; 3],
+  slot_count: SlotCount,
+  price: Few,
+  lines: [DrawnLine; 6],
+) {
+  slots = drawn_slots[..slot_count].map(slot => Slot { ..slot.slot(), only_qualifies: false })
+  expect_best(Bundle { slots }, price, single_units(lines))
+}
+
+test "so do bundles that reward only a part, if their slots don't overlap" (
+  drawn_slots: [DrawnSlot; 3],
+  slot_count: SlotCount,
+  cheapest: SlotCount,
+  price: Few,
+  lines: [DrawnLine; 6],
+) {
+  shelves = [teas, mugs, Selector { skus: ["book"] }]
+  var slots =
+    List.filled_by(slot_count, at => Slot { ..drawn_slots[at].slot(), items: shelves[at] })
+  slots[0].only_qualifies = false
+  expect_best(Bundle { slots, cheapest }, price, single_units(lines))
+}
+
+test "the units that are said to be missing are the fewest that complete a bundle" (
+  drawn_slots: [DrawnSlot; 3],
+  lines: [DrawnLine; 4],
+) {
+  slots = drawn_slots.map(slot => Slot { ..slot.slot(), only_qualifies: false })
+  offers = [deal("deal", Bundle { slots }, :amount_off(1))]
+  units = single_units(lines)
+
+  var added = List<Line>()
+  for reason in quote_for(offers, units).skipped.flat_map(skipped => skipped.reasons) {
+    :needs_units(gap) = reason else continue
+    items = slots[gap.slot].items
+    added.push(Line { sku: "new", price: 100, tags: items.tags, quantity: gap.count })
+  }
+
+  expect added.sum(line => line.quantity)
+    == slots.sum(slot => slot.count) - most_placed(slots, units)
+  if not added.is_empty() { expect quote_for(offers, units + added).used.size == 1 }
+}
