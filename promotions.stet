@@ -63,6 +63,10 @@ export fn Engine.quote(self, cart: Cart) -> Quote fails CartError {
   }
 }
 
+export fn offer_error_message(error: OfferError) -> Text { error.text() }
+
+export fn cart_error_message(error: CartError) -> Text { error.text() }
+
 // Returns the position that each of the sorted lines had before sorting.
 fn sorted_positions(lines: [Line]) -> List<Size> {
   var positions: List<Size> = List.filled_by(lines.size, at => at)

@@ -1,0 +1,2 @@
+#include "lib/promotions_rt.c"
+#include "lib/promotions_try.c"
