@@ -1,0 +1,107 @@
+package promotions
+
+import (
+	"fmt"
+	"math"
+	"math/rand/v2"
+	"testing"
+)
+
+const shelfCount = 12
+
+func shelf(n int) Selector { return Selector{Tags: []string{fmt.Sprint("shelf ", n%shelfCount)}} }
+
+// busyShop has five dozen offers, which all combine. Fewer priorities mean more comparing.
+func busyShop(priorities int) []Offer {
+	offers := make([]Offer, 60)
+	for i := range offers {
+		offer := Offer{ID: fmt.Sprint("offer ", i), Priority: i % priorities}
+		first, second := shelf(i/4), shelf(i/4+1)
+		switch i % 4 {
+		case 0:
+			offer.Target, offer.Reward = first, PercentOff(5)
+		case 1:
+			offer.Target, offer.Reward = everything, AmountOff(100)
+			offer.Threshold = &Threshold{everything, Cents(1000 * i)}
+		case 2:
+			offer.Target = Bundle{Slots: []Slot{{first, 3, false}}, Cheapest: 1}
+			offer.Reward = PercentOff(100)
+		case 3:
+			offer.Target = Bundle{Slots: []Slot{{everything, 1, false}, {first, 1, false}, {second, 1, false}}}
+			offer.Reward = FixedPrice(6000)
+		}
+		offers[i] = offer
+	}
+	return offers
+}
+
+func randomCart(lines, quantity int) Cart {
+	random := rand.New(rand.NewPCG(1, 2))
+	cart := Cart{Now: now}
+	for i := range lines {
+		cart.Lines = append(cart.Lines, Line{
+			SKU:      fmt.Sprint("sku ", i),
+			Price:    Cents(random.IntN(5000)),
+			Quantity: quantity,
+			Tags:     append(shelf(random.Int()).Tags, shelf(random.Int()).Tags...),
+		})
+	}
+	return cart
+}
+
+func expectToAddUp(t *testing.T, cart Cart, quote Quote) {
+	t.Helper()
+	taken := make([]Cents, len(quote.Units))
+	for at, discount := range quote.Discounts {
+		var shared Cents
+		for _, share := range discount.Shares {
+			shared += share.Amount
+			taken[share.Unit] += share.Amount
+			if discount.IsBundle {
+				expectEqual(t, quote.Units[share.Unit].Bundle, at)
+			}
+		}
+		expectEqual(t, shared, discount.Amount)
+	}
+	var total Cents
+	for at, unit := range quote.Units {
+		expectEqual(t, unit.Price, cart.Lines[unit.Line].Price-taken[at])
+		expectEqual(t, unit.Price >= 0, true)
+		total += unit.Price
+	}
+	expectEqual(t, total, quote.Total)
+}
+
+func TestTheLargestCartInAnyOrder(t *testing.T) {
+	engine := mustCompile(t, busyShop(1)...)
+	cart := randomCart(DefaultMaxUnits, 1)
+	quote := mustQuote(t, engine, cart)
+	expectToAddUp(t, cart, quote)
+
+	lines := cart.Lines
+	rand.New(rand.NewPCG(3, 4)).Shuffle(len(lines), func(i, j int) { lines[i], lines[j] = lines[j], lines[i] })
+	expectEqual(t, mustQuote(t, engine, cart).Total, quote.Total)
+}
+
+func TestTheDearestCart(t *testing.T) {
+	cart := randomCart(49, 1) // 49 divides the largest int64.
+	for i := range cart.Lines {
+		cart.Lines[i].Price = math.MaxInt64 / 49
+	}
+	quote := mustQuote(t, mustCompile(t, busyShop(1)...), cart)
+	expectEqual(t, quote.Subtotal, math.MaxInt64)
+	expectToAddUp(t, cart, quote)
+}
+
+func BenchmarkQuote(b *testing.B) {
+	for _, priorities := range []int{1, 10} {
+		for _, cart := range []Cart{randomCart(15, 2), randomCart(DefaultMaxUnits, 1)} {
+			b.Run(fmt.Sprintf("priorities=%d/lines=%d", priorities, len(cart.Lines)), func(b *testing.B) {
+				engine := mustCompile(b, busyShop(priorities)...)
+				for b.Loop() {
+					mustQuote(b, engine, cart)
+				}
+			})
+		}
+	}
+}
