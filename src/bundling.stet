@@ -14,6 +14,10 @@ pub data Layout {
   rewarded_worths: List<Int>,  // There's one for each basket, from the dearest.
 }
 
+pub fn Layout.saving(self, reward: Reward) -> Int {
+  @rewarded_worths.sum(worth => Int(reward.saving(worth)))
+}
+
 // The layout has an entry for each of these units, and if it's of bundles, only uses free ones.
 pub spec fn Layout.suits(self, units: [Unit], is_bundle: Bool) -> Bool {
   @places.size == units.size
@@ -73,7 +77,11 @@ pub fn Pool.best_layout(self, reward: Reward) -> Layout {
     count = (low + high).ceil_div(2)
   }
 
-  @lay_out(low) else panic("that many bundles are known to fill")
+  // In that second case, many bundles can split up dear units that would save more in just one.
+  found = @lay_out(low) else panic("that many bundles are known to fill")
+  if low == 1 { return found }
+  single = @lay_out(1) else panic("the pool has no gaps")
+  if single.saving(reward) > found.saving(reward) { single } else { found }
 }
 
 // Returns an upper bound, which is exact unless slots overlap.

@@ -63,7 +63,7 @@ fn available(units: [Unit], offer: Offer) -> List<Size> {
 }
 
 fn Plan.new(offer: Offer, take layout: Layout) -> Plan {
-  saving = layout.rewarded_worths.sum(worth => Int(offer.reward.saving(worth)))
+  saving = layout.saving(offer.reward)
   Plan { layout, saving: min(saving, offer.max_saving else saving) }
 }
 

@@ -35,6 +35,11 @@ test "cheap units aren't put in a bundle that would make them dearer" {
   expect prices(quote_for(offers, [mug(1000, 2), tea(100, 2)])) == [500, 500, 100, 100]
 }
 
+test "several bundles never save less than the dearest one alone" {
+  offers = [deal("pair", Bundle { slots: [slot(everything), slot(mugs)], cheapest: 1 }, free)]
+  expect savings(quote_for(offers, [mug(2000, 2), mug(500), tea(600, 3)])) == [("pair", 2000)]
+}
+
 test "a bundle takes the dearest units, and leaves the rest for the next" {
   offers = [
     deal("once", Bundle { ..two_teas, max_times: 1 }, :percent_off(5000), priority: 1),
