@@ -1,0 +1,104 @@
+// Checkout prints a tea shop's receipt. Each argument adds one unit to the cart:
+//
+//	checkout -coupon welcome sencha sencha assam teapot mug
+package main
+
+import (
+	"flag"
+	"fmt"
+	"os"
+	"slices"
+	"strings"
+	"time"
+
+	"shop/promotions"
+)
+
+func main() {
+	var coupons []string
+	flag.Func("coupon", "a coupon's `code`, which may be given several times", func(code string) error {
+		coupons = append(coupons, code)
+		return nil
+	})
+	flag.Parse()
+	if err := checkOut(flag.Args(), coupons); err != nil {
+		fmt.Fprintln(os.Stderr, err)
+		os.Exit(1)
+	}
+}
+
+func checkOut(skus, coupons []string) error {
+	// A server would compile once, and share the engine among its requests.
+	engine, err := promotions.Compile(offers)
+	if err != nil {
+		return err
+	}
+	defer engine.Close()
+
+	cart := promotions.Cart{Now: time.Now(), Coupons: coupons}
+	for _, sku := range skus {
+		product, ok := catalog[sku]
+		if !ok {
+			return fmt.Errorf("the shop doesn't sell %q", sku)
+		}
+		cart.Lines = append(cart.Lines, promotions.Line{SKU: sku, Price: product.price, Quantity: 1, Tags: product.tags})
+	}
+	quote, err := engine.Quote(cart)
+	if err != nil {
+		return err
+	}
+	printReceipt(cart, quote)
+	return nil
+}
+
+func printReceipt(cart promotions.Cart, quote promotions.Quote) {
+	const row = "%-10s %8s %8s\n"
+	for _, unit := range quote.Units {
+		fmt.Printf(row, cart.Lines[unit.Line].SKU, dollars(unit.ListPrice), dollars(unit.Price))
+	}
+	fmt.Printf(row, "Total", dollars(quote.Subtotal), dollars(quote.Total))
+
+	for _, used := range quote.Used {
+		fmt.Printf("Saved %s with %q\n", dollars(used.Saving), used.Offer)
+	}
+	for _, skipped := range quote.Skipped {
+		if skipped.IsNear {
+			fmt.Printf("Add %s for %q\n", missing(skipped), skipped.Offer)
+		}
+	}
+	for _, code := range quote.UnknownCoupons {
+		fmt.Printf("There's no coupon %q\n", code)
+	}
+}
+
+func missing(skipped promotions.SkippedOffer) string {
+	var parts []string
+	for _, reason := range skipped.Reasons {
+		switch reason := reason.(type) {
+		case promotions.NeedsSpend:
+			parts = append(parts, dollars(reason.Amount))
+		case promotions.NeedsUnits:
+			parts = append(parts, fmt.Sprint(reason.Count, " × ", slotName(skipped.Offer, reason.Slot)))
+		}
+	}
+	return strings.Join(parts, " and ")
+}
+
+func slotName(id string, slot int) string {
+	offer := offers[slices.IndexFunc(offers, func(o promotions.Offer) bool { return o.ID == id })]
+	var items promotions.Selector
+	switch target := offer.Target.(type) {
+	case promotions.Selector:
+		items = target
+	case promotions.Bundle:
+		items = target.Slots[slot].Items
+	}
+	if items.Everything {
+		return "any item"
+	}
+	return strings.Join(slices.Concat(items.SKUs, items.Tags), " or ")
+}
+
+func dollars(amount promotions.Cents) string {
+	return fmt.Sprintf("$%d.%02d", amount/100, amount%100)
+}
