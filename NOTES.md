@@ -13,3 +13,18 @@
 5. The order in which items were added to the cart never changes the total.
 6. Nobody gets an offer without meeting its conditions, beyond its limits, or together with one that it can't be combined with.
 7. Every offer is either used or explained.
+
+## Other rules that a user would notice
+- A percentage is rounded once for each discount, and half a cent goes to the shopper.
+- A discount's odd cents go to the units with the largest remainders. Ties between units, here and in bundles, go by SKU.
+- An offer that would save nothing isn't used, so it holds no units and shuts out no other offer. The same goes for bundles beyond an offer's saving limit.
+- A unit in a bundle can still get offers that aren't bundles, and a unit that costs nothing can still fill a slot.
+- If two units could each be a bundle's paid item or its reward, the cheaper one is the reward.
+- An offer's bundles may save less than the best arrangement would if their slots overlap and only part is rewarded, or if an amount off is more than some of them cost. Rounding can also cost a cent for each bundle.
+- A threshold counts the rewarded units too, unless its selector leaves them out.
+- Coupons ignore case and surrounding spaces, count once however often they're typed, and may unlock several offers. SKUs, tags, groups and ids have to match exactly.
+- An offer is near if it only lacks items or spend, and the cart already has a usable unit for it, some spend toward it, or its coupon.
+- Reasons describe the moment at which an offer was ruled out. Adding what's missing makes it eligible, but another offer may still go first and take its units or shut it out.
+- One invalid offer stops the whole list from compiling, and so does excluding an id that isn't in the list.
+- A line with a quantity of zero is ignored. A cart is refused if a price or a quantity is negative, or if its subtotal doesn't fit in 64 bits.
+- From Go, a cart with no time is refused, and so is a time outside the years 1 to 10000 or text that isn't UTF-8. A typed coupon that isn't UTF-8 is just unknown.
