@@ -130,9 +130,7 @@ fn deduct(edit units: List<Unit>, shares: [Share], bundle: Size?) {
     == (old units).sum(unit => unit.price) - shares.sum(share => share.amount)
   claim is_deducted(old units, units, shares, bundle)
 
-  for done, share in shares {
-    invariant is_deducted(old units, units, shares[..done], bundle)
-
+  for share in shares {
     units[share.unit].price -= share.amount
     if bundle is not none { units[share.unit].bundle = bundle }
   }

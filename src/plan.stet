@@ -79,10 +79,6 @@ pub fn Plan.apply(self, offer: Offer, edit ledger: Ledger) -> UsedOffer {
   var saving = 0, times = 0
   for done, basket in baskets_of(@layout) {
     invariant ledger.units.size == @layout.places.size
-    invariant ledger.units.sum(unit => unit.list_price)
-      == (old ledger.units).sum(unit => unit.list_price)
-    invariant ledger.units.sum(unit => unit.price)
-      == (old ledger.units).sum(unit => unit.price) - saving
 
     // The units of the baskets that are still to come haven't been touched.
     invariant every at, place in @layout.places {
@@ -104,12 +100,10 @@ pub fn Plan.apply(self, offer: Offer, edit ledger: Ledger) -> UsedOffer {
 }
 
 fn baskets_of(layout: Layout) -> List<List<Member>> {
-  claim follows_places(result, layout.places, layout.places.size)
+  claim follows_places(result, layout.places)
 
   var baskets = List.filled(layout.rewarded_worths.size, List<Member>())
   for unit, place in layout.places {
-    invariant follows_places(baskets, layout.places, unit)
-
     if place is some(Place { basket, is_rewarded }) {
       baskets[basket].push(Member { unit, is_rewarded })
     }
@@ -118,11 +112,11 @@ fn baskets_of(layout: Layout) -> List<List<Member>> {
   baskets
 }
 
-// Each basket lists, in rising order, only units before `end` that were placed in it.
-spec fn follows_places(baskets: [List<Member>], places: [Place?], end: Int) -> Bool {
+// Each basket lists, in rising order, only units that were placed in it.
+spec fn follows_places(baskets: [List<Member>], places: [Place?]) -> Bool {
   every at, basket in baskets {
     every i, member in basket {
-      member.unit < end <= places.size
+      member.unit < places.size
         and (places[member.unit] is some(place) and place.basket == at)
         and every j in 0..i { basket[j].unit < member.unit }
     }

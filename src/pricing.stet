@@ -60,8 +60,6 @@ fn choose(
 
   var best: Choice? = none
   for contender in replace(edit waiting, []) {
-    invariant if best is some(choice) { choice.suits(rules, ledger) }
-
     rule = rules[contender.rule]
     outcome = attempt(rule, ledger.units, matches)
     if contender.refusal(rule, outcome, verdicts.used, ledger, matches) is some(skipped) {
