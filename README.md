@@ -79,7 +79,7 @@ With 60 offers, a quote takes 0.1 to 0.3 ms for 30 units. For 10,000 it takes 50
 
 These hold for every quote that the Stet library returns, whatever the offers and the cart:
 
-- No unit fills two bundles.
+- No unit fills two of the quote's bundles, or two places in one.
 - No unit's price is below zero, or above its list price.
 - The shares of a discount add up to it exactly, and none is negative.
 - Each unit's price is its list price less its shares. The total is the sum of the units' prices, and also what the cart's lines cost less the discounts.
@@ -87,7 +87,7 @@ These hold for every quote that the Stet library returns, whatever the offers an
 
 ## What's only tested
 
-Which offers apply, and how much each takes off, is only tested. That covers selectors, conditions, priorities, limits on combining, rounding, the choice of units for a bundle, and the explanations. Generated shops are audited against their offers' terms, and one offer's bundles are compared with an exhaustive search. It's also only tested that each unit names the right line, and that splitting a line or reordering the offers changes no total. The Go package is only tested too, including from many goroutines at once.
+Which offers apply, and how much each takes off, is only tested. That covers selectors, conditions, priorities, limits on combining, rounding, the choice of units for a bundle, and the explanations. Generated shops are audited against their offers' terms, and one offer's bundles are compared with an exhaustive search. It's also only tested that a bundle offer's discounts are marked as bundles, that each unit names the right line, and that splitting a line or reordering the offers changes no total. The Go package is only tested too, including from many goroutines at once.
 
 Some indexes and sums are checked at run time. If a bug made one of those checks fail, that call would return `ErrAborted`.
 
