@@ -2,34 +2,23 @@
 
 import /promotions { Quote, compile }
 import /src/cart { Cart, Line }
+import /src/explanation { Reason }
 import /src/ledger { Discount }
 import /src/offer { Offer }
-import ./drawn { DrawnLine, DrawnOffer, most_placed, one_by_one, selects }
-
-type Visit { offers: [DrawnOffer; 6], lines: [DrawnLine; 5], has_coupon: Bool, is_member: Bool }
+import ./drawn { Visit, most_placed, one_by_one, selects }
 
 // A unit, partway through the replay.
 type Item { line: Line, price: Int, is_bundled: Bool = false }
-
-fn Visit.shop(self) -> List<Offer> { List.filled_by(@offers.size, at => @offers[at].offer(at)) }
-
-fn Visit.basket(self) -> Cart {
-  Cart {
-    lines: @lines.map(line => line.line()),
-    now: Moment.epoch(),
-    coupons: if @has_coupon { ["code"] } else { [] },
-    customer_tags: if @is_member { ["member"] } else { [] },
-  }
-}
 
 fn used_offers(quote: Quote, offers: [Offer]) -> List<Offer> {
   quote.used.flat_map(used => offers.filter(offer => offer.id == used.offer))
 }
 
-test "every offer is either used or explained" (visit: Visit) {
-  quote = compile(visit.shop()).quote(visit.basket())
+test "every offer is either used or explained" (seed: u64) {
+  Visit { offers, cart } = Visit(seed)
+  quote = compile(offers).quote(cart)
   ids = quote.used.map(used => used.offer) + quote.skipped.map(skipped => skipped.offer)
-  expect ids.sorted() == visit.shop().map(offer => offer.id)
+  expect ids.sorted() == offers.map(offer => offer.id)
   expect quote.discounts.size == quote.used.sum(used => used.times)
   for used in quote.used {
     own = quote.discounts.filter(discount => discount.offer == used.offer)
@@ -37,27 +26,29 @@ test "every offer is either used or explained" (visit: Visit) {
   }
 }
 
-test "offers that can't be combined never are" (visit: Visit) {
-  used = used_offers(compile(visit.shop()).quote(visit.basket()), visit.shop())
-  expect used.count(offer => offer.group is not none) <= 1
+test "offers that can't be combined never are" (seed: u64) {
+  Visit { offers, cart } = Visit(seed)
+  used = used_offers(compile(offers).quote(cart), offers)
   for offer in used {
+    if offer.group is not none { expect used.count(other => other.group == offer.group) == 1 }
     if offer.is_exclusive { expect used.size == 1 }
     expect used.all(other => other.id == offer.id or not offer.excludes.has(other.id))
   }
 }
 
-test "an offer is only used on its own terms" (visit: Visit) {
-  basket = visit.basket()
-  quote = compile(visit.shop()).quote(basket)
-  var items =
-    quote.units.map(unit => Item { line: basket.lines[unit.line], price: unit.list_price })
+test "an offer is only used on its own terms" (seed: u64) {
+  Visit { offers, cart } = Visit(seed)
+  quote = compile(offers).quote(cart)
+  var items = quote.units.map(unit => Item { line: cart.lines[unit.line], price: unit.list_price })
   var priority = Int.max_value(), before_priority = List<Item>()
-  for offer in used_offers(quote, visit.shop()) {
+  for offer in used_offers(quote, offers) {
     expect offer.priority <= priority
     if offer.priority < priority { (priority, before_priority) = (offer.priority, items) }
 
-    expect offer.coupon is none or visit.has_coupon
-    expect offer.customer_tag is none or visit.is_member
+    if offer.starts is some(starts) { expect starts <= cart.now }
+    if offer.ends is some(ends) { expect cart.now < ends }
+    if offer.coupon is some(code) { expect cart.coupons.has(" {code.upper_ascii()}") }
+    if offer.customer_tag is some(tag) { expect cart.customer_tags.has(tag) }
     if offer.threshold is some(threshold) {
       counted = before_priority.filter(item => selects(threshold.items, item.line))
       expect counted.sum(item => item.price) >= threshold.amount
@@ -98,19 +89,55 @@ fn replay(discount: Discount, offer: Offer, edit items: List<Item>) {
   }
 }
 
-test "every unit of every line is priced" (visit: Visit) {
-  basket = visit.basket()
-  quote = compile(visit.shop()).quote(basket)
-  for at, line in basket.lines {
+test "every unit of every line is priced" (seed: u64) {
+  Visit { offers, cart } = Visit(seed)
+  quote = compile(offers).quote(cart)
+  for at, line in cart.lines {
     own = quote.units.filter(unit => unit.line == at)
     expect own.size == line.quantity and own.all(unit => unit.list_price == line.price)
   }
 }
 
-test "splitting lines, and reordering them or the offers, changes nothing" (visit: Visit) {
-  basket = visit.basket()
-  quote = compile(visit.shop()).quote(basket)
-  split = Cart { ..basket, lines: one_by_one(basket.lines).reversed() }
-  other = compile(visit.shop().reversed()).quote(split)
+test "splitting lines, and reordering them or the offers, changes nothing" (seed: u64) {
+  Visit { offers, cart } = Visit(seed)
+  quote = compile(offers).quote(cart)
+  split = Cart { ..cart, lines: one_by_one(cart.lines).reversed() }
+  other = compile(offers.reversed()).quote(split)
   expect Quote { ..other, units: [] } == Quote { ..quote, units: [] }
+}
+
+// Without this, a change to the drawing could leave the other tests with nothing to audit.
+test "the drawn shops use every kind of offer, and give every kind of reason" {
+  var used = List<Offer>(), reasons = List<Reason>()
+  for seed in 0..200 {
+    Visit { offers, cart } = Visit(u64(seed))
+    quote = compile(offers).quote(cart)
+    used += used_offers(quote, offers)
+    reasons += quote.skipped.flat_map(skipped => skipped.reasons)
+  }
+
+  counts = [
+    used.count(offer => offer.starts is not none),
+    used.count(offer => offer.ends is not none),
+    used.count(offer => offer.coupon is not none),
+    used.count(offer => offer.customer_tag is not none),
+    used.count(offer => offer.threshold is not none),
+    used.count(offer => offer.max_saving is not none),
+    used.count(offer => offer.group is not none),
+    used.count(offer => not offer.excludes.is_empty()),
+    used.count(offer => offer.is_exclusive),
+    used.count(offer => offer.full_price_only),
+    used.count(offer => offer.is_bundle()),
+    reasons.count(reason => reason is :not_started),
+    reasons.count(reason => reason is :ended),
+    reasons.count(reason => reason is :needs_customer_tag(_)),
+    reasons.count(reason => reason is :needs_coupon),
+    reasons.count(reason => reason is :needs_spend(_)),
+    reasons.count(reason => reason is :conflicts_with(_)),
+    reasons.count(reason => reason is :needs_units(_)),
+    reasons.count(reason => reason is :units_taken_by(_)),
+    reasons.count(reason => reason is :no_saving),
+  ]
+
+  expect counts.all(count => count >= 5)
 }
