@@ -5,7 +5,8 @@ import /src/cart { Cart, Line }
 import /src/explanation { Reason }
 import /src/ledger { Discount }
 import /src/offer { Offer }
-import ./drawn { Visit, most_placed, one_by_one, selects }
+import ./drawn { Visit }
+import ./plain { arrangements, most_placed, one_by_one, rewarded_worth, saving_of, selects }
 
 // A unit, partway through the replay.
 type Item { line: Line, price: Int, is_bundled: Bool = false }
@@ -60,12 +61,41 @@ test "an offer is only used on its own terms" (seed: u64) {
       expect own.size <= most
     }
 
-    for discount in own { replay(discount, offer, edit items) }
+    var allowance = offer.max_saving else Int.max_value()
+    for discount in own {
+      savings = worths(discount, offer, items).map(worth => saving_of(offer.reward, worth))
+      expect savings.any(saving => discount.amount == min(saving, allowance))
+      allowance -= discount.amount
+      replay(discount, offer, edit items)
+    }
   }
 
   expect items.map(item => item.price) == quote.units.map(unit => unit.price)
   expect items.map(item => item.is_bundled) == quote.units.map(unit => unit.bundle is not none)
 }
+
+// Returns what the discount's rewarded units could cost. A bundle may have several arrangements.
+fn worths(discount: Discount, offer: Offer, items: [Item]) -> List<Int> {
+  match offer.target {
+    :items(selector) => [
+      usable(offer, items).sum(unit => if selects(selector, unit) { unit.price } else { 0 }),
+    ]
+    :bundles(bundle) => {
+      units = discount.shares.map(share => items[share.unit].at_current_price())
+      arrangements(bundle.slots, units).map(each => rewarded_worth(bundle, units, each))
+    }
+  }
+}
+
+// Returns the units that the offer may still use, at their current prices.
+fn usable(offer: Offer, items: [Item]) -> List<Line> {
+  var free = copy items
+  if offer.is_bundle() or offer.full_price_only { free.retain(item => not item.is_bundled) }
+  if offer.full_price_only { free.retain(item => item.price == item.line.price) }
+  free.map(item => item.at_current_price())
+}
+
+fn Item.at_current_price(self) -> Line { Line { ..@line, price: @price, quantity: 1 } }
 
 fn replay(discount: Discount, offer: Offer, edit items: List<Item>) {
   lines = discount.shares.map(share => items[share.unit].line)

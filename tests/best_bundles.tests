@@ -3,7 +3,8 @@
 import /src/cart { Line }
 import /src/offer { Bundle, Slot }
 import /src/selector { Selector }
-import ./drawn { DrawnLine, DrawnSlot, Few, most_placed, selects }
+import ./drawn { DrawnLine, DrawnSlot, Few }
+import ./plain { most_placed, selects }
 import ./shop { deal, mugs, quote_for, teas }
 
 type SlotCount = Int where 1 <= it <= 3

@@ -147,28 +147,3 @@ fn draw_limit(edit rng: Rng) -> Int? {
 fn draw_moment(edit rng: Rng) -> Moment { Moment.epoch() + 1us * rng.below(3) }
 
 pub fn pick<T: Copy>(edit rng: Rng, choices: [T]) -> T { choices[rng.below(choices.size)] }
-
-// A plain version of what the selector index does.
-pub fn selects(selector: Selector, line: Line) -> Bool {
-  if selector.except_skus.has(line.sku) { return false }
-  if line.tags.any(tag => selector.except_tags.has(tag)) { return false }
-  selector.everything or selector.skus.has(line.sku) or line.tags.any(tag => selector.tags.has(tag))
-}
-
-// Returns the most of these units that the slots can hold, by trying every assignment.
-pub fn most_placed(slots: [Slot], units: [Line]) -> Int {
-  unit = units.first() else return 0
-  var most = most_placed(slots, units[1..])
-  for at, slot in slots {
-    if slot.count == 0 or not selects(slot.items, unit) { continue }
-    var rest = copy slots
-    rest[at].count -= 1
-    most = max(most, 1 + most_placed(rest, units[1..]))
-  }
-
-  most
-}
-
-pub fn one_by_one(lines: [Line]) -> List<Line> {
-  lines.flat_map(line => List.filled(line.quantity, Line { ..line, quantity: 1 }))
-}

@@ -1,0 +1,65 @@
+// Slow and obvious versions of the rules, which share no code with the library.
+
+import /src/cart { Line }
+import /src/offer { Bundle, Reward, Slot }
+import /src/selector { Selector }
+
+// A plain version of what the selector index does.
+pub fn selects(selector: Selector, line: Line) -> Bool {
+  if selector.except_skus.has(line.sku) { return false }
+  if line.tags.any(tag => selector.except_tags.has(tag)) { return false }
+  selector.everything or selector.skus.has(line.sku) or line.tags.any(tag => selector.tags.has(tag))
+}
+
+// Returns the most of these units that the slots can hold, by trying every assignment.
+pub fn most_placed(slots: [Slot], units: [Line]) -> Int {
+  unit = units.first() else return 0
+  var most = most_placed(slots, units[1..])
+  for at, slot in slots {
+    if slot.count == 0 or not selects(slot.items, unit) { continue }
+    var rest = copy slots
+    rest[at].count -= 1
+    most = max(most, 1 + most_placed(rest, units[1..]))
+  }
+
+  most
+}
+
+pub fn one_by_one(lines: [Line]) -> List<Line> {
+  lines.flat_map(line => List.filled(line.quantity, Line { ..line, quantity: 1 }))
+}
+
+pub fn saving_of(reward: Reward, worth: Int) -> Int {
+  match reward {
+    :percent_off(basis_points) => Int((i128(worth) * basis_points + 5000) / 10_000)
+    :amount_off(amount) => if amount > worth { worth } else { amount }
+    :fixed_price(price) => if price > worth { 0 } else { worth - price }
+  }
+}
+
+// Returns every way to put all of these units in the slots, as the slot of each unit.
+pub fn arrangements(slots: [Slot], units: [Line]) -> List<List<Size>> {
+  unit = units.last() else return [[]]
+  var all = List<List<Size>>()
+  for start in arrangements(slots, units[..units.size - 1]) {
+    for at, slot in slots {
+      if selects(slot.items, unit) and start.count(each => each == at) < slot.count {
+        var longer = copy start
+        longer.push(at)
+        all.push(longer)
+      }
+    }
+  }
+
+  all
+}
+
+// Returns what the rewarded units cost, in one arrangement of a bundle.
+pub fn rewarded_worth(bundle: Bundle, units: [Line], arrangement: [Size]) -> Int {
+  var prices = List<Int>()
+  for at, slot in arrangement {
+    if not bundle.slots[slot].only_qualifies { prices.push(units[at].price) }
+  }
+
+  prices.sorted().first_items(bundle.cheapest else prices.size).sum()
+}
