@@ -1,15 +1,14 @@
 // Audits the quotes of generated shops, by replaying their discounts from the list prices.
 
 import /promotions { Quote, compile }
-import /src/cart { Cart, Line }
+import /src/cart { Cart }
 import /src/explanation { Reason }
 import /src/ledger { Discount }
 import /src/offer { Offer }
 import ./drawn { Visit }
-import ./plain { arrangements, most_placed, one_by_one, rewarded_worth, saving_of, selects }
-
-// A unit, partway through the replay.
-type Item { line: Line, price: Int, is_bundled: Bool = false }
+import ./plain {
+  Item, arrangements, most_placed, one_by_one, rewarded_worth, saving_of, selects, usable,
+}
 
 fn used_offers(quote: Quote, offers: [Offer]) -> List<Offer> {
   quote.used.flat_map(used => offers.filter(offer => offer.id == used.offer))
@@ -86,16 +85,6 @@ fn worths(discount: Discount, offer: Offer, items: [Item]) -> List<Int> {
     }
   }
 }
-
-// Returns the units that the offer may still use, at their current prices.
-fn usable(offer: Offer, items: [Item]) -> List<Line> {
-  var free = copy items
-  if offer.is_bundle() or offer.full_price_only { free.retain(item => not item.is_bundled) }
-  if offer.full_price_only { free.retain(item => item.price == item.line.price) }
-  free.map(item => item.at_current_price())
-}
-
-fn Item.at_current_price(self) -> Line { Line { ..@line, price: @price, quantity: 1 } }
 
 fn replay(discount: Discount, offer: Offer, edit items: List<Item>) {
   lines = discount.shares.map(share => items[share.unit].line)

@@ -1,7 +1,7 @@
 // Slow and obvious versions of the rules, which share no code with the library.
 
 import /src/cart { Line }
-import /src/offer { Bundle, Reward, Slot }
+import /src/offer { Bundle, Offer, Reward, Slot }
 import /src/selector { Selector }
 
 // A plain version of what the selector index does.
@@ -62,4 +62,29 @@ pub fn rewarded_worth(bundle: Bundle, units: [Line], arrangement: [Size]) -> Int
   }
 
   prices.sorted().first_items(bundle.cheapest else prices.size).sum()
+}
+
+// A unit, partway through a replay of a quote's discounts.
+pub data Item { line: Line, price: Int, is_bundled: Bool = false }
+
+// Returns the units that the offer may still use, at their current prices.
+pub fn usable(offer: Offer, items: [Item]) -> List<Line> {
+  var free = copy items
+  if offer.is_bundle() or offer.full_price_only { free.retain(item => not item.is_bundled) }
+  if offer.full_price_only { free.retain(item => item.price == item.line.price) }
+  free.map(item => item.at_current_price())
+}
+
+pub fn Item.at_current_price(self) -> Line { Line { ..@line, price: @price, quantity: 1 } }
+
+// Returns how many places no choice of these units can fill. By Hall's theorem, that's the most
+// that any set of slots needs beyond the units that fit one of them.
+pub fn unfilled(slots: [Slot], units: [Line]) -> Int {
+  var sets: List<List<Slot>> = [[]]
+  for slot in slots { sets += sets.map(set => set + [slot]) }
+  shortfalls = sets.map(set => {
+    set.sum(slot => slot.count) - units.count(unit => set.any(slot => selects(slot.items, unit)))
+  })
+
+  shortfalls.max() else 0
 }

@@ -1,0 +1,172 @@
+// Follows each generated quote from one offer to the next, and decides for itself which offer
+// should go next, which ones are ruled out, and why.
+
+import /promotions { Quote, compile }
+import /src/cart { Cart, Line }
+import /src/explanation { Gap, Reason, SkippedOffer }
+import /src/ledger { Discount }
+import /src/offer { Offer, Slot }
+import ./drawn { Visit }
+import ./plain { Item, saving_of, selects, unfilled, usable }
+import ./shop { quote_for, slot }
+
+type Referee { cart: Cart, quote: Quote, items: List<Item>, used: List<Offer> = [] }
+
+test "an offer applies whenever it can, the best goes first, and every reason is true" (seed: u64) {
+  Visit { offers, cart } = Visit(seed)
+  quote = compile(offers).quote(cart)
+  items = quote.units.map(unit => Item { line: cart.lines[unit.line], price: unit.list_price })
+  var referee = Referee { cart, quote, items }
+  for priority in [1, 0, -1] {
+    referee.follow(offers.filter(offer => offer.priority == priority))
+  }
+
+  expect referee.used.size == quote.used.size
+  expect quote.unknown_coupons
+    == cart.coupons.filter(typed => not offers.any(offer => unlocks(typed, offer)))
+}
+
+// Follows the offers of one priority, which are in order of their ids.
+fn Referee.follow(edit self, offers: [Offer]) {
+  at_start = @items
+  var waiting = copy offers
+  loop {
+    for offer in replace(edit waiting, []) {
+      match @verdict(offer, spend(offer, at_start)) {
+        some(skipped) => expect @quote.skipped.filter(each => each.offer == offer.id) == [skipped]
+        none => waiting.push(offer)
+      }
+    }
+
+    best = waiting.find_min_by(offer => (-@saving(offer), offer.id[..])) else return
+    @apply(waiting.remove(best))
+  }
+}
+
+fn Referee.apply(edit self, offer: Offer) {
+  next = @quote.used.get(@used.size)
+  expect next?.offer == offer.id and next?.saving == @saving(offer)
+  for discount in @discounts_of(offer) {
+    for share in discount.shares {
+      @items[share.unit].price -= share.amount
+      if offer.is_bundle() { @items[share.unit].is_bundled = true }
+    }
+  }
+
+  @used.push(offer)
+}
+
+fn Referee.discounts_of(self, offer: Offer) -> List<Discount> {
+  @quote.discounts.filter(discount => discount.offer == offer.id)
+}
+
+// Returns what the quote should say if the offer is ruled out now, or none if it could still apply.
+fn Referee.verdict(self, offer: Offer, spent: Int) -> SkippedOffer? {
+  has_coupon = @cart.coupons.any(typed => unlocks(typed, offer))
+  var reasons = List<Reason>()
+  if @cart.now < (offer.starts else @cart.now) { reasons.push(:not_started) }
+  if offer.ends is some(ends) and not @cart.now < ends { reasons.push(:ended) }
+  if offer.customer_tag is some(tag) and not @cart.customer_tags.has(tag) {
+    reasons.push(:needs_customer_tag(tag))
+  }
+
+  if offer.coupon is not none and not has_coupon { reasons.push(:needs_coupon) }
+  is_open = reasons.is_empty()
+
+  lacking = (offer.threshold?.amount else 0) - spent
+  if lacking > 0 { reasons.push(:needs_spend(lacking)) }
+
+  rivals = @used.filter(other => are_rivals(offer, other))
+  reasons += rivals.map(other => Reason.conflicts_with(other.id))
+
+  shortage = @shortage(offer)
+  saves_nothing = shortage.is_empty() and @saving(offer) == 0
+  reasons += shortage
+  if saves_nothing { reasons.push(:no_saving) }
+  if reasons.is_empty() { return none }
+
+  has_unit =
+    usable(offer, @items).any(unit => slots_of(offer).any(slot => selects(slot.items, unit)))
+  is_near =
+    is_open and rivals.is_empty() and not saves_nothing and (has_unit or spent > 0 or has_coupon)
+  SkippedOffer { offer: offer.id, reasons, is_near }
+}
+
+// Returns the reasons that are about missing units. Where slots overlap, several sets of gaps can
+// be right, so this takes the quote's own, after checking that they're the fewest that would do.
+fn Referee.shortage(self, offer: Offer) -> List<Reason> {
+  slots = slots_of(offer)
+  units = usable(offer, @items)
+  if unfilled(slots, units) == 0 { return [] }
+
+  var reasons = List<Reason>(), rest = copy slots, short = List<Slot>()
+  for skipped in @quote.skipped.filter(each => each.offer == offer.id) {
+    for reason in skipped.reasons {
+      :needs_units(Gap { slot: at, count }) = reason else continue
+      expect 0 < count <= rest[at].count
+      rest[at].count -= count
+      short.push(slots[at])
+      reasons.push(reason)
+    }
+  }
+
+  expect unfilled(rest, units) == 0
+  expect slots.sum(slot => slot.count) - rest.sum(slot => slot.count) == unfilled(slots, units)
+
+  for other in @used {
+    taken = @units_withheld(other, offer)
+    if taken.any(unit => short.any(slot => selects(slot.items, unit))) {
+      reasons.push(:units_taken_by(other.id))
+    }
+  }
+
+  reasons
+}
+
+// Returns the units that an offer couldn't use, if `other` had been the only one before it.
+fn Referee.units_withheld(self, other: Offer, offer: Offer) -> List<Line> {
+  @discounts_of(other).flat_map(discount => discount.shares).filter_map(share => {
+    line = @items[share.unit].line
+    item = Item { line, price: line.price - share.amount, is_bundled: other.is_bundle() }
+    if usable(offer, [item]).is_empty() { line } else { none }
+  })
+}
+
+// Returns what the offer would save now. For bundles that's what the library gives when the offer
+// is by itself, which best_bundles.tests checks.
+fn Referee.saving(self, offer: Offer) -> Int {
+  units = usable(offer, @items)
+  uncapped = match offer.target {
+    :items(selector) => {
+      saving_of(offer.reward, units.filter(unit => selects(selector, unit)).sum(unit => unit.price))
+    }
+    :bundles(_) => {
+      alone = quote_for([Offer { id: "alone", target: offer.target, reward: offer.reward }], units)
+      alone.subtotal - alone.total
+    }
+  }
+
+  min(uncapped, offer.max_saving else uncapped)
+}
+
+fn slots_of(offer: Offer) -> List<Slot> {
+  match offer.target {
+    :items(selector) => [slot(selector)]
+    :bundles(bundle) => bundle.slots
+  }
+}
+
+fn spend(offer: Offer, items: [Item]) -> Int {
+  threshold = offer.threshold else return 0
+  items.filter(item => selects(threshold.items, item.line)).sum(item => item.price)
+}
+
+fn unlocks(typed: Str, offer: Offer) -> Bool { offer.coupon == typed.trim().lower_ascii() }
+
+fn are_rivals(a: Offer, b: Offer) -> Bool {
+  if a.is_exclusive or b.is_exclusive or a.excludes.has(b.id) or b.excludes.has(a.id) {
+    return true
+  }
+
+  a.group is some(group) and b.group == group
+}
