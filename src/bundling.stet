@@ -1,39 +1,54 @@
 // Decides how many bundles of one offer to make, and which units fill each of them.
 
 import ./explanation { Gap }
-import ./ledger { Unit }
+import ./ledger { Cents, Unit }
 import ./matching { Matching }
 import ./offer { Bundle, Reward }
 
-// A basket is the units that one discount is spread over, such as one bundle. The discount is
-// worked out from the prices of just the rewarded ones.
-pub data Place { basket: Size, is_rewarded: Bool }
+// A unit's place in a basket, and what it costs now. An offer that isn't a bundle has just slot 0.
+pub data Seat { unit: Size, slot: Size, price: Cents }
 
-pub data Layout {
-  places: List<Place?>,        // There's one for each of the cart's units.
-  rewarded_worths: List<Int>,  // There's one for each basket, from the dearest.
-}
+// The units that one discount is spread over, such as one bundle. The discount is worked out from
+// `worth`, which is what just the rewarded ones cost.
+pub data Basket { seats: List<Seat>, worth: Cents }
+
+// The baskets go from the dearest.
+pub data Layout { baskets: List<Basket> }
 
 pub fn Layout.saving(self, reward: Reward) -> Int {
-  @rewarded_worths.sum(worth => Int(reward.saving(worth)))
+  @baskets.sum(basket => Int(reward.saving(basket.worth)))
 }
 
-// The layout has an entry for each of these units, and if it's of bundles, only uses free ones.
+fn Layout.worth(self) -> Int { @baskets.sum(basket => Int(basket.worth)) }
+
+// No unit has two seats, the prices are those of these units, and bundles only use free ones.
 pub spec fn Layout.suits(self, units: [Unit], is_bundle: Bool) -> Bool {
-  @places.size == units.size
-    and if is_bundle {
-      every at, place in @places { place is none or units[at].bundle is none }
-    }
+  every at, basket in @baskets {
+    basket.worth <= basket.seats.sum(seat => seat.price)
+      and basket.seats.all_distinct(seat => seat.unit)
+      and (every earlier in 0..at { are_apart(@baskets[earlier].seats, basket.seats) })
+      and every seat in basket.seats {
+        seat.unit < units.size
+          and seat.price == units[seat.unit].price
+          and (not is_bundle or units[seat.unit].bundle is none)
+      }
+  }
+}
+
+pub spec fn are_apart(some_seats: [Seat], others: [Seat]) -> Bool {
+  every seat in some_seats {
+    every other in others { seat.unit != other.unit }
+  }
 }
 
 // The units that could go in a bundle.
 pub type Pool {
   bundle: read Bundle,
-  pub readonly units: [Unit],
+  units: [Unit],
+  fits_by_line: [List<Size>],
   candidates: List<Size>,  // These are positions in `units`, from the dearest.
   fits: List<[Size]>,      // The slots that each candidate fits.
 }
-  claim every at in @candidates { at < @units.size and @units[at].bundle is none }
 
 pub fn Pool.new(
   bundle: Bundle,
@@ -41,18 +56,16 @@ pub fn Pool.new(
   available: [Size],
   fits_by_line: [List<Size>],
 ) -> Pool {
-  claim result.units == units
-
   var candidates = available.filter(at => units[at].bundle is none)
   candidates.retain(at => not fits_by_line[units[at].line].is_empty())
   candidates.sort_by_int(at => -units[at].price)
   fits = candidates.map(at => fits_by_line[units[at].line][..])
-  Pool { bundle, units, candidates, fits }
+  Pool { bundle, units, fits_by_line, candidates, fits }
 }
 
 // Returns the fewest units that would complete one bundle.
 pub fn Pool.gaps(self) -> List<Gap> {
-  matching = @match_units(1)
+  matching = @match_units(1, @fits)
   var gaps = List<Gap>()
   for slot in 0..@bundle.slots.size {
     count = matching.room_in(slot)
@@ -68,8 +81,6 @@ pub fn Pool.gaps(self) -> List<Gap> {
 // the best count. When only part is, and slots overlap, it finds a count that one more won't
 // improve.
 pub fn Pool.best_layout(self, reward: Reward) -> Layout {
-  claim result.suits(@units, true)
-
   var low = 1, high = @most_bundles()
   var count = high  // Usually every bundle pays, so that's tried first.
   while low < high {
@@ -97,37 +108,88 @@ fn Pool.most_bundles(self) -> Int {
 fn Pool.last_one_pays(self, count: Int, reward: Reward) -> Bool {
   including = @lay_out(count) else return false
   excluding = @lay_out(count - 1) else panic("fewer bundles are easier to fill")
-  added = including.rewarded_worths.sum() - excluding.rewarded_worths.sum()
+  added = including.worth() - excluding.worth()
   added > 0 and reward.saving(added) > 0
 }
 
 // Fills this many bundles with the dearest units that can, or returns none if there are too few.
 fn Pool.lay_out(self, count: Int) -> Layout? {
-  claim if result is some(layout) { layout.suits(@units, true) }
-
-  matching = @match_units(count)
+  matching = @match_units(count, @fits)
   if not matching.is_full() { return none }
 
-  var places: List<Place?> = List.filled(@units.size, none)
-  var rewarded_worths = List.filled(count, 0), rewarded_counts = List.filled(count, 0)
-  var unplaced = @bundle.slots.map(slot => slot.count * count)
+  var baskets = List<Basket>()
+  for seats in take @deal(count, matching.slot_of) { baskets.push(@basket_of(seats)) }
+  Layout { baskets }
+}
 
-  // Going backward meets each bundle's cheapest units first.
+// Deals each slot's units out to the bundles, so that the first bundle gets its dearest ones. Each
+// bundle's seats go from the cheapest.
+fn Pool.deal(self, count: Int, slot_of: [Size?]) -> List<List<Seat>> {
+  var bundles = List.filled(count, List<Seat>())
+  var unplaced = @bundle.slots.map(slot => slot.count * count)
   for candidate, unit in reverse @candidates {
-    slot = matching.slot_of[candidate] else continue
+    slot = slot_of[candidate] else continue
     unplaced[slot] -= 1
-    basket = unplaced[slot] / @bundle.slots[slot].count
-    is_rewarded = @bundle.rewards_next(slot, rewarded_counts[basket])
-    places[unit] = Place { basket, is_rewarded }
-    if is_rewarded {
-      rewarded_counts[basket] += 1
-      rewarded_worths[basket] += @units[unit].price
+    bundles[unplaced[slot] / @bundle.slots[slot].count].push(Seat {
+      unit,
+      slot,
+      price: @units[unit].price,
+    })
+  }
+
+  bundles
+}
+
+fn Pool.basket_of(self, take seats: List<Seat>) -> Basket {
+  if @may_reward_too_much(seats) { @reward_the_cheapest(edit seats) }
+
+  var worth = 0, rewarded_count = 0
+  for seat in seats {
+    if @bundle.rewards_next(seat.slot, rewarded_count) {
+      rewarded_count += 1
+      worth += seat.price
     }
   }
 
-  Layout { places, rewarded_worths }
+  Basket { seats, worth }
 }
 
-fn Pool.match_units(self, count: Int) -> Matching {
-  Matching(@bundle.slots.map(slot => slot.count), count, @fits)
+// Says whether a unit that only qualifies might trade roles with a dearer one. It's rare, since the
+// slots that only qualify get first pick, but making room for a later unit can undo that.
+fn Pool.may_reward_too_much(self, seats: [Seat]) -> Bool {
+  paid = seats.first_where(seat => @only_qualifies(seat.slot) and @could_change_roles(seat))
+    else return false
+  seats.any(
+    seat => seat.price > paid.price and not @only_qualifies(seat.slot) and @could_change_roles(seat)
+  )
+}
+
+fn Pool.could_change_roles(self, seat: Seat) -> Bool {
+  @slots_for(seat).any(slot => @only_qualifies(slot) != @only_qualifies(seat.slot))
+}
+
+// From the cheapest unit up, holds each to the rewarded slots if the bundle can still be filled.
+fn Pool.reward_the_cheapest(self, edit seats: List<Seat>) {
+  var fits = seats.map(seat => copy @slots_for(seat))
+  for at in 0..seats.size {
+    fits[at].retain(slot => not @only_qualifies(slot))
+    if not @only_qualifies(seats[at].slot) { continue }
+
+    matching = @match_units(1, fits.map(slots => slots[..]))
+    if matching.is_full() {
+      for i, edit seat in seats {
+        seat.slot = matching.slot_of[i] else panic("there are as many places as units")
+      }
+    } else {
+      fits[at] = @slots_for(seats[at])
+    }
+  }
+}
+
+fn Pool.slots_for(self, seat: Seat) -> [Size] { @fits_by_line[@units[seat.unit].line] }
+
+fn Pool.only_qualifies(self, slot: Size) -> Bool { @bundle.slots[slot].only_qualifies }
+
+fn Pool.match_units(self, count: Int, fits: [[Size]]) -> Matching {
+  Matching(@bundle.slots.map(slot => slot.count), count, fits)
 }

@@ -1,8 +1,8 @@
 // Works out what one offer would do to a cart, and does it if that offer is chosen.
 
-import ./bundling { Layout, Place, Pool }
+import ./bundling { Basket, Layout, Pool, Seat }
 import ./explanation { Gap, UsedOffer }
-import ./ledger { Ledger, Unit, price_at, prices_are_in_range }
+import ./ledger { Ledger, Unit }
 import ./offer { Bundle, Offer }
 import ./rulebook { Rule }
 import ./selector { Matches }
@@ -10,8 +10,6 @@ import ./selector { Matches }
 pub data Plan { layout: Layout, saving: Int }
 
 pub type Attempt = planned(Plan) | short(List<Gap>)
-
-type Member { unit: Size, is_rewarded: Bool }
 
 pub fn attempt(rule: Rule, units: [Unit], matches: Matches) -> Attempt {
   claim if result is :planned(plan) { plan.layout.suits(units, rule.offer.is_bundle()) }
@@ -29,10 +27,9 @@ fn attempt_sale(rule: Rule, units: [Unit], matches: Matches) -> Attempt {
     available(units, rule.offer).filter(at => matches.selects(rule.selectors[0], units[at].line))
   if members.is_empty() { return :short([Gap { slot: 0, count: 1 }]) }
 
-  var places: List<Place?> = List.filled(units.size, none)
-  for member in members { places[member] = Place { basket: 0, is_rewarded: true } }
-  worth = members.sum(member => units[member].price)
-  :planned(Plan(rule.offer, Layout { places, rewarded_worths: [worth] }))
+  seats = members.map(unit => Seat { unit, slot: 0, price: units[unit].price })
+  basket = Basket { seats, worth: seats.sum(seat => Int(seat.price)) }
+  :planned(Plan(rule.offer, Layout { baskets: [basket] }))
 }
 
 fn attempt_bundles(rule: Rule, bundle: Bundle, units: [Unit], matches: Matches) -> Attempt {
@@ -77,55 +74,19 @@ pub fn Plan.apply(self, offer: Offer, edit ledger: Ledger) -> UsedOffer {
     == (old ledger.units).sum(unit => unit.price) - result.saving
 
   var saving = 0, times = 0
-  for done, basket in baskets_of(@layout) {
-    invariant ledger.units.size == @layout.places.size
-
-    // The units of the baskets that are still to come haven't been touched.
-    invariant every at, place in @layout.places {
-      if place is some(later) and later.basket >= done {
-        ledger.units[at] == (old ledger.units)[at]
-      }
-    }
-
-    worth = rewarded_worth(basket, ledger.units)
-    amount = min(offer.reward.saving(worth), @saving - saving)
+  for basket in @layout.baskets {
+    amount = min(offer.reward.saving(basket.worth), @saving - saving)
     if amount > 0 {
-      ledger.grant(offer.id, amount, basket.map(member => member.unit), offer.is_bundle())
+      ledger.grant(
+        offer.id,
+        amount,
+        basket.seats.map(seat => seat.unit).sorted(),
+        offer.is_bundle(),
+      )
       saving += amount
       times += 1
     }
   }
 
   UsedOffer { offer: offer.id, saving, times }
-}
-
-fn baskets_of(layout: Layout) -> List<List<Member>> {
-  claim follows_places(result, layout.places)
-
-  var baskets = List.filled(layout.rewarded_worths.size, List<Member>())
-  for unit, place in layout.places {
-    if place is some(Place { basket, is_rewarded }) {
-      baskets[basket].push(Member { unit, is_rewarded })
-    }
-  }
-
-  baskets
-}
-
-// Each basket lists, in rising order, only units that were placed in it.
-spec fn follows_places(baskets: [List<Member>], places: [Place?]) -> Bool {
-  every at, basket in baskets {
-    every i, member in basket {
-      member.unit < places.size
-        and (places[member.unit] is some(place) and place.basket == at)
-        and every j in 0..i { basket[j].unit < member.unit }
-    }
-  }
-}
-
-fn rewarded_worth(basket: [Member], units: [Unit]) -> Int {
-  proved require prices_are_in_range(units), every member in basket { member.unit < units.size }
-  claim result <= basket.map(member => member.unit).sum(unit => price_at(units, unit))
-
-  basket.sum(member => if member.is_rewarded { units[member.unit].price } else { 0 })
 }

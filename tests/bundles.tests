@@ -25,6 +25,12 @@ test "of two units that could each be the gift, the cheaper one is" {
   expect savings(quote) == [("bogo", 900)]
 }
 
+test "it still is after a unit has been moved to make room" {
+  slots = [Slot { items: everything, only_qualifies: true }, slot(teas), slot(mugs)]
+  quote = quote_for([deal("gifts", Bundle { slots }, free)], [mug(1000), tea(900), tea(100)])
+  expect savings(quote) == [("gifts", 1100)]
+}
+
 test "a wide slot gives up a unit that a narrow one needs" {
   offers = [deal("set", Bundle { slots: [slot(everything), slot(mugs)] }, :fixed_price(1000))]
   expect quote_for(offers, [mug(900), tea(300)]).total == 1000

@@ -1,0 +1,83 @@
+// Draws bundles whose slots overlap and that reward only a part, and compares them with a search of
+// every arrangement. Each unit's price is a different power of two, so a sum says which units it
+// has.
+
+import random
+import /promotions { Quote }
+import /src/cart { Line }
+import /src/offer { Bundle, Offer, Reward }
+import ./drawn { draw_bundle, draw_line, draw_reward }
+import ./plain { arrangements, rewarded_worth, saving_of }
+import ./shop { deal, quote_for }
+
+type Case { bundle: Bundle, reward: Reward, units: List<Line> }
+
+fn Case.new(seed: u64) -> Case {
+  var rng = random.new(seed), prices: List<Int> = [20, 40, 80, 160, 320, 640, 1280, 2560]
+  rng.shuffle(edit prices)
+  units = prices[rng.below(5)..].map(price => Line { ..draw_line(edit rng), price, quantity: 1 })
+  Case { bundle: draw_bundle(edit rng), reward: draw_reward(edit rng), units }
+}
+
+fn Case.quote(self, reward: Reward) -> Quote { quote_for([deal("deal", @bundle, reward)], @units) }
+
+// Returns what the reward could be on, for each arrangement of these units as one bundle.
+fn Case.worths(self, units: [Line]) -> List<Int> {
+  arrangements(@bundle.slots, units).map(each => rewarded_worth(@bundle, units, each))
+}
+
+test "if two units could each be the paid item or the reward, the cheaper one is the reward" (
+  seed: u64,
+) {
+  case = Case(seed)
+  quote = case.quote(:percent_off(10_000))
+  for discount in quote.discounts {
+    units = discount.shares.map(share => case.units[quote.units[share.unit].line])
+    worths = case.worths(units)
+    expect worths.has(discount.amount)
+
+    // The prices' bits say which units are rewarded.
+    rewarded = units.filter(unit => (discount.amount / 20) & (unit.price / 20) != 0)
+    for dearer in rewarded {
+      for cheaper in units.filter(unit => unit.price < dearer.price and not rewarded.has(unit)) {
+        expect not worths.has(discount.amount - dearer.price + cheaper.price)
+      }
+    }
+  }
+}
+
+// Returns every choice of this many units.
+fn choices(units: [Line], size: Int) -> List<List<Line>> {
+  if size == 0 { return [[]] }
+  first = units.first() else return []
+  choices(units[1..], size - 1).map(rest => rest + [first]) + choices(units[1..], size)
+}
+
+// Returns every choice of units that fills one bundle.
+fn Case.fillings(self, units: [Line]) -> List<List<Line>> {
+  choices(units, @bundle.slots.sum(slot => slot.count))
+    .filter(choice => not @worths(choice).is_empty())
+}
+
+// Returns the most that up to this many bundles can save.
+fn Case.best_saving(self, units: [Line], times: Int) -> Int {
+  if times == 0 { return 0 }
+  savings = @fillings(units).map(filling => {
+    rest = units.filter(unit => not filling.has(unit))
+    saving_of(@reward, @worths(filling).max() else 0) + @best_saving(rest, times - 1)
+  })
+
+  savings.max() else 0
+}
+
+test "bundles save at least what the dearest one must, and at most what any could" (seed: u64) {
+  var case = Case(seed)
+  case.units.truncate(6)
+  quote = case.quote(case.reward)
+  saving = quote.subtotal - quote.total
+  expect saving <= case.best_saving(case.units, case.bundle.max_times else case.units.size)
+
+  fillings = case.fillings(case.units)
+  dearest = fillings.max_by(filling => filling.sum(unit => unit.price)) else return
+  expect case.worths(dearest).any(worth => saving >= saving_of(case.reward, worth))
+}
