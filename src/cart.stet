@@ -1,5 +1,7 @@
 // A shopper's cart, and how its lines become individual units.
 
+must not panic
+
 import ./ledger { Ledger, Unit }
 
 // Several lines may have the same SKU. The price of one unit is in cents, and the tags are whatever
@@ -41,6 +43,7 @@ pub fn check_lines(lines: [Line], max_units: Int) fails CartError {
   if lines.sum(line => i128(line.quantity)) > max_units { fail :too_many_units(max_units) }
 
   // The quantities add up to an Int, so this sum fits.
+  proof worth_is_bounded(lines)
   if lines.sum(line => i128(line.price) * line.quantity) > Int.max_value() { fail :too_expensive }
 }
 
@@ -55,6 +58,7 @@ pub spec fn worth(lines: [Line]) -> Int { lines.sum(line => line.price * line.qu
 // Starts a ledger that has every unit of these lines at its list price.
 pub fn open_ledger(lines: [Line]) -> Ledger {
   proved require lines.all(line => line.price >= 0 and line.quantity >= 0)
+  proved require worth(lines) <= Int.max_value()
   claim result.units.size == lines.sum(line => line.quantity)
   claim result.units.sum(unit => unit.list_price) == worth(lines)
   claim result.discounts.is_empty()
@@ -82,3 +86,8 @@ pub proof fn sorting_forgets_the_order(a: [Line], b: [Line]) {
 }
 
 proof fn only_equal_lines_tie(a: Line, b: Line) { claim a < b or b < a or identical(a, b) }
+
+proof fn worth_is_bounded(lines: [Line]) {
+  require lines.all(line => line.price >= 0 and line.quantity >= 0)
+  claim 0 <= worth(lines) <= Int.max_value() * lines.sum(line => line.quantity)
+}

@@ -1,7 +1,7 @@
 // Keeps each unit's price and the discounts that led to it. Only this module can change a price or
 // put a unit in a bundle, so the rules about both are stated here.
 
-import decimal
+must not panic
 
 pub type Cents = Int where it >= 0
 
@@ -21,6 +21,7 @@ pub data Discount { offer: Text, amount: Cents, is_bundle: Bool, shares: List<Sh
 
 pub type Ledger { pub readonly units: List<Unit>, pub readonly discounts: List<Discount> }
   claim prices_are_in_range(@units)
+  claim @units.sum(unit => unit.list_price) <= Int.max_value()
   claim shares_add_up(@discounts)
   claim no_unit_is_bundled_twice(@units, @discounts)
   claim prices_follow_shares(@units, @discounts)
@@ -66,6 +67,7 @@ pub spec fn share_of(unit: Int, shares: [Share]) -> Int {
 
 pub fn Ledger.new(take units: List<Unit>) -> Ledger {
   proved require every unit in units { unit.price == unit.list_price and unit.bundle is none }
+  proved require units.sum(unit => unit.list_price) <= Int.max_value()
   claim result.units == old units and result.discounts.is_empty()
 
   Ledger { units, discounts: [] }
@@ -100,37 +102,95 @@ pub spec fn price_at(units: [Unit], at: Int) -> Int {
   if 0 <= at < units.size { units[at].price } else { 0 }
 }
 
+pub proof fn some_cost_no_more_than_all(members: [Size], units: [Unit]) {
+  require are_positions(members, units.size), prices_are_in_range(units)
+  claim members.sum(member => price_at(units, member)) <= units.sum(unit => unit.list_price)
+  decreases members.size
+
+  if members.last() is some(last) {
+    spec others = members[..members.size - 1]
+    some_cost_no_more_than_all(others, units[..last])
+    prove others.sum(member => price_at(units[..last], member))
+      == others.sum(member => price_at(units, member))
+    prove units[..last].sum(unit => unit.list_price) + units[last].price
+      <= units.sum(unit => unit.list_price)
+  }
+}
+
 fn spread(amount: Cents, members: [Size], units: [Unit]) -> List<Share> {
   proved require are_positions(members, units.size), prices_are_in_range(units)
+  proved require units.sum(unit => unit.list_price) <= Int.max_value()
   proved require 0 < amount <= members.sum(member => price_at(units, member))
   claim result.size == members.size and result.sum(share => share.amount) == amount
   claim every i, share in result {
     share.unit == members[i] and 0 <= share.amount <= units[share.unit].price
   }
 
+  proof some_cost_no_more_than_all(members, units)
   amounts = split(amount, members.map(member => units[member].price))
   var shares = List<Share>()
   for i, member in members { shares.push(Share { unit: member, amount: amounts[i] }) }
   shares
 }
 
+// Rounds each part down, and gives the odd cents to those that lost the most. This does what
+// `decimal.split_by_weights` does, but that isn't proved never to panic.
 fn split(amount: Cents, prices: [Int]) -> List<Int> {
-  proved require 0 < amount <= prices.sum(), every price in prices { price >= 0 }
+  proved require 0 < amount <= prices.sum() <= Int.max_value(), every price in prices { price >= 0 }
   claim result.size == prices.size and result.sum() == amount
   claim every i, part in result { 0 <= part <= prices[i] }
 
-  decimal.split_by_weights(amount, prices) else panic("a discount has a price to come out of")
+  whole = prices.sum()
+  var parts = List<Int>(), losers = List<Loser>()
+  for at, price in prices {
+    invariant parts.size == at and every i, part in parts { 0 <= part <= prices[i] }
+    invariant every i, loser in losers {
+      loser.at < at
+        and parts[loser.at] < prices[loser.at]
+        and every j in 0..i { losers[j].at < loser.at }
+    }
+
+    invariant 0 <= amount * prices[..at].sum() - parts.sum() * whole <= losers.size * whole
+
+    exact = i128(amount) * price
+    part = Int(exact / whole)
+    loss = Int(exact - i128(part) * whole)
+    parts.push(part)
+    if loss > 0 { losers.push(Loser { at, loss }) }
+  }
+
+  prove 0 <= amount - parts.sum() <= losers.size
+  losers.sort_by_int(loser => -loser.loss)
+  prove losers.all_distinct(loser => loser.at)
+  spec rounded_down = parts
+  odd_cents = amount - parts.sum()
+  for i in 0..odd_cents {
+    invariant parts.size == prices.size and parts.sum() == rounded_down.sum() + i
+    invariant every at, part in parts { 0 <= part <= prices[at] }
+    invariant every j in i..losers.size { parts[losers[j].at] < prices[losers[j].at] }
+
+    parts[losers[i].at] += 1
+  }
+
+  parts
 }
+
+// A part that lost this fraction of a cent by being rounded down.
+type Loser { at: Size, loss: Cents }
 
 fn deduct(edit units: List<Unit>, shares: [Share], bundle: Size?) {
   proved require names_units_once(shares, units.size)
+  proved require every share in shares { 0 <= share.amount <= units[share.unit].price }
   claim units.size == old units.size
   claim units.sum(unit => unit.list_price) == (old units).sum(unit => unit.list_price)
   claim units.sum(unit => unit.price)
     == (old units).sum(unit => unit.price) - shares.sum(share => share.amount)
   claim is_deducted(old units, units, shares, bundle)
 
-  for share in shares {
+  for at, share in shares {
+    invariant is_deducted(old units, units, shares[..at], bundle)
+    invariant every later in shares[at..] { units[later.unit] == (old units)[later.unit] }
+
     units[share.unit].price -= share.amount
     if bundle is not none { units[share.unit].bundle = bundle }
   }

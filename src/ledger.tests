@@ -1,3 +1,5 @@
+import decimal
+
 fn ledger_of(prices: [Cents]) -> Ledger {
   Ledger(prices.map(price => Unit { line: 0, list_price: price, price }))
 }
@@ -32,4 +34,13 @@ test "the largest amounts don't overflow" {
   var ledger = ledger_of([half, half + 1])
   ledger.grant("all but a cent", Int.max_value() - 1, [0, 1], false)
   expect ledger.prices() == [0, 1]
+}
+
+test "a discount is split as the largest remainder method splits it" (prices: [u32], saving: u32) {
+  scale = each(1, 1_000_003)
+  weights = prices.map(price => Int(price) * scale)
+  amount = min(Int(saving) * scale, weights.sum())
+  if amount > 0 {
+    expect split(amount, weights) == decimal.split_by_weights(amount, weights)
+  }
 }

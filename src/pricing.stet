@@ -22,6 +22,7 @@ spec fn Choice.suits(self, rules: [Rule], ledger: Ledger) -> Bool {
 
 pub fn price(rulebook: Rulebook, lines: [Line], shopper: Shopper) -> (Ledger, Verdicts) {
   proved require lines.all(line => line.price >= 0 and line.quantity >= 0)
+  proved require worth(lines) <= Int.max_value()
   claim result.0.units.size == lines.sum(line => line.quantity)
   claim result.0.units.sum(unit => unit.list_price) == worth(lines)
   claim result.0.units.sum(unit => unit.price)
