@@ -11,7 +11,7 @@ import ./src/ledger {
 }
 import ./src/offer { Offer, OfferError }
 import ./src/pricing { price }
-import ./src/rulebook { Rulebook }
+import ./src/rulebook { Rulebook, are_valid }
 
 // A quote lists every unit, so without a limit a shopper could fill the memory with one quantity.
 export const default_max_units = 10_000
@@ -30,6 +30,11 @@ pub data Quote {
 }
 
 export fn compile(offers: [Offer], max_units: Int = default_max_units) -> Engine fails OfferError {
+  claim succeeds == are_valid(offers)
+  claim if succeeds {
+    is_permutation(result.rulebook.offers(), offers) and result.max_units == max_units
+  }
+
   Engine { rulebook: Rulebook(offers), max_units }
 }
 

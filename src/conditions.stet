@@ -20,7 +20,15 @@ pub fn Shopper.new(cart: Cart) -> Shopper {
 }
 
 // People type coupons, so case and surrounding spaces don't count.
-pub fn coupon_key(code: Str) -> Text { unicode.name_key(code) }
+pub fn coupon_key(code: Str) -> Text {
+  claim is_key_of(result, code)
+
+  unicode.name_key(code)
+}
+
+pub spec fn is_key_of(key: Str, code: Str) -> Bool {
+  unicode.name_key(code) returns _ and unicode.name_key(code) == key
+}
 
 // Returns what the units that count toward the rule's threshold cost now, or 0 if it has none.
 pub fn spend_toward(rule: Rule, units: [Unit], matches: Matches) -> Int {

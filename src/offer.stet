@@ -28,7 +28,17 @@ pub data Offer {
 pub fn Offer.is_bundle(self) -> Bool { @target is :bundles(_) }
 
 pub fn Offer.conflicts_with(self, other: Offer) -> Bool {
+  claim result == (@id != other.id and not @combines_with(other))
+
   @id != other.id and (@rules_out(other) or other.rules_out(self))
+}
+
+pub spec fn Offer.combines_with(self, other: Offer) -> Bool {
+  not @is_exclusive
+    and not other.is_exclusive
+    and not @excludes.has(other.id)
+    and not other.excludes.has(@id)
+    and not (@group is some(group) and other.group == group)
 }
 
 fn Offer.rules_out(self, other: Offer) -> Bool {
@@ -41,6 +51,14 @@ pub data Threshold { items: Selector, amount: Int }
 pub type Target =
   | items(Selector)  // The reward is given once, on all of these units together.
   | bundles(Bundle)  // The reward is given for each bundle that's filled.
+
+// The selector of each slot. An offer that isn't a bundle has just slot 0.
+pub spec fn Target.selectors(self) -> [Selector] {
+  match self {
+    :items(selector) => [selector]
+    :bundles(bundle) => bundle.slots.map(slot => slot.items)
+  }
+}
 
 pub data Bundle {
   slots: List<Slot>,
@@ -56,6 +74,8 @@ pub data Slot {
 
 // Says whether a unit in this slot is rewarded, given how many cheaper ones in its bundle are.
 pub fn Bundle.rewards_next(self, slot: Size, rewarded_count: Int) -> Bool {
+  proved require slot < @slots.size
+
   if @cheapest is some(limit) and rewarded_count >= limit { return false }
   not @slots[slot].only_qualifies
 }
@@ -75,10 +95,19 @@ pub fn Reward.is_valid(self) -> Bool {
   }
 }
 
+// Half a cent goes to the shopper, and no reward raises a price or takes off more than it.
+pub spec fn Reward.takes_off(self, worth: Int) -> Int {
+  match self {
+    :percent_off(basis_points) => (worth * basis_points + 5000) / 10_000
+    :amount_off(amount) => if worth < amount { worth } else { amount }
+    :fixed_price(price) => if worth > price { worth - price } else { 0 }
+  }
+}
+
 // Returns what the reward takes off units that together cost `worth`.
 pub fn Reward.saving(self, worth: Cents) -> Cents {
   require @is_valid()
-  claim result <= worth
+  claim result == @takes_off(worth) and result <= worth
 
   match self {
     :percent_off(basis_points) => worth.mul_div(basis_points, hundred_percent, :half_up) else never
@@ -107,8 +136,24 @@ OfferError is Shown {
   fn text(self) -> Text { "offer \"{@offer}\": {@fault.message}" }
 }
 
+// What pricing relies on. An offer also has to pass checks that are only there to catch mistakes.
+pub spec fn Offer.is_workable(self) -> Bool {
+  @reward.is_valid()
+    and (@max_saving else 1) >= 1
+    and if @target is :bundles(bundle) { bundle.is_workable() }
+}
+
+pub spec fn Bundle.is_workable(self) -> Bool {
+  not @slots.is_empty()
+    and @slots.all(slot => slot.count >= 1)
+    and (@max_times else 1) >= 1
+    and (@cheapest else 1) >= 1
+}
+
 // Returns the first fault that can be seen without looking at the other offers.
 pub fn Offer.fault(self) -> Fault? {
+  claim if result is none { @is_workable() }
+
   if @id.is_empty() { return :empty_id }
   if not @reward.is_valid() { return :invalid_reward }
   if allows_nothing(@max_saving) { return :invalid_limit }

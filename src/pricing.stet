@@ -30,9 +30,13 @@ pub fn price(rulebook: Rulebook, lines: [Line], shopper: Shopper) -> (Ledger, Ve
 
   matches = rulebook.selectors.matches(lines)
   var ledger = open_ledger(lines), verdicts = Verdicts {}
-  for tier in rulebook.tiers {
+  var start: Size = 0
+  while start < rulebook.rules.size {
+    end = rulebook.tier_end(start)
+
     // Conditions are tested up front, so that an offer can't cost an equal one its threshold.
-    var waiting = tier.map(at => {
+    var waiting = List.filled_by(end - start, offset => {
+      at = start + offset
       rule = rulebook.rules[at]
       spend = spend_toward(rule, ledger.units, matches)
       Contender { rule: at, spend, unmet: unmet_conditions(rule, shopper, spend) }
@@ -42,6 +46,8 @@ pub fn price(rulebook: Rulebook, lines: [Line], shopper: Shopper) -> (Ledger, Ve
       offer = rulebook.rules[choice.rule].offer
       verdicts.used.push(choice.plan.apply(offer, edit ledger))
     }
+
+    start = end
   }
 
   (ledger, verdicts)

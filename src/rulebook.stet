@@ -1,8 +1,8 @@
 // Compiles offers, doing once all the work that doesn't depend on a cart.
 
-import ./conditions { coupon_key }
+import ./conditions { coupon_key, is_key_of }
 import ./offer { Offer, OfferError }
-import ./selector { SelectorId, SelectorIndex }
+import ./selector { Selector, SelectorId, SelectorIndex }
 
 // A valid offer, with its selectors indexed.
 pub data Rule {
@@ -13,30 +13,119 @@ pub data Rule {
   rivals: Set<Text>,  // The ids of the offers that it can't be combined with.
 }
 
+// The rule says what its offer says, given the index's selectors and all of the shop's offers.
+pub spec fn Rule.is_faithful(self, selectors: [Selector], offers: [Offer]) -> Bool {
+  @offer.is_workable()
+    and @is_indexed_in(selectors)
+    and @knows_its_coupon()
+    and @knows_its_rivals(offers)
+}
+
+pub spec fn Rule.is_indexed_in(self, selectors: [Selector]) -> Bool {
+  @selectors.size == @offer.target.selectors().size
+    and (every slot, id in @selectors {
+      id < selectors.size and selectors[id] == @offer.target.selectors()[slot]
+    })
+    and match @offer.threshold {
+      some(threshold) =>
+        @threshold_selector is some(id) and id < selectors.size and selectors[id] == threshold.items
+      none => @threshold_selector is none
+    }
+}
+
+pub spec fn Rule.knows_its_coupon(self) -> Bool {
+  match @offer.coupon {
+    some(code) => @coupon_key is some(key) and is_key_of(key, code)
+    none => @coupon_key is none
+  }
+}
+
+pub spec fn Rule.knows_its_rivals(self, offers: [Offer]) -> Bool {
+  every other in offers {
+    @rivals.has(other.id) == (other.id != @offer.id and not @offer.combines_with(other))
+  }
+}
+
 pub type Rulebook {
-  pub readonly rules: List<Rule>,        // These are sorted by falling priority, and then by id.
-  pub readonly tiers: List<List<Size>>,  // The positions of the rules that share each priority.
+  pub readonly rules: List<Rule>,  // These are sorted by falling priority, and then by id.
   pub readonly selectors: SelectorIndex,
   coupon_keys: Set<Text>,
 }
+  claim are_in_order(@rules.map(rule => rule.offer))
+  claim every rule in @rules {
+    rule.is_faithful(@selectors.selectors, @rules.map(each => each.offer))
+  }
+
+pub spec fn Rulebook.offers(self) -> [Offer] { @rules.map(rule => rule.offer) }
+
+// No two offers have the same id, and their priorities never rise.
+pub spec fn are_in_order(offers: [Offer]) -> Bool {
+  every i, offer in offers {
+    every j in 0..i {
+      offers[j].id != offer.id and offers[j].priority >= offer.priority
+    }
+  }
+}
 
 pub fn Rulebook.new(offers: [Offer]) -> Rulebook fails OfferError {
+  claim succeeds == are_valid(offers)
+  claim if succeeds { is_permutation(result.offers(), offers) }
+
   check_offers(offers)
 
   sorted = offers.sorted_by(offer => (-i128(offer.priority), offer.id[..]))
-  var selectors = SelectorIndex()
-  rules = sorted.map(offer => compile_rule(offer, offers, edit selectors))
-  positions: List<Size> = List.filled_by(rules.size, at => at)
-  tiers = positions.chunks_by(at => sorted[at].priority).map(tier => copy tier)
+  prove sorted.all_distinct(offer => offer.id)
+  prove are_in_order(sorted)
+  var selectors = SelectorIndex(), rules = List<Rule>()
+  for at, offer in sorted {
+    invariant rules.size == at
+    invariant every i, rule in rules {
+      rule.offer == sorted[i] and rule.is_faithful(selectors.selectors, sorted)
+    }
+
+    rules.push(compile_rule(offer, sorted, edit selectors))
+  }
+
+  prove rules.map(rule => rule.offer) == sorted
   coupon_keys = Set.of(rules.filter_map(rule => rule.coupon_key))
-  Rulebook { rules, tiers, selectors, coupon_keys }
+  Rulebook { rules, selectors, coupon_keys }
+}
+
+// Returns the position just past the rules that have the same priority as this one.
+pub fn Rulebook.tier_end(self, start: Size) -> Size {
+  proved require start < @rules.size
+  claim start < result <= @rules.size
+  claim every at in start..@rules.size {
+    (at < result) == (@rules[at].offer.priority == @rules[start].offer.priority)
+  }
+
+  var end = start + 1
+  while end < @rules.size and @rules[end].offer.priority == @rules[start].offer.priority {
+    end += 1
+  }
+
+  prove every at, offer in @offers() { offer.priority == @rules[at].offer.priority }
+  end
 }
 
 pub fn Rulebook.has_coupon(self, code: Str) -> Bool { @coupon_keys.has(coupon_key(code)) }
 
+// No offer has a fault, each has an id of its own, and each one that's excluded exists.
+pub spec fn are_valid(offers: [Offer]) -> Bool {
+  offers.all_distinct(offer => offer.id) and every offer in offers {
+    offer.fault() is none and every id in offer.excludes { offers.any(other => other.id == id) }
+  }
+}
+
 fn check_offers(offers: [Offer]) fails OfferError {
+  claim succeeds == are_valid(offers)
+
   var ids = Set<Text>()
-  for offer in offers {
+  for at, offer in offers {
+    invariant every id: Text { ids.has(id) == offers[..at].any(each => each.id == id) }
+    invariant offers[..at].all_distinct(each => each.id)
+      and offers[..at].all(each => each.fault() is none)
+
     if offer.fault() is some(fault) { fail OfferError { offer: offer.id, fault } }
     if not ids.add(offer.id) { fail OfferError { offer: offer.id, fault: :duplicate_id } }
   }
@@ -48,9 +137,22 @@ fn check_offers(offers: [Offer]) fails OfferError {
 }
 
 fn compile_rule(offer: Offer, all: [Offer], edit index: SelectorIndex) -> Rule {
-  selectors: List<SelectorId> = match offer.target {
-    :items(selector) => [index.add(selector)]
-    :bundles(bundle) => bundle.slots.map(slot => index.add(slot.items))
+  proved require all.all_distinct(other => other.id)
+  claim result.offer == offer and result.is_indexed_in(index.selectors)
+  claim result.knows_its_coupon() and result.knows_its_rivals(all)
+  claim (old index.selectors).is_prefix_of(index.selectors)
+
+  var selectors = List<SelectorId>()
+  match offer.target {
+    :items(selector) => selectors.push(index.add(selector))
+    :bundles(bundle) => for at, slot in bundle.slots {
+      invariant selectors.size == at and (old index.selectors).is_prefix_of(index.selectors)
+      invariant every i, id in selectors {
+        id < index.selectors.size and index.selectors[id] == bundle.slots[i].items
+      }
+
+      selectors.push(index.add(slot.items))
+    }
   }
 
   rivals = all.filter_map(other => if offer.conflicts_with(other) { copy other.id } else { none })
