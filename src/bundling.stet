@@ -1,8 +1,15 @@
 // Decides how many bundles of one offer to make, and which units fill each of them.
 
+part proofs/bundling
+
 import ./explanation { Gap }
-import ./ledger { Cents, Unit }
-import ./matching { Matching }
+import ./ledger {
+  Cents, Unit, are_positions, price_at, prices_are_in_range, some_cost_no_more_than_all,
+}
+import ./matching {
+  Matching, every_unit_has_a_place, fills, held_by, is_assignment, is_chosen, is_problem, is_short,
+  more_bundles_are_shorter, supply,
+}
 import ./offer { Bundle, Reward }
 
 // A unit's place in a basket, and what it costs now. An offer that isn't a bundle has just slot 0.
@@ -10,45 +17,131 @@ pub data Seat { unit: Size, slot: Size, price: Cents }
 
 // The units that one discount is spread over, such as one bundle. The discount is worked out from
 // `worth`, which is what just the rewarded ones cost.
-pub data Basket { seats: List<Seat>, worth: Cents }
+pub data Basket { seats: List<Seat>, worth: Int } where worth >= 0
+
+// Each slot has just its count of units. The reward is on the cheapest of those that don't only
+// qualify.
+pub spec fn Basket.is_one_of(self, bundle: Bundle) -> Bool {
+  are_a_bundle(@seats, bundle) and @worth == rewarded(@seats, bundle).sum(seat => seat.price)
+}
+
+spec fn are_a_bundle(seats: [Seat], bundle: Bundle) -> Bool {
+  seats.sorted((a, b) => a.price < b.price)
+    and (every seat in seats { seat.slot < bundle.slots.size })
+    and every at, slot in bundle.slots { seats.count(seat => seat.slot == at) == slot.count }
+}
+
+spec fn rewarded(seats: [Seat], bundle: Bundle) -> [Seat] {
+  eligible =
+    seats.filter(seat => bundle.slots.get(seat.slot) is some(slot) and not slot.only_qualifies)
+  if bundle.cheapest is some(most) and 0 <= most < eligible.size {
+    eligible[..most]
+  } else {
+    eligible
+  }
+}
 
 // The baskets go from the dearest.
 pub data Layout { baskets: List<Basket> }
 
-pub fn Layout.saving(self, reward: Reward) -> Int {
-  @baskets.sum(basket => Int(reward.saving(basket.worth)))
+// There's a basket, no unit has two seats, and no sum of prices overflows.
+pub spec fn Layout.is_sound(self) -> Bool {
+  not @baskets.is_empty()
+    and @baskets.sum(basket => basket.worth) <= Int.max_value()
+    and every at, basket in @baskets {
+      0 <= basket.worth <= cost(basket.seats)
+        and basket.seats.all_distinct(seat => seat.unit)
+        and every earlier in 0..at { are_apart(@baskets[earlier].seats, basket.seats) }
+    }
 }
 
-fn Layout.worth(self) -> Int { @baskets.sum(basket => Int(basket.worth)) }
-
-// No unit has two seats, the prices are those of these units, and bundles only use free ones.
+// The layout is sound, its prices are those of these units, and bundles only use free ones.
 pub spec fn Layout.suits(self, units: [Unit], is_bundle: Bool) -> Bool {
-  every at, basket in @baskets {
-    basket.worth <= basket.seats.sum(seat => seat.price)
-      and basket.seats.all_distinct(seat => seat.unit)
-      and (every earlier in 0..at { are_apart(@baskets[earlier].seats, basket.seats) })
-      and every seat in basket.seats {
-        seat.unit < units.size
-          and seat.price == units[seat.unit].price
-          and (not is_bundle or units[seat.unit].bundle is none)
-      }
+  @is_sound() and every basket in @baskets {
+    every seat in basket.seats {
+      seat.unit < units.size
+        and seat.price == units[seat.unit].price
+        and (not is_bundle or units[seat.unit].bundle is none)
+    }
   }
 }
 
-pub spec fn are_apart(some_seats: [Seat], others: [Seat]) -> Bool {
-  every seat in some_seats {
+pub spec fn cost(seats: [Seat]) -> Int { seats.sum(seat => seat.price) }
+
+pub spec fn are_apart(seats: [Seat], others: [Seat]) -> Bool {
+  every seat in seats {
     every other in others { seat.unit != other.unit }
   }
 }
 
+pub fn Layout.saving(self, reward: Reward) -> Int {
+  proved require @is_sound() and reward.is_valid()
+  claim result == @baskets.sum(basket => reward.takes_off(basket.worth))
+
+  var saving = 0
+  for at, basket in @baskets {
+    invariant saving == @baskets[..at].sum(each => reward.takes_off(each.worth))
+    invariant 0 <= saving <= @baskets[..at].sum(each => each.worth)
+
+    saving += reward.saving(basket.worth)
+  }
+
+  saving
+}
+
+fn Layout.worth(self) -> Int {
+  proved require @is_sound()
+  claim result >= 0
+
+  prove 0 <= @baskets.sum(basket => basket.worth) <= Int.max_value()
+  @baskets.sum(basket => basket.worth)
+}
+
 // The units that could go in a bundle.
 pub type Pool {
-  bundle: read Bundle,
-  units: [Unit],
-  fits_by_line: [List<Size>],
-  candidates: List<Size>,  // These are positions in `units`, from the dearest.
-  fits: List<[Size]>,      // The slots that each candidate fits.
+  pub readonly bundle: read Bundle,
+  pub readonly units: [Unit],
+  pub readonly fits_by_line: [List<Size>],
+  pub readonly candidates: List<Size>,  // These are positions in `units`, from the dearest.
+  pub readonly fits: List<[Size]>,      // The slots that each candidate fits.
 }
+  claim @bundle.is_workable() and are_slots_of(@fits_by_line, @bundle)
+  claim are_dearest_first(@candidates, @units)
+  claim @fits.size == @candidates.size
+    and every i, at in @candidates { @fits[i] == slots_of(at, @units, @fits_by_line) }
+  claim every at in @candidates { at < @units.size and @units[at].line < @fits_by_line.size }
+
+spec fn are_slots_of(fits_by_line: [List<Size>], bundle: Bundle) -> Bool {
+  every slots in fits_by_line {
+    every slot in slots { slot < bundle.slots.size }
+  }
+}
+
+pub spec fn slots_of(at: Int, units: [Unit], fits_by_line: [List<Size>]) -> [Size] {
+  if 0 <= at < units.size and units[at].line < fits_by_line.size {
+    fits_by_line[units[at].line]
+  } else {
+    []
+  }
+}
+
+// Every basket is a whole bundle of the pool's units, each in a slot that it fits.
+pub spec fn Pool.admits(self, layout: Layout) -> Bool {
+  layout.is_sound()
+    and every basket in layout.baskets { basket.is_one_of(@bundle) and @has_seats(basket.seats) }
+}
+
+pub spec fn Pool.has_seats(self, seats: [Seat]) -> Bool {
+  every seat in seats {
+    @candidates.has(seat.unit)
+      and seat.price == price_at(@units, seat.unit)
+      and slots_of(seat.unit, @units, @fits_by_line).has(seat.slot)
+  }
+}
+
+pub spec fn Pool.is_short_of(self, count: Int) -> Bool { is_short(sizes_of(@bundle), count, @fits) }
+
+pub spec fn sizes_of(bundle: Bundle) -> [Int] { bundle.slots.map(slot => slot.count) }
 
 pub fn Pool.new(
   bundle: Bundle,
@@ -56,18 +149,53 @@ pub fn Pool.new(
   available: [Size],
   fits_by_line: [List<Size>],
 ) -> Pool {
-  var candidates = available.filter(at => units[at].bundle is none)
-  candidates.retain(at => not fits_by_line[units[at].line].is_empty())
+  proved require bundle.is_workable(), are_slots_of(fits_by_line, bundle)
+  proved require are_positions(available, units.size), prices_are_in_range(units)
+  proved require units.sum(unit => unit.list_price) <= Int.max_value()
+  proved require every unit in units { unit.line < fits_by_line.size }
+  claim result.bundle == bundle and result.units == units and result.fits_by_line == fits_by_line
+  claim every at in result.candidates { available.has(at) }
+  claim every chosen: List<Bool> {
+    supply(chosen, result.fits) == available.count(
+      at => slots_of(at, units, fits_by_line).any(slot => is_chosen(chosen, slot))
+    )
+  }
+
+  var candidates = available.filter(at => not fits_by_line[units[at].line].is_empty())
+  spec unsorted = candidates
+  prove are_positions(candidates, units.size)
+  proof some_cost_no_more_than_all(candidates, units)
   candidates.sort_by_int(at => -units[at].price)
+  prove candidates.all_distinct(at => at)
   fits = candidates.map(at => fits_by_line[units[at].line][..])
+  prove every chosen: List<Bool> {
+    supply(chosen, fits) == available.count(
+      at => slots_of(at, units, fits_by_line).any(slot => is_chosen(chosen, slot))
+    )
+  } by {
+    prove supply(chosen, fits) == candidates.count(
+      at => slots_of(at, units, fits_by_line).any(slot => is_chosen(chosen, slot))
+    )
+    prove supply(chosen, fits) == unsorted.count(
+      at => slots_of(at, units, fits_by_line).any(slot => is_chosen(chosen, slot))
+    )
+  }
+
   Pool { bundle, units, fits_by_line, candidates, fits }
 }
 
 // Returns the fewest units that would complete one bundle.
 pub fn Pool.gaps(self) -> List<Gap> {
+  claim result.is_empty() == not @is_short_of(1)
+  claim every gap in result { gap.slot < @bundle.slots.size }
+
   matching = @match_units(1, @fits)
   var gaps = List<Gap>()
   for slot in 0..@bundle.slots.size {
+    invariant every gap in gaps { gap.slot < slot }
+    invariant gaps.is_empty()
+      == every each in 0..slot { held_by(each, matching.slot_of) == @bundle.slots[each].count }
+
     count = matching.room_in(slot)
     if count > 0 { gaps.push(Gap { slot, count }) }
   }
@@ -81,9 +209,17 @@ pub fn Pool.gaps(self) -> List<Gap> {
 // the best count. When only part is, and slots overlap, it finds a count that one more won't
 // improve.
 pub fn Pool.best_layout(self, reward: Reward) -> Layout {
+  proved require not @is_short_of(1) and reward.is_valid()
+  claim @admits(result) and result.baskets.size <= (@bundle.max_times else result.baskets.size)
+
   var low = 1, high = @most_bundles()
   var count = high  // Usually every bundle pays, so that's tried first.
+  spec most = high
   while low < high {
+    invariant 1 <= low and high <= most and not @is_short_of(low) and low <= max(most, 1)
+    invariant if low < high { low < count <= high }
+    decreases high - low
+
     if @last_one_pays(count, reward) { low = count } else { high = count - 1 }
     count = (low + high).ceil_div(2)
   }
@@ -97,8 +233,14 @@ pub fn Pool.best_layout(self, reward: Reward) -> Layout {
 
 // Returns an upper bound, which is exact unless slots overlap.
 fn Pool.most_bundles(self) -> Int {
-  var most = @candidates.size / @bundle.slots.sum(slot => slot.count)
+  claim 0 <= result <= @candidates.size and result <= (@bundle.max_times else result)
+  claim every slot in @bundle.slots { slot.count * result <= @candidates.size }
+
+  var most = Int(@candidates.size / @bundle.slots.sum(slot => i128(slot.count)))
   for at, slot in @bundle.slots {
+    invariant 0 <= most <= @candidates.size
+      and every each in @bundle.slots[..at] { each.count * most <= @candidates.size }
+
     most = min(most, @fits.count(slots => slots.has(at)) / slot.count)
   }
 
@@ -106,7 +248,11 @@ fn Pool.most_bundles(self) -> Int {
 }
 
 fn Pool.last_one_pays(self, count: Int, reward: Reward) -> Bool {
+  proved require count >= 2 and @has_room_for(count) and reward.is_valid()
+  claim if result { not @is_short_of(count) }
+
   including = @lay_out(count) else return false
+  proof more_bundles_are_shorter(sizes_of(@bundle), count - 1, count, @fits)
   excluding = @lay_out(count - 1) else panic("fewer bundles are easier to fill")
   added = including.worth() - excluding.worth()
   added > 0 and reward.saving(added) > 0
@@ -114,37 +260,81 @@ fn Pool.last_one_pays(self, count: Int, reward: Reward) -> Bool {
 
 // Fills this many bundles with the dearest units that can, or returns none if there are too few.
 fn Pool.lay_out(self, count: Int) -> Layout? {
+  proved require @has_room_for(count)
+  claim (result is none) == @is_short_of(count)
+  claim if result is some(layout) { @admits(layout) and layout.baskets.size == count }
+
   matching = @match_units(count, @fits)
   if not matching.is_full() { return none }
 
+  bundles = @deal(count, matching.slot_of)
+  spec dealt = bundles
   var baskets = List<Basket>()
-  for seats in take @deal(count, matching.slot_of) { baskets.push(@basket_of(seats)) }
+  for at, seats in take bundles {
+    invariant baskets.size == at
+    invariant baskets.sum(basket => basket.worth) <= dealt[..at].sum(each => cost(each))
+    invariant every i, basket in baskets { @is_made_of(basket, dealt[i]) }
+
+    baskets.push(@basket_of(seats))
+  }
+
+  proof baskets_are_sound(self, baskets, dealt)
   Layout { baskets }
 }
 
 // Deals each slot's units out to the bundles, so that the first bundle gets its dearest ones. Each
 // bundle's seats go from the cheapest.
 fn Pool.deal(self, count: Int, slot_of: [Size?]) -> List<List<Seat>> {
+  proved require @has_room_for(count) and slot_of.size == @fits.size
+  proved require is_assignment(slot_of, @fits) and fills(slot_of, sizes_of(@bundle), count)
+  claim result.size == count and are_all_apart(result)
+  claim result.sum(seats => cost(seats)) <= Int.max_value()
+  claim every seats in result { are_a_bundle(seats, @bundle) and @has_seats(seats) }
+
   var bundles = List.filled(count, List<Seat>())
   var unplaced = @bundle.slots.map(slot => slot.count * count)
   for candidate, unit in reverse @candidates {
+    invariant bundles.size == count and unplaced.size == @bundle.slots.size
+    invariant every slot, left in unplaced {
+      left == held_by(slot, slot_of[..candidate]) and left <= @bundle.slots[slot].count * count
+    }
+
+    invariant are_dealt(bundles, sizes_of(@bundle), unplaced) and are_all_apart(bundles)
+    invariant bundles.sum(seats => cost(seats))
+      <= @candidates[candidate..].sum(at => price_at(@units, at))
+    invariant every seats in bundles {
+      seats.sorted((a, b) => a.price < b.price)
+        and @has_seats(seats)
+        and come_after(seats, @candidates[..candidate], @units)
+    }
+
     slot = slot_of[candidate] else continue
+    prove @fits[candidate].has(slot) and slot < unplaced.size
+    prove unplaced[slot] >= 1
+    seat = Seat { unit, slot, price: @units[unit].price }
+    proof dealing_one_more(bundles, sizes_of(@bundle), unplaced, seat)
     unplaced[slot] -= 1
-    bundles[unplaced[slot] / @bundle.slots[slot].count].push(Seat {
-      unit,
-      slot,
-      price: @units[unit].price,
-    })
+    bundles[unplaced[slot] / @bundle.slots[slot].count].push(seat)
   }
 
   bundles
 }
 
 fn Pool.basket_of(self, take seats: List<Seat>) -> Basket {
+  proved require are_a_bundle(seats, @bundle)
+    and @has_seats(seats)
+    and cost(seats) <= Int.max_value()
+  claim @is_made_of(result, old seats)
+
   if @may_reward_too_much(seats) { @reward_the_cheapest(edit seats) }
+  prove cost(seats) == cost(old seats)
 
   var worth = 0, rewarded_count = 0
-  for seat in seats {
+  for at, seat in seats {
+    invariant 0 <= worth <= cost(seats[..at])
+    invariant rewarded_count == rewarded(seats[..at], @bundle).size
+      and worth == cost(rewarded(seats[..at], @bundle))
+
     if @bundle.rewards_next(seat.slot, rewarded_count) {
       rewarded_count += 1
       worth += seat.price
@@ -157,6 +347,8 @@ fn Pool.basket_of(self, take seats: List<Seat>) -> Basket {
 // Says whether a unit that only qualifies might trade roles with a dearer one. It's rare, since the
 // slots that only qualify get first pick, but making room for a later unit can undo that.
 fn Pool.may_reward_too_much(self, seats: [Seat]) -> Bool {
+  proved require @has_seats(seats)
+
   paid = seats.first_where(seat => @only_qualifies(seat.slot) and @could_change_roles(seat))
     else return false
   seats.any(
@@ -165,31 +357,71 @@ fn Pool.may_reward_too_much(self, seats: [Seat]) -> Bool {
 }
 
 fn Pool.could_change_roles(self, seat: Seat) -> Bool {
+  proved require @candidates.has(seat.unit) and seat.slot < @bundle.slots.size
+
   @slots_for(seat).any(slot => @only_qualifies(slot) != @only_qualifies(seat.slot))
 }
 
 // From the cheapest unit up, holds each to the rewarded slots if the bundle can still be filled.
 fn Pool.reward_the_cheapest(self, edit seats: List<Seat>) {
+  proved require are_a_bundle(seats, @bundle) and @has_seats(seats)
+  claim are_a_bundle(seats, @bundle) and @has_seats(seats) and have_same_units(seats, old seats)
+
   var fits = seats.map(seat => copy @slots_for(seat))
   for at in 0..seats.size {
-    fits[at].retain(slot => not @only_qualifies(slot))
-    if not @only_qualifies(seats[at].slot) { continue }
+    invariant are_a_bundle(seats, @bundle)
+      and @has_seats(seats)
+      and have_same_units(seats, old seats)
+    invariant @are_choices_for(fits, old seats)
 
-    matching = @match_units(1, fits.map(slots => slots[..]))
-    if matching.is_full() {
-      for i, edit seat in seats {
-        seat.slot = matching.slot_of[i] else panic("there are as many places as units")
-      }
-    } else {
-      fits[at] = @slots_for(seats[at])
-    }
+    slots = @slots_for(seats[at])
+    fits[at] = slots.filter(slot => not @only_qualifies(slot))
+    if not @only_qualifies(seats[at].slot) { continue }
+    if not @rearrange(edit seats, fits) { fits[at] = slots }
   }
 }
 
-fn Pool.slots_for(self, seat: Seat) -> [Size] { @fits_by_line[@units[seat.unit].line] }
+// Puts each unit in one of the slots that `fits` gives it, or returns false if they can't all be.
+fn Pool.rearrange(self, edit seats: List<Seat>, fits: [List<Size>]) -> Bool {
+  proved require are_a_bundle(seats, @bundle)
+    and @has_seats(seats)
+    and @are_choices_for(fits, seats)
+  claim are_a_bundle(seats, @bundle) and @has_seats(seats) and have_same_units(seats, old seats)
 
-fn Pool.only_qualifies(self, slot: Size) -> Bool { @bundle.slots[slot].only_qualifies }
+  matching = @match_units(1, fits.map(slots => slots[..]))
+  if not matching.is_full() { return false }
+
+  proof a_full_bundle_has_every_unit(seats, @bundle, matching.slot_of)
+  for at in 0..seats.size {
+    invariant have_same_units(seats, old seats)
+      and every i in 0..at { matching.slot_of[i] == seats[i].slot }
+
+    seats[at].slot = matching.slot_of[at] else panic("there are as many places as units")
+  }
+
+  prove every slot in 0..@bundle.slots.size {
+    seats.count(seat => seat.slot == slot) == held_by(slot, matching.slot_of)
+  }
+
+  true
+}
+
+fn Pool.slots_for(self, seat: Seat) -> [Size] {
+  proved require @candidates.has(seat.unit)
+  claim result == slots_of(seat.unit, @units, @fits_by_line)
+  claim every slot in result { slot < @bundle.slots.size }
+
+  @fits_by_line[@units[seat.unit].line]
+}
+
+fn Pool.only_qualifies(self, slot: Size) -> Bool {
+  proved require slot < @bundle.slots.size
+
+  @bundle.slots[slot].only_qualifies
+}
 
 fn Pool.match_units(self, count: Int, fits: [[Size]]) -> Matching {
+  proved require is_problem(sizes_of(@bundle), count, fits)
+
   Matching(@bundle.slots.map(slot => slot.count), count, fits)
 }

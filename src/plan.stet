@@ -53,7 +53,8 @@ fn available(units: [Unit], offer: Offer) -> List<Size> {
   var positions = List<Size>()
   for at, unit in units {
     is_untouched = unit.bundle is none and unit.price == unit.list_price
-    if is_untouched or not offer.full_price_only { positions.push(at) }
+    is_taken = unit.bundle is not none and offer.is_bundle()
+    if not is_taken and (is_untouched or not offer.full_price_only) { positions.push(at) }
   }
 
   positions

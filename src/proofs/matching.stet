@@ -190,3 +190,17 @@ pub proof fn more_bundles_are_shorter(sizes: [Int], fewer: Int, more: Int, fits:
 
   prove every chosen: List<Bool> { demand(chosen, sizes, fewer) <= demand(chosen, sizes, more) }
 }
+
+// If one assignment places every unit, then so does another that puts as many in each slot.
+pub proof fn every_unit_has_a_place(whole: [Size?], other: [Size?], slot_count: Size) {
+  require whole.size == other.size,
+    every placed in whole { placed is some(slot) and slot < slot_count }
+  require every slot in 0..slot_count { held_by(slot, whole) == held_by(slot, other) }
+  claim every placed in other { placed is not none }
+
+  spec all = range_list(0, slot_count).map(_ => true)
+  held_adds_up(all, slot_count, whole)
+  held_adds_up(all, slot_count, other)
+  prove held_by_all(all, slot_count, whole) == held_by_all(all, slot_count, other)
+  prove held_by_all(all, slot_count, whole) == whole.size
+}

@@ -1,0 +1,104 @@
+// What stays true while matched units are dealt out to bundles.
+
+part of bundling
+
+spec fn are_dearest_first(candidates: [Size], units: [Unit]) -> Bool {
+  candidates.all_distinct(at => at)
+    and candidates.sorted((a, b) => price_at(units, a) > price_at(units, b))
+    and candidates.all(at => price_at(units, at) >= 0)
+    and candidates.sum(at => price_at(units, at)) <= Int.max_value()
+}
+
+// The number of places in each slot of this many bundles fits in an Int.
+spec fn Pool.has_room_for(self, count: Int) -> Bool {
+  1 <= count <= max(@candidates.size, 1)
+    and every slot in @bundle.slots { slot.count * count <= Int.max_value() }
+}
+
+spec fn are_all_apart(bundles: [List<Seat>]) -> Bool {
+  every at, seats in bundles {
+    seats.all_distinct(seat => seat.unit)
+      and every earlier in 0..at { are_apart(bundles[earlier], seats) }
+  }
+}
+
+// The seats have none of these units, and none that's dearer than any of them.
+spec fn come_after(seats: [Seat], others: [Size], units: [Unit]) -> Bool {
+  every seat in seats {
+    every other in others { seat.unit != other and seat.price <= price_at(units, other) }
+  }
+}
+
+// Each slot has filled the last bundles, and has `unplaced` places left in the first ones.
+spec fn are_dealt(bundles: [List<Seat>], sizes: [Int], unplaced: [Int]) -> Bool {
+  unplaced.size == sizes.size and every at, seats in bundles {
+    every slot, size in sizes {
+      seats.count(seat => seat.slot == slot) == max(0, min(size, (at + 1) * size - unplaced[slot]))
+    }
+  }
+}
+
+proof fn dealing_one_more(bundles: [List<Seat>], sizes: [Int], unplaced: [Int], seat: Seat) {
+  require are_dealt(bundles, sizes, unplaced), seat.slot < sizes.size, sizes[seat.slot] >= 1
+  require 1 <= unplaced[seat.slot] <= sizes[seat.slot] * bundles.size
+
+  spec left = unplaced[seat.slot] - 1
+  spec at = left / sizes[seat.slot]
+  claim 0 <= at < bundles.size
+  claim are_dealt(
+    bundles.with_item_at(at, bundles[at] + [seat]),
+    sizes,
+    unplaced.with_item_at(seat.slot, left),
+  )
+
+  spec size = sizes[seat.slot]
+  prove at * size <= left < (at + 1) * size
+  prove every other in 0..at { (other + 1) * size <= at * size }
+  prove every other in at + 1..bundles.size { (other + 1) * size >= (at + 2) * size }
+}
+
+spec fn have_same_units(seats: [Seat], others: [Seat]) -> Bool {
+  seats.size == others.size and every i, seat in seats {
+    seat.unit == others[i].unit and seat.price == others[i].price
+  }
+}
+
+spec fn Pool.is_made_of(self, basket: Basket, seats: [Seat]) -> Bool {
+  basket.is_one_of(@bundle)
+    and @has_seats(basket.seats)
+    and have_same_units(basket.seats, seats)
+    and basket.worth <= cost(seats)
+    and cost(basket.seats) == cost(seats)
+}
+
+proof fn baskets_are_sound(pool: Pool, baskets: [Basket], dealt: [List<Seat>]) {
+  require baskets.size == dealt.size, are_all_apart(dealt)
+  require every i, basket in baskets { pool.is_made_of(basket, dealt[i]) }
+  claim every at, basket in baskets {
+    basket.seats.all_distinct(seat => seat.unit)
+      and every earlier in 0..at { are_apart(baskets[earlier].seats, basket.seats) }
+  }
+}
+
+// Each seat's unit fits all of the slots that are listed for it.
+spec fn Pool.are_choices_for(self, fits: [List<Size>], seats: [Seat]) -> Bool {
+  fits.size == seats.size and every i, slots in fits {
+    every slot in slots {
+      slot < @bundle.slots.size and slots_of(seats[i].unit, @units, @fits_by_line).has(slot)
+    }
+  }
+}
+
+proof fn a_full_bundle_has_every_unit(seats: [Seat], bundle: Bundle, slot_of: [Size?]) {
+  require are_a_bundle(seats, bundle),
+    slot_of.size == seats.size,
+    fills(slot_of, sizes_of(bundle), 1)
+  claim every placed in slot_of { placed is not none }
+
+  spec before: [Size?] = seats.map(seat => some(seat.slot))
+  prove every slot in 0..bundle.slots.size {
+    held_by(slot, before) == seats.count(seat => seat.slot == slot)
+  }
+
+  every_unit_has_a_place(before, slot_of, bundle.slots.size)
+}
