@@ -55,17 +55,6 @@ pub spec fn Layout.is_sound(self) -> Bool {
     }
 }
 
-// The layout is sound, its prices are those of these units, and bundles only use free ones.
-pub spec fn Layout.suits(self, units: [Unit], is_bundle: Bool) -> Bool {
-  @is_sound() and every basket in @baskets {
-    every seat in basket.seats {
-      seat.unit < units.size
-        and seat.price == units[seat.unit].price
-        and (not is_bundle or units[seat.unit].bundle is none)
-    }
-  }
-}
-
 pub spec fn cost(seats: [Seat]) -> Int { seats.sum(seat => seat.price) }
 
 pub spec fn are_apart(seats: [Seat], others: [Seat]) -> Bool {
@@ -76,7 +65,7 @@ pub spec fn are_apart(seats: [Seat], others: [Seat]) -> Bool {
 
 pub fn Layout.saving(self, reward: Reward) -> Int {
   proved require @is_sound() and reward.is_valid()
-  claim result == @baskets.sum(basket => reward.takes_off(basket.worth))
+  claim result == @baskets.sum(basket => reward.takes_off(basket.worth)) and result >= 0
 
   var saving = 0
   for at, basket in @baskets {

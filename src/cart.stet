@@ -55,13 +55,20 @@ pub spec fn are_acceptable(lines: [Line], max_units: Int) -> Bool {
 
 pub spec fn worth(lines: [Line]) -> Int { lines.sum(line => line.price * line.quantity) }
 
+// Each unit names one of the lines, and has its list price.
+pub spec fn are_units_of(units: [Unit], lines: [Line]) -> Bool {
+  every unit in units {
+    unit.line < lines.size and unit.list_price == lines[unit.line].price
+  }
+}
+
 // Starts a ledger that has every unit of these lines at its list price.
 pub fn open_ledger(lines: [Line]) -> Ledger {
   proved require lines.all(line => line.price >= 0 and line.quantity >= 0)
   proved require worth(lines) <= Int.max_value()
   claim result.units.size == lines.sum(line => line.quantity)
   claim result.units.sum(unit => unit.list_price) == worth(lines)
-  claim result.discounts.is_empty()
+  claim result.discounts.is_empty() and are_units_of(result.units, lines)
 
   var units = List<Unit>()
   for at, line in lines {

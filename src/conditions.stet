@@ -3,7 +3,7 @@
 import unicode
 import ./cart { Cart }
 import ./explanation { Reason }
-import ./ledger { Unit }
+import ./ledger { Cents, Unit }
 import ./rulebook { Rule }
 import ./selector { Matches }
 
@@ -32,11 +32,21 @@ pub spec fn is_key_of(key: Str, code: Str) -> Bool {
 
 // Returns what the units that count toward the rule's threshold cost now, or 0 if it has none.
 pub fn spend_toward(rule: Rule, units: [Unit], matches: Matches) -> Int {
+  proved require rule.is_ready_for(units, matches)
+  claim result >= 0
+
   selector = rule.threshold_selector else return 0
-  units.sum(unit => if matches.selects(selector, unit.line) { unit.price } else { 0 })
+  var spend = 0
+  for at, unit in units {
+    invariant 0 <= spend <= units[..at].sum(each => each.list_price)
+
+    if matches.selects(selector, unit.line) { spend += unit.price }
+  }
+
+  spend
 }
 
-pub fn unmet_conditions(rule: Rule, shopper: Shopper, spend: Int) -> List<Reason> {
+pub fn unmet_conditions(rule: Rule, shopper: Shopper, spend: Cents) -> List<Reason> {
   offer = rule.offer
   var reasons = List<Reason>()
   if offer.starts is some(starts) and shopper.now < starts { reasons.push(:not_started) }

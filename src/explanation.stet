@@ -4,9 +4,14 @@ import ./ledger { Discount, Ledger, Share }
 import ./offer { Offer }
 import ./rulebook { Rule }
 import ./selector { Matches }
+import ./terms { saved_by, times_used }
 
 // `times` counts the offer's bundles, and is 1 for any other offer.
 pub data UsedOffer { offer: Text, saving: Int, times: Int }
+
+pub spec fn UsedOffer.is_tally_of(self, discounts: [Discount]) -> Bool {
+  @saving == saved_by(@offer, discounts) and @times == times_used(@offer, discounts)
+}
 
 pub data SkippedOffer {
   offer: Text,
@@ -47,6 +52,9 @@ pub fn conflicts(rule: Rule, used: [UsedOffer]) -> List<Reason> {
 
 // Lists the gaps, and then the offers that took units which could have filled them.
 pub fn explain_gaps(gaps: [Gap], rule: Rule, ledger: Ledger, matches: Matches) -> List<Reason> {
+  proved require rule.is_ready_for(ledger.units, matches)
+  proved require every gap in gaps { gap.slot < rule.selectors.size }
+
   var reasons = gaps.map(gap => Reason.needs_units(gap))
   for discount in ledger.discounts {
     is_in_the_way = discount.shares.any(share => {
@@ -69,6 +77,8 @@ fn withholds(discount: Discount, share: Share, offer: Offer) -> Bool {
 
 // Says whether some of the offer's places are filled, despite these gaps.
 pub fn is_partly_filled(offer: Offer, gaps: [Gap]) -> Bool {
+  proved require every gap in gaps { gap.slot < offer.target.selectors().size }
+
   match offer.target {
     :items(_) => false
     :bundles(bundle) =>

@@ -25,6 +25,7 @@ pub type Ledger { pub readonly units: List<Unit>, pub readonly discounts: List<D
   claim shares_add_up(@discounts)
   claim no_unit_is_bundled_twice(@units, @discounts)
   claim prices_follow_shares(@units, @discounts)
+  claim only_bundled_units_are_marked(@units, @discounts)
   claim @units.sum(unit => unit.price)
     == @units.sum(unit => unit.list_price) - @discounts.sum(discount => discount.amount)
 
@@ -46,6 +47,23 @@ pub spec fn no_unit_is_bundled_twice(units: [Unit], discounts: [Discount]) -> Bo
       and if discount.is_bundle {
         every share in discount.shares { units[share.unit].bundle == at }
       }
+  }
+}
+
+pub spec fn only_bundled_units_are_marked(units: [Unit], discounts: [Discount]) -> Bool {
+  every at, unit in units { (unit.bundle is not none) == is_in_a_bundle(at, discounts) }
+}
+
+pub spec fn is_in_a_bundle(unit: Int, discounts: [Discount]) -> Bool {
+  any discount in discounts {
+    discount.is_bundle and any share in discount.shares { share.unit == unit }
+  }
+}
+
+// Only the prices and the bundles differ.
+pub spec fn are_same_units(units: [Unit], others: [Unit]) -> Bool {
+  units.size == others.size and every at, unit in units {
+    unit.line == others[at].line and unit.list_price == others[at].list_price
   }
 }
 
@@ -81,7 +99,13 @@ pub fn Ledger.grant(edit self, offer: Str, amount: Cents, members: [Size], is_bu
     every member in members { @units[member].bundle is none }
   }
 
-  claim @units.size == old @units.size
+  claim are_same_units(@units, old @units)
+  claim @discounts.last() is some(granted)
+    and @discounts == old @discounts + [granted]
+    and granted.offer == offer
+    and granted.amount == amount
+    and granted.is_bundle == is_bundle
+    and granted.shares.map(share => share.unit) == members
   claim @units.sum(unit => unit.list_price) == (old @units).sum(unit => unit.list_price)
   claim @units.sum(unit => unit.price) == (old @units).sum(unit => unit.price) - amount
   claim every at, unit in @units { members.has(at) or unit == (old @units)[at] }
@@ -199,7 +223,8 @@ fn deduct(edit units: List<Unit>, shares: [Share], bundle: Size?) {
 spec fn is_deducted(before: [Unit], after: [Unit], shares: [Share], bundle: Size?) -> Bool {
   after.size == before.size
     and (every at, unit in after {
-      unit.list_price == before[at].list_price
+      unit.line == before[at].line
+        and unit.list_price == before[at].list_price
         and unit.price == before[at].price - share_of(at, shares)
         and (unit == before[at] or any share in shares { share.unit == at })
     })

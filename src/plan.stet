@@ -1,18 +1,48 @@
 // Works out what one offer would do to a cart, and does it if that offer is chosen.
 
-import ./bundling { Basket, Layout, Pool, Seat }
+part proofs/plan
+
+import ./bundling { Basket, Layout, Pool, Seat, are_apart, cost, slots_of }
+import ./cart { Line, are_units_of }
 import ./explanation { Gap, UsedOffer }
-import ./ledger { Ledger, Unit }
+import ./ledger {
+  Cents, Discount, Ledger, Unit, are_positions, are_same_units, price_at,
+  some_cost_no_more_than_all,
+}
+import ./matching { is_chosen, supply }
 import ./offer { Bundle, Offer }
 import ./rulebook { Rule }
 import ./selector { Matches }
+import ./terms {
+  Item, are_seated, capped, could_fill, could_fill_any, goods_of, is_basket_for, is_reward,
+  is_reward_for, items_of, lacks_units, may_be_used, may_use, replay, saved_by, saves_nothing,
+  times_used,
+}
 
 pub data Plan { layout: Layout, saving: Int }
 
+pub spec fn Plan.suits(self, offer: Offer, units: [Unit], lines: [Line]) -> Bool {
+  @layout.is_sound()
+    and may_be_used(offer, @layout.baskets.size)
+    and (every basket in @layout.baskets { is_basket_for(offer, basket, items_of(units, lines)) })
+    and @saving
+      == capped(@layout.baskets.sum(basket => offer.reward.takes_off(basket.worth)), offer)
+}
+
 pub type Attempt = planned(Plan) | short(List<Gap>)
 
+pub spec fn Attempt.is_right(self, offer: Offer, units: [Unit], lines: [Line]) -> Bool {
+  match self {
+    :planned(plan) => plan.suits(offer, units, lines) and plan.saving >= 0
+    :short(gaps) => lacks_units(offer, items_of(units, lines))
+      and not gaps.is_empty()
+      and every gap in gaps { gap.slot < offer.target.selectors().size }
+  }
+}
+
 pub fn attempt(rule: Rule, units: [Unit], matches: Matches) -> Attempt {
-  claim if result is :planned(plan) { plan.layout.suits(units, rule.offer.is_bundle()) }
+  proved require rule.is_ready_for(units, matches)
+  claim result.is_right(rule.offer, units, matches.lines)
 
   match rule.offer.target {
     :items(_) => attempt_sale(rule, units, matches)
@@ -21,37 +51,99 @@ pub fn attempt(rule: Rule, units: [Unit], matches: Matches) -> Attempt {
 }
 
 fn attempt_sale(rule: Rule, units: [Unit], matches: Matches) -> Attempt {
-  claim if result is :planned(plan) { plan.layout.suits(units, false) }
+  proved require rule.is_ready_for(units, matches) and rule.offer.target is :items(_)
+  claim result.is_right(rule.offer, units, matches.lines)
 
-  members =
-    available(units, rule.offer).filter(at => matches.selects(rule.selectors[0], units[at].line))
-  if members.is_empty() { return :short([Gap { slot: 0, count: 1 }]) }
+  spec items = items_of(units, matches.lines)
+  usable = available(units, rule.offer, matches.lines)
+  var seats = List<Seat>(), worth = 0
+  proof some_cost_no_more_than_all(usable, units)
+  for i, unit in usable {
+    invariant are_seated(seats, rule.offer, items) and every seat in seats {
+      every later in usable[i..] { seat.unit < later }
+    }
 
-  seats = members.map(unit => Seat { unit, slot: 0, price: units[unit].price })
-  basket = Basket { seats, worth: seats.sum(seat => Int(seat.price)) }
+    invariant every at in usable[..i] {
+      if could_fill(items[at], rule.offer, 0) {
+        any seat in seats { seat.unit == at }
+      }
+    }
+
+    invariant every seat in seats { seat.slot == 0 }
+    invariant worth == cost(seats) and 0 <= worth <= usable[..i].sum(at => price_at(units, at))
+
+    if matches.selects(rule.selectors[0], units[unit].line) {
+      seats.push(Seat { unit, slot: 0, price: units[unit].price })
+      worth += units[unit].price
+    }
+  }
+
+  if seats.is_empty() { return :short([Gap { slot: 0, count: 1 }]) }
+
+  basket = Basket { seats, worth }
+  prove is_basket_for(rule.offer, basket, items)
   :planned(Plan(rule.offer, Layout { baskets: [basket] }))
 }
 
 fn attempt_bundles(rule: Rule, bundle: Bundle, units: [Unit], matches: Matches) -> Attempt {
-  claim if result is :planned(plan) { plan.layout.suits(units, true) }
+  proved require rule.is_ready_for(units, matches) and rule.offer.target == :bundles(bundle)
+  claim result.is_right(rule.offer, units, matches.lines)
 
   // The slots that only qualify get first pick, so that it's the cheaper unit that's rewarded.
   var slots: List<Size> = List.filled_by(bundle.slots.size, at => at)
   slots.sort_by(slot => not bundle.slots[slot].only_qualifies)
-  fits_by_line = List.filled_by(matches.line_count(), line => {
-    slots.filter(slot => matches.selects(rule.selectors[slot], line))
-  })
+  prove every slot: Size { slots.has(slot) == (slot < bundle.slots.size) }
+  fits_by_line =
+    List.filled_by(matches.line_count(), line => slots_for_line(slots, rule, matches, line))
 
-  pool = Pool(bundle, units, available(units, rule.offer), fits_by_line)
+  prove are_fits(fits_by_line, rule.offer, matches.lines)
+  usable = available(units, rule.offer, matches.lines)
+  pool = Pool(bundle, units, usable, fits_by_line)
   gaps = pool.gaps()
-  if not gaps.is_empty() { return :short(gaps) }
-  :planned(Plan(rule.offer, pool.best_layout(rule.offer.reward)))
+  if not gaps.is_empty() {
+    prove every chosen: List<Bool> {
+      supply(chosen, pool.fits)
+        == items_of(units, matches.lines).count(item => could_fill_any(item, rule.offer, chosen))
+    } by {
+      supplies_agree(chosen, rule.offer, units, matches.lines, usable, fits_by_line)
+    }
+
+    return :short(gaps)
+  }
+
+  layout = pool.best_layout(rule.offer.reward)
+  prove every basket in layout.baskets {
+    are_seated(basket.seats, rule.offer, items_of(units, matches.lines))
+  } by {
+    prove pool.has_seats(basket.seats)
+    prove every seat in basket.seats {
+      usable.has(seat.unit)
+        and seat.unit < units.size
+        and fits_by_line[units[seat.unit].line].has(seat.slot)
+    }
+  }
+
+  :planned(Plan(rule.offer, layout))
+}
+
+// Returns those of the slots that the line's units fit, in the same order.
+fn slots_for_line(slots: [Size], rule: Rule, matches: Matches, line: Size) -> List<Size> {
+  proved require rule.is_indexed_in(matches.selectors) and line < matches.lines.size
+  proved require every slot: Size { slots.has(slot) == (slot < rule.selectors.size) }
+  claim are_fits_of(result, rule.offer, matches.lines[line])
+
+  slots.filter(slot => matches.selects(rule.selectors[slot], line))
 }
 
 // Returns the positions of the units that the offer's limits on combining let it use.
-fn available(units: [Unit], offer: Offer) -> List<Size> {
+fn available(units: [Unit], offer: Offer, lines: ProofOnly<List<Line>>) -> List<Size> {
+  proved require are_units_of(units, lines)
+  claim are_usable(result, offer, items_of(units, lines))
+
   var positions = List<Size>()
   for at, unit in units {
+    invariant are_usable(positions, offer, items_of(units, lines)[..at])
+
     is_untouched = unit.bundle is none and unit.price == unit.list_price
     is_taken = unit.bundle is not none and offer.is_bundle()
     if not is_taken and (is_untouched or not offer.full_price_only) { positions.push(at) }
@@ -61,33 +153,135 @@ fn available(units: [Unit], offer: Offer) -> List<Size> {
 }
 
 fn Plan.new(offer: Offer, take layout: Layout) -> Plan {
+  proved require offer.is_workable() and layout.is_sound()
+  claim result.layout == old layout and result.saving >= 0
+  claim result.saving
+    == capped(result.layout.baskets.sum(basket => offer.reward.takes_off(basket.worth)), offer)
+
   saving = layout.saving(offer.reward)
   Plan { layout, saving: min(saving, offer.max_saving else saving) }
 }
 
 // Grants a discount for each basket. One that would save nothing, as when the offer has reached its
 // limit, is left out, so its units stay free for other bundles.
-pub fn Plan.apply(self, offer: Offer, edit ledger: Ledger) -> UsedOffer {
-  proved require @layout.suits(ledger.units, offer.is_bundle())
-  claim ledger.units.size == old ledger.units.size
-  claim ledger.units.sum(unit => unit.list_price) == (old ledger.units).sum(unit => unit.list_price)
+pub fn Plan.apply(
+  self,
+  offer: Offer,
+  edit ledger: Ledger,
+  lines: ProofOnly<List<Line>>,
+) -> UsedOffer {
+  proved require offer.is_workable() and are_units_of(ledger.units, lines)
+  proved require @suits(offer, ledger.units, lines) and times_used(offer.id, ledger.discounts) == 0
+  claim are_same_units(ledger.units, old ledger.units)
+  claim adds_rewards(
+    old ledger.discounts,
+    ledger.discounts,
+    offer,
+    goods_of(old ledger.units, lines),
+  )
+  claim result.offer == offer.id
+    and result.saving == @saving
+    and result.is_tally_of(ledger.discounts)
   claim ledger.units.sum(unit => unit.price)
     == (old ledger.units).sum(unit => unit.price) - result.saving
 
   var saving = 0, times = 0
-  for basket in @layout.baskets {
+  for done, basket in @layout.baskets {
+    invariant are_same_units(ledger.units, old ledger.units)
+    invariant adds_rewards(
+      old ledger.discounts,
+      ledger.discounts,
+      offer,
+      goods_of(old ledger.units, lines),
+    )
+    invariant saving == saved_by(offer.id, ledger.discounts)
+    invariant times == times_used(offer.id, ledger.discounts) and 0 <= times <= done
+    invariant saving
+      == capped(@layout.baskets[..done].sum(each => offer.reward.takes_off(each.worth)), offer)
+    invariant ledger.units.sum(unit => unit.price)
+      == (old ledger.units).sum(unit => unit.price) - saving
+
+    // The units of the baskets that are still to come haven't been touched.
+    invariant every at in done..@layout.baskets.size {
+      is_basket_for(offer, @layout.baskets[at], items_of(ledger.units, lines))
+    }
+
+    prove every each in @layout.baskets { 0 <= offer.reward.takes_off(each.worth) <= each.worth }
+    prove 0 <= @layout.baskets[..done].sum(each => offer.reward.takes_off(each.worth))
+    prove @layout.baskets[..done + 1].sum(each => offer.reward.takes_off(each.worth))
+      <= @layout.baskets.sum(each => offer.reward.takes_off(each.worth))
     amount = min(offer.reward.saving(basket.worth), @saving - saving)
     if amount > 0 {
-      ledger.grant(
-        offer.id,
-        amount,
-        basket.seats.map(seat => seat.unit).sorted(),
-        offer.is_bundle(),
+      spec before = ledger
+      prove goods_of(ledger.units, lines) == goods_of(old ledger.units, lines)
+      grant_basket(basket, amount, offer, edit ledger, lines)
+      proof rewards_add_up(
+        old ledger.discounts,
+        before.discounts,
+        ledger.discounts,
+        offer,
+        goods_of(old ledger.units, lines),
       )
+      prove every at in done + 1..@layout.baskets.size {
+        is_basket_for(offer, @layout.baskets[at], items_of(ledger.units, lines))
+      } by {
+        prove are_apart(basket.seats, @layout.baskets[at].seats)
+        others_are_untouched(
+          offer,
+          basket.seats,
+          @layout.baskets[at],
+          before.units,
+          ledger.units,
+          lines,
+        )
+      }
+
       saving += amount
       times += 1
     }
   }
 
   UsedOffer { offer: offer.id, saving, times }
+}
+
+fn grant_basket(
+  basket: Basket,
+  amount: Cents,
+  offer: Offer,
+  edit ledger: Ledger,
+  lines: ProofOnly<List<Line>>,
+) {
+  proved require are_units_of(ledger.units, lines)
+    and is_basket_for(offer, basket, items_of(ledger.units, lines))
+  proved require 0 < amount <= cost(basket.seats)
+    and may_be_used(offer, times_used(offer.id, ledger.discounts) + 1)
+  proved require saved_by(offer.id, ledger.discounts) + amount
+    == capped(saved_by(offer.id, ledger.discounts) + offer.reward.takes_off(basket.worth), offer)
+  claim are_same_units(ledger.units, old ledger.units)
+    and only_changes(basket.seats, old ledger.units, ledger.units)
+  claim adds_rewards(
+    old ledger.discounts,
+    ledger.discounts,
+    offer,
+    goods_of(old ledger.units, lines),
+  )
+  claim saved_by(offer.id, ledger.discounts) == saved_by(offer.id, old ledger.discounts) + amount
+  claim times_used(offer.id, ledger.discounts) == times_used(offer.id, old ledger.discounts) + 1
+  claim ledger.units.sum(unit => unit.price) == (old ledger.units).sum(unit => unit.price) - amount
+
+  proof ledger_replays(ledger, lines)
+  var members = basket.seats.map(seat => seat.unit)
+  prove members.all_distinct(member => member)
+  prove members.sum(member => price_at(ledger.units, member)) == cost(basket.seats)
+  members.sort()
+  ledger.grant(offer.id, amount, members, offer.is_bundle())
+
+  spec granted = ledger.discounts[ledger.discounts.size - 1]
+  prove is_reward_for(
+    basket,
+    granted,
+    offer,
+    goods_of(old ledger.units, lines),
+    old ledger.discounts,
+  )
 }

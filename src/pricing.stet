@@ -16,8 +16,8 @@ type Contender { rule: Size, spend: Int, unmet: List<Reason> }
 
 type Choice { rule: Size, plan: Plan }
 
-spec fn Choice.suits(self, rules: [Rule], ledger: Ledger) -> Bool {
-  @rule < rules.size and @plan.layout.suits(ledger.units, rules[@rule].offer.is_bundle())
+spec fn Choice.suits(self, rules: [Rule], ledger: Ledger, lines: [Line]) -> Bool {
+  @rule < rules.size and @plan.suits(rules[@rule].offer, ledger.units, lines)
 }
 
 pub fn price(rulebook: Rulebook, lines: [Line], shopper: Shopper) -> (Ledger, Verdicts) {
@@ -44,7 +44,7 @@ pub fn price(rulebook: Rulebook, lines: [Line], shopper: Shopper) -> (Ledger, Ve
 
     while choose(edit waiting, rulebook.rules, ledger, matches, edit verdicts) is some(choice) {
       offer = rulebook.rules[choice.rule].offer
-      verdicts.used.push(choice.plan.apply(offer, edit ledger))
+      verdicts.used.push(choice.plan.apply(offer, edit ledger, matches.lines))
     }
 
     start = end
@@ -63,7 +63,7 @@ fn choose(
   edit verdicts: Verdicts,
 ) -> Choice? {
   claim verdicts.used == old verdicts.used
-  claim if result is some(choice) { choice.suits(rules, ledger) }
+  claim if result is some(choice) { choice.suits(rules, ledger, matches.lines) }
 
   var best: Choice? = none
   for contender in replace(edit waiting, []) {

@@ -1,8 +1,10 @@
 // Compiles offers, doing once all the work that doesn't depend on a cart.
 
+import ./cart { are_units_of }
+import ./ledger { Unit, prices_are_in_range }
 import ./conditions { coupon_key, is_key_of }
 import ./offer { Offer, OfferError }
-import ./selector { Selector, SelectorId, SelectorIndex }
+import ./selector { Matches, Selector, SelectorId, SelectorIndex }
 
 // A valid offer, with its selectors indexed.
 pub data Rule {
@@ -19,6 +21,15 @@ pub spec fn Rule.is_faithful(self, selectors: [Selector], offers: [Offer]) -> Bo
     and @is_indexed_in(selectors)
     and @knows_its_coupon()
     and @knows_its_rivals(offers)
+}
+
+// The rule can be tried on these units, whose lines have been matched against its selectors.
+pub spec fn Rule.is_ready_for(self, units: [Unit], matches: Matches) -> Bool {
+  @offer.is_workable()
+    and @is_indexed_in(matches.selectors)
+    and are_units_of(units, matches.lines)
+    and prices_are_in_range(units)
+    and units.sum(unit => unit.list_price) <= Int.max_value()
 }
 
 pub spec fn Rule.is_indexed_in(self, selectors: [Selector]) -> Bool {

@@ -1,0 +1,133 @@
+// Why a plan's baskets and discounts keep to the offer's terms.
+
+part of plan
+
+// These are the positions, in rising order, of all the items that the offer may use.
+spec fn are_usable(positions: [Size], offer: Offer, items: [Item]) -> Bool {
+  are_positions(positions, items.size)
+    and every at, item in items { positions.has(at) == may_use(offer, item) }
+}
+
+spec fn are_fits(fits_by_line: [List<Size>], offer: Offer, lines: [Line]) -> Bool {
+  fits_by_line.size == lines.size
+    and every at, line in lines { are_fits_of(fits_by_line[at], offer, line) }
+}
+
+spec fn are_fits_of(slots: [Size], offer: Offer, line: Line) -> Bool {
+  selectors = offer.target.selectors()
+  every slot: Size {
+    slots.has(slot) == (slot < selectors.size and selectors[slot].selects(line))
+  }
+}
+
+proof fn supplies_agree(
+  chosen: [Bool],
+  offer: Offer,
+  units: [Unit],
+  lines: [Line],
+  usable: [Size],
+  fits_by_line: [List<Size>],
+) {
+  require are_units_of(units, lines),
+    are_usable(usable, offer, items_of(units, lines)),
+    are_fits(fits_by_line, offer, lines)
+  require chosen.size <= Size.max_items() and units.size <= Size.max_items()
+  claim usable.count(at => slots_of(at, units, fits_by_line).any(slot => is_chosen(chosen, slot)))
+    == items_of(units, lines).count(item => could_fill_any(item, offer, chosen))
+
+  spec items = items_of(units, lines)
+  prove every at in usable {
+    slots_of(at, units, fits_by_line).any(slot => is_chosen(chosen, slot))
+      == could_fill_any(items[at], offer, chosen)
+  }
+
+  counting_by_position(
+    usable,
+    items,
+    at => slots_of(at, units, fits_by_line).any(slot => is_chosen(chosen, slot)),
+    item => could_fill_any(item, offer, chosen),
+  )
+}
+
+proof fn counting_by_position(
+  positions: [Size],
+  items: [Item],
+  passes_at: fn(Size) -> Bool,
+  passes: fn(Item) -> Bool,
+) {
+  require are_positions(positions, items.size)
+  require every at in positions { passes_at(at) == passes(items[at]) }
+  require every at, item in items {
+    not passes(item) or any position in positions { position == at }
+  }
+
+  claim positions.count(passes_at) == items.count(passes)
+  decreases items.size
+
+  if items.size > 0 {
+    spec end = items.size - 1
+    if positions.last() is some(last) and last == end {
+      counting_by_position(positions[..positions.size - 1], items[..end], passes_at, passes)
+    } else {
+      counting_by_position(positions, items[..end], passes_at, passes)
+    }
+  }
+}
+
+// All of the new discounts are rewards of this offer.
+pub spec fn adds_rewards(
+  before: [Discount],
+  after: [Discount],
+  offer: Offer,
+  goods: [Line],
+) -> Bool {
+  before.is_prefix_of(after)
+    and every at in before.size..after.size { is_reward(after[at], offer, goods, after[..at]) }
+}
+
+proof fn rewards_add_up(
+  first: [Discount],
+  second: [Discount],
+  third: [Discount],
+  offer: Offer,
+  goods: [Line],
+) {
+  require adds_rewards(first, second, offer, goods), adds_rewards(second, third, offer, goods)
+  claim adds_rewards(first, third, offer, goods)
+
+  prove every at in 0..second.size { third[..at] == second[..at] and third[at] == second[at] }
+}
+
+spec fn only_changes(seats: [Seat], before: [Unit], after: [Unit]) -> Bool {
+  before.size == after.size and every at, unit in after {
+    unit == before[at] or any seat in seats { seat.unit == at }
+  }
+}
+
+proof fn others_are_untouched(
+  offer: Offer,
+  seats: [Seat],
+  other: Basket,
+  before: [Unit],
+  after: [Unit],
+  lines: [Line],
+) {
+  require offer.is_bundle(), are_apart(seats, other.seats), only_changes(seats, before, after)
+  require is_basket_for(offer, other, items_of(before, lines))
+  claim is_basket_for(offer, other, items_of(after, lines))
+
+  prove every seat in other.seats { after[seat.unit] == before[seat.unit] }
+}
+
+pub proof fn ledger_replays(ledger: Ledger, lines: [Line]) {
+  require are_units_of(ledger.units, lines)
+  claim replay(goods_of(ledger.units, lines), ledger.discounts) == items_of(ledger.units, lines)
+}
+
+pub proof fn an_empty_plan_saves_nothing(plan: Plan, offer: Offer, units: [Unit], lines: [Line]) {
+  require offer.is_workable(), plan.suits(offer, units, lines), plan.saving == 0
+  claim saves_nothing(offer, items_of(units, lines))
+
+  prove every basket in plan.layout.baskets { offer.reward.takes_off(basket.worth) >= 0 }
+  prove offer.reward.takes_off(plan.layout.baskets[0].worth) == 0
+}

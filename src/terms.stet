@@ -1,0 +1,140 @@
+// Says, for the claims, what an offer's terms mean. None of this is built, and none of it calls the
+// code that prices a cart.
+
+import ./bundling { Basket, Seat, cost, sizes_of }
+import ./cart { Line }
+import ./ledger { Discount, Unit, is_in_a_bundle, share_of }
+import ./matching { demand, is_chosen }
+import ./offer { Offer }
+
+// A unit at some point in the pricing.
+pub spec data Item { line: Line, price: Int, is_bundled: Bool }
+
+pub spec fn line_of(unit: Unit, lines: [Line]) -> Line {
+  if unit.line < lines.size { lines[unit.line] } else { Line { sku: "", price: 0 } }
+}
+
+// The line of each unit.
+pub spec fn goods_of(units: [Unit], lines: [Line]) -> [Line] {
+  units.map(unit => line_of(unit, lines))
+}
+
+pub spec fn items_of(units: [Unit], lines: [Line]) -> [Item] {
+  units.map(unit => Item {
+    line: line_of(unit, lines),
+    price: unit.price,
+    is_bundled: unit.bundle is not none,
+  })
+}
+
+// The units as these discounts leave them, starting from their list prices.
+pub spec fn replay(goods: [Line], discounts: [Discount]) -> [Item] {
+  range_list(0, goods.size).map(at => {
+    line = goods.get(at) else Line { sku: "", price: 0 }
+    price = line.price - discounts.sum(discount => share_of(at, discount.shares))
+    Item { line, price, is_bundled: is_in_a_bundle(at, discounts) }
+  })
+}
+
+pub spec fn may_use(offer: Offer, item: Item) -> Bool {
+  if offer.full_price_only {
+    not item.is_bundled and item.price == item.line.price
+  } else {
+    not (item.is_bundled and offer.is_bundle())
+  }
+}
+
+pub spec fn could_fill(item: Item, offer: Offer, slot: Int) -> Bool {
+  selectors = offer.target.selectors()
+  may_use(offer, item) and 0 <= slot < selectors.size and selectors[slot].selects(item.line)
+}
+
+// The basket is one whole bundle, or for any other offer, all of the units that it may have.
+pub spec fn is_basket_for(offer: Offer, basket: Basket, items: [Item]) -> Bool {
+  are_seated(basket.seats, offer, items) and match offer.target {
+    :bundles(bundle) => basket.is_one_of(bundle)
+    :items(_) => basket.worth == cost(basket.seats) and every at, item in items {
+      if could_fill(item, offer, 0) {
+        any seat in basket.seats { seat.unit == at }
+      }
+    }
+  }
+}
+
+pub spec fn are_seated(seats: [Seat], offer: Offer, items: [Item]) -> Bool {
+  seats.all_distinct(seat => seat.unit) and every seat in seats {
+    seat.unit < items.size
+      and seat.price == items[seat.unit].price
+      and could_fill(items[seat.unit], offer, seat.slot)
+  }
+}
+
+// No unit fits the offer, or some of its bundle's slots need more units than fit any of them.
+pub spec fn lacks_units(offer: Offer, items: [Item]) -> Bool {
+  match offer.target {
+    :items(_) => not items.any(item => could_fill(item, offer, 0))
+    :bundles(bundle) => any slots: List<Bool> {
+      items.count(item => could_fill_any(item, offer, slots)) < demand(slots, sizes_of(bundle), 1)
+    }
+  }
+}
+
+pub spec fn could_fill_any(item: Item, offer: Offer, slots: [Bool]) -> Bool {
+  any slot in 0..slots.size { is_chosen(slots, slot) and could_fill(item, offer, slot) }
+}
+
+// The offer has a basket that's worth too little for its reward to take anything off.
+pub spec fn saves_nothing(offer: Offer, items: [Item]) -> Bool {
+  any basket: Basket {
+    is_basket_for(offer, basket, items) and offer.reward.takes_off(basket.worth) == 0
+  }
+}
+
+pub spec fn saved_by(id: Text, discounts: [Discount]) -> Int {
+  discounts.sum(discount => if discount.offer == id { discount.amount } else { 0 })
+}
+
+pub spec fn times_used(id: Text, discounts: [Discount]) -> Int {
+  discounts.count(discount => discount.offer == id)
+}
+
+pub spec fn capped(saving: Int, offer: Offer) -> Int {
+  if offer.max_saving is some(most) and most < saving { most } else { saving }
+}
+
+pub spec fn may_be_used(offer: Offer, times: Int) -> Bool {
+  match offer.target {
+    :items(_) => times <= 1
+    :bundles(bundle) => times <= (bundle.max_times else times)
+  }
+}
+
+// The discount is spread over one of the offer's baskets, and is exactly the reward for it, or as
+// much of that as the offer's limit still allows.
+pub spec fn is_reward(
+  discount: Discount,
+  offer: Offer,
+  goods: [Line],
+  earlier: [Discount],
+) -> Bool {
+  discount.offer == offer.id
+    and discount.is_bundle == offer.is_bundle()
+    and may_be_used(offer, times_used(offer.id, earlier) + 1)
+    and any basket: Basket { is_reward_for(basket, discount, offer, goods, earlier) }
+}
+
+pub spec fn is_reward_for(
+  basket: Basket,
+  discount: Discount,
+  offer: Offer,
+  goods: [Line],
+  earlier: [Discount],
+) -> Bool {
+  saved = saved_by(offer.id, earlier)
+  is_basket_for(offer, basket, replay(goods, earlier))
+    and is_permutation(
+      discount.shares.map(share => share.unit),
+      basket.seats.map(seat => seat.unit),
+    )
+    and saved + discount.amount == capped(saved + offer.reward.takes_off(basket.worth), offer)
+}
