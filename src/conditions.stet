@@ -1,19 +1,34 @@
 // Tests an offer's dates, coupon, customer and spending threshold against a cart.
 
 import unicode
-import ./cart { Cart }
+import ./cart { Cart, Line }
+import ./checkout { Checkout, spend_in }
 import ./explanation { Reason }
 import ./ledger { Cents, Unit }
+import ./offer { Offer }
+import ./terms { items_of }
 import ./rulebook { Rule }
 import ./selector { Matches }
 
 // Everything about a cart apart from its lines. The coupons are in the form that they're compared
 // in.
-pub data Shopper { now: Moment, coupon_keys: List<Text>, tags: List<Text> }
+pub type Shopper {
+  now: Moment,
+  typed: ProofOnly<List<Text>>,
+  coupon_keys: List<Text>,
+  tags: List<Text>,
+}
+  claim @coupon_keys.size == @typed.size
+    and every at, key in @coupon_keys { key_of(@typed[at]) == key }
+
+pub spec fn Shopper.checkout(self, offers: [Offer], goods: [Line]) -> Checkout {
+  Checkout { offers, goods, now: @now, coupons: @typed, customer_tags: @tags }
+}
 
 pub fn Shopper.new(cart: Cart) -> Shopper {
   Shopper {
     now: cart.now,
+    typed: proof_only(cart.coupons),
     coupon_keys: cart.coupons.map(code => coupon_key(code)),
     tags: cart.customer_tags,
   }
@@ -21,24 +36,31 @@ pub fn Shopper.new(cart: Cart) -> Shopper {
 
 // People type coupons, so case and surrounding spaces don't count.
 pub fn coupon_key(code: Str) -> Text {
-  claim is_key_of(result, code)
+  claim key_of(code) == result
 
   unicode.name_key(code)
 }
 
-pub spec fn is_key_of(key: Str, code: Str) -> Bool {
-  unicode.name_key(code) returns _ and unicode.name_key(code) == key
+// The same for a proof's text, which may be too long for code to hold.
+pub spec fn key_of(code: Text) -> Text? {
+  opaque
+  if code.size <= Size.max_items() and unicode.name_key(code) returns _ {
+    unicode.name_key(code)
+  } else {
+    none
+  }
 }
 
 // Returns what the units that count toward the rule's threshold cost now, or 0 if it has none.
 pub fn spend_toward(rule: Rule, units: [Unit], matches: Matches) -> Int {
   proved require rule.is_ready_for(units, matches)
-  claim result >= 0
+  claim result >= 0 and result == spend_in(items_of(units, matches.lines), rule.offer)
 
   selector = rule.threshold_selector else return 0
   var spend = 0
   for at, unit in units {
     invariant 0 <= spend <= units[..at].sum(each => each.list_price)
+    invariant spend == spend_in(items_of(units, matches.lines)[..at], rule.offer)
 
     if matches.selects(selector, unit.line) { spend += unit.price }
   }

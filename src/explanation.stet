@@ -42,6 +42,8 @@ pub fn Reason.is_mended_by_buying(self) -> Bool {
 }
 
 pub fn conflicts(rule: Rule, used: [UsedOffer]) -> List<Reason> {
+  claim result.is_empty() == not used.any(other => rule.rivals.has(other.offer))
+
   var reasons = List<Reason>()
   for other in used {
     if rule.rivals.has(other.offer) { reasons.push(:conflicts_with(other.offer)) }
@@ -54,6 +56,7 @@ pub fn conflicts(rule: Rule, used: [UsedOffer]) -> List<Reason> {
 pub fn explain_gaps(gaps: [Gap], rule: Rule, ledger: Ledger, matches: Matches) -> List<Reason> {
   proved require rule.is_ready_for(ledger.units, matches)
   proved require every gap in gaps { gap.slot < rule.selectors.size }
+  claim result.size >= gaps.size
 
   var reasons = gaps.map(gap => Reason.needs_units(gap))
   for discount in ledger.discounts {

@@ -1,88 +1,206 @@
 // Decides which offers a cart gets, and in what order.
 
-import ./cart { Line, open_ledger, worth }
+part proofs/pricing
+
+import ./cart { Line, are_units_of, open_ledger, worth }
+import ./checkout { Checkout, are_tallies, times_listed }
 import ./conditions { Shopper, spend_toward, unmet_conditions }
 import ./explanation { Reason, SkippedOffer, UsedOffer, conflicts, explain_gaps, is_partly_filled }
-import ./ledger { Ledger }
-import ./plan { Attempt, Plan, attempt }
-import ./rulebook { Rule, Rulebook }
+import ./ledger { Cents, Discount, Ledger, are_same_units }
+import ./offer { Offer }
+import ./plan { Attempt, Plan, adds_rewards, attempt, ledger_replays }
+import ./rulebook { Rule, Rulebook, are_in_order }
 import ./selector { Matches }
+import ./terms { goods_of, saved_by, times_used }
 
 // The offers that have been settled so far.
 pub data Verdicts { used: List<UsedOffer> = [], skipped: List<SkippedOffer> = [] }
 
 // An offer of the current priority that hasn't been settled yet.
-type Contender { rule: Size, spend: Int, unmet: List<Reason> }
+type Contender { rule: Size, spend: Cents, unmet: List<Reason> }
 
 type Choice { rule: Size, plan: Plan }
-
-spec fn Choice.suits(self, rules: [Rule], ledger: Ledger, lines: [Line]) -> Bool {
-  @rule < rules.size and @plan.suits(rules[@rule].offer, ledger.units, lines)
-}
 
 pub fn price(rulebook: Rulebook, lines: [Line], shopper: Shopper) -> (Ledger, Verdicts) {
   proved require lines.all(line => line.price >= 0 and line.quantity >= 0)
   proved require worth(lines) <= Int.max_value()
+  spec terms = shopper.checkout(rulebook.offers(), goods_of(result.0.units, lines))
   claim result.0.units.size == lines.sum(line => line.quantity)
+    and are_units_of(result.0.units, lines)
   claim result.0.units.sum(unit => unit.list_price) == worth(lines)
   claim result.0.units.sum(unit => unit.price)
     == worth(lines) - result.1.used.sum(used => used.saving)
+  claim terms.allows_all(result.0.discounts) and are_tallies(result.1.used, result.0.discounts)
+  claim terms.is_covered_by(result.1.used, result.1.skipped)
 
   matches = rulebook.selectors.matches(lines)
   var ledger = open_ledger(lines), verdicts = Verdicts {}
+  spec opened = ledger.units
+  spec checkout = shopper.checkout(rulebook.offers(), goods_of(ledger.units, lines))
   var start: Size = 0
   while start < rulebook.rules.size {
-    end = rulebook.tier_end(start)
-
-    // Conditions are tested up front, so that an offer can't cost an equal one its threshold.
-    var waiting = List.filled_by(end - start, offset => {
-      at = start + offset
-      rule = rulebook.rules[at]
-      spend = spend_toward(rule, ledger.units, matches)
-      Contender { rule: at, spend, unmet: unmet_conditions(rule, shopper, spend) }
-    })
-
-    while choose(edit waiting, rulebook.rules, ledger, matches, edit verdicts) is some(choice) {
-      offer = rulebook.rules[choice.rule].offer
-      verdicts.used.push(choice.plan.apply(offer, edit ledger, matches.lines))
+    invariant start <= rulebook.rules.size and are_same_units(ledger.units, opened)
+    invariant is_set_up(checkout, rulebook.rules, matches, ledger)
+    invariant is_right_so_far(checkout, ledger.discounts, verdicts)
+    invariant is_settled_up_to(start, checkout.offers, verdicts, [])
+    invariant ledger.units.sum(unit => unit.price)
+      == worth(lines) - verdicts.used.sum(used => used.saving)
+    invariant start == rulebook.rules.size or every at in 0..start {
+      checkout.offers[at].priority > checkout.offers[start].priority
     }
 
+    decreases rulebook.rules.size - start
+
+    end = rulebook.tier_end(start)
+    spec tier = Tier { checkout, end, priority: checkout.offers[start].priority }
+    prove only_uses_first(start, checkout.offers, verdicts.used)
+    proof all_are_above(checkout, start, tier.priority, ledger.discounts, verdicts)
+
+    // Conditions are tested up front, so that an offer can't cost an equal one its threshold.
+    var waiting = List<Contender>()
+    for at in start..end {
+      invariant tier.has_all(waiting, ledger.discounts)
+        and is_settled_up_to(at, checkout.offers, verdicts, waiting)
+
+      waiting.push(
+        Contender(at, rulebook.rules[at], shopper, ledger, matches, proof_only(checkout))
+      )
+    }
+
+    settle(waiting, rulebook.rules, matches, edit ledger, edit verdicts, proof_only(tier))
     start = end
   }
 
   (ledger, verdicts)
 }
 
-// Removes and returns the waiting offer that would save the most. Those that can't apply are
-// removed too, and explained.
+fn Contender.new(
+  at: Size,
+  rule: Rule,
+  shopper: Shopper,
+  ledger: Ledger,
+  matches: Matches,
+  checkout: ProofOnly<Checkout>,
+) -> Contender {
+  proved require at < checkout.offers.size and rule.offer == checkout.offers[at]
+  proved require rule.is_ready_for(ledger.units, matches) and rule.knows_its_coupon()
+  proved require checkout
+    == shopper.checkout(checkout.offers, goods_of(ledger.units, matches.lines))
+  proved require checkout.above(rule.offer.priority, ledger.discounts) == ledger.discounts
+  claim result.rule == at and result.is_right(checkout, ledger.discounts)
+
+  proof ledger_replays(ledger, matches.lines)
+  spend = spend_toward(rule, ledger.units, matches)
+  prove spend == checkout.spend(rule.offer, ledger.discounts)
+  Contender { rule: at, spend, unmet: unmet_conditions(rule, shopper, spend) }
+}
+
+// Applies or explains each of one priority's offers.
+fn settle(
+  take waiting: List<Contender>,
+  rules: [Rule],
+  matches: Matches,
+  edit ledger: Ledger,
+  edit verdicts: Verdicts,
+  tier: ProofOnly<Tier>,
+) {
+  proved require tier.is_under_way(waiting, rules, matches, ledger, verdicts)
+  claim tier.is_under_way([], rules, matches, ledger, verdicts)
+    and are_same_units(ledger.units, old ledger.units)
+  claim ledger.units.sum(unit => unit.price) + verdicts.used.sum(used => used.saving)
+    == (old ledger.units).sum(unit => unit.price) + (old verdicts.used).sum(used => used.saving)
+
+  loop {
+    invariant tier.is_under_way(waiting, rules, matches, ledger, verdicts)
+      and are_same_units(ledger.units, old ledger.units)
+    invariant ledger.units.sum(unit => unit.price) + verdicts.used.sum(used => used.saving)
+      == (old ledger.units).sum(unit => unit.price) + (old verdicts.used).sum(used => used.saving)
+    decreases rules.size - verdicts.used.size
+
+    choice = choose(edit waiting, rules, ledger, matches, edit verdicts, tier) else return
+    use(choice, edit waiting, rules, matches, edit ledger, edit verdicts, tier)
+  }
+}
+
+fn use(
+  choice: Choice,
+  edit waiting: List<Contender>,
+  rules: [Rule],
+  matches: Matches,
+  edit ledger: Ledger,
+  edit verdicts: Verdicts,
+  tier: ProofOnly<Tier>,
+) {
+  proved require tier.is_under_way(waiting, rules, matches, ledger, verdicts)
+  proved require choice.is_right(tier.checkout, ledger, matches.lines, verdicts.used)
+  proved require any contender in waiting { contender.rule == choice.rule }
+  claim tier.is_under_way(waiting, rules, matches, ledger, verdicts)
+    and are_same_units(ledger.units, old ledger.units)
+  claim ledger.units.sum(unit => unit.price) + verdicts.used.sum(used => used.saving)
+    == (old ledger.units).sum(unit => unit.price) + (old verdicts.used).sum(used => used.saving)
+  claim verdicts.used.size == old verdicts.used.size + 1
+
+  offer = rules[choice.rule].offer
+  spec checkout = tier.checkout
+  proof may_be_next(tier, choice.rule, waiting, ledger.discounts, verdicts)
+  tally = choice.plan.apply(offer, edit ledger, matches.lines)
+  prove goods_of(ledger.units, matches.lines) == checkout.goods
+  proof rewards_are_allowed(checkout, offer, old ledger.discounts, ledger.discounts)
+  proof one_more_tally(offer, verdicts.used, tally, old ledger.discounts, ledger.discounts)
+  proof spend_is_kept(checkout, offer, old ledger.discounts, ledger.discounts)
+  verdicts.used.push(tally)
+  waiting.retain(contender => contender.rule != choice.rule)
+  proof one_less_is_waiting(choice.rule, old waiting, waiting)
+  prove is_settled_up_to(tier.end, checkout.offers, verdicts, waiting)
+  prove tier.has_all(waiting, ledger.discounts)
+}
+
+// Returns the waiting offer that would save the most. Those that can't apply are removed, and
+// explained.
 fn choose(
   edit waiting: List<Contender>,
   rules: [Rule],
   ledger: Ledger,
   matches: Matches,
   edit verdicts: Verdicts,
+  tier: ProofOnly<Tier>,
 ) -> Choice? {
-  claim verdicts.used == old verdicts.used
-  claim if result is some(choice) { choice.suits(rules, ledger, matches.lines) }
+  proved require tier.is_under_way(waiting, rules, matches, ledger, verdicts)
+  claim tier.is_under_way(waiting, rules, matches, ledger, verdicts)
+    and verdicts.used == old verdicts.used
+  claim is_one_of(result, waiting)
+    and if result is some(choice) {
+      choice.is_right(tier.checkout, ledger, matches.lines, verdicts.used)
+    }
 
   var best: Choice? = none
-  for contender in replace(edit waiting, []) {
+  spec all = waiting
+  for at, contender in replace(edit waiting, []) {
+    invariant verdicts.used == old verdicts.used
+      and is_right_so_far(tier.checkout, ledger.discounts, verdicts)
+    invariant tier.has_all(waiting, ledger.discounts)
+    invariant is_settled_up_to(tier.end, tier.checkout.offers, verdicts, waiting + all[at..])
+    invariant is_one_of(best, waiting)
+      and if best is some(choice) {
+        choice.is_right(tier.checkout, ledger, matches.lines, verdicts.used)
+      }
+
     rule = rules[contender.rule]
     outcome = attempt(rule, ledger.units, matches)
+    prove all[at..] == [contender] + all[at + 1..]
     if contender.refusal(rule, outcome, verdicts.used, ledger, matches) is some(skipped) {
       verdicts.skipped.push(skipped)
       continue
     }
 
+    prove has_no_rival(rule.offer, tier.checkout.offers, verdicts.used)
     waiting.push(contender)
     if outcome is :planned(plan) and plan.saving > (best?.plan.saving else 0) {
       best = Choice { rule: contender.rule, plan }
     }
   }
 
-  chosen = try best
-  waiting.retain(contender => contender.rule != chosen.rule)
-  chosen
+  best
 }
 
 // Returns why the offer can't apply, or none if it can.
@@ -94,6 +212,16 @@ fn Contender.refusal(
   ledger: Ledger,
   matches: Matches,
 ) -> SkippedOffer? {
+  proved require rule.is_ready_for(ledger.units, matches)
+    and outcome.is_right(rule.offer, ledger.units, matches.lines)
+  claim match result {
+    some(skipped) => skipped.offer == rule.offer.id
+    none => @unmet.is_empty()
+      and not used.any(each => rule.rivals.has(each.offer))
+      and outcome is :planned(plan)
+      and plan.saving > 0
+  }
+
   var reasons = @unmet + conflicts(rule, used), has_units = true
   match outcome {
     :planned(plan) => if plan.saving == 0 { reasons.push(:no_saving) }

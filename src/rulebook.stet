@@ -2,7 +2,7 @@
 
 import ./cart { are_units_of }
 import ./ledger { Unit, prices_are_in_range }
-import ./conditions { coupon_key, is_key_of }
+import ./conditions { coupon_key, key_of }
 import ./offer { Offer, OfferError }
 import ./selector { Matches, Selector, SelectorId, SelectorIndex }
 
@@ -46,7 +46,7 @@ pub spec fn Rule.is_indexed_in(self, selectors: [Selector]) -> Bool {
 
 pub spec fn Rule.knows_its_coupon(self) -> Bool {
   match @offer.coupon {
-    some(code) => @coupon_key is some(key) and is_key_of(key, code)
+    some(code) => @coupon_key is not none and @coupon_key == key_of(code)
     none => @coupon_key is none
   }
 }
