@@ -1,13 +1,14 @@
 // Applies bundles, coupons and spending thresholds to a shopping cart. All money is in cents.
 
 import ./src/cart {
-  Cart, CartError, Line, are_acceptable, check_lines, sorting_forgets_the_order, worth,
+  Cart, CartError, are_acceptable, are_all_units_of, check_lines, name_origins, sorted_positions,
+  sorting_forgets_the_order, worth,
 }
 import ./src/conditions { Shopper }
 import ./src/explanation { SkippedOffer, UsedOffer }
 import ./src/ledger {
-  Discount, Unit, no_unit_is_bundled_twice, prices_are_in_range, prices_follow_shares,
-  shares_add_up,
+  Discount, Unit, no_unit_is_bundled_twice, only_bundled_units_are_marked, prices_are_in_range,
+  prices_follow_shares, shares_add_up,
 }
 import ./src/offer { Offer, OfferError }
 import ./src/pricing { price }
@@ -41,6 +42,11 @@ export fn compile(offers: [Offer], max_units: Int = default_max_units) -> Engine
 export fn Engine.quote(self, cart: Cart) -> Quote fails CartError {
   claim succeeds == are_acceptable(cart.lines, @max_units)
   claim if succeeds { no_unit_is_bundled_twice(result.units, result.discounts) }
+  claim if succeeds {
+    only_bundled_units_are_marked(result.units, result.discounts)
+  }
+
+  claim if succeeds { are_all_units_of(result.units, cart.lines) }
   claim if succeeds { prices_are_in_range(result.units) }
   claim if succeeds { shares_add_up(result.discounts) }
   claim if succeeds { prices_follow_shares(result.units, result.discounts) }
@@ -55,12 +61,18 @@ export fn Engine.quote(self, cart: Cart) -> Quote fails CartError {
   check_lines(cart.lines, @max_units)
 
   // Pricing only ever sees the sorted lines, so their order in the cart can't affect it.
-  (ledger, verdicts) = price(@rulebook, cart.lines.sorted(), Shopper(cart))
-  origins = sorted_positions(cart.lines)
+  sorted = cart.lines.sorted()
+  (ledger, verdicts) = price(@rulebook, sorted, Shopper(cart))
+  units = name_origins(
+    ledger.units,
+    sorted_positions(cart.lines),
+    proof_only(sorted),
+    proof_only(cart.lines),
+  )
   Quote {
     subtotal: ledger.units.sum(unit => unit.list_price),
     total: ledger.units.sum(unit => unit.price),
-    units: ledger.units.map(unit => Unit { ..unit, line: origins[unit.line] }),
+    units,
     discounts: ledger.discounts,
     used: verdicts.used,
     skipped: verdicts.skipped,
@@ -71,13 +83,6 @@ export fn Engine.quote(self, cart: Cart) -> Quote fails CartError {
 export fn offer_error_message(error: OfferError) -> Text { error.text() }
 
 export fn cart_error_message(error: CartError) -> Text { error.text() }
-
-// Returns the position that each of the sorted lines had before sorting.
-fn sorted_positions(lines: [Line]) -> List<Size> {
-  var positions: List<Size> = List.filled_by(lines.size, at => at)
-  positions.sort_with((a, b) => lines[a] < lines[b])
-  positions
-}
 
 pub proof fn order_never_changes_the_total(engine: Engine, a: Cart, b: Cart) {
   require is_permutation(a.lines, b.lines)

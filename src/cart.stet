@@ -62,25 +62,90 @@ pub spec fn are_units_of(units: [Unit], lines: [Line]) -> Bool {
   }
 }
 
+// Each line has as many units as its quantity.
+pub spec fn are_all_units_of(units: [Unit], lines: [Line]) -> Bool {
+  are_units_of(units, lines)
+    and every at, line in lines { units.count(unit => unit.line == at) == line.quantity }
+}
+
 // Starts a ledger that has every unit of these lines at its list price.
 pub fn open_ledger(lines: [Line]) -> Ledger {
   proved require lines.all(line => line.price >= 0 and line.quantity >= 0)
   proved require worth(lines) <= Int.max_value()
   claim result.units.size == lines.sum(line => line.quantity)
   claim result.units.sum(unit => unit.list_price) == worth(lines)
-  claim result.discounts.is_empty() and are_units_of(result.units, lines)
+  claim result.discounts.is_empty() and are_all_units_of(result.units, lines)
 
   var units = List<Unit>()
   for at, line in lines {
+    invariant are_all_units_of(units, lines[..at])
+
     units.grow_by(line.quantity, Unit { line: at, list_price: line.price, price: line.price })
   }
 
   Ledger(units)
 }
 
+// Returns the position that each of the sorted lines had before sorting.
+pub fn sorted_positions(lines: [Line]) -> List<Size> {
+  claim are_origins(result, lines.sorted(), lines)
+
+  var positions: List<Size> = List.filled_by(lines.size, at => at)
+  spec unsorted = positions
+  positions.sort_with((a, b) => lines[a] < lines[b])
+  prove positions.all_distinct(at => at) and every at in positions { at < lines.size }
+  spec moved = positions.map(at => lines[at])
+  prove unsorted.map(at => lines[at]) == lines
+  prove is_permutation(moved, lines)
+  prove moved.sorted((a, b) => a < b)
+  proof one_sorted_order(moved, lines)
+  prove every at in 0..lines.size { unsorted[at] == at and positions.has(at) }
+  positions
+}
+
+// Each sorted line came from a different one of the lines, and each of those is among them.
+pub spec fn are_origins(origins: [Size], sorted: [Line], lines: [Line]) -> Bool {
+  origins.size == sorted.size
+    and origins.all_distinct(at => at)
+    and (every i, at in origins { at < lines.size and lines[at] == sorted[i] })
+    and every at in 0..lines.size {
+      any origin in origins { origin == at }
+    }
+}
+
+// Returns the units of the sorted lines, with each naming its line in the cart.
+pub fn name_origins(
+  units: [Unit],
+  origins: [Size],
+  sorted: ProofOnly<List<Line>>,
+  lines: ProofOnly<List<Line>>,
+) -> List<Unit> {
+  proved require are_origins(origins, sorted, lines) and are_all_units_of(units, sorted)
+  claim are_all_units_of(result, lines)
+  claim result.size == units.size and every at, unit in result {
+    unit == Unit { ..units[at], line: unit.line } and lines[unit.line] == sorted[units[at].line]
+  }
+
+  named = units.map(unit => Unit { ..unit, line: origins[unit.line] })
+  prove every i, origin in origins {
+    named.count(unit => unit.line == origin) == units.count(unit => unit.line == i)
+  } by {
+    prove every at, unit in named { (unit.line == origin) == (units[at].line == i) }
+  }
+
+  named
+}
+
 pub proof fn sorting_forgets_the_order(a: [Line], b: [Line]) {
   require is_permutation(a, b)
   claim a.sorted() == b.sorted()
+
+  one_sorted_order(a.sorted(), b)
+}
+
+proof fn one_sorted_order(a: [Line], b: [Line]) {
+  require is_permutation(a, b), a.sorted((x, y) => x < y)
+  claim a == b.sorted()
 
   spec sorted = b.sorted()
   prove every i in 1..sorted.size {
@@ -89,7 +154,7 @@ pub proof fn sorting_forgets_the_order(a: [Line], b: [Line]) {
     only_equal_lines_tie(sorted[i - 1], sorted[i])
   }
 
-  permutation_sorted(a.sorted(), sorted, (x, y) => x < y)
+  permutation_sorted(a, sorted, (x, y) => x < y)
 }
 
 proof fn only_equal_lines_tie(a: Line, b: Line) { claim a < b or b < a or identical(a, b) }

@@ -2,7 +2,7 @@
 
 part proofs/pricing
 
-import ./cart { Line, are_units_of, open_ledger, worth }
+import ./cart { Line, are_all_units_of, are_units_of, open_ledger, worth }
 import ./checkout { Checkout, are_tallies, times_listed }
 import ./conditions { Shopper, spend_toward, unmet_conditions }
 import ./explanation { Reason, SkippedOffer, UsedOffer, conflicts, explain_gaps, is_partly_filled }
@@ -26,7 +26,7 @@ pub fn price(rulebook: Rulebook, lines: [Line], shopper: Shopper) -> (Ledger, Ve
   proved require worth(lines) <= Int.max_value()
   spec terms = shopper.checkout(rulebook.offers(), goods_of(result.0.units, lines))
   claim result.0.units.size == lines.sum(line => line.quantity)
-    and are_units_of(result.0.units, lines)
+    and are_all_units_of(result.0.units, lines)
   claim result.0.units.sum(unit => unit.list_price) == worth(lines)
   claim result.0.units.sum(unit => unit.price)
     == worth(lines) - result.1.used.sum(used => used.saving)
@@ -69,6 +69,10 @@ pub fn price(rulebook: Rulebook, lines: [Line], shopper: Shopper) -> (Ledger, Ve
 
     settle(waiting, rulebook.rules, matches, edit ledger, edit verdicts, proof_only(tier))
     start = end
+  }
+
+  prove every at in 0..lines.size {
+    ledger.units.count(unit => unit.line == at) == opened.count(unit => unit.line == at)
   }
 
   (ledger, verdicts)

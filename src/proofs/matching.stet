@@ -114,10 +114,6 @@ spec fn is_explored(slot: Int, arrivals: [Arrival?], slot_of: [Size?], fits: [[S
 // How many moves it takes to reach each slot.
 spec data Depths { of: List<Int> }
 
-spec fn is_in(chosen: [Bool], placed: Size?) -> Bool {
-  placed is some(slot) and is_chosen(chosen, slot)
-}
-
 spec fn held_by_all(chosen: [Bool], slot_count: Int, slot_of: [Size?]) -> Int {
   range_list(0, slot_count)
     .sum(slot => if is_chosen(chosen, slot) { held_by(slot, slot_of) } else { 0 })
