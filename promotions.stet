@@ -4,6 +4,8 @@ import ./src/cart {
   Cart, CartError, are_acceptable, are_all_units_of, check_lines, name_origins, sorted_positions,
   sorting_forgets_the_order, worth,
 }
+import ./src/checkout { Checkout, are_tallies, no_harm_is_done }
+import ./src/terms { goods_of }
 import ./src/conditions { Shopper }
 import ./src/explanation { SkippedOffer, UsedOffer }
 import ./src/ledger {
@@ -39,6 +41,16 @@ export fn compile(offers: [Offer], max_units: Int = default_max_units) -> Engine
   Engine { rulebook: Rulebook(offers), max_units }
 }
 
+spec fn Engine.checkout(self, cart: Cart, quote: Quote) -> Checkout {
+  Checkout {
+    offers: @rulebook.offers(),
+    goods: goods_of(quote.units, cart.lines),
+    now: cart.now,
+    coupons: cart.coupons,
+    customer_tags: cart.customer_tags,
+  }
+}
+
 export fn Engine.quote(self, cart: Cart) -> Quote fails CartError {
   claim succeeds == are_acceptable(cart.lines, @max_units)
   claim if succeeds { no_unit_is_bundled_twice(result.units, result.discounts) }
@@ -58,6 +70,17 @@ export fn Engine.quote(self, cart: Cart) -> Quote fails CartError {
       and result.total == result.subtotal - result.used.sum(used => used.saving)
   }
 
+  // Each discount is just what an offer's terms give, and every offer is either used or skipped.
+  claim if succeeds { @checkout(cart, result).allows_all(result.discounts) }
+  claim if succeeds {
+    @checkout(cart, result).is_covered_by(result.used, result.skipped)
+  }
+
+  claim if succeeds { are_tallies(result.used, result.discounts) }
+
+  // The shop never gives away more than it meant to.
+  claim if succeeds { @checkout(cart, result).does_no_harm(result.discounts) }
+
   check_lines(cart.lines, @max_units)
 
   // Pricing only ever sees the sorted lines, so their order in the cart can't affect it.
@@ -68,6 +91,11 @@ export fn Engine.quote(self, cart: Cart) -> Quote fails CartError {
     sorted_positions(cart.lines),
     proof_only(sorted),
     proof_only(cart.lines),
+  )
+  prove goods_of(units, cart.lines) == goods_of(ledger.units, sorted)
+  proof no_harm_is_done(
+    Shopper(cart).checkout(@rulebook.offers(), goods_of(units, cart.lines)),
+    ledger.discounts,
   )
   Quote {
     subtotal: ledger.units.sum(unit => unit.list_price),

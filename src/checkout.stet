@@ -1,11 +1,15 @@
 // Says, for the claims, when a shopper may be given a discount. None of this is built.
 
+part proofs/checkout
+
+import ./bundling { Basket }
+import ./rulebook { are_in_order }
 import ./cart { Line }
 import ./conditions { key_of }
 import ./explanation { SkippedOffer, UsedOffer }
 import ./ledger { Discount }
 import ./offer { Offer }
-import ./terms { Item, is_reward, replay, times_used }
+import ./terms { Item, is_reward, is_reward_for, replay, saved_by, times_used }
 
 // Everything that a quote depends on. `goods` has the line of each of its units.
 pub spec data Checkout {
@@ -69,6 +73,46 @@ pub spec fn Checkout.above(self, priority: Int, discounts: [Discount]) -> [Disco
 
 pub spec fn Checkout.is_above(self, priority: Int, id: Text) -> Bool {
   any offer in @offers { offer.id == id and offer.priority > priority }
+}
+
+// This is about the whole quote, as the shop would check it at the end of the day. No offer goes
+// over a limit or is used beside a rival, and no discount touches a product that its offer doesn't
+// name.
+pub spec fn Checkout.does_no_harm(self, discounts: [Discount]) -> Bool {
+  (every offer in @offers { is_within_limits(offer, discounts) })
+    and @has_no_rivals(discounts)
+    and every discount in discounts { @is_on_its_own_products(discount) }
+}
+
+spec fn is_within_limits(offer: Offer, discounts: [Discount]) -> Bool {
+  times = times_used(offer.id, discounts)
+  (if offer.max_saving is some(most) { saved_by(offer.id, discounts) <= most })
+    and match offer.target {
+      :items(_) => times <= 1
+      :bundles(bundle) => if bundle.max_times is some(most) { times <= most }
+    }
+}
+
+spec fn Checkout.has_no_rivals(self, discounts: [Discount]) -> Bool {
+  used = @offers.filter(offer => times_used(offer.id, discounts) > 0)
+  every offer in used {
+    every other in used {
+      if other.id != offer.id {
+        not offer.is_exclusive
+          and not offer.excludes.has(other.id)
+          and (offer.group is none or offer.group != other.group)
+      }
+    }
+  }
+}
+
+spec fn Checkout.is_on_its_own_products(self, discount: Discount) -> Bool {
+  any offer in @offers {
+    offer.id == discount.offer and every share in discount.shares {
+      share.unit < @goods.size
+        and any selector in offer.target.selectors() { selector.selects(@goods[share.unit]) }
+    }
+  }
 }
 
 // Each offer is listed just once, as either used or skipped, and nothing else is.

@@ -1,0 +1,82 @@
+// Why discounts that are each allowed do no harm together.
+
+part of checkout
+
+pub proof fn no_harm_is_done(checkout: Checkout, discounts: [Discount]) {
+  require are_in_order(checkout.offers), every offer in checkout.offers { offer.is_workable() }
+  require checkout.allows_all(discounts)
+  claim checkout.does_no_harm(discounts)
+
+  limits_are_kept(checkout, discounts)
+  prove every at, discount in discounts { checkout.is_on_its_own_products(discount) } by {
+    prove every offer in checkout.offers {
+      every basket: Basket {
+        if offer.id == discount.offer
+            and is_reward_for(basket, discount, offer, checkout.goods, discounts[..at]) {
+          checkout.is_on_its_own_products(discount)
+        }
+      }
+    } by {
+      shares_are_seated(basket, discount, offer, checkout.goods, discounts[..at])
+    }
+  }
+}
+
+proof fn shares_are_seated(
+  basket: Basket,
+  discount: Discount,
+  offer: Offer,
+  goods: [Line],
+  earlier: [Discount],
+) {
+  require is_reward_for(basket, discount, offer, goods, earlier)
+  claim every share in discount.shares {
+    share.unit < goods.size
+      and any selector in offer.target.selectors() { selector.selects(goods[share.unit]) }
+  }
+
+  spec units = discount.shares.map(share => share.unit)
+  prove every i, share in discount.shares {
+    any seat in basket.seats { seat.unit == share.unit }
+  } by {
+    prove units[i] == share.unit
+  }
+}
+
+spec fn Checkout.only_combines(self, discounts: [Discount]) -> Bool {
+  every offer in @offers {
+    every other in @offers {
+      if other.id != offer.id
+          and times_used(offer.id, discounts) > 0
+          and times_used(other.id, discounts) > 0 {
+        offer.combines_with(other)
+      }
+    }
+  }
+}
+
+proof fn limits_are_kept(checkout: Checkout, discounts: [Discount]) {
+  require are_in_order(checkout.offers), every offer in checkout.offers { offer.is_workable() }
+  require checkout.allows_all(discounts)
+  claim every offer in checkout.offers { is_within_limits(offer, discounts) }
+  claim checkout.only_combines(discounts)
+  decreases discounts.size
+
+  if discounts.last() is some(last) {
+    spec earlier = discounts[..discounts.size - 1]
+    prove every at in 0..earlier.size { earlier[..at] == discounts[..at] }
+    limits_are_kept(checkout, earlier)
+    prove checkout.allows(last, earlier)
+    prove every offer in checkout.offers {
+      times_used(offer.id, discounts) == times_used(offer.id, earlier) + Int(last.offer == offer.id)
+        and saved_by(offer.id, discounts)
+          == saved_by(offer.id, earlier) + if last.offer == offer.id { last.amount } else { 0 }
+    }
+
+    prove every offer in checkout.offers {
+      if offer.id == last.offer {
+        is_reward(last, offer, checkout.goods, earlier) and checkout.may_follow(offer, earlier)
+      }
+    }
+  }
+}
