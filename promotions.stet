@@ -70,13 +70,16 @@ export fn Engine.quote(self, cart: Cart) -> Quote fails CartError {
       and result.total == result.subtotal - result.used.sum(used => used.saving)
   }
 
-  // Each discount is just what an offer's terms give, and every offer is either used or skipped.
+  // Each discount is just what an offer's terms give, and every offer is either used or explained.
   claim if succeeds { @checkout(cart, result).allows_all(result.discounts) }
   claim if succeeds {
     @checkout(cart, result).is_covered_by(result.used, result.skipped)
   }
 
   claim if succeeds { are_tallies(result.used, result.discounts) }
+  claim if succeeds {
+    @checkout(cart, result).explains_all(result.skipped, result.discounts)
+  }
 
   // The shop never gives away more than it meant to.
   claim if succeeds { @checkout(cart, result).does_no_harm(result.discounts) }

@@ -1,4 +1,5 @@
-// Says, for the claims, when a shopper may be given a discount. None of this is built.
+// Says, for the claims, when a shopper may be given a discount or refused an offer. None of this is
+// built.
 
 part proofs/checkout
 
@@ -6,10 +7,12 @@ import ./bundling { Basket }
 import ./rulebook { are_in_order }
 import ./cart { Line }
 import ./conditions { key_of }
-import ./explanation { SkippedOffer, UsedOffer }
+import ./explanation { Reason, SkippedOffer, UsedOffer }
 import ./ledger { Discount }
 import ./offer { Offer }
-import ./terms { Item, is_reward, is_reward_for, replay, saved_by, times_used }
+import ./terms {
+  Item, is_reward, is_reward_for, lacks_units, replay, saved_by, saves_nothing, times_used,
+}
 
 // Everything that a quote depends on. `goods` has the line of each of its units.
 pub spec data Checkout {
@@ -43,11 +46,16 @@ pub spec fn Checkout.may_follow(self, offer: Offer, earlier: [Discount]) -> Bool
 }
 
 pub spec fn Checkout.meets_conditions(self, offer: Offer, discounts: [Discount]) -> Bool {
+  @is_open(offer)
+    and if offer.threshold is some(threshold) { @spend(offer, discounts) >= threshold.amount }
+}
+
+// The offer is running, and is for this shopper.
+pub spec fn Checkout.is_open(self, offer: Offer) -> Bool {
   (if offer.starts is some(starts) { starts <= @now })
     and (if offer.ends is some(ends) { @now < ends })
     and (if offer.customer_tag is some(tag) { @customer_tags.has(tag) })
-    and (if offer.coupon is some(code) { @has_coupon(code) })
-    and if offer.threshold is some(threshold) { @spend(offer, discounts) >= threshold.amount }
+    and if offer.coupon is some(code) { @has_coupon(code) }
 }
 
 pub spec fn Checkout.has_coupon(self, code: Text) -> Bool {
@@ -73,6 +81,77 @@ pub spec fn Checkout.above(self, priority: Int, discounts: [Discount]) -> [Disco
 
 pub spec fn Checkout.is_above(self, priority: Int, id: Text) -> Bool {
   any offer in @offers { offer.id == id and offer.priority > priority }
+}
+
+// Every skipped offer has a reason, and each of its reasons is true. So an offer that nothing
+// stands in the way of is used. One that's near is never secret, or out of its dates.
+pub spec fn Checkout.explains_all(self, skipped: [SkippedOffer], discounts: [Discount]) -> Bool {
+  every each in skipped {
+    any offer in @offers { @explains(each, offer, discounts) }
+  }
+}
+
+pub spec fn Checkout.explains(
+  self,
+  skipped: SkippedOffer,
+  offer: Offer,
+  discounts: [Discount],
+) -> Bool {
+  skipped.offer == offer.id
+    and not skipped.reasons.is_empty()
+    and @are_true(skipped.reasons, offer, discounts)
+    and if skipped.is_near { @is_open(offer) }
+}
+
+pub spec fn Checkout.are_true(
+  self,
+  reasons: [Reason],
+  offer: Offer,
+  discounts: [Discount],
+) -> Bool {
+  every reason in reasons { @is_true(reason, offer, discounts) }
+}
+
+// This leaves out a gap's slot and count, and which units an offer took.
+pub spec fn Checkout.is_true(self, reason: Reason, offer: Offer, discounts: [Discount]) -> Bool {
+  match reason {
+    :not_started => offer.starts is some(starts) and @now < starts
+    :ended => offer.ends is some(ends) and ends <= @now
+    :needs_customer_tag(tag) => offer.customer_tag == tag and not @customer_tags.has(tag)
+    :needs_coupon => offer.coupon is some(code) and not @has_coupon(code)
+    :needs_spend(cents) => offer.threshold is some(threshold)
+      and cents > 0
+      and @spend(offer, discounts) + cents == threshold.amount
+    :conflicts_with(id) => times_used(id, discounts) > 0 and @are_rivals(offer, id)
+    :needs_units(_) => @ran_short(offer, discounts)
+    :units_taken_by(id) => times_used(id, discounts) > 0 and @ran_short(offer, discounts)
+    :no_saving => @came_to_nothing(offer, discounts)
+  }
+}
+
+// The reasons are true, and leave out no condition that the offer doesn't meet.
+pub spec fn Checkout.are_all_unmet(
+  self,
+  reasons: [Reason],
+  offer: Offer,
+  discounts: [Discount],
+) -> Bool {
+  @are_true(reasons, offer, discounts)
+    and (if reasons.is_empty() { @meets_conditions(offer, discounts) })
+    and if reasons.all(reason => reason.is_mended_by_buying()) { @is_open(offer) }
+}
+
+pub spec fn Checkout.are_rivals(self, offer: Offer, id: Text) -> Bool {
+  id != offer.id and any other in @offers { other.id == id and not offer.combines_with(other) }
+}
+
+// This and the next are about the moment at which the offer was ruled out.
+pub spec fn Checkout.ran_short(self, offer: Offer, discounts: [Discount]) -> Bool {
+  any count in 0..=discounts.size { lacks_units(offer, replay(@goods, discounts[..count])) }
+}
+
+pub spec fn Checkout.came_to_nothing(self, offer: Offer, discounts: [Discount]) -> Bool {
+  any count in 0..=discounts.size { saves_nothing(offer, replay(@goods, discounts[..count])) }
 }
 
 // This is about the whole quote, as the shop would check it at the end of the day. No offer goes

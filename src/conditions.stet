@@ -4,7 +4,7 @@ import unicode
 import ./cart { Cart, Line }
 import ./checkout { Checkout, spend_in }
 import ./explanation { Reason }
-import ./ledger { Cents, Unit }
+import ./ledger { Cents, Discount, Unit }
 import ./offer { Offer }
 import ./terms { items_of }
 import ./rulebook { Rule }
@@ -68,7 +68,18 @@ pub fn spend_toward(rule: Rule, units: [Unit], matches: Matches) -> Int {
   spend
 }
 
-pub fn unmet_conditions(rule: Rule, shopper: Shopper, spend: Cents) -> List<Reason> {
+pub fn unmet_conditions(
+  rule: Rule,
+  shopper: Shopper,
+  spend: Cents,
+  checkout: ProofOnly<Checkout>,
+  discounts: ProofOnly<List<Discount>>,
+) -> List<Reason> {
+  proved require rule.knows_its_coupon()
+    and checkout == shopper.checkout(checkout.offers, checkout.goods)
+  proved require spend == checkout.spend(rule.offer, discounts)
+  claim checkout.are_all_unmet(result, rule.offer, discounts)
+
   offer = rule.offer
   var reasons = List<Reason>()
   if offer.starts is some(starts) and shopper.now < starts { reasons.push(:not_started) }

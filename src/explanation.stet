@@ -43,6 +43,11 @@ pub fn Reason.is_mended_by_buying(self) -> Bool {
 
 pub fn conflicts(rule: Rule, used: [UsedOffer]) -> List<Reason> {
   claim result.is_empty() == not used.any(other => rule.rivals.has(other.offer))
+  claim every reason in result {
+    reason is :conflicts_with(id)
+      and rule.rivals.has(id)
+      and any other in used { other.offer == id }
+  }
 
   var reasons = List<Reason>()
   for other in used {
@@ -57,6 +62,10 @@ pub fn explain_gaps(gaps: [Gap], rule: Rule, ledger: Ledger, matches: Matches) -
   proved require rule.is_ready_for(ledger.units, matches)
   proved require every gap in gaps { gap.slot < rule.selectors.size }
   claim result.size >= gaps.size
+  claim every reason in result {
+    reason is :needs_units(_)
+      or (reason is :units_taken_by(id) and times_used(id, ledger.discounts) > 0)
+  }
 
   var reasons = gaps.map(gap => Reason.needs_units(gap))
   for discount in ledger.discounts {

@@ -8,7 +8,7 @@ import ./conditions { Shopper, spend_toward, unmet_conditions }
 import ./explanation { Reason, SkippedOffer, UsedOffer, conflicts, explain_gaps, is_partly_filled }
 import ./ledger { Cents, Discount, Ledger, are_same_units }
 import ./offer { Offer }
-import ./plan { Attempt, Plan, adds_rewards, attempt, ledger_replays }
+import ./plan { Attempt, Plan, adds_rewards, an_empty_plan_saves_nothing, attempt, ledger_replays }
 import ./rulebook { Rule, Rulebook, are_in_order }
 import ./selector { Matches }
 import ./terms { goods_of, saved_by, times_used }
@@ -32,6 +32,7 @@ pub fn price(rulebook: Rulebook, lines: [Line], shopper: Shopper) -> (Ledger, Ve
     == worth(lines) - result.1.used.sum(used => used.saving)
   claim terms.allows_all(result.0.discounts) and are_tallies(result.1.used, result.0.discounts)
   claim terms.is_covered_by(result.1.used, result.1.skipped)
+  claim terms.explains_all(result.1.skipped, result.0.discounts)
 
   matches = rulebook.selectors.matches(lines)
   var ledger = open_ledger(lines), verdicts = Verdicts {}
@@ -96,7 +97,8 @@ fn Contender.new(
   proof ledger_replays(ledger, matches.lines)
   spend = spend_toward(rule, ledger.units, matches)
   prove spend == checkout.spend(rule.offer, ledger.discounts)
-  Contender { rule: at, spend, unmet: unmet_conditions(rule, shopper, spend) }
+  unmet = unmet_conditions(rule, shopper, spend, checkout, proof_only(ledger.discounts))
+  Contender { rule: at, spend, unmet }
 }
 
 // Applies or explains each of one priority's offers.
@@ -151,7 +153,7 @@ fn use(
   prove goods_of(ledger.units, matches.lines) == checkout.goods
   proof rewards_are_allowed(checkout, offer, old ledger.discounts, ledger.discounts)
   proof one_more_tally(offer, verdicts.used, tally, old ledger.discounts, ledger.discounts)
-  proof spend_is_kept(checkout, offer, old ledger.discounts, ledger.discounts)
+  proof verdicts_stay_right(tier, offer, waiting, verdicts, old ledger.discounts, ledger.discounts)
   verdicts.used.push(tally)
   waiting.retain(contender => contender.rule != choice.rule)
   proof one_less_is_waiting(choice.rule, old waiting, waiting)
@@ -192,7 +194,8 @@ fn choose(
     rule = rules[contender.rule]
     outcome = attempt(rule, ledger.units, matches)
     prove all[at..] == [contender] + all[at + 1..]
-    if contender.refusal(rule, outcome, verdicts.used, ledger, matches) is some(skipped) {
+    if contender.refusal(rule, outcome, verdicts.used, ledger, matches, proof_only(tier.checkout))
+        is some(skipped) {
       verdicts.skipped.push(skipped)
       continue
     }
@@ -215,11 +218,16 @@ fn Contender.refusal(
   used: [UsedOffer],
   ledger: Ledger,
   matches: Matches,
+  checkout: ProofOnly<Checkout>,
 ) -> SkippedOffer? {
+  proved require checkout.goods == goods_of(ledger.units, matches.lines)
+    and rule.knows_its_rivals(checkout.offers)
+  proved require checkout.allows_all(ledger.discounts) and are_tallies(used, ledger.discounts)
+  proved require checkout.are_all_unmet(@unmet, rule.offer, ledger.discounts)
   proved require rule.is_ready_for(ledger.units, matches)
     and outcome.is_right(rule.offer, ledger.units, matches.lines)
   claim match result {
-    some(skipped) => skipped.offer == rule.offer.id
+    some(skipped) => checkout.explains(skipped, rule.offer, ledger.discounts)
     none => @unmet.is_empty()
       and not used.any(each => rule.rivals.has(each.offer))
       and outcome is :planned(plan)
@@ -227,9 +235,18 @@ fn Contender.refusal(
   }
 
   var reasons = @unmet + conflicts(rule, used), has_units = true
+  proof used_offers_are_known(checkout, used, ledger.discounts)
+  prove checkout.are_true(reasons, rule.offer, ledger.discounts)
+  proof ledger_replays(ledger, matches.lines)
+  prove ledger.discounts[..ledger.discounts.size] == ledger.discounts
   match outcome {
-    :planned(plan) => if plan.saving == 0 { reasons.push(:no_saving) }
+    :planned(plan) => if plan.saving == 0 {
+      proof an_empty_plan_saves_nothing(plan, rule.offer, ledger.units, matches.lines)
+      prove checkout.came_to_nothing(rule.offer, ledger.discounts)
+      reasons.push(:no_saving)
+    }
     :short(gaps) => {
+      prove checkout.ran_short(rule.offer, ledger.discounts)
       reasons += explain_gaps(gaps, rule, ledger, matches)
       has_units = is_partly_filled(rule.offer, gaps)
     }

@@ -31,12 +31,13 @@ spec fn times_waiting(rule: Int, waiting: [Contender]) -> Int {
 }
 
 spec fn is_right_so_far(checkout: Checkout, discounts: [Discount], verdicts: Verdicts) -> Bool {
-  checkout.allows_all(discounts) and are_tallies(verdicts.used, discounts)
+  checkout.allows_all(discounts)
+    and are_tallies(verdicts.used, discounts)
+    and checkout.explains_all(verdicts.skipped, discounts)
 }
 
 spec fn Contender.is_right(self, checkout: Checkout, discounts: [Discount]) -> Bool {
-  @rule < checkout.offers.size
-    and (not @unmet.is_empty() or checkout.meets_conditions(checkout.offers[@rule], discounts))
+  @rule < checkout.offers.size and checkout.are_all_unmet(@unmet, checkout.offers[@rule], discounts)
 }
 
 // The offers of one priority, which are the last ones before `end`.
@@ -246,5 +247,76 @@ proof fn one_less_is_waiting(rule: Size, before: [Contender], after: [Contender]
   claim after.size == before.size - times_waiting(rule, before)
   claim every at: Int {
     times_waiting(at, after) == if at == rule { 0 } else { times_waiting(at, before) }
+  }
+}
+
+proof fn used_offers_are_known(checkout: Checkout, used: [UsedOffer], discounts: [Discount]) {
+  require checkout.allows_all(discounts), are_tallies(used, discounts)
+  claim every each in used {
+    times_used(each.offer, discounts) > 0
+      and any offer in checkout.offers { offer.id == each.offer }
+  }
+
+  prove every at, discount in discounts {
+    any offer in checkout.offers { offer.id == discount.offer }
+  } by {
+    prove checkout.allows(discount, discounts[..at])
+  }
+
+  prove every each in used {
+    any discount in discounts { discount.offer == each.offer }
+  }
+}
+
+proof fn reasons_stay_true(
+  checkout: Checkout,
+  reasons: [Reason],
+  offer: Offer,
+  before: [Discount],
+  after: [Discount],
+) {
+  require before.is_prefix_of(after), checkout.spend(offer, after) == checkout.spend(offer, before)
+  claim if checkout.are_true(reasons, offer, before) { checkout.are_true(reasons, offer, after) }
+
+  prove every count in 0..=before.size { after[..count] == before[..count] }
+  prove if checkout.ran_short(offer, before) { checkout.ran_short(offer, after) }
+  prove if checkout.came_to_nothing(offer, before) { checkout.came_to_nothing(offer, after) }
+  prove after == before + after[before.size..]
+  prove every id: Text { times_used(id, after) >= times_used(id, before) }
+}
+
+// Using one of the tier's offers makes no earlier verdict wrong.
+proof fn verdicts_stay_right(
+  tier: Tier,
+  offer: Offer,
+  waiting: [Contender],
+  verdicts: Verdicts,
+  before: [Discount],
+  after: [Discount],
+) {
+  spec checkout = tier.checkout
+
+  require are_in_order(checkout.offers),
+    tier.is_last(),
+    any each in checkout.offers { each == offer }
+  require offer.priority == tier.priority, adds_only(offer, before, after)
+  require is_settled_up_to(tier.end, checkout.offers, verdicts, waiting)
+  require tier.has_all(waiting, before), checkout.explains_all(verdicts.skipped, before)
+
+  claim tier.has_all(waiting, after) and checkout.explains_all(verdicts.skipped, after)
+
+  spend_is_kept(checkout, offer, before, after)
+  prove every contender in waiting { contender.is_right(checkout, after) } by {
+    reasons_stay_true(checkout, contender.unmet, checkout.offers[contender.rule], before, after)
+  }
+
+  prove every skipped in verdicts.skipped {
+    every at, other in checkout.offers {
+      if checkout.explains(skipped, other, before) { checkout.explains(skipped, other, after) }
+    }
+  } by {
+    prove times_listed(other.id, verdicts.used, verdicts.skipped) >= 1
+    prove at < tier.end
+    reasons_stay_true(checkout, skipped.reasons, other, before, after)
   }
 }
