@@ -1,5 +1,8 @@
 // Applies bundles, coupons and spending thresholds to a shopping cart. All money is in cents.
 
+// A panic would stop a checkout. This covers every module that's imported from here.
+must not panic
+
 import ./src/cart {
   Cart, CartError, are_acceptable, are_all_units_of, check_lines, name_origins, sorted_positions,
   sorting_forgets_the_order, worth,
@@ -33,6 +36,8 @@ pub data Quote {
 }
 
 export fn compile(offers: [Offer], max_units: Int = default_max_units) -> Engine fails OfferError {
+  claim never panics
+  claim terminates
   claim succeeds == are_valid(offers)
   claim if succeeds {
     is_permutation(result.rulebook.offers(), offers) and result.max_units == max_units
@@ -52,6 +57,8 @@ spec fn Engine.checkout(self, cart: Cart, quote: Quote) -> Checkout {
 }
 
 export fn Engine.quote(self, cart: Cart) -> Quote fails CartError {
+  claim never panics
+  claim terminates
   claim succeeds == are_acceptable(cart.lines, @max_units)
   claim if succeeds { no_unit_is_bundled_twice(result.units, result.discounts) }
   claim if succeeds {

@@ -364,7 +364,7 @@ fn Pool.reward_the_cheapest(self, edit seats: List<Seat>) {
     invariant @are_choices_for(fits, old seats)
 
     slots = @slots_for(seats[at])
-    fits[at] = slots.filter(slot => not @only_qualifies(slot))
+    fits[at] = slots.filter(slot => not @bundle.slots[slot].only_qualifies)
     if not @only_qualifies(seats[at].slot) { continue }
     if not @rearrange(edit seats, fits) { fits[at] = slots }
   }

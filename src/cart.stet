@@ -1,7 +1,5 @@
 // A shopper's cart, and how its lines become individual units.
 
-must not panic
-
 import ./ledger { Ledger, Unit }
 
 // Several lines may have the same SKU. The price of one unit is in cents, and the tags are whatever

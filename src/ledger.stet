@@ -1,8 +1,6 @@
 // Keeps each unit's price and the discounts that led to it. Only this module can change a price or
 // put a unit in a bundle, so the rules about both are stated here.
 
-must not panic
-
 pub type Cents = Int where it >= 0
 
 // One physical item. A line with a quantity of three has three units.

@@ -3,8 +3,6 @@
 // the units from dearest to cheapest therefore fills the most places, with the dearest units that
 // can.
 
-must not panic
-
 part proofs/matching
 
 // Each slot has room for its size times the number of bundles.

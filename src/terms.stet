@@ -40,7 +40,7 @@ pub spec fn may_use(offer: Offer, item: Item) -> Bool {
   if offer.full_price_only {
     not item.is_bundled and item.price == item.line.price
   } else {
-    not (item.is_bundled and offer.is_bundle())
+    not (item.is_bundled and offer.target is :bundles(_))
   }
 }
 
@@ -118,7 +118,7 @@ pub spec fn is_reward(
   earlier: [Discount],
 ) -> Bool {
   discount.offer == offer.id
-    and discount.is_bundle == offer.is_bundle()
+    and discount.is_bundle == (offer.target is :bundles(_))
     and may_be_used(offer, times_used(offer.id, earlier) + 1)
     and any basket: Basket { is_reward_for(basket, discount, offer, goods, earlier) }
 }
