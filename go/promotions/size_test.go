@@ -83,6 +83,21 @@ func TestTheLargestCartInAnyOrder(t *testing.T) {
 	expectEqual(t, mustQuote(t, engine, cart).Total, quote.Total)
 }
 
+// The paid places first go to the mugs, and then to the cheaper tea, so this one
+// huge bundle has to be rearranged.
+func TestTheLargestCartRewardsTheCheaperUnits(t *testing.T) {
+	const each = DefaultMaxUnits / 3
+	cart := Cart{Now: now, Lines: []Line{
+		{SKU: "mug", Price: 1000, Quantity: each},
+		{SKU: "sencha", Price: 900, Quantity: each, Tags: teas.Tags},
+		{SKU: "assam", Price: 100, Quantity: each, Tags: teas.Tags},
+	}}
+	bundle := Bundle{Slots: []Slot{{everything, each, true}, {teas, each, false}, {mugs, each, false}}}
+	quote := mustQuote(t, mustCompile(t, Offer{ID: "gifts", Target: bundle, Reward: PercentOff(100)}), cart)
+	expectEqual(t, quote.Total, 900*each)
+	expectToAddUp(t, cart, quote)
+}
+
 func TestTheDearestCart(t *testing.T) {
 	cart := randomCart(49, 1) // 49 divides the largest int64.
 	for i := range cart.Lines {
