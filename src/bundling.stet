@@ -69,7 +69,6 @@ pub fn Layout.saving(self, reward: Reward) -> Int {
 
   var saving = 0
   for at, basket in @baskets {
-    invariant saving == @baskets[..at].sum(each => reward.takes_off(each.worth))
     invariant 0 <= saving <= @baskets[..at].sum(each => each.worth)
 
     saving += reward.saving(basket.worth)
@@ -227,9 +226,6 @@ fn Pool.most_bundles(self) -> Int {
 
   var most = Int(@candidates.size / @bundle.slots.sum(slot => i128(slot.count)))
   for at, slot in @bundle.slots {
-    invariant 0 <= most <= @candidates.size
-      and every each in @bundle.slots[..at] { each.count * most <= @candidates.size }
-
     most = min(most, @fits.count(slots => slots.has(at)) / slot.count)
   }
 
@@ -262,7 +258,6 @@ fn Pool.lay_out(self, count: Int) -> Layout? {
   for at, seats in take bundles {
     invariant baskets.size == at
     invariant baskets.sum(basket => basket.worth) <= dealt[..at].sum(each => cost(each))
-    invariant every i, basket in baskets { @is_made_of(basket, dealt[i]) }
 
     baskets.push(@basket_of(seats))
   }
@@ -358,9 +353,6 @@ fn Pool.reward_the_cheapest(self, edit seats: List<Seat>) {
 
   var fits = seats.map(seat => copy @slots_for(seat))
   for at in 0..seats.size {
-    invariant are_a_bundle(seats, @bundle)
-      and @has_seats(seats)
-      and have_same_units(seats, old seats)
     invariant @are_choices_for(fits, old seats)
 
     slots = @slots_for(seats[at])

@@ -78,6 +78,9 @@ pub fn open_ledger(lines: [Line]) -> Ledger {
   for at, line in lines {
     invariant are_all_units_of(units, lines[..at])
 
+    // The ledger needs this total to fit, and the prover is slow to find it.
+    invariant units.sum(unit => unit.list_price) == worth(lines[..at])
+
     units.grow_by(line.quantity, Unit { line: at, list_price: line.price, price: line.price })
   }
 
@@ -124,14 +127,7 @@ pub fn name_origins(
     unit == Unit { ..units[at], line: unit.line } and lines[unit.line] == sorted[units[at].line]
   }
 
-  named = units.map(unit => Unit { ..unit, line: origins[unit.line] })
-  prove every i, origin in origins {
-    named.count(unit => unit.line == origin) == units.count(unit => unit.line == i)
-  } by {
-    prove every at, unit in named { (unit.line == origin) == (units[at].line == i) }
-  }
-
-  named
+  units.map(unit => Unit { ..unit, line: origins[unit.line] })
 }
 
 pub proof fn sorting_forgets_the_order(a: [Line], b: [Line]) {

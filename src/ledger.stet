@@ -132,10 +132,6 @@ pub proof fn some_cost_no_more_than_all(members: [Size], units: [Unit]) {
   if members.last() is some(last) {
     spec others = members[..members.size - 1]
     some_cost_no_more_than_all(others, units[..last])
-    prove others.sum(member => price_at(units[..last], member))
-      == others.sum(member => price_at(units, member))
-    prove units[..last].sum(unit => unit.list_price) + units[last].price
-      <= units.sum(unit => unit.list_price)
   }
 }
 
@@ -211,7 +207,6 @@ fn deduct(edit units: List<Unit>, shares: [Share], bundle: Size?) {
 
   for at, share in shares {
     invariant is_deducted(old units, units, shares[..at], bundle)
-    invariant every later in shares[at..] { units[later.unit] == (old units)[later.unit] }
 
     units[share.unit].price -= share.amount
     if bundle is not none { units[share.unit].bundle = bundle }

@@ -242,7 +242,6 @@ fn follow_moves(
   }
 
   for other, units in moves {
-    invariant arrivals.size == old arrivals.size
     invariant every slot, arrival in arrivals {
       if not _rest.has(slot)
           and (old arrivals)[slot] is none

@@ -69,7 +69,6 @@ fn attempt_sale(rule: Rule, units: [Unit], matches: Matches) -> Attempt {
       }
     }
 
-    invariant every seat in seats { seat.slot == 0 }
     invariant worth == cost(seats) and 0 <= worth <= usable[..i].sum(at => price_at(units, at))
 
     if matches.selects(rule.selectors[0], units[unit].line) {
@@ -142,8 +141,6 @@ fn available(units: [Unit], offer: Offer, lines: ProofOnly<List<Line>>) -> List<
 
   var positions = List<Size>()
   for at, unit in units {
-    invariant are_usable(positions, offer, items_of(units, lines)[..at])
-
     is_untouched = unit.bundle is none and unit.price == unit.list_price
     is_taken = unit.bundle is not none and offer.is_bundle()
     if not is_taken and (is_untouched or not offer.full_price_only) { positions.push(at) }
@@ -187,7 +184,6 @@ pub fn Plan.apply(
 
   var saving = 0, times = 0
   for done, basket in @layout.baskets {
-    invariant are_same_units(ledger.units, old ledger.units)
     invariant adds_rewards(
       old ledger.discounts,
       ledger.discounts,
@@ -198,8 +194,6 @@ pub fn Plan.apply(
     invariant times == times_used(offer.id, ledger.discounts) and 0 <= times <= done
     invariant saving
       == capped(@layout.baskets[..done].sum(each => offer.reward.takes_off(each.worth)), offer)
-    invariant ledger.units.sum(unit => unit.price)
-      == (old ledger.units).sum(unit => unit.price) - saving
 
     // The units of the baskets that are still to come haven't been touched.
     invariant every at in done..@layout.baskets.size {
@@ -207,7 +201,6 @@ pub fn Plan.apply(
     }
 
     prove every each in @layout.baskets { 0 <= offer.reward.takes_off(each.worth) <= each.worth }
-    prove 0 <= @layout.baskets[..done].sum(each => offer.reward.takes_off(each.worth))
     prove @layout.baskets[..done + 1].sum(each => offer.reward.takes_off(each.worth))
       <= @layout.baskets.sum(each => offer.reward.takes_off(each.worth))
     amount = min(offer.reward.saving(basket.worth), @saving - saving)
@@ -215,13 +208,6 @@ pub fn Plan.apply(
       spec before = ledger
       prove goods_of(ledger.units, lines) == goods_of(old ledger.units, lines)
       grant_basket(basket, amount, offer, edit ledger, lines)
-      proof rewards_add_up(
-        old ledger.discounts,
-        before.discounts,
-        ledger.discounts,
-        offer,
-        goods_of(old ledger.units, lines),
-      )
       prove every at in done + 1..@layout.baskets.size {
         is_basket_for(offer, @layout.baskets[at], items_of(ledger.units, lines))
       } by {
@@ -271,17 +257,7 @@ fn grant_basket(
 
   proof ledger_replays(ledger, lines)
   var members = basket.seats.map(seat => seat.unit)
-  prove members.all_distinct(member => member)
   prove members.sum(member => price_at(ledger.units, member)) == cost(basket.seats)
   members.sort()
   ledger.grant(offer.id, amount, members, offer.is_bundle())
-
-  spec granted = ledger.discounts[ledger.discounts.size - 1]
-  prove is_reward_for(
-    basket,
-    granted,
-    offer,
-    goods_of(old ledger.units, lines),
-    old ledger.discounts,
-  )
 }

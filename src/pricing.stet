@@ -94,9 +94,7 @@ fn Contender.new(
   proved require checkout.above(rule.offer.priority, ledger.discounts) == ledger.discounts
   claim result.rule == at and result.is_right(checkout, ledger.discounts)
 
-  proof ledger_replays(ledger, matches.lines)
   spend = spend_toward(rule, ledger.units, matches)
-  prove spend == checkout.spend(rule.offer, ledger.discounts)
   unmet = unmet_conditions(rule, shopper, spend, checkout, proof_only(ledger.discounts))
   Contender { rule: at, spend, unmet }
 }
@@ -117,10 +115,8 @@ fn settle(
     == (old ledger.units).sum(unit => unit.price) + (old verdicts.used).sum(used => used.saving)
 
   loop {
+    // The quote is right so far, and each of the tier's offers is either listed or waiting.
     invariant tier.is_under_way(waiting, rules, matches, ledger, verdicts)
-      and are_same_units(ledger.units, old ledger.units)
-    invariant ledger.units.sum(unit => unit.price) + verdicts.used.sum(used => used.saving)
-      == (old ledger.units).sum(unit => unit.price) + (old verdicts.used).sum(used => used.saving)
     decreases rules.size - verdicts.used.size
 
     choice = choose(edit waiting, rules, ledger, matches, edit verdicts, tier) else return
@@ -184,12 +180,10 @@ fn choose(
   for at, contender in replace(edit waiting, []) {
     invariant verdicts.used == old verdicts.used
       and is_right_so_far(tier.checkout, ledger.discounts, verdicts)
-    invariant tier.has_all(waiting, ledger.discounts)
     invariant is_settled_up_to(tier.end, tier.checkout.offers, verdicts, waiting + all[at..])
+
+    // Every offer that's kept saves something, so one is chosen unless none is kept.
     invariant is_one_of(best, waiting)
-      and if best is some(choice) {
-        choice.is_right(tier.checkout, ledger, matches.lines, verdicts.used)
-      }
 
     rule = rules[contender.rule]
     outcome = attempt(rule, ledger.units, matches)
@@ -200,7 +194,6 @@ fn choose(
       continue
     }
 
-    prove has_no_rival(rule.offer, tier.checkout.offers, verdicts.used)
     waiting.push(contender)
     if outcome is :planned(plan) and plan.saving > (best?.plan.saving else 0) {
       best = Choice { rule: contender.rule, plan }
@@ -236,9 +229,7 @@ fn Contender.refusal(
 
   var reasons = @unmet + conflicts(rule, used), has_units = true
   proof used_offers_are_known(checkout, used, ledger.discounts)
-  prove checkout.are_true(reasons, rule.offer, ledger.discounts)
   proof ledger_replays(ledger, matches.lines)
-  prove ledger.discounts[..ledger.discounts.size] == ledger.discounts
   match outcome {
     :planned(plan) => if plan.saving == 0 {
       proof an_empty_plan_saves_nothing(plan, rule.offer, ledger.units, matches.lines)

@@ -115,7 +115,6 @@ pub fn Rulebook.tier_end(self, start: Size) -> Size {
     end += 1
   }
 
-  prove every at, offer in @offers() { offer.priority == @rules[at].offer.priority }
   end
 }
 

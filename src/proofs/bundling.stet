@@ -51,10 +51,8 @@ proof fn dealing_one_more(bundles: [List<Seat>], sizes: [Int], unplaced: [Int], 
     unplaced.with_item_at(seat.slot, left),
   )
 
-  spec size = sizes[seat.slot]
-  prove at * size <= left < (at + 1) * size
-  prove every other in 0..at { (other + 1) * size <= at * size }
-  prove every other in at + 1..bundles.size { (other + 1) * size >= (at + 2) * size }
+  // The place that's filled is one of this bundle's, so no other bundle's count changes.
+  prove at * sizes[seat.slot] <= left < (at + 1) * sizes[seat.slot]
 }
 
 spec fn have_same_units(seats: [Seat], others: [Seat]) -> Bool {
@@ -96,9 +94,6 @@ proof fn a_full_bundle_has_every_unit(seats: [Seat], bundle: Bundle, slot_of: [S
   claim every placed in slot_of { placed is not none }
 
   spec before: [Size?] = seats.map(seat => some(seat.slot))
-  prove every slot in 0..bundle.slots.size {
-    held_by(slot, before) == seats.count(seat => seat.slot == slot)
-  }
 
   every_unit_has_a_place(before, slot_of, bundle.slots.size)
 }

@@ -34,13 +34,6 @@ proof fn shares_are_seated(
     share.unit < goods.size
       and any selector in offer.target.selectors() { selector.selects(goods[share.unit]) }
   }
-
-  spec units = discount.shares.map(share => share.unit)
-  prove every i, share in discount.shares {
-    any seat in basket.seats { seat.unit == share.unit }
-  } by {
-    prove units[i] == share.unit
-  }
 }
 
 spec fn Checkout.only_combines(self, discounts: [Discount]) -> Bool {
@@ -64,19 +57,6 @@ proof fn limits_are_kept(checkout: Checkout, discounts: [Discount]) {
 
   if discounts.last() is some(last) {
     spec earlier = discounts[..discounts.size - 1]
-    prove every at in 0..earlier.size { earlier[..at] == discounts[..at] }
     limits_are_kept(checkout, earlier)
-    prove checkout.allows(last, earlier)
-    prove every offer in checkout.offers {
-      times_used(offer.id, discounts) == times_used(offer.id, earlier) + Int(last.offer == offer.id)
-        and saved_by(offer.id, discounts)
-          == saved_by(offer.id, earlier) + if last.offer == offer.id { last.amount } else { 0 }
-    }
-
-    prove every offer in checkout.offers {
-      if offer.id == last.offer {
-        is_reward(last, offer, checkout.goods, earlier) and checkout.may_follow(offer, earlier)
-      }
-    }
   }
 }

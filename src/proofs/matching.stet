@@ -183,8 +183,6 @@ proof fn fills_unless_short(matching: Matching, fits: [[Size]]) {
 pub proof fn more_bundles_are_shorter(sizes: [Int], fewer: Int, more: Int, fits: [[Size]]) {
   require fewer <= more, every size in sizes { size >= 1 }
   claim if is_short(sizes, fewer, fits) { is_short(sizes, more, fits) }
-
-  prove every chosen: List<Bool> { demand(chosen, sizes, fewer) <= demand(chosen, sizes, more) }
 }
 
 // If one assignment places every unit, then so does another that puts as many in each slot.
@@ -198,5 +196,4 @@ pub proof fn every_unit_has_a_place(whole: [Size?], other: [Size?], slot_count: 
   held_adds_up(all, slot_count, whole)
   held_adds_up(all, slot_count, other)
   prove held_by_all(all, slot_count, whole) == held_by_all(all, slot_count, other)
-  prove held_by_all(all, slot_count, whole) == whole.size
 }

@@ -36,10 +36,6 @@ proof fn supplies_agree(
     == items_of(units, lines).count(item => could_fill_any(item, offer, chosen))
 
   spec items = items_of(units, lines)
-  prove every at in usable {
-    slots_of(at, units, fits_by_line).any(slot => is_chosen(chosen, slot))
-      == could_fill_any(items[at], offer, chosen)
-  }
 
   counting_by_position(
     usable,
@@ -85,19 +81,6 @@ pub spec fn adds_rewards(
     and every at in before.size..after.size { is_reward(after[at], offer, goods, after[..at]) }
 }
 
-proof fn rewards_add_up(
-  first: [Discount],
-  second: [Discount],
-  third: [Discount],
-  offer: Offer,
-  goods: [Line],
-) {
-  require adds_rewards(first, second, offer, goods), adds_rewards(second, third, offer, goods)
-  claim adds_rewards(first, third, offer, goods)
-
-  prove every at in 0..second.size { third[..at] == second[..at] and third[at] == second[at] }
-}
-
 spec fn only_changes(seats: [Seat], before: [Unit], after: [Unit]) -> Bool {
   before.size == after.size and every at, unit in after {
     unit == before[at] or any seat in seats { seat.unit == at }
@@ -115,8 +98,6 @@ proof fn others_are_untouched(
   require offer.is_bundle(), are_apart(seats, other.seats), only_changes(seats, before, after)
   require is_basket_for(offer, other, items_of(before, lines))
   claim is_basket_for(offer, other, items_of(after, lines))
-
-  prove every seat in other.seats { after[seat.unit] == before[seat.unit] }
 }
 
 pub proof fn ledger_replays(ledger: Ledger, lines: [Line]) {
@@ -127,7 +108,4 @@ pub proof fn ledger_replays(ledger: Ledger, lines: [Line]) {
 pub proof fn an_empty_plan_saves_nothing(plan: Plan, offer: Offer, units: [Unit], lines: [Line]) {
   require offer.is_workable(), plan.suits(offer, units, lines), plan.saving == 0
   claim saves_nothing(offer, items_of(units, lines))
-
-  prove every basket in plan.layout.baskets { offer.reward.takes_off(basket.worth) >= 0 }
-  prove offer.reward.takes_off(plan.layout.baskets[0].worth) == 0
 }

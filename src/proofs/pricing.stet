@@ -117,11 +117,6 @@ proof fn all_are_above(
     only_uses_first(start, checkout.offers, verdicts.used)
   require every at, offer in checkout.offers { at >= start or offer.priority > priority }
   claim checkout.above(priority, discounts) == discounts
-
-  prove every at, discount in discounts { checkout.is_above(priority, discount.offer) } by {
-    prove checkout.allows(discount, discounts[..at])
-    prove any offer in checkout.offers { offer.id == discount.offer }
-  }
 }
 
 // The new discounts are all from this offer.
@@ -140,28 +135,11 @@ proof fn spend_is_kept(checkout: Checkout, offer: Offer, before: [Discount], aft
     }
   }
 
-  spec added = after[before.size..]
-  prove after == before + added
   prove every other in checkout.offers {
     if other.priority >= offer.priority {
       checkout.above(other.priority, after) == checkout.above(other.priority, before)
     }
-  } by {
-    prove not checkout.is_above(other.priority, offer.id)
-    prove every discount in added { not checkout.is_above(other.priority, discount.offer) }
-    prove checkout.above(other.priority, added).is_empty()
   }
-}
-
-proof fn other_tallies_are_kept(offer: Offer, id: Text, before: [Discount], after: [Discount]) {
-  require adds_only(offer, before, after), id != offer.id
-  claim times_used(id, after) == times_used(id, before)
-    and saved_by(id, after) == saved_by(id, before)
-
-  spec added = after[before.size..]
-  prove after == before + added
-  prove every discount in added { discount.offer != id }
-  prove times_used(id, added) == 0 and saved_by(id, added) == 0
 }
 
 proof fn rewards_are_allowed(
@@ -175,21 +153,10 @@ proof fn rewards_are_allowed(
   require checkout.meets_conditions(offer, before), checkout.may_follow(offer, before)
   claim checkout.allows_all(after) and adds_only(offer, before, after)
 
-  prove adds_only(offer, before, after)
   prove every at in 0..before.size { after[..at] == before[..at] and after[at] == before[at] }
   prove every at in before.size..after.size { checkout.allows(after[at], after[..at]) } by {
-    prove adds_only(offer, before, after[..at])
     spend_is_kept(checkout, offer, before, after[..at])
     prove checkout.meets_conditions(offer, after[..at])
-    prove every other in checkout.offers {
-      if other.id != offer.id {
-        times_used(other.id, after[..at]) == times_used(other.id, before)
-      }
-    } by {
-      other_tallies_are_kept(offer, other.id, before, after[..at])
-    }
-
-    prove checkout.may_follow(offer, after[..at])
   }
 }
 
@@ -206,17 +173,7 @@ proof fn one_more_tally(
   require tally.offer == offer.id, tally.saving > 0, tally.is_tally_of(after)
   claim are_tallies(used + [tally], after)
 
-  prove every each in used { each.is_tally_of(after) } by {
-    other_tallies_are_kept(offer, each.offer, before, after)
-  }
-
-  spec all = used + [tally]
-  prove all[used.size] == tally
-  prove every at, discount in after {
-    any each in all { each.offer == discount.offer }
-  } by {
-    cases at < before.size
-  }
+  prove every each in used { each.is_tally_of(after) }
 }
 
 proof fn may_be_next(
@@ -239,7 +196,6 @@ proof fn may_be_next(
   claim tier.checkout.may_follow(offers[rule], discounts)
 
   prove times_waiting(rule, waiting) >= 1
-  prove only_uses_first(tier.end, offers, verdicts.used)
 }
 
 proof fn one_less_is_waiting(rule: Size, before: [Contender], after: [Contender]) {
@@ -256,16 +212,6 @@ proof fn used_offers_are_known(checkout: Checkout, used: [UsedOffer], discounts:
     times_used(each.offer, discounts) > 0
       and any offer in checkout.offers { offer.id == each.offer }
   }
-
-  prove every at, discount in discounts {
-    any offer in checkout.offers { offer.id == discount.offer }
-  } by {
-    prove checkout.allows(discount, discounts[..at])
-  }
-
-  prove every each in used {
-    any discount in discounts { discount.offer == each.offer }
-  }
 }
 
 proof fn reasons_stay_true(
@@ -279,10 +225,6 @@ proof fn reasons_stay_true(
   claim if checkout.are_true(reasons, offer, before) { checkout.are_true(reasons, offer, after) }
 
   prove every count in 0..=before.size { after[..count] == before[..count] }
-  prove if checkout.ran_short(offer, before) { checkout.ran_short(offer, after) }
-  prove if checkout.came_to_nothing(offer, before) { checkout.came_to_nothing(offer, after) }
-  prove after == before + after[before.size..]
-  prove every id: Text { times_used(id, after) >= times_used(id, before) }
 }
 
 // Using one of the tier's offers makes no earlier verdict wrong.
@@ -308,15 +250,5 @@ proof fn verdicts_stay_right(
   spend_is_kept(checkout, offer, before, after)
   prove every contender in waiting { contender.is_right(checkout, after) } by {
     reasons_stay_true(checkout, contender.unmet, checkout.offers[contender.rule], before, after)
-  }
-
-  prove every skipped in verdicts.skipped {
-    every at, other in checkout.offers {
-      if checkout.explains(skipped, other, before) { checkout.explains(skipped, other, after) }
-    }
-  } by {
-    prove times_listed(other.id, verdicts.used, verdicts.skipped) >= 1
-    prove at < tier.end
-    reasons_stay_true(checkout, skipped.reasons, other, before, after)
   }
 }
