@@ -8,7 +8,6 @@ import ./src/cart {
   sorting_forgets_the_order, worth,
 }
 import ./src/checkout { Checkout, are_tallies, no_harm_is_done }
-import ./src/terms { goods_of }
 import ./src/conditions { Shopper }
 import ./src/explanation { SkippedOffer, UsedOffer }
 import ./src/ledger {
@@ -18,6 +17,7 @@ import ./src/ledger {
 import ./src/offer { Offer, OfferError }
 import ./src/pricing { price }
 import ./src/rulebook { Rulebook, are_valid }
+import ./src/terms { goods_of }
 
 // A quote lists every unit, so without a limit a shopper could fill the memory with one quantity.
 export const default_max_units = 10_000

@@ -4,12 +4,12 @@
 part proofs/checkout
 
 import ./bundling { Basket }
-import ./rulebook { are_in_order }
 import ./cart { Line }
 import ./conditions { key_of }
 import ./explanation { Reason, SkippedOffer, UsedOffer }
 import ./ledger { Discount }
 import ./offer { Offer }
+import ./rulebook { are_in_order }
 import ./terms {
   Item, is_reward, is_reward_for, lacks_units, replay, saved_by, saves_nothing, times_used,
 }
@@ -122,7 +122,7 @@ pub spec fn Checkout.is_true(self, reason: Reason, offer: Offer, discounts: [Dis
     :needs_spend(cents) => offer.threshold is some(threshold)
       and cents > 0
       and @spend(offer, discounts) + cents == threshold.amount
-    :conflicts_with(id) => times_used(id, discounts) > 0 and @are_rivals(offer, id)
+    :conflicts_with(id) => times_used(id, discounts) > 0 and @yields_to(offer, id)
     :needs_units(_) => @ran_short(offer, discounts)
     :units_taken_by(id) => times_used(id, discounts) > 0 and @ran_short(offer, discounts)
     :no_saving => @came_to_nothing(offer, discounts)
@@ -141,17 +141,32 @@ pub spec fn Checkout.are_all_unmet(
     and if reasons.all(reason => reason.is_mended_by_buying()) { @is_open(offer) }
 }
 
-pub spec fn Checkout.are_rivals(self, offer: Offer, id: Text) -> Bool {
-  id != offer.id and any other in @offers { other.id == id and not offer.combines_with(other) }
+pub spec fn Checkout.yields_to(self, offer: Offer, id: Text) -> Bool {
+  id != offer.id and any other in @offers {
+    other.id == id and other.priority >= offer.priority and not offer.combines_with(other)
+  }
 }
 
-// This and the next are about the moment at which the offer was ruled out.
+// This and the next are about the moment at which the offer was ruled out, which is before any of a
+// lower priority is used.
 pub spec fn Checkout.ran_short(self, offer: Offer, discounts: [Discount]) -> Bool {
-  any count in 0..=discounts.size { lacks_units(offer, replay(@goods, discounts[..count])) }
+  any count in 0..=discounts.size {
+    @has_none_below(offer.priority, discounts[..count])
+      and lacks_units(offer, replay(@goods, discounts[..count]))
+  }
 }
 
 pub spec fn Checkout.came_to_nothing(self, offer: Offer, discounts: [Discount]) -> Bool {
-  any count in 0..=discounts.size { saves_nothing(offer, replay(@goods, discounts[..count])) }
+  any count in 0..=discounts.size {
+    @has_none_below(offer.priority, discounts[..count])
+      and saves_nothing(offer, replay(@goods, discounts[..count]))
+  }
+}
+
+pub spec fn Checkout.has_none_below(self, priority: Int, discounts: [Discount]) -> Bool {
+  every offer in @offers {
+    if times_used(offer.id, discounts) > 0 { offer.priority >= priority }
+  }
 }
 
 // This is about the whole quote, as the shop would check it at the end of the day. No offer goes

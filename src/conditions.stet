@@ -6,9 +6,9 @@ import ./checkout { Checkout, spend_in }
 import ./explanation { Reason }
 import ./ledger { Cents, Discount, Unit }
 import ./offer { Offer }
-import ./terms { items_of }
 import ./rulebook { Rule }
 import ./selector { Matches }
+import ./terms { items_of }
 
 // Everything about a cart apart from its lines. The coupons are in the form that they're compared
 // in.

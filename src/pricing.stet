@@ -124,6 +124,7 @@ fn settle(
   }
 }
 
+// Grants the chosen offer's discounts, and stops it waiting.
 fn use(
   choice: Choice,
   edit waiting: List<Contender>,
@@ -175,6 +176,8 @@ fn choose(
       choice.is_right(tier.checkout, ledger, matches.lines, verdicts.used)
     }
 
+  prove only_uses_first(tier.end, tier.checkout.offers, verdicts.used)
+  prove tier.checkout.has_none_below(tier.priority, ledger.discounts)
   var best: Choice? = none
   spec all = waiting
   for at, contender in replace(edit waiting, []) {
@@ -216,6 +219,7 @@ fn Contender.refusal(
   proved require checkout.goods == goods_of(ledger.units, matches.lines)
     and rule.knows_its_rivals(checkout.offers)
   proved require checkout.allows_all(ledger.discounts) and are_tallies(used, ledger.discounts)
+  proved require checkout.has_none_below(rule.offer.priority, ledger.discounts)
   proved require checkout.are_all_unmet(@unmet, rule.offer, ledger.discounts)
   proved require rule.is_ready_for(ledger.units, matches)
     and outcome.is_right(rule.offer, ledger.units, matches.lines)

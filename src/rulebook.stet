@@ -1,8 +1,8 @@
 // Compiles offers, doing once all the work that doesn't depend on a cart.
 
 import ./cart { are_units_of }
-import ./ledger { Unit, prices_are_in_range }
 import ./conditions { coupon_key, key_of }
+import ./ledger { Unit, prices_are_in_range }
 import ./offer { Offer, OfferError }
 import ./selector { Matches, Selector, SelectorId, SelectorIndex }
 
