@@ -12,14 +12,17 @@
 4. The receipt adds up: a unit's price is its list price less its shares, and the total is both the sum of the units' prices and the cart's worth less the discounts.
 5. The order in which items were added to the cart never changes the total.
 6. Nobody gets an offer without meeting its conditions, beyond its limits, or together with one that it can't be combined with.
-7. Every offer is either used or explained.
+7. Every offer is either used or explained, and each reason is true.
+8. A discount is its offer's reward and no more, on units that the offer selects.
+9. Each unit names its own line in the cart.
+10. No offers and no cart make the library panic or hang.
 
 ## Other rules that a user would notice
 - A percentage is rounded once for each discount, and half a cent goes to the shopper.
 - A discount's odd cents go to the units with the largest remainders. Ties between units, here and in bundles, go by SKU.
 - An offer that would save nothing isn't used, so it holds no units and shuts out no other offer. The same goes for bundles beyond an offer's saving limit.
 - A unit in a bundle can still get offers that aren't bundles, and a unit that costs nothing can still fill a slot.
-- If two units could each be a bundle's paid item or its reward, the cheaper one is the reward.
+- If two units could each be a bundle's paid item or its reward, the cheaper one is the reward, even if others in that bundle have to change slots for it.
 - An offer's bundles may save less than the best arrangement would if their slots overlap and only part is rewarded, or if an amount off is more than some of them cost. Rounding can also cost a cent for each bundle.
 - A threshold counts the rewarded units too, unless its selector leaves them out.
 - Coupons ignore case and surrounding spaces, count once however often they're typed, and may unlock several offers. SKUs, tags, groups and ids have to match exactly.

@@ -73,32 +73,59 @@ func main() {
 - **A skipped offer lists its reasons.** Show shoppers the ones that are `IsNear`, since the rest include offers that are secret or haven't started.
 - **A cart may have 10,000 units,** unless you set another limit with `CompileWithLimit`.
 
-With 60 offers, a quote takes 0.1 to 0.3 ms for 30 units. For 10,000 it takes 50 to 300 ms, or about a second if all 60 are overlapping bundles of one priority.
+With 60 offers, a quote takes 0.1 to 0.3 ms for 30 units. For 10,000 it takes 50 to 300 ms, or about a second if all 60 are overlapping bundles of one priority. A single bundle with thousands of overlapping places, some of which only qualify, can take a second by itself.
 
 ## What's proved
 
-These hold for every quote that the Stet library returns, whatever the offers and the cart:
+These hold for every quote that the Stet library returns, whatever the offers and the cart.
 
-- No unit fills two of the quote's bundles, or two places in one.
+**The receipt**
+- Each unit names its own line and has that line's list price, and each line has as many units as its quantity.
+- No unit fills two bundles, or two places in one. A discount is marked as a bundle just when its offer is one, and a unit names a bundle just when it's in it.
 - No unit's price is below zero, or above its list price.
 - The shares of a discount add up to it exactly, and none is negative.
 - Each unit's price is its list price less its shares. The total is the sum of the units' prices, and also what the cart's lines cost less the discounts.
 - Reordering the cart's lines never changes the total, or whether the cart is accepted.
 
+**What an offer gives**
+- An offer is only used within its dates, with its coupon and its customer tag, and if its threshold is met after the offers of higher priority.
+- No offer goes over its limits, is used together with one that it can't be combined with, or is used after one of a lower priority.
+- A bundle's discount is spread over units that fill its slots exactly. Any other is spread over all the units that its offer selects and may use. An offer for full prices only gets units that are neither discounted nor bundled.
+- A discount is exactly its offer's reward on what the rewarded units cost at that point, or as much of that as the offer's saving limit still allows.
+
+**The offers that aren't used**
+- Every offer is listed just once, as used or skipped. A used one saves something, and its saving and its times match its discounts.
+- A skipped offer has a reason, and each reason really stood in its way before any offer of a lower priority was used. So an offer that nothing stands in the way of is used.
+- An offer that's near is within its dates, and the shopper has its coupon and its customer tag.
+
+**Neither compiling nor quoting can panic or loop forever.** A call can still run out of memory, and then returns `ErrAborted`.
+
+### Where the proofs stop
+
+- They don't say which units a bundle takes, which slot each goes in, or how many bundles are made beyond the first. So "no saving" is proved to mean that some way of filling the bundle saves nothing, but not that every way does.
+- They show that an offer really lacked units, but not which slot or how many, or that an offer named as taking them took those ones. Nor do they show that every reason is listed.
+- Two coupons count as the same if `unicode.name_key` says so.
+- They assume that Stet's own libraries do what their authors claim, and that the library calls which the claims make, such as that one, return.
+
 ## What's only tested
 
-Which offers apply, and how much each takes off, is only tested. That covers selectors, conditions, priorities, limits on combining, rounding, the choice of units for a bundle, and the explanations. Generated shops are audited against their offers' terms, and one offer's bundles are compared with an exhaustive search. It's also only tested that a bundle offer's discounts are marked as bundles, that each unit names the right line, and that splitting a line or reordering the offers changes no total. The Go package is only tested too, including from many goroutines at once.
-
-Some indexes and sums are checked at run time. If a bug made one of those checks fail, that call would return `ErrAborted`.
+- **Which offer goes first within a priority, and the rest of each explanation.** A referee follows the quotes of generated shops, and works out which offer should go next, every reason, and `IsNear`. An audit also replays each discount against its offer's terms.
+- **The choice of units for a bundle,** including that the cheaper unit is the reward. One offer's bundles are compared with exhaustive searches. Where slots overlap and only a part is rewarded, the saving is only checked to lie between that of the dearest bundle and that of the best arrangement.
+- **That shares are in proportion to prices,** and who gets the odd cents.
+- **Which faults make an offer invalid,** and which typed coupons are reported as unknown.
+- **That splitting a line or reordering the offers changes no total.**
+- **The Go package,** including from many goroutines at once.
 
 ## Where things are
 
 | Path | What it has |
 |-|-|
 | promotions.stet | The exports, and the claims about a quote |
+| src/terms, checkout | What those claims mean by an offer's terms and a true reason |
 | src/offer, selector, rulebook | Describing, checking and compiling offers |
 | src/pricing, conditions, plan, explanation | Choosing offers, and explaining the rest |
 | src/bundling, matching | Choosing the units for bundles |
 | src/cart, ledger | Units, their prices and their shares |
+| src/proofs/, proofs/found/ | Lemmas, and proofs that the prover has saved |
 | tests/, test/hosts.sh | Tests of whole quotes, and the script that runs Go's tests |
 | go/promotions, go/checkout | The Go package, and a small caller |
