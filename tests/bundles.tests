@@ -46,6 +46,12 @@ test "several bundles never save less than the dearest one alone" {
   expect savings(quote_for(offers, [mug(2000, 2), mug(500), tea(600, 3)])) == [("pair", 2000)]
 }
 
+test "units that are left over make another bundle" {
+  offers = [deal("pair", Bundle { slots: [slot(everything), slot(mugs)], cheapest: 1 }, free)]
+  expect quote_for(offers, [mug(2000, 2), mug(500), tea(600, 3)]).used
+    == [UsedOffer { offer: "pair", saving: 2500, times: 2 }]
+}
+
 test "a bundle takes the dearest units, and leaves the rest for the next" {
   offers = [
     deal("once", Bundle { ..two_teas, max_times: 1 }, :percent_off(5000), priority: 1),
