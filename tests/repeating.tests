@@ -1,0 +1,58 @@
+// Draws one bundle offer and a cart that can fill it several times, and checks how often it's used.
+
+import random
+import /promotions { Quote }
+import /src/cart { Line }
+import /src/offer { Bundle, Reward }
+import ./drawn { draw_bundle, draw_line, draw_reward }
+import ./plain { one_by_one }
+import ./shop { deal, quote_for }
+
+type Case { bundle: Bundle, reward: Reward, units: List<Line> }
+
+// Few cases have slots that overlap in a way that matters, so each seed gives many.
+fn draw_cases(seed: u64) -> List<Case> {
+  var rng = random.new(seed)
+  List.filled_by(20, _ => {
+    lines = List.filled_by(2 + rng.below(8), _ => Line {
+      ..draw_line(edit rng),
+      price: 100 * rng.below(30),
+    })
+
+    Case { bundle: draw_bundle(edit rng), reward: draw_reward(edit rng), units: one_by_one(lines) }
+  })
+}
+
+fn Case.quote(self) -> Quote { quote_for([deal("deal", @bundle, @reward)], @units) }
+
+fn Case.saving(self) -> Int { @quote().used.sum(used => used.saving) }
+
+fn Case.times(self) -> Int { @quote().discounts.size }
+
+fn Case.at_most(self, times: Int) -> Case {
+  Case { ..self, bundle: Bundle { ..@bundle, max_times: times } }
+}
+
+fn Case.leftovers(self) -> Case {
+  free = @quote().units.filter(unit => unit.bundle is none)
+  Case { ..self, units: free.map(unit => @units[unit.line]) }
+}
+
+test "short of its limit, an offer leaves no units that would get it by themselves" (seed: u64) {
+  for case in draw_cases(seed) {
+    if case.bundle.max_times != case.times() { expect case.leftovers().saving() == 0 }
+  }
+}
+
+test "an offer saves at least as much as taking the dearest bundle again and again" (seed: u64) {
+  for case in draw_cases(seed) {
+    var rest = case.at_most(1), saving = 0, times = 0
+    while rest.saving() > 0 and case.bundle.max_times != times {
+      saving += rest.saving()
+      times += 1
+      rest = rest.leftovers()
+    }
+
+    expect case.saving() >= saving
+  }
+}
