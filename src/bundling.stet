@@ -6,6 +6,7 @@ import ./explanation { Gap }
 import ./ledger {
   Cents, Unit, are_positions, price_at, prices_are_in_range, some_cost_no_more_than_all,
 }
+import ./leftovers { Leftovers }
 import ./matching {
   Matching, every_unit_has_a_place, fills, held_by, is_assignment, is_chosen, is_problem, is_short,
   more_bundles_are_shorter, supply,
@@ -41,7 +42,7 @@ spec fn rewarded(seats: [Seat], bundle: Bundle) -> [Seat] {
   }
 }
 
-// The baskets go from the dearest.
+// The baskets are in the order that they're granted.
 pub data Layout { baskets: List<Basket> }
 
 // There's a basket, no unit has two seats, and no sum of prices overflows.
@@ -97,7 +98,9 @@ pub type Pool {
   claim are_dearest_first(@candidates, @units)
   claim @fits.size == @candidates.size
     and every i, at in @candidates { @fits[i] == slots_of(at, @units, @fits_by_line) }
-  claim every at in @candidates { at < @units.size and @units[at].line < @fits_by_line.size }
+  claim every at in @candidates { at < @units.size }
+  claim prices_are_in_range(@units) and @units.sum(unit => unit.list_price) <= Int.max_value()
+  claim every unit in @units { unit.line < @fits_by_line.size }
 
 spec fn are_slots_of(fits_by_line: [List<Size>], bundle: Bundle) -> Bool {
   every slots in fits_by_line {
@@ -212,11 +215,66 @@ pub fn Pool.best_layout(self, reward: Reward) -> Layout {
     count = (low + high).ceil_div(2)
   }
 
-  // In that second case, many bundles can split up dear units that would save more in just one.
   found = @lay_out(low) else panic("that many bundles are known to fill")
-  if low == 1 { return found }
-  single = @lay_out(1) else panic("the pool has no gaps")
-  if single.saving(reward) > found.saving(reward) { single } else { found }
+  if @fits.all(slots => slots.size == 1) { return found }
+
+  // Where slots overlap, making many bundles at once can split up dear units that would save more
+  // together, so making them one at a time is tried too.
+  at_once = @top_up(found, reward)
+  if low == 1 { return at_once }
+  in_turn = @top_up(@lay_out(1) else panic("the pool has no gaps"), reward)
+  if in_turn.saving(reward) > at_once.saving(reward) { in_turn } else { at_once }
+}
+
+// Keeps the baskets that save something, and adds the dearest bundle of the other units for as long
+// as that saves something too.
+fn Pool.top_up(self, layout: Layout, reward: Reward) -> Layout {
+  proved require @admits(layout) and reward.is_valid()
+  claim @admits(result)
+  claim result.baskets.size <= max(layout.baskets.size, @bundle.max_times else result.baskets.size)
+
+  var baskets = List<Basket>(), leftovers = Leftovers(@candidates, @fits, @bundle.slots.size)
+  for at, basket in layout.baskets {
+    invariant @is_split_into(baskets, leftovers.free) and baskets.size <= at
+    invariant every later in at..layout.baskets.size {
+      are_free(layout.baskets[later].seats, leftovers.free)
+    }
+
+    if reward.saving(basket.worth) > 0 { @keep(basket, edit baskets, edit leftovers) }
+  }
+
+  places = layout.baskets[0].seats.size
+  most = @most_bundles()
+  while baskets.size < most {
+    invariant @is_split_into(baskets, leftovers.free)
+    invariant baskets.size <= max(layout.baskets.size, most)
+    decreases most - baskets.size
+
+    pool = Pool(@bundle, @units, leftovers.shortlist(places), @fits_by_line)
+    next = pool.lay_out(1) else break
+    if next.saving(reward) == 0 { break }
+    @keep(next.baskets[0], edit baskets, edit leftovers)
+  }
+
+  if baskets.is_empty() { layout } else { Layout { baskets } }
+}
+
+fn Pool.keep(self, basket: Basket, edit baskets: List<Basket>, edit leftovers: Leftovers) {
+  proved require @is_split_into(baskets, leftovers.free)
+  proved require @has_basket(basket) and are_free(basket.seats, leftovers.free)
+  claim @is_split_into(baskets, leftovers.free) and baskets.size == old baskets.size + 1
+  claim is_without(basket.seats, old leftovers.free, leftovers.free)
+
+  for at, seat in basket.seats {
+    invariant is_without(basket.seats[..at], old leftovers.free, leftovers.free)
+    invariant @cost_of(leftovers.free) + cost(basket.seats[..at]) <= @cost_of(old leftovers.free)
+
+    spec before = leftovers.free
+    leftovers.remove(seat.unit)
+    proof taking_one_costs_its_price(@candidates, @units, before, leftovers.free, seat.unit)
+  }
+
+  baskets.push(basket)
 }
 
 // Returns an upper bound, which is exact unless slots overlap.

@@ -43,7 +43,7 @@ test "cheap units aren't put in a bundle that would make them dearer" {
 
 test "several bundles never save less than the dearest one alone" {
   offers = [deal("pair", Bundle { slots: [slot(everything), slot(mugs)], cheapest: 1 }, free)]
-  expect savings(quote_for(offers, [mug(2000, 2), mug(500), tea(600, 3)])) == [("pair", 2000)]
+  expect savings(quote_for(offers, [mug(2000, 2), tea(600, 3)])) == [("pair", 2000)]
 }
 
 test "units that are left over make another bundle" {

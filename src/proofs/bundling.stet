@@ -97,3 +97,60 @@ proof fn a_full_bundle_has_every_unit(seats: [Seat], bundle: Bundle, slot_of: [S
 
   every_unit_has_a_place(before, slot_of, bundle.slots.size)
 }
+
+// The baskets and the free units are separate parts of the pool.
+spec fn Pool.is_split_into(self, baskets: [Basket], free: Set<Size>) -> Bool {
+  baskets.sum(basket => basket.worth) + @cost_of(free) <= Int.max_value()
+    and @cost_of(free) >= 0
+    and (every unit: Size {
+      if free.has(unit) { @candidates.has(unit) }
+    })
+    and every at, basket in baskets {
+      @has_basket(basket)
+        and (every seat in basket.seats { not free.has(seat.unit) })
+        and every earlier in 0..at { are_apart(baskets[earlier].seats, basket.seats) }
+    }
+}
+
+spec fn Pool.has_basket(self, basket: Basket) -> Bool {
+  basket.is_one_of(@bundle)
+    and @has_seats(basket.seats)
+    and basket.worth <= cost(basket.seats)
+    and basket.seats.all_distinct(seat => seat.unit)
+}
+
+spec fn are_free(seats: [Seat], free: Set<Size>) -> Bool {
+  every seat in seats { free.has(seat.unit) }
+}
+
+spec fn is_without(seats: [Seat], before: Set<Size>, after: Set<Size>) -> Bool {
+  every unit: Size {
+    after.has(unit) == (before.has(unit) and every seat in seats { seat.unit != unit })
+  }
+}
+
+spec fn Pool.cost_of(self, free: Set<Size>) -> Int { free_cost(@candidates, @units, free) }
+
+spec fn free_cost(candidates: [Size], units: [Unit], free: Set<Size>) -> Int {
+  candidates.sum(at => if free.has(at) { price_at(units, at) } else { 0 })
+}
+
+proof fn taking_one_costs_its_price(
+  candidates: [Size],
+  units: [Unit],
+  before: Set<Size>,
+  after: Set<Size>,
+  unit: Size,
+) {
+  require prices_are_in_range(units), before.has(unit)
+  require every each: Size { after.has(each) == (each != unit and before.has(each)) }
+
+  spec price = if candidates.has(unit) { price_at(units, unit) } else { 0 }
+  claim 0 <= free_cost(candidates, units, after) <= free_cost(candidates, units, before) - price
+
+  decreases candidates.size
+
+  if not candidates.is_empty() {
+    taking_one_costs_its_price(candidates[..candidates.size - 1], units, before, after, unit)
+  }
+}
