@@ -52,6 +52,12 @@ test "units that are left over make another bundle" {
     == [UsedOffer { offer: "pair", saving: 2500, times: 2 }]
 }
 
+test "an amount off is given for every bundle that the cart can fill" {
+  bundle = Bundle { slots: [slot(everything), slot(mugs)], cheapest: 1 }
+  quote = quote_for([deal("pair", bundle, :amount_off(100))], [mug(2000, 20), tea(600, 20)])
+  expect savings(quote) == [("pair", 2000)]
+}
+
 test "a bundle takes the dearest units, and leaves the rest for the next" {
   offers = [
     deal("once", Bundle { ..two_teas, max_times: 1 }, :percent_off(5000), priority: 1),
