@@ -3,9 +3,9 @@
 import random
 import /promotions { Quote }
 import /src/cart { Line }
-import /src/offer { Bundle, Reward }
+import /src/offer { Bundle, Reward, Slot }
 import ./drawn { draw_bundle, draw_line, draw_reward }
-import ./plain { one_by_one }
+import ./plain { one_by_one, unfilled }
 import ./shop { deal, quote_for }
 
 type Case { bundle: Bundle, reward: Reward, units: List<Line> }
@@ -54,5 +54,17 @@ test "an offer saves at least as much as taking the dearest bundle again and aga
     }
 
     expect case.saving() >= saving
+  }
+}
+
+test "an amount that every unit covers comes off as many bundles as can be filled" (seed: u64) {
+  for drawn in draw_cases(seed) {
+    units = drawn.units.filter(unit => unit.price >= 100)
+    case = Case { ..drawn, reward: :amount_off(100), units }
+    times = case.times()
+    expect case.saving() == 100 * times
+
+    one_more = case.bundle.slots.map(slot => Slot { ..slot, count: slot.count * (times + 1) })
+    expect case.bundle.max_times == times or unfilled(one_more, units) > 0
   }
 }
