@@ -297,6 +297,9 @@ fn Pool.last_one_pays(self, count: Int, reward: Reward) -> Bool {
   including = @lay_out(count) else return false
   proof more_bundles_are_shorter(sizes_of(@bundle), count - 1, count, @fits)
   excluding = @lay_out(count - 1) else panic("fewer bundles are easier to fill")
+
+  // An amount comes off each bundle, so more bundles can save more even if they're worth less.
+  if reward is :amount_off(_) { return including.saving(reward) > excluding.saving(reward) }
   added = including.worth() - excluding.worth()
   added > 0 and reward.saving(added) > 0
 }
