@@ -79,6 +79,17 @@ test "an offer that has reached its saving limit takes no more units" {
   ]
 }
 
+test "nor does it make two bundles where one would reach the limit" {
+  set = deal(
+    "set",
+    Bundle { slots: [slot(everything), slot(mugs)] },
+    :percent_off(5000),
+    priority: 1,
+  )
+  offers = [Offer { ..set, max_saving: 1000 }, deal("rest", two_teas, :amount_off(50))]
+  expect savings(quote_for(offers, [mug(1000, 2), tea(100, 2)])) == [("set", 1000), ("rest", 50)]
+}
+
 test "a sale applies on top of a bundle, unless it's for full prices" {
   pair = deal("pair", two_teas, :fixed_price(600), priority: 1)
   half = sale("half", teas, :percent_off(5000))
