@@ -3,12 +3,12 @@
 import random
 import /promotions { Quote }
 import /src/cart { Line }
-import /src/offer { Bundle, Reward, Slot }
+import /src/offer { Bundle, Offer, Reward, Slot }
 import ./drawn { draw_bundle, draw_line, draw_reward }
 import ./plain { one_by_one, unfilled }
 import ./shop { deal, quote_for }
 
-type Case { bundle: Bundle, reward: Reward, units: List<Line> }
+type Case { bundle: Bundle, reward: Reward, units: List<Line>, max_saving: Int? = none }
 
 // Few cases have slots that overlap in a way that matters, so each seed gives many.
 fn draw_cases(seed: u64) -> List<Case> {
@@ -23,7 +23,9 @@ fn draw_cases(seed: u64) -> List<Case> {
   })
 }
 
-fn Case.quote(self) -> Quote { quote_for([deal("deal", @bundle, @reward)], @units) }
+fn Case.quote(self) -> Quote {
+  quote_for([Offer { ..deal("deal", @bundle, @reward), max_saving: @max_saving }], @units)
+}
 
 fn Case.saving(self) -> Int { @quote().used.sum(used => used.saving) }
 
@@ -38,6 +40,17 @@ fn Case.leftovers(self) -> Case {
   Case { ..self, units: free.map(unit => @units[unit.line]) }
 }
 
+// Returns what each bundle saves, if the dearest one is taken again and again.
+fn Case.savings_in_turn(self) -> List<Int> {
+  var rest = @at_most(1), savings = List<Int>()
+  while rest.saving() > 0 and @bundle.max_times != savings.size {
+    savings.push(rest.saving())
+    rest = rest.leftovers()
+  }
+
+  savings
+}
+
 test "short of its limit, an offer leaves no units that would get it by themselves" (seed: u64) {
   for case in draw_cases(seed) {
     if case.bundle.max_times != case.times() { expect case.leftovers().saving() == 0 }
@@ -45,16 +58,7 @@ test "short of its limit, an offer leaves no units that would get it by themselv
 }
 
 test "an offer saves at least as much as taking the dearest bundle again and again" (seed: u64) {
-  for case in draw_cases(seed) {
-    var rest = case.at_most(1), saving = 0, times = 0
-    while rest.saving() > 0 and case.bundle.max_times != times {
-      saving += rest.saving()
-      times += 1
-      rest = rest.leftovers()
-    }
-
-    expect case.saving() >= saving
-  }
+  for case in draw_cases(seed) { expect case.saving() >= case.savings_in_turn().sum() }
 }
 
 test "an amount that every unit covers comes off as many bundles as can be filled" (seed: u64) {
@@ -66,5 +70,26 @@ test "an amount that every unit covers comes off as many bundles as can be fille
 
     one_more = case.bundle.slots.map(slot => Slot { ..slot, count: slot.count * (times + 1) })
     expect case.bundle.max_times == times or unfilled(one_more, units) > 0
+  }
+}
+
+test "an offer reaches its saving limit, with no more bundles than the dearest would take" (
+  seed: u64,
+) {
+  for case in draw_cases(seed) {
+    savings = case.savings_in_turn()
+    for times in 1..=savings.size {
+      capped = Case { ..case, max_saving: savings[..times].sum() }
+      expect capped.max_saving == capped.saving() and capped.times() <= times
+    }
+  }
+}
+
+test "a saving limit costs the shopper nothing below it" (seed: u64) {
+  for case in draw_cases(seed) {
+    saving = case.saving()
+    for limit in [saving / 2 + 1, max(saving, 1), saving + 1] {
+      expect Case { ..case, max_saving: limit }.saving() == min(saving, limit)
+    }
   }
 }
