@@ -78,6 +78,33 @@ pub fn Layout.saving(self, reward: Reward) -> Int {
   saving
 }
 
+// Once both reach the limit, all that's left to gain is units for other offers.
+fn Layout.beats(self, other: Layout, reward: Reward, max_saving: Int?) -> Bool {
+  proved require @is_sound() and other.is_sound() and reward.is_valid()
+
+  if max_saving is some(limit)
+      and @baskets_to_save(limit, reward) is some(count)
+      and other.baskets_to_save(limit, reward) is some(other_count) {
+    return count <= other_count
+  }
+
+  @saving(reward) > other.saving(reward)
+}
+
+// Returns how many of the first baskets it takes to save this much.
+fn Layout.baskets_to_save(self, amount: Int, reward: Reward) -> Int? {
+  proved require reward.is_valid()
+
+  var lacking = amount
+  for at, basket in @baskets {
+    saving = reward.saving(basket.worth)
+    if saving >= lacking { return at + 1 }
+    lacking -= saving
+  }
+
+  none
+}
+
 fn Layout.worth(self) -> Int {
   proved require @is_sound()
   claim result >= 0
@@ -196,10 +223,9 @@ pub fn Pool.gaps(self) -> List<Gap> {
 
 // Makes bundles for as long as another adds to the saving. The pool must have no gaps.
 //
-// When whole bundles are rewarded, each adds no more worth than the one before, so bisection finds
-// the best count. When only part is, and slots overlap, it finds a count that one more won't
-// improve.
-pub fn Pool.best_layout(self, reward: Reward) -> Layout {
+// Bisection finds the best count if each bundle adds no more than the one before. Where slots
+// overlap that may not be so, and then it only finds a count that one more wouldn't improve.
+pub fn Pool.best_layout(self, reward: Reward, max_saving: Int?) -> Layout {
   proved require not @is_short_of(1) and reward.is_valid()
   claim @admits(result) and result.baskets.size <= (@bundle.max_times else result.baskets.size)
 
@@ -223,7 +249,7 @@ pub fn Pool.best_layout(self, reward: Reward) -> Layout {
   at_once = @top_up(found, reward)
   if low == 1 { return at_once }
   in_turn = @top_up(@lay_out(1) else panic("the pool has no gaps"), reward)
-  if in_turn.saving(reward) > at_once.saving(reward) { in_turn } else { at_once }
+  if in_turn.beats(at_once, reward, max_saving) { in_turn } else { at_once }
 }
 
 // Keeps the baskets that save something, and adds the dearest bundle of the other units for as long

@@ -110,7 +110,7 @@ fn attempt_bundles(rule: Rule, bundle: Bundle, units: [Unit], matches: Matches) 
     return :short(gaps)
   }
 
-  layout = pool.best_layout(rule.offer.reward)
+  layout = pool.best_layout(rule.offer.reward, rule.offer.max_saving)
   prove every basket in layout.baskets {
     are_seated(basket.seats, rule.offer, items_of(units, matches.lines))
   } by {
