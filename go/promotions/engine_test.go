@@ -141,6 +141,17 @@ func TestInvalidOffersAreRefused(t *testing.T) {
 	}
 }
 
+func TestATargetMayBeAPointerUnlessItIsNil(t *testing.T) {
+	for _, target := range []Target{&mugs, &Bundle{Slots: []Slot{{mugs, 1, false}}}} {
+		engine := mustCompile(t, Offer{ID: "a", Target: target, Reward: AmountOff(100)})
+		expectEqual(t, mustQuote(t, engine, teaCart()).Total, 2000)
+	}
+	for _, target := range []Target{(*Selector)(nil), (*Bundle)(nil)} {
+		_, err := Compile([]Offer{{ID: "a", Target: target, Reward: AmountOff(100)}})
+		expectError(t, err, ErrInvalidOffers, "it has no target")
+	}
+}
+
 func TestInvalidCartsAreRefused(t *testing.T) {
 	engine := mustCompile(t)
 	for detail, cart := range map[string]Cart{
