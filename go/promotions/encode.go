@@ -6,6 +6,7 @@ import "C"
 import (
 	"errors"
 	"fmt"
+	"reflect"
 	"strings"
 	"time"
 	"unicode/utf8"
@@ -142,7 +143,8 @@ func (e *encoder) offer(o Offer, out *C.promotions_Offer) {
 		out.threshold.value.items = e.selector(o.Threshold.Items)
 		out.threshold.value.amount = C.int64_t(o.Threshold.Amount)
 	}
-	if o.Target == nil {
+	// A pointer to a target is a target too, and a nil one isn't equal to nil.
+	if !reflect.Indirect(reflect.ValueOf(o.Target)).IsValid() {
 		e.err = fmt.Errorf("offer %q: it has no target", o.ID)
 		return
 	}
