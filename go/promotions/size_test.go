@@ -5,6 +5,7 @@ import (
 	"math"
 	"math/rand/v2"
 	"testing"
+	"time"
 )
 
 const shelfCount = 12
@@ -96,6 +97,30 @@ func TestTheLargestCartRewardsTheCheaperUnits(t *testing.T) {
 	quote := mustQuote(t, mustCompile(t, Offer{ID: "gifts", Target: bundle, Reward: PercentOff(100)}), cart)
 	expectEqual(t, quote.Total, 900*each)
 	expectToAddUp(t, cart, quote)
+}
+
+// fastestQuote takes the best of several runs, since the machine may be busy.
+func fastestQuote(t *testing.T, engine *Engine, cart Cart) time.Duration {
+	fastest := time.Duration(math.MaxInt64)
+	for range 5 {
+		start := time.Now()
+		mustQuote(t, engine, cart)
+		fastest = min(fastest, time.Since(start))
+	}
+	return fastest
+}
+
+// No limit applies to lines that have no units, so they should cost no more than reading them.
+func TestEmptyLinesAreNotPriced(t *testing.T) {
+	cart := randomCart(50_000, 0)
+	for i := range 200 {
+		cart.Lines[i].Quantity = 1
+	}
+	reading := fastestQuote(t, mustCompile(t), cart)
+	pricing := fastestQuote(t, mustCompile(t, busyShop(1)...), cart)
+	if pricing > 4*reading {
+		t.Errorf("the cart takes %v with no offers, and %v with 60", reading, pricing)
+	}
 }
 
 func TestTheDearestCart(t *testing.T) {
