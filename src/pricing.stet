@@ -22,7 +22,8 @@ type Contender { rule: Size, spend: Cents, unmet: List<Reason> }
 type Choice { rule: Size, plan: Plan }
 
 pub fn price(rulebook: Rulebook, lines: [Line], shopper: Shopper) -> (Ledger, Verdicts) {
-  proved require lines.all(line => line.price >= 0 and line.quantity >= 0)
+  // Every line has a unit, so the limit on units bounds the work for each line too.
+  proved require lines.all(line => line.price >= 0 and line.quantity >= 1)
   proved require worth(lines) <= Int.max_value()
   spec terms = shopper.checkout(rulebook.offers(), goods_of(result.0.units, lines))
   claim result.0.units.size == lines.sum(line => line.quantity)
