@@ -4,8 +4,8 @@
 must not panic
 
 import ./src/cart {
-  Cart, CartError, are_acceptable, are_all_units_of, check_lines, name_origins, sorted_positions,
-  sorting_forgets_the_order, worth,
+  Cart, CartError, are_acceptable, are_all_units_of, check_lines, lines_to_price, name_origins,
+  origins_of, sorting_forgets_the_order, worth,
 }
 import ./src/checkout { Checkout, are_tallies, no_harm_is_done }
 import ./src/conditions { Shopper }
@@ -94,14 +94,10 @@ export fn Engine.quote(self, cart: Cart) -> Quote fails CartError {
   check_lines(cart.lines, @max_units)
 
   // Pricing only ever sees the sorted lines, so their order in the cart can't affect it.
-  sorted = cart.lines.sorted()
+  sorted = lines_to_price(cart.lines)
   (ledger, verdicts) = price(@rulebook, sorted, Shopper(cart))
-  units = name_origins(
-    ledger.units,
-    sorted_positions(cart.lines),
-    proof_only(sorted),
-    proof_only(cart.lines),
-  )
+  units =
+    name_origins(ledger.units, origins_of(cart.lines), proof_only(sorted), proof_only(cart.lines))
   prove goods_of(units, cart.lines) == goods_of(ledger.units, sorted)
   proof no_harm_is_done(
     Shopper(cart).checkout(@rulebook.offers(), goods_of(units, cart.lines)),

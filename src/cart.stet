@@ -87,8 +87,34 @@ pub fn open_ledger(lines: [Line]) -> Ledger {
   Ledger(units)
 }
 
+// Returns the lines that have any units, sorted.
+pub fn lines_to_price(lines: [Line]) -> List<Line> {
+  proved require lines.all(line => line.price >= 0 and line.quantity >= 0)
+  claim result == lines.sorted().filter(line => line.quantity > 0)
+  claim result.all(line => line.price >= 0 and line.quantity >= 1)
+  claim worth(result) == worth(lines)
+  claim result.sum(line => line.quantity) == lines.sum(line => line.quantity)
+
+  var sorted = lines.sorted()
+  sorted.retain(line => line.quantity > 0)
+  sorted
+}
+
+// Returns the position in the cart of each of those lines.
+pub fn origins_of(lines: [Line]) -> List<Size> {
+  proved require lines.all(line => line.quantity >= 0)
+  claim are_origins(result, lines.sorted().filter(line => line.quantity > 0), lines)
+
+  positions = sorted_positions(lines)
+  origins = positions.filter(at => lines[at].quantity > 0)
+  prove positions.map(at => lines[at]) == lines.sorted()
+  prove origins.map(at => lines[at])
+    == positions.map(at => lines[at]).filter(line => line.quantity > 0)
+  origins
+}
+
 // Returns the position that each of the sorted lines had before sorting.
-pub fn sorted_positions(lines: [Line]) -> List<Size> {
+fn sorted_positions(lines: [Line]) -> List<Size> {
   claim are_origins(result, lines.sorted(), lines)
 
   var positions: List<Size> = List.filled_by(lines.size, at => at)
@@ -104,13 +130,13 @@ pub fn sorted_positions(lines: [Line]) -> List<Size> {
   positions
 }
 
-// Each sorted line came from a different one of the lines, and each of those is among them.
+// Each sorted line came from a different one of the lines, and none that has units is left out.
 pub spec fn are_origins(origins: [Size], sorted: [Line], lines: [Line]) -> Bool {
   origins.size == sorted.size
     and origins.all_distinct(at => at)
     and (every i, at in origins { at < lines.size and lines[at] == sorted[i] })
     and every at in 0..lines.size {
-      any origin in origins { origin == at }
+      lines[at].quantity == 0 or any origin in origins { origin == at }
     }
 }
 
