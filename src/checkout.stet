@@ -12,6 +12,7 @@ import ./offer { Offer }
 import ./rulebook { are_in_order }
 import ./terms {
   Item, is_reward, is_reward_for, lacks_units, replay, saved_by, saves_nothing, times_used,
+  took_a_unit,
 }
 
 // Everything that a quote depends on. `goods` has the line of each of its units.
@@ -112,7 +113,7 @@ pub spec fn Checkout.are_true(
   every reason in reasons { @is_true(reason, offer, discounts) }
 }
 
-// This leaves out a gap's slot and count, and which units an offer took.
+// This leaves out a gap's slot and count, and which slot a taken unit would have fit.
 pub spec fn Checkout.is_true(self, reason: Reason, offer: Offer, discounts: [Discount]) -> Bool {
   match reason {
     :not_started => offer.starts is some(starts) and @now < starts
@@ -124,7 +125,8 @@ pub spec fn Checkout.is_true(self, reason: Reason, offer: Offer, discounts: [Dis
       and @spend(offer, discounts) + cents == threshold.amount
     :conflicts_with(id) => times_used(id, discounts) > 0 and @yields_to(offer, id)
     :needs_units(_) => @ran_short(offer, discounts)
-    :units_taken_by(id) => times_used(id, discounts) > 0 and @ran_short(offer, discounts)
+    :units_taken_by(id) =>
+      took_a_unit(id, offer, @goods, discounts) and @ran_short(offer, discounts)
     :no_saving => @came_to_nothing(offer, discounts)
   }
 }

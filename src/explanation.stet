@@ -4,7 +4,7 @@ import ./ledger { Discount, Ledger, Share }
 import ./offer { Offer }
 import ./rulebook { Rule }
 import ./selector { Matches }
-import ./terms { saved_by, times_used }
+import ./terms { goods_of, saved_by, times_used, took_a_unit }
 
 // `times` counts the offer's bundles, and is 1 for any other offer.
 pub data UsedOffer { offer: Text, saving: Int, times: Int }
@@ -64,7 +64,8 @@ pub fn explain_gaps(gaps: [Gap], rule: Rule, ledger: Ledger, matches: Matches) -
   claim result.size >= gaps.size
   claim every reason in result {
     reason is :needs_units(_)
-      or (reason is :units_taken_by(id) and times_used(id, ledger.discounts) > 0)
+      or (reason is :units_taken_by(id)
+        and took_a_unit(id, rule.offer, goods_of(ledger.units, matches.lines), ledger.discounts))
   }
 
   var reasons = gaps.map(gap => Reason.needs_units(gap))

@@ -3,7 +3,7 @@
 
 import ./bundling { Basket, Seat, cost, sizes_of }
 import ./cart { Line }
-import ./ledger { Discount, Unit, is_in_a_bundle, share_of }
+import ./ledger { Discount, Share, Unit, is_in_a_bundle, share_of }
 import ./matching { demand, is_chosen }
 import ./offer { Offer }
 
@@ -81,6 +81,20 @@ pub spec fn lacks_units(offer: Offer, items: [Item]) -> Bool {
 
 pub spec fn could_fill_any(item: Item, offer: Offer, slots: [Bool]) -> Bool {
   any slot in 0..slots.size { is_chosen(slots, slot) and could_fill(item, offer, slot) }
+}
+
+// The offer with this id gave a share that's enough to keep one of `offer`'s own units from it.
+pub spec fn took_a_unit(id: Text, offer: Offer, goods: [Line], discounts: [Discount]) -> Bool {
+  any discount in discounts {
+    discount.offer == id
+      and any share in discount.shares { takes_its_unit(share, discount.is_bundle, offer, goods) }
+  }
+}
+
+pub spec fn takes_its_unit(share: Share, is_bundled: Bool, offer: Offer, goods: [Line]) -> Bool {
+  goods.get(share.unit) is some(line)
+    and not may_use(offer, Item { line, price: line.price - share.amount, is_bundled })
+    and any selector in offer.target.selectors() { selector.selects(line) }
 }
 
 // The offer has a basket that's worth too little for its reward to take anything off.
