@@ -261,7 +261,6 @@ fn Pool.top_up(self, layout: Layout, reward: Reward) -> Layout {
 
   var baskets = List<Basket>(), leftovers = Leftovers(@candidates, @fits, @bundle.slots.size)
   for at, basket in layout.baskets {
-    invariant @is_split_into(baskets, leftovers.free) and baskets.size <= at
     invariant every later in at..layout.baskets.size {
       are_free(layout.baskets[later].seats, leftovers.free)
     }
@@ -273,7 +272,6 @@ fn Pool.top_up(self, layout: Layout, reward: Reward) -> Layout {
   most = @most_bundles()
   while baskets.size < most {
     invariant @is_split_into(baskets, leftovers.free)
-    invariant baskets.size <= max(layout.baskets.size, most)
     decreases most - baskets.size
 
     pool = Pool(@bundle, @units, leftovers.shortlist(places), @fits_by_line)
@@ -295,9 +293,7 @@ fn Pool.keep(self, basket: Basket, edit baskets: List<Basket>, edit leftovers: L
     invariant is_without(basket.seats[..at], old leftovers.free, leftovers.free)
     invariant @cost_of(leftovers.free) + cost(basket.seats[..at]) <= @cost_of(old leftovers.free)
 
-    spec before = leftovers.free
     leftovers.remove(seat.unit)
-    proof taking_one_costs_its_price(@candidates, @units, before, leftovers.free, seat.unit)
   }
 
   baskets.push(basket)

@@ -177,7 +177,6 @@ fn choose(
       choice.is_right(tier.checkout, ledger, matches.lines, verdicts.used)
     }
 
-  prove only_uses_first(tier.end, tier.checkout.offers, verdicts.used)
   prove tier.checkout.has_none_below(tier.priority, ledger.discounts)
   var best: Choice? = none
   spec all = waiting

@@ -129,28 +129,6 @@ spec fn is_without(seats: [Seat], before: Set<Size>, after: Set<Size>) -> Bool {
   }
 }
 
-spec fn Pool.cost_of(self, free: Set<Size>) -> Int { free_cost(@candidates, @units, free) }
-
-spec fn free_cost(candidates: [Size], units: [Unit], free: Set<Size>) -> Int {
-  candidates.sum(at => if free.has(at) { price_at(units, at) } else { 0 })
-}
-
-proof fn taking_one_costs_its_price(
-  candidates: [Size],
-  units: [Unit],
-  before: Set<Size>,
-  after: Set<Size>,
-  unit: Size,
-) {
-  require prices_are_in_range(units), before.has(unit)
-  require every each: Size { after.has(each) == (each != unit and before.has(each)) }
-
-  spec price = if candidates.has(unit) { price_at(units, unit) } else { 0 }
-  claim 0 <= free_cost(candidates, units, after) <= free_cost(candidates, units, before) - price
-
-  decreases candidates.size
-
-  if not candidates.is_empty() {
-    taking_one_costs_its_price(candidates[..candidates.size - 1], units, before, after, unit)
-  }
+spec fn Pool.cost_of(self, free: Set<Size>) -> Int {
+  @candidates.sum(at => if free.has(at) { price_at(@units, at) } else { 0 })
 }

@@ -153,10 +153,8 @@ proof fn rewards_are_allowed(
   require checkout.meets_conditions(offer, before), checkout.may_follow(offer, before)
   claim checkout.allows_all(after) and adds_only(offer, before, after)
 
-  prove every at in 0..before.size { after[..at] == before[..at] and after[at] == before[at] }
   prove every at in before.size..after.size { checkout.allows(after[at], after[..at]) } by {
     spend_is_kept(checkout, offer, before, after[..at])
-    prove checkout.meets_conditions(offer, after[..at])
   }
 }
 
@@ -194,8 +192,6 @@ proof fn may_be_next(
   claim not verdicts.used.any(each => each.offer == offers[rule].id)
     and times_used(offers[rule].id, discounts) == 0
   claim tier.checkout.may_follow(offers[rule], discounts)
-
-  prove times_waiting(rule, waiting) >= 1
 }
 
 proof fn one_less_is_waiting(rule: Size, before: [Contender], after: [Contender]) {
