@@ -68,12 +68,12 @@ func main() {
 [offer.go](go/promotions/offer.go) has everything that an offer can say, [quote.go](go/promotions/quote.go) has everything that comes back, and [shop.go](go/checkout/shop.go) has more examples.
 
 - **Offers apply one at a time,** each to the prices that the last one left. A higher priority goes first, then the larger saving, then the lower ID.
-- **A bundle takes the dearest units that no other bundle has,** and repeats for as long as another adds to the saving.
+- **A bundle takes the dearest units that no other bundle has,** and repeats for as long as another adds to the saving. Where slots overlap, its bundles share those units out differently if that's found to save more.
 - **A discount is spread over all of its units** in proportion to their prices, so a free item's discount is shared by its whole bundle.
 - **A skipped offer lists its reasons.** Show shoppers the ones that are `IsNear`, since the rest include offers that are secret or haven't started.
 - **A cart may have 10,000 units,** unless you set another limit with `CompileWithLimit`.
 
-With 60 offers, a quote takes 0.1 to 0.3 ms for 30 units. For 10,000 it takes 50 to 300 ms, or about a second if all 60 are overlapping bundles of one priority. A single bundle with thousands of overlapping places, some of which only qualify, can take a second by itself.
+With 60 offers, a quote takes 0.2 to 0.5 ms for 30 units. For 10,000 it takes 100 to 500 ms, or about a second if all 60 are overlapping bundles of one priority. A single bundle with thousands of overlapping places, some of which only qualify, can take over a second by itself.
 
 ## What's proved
 
@@ -95,22 +95,24 @@ These hold for every quote that the Stet library returns, whatever the offers an
 
 **The offers that aren't used**
 - Every offer is listed just once, as used or skipped. A used one saves something, and its saving and its times match its discounts.
-- A skipped offer has a reason, and each reason really stood in its way before any offer of a lower priority was used. So an offer that nothing stands in the way of is used.
+- A skipped offer has a reason. Each condition that it lists is unmet, and each rival was used and has no lower a priority. If it's said to lack units or to save nothing, that was so at some point before any offer of a lower priority was used.
+- An offer that's named as taking another's units did keep from it a unit that it selects.
 - An offer that's near is within its dates, and the shopper has its coupon and its customer tag.
 
 **Neither compiling nor quoting can panic or loop forever.** A call can still run out of memory, and then returns `ErrAborted`.
 
 ### Where the proofs stop
 
-- They don't say which units a bundle takes, which slot each goes in, or how many bundles are made beyond the first. So "no saving" is proved to mean that some way of filling the bundle saves nothing, but not that every way does.
-- They show that an offer really lacked units, but not which slot or how many, or that an offer named as taking them took those ones. Nor do they show that every reason is listed.
+- They don't say which units a bundle takes, which slot each goes in, or how many bundles are made beyond the first. So "no saving" is proved to mean that some way of filling the bundle saves nothing, but not that every way does, and another way sometimes would (see NOTES.md).
+- They show that an offer really lacked units, but not which slot or how many, or that an offer named as taking units went first and took them from the slot that's short. Nor do they show that every reason is listed.
 - Two coupons count as the same if `unicode.name_key` says so.
 - They assume that Stet's own libraries do what their authors claim, and that the library calls which the claims make, such as that one, return.
 
 ## What's only tested
 
 - **Which offer goes first within a priority, and the rest of each explanation.** A referee follows the quotes of generated shops, and works out which offer should go next, every reason, and `IsNear`. An audit also replays each discount against its offer's terms.
-- **The choice of units for a bundle,** including that the cheaper unit is the reward. One offer's bundles are compared with exhaustive searches. Where slots overlap and only a part is rewarded, the saving is only checked to lie between that of the dearest bundle and that of the best arrangement.
+- **The choice of units for a bundle,** including that the cheaper unit is the reward. One offer's bundles are compared with exhaustive searches. Where slots overlap and only a part is rewarded, the saving is only checked to lie between that of taking the dearest bundle again and again and that of the best arrangement.
+- **How many bundles are made.** Short of its limits, an offer leaves no units that would get it by themselves, and it reaches a saving limit with no more bundles than the dearest ones would take.
 - **That shares are in proportion to prices,** and who gets the odd cents.
 - **Which faults make an offer invalid,** and which typed coupons are reported as unknown.
 - **That splitting a line or reordering the offers changes no total.**
@@ -124,7 +126,7 @@ These hold for every quote that the Stet library returns, whatever the offers an
 | src/terms, checkout | What those claims mean by an offer's terms and a true reason |
 | src/offer, selector, rulebook | Describing, checking and compiling offers |
 | src/pricing, conditions, plan, explanation | Choosing offers, and explaining the rest |
-| src/bundling, matching | Choosing the units for bundles |
+| src/bundling, matching, leftovers | Choosing the units for bundles |
 | src/cart, ledger | Units, their prices and their shares |
 | src/proofs/, proofs/found/ | Lemmas, and proofs that the prover has saved |
 | tests/, test/hosts.sh | Tests of whole quotes, and the script that runs Go's tests |

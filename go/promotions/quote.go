@@ -80,7 +80,8 @@ type (
 	NeedsCustomerTag struct{ Tag string }
 	// NeedsCoupon leaves out the code, so that a quote can't give one away.
 	NeedsCoupon struct{}
-	// NeedsSpend says how far the threshold's items are from its amount.
+	// NeedsSpend says how far the threshold's items are from its amount, after
+	// the offers of higher priority.
 	NeedsSpend struct{ Amount Cents }
 	// ConflictsWith names a used offer that this one can't be combined with.
 	ConflictsWith struct{ Offer string }
@@ -88,7 +89,8 @@ type (
 	NeedsUnits struct{ Slot, Count int }
 	// UnitsTakenBy names an offer that used units which a short slot could have.
 	UnitsTakenBy struct{ Offer string }
-	// NoSaving means that the offer wouldn't make its units any cheaper.
+	// NoSaving means that the offer wouldn't make its units any cheaper. For a
+	// bundle, those are the dearest units that fill it.
 	NoSaving struct{}
 )
 
