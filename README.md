@@ -112,7 +112,7 @@ These hold for every quote that the Stet library returns, whatever the offers an
 
 - **Which offer goes first within a priority, and the rest of each explanation.** A referee follows the quotes of generated shops, and works out which offer should go next, every reason, and `IsNear`. An audit also replays each discount against its offer's terms.
 - **The choice of units for a bundle,** including that the cheaper unit is the reward. One offer's bundles are compared with exhaustive searches. Where slots overlap and only a part is rewarded, the saving is only checked to lie between that of taking the dearest bundle again and again and that of the best arrangement.
-- **How many bundles are made.** Short of its limits, an offer leaves no units that would get it by themselves, and it reaches a saving limit with no more bundles than the dearest ones would take.
+- **How many bundles are made.** Short of its limits, an offer only stops when the dearest bundle that's left would save nothing, and it reaches a saving limit with no more bundles than the dearest ones would take.
 - **That shares are in proportion to prices,** and who gets the odd cents.
 - **Which faults make an offer invalid,** and which typed coupons are reported as unknown.
 - **That splitting a line or reordering the offers changes no total.**

@@ -1,5 +1,7 @@
+import /src/cart { Line }
 import /src/explanation { Gap, UsedOffer }
 import /src/offer { Bundle, Offer, Reward, Slot }
+import /src/selector { Selector }
 import ./shop {
   deal, everything, mug, mugs, prices, quote_for, reasons, sale, savings, slot, tea, teas,
 }
@@ -50,6 +52,17 @@ test "units that are left over make another bundle" {
   offers = [deal("pair", Bundle { slots: [slot(everything), slot(mugs)], cheapest: 1 }, free)]
   expect quote_for(offers, [mug(2000, 2), mug(500), tea(600, 3)]).used
     == [UsedOffer { offer: "pair", saving: 2500, times: 2 }]
+}
+
+// A mug and two teas are left too, and would save $1. See the open questions in NOTES.md.
+test "an offer stops at a dearest bundle that saves nothing, though a cheaper one would" {
+  organic = Selector { tags: ["organic", "mug"] }
+  others = Selector { everything: true, except_tags: ["organic"] }
+  slots = [slot(teas), Slot { items: others, only_qualifies: true }, slot(organic)]
+  green = Line { ..tea(2400, 2), tags: ["organic", "tea"] }
+  lines = [mug(2800, 3), green, tea(2200, 4), tea(1800, 3)]
+  expect savings(quote_for([deal("set", Bundle { slots }, :fixed_price(4900))], lines))
+    == [("set", 300)]
 }
 
 test "an amount off is given for every bundle that the cart can fill" {

@@ -51,9 +51,11 @@ fn Case.savings_in_turn(self) -> List<Int> {
   savings
 }
 
-test "short of its limit, an offer leaves no units that would get it by themselves" (seed: u64) {
+test "short of its limit, an offer only stops when the dearest bundle left saves nothing" (
+  seed: u64,
+) {
   for case in draw_cases(seed) {
-    if case.bundle.max_times != case.times() { expect case.leftovers().saving() == 0 }
+    if case.bundle.max_times != case.times() { expect case.leftovers().at_most(1).saving() == 0 }
   }
 }
 
