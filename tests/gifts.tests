@@ -1,0 +1,64 @@
+// "Buy X, get Y" offers, which have one slot that only qualifies and one that's rewarded.
+
+import /promotions { Quote }
+import /src/cart { Line }
+import /src/offer { Bundle, Offer, Slot }
+import /src/selector { Selector }
+import ./shop { deal, everything, prices, quote_for, slot, tea, teas }
+
+const any_item = Slot { items: everything, only_qualifies: true }
+const anything_and_a_tea = Bundle { slots: [any_item, slot(teas)] }
+
+const organic_for_5 = deal(
+  "organic for $5",
+  Bundle { slots: [Slot { ..any_item, items: teas }, slot(Selector { tags: ["organic"] })] },
+  :fixed_price(500),
+)
+
+fn free_tea(bundle: Bundle, lines: [Line]) -> Quote {
+  quote_for([deal("free tea", bundle, :percent_off(10_000))], lines)
+}
+
+fn spoons(quantity: Int) -> Line { Line { sku: "spoon", price: 600, quantity } }
+
+fn organic_tea(price: Int, quantity: Int = 1) -> Line {
+  Line { sku: "organic-{price}", price, tags: ["organic", "tea"], quantity }
+}
+
+fn biscuit(price: Int, quantity: Int = 1) -> Line {
+  Line { sku: "biscuit-{price}", price, tags: ["organic"], quantity }
+}
+
+test "adding a cheaper tea doesn't shrink the free one" {
+  bundle = each(anything_and_a_tea, Bundle { slots: [slot(teas), any_item] })
+  expect free_tea(bundle, [tea(3200), spoons(1)]).total == 600
+
+  quote = free_tea(bundle, [tea(3200), tea(1000), spoons(1)])
+  expect quote.total == 1600 and prices(quote) == [505, 1000, 95]
+}
+
+test "with nothing else to qualify, the cheaper tea is the free one" {
+  expect free_tea(anything_and_a_tea, [tea(3200), tea(1000)]).total == 3200
+}
+
+test "each spoon earns a tea, and the first earns the dearest" {
+  lines = [tea(3200), tea(1000), spoons(2)]
+  quote = free_tea(anything_and_a_tea, lines)
+  expect quote.total == 1200 and quote.discounts.size == 2
+  expect free_tea(Bundle { ..anything_and_a_tea, max_times: 1 }, lines).total == 2200
+}
+
+test "an item that's too cheap to save anything doesn't take the reward" {
+  quote = quote_for([organic_for_5], [organic_tea(1000), tea(300), biscuit(400)])
+  expect quote.total == 1200 and prices(quote) == [615, 185, 400]
+
+  doubled = quote_for([organic_for_5], [organic_tea(1000, 2), tea(300, 2), biscuit(400, 2)])
+  expect doubled.total == 2400 and doubled.discounts.size == 2
+}
+
+test "two spoons qualify for the dearest tea" {
+  bundle = Bundle { slots: [Slot { ..any_item, count: 2 }, slot(teas)] }
+  quote = free_tea(bundle, [tea(3200), tea(2000), tea(1000), spoons(2)])
+  expect quote.total == 4200
+  expect quote.units.filter(unit => unit.bundle == 0).map(unit => unit.line) == [3, 3, 0]
+}
