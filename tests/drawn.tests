@@ -139,7 +139,7 @@ pub fn draw_reward(edit rng: Rng) -> Reward { pick(edit rng, rewards) }
 
 fn draw_selector(edit rng: Rng) -> Selector { pick(edit rng, Shelf.all).selector() }
 
-fn draw_limit(edit rng: Rng) -> Int? {
+pub fn draw_limit(edit rng: Rng) -> Int? {
   if rng.below(3) == 0 { 1 + rng.below(3) } else { none }
 }
 

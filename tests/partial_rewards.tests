@@ -7,7 +7,7 @@ import /promotions { Quote }
 import /src/cart { Line }
 import /src/offer { Bundle, Offer, Reward }
 import ./drawn { draw_bundle, draw_line, draw_reward }
-import ./plain { arrangements, rewarded_worth, saving_of }
+import ./plain { arrangements, choices, rewarded_worth, saving_of }
 import ./shop { deal, quote_for }
 
 type Case { bundle: Bundle, reward: Reward, units: List<Line> }
@@ -44,13 +44,6 @@ test "if two units could each be the paid item or the reward, the cheaper one is
       }
     }
   }
-}
-
-// Returns every choice of this many units.
-fn choices(units: [Line], size: Int) -> List<List<Line>> {
-  if size == 0 { return [[]] }
-  first = units.first() else return []
-  choices(units[1..], size - 1).map(rest => rest + [first]) + choices(units[1..], size)
 }
 
 // Returns every choice of units that fills one bundle.

@@ -37,6 +37,13 @@ pub fn saving_of(reward: Reward, worth: Int) -> Int {
   }
 }
 
+// Returns every choice of this many units.
+pub fn choices(units: [Line], size: Int) -> List<List<Line>> {
+  if size == 0 { return [[]] }
+  first = units.first() else return []
+  choices(units[1..], size - 1).map(rest => rest + [first]) + choices(units[1..], size)
+}
+
 // Returns every way to put all of these units in the slots, as the slot of each unit.
 pub fn arrangements(slots: [Slot], units: [Line]) -> List<List<Size>> {
   unit = units.last() else return [[]]
