@@ -4,7 +4,6 @@
 - **Should priorities win, or the lowest total?** The spec gives offers priorities, so they win, and there's no search for the cheapest mix of offers. An offer can therefore shut out others that would have saved more, and entering an exclusive coupon can raise the total.
 - **Does a spending threshold count prices before or after discounts?** Here it's after the offers of higher priority, and before all others. So the missing spend is after discounts too: under a 10% sale, a shopper who lacks $55 and adds a $55 item still lacks $5.50.
 - **Is the free item of a bundle priced at zero?** Here its discount is spread over the whole bundle, so that a shopper who returns the other items doesn't keep that one for nothing. But it then still has a price, which a later sale on that item discounts again.
-- **Should a bundle take the dearest units, or those that save the most?** Here it takes the dearest, and there's no search of every arrangement. "Buy a tea, get an organic item for $5" saves $5 on a $10 organic tea and a $3 plain one. Add a $4 organic biscuit, and it takes that for the reward and reports no saving. "$5 off two teas" saves $7 on two at $10 and two at $1, where mixed pairs would save $10.
 - **Should an offer be near if a rival of its own priority is used?** Here it is, so that a shopper who has "$5 off $50" hears of "$15 off $100". But the rival isn't listed as a reason, and may still win after the shopper has added what's missing.
 
 ## What must always hold
@@ -18,6 +17,7 @@
 8. A discount is its offer's reward and no more, on units that the offer selects.
 9. Each unit names its own line in the cart.
 10. No offers and no cart make the library panic or hang.
+11. Short of its limits, a two-slot "buy X, get Y" offer never misses a bundle that would save the shopper something.
 
 ## Other rules that a user would notice
 - A percentage is rounded once for each discount, and half a cent goes to the shopper.
@@ -25,7 +25,9 @@
 - An offer that would save nothing isn't used, so it holds no units and shuts out no other offer. The same goes for bundles beyond an offer's saving limit, which it reaches with no more bundles than the dearest ones would take.
 - A unit in a bundle can still get offers that aren't bundles, and a unit that costs nothing can still fill a slot.
 - If two units could each be a bundle's paid item or its reward, the cheaper one is the reward, even if others in that bundle have to change slots for it.
-- An offer saves at least as much as taking its dearest bundle again and again. That may be less than the best arrangement would save if its slots overlap and only part is rewarded, or if an amount off is more than some bundles cost. The order in which it lists overlapping slots can then matter. Rounding can also cost a cent for each bundle.
+- An offer saves at least as much as taking its dearest bundle again and again, and a "buy X, get Y" offer at least as much as taking its best one. Rounding can cost a cent for each bundle.
+- Where two "buy X, get Y" bundles are equally good, the dearest units pay, unless the offer saves more by paying with the cheapest and by rewarding a unit that fits both slots before another of its price.
+- An amount off doesn't have to mix dear and cheap units to save more. "$5 off two teas" saves $7 on two at $10 and two at $1, where mixed pairs would save $10.
 - A threshold counts the rewarded units too, unless its selector leaves them out.
 - Coupons ignore case and surrounding spaces, count once however often they're typed, and may unlock several offers. SKUs, tags, groups and ids have to match exactly.
 - An offer is near if it only lacks items or spend, and the cart already has a usable unit for it, some spend toward it, or its coupon.

@@ -69,11 +69,20 @@ func main() {
 
 - **Offers apply one at a time,** each to the prices that the last one left. A higher priority goes first, then the larger saving, then the lower ID.
 - **A bundle takes the dearest units that no other bundle has,** and repeats for as long as another adds to the saving. Where slots overlap, its bundles share those units out differently if that's found to save more.
+- **A "buy X, get Y" bundle goes by its reward instead.** That's any bundle with two slots, one of which only qualifies. Its best bundle is the one whose rewarded units cost the most, given that of two units that could trade places the cheaper is the reward. In a tie, it's the one with fewer units that could be a reward. The offer takes that again and again, unless another way that it tries, such as the dearest units, saves more.
 - **A discount is spread over all of its units** in proportion to their prices, so a free item's discount is shared by its whole bundle.
 - **A skipped offer lists its reasons.** Show shoppers the ones that are `IsNear`, since the rest include offers that are secret or haven't started.
 - **A cart may have 10,000 units,** unless you set another limit with `CompileWithLimit`.
 
 With 60 offers, a quote takes 0.2 to 0.5 ms for 30 units. For 10,000 it takes 100 to 500 ms, or about a second if all 60 are overlapping bundles of one priority. A single bundle with thousands of overlapping places, some of which only qualify, can take over a second by itself.
+
+### Which bundles can miss a saving
+
+Nothing searches every arrangement, so these can save less than the best one would:
+
+- **Any other bundle whose slots share units and that rewards only a part.** That's one with three or more slots of which some only qualify, or with two or more and `Cheapest`. It can leave units that would make a bundle that saves something, or even report no saving. Adding an item can shrink its reward, and the order of its slots can matter.
+- **A "buy X, get Y" offer that's used more than once,** if its slots share units. It leaves no bundle that would save something, but its units might have saved more if they were grouped another way. So in rare carts, adding an item still lowers its saving.
+- **An amount off that's more than some bundles cost,** since dear and cheap units aren't mixed to use all of it.
 
 ## What's proved
 
@@ -103,7 +112,7 @@ These hold for every quote that the Stet library returns, whatever the offers an
 
 ### Where the proofs stop
 
-- They don't say which units a bundle takes, which slot each goes in, or how many bundles are made beyond the first. So "no saving" is proved to mean that some way of filling the bundle saves nothing, but not that every way does, and another way sometimes would (see NOTES.md).
+- They don't say which units a bundle takes, which slot each goes in, or how many bundles are made beyond the first. So "no saving" is proved to mean that some way of filling the bundle saves nothing, but not that every way does, and for some bundles another way would (see above).
 - They show that an offer really lacked units, but not which slot or how many, or that an offer named as taking units went first and took them from the slot that's short. Nor do they show that every reason is listed.
 - Two coupons count as the same if `unicode.name_key` says so.
 - They assume that Stet's own libraries do what their authors claim, and that the library calls which the claims make, such as that one, return.
@@ -112,6 +121,7 @@ These hold for every quote that the Stet library returns, whatever the offers an
 
 - **Which offer goes first within a priority, and the rest of each explanation.** A referee follows the quotes of generated shops, and works out which offer should go next, every reason, and `IsNear`. An audit also replays each discount against its offer's terms.
 - **The choice of units for a bundle,** including that the cheaper unit is the reward. One offer's bundles are compared with exhaustive searches. Where slots overlap and only a part is rewarded, the saving is only checked to lie between that of taking the dearest bundle again and again and that of the best arrangement.
+- **That a "buy X, get Y" offer saves at least as much as its best bundle again and again,** and as the dearest units would, and that it leaves no bundle that would save something.
 - **How many bundles are made.** Short of its limits, an offer only stops when the dearest bundle that's left would save nothing, and it reaches a saving limit with no more bundles than the dearest ones would take.
 - **That shares are in proportion to prices,** and who gets the odd cents.
 - **Which faults make an offer invalid,** and which typed coupons are reported as unknown.
@@ -126,7 +136,7 @@ These hold for every quote that the Stet library returns, whatever the offers an
 | src/terms, checkout | What those claims mean by an offer's terms and a true reason |
 | src/offer, selector, rulebook | Describing, checking and compiling offers |
 | src/pricing, conditions, plan, explanation | Choosing offers, and explaining the rest |
-| src/bundling, matching, leftovers | Choosing the units for bundles |
+| src/bundling, matching, leftovers, gifts | Choosing the units for bundles |
 | src/cart, ledger | Units, their prices and their shares |
 | src/proofs/, proofs/found/ | Lemmas, and proofs that the prover has saved |
 | tests/, test/hosts.sh | Tests of whole quotes, and the script that runs Go's tests |

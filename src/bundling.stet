@@ -3,6 +3,7 @@
 part proofs/bundling
 
 import ./explanation { Gap }
+import ./gifts { Stock, Ties, go_from_the_dearest }
 import ./ledger {
   Cents, Unit, are_positions, price_at, prices_are_in_range, some_cost_no_more_than_all,
 }
@@ -40,6 +41,26 @@ spec fn rewarded(seats: [Seat], bundle: Bundle) -> [Seat] {
   } else {
     eligible
   }
+}
+
+fn Basket.new(take seats: List<Seat>, bundle: Bundle) -> Basket {
+  proved require bundle.is_workable() and are_a_bundle(seats, bundle)
+  proved require cost(seats) <= Int.max_value()
+  claim result.seats == old seats and result.is_one_of(bundle) and result.worth <= cost(old seats)
+
+  var worth = 0, rewarded_count = 0
+  for at, seat in seats {
+    invariant 0 <= worth <= cost(seats[..at])
+    invariant rewarded_count == rewarded(seats[..at], bundle).size
+      and worth == cost(rewarded(seats[..at], bundle))
+
+    if bundle.rewards_next(seat.slot, rewarded_count) {
+      rewarded_count += 1
+      worth += seat.price
+    }
+  }
+
+  Basket { seats, worth }
 }
 
 // The baskets are in the order that they're granted.
@@ -89,6 +110,16 @@ fn Layout.beats(self, other: Layout, reward: Reward, max_saving: Int?) -> Bool {
   }
 
   @saving(reward) > other.saving(reward)
+}
+
+// Changes to the other layout if that's better, but not if they tie.
+fn Layout.improve(edit self, take other: Layout, reward: Reward, max_saving: Int?) {
+  proved require @is_sound() and other.is_sound() and reward.is_valid()
+  claim self == old self or self == old other
+
+  if other.beats(self, reward, max_saving) and not @beats(other, reward, max_saving) {
+    self = other
+  }
 }
 
 // Returns how many of the first baskets it takes to save this much.
@@ -222,10 +253,85 @@ pub fn Pool.gaps(self) -> List<Gap> {
 }
 
 // Makes bundles for as long as another adds to the saving. The pool must have no gaps.
+pub fn Pool.best_layout(self, reward: Reward, max_saving: Int?) -> Layout {
+  proved require not @is_short_of(1) and reward.is_valid()
+  claim @admits(result) and result.baskets.size <= (@bundle.max_times else result.baskets.size)
+
+  paid_slot = @bundle.paid_slot() else return @dearest_layout(reward, max_saving)
+  var best = @add_gifts([], paid_slot, :dearest, reward) else return @dearest_bundle()
+  if @fits.all(slots => slots.size == 1) { return best }
+
+  // The best bundle can use up units that would have saved more in two, so other ways are tried.
+  if @add_gifts([], paid_slot, :thrifty, reward) is some(other) {
+    best.improve(other, reward, max_saving)
+  }
+
+  dearest = @dearest_layout(reward, max_saving)
+  if @add_gifts(dearest.baskets, paid_slot, :dearest, reward) is some(other) {
+    best.improve(other, reward, max_saving)
+  }
+
+  best
+}
+
+// Keeps the baskets that save something, and adds the best "buy X, get Y" bundle of the other units
+// for as long as that saves something too. Returns none if nothing does.
+fn Pool.add_gifts(self, start: [Basket], paid_slot: Size, ties: Ties, reward: Reward) -> Layout? {
+  proved require @bundle.paid_slot() == paid_slot and reward.is_valid() and @may_start_with(start)
+  proved require start.size <= (@bundle.max_times else start.size)
+  claim if result is some(layout) {
+    @admits(layout) and layout.baskets.size <= (@bundle.max_times else layout.baskets.size)
+  }
+
+  var (baskets, leftovers) = @keep_those_that_save(start, reward)
+  paid_only = @free_units(leftovers.free, paid_slot, fit_both: false)
+  either = @free_units(leftovers.free, paid_slot, fit_both: true)
+  reward_only = @free_units(leftovers.free, 1 - paid_slot, fit_both: false)
+  var stock = Stock { paid_only, either, reward_only }
+
+  paid_count = @bundle.slots[paid_slot].count
+  reward_count = @bundle.slots[1 - paid_slot].count
+  most = @bundle.max_times else Int.max_value()
+  while baskets.size < most {
+    invariant @is_split_into(baskets, leftovers.free) and baskets.size <= most
+    invariant @is_stock_of(leftovers.free, stock, paid_slot)
+    decreases most - baskets.size
+
+    gift = stock.take_best(paid_count, reward_count, ties, @units) else break
+    seats = gift.seats(paid_slot, @units)
+    proof seats_cost_no_more_than_all(self, seats)
+    basket = Basket(seats, @bundle)
+    if reward.saving(basket.worth) == 0 { break }
+    @keep(basket, edit baskets, edit leftovers)
+  }
+
+  if baskets.is_empty() { none } else { Layout { baskets } }
+}
+
+// Returns the free units that fit this one of two slots, and either do or don't fit the other.
+fn Pool.free_units(self, free: Set<Size>, slot: Size, fit_both: Bool) -> List<Size> {
+  proved require slot <= 1
+  claim go_from_the_dearest(result, @units)
+  claim every unit: Size {
+    slots = slots_of(unit, @units, @fits_by_line)
+    result.has(unit)
+      == (@candidates.has(unit)
+        and free.has(unit)
+        and slots.has(slot)
+        and slots.has(1 - slot) == fit_both)
+  }
+
+  @candidates.filter(unit => {
+    slots = @fits_by_line[@units[unit].line][..]
+    slots.has(slot) and slots.has(1 - slot) == fit_both and free.has(unit)
+  })
+}
+
+// Makes bundles of the dearest units, whichever of them are rewarded.
 //
 // Bisection finds the best count if each bundle adds no more than the one before. Where slots
 // overlap that may not be so, and then it only finds a count that one more wouldn't improve.
-pub fn Pool.best_layout(self, reward: Reward, max_saving: Int?) -> Layout {
+fn Pool.dearest_layout(self, reward: Reward, max_saving: Int?) -> Layout {
   proved require not @is_short_of(1) and reward.is_valid()
   claim @admits(result) and result.baskets.size <= (@bundle.max_times else result.baskets.size)
 
@@ -248,8 +354,15 @@ pub fn Pool.best_layout(self, reward: Reward, max_saving: Int?) -> Layout {
   // together, so making them one at a time is tried too.
   at_once = @top_up(found, reward)
   if low == 1 { return at_once }
-  in_turn = @top_up(@lay_out(1) else panic("the pool has no gaps"), reward)
+  in_turn = @top_up(@dearest_bundle(), reward)
   if in_turn.beats(at_once, reward, max_saving) { in_turn } else { at_once }
+}
+
+fn Pool.dearest_bundle(self) -> Layout {
+  proved require not @is_short_of(1)
+  claim @admits(result) and result.baskets.size == 1
+
+  @lay_out(1) else panic("the pool has no gaps")
 }
 
 // Keeps the baskets that save something, and adds the dearest bundle of the other units for as long
@@ -259,15 +372,7 @@ fn Pool.top_up(self, layout: Layout, reward: Reward) -> Layout {
   claim @admits(result)
   claim result.baskets.size <= max(layout.baskets.size, @bundle.max_times else result.baskets.size)
 
-  var baskets = List<Basket>(), leftovers = Leftovers(@candidates, @fits, @bundle.slots.size)
-  for at, basket in layout.baskets {
-    invariant every later in at..layout.baskets.size {
-      are_free(layout.baskets[later].seats, leftovers.free)
-    }
-
-    if reward.saving(basket.worth) > 0 { @keep(basket, edit baskets, edit leftovers) }
-  }
-
+  var (baskets, leftovers) = @keep_those_that_save(layout.baskets, reward)
   places = layout.baskets[0].seats.size
   most = @most_bundles()
   while baskets.size < most {
@@ -281,6 +386,20 @@ fn Pool.top_up(self, layout: Layout, reward: Reward) -> Layout {
   }
 
   if baskets.is_empty() { layout } else { Layout { baskets } }
+}
+
+fn Pool.keep_those_that_save(self, start: [Basket], reward: Reward) -> (List<Basket>, Leftovers) {
+  proved require @may_start_with(start) and reward.is_valid()
+  claim @is_split_into(result.0, result.1.free) and result.0.size <= start.size
+
+  var baskets = List<Basket>(), leftovers = Leftovers(@candidates, @fits, @bundle.slots.size)
+  for at, basket in start {
+    invariant every later in at..start.size { are_free(start[later].seats, leftovers.free) }
+
+    if reward.saving(basket.worth) > 0 { @keep(basket, edit baskets, edit leftovers) }
+  }
+
+  (baskets, leftovers)
 }
 
 fn Pool.keep(self, basket: Basket, edit baskets: List<Basket>, edit leftovers: Leftovers) {
@@ -395,20 +514,7 @@ fn Pool.basket_of(self, take seats: List<Seat>) -> Basket {
 
   if @may_reward_too_much(seats) { @reward_the_cheapest(edit seats) }
   prove cost(seats) == cost(old seats)
-
-  var worth = 0, rewarded_count = 0
-  for at, seat in seats {
-    invariant 0 <= worth <= cost(seats[..at])
-    invariant rewarded_count == rewarded(seats[..at], @bundle).size
-      and worth == cost(rewarded(seats[..at], @bundle))
-
-    if @bundle.rewards_next(seat.slot, rewarded_count) {
-      rewarded_count += 1
-      worth += seat.price
-    }
-  }
-
-  Basket { seats, worth }
+  Basket(seats, @bundle)
 }
 
 // Says whether a unit that only qualifies might trade roles with a dearer one. It's rare, since the

@@ -72,6 +72,13 @@ pub data Slot {
   only_qualifies: Bool = false,  // Its units have to be bought, but the reward isn't on them.
 }
 
+// Returns the slot that only qualifies, if this is a "buy X, get Y" bundle with just one other.
+pub fn Bundle.paid_slot(self) -> Size? {
+  [first, second] = @slots[..] else return none
+  if first.only_qualifies == second.only_qualifies { return none }
+  if first.only_qualifies { 0 } else { 1 }
+}
+
 // Says whether a unit in this slot is rewarded, given how many cheaper ones in its bundle are.
 pub fn Bundle.rewards_next(self, slot: Size, rewarded_count: Int) -> Bool {
   proved require slot < @slots.size

@@ -54,7 +54,7 @@ test "units that are left over make another bundle" {
     == [UsedOffer { offer: "pair", saving: 2500, times: 2 }]
 }
 
-// A mug and two teas are left too, and would save $1. See the open questions in NOTES.md.
+// A mug and two teas are left too, and would save $1. README.md says which bundles can miss that.
 test "an offer stops at a dearest bundle that saves nothing, though a cheaper one would" {
   organic = Selector { tags: ["organic", "mug"] }
   others = Selector { everything: true, except_tags: ["organic"] }

@@ -19,6 +19,10 @@ fn free_tea(bundle: Bundle, lines: [Line]) -> Quote {
   quote_for([deal("free tea", bundle, :percent_off(10_000))], lines)
 }
 
+fn free_organic(lines: [Line]) -> Quote {
+  quote_for([Offer { ..organic_for_5, reward: :percent_off(10_000) }], lines)
+}
+
 fn spoons(quantity: Int) -> Line { Line { sku: "spoon", price: 600, quantity } }
 
 fn organic_tea(price: Int, quantity: Int = 1) -> Line {
@@ -61,4 +65,24 @@ test "two spoons qualify for the dearest tea" {
   quote = free_tea(bundle, [tea(3200), tea(2000), tea(1000), spoons(2)])
   expect quote.total == 4200
   expect quote.units.filter(unit => unit.bundle == 0).map(unit => unit.line) == [3, 3, 0]
+}
+
+test "of two bundles that save the same, the one that leaves a tea is taken" {
+  quote = free_tea(anything_and_a_tea, [tea(1000, 2), spoons(1)])
+  expect prices(quote) == [375, 1000, 225]
+}
+
+test "the best bundle isn't taken if its units save more in two" {
+  lines = [organic_tea(1000), organic_tea(900), biscuit(800), biscuit(700)]
+  expect free_organic(lines).total == 1900
+}
+
+test "a cheap tea pays for a biscuit, if that leaves dearer teas for another bundle" {
+  lines = [organic_tea(1000), organic_tea(500), organic_tea(400), biscuit(600)]
+  expect free_organic(lines).total == 1400
+}
+
+test "a tea is the reward before a biscuit of its price, if that leaves a dearer bundle" {
+  lines = [tea(300), biscuit(1000), organic_tea(1000), organic_tea(300)]
+  expect free_organic(lines).total == 600
 }

@@ -90,7 +90,8 @@ type (
 	// UnitsTakenBy names an offer that used units which a short slot could have.
 	UnitsTakenBy struct{ Offer string }
 	// NoSaving means that the offer wouldn't make its units any cheaper. For a
-	// bundle, those are the dearest units that fill it.
+	// bundle, those are the dearest units that fill it. If it has two slots and
+	// one only qualifies, no other units would save anything either.
 	NoSaving struct{}
 )
 

@@ -99,6 +99,22 @@ func TestTheLargestCartRewardsTheCheaperUnits(t *testing.T) {
 	expectToAddUp(t, cart, quote)
 }
 
+// The spoons qualify for the dear teas, and the cheap teas for each other.
+func TestTheLargestCartGetsItsBestGifts(t *testing.T) {
+	const each = DefaultMaxUnits / 4
+	cart := Cart{Now: now, Lines: []Line{
+		{SKU: "spoon", Price: 600, Quantity: each},
+		{SKU: "sencha", Price: 3200, Quantity: each, Tags: teas.Tags},
+		{SKU: "assam", Price: 1000, Quantity: 2 * each, Tags: teas.Tags},
+	}}
+	for _, count := range []int{1, each} {
+		bundle := Bundle{Slots: []Slot{{everything, count, true}, {teas, count, false}}}
+		quote := mustQuote(t, mustCompile(t, Offer{ID: "free tea", Target: bundle, Reward: PercentOff(100)}), cart)
+		expectEqual(t, quote.Total, (600+1000)*each)
+		expectToAddUp(t, cart, quote)
+	}
+}
+
 // fastestQuote takes the best of several runs, since the machine may be busy.
 func fastestQuote(t *testing.T, engine *Engine, cart Cart) time.Duration {
 	fastest := time.Duration(math.MaxInt64)
