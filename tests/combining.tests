@@ -39,7 +39,7 @@ test "a group of thresholds gives the best one that's reached, and says how far 
   quote = quote_for(steps.map(offer => Offer { ..offer, group: "spend" }), [tea(1000, 8)])
   expect savings(quote) == [("50", 500)]
   expect reasons(quote, "20") == [:conflicts_with("50")]
-  expect reasons(quote, "90") == [:needs_spend(1000)]
+  expect reasons(quote, "90") == [:needs_spend(1000), :conflicts_with("50")]
 }
 
 test "an offer for full prices leaves discounted units alone" {

@@ -1,13 +1,15 @@
 import /promotions { Quote, compile }
-import /src/cart { Cart }
-import /src/explanation { Gap }
+import /src/cart { Cart, Line }
+import /src/explanation { Gap, SkippedOffer }
 import /src/offer { Bundle, Offer, Threshold }
 import ./shop {
-  cart_of, deal, mug, mugs, quote_for, reasons, sale, slot, spend_and_save, tea, teas,
+  cart_of, deal, everything, mug, mugs, quote_for, reasons, sale, slot, spend_and_save, tea, teas,
 }
 
 const tea_set = deal("set", Bundle { slots: [slot(teas, 2), slot(mugs)] }, :amount_off(100))
 const mug_sale = sale("mugs", mugs, :amount_off(100))
+const coat = Line { sku: "coat", price: 9000 }
+const big_sale = Offer { ..sale("30%", everything, :percent_off(3000)), is_exclusive: true }
 
 fn has_near_miss(quote: Quote) -> Bool { quote.skipped.any(skipped => skipped.is_near) }
 
@@ -51,4 +53,77 @@ test "an offer for full prices names the sale that got there first" {
   picky = Offer { ..mug_sale, id: "picky", priority: -1, full_price_only: true }
   expect reasons(quote_for([mug_sale, picky], [mug(900)]), "picky")
     == [:needs_units(Gap { slot: 0, count: 1 }), :units_taken_by("mugs")]
+}
+
+// Checks that the coat costs $63, and that the offer lacks $10 and names the sale.
+fn is_near_despite_the_sale(offer: Offer) -> Bool {
+  quote = quote_for([big_sale, offer], [coat])
+  expect quote.total == 6300
+  expect reasons(quote, offer.id) == [:needs_spend(1000), :conflicts_with("30%")]
+  has_near_miss(quote)
+}
+
+test "the next step of a group is near, and names the one that it would replace" {
+  steps = [spend_and_save("$5 off $50", 5000, 500), spend_and_save("$15 off $100", 10_000, 1500)]
+  quote = quote_for(steps.map(offer => Offer { ..offer, group: "spend" }), [coat])
+  expect quote.total == 8500 and has_near_miss(quote)
+  expect reasons(quote, "$15 off $100") == [:needs_spend(1000), :conflicts_with("$5 off $50")]
+}
+
+test "an amount off is only near if it's more than a rival saved" {
+  expect not is_near_despite_the_sale(spend_and_save("spend", 10_000, each(500, 2700)))
+  expect is_near_despite_the_sale(spend_and_save("spend", 10_000, 2701))
+}
+
+test "a percentage is near, unless a rival saved as much as its limit" {
+  offer = Offer { ..spend_and_save("40% off $100", 10_000, 1), reward: :percent_off(4000) }
+  expect is_near_despite_the_sale(offer)
+  expect not is_near_despite_the_sale(Offer { ..offer, max_saving: 2000 })
+}
+
+test "a rival of a lower priority isn't named, and doesn't stop an offer from being near" {
+  offers = [Offer { ..big_sale, priority: -1 }, spend_and_save("spend", 10_000, 500)]
+  quote = quote_for(offers, [coat])
+  expect quote.total == 6300
+  expect quote.skipped
+    == [SkippedOffer { offer: "spend", reasons: [:needs_spend(1000)], is_near: true }]
+}
+
+test "the lesser of an amount off and a saving limit is what a rival has to save" {
+  (amount, limit) = each((2700, 5000), (5000, 2700))
+  offer = Offer { ..spend_and_save("spend", 10_000, amount), max_saving: limit }
+  expect not is_near_despite_the_sale(offer)
+}
+
+test "a bundle's amount off isn't the most that it can save, but its limit is" {
+  quote = quote_for([big_sale, tea_set], [coat, mug(900)])
+  expect reasons(quote, "set") == [:conflicts_with("30%"), :needs_units(Gap { slot: 0, count: 2 })]
+  expect has_near_miss(quote)
+
+  limited = Offer { ..tea_set, max_saving: 500 }
+  expect not has_near_miss(quote_for([big_sale, limited], [coat, mug(900)]))
+}
+
+test "rivals are named in the order of use, and their savings aren't added up" {
+  offers = [
+    Offer { ..spend_and_save("spend", 10_000, 500), is_exclusive: true },
+    sale("a", everything, :amount_off(300)),
+    sale("b", everything, :amount_off(400)),
+  ]
+
+  quote = quote_for(offers, [coat])
+  expect reasons(quote, "spend") == [:needs_spend(1000), :conflicts_with("b"), :conflicts_with("a")]
+  expect has_near_miss(quote)
+}
+
+test "an offer that a rival rules out names the later ones too, and still isn't near" {
+  offers = [
+    Offer { ..sale("alone", everything, :amount_off(350)), is_exclusive: true },
+    sale("a", everything, :amount_off(300)),
+    sale("b", everything, :amount_off(400)),
+  ]
+
+  quote = quote_for(offers, [coat])
+  expect reasons(quote, "alone") == [:conflicts_with("b"), :conflicts_with("a")]
+  expect not has_near_miss(quote)
 }
