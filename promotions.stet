@@ -88,6 +88,14 @@ export fn Engine.quote(self, cart: Cart) -> Quote fails CartError {
     @checkout(cart, result).explains_all(result.skipped, result.discounts)
   }
 
+  claim if succeeds {
+    @checkout(cart, result).names_all_rivals(result.skipped, result.used)
+  }
+
+  claim if succeeds {
+    @checkout(cart, result).raises_no_false_hope(result.skipped, result.used)
+  }
+
   // The shop never gives away more than it meant to.
   claim if succeeds { @checkout(cart, result).does_no_harm(result.discounts) }
 

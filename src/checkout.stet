@@ -149,6 +149,52 @@ pub spec fn Checkout.yields_to(self, offer: Offer, id: Text) -> Bool {
   }
 }
 
+// Each skipped offer names just the used offers that it yields to, in the order of their use.
+pub spec fn Checkout.names_all_rivals(self, skipped: [SkippedOffer], used: [UsedOffer]) -> Bool {
+  every each in skipped {
+    any offer in @offers {
+      offer.id == each.offer and @names_rivals(each.reasons, offer, used)
+    }
+  }
+}
+
+pub spec fn Checkout.names_rivals(
+  self,
+  reasons: [Reason],
+  offer: Offer,
+  used: [UsedOffer],
+) -> Bool {
+  reasons.filter(reason => reason is :conflicts_with(_))
+    == used
+      .filter(each => @yields_to(offer, each.offer))
+      .map(each => Reason.conflicts_with(each.offer))
+}
+
+// No shopper is told to buy more for an offer that a used rival would always go before.
+pub spec fn Checkout.raises_no_false_hope(
+  self,
+  skipped: [SkippedOffer],
+  used: [UsedOffer],
+) -> Bool {
+  every each in skipped {
+    any offer in @offers {
+      offer.id == each.offer and if each.is_near { @might_win(offer, used) }
+    }
+  }
+}
+
+pub spec fn Checkout.might_win(self, offer: Offer, used: [UsedOffer]) -> Bool {
+  every rival in used {
+    if @yields_to(offer, rival.offer) {
+      not @is_above(offer.priority, rival.offer)
+        and (if offer.max_saving is some(most) { rival.saving < most })
+        and if offer.target is :items(_) and offer.reward is :amount_off(amount) {
+          rival.saving < amount
+        }
+    }
+  }
+}
+
 // This and the next are about the moment at which the offer was ruled out, which is before any of a
 // lower priority is used.
 pub spec fn Checkout.ran_short(self, offer: Offer, discounts: [Discount]) -> Bool {

@@ -6,7 +6,7 @@ import /src/cart { Cart, Line }
 import /src/explanation { Gap, Reason, SkippedOffer }
 import /src/ledger { Discount }
 import /src/offer { Offer, Slot }
-import ./drawn { Visit }
+import ./drawn { DrawnLine, Product, Visit }
 import ./plain { Item, saving_of, selects, unfilled, usable }
 import ./shop { quote_for, slot }
 
@@ -26,21 +26,69 @@ test "an offer applies whenever it can, the best goes first, and every reason is
     == cart.coupons.filter(typed => not offers.any(offer => unlocks(typed, offer)))
 }
 
+// A bundle's amount off depends on how many are bought, so those are left out.
+test "with enough in the cart, a near offer saves more than any rival of its priority did" (
+  seed: u64,
+) {
+  plenty = Product.all.map(product => Line {
+    ..DrawnLine { product, price: 0, quantity: 0 }.line(),
+    price: 1_000_000_000,
+    quantity: 6,
+  })
+
+  for nudge in 0..10 {
+    Visit { offers, cart } = Visit(seed +% u64(nudge))
+    quote = compile(offers).quote(cart)
+    for offer in offers {
+      if not quote.skipped.any(each => each.offer == offer.id and each.is_near) { continue }
+      if offer.is_bundle() and offer.reward is :amount_off(_) { continue }
+      alone = compile([Offer { ..offer, excludes: [] }]).quote(Cart { ..cart, lines: plenty })
+      for rival in offers.filter(
+        other => other.priority >= offer.priority and are_rivals(offer, other)
+      ) {
+        expect quote.used.all(
+          used => used.offer != rival.id or used.saving < alone.subtotal - alone.total
+        )
+      }
+    }
+  }
+}
+
 // Follows the offers of one priority, which are in order of their ids.
 fn Referee.follow(edit self, offers: [Offer]) {
   at_start = @items
-  var waiting = copy offers
+  var waiting = copy offers, ruled_out = List<(Offer, SkippedOffer)>()
   loop {
     for offer in replace(edit waiting, []) {
       match @verdict(offer, spend(offer, at_start)) {
-        some(skipped) => expect @quote.skipped.filter(each => each.offer == offer.id) == [skipped]
+        some(skipped) => ruled_out.push((offer, skipped))
         none => waiting.push(offer)
       }
     }
 
-    best = waiting.find_min_by(offer => (-@saving(offer), offer.id[..])) else return
-    @apply(waiting.remove(best))
+    best = waiting.find_min_by(offer => (-@saving(offer), offer.id[..])) else break
+    winner = waiting.remove(best)
+    for edit entry in ruled_out {
+      if are_rivals(entry.0, winner) { add_rival(edit entry.1, entry.0, winner, @saving(winner)) }
+    }
+
+    @apply(winner)
   }
+
+  for (offer, skipped) in ruled_out {
+    expect @quote.skipped.filter(each => each.offer == offer.id) == [skipped]
+  }
+}
+
+// Names a rival that's used after the offer was ruled out. Reasons about units stay last.
+fn add_rival(edit skipped: SkippedOffer, offer: Offer, rival: Offer, saving: Int) {
+  at = skipped.reasons.find_where(reason => reason is :needs_units(_) | :no_saving)
+  skipped.reasons.insert(at else skipped.reasons.size, :conflicts_with(rival.id))
+
+  var ceilings = List<Int>()
+  if offer.max_saving is some(most) { ceilings.push(most) }
+  if offer.reward is :amount_off(amount) and not offer.is_bundle() { ceilings.push(amount) }
+  if ceilings.min() is some(ceiling) and saving >= ceiling { skipped.is_near = false }
 }
 
 fn Referee.apply(edit self, offer: Offer) {
