@@ -4,7 +4,6 @@
 - **Should priorities win, or the lowest total?** The spec gives offers priorities, so they win, and there's no search for the cheapest mix of offers. An offer can therefore shut out others that would have saved more, and entering an exclusive coupon can raise the total.
 - **Does a spending threshold count prices before or after discounts?** Here it's after the offers of higher priority, and before all others. So the missing spend is after discounts too: under a 10% sale, a shopper who lacks $55 and adds a $55 item still lacks $5.50.
 - **Is the free item of a bundle priced at zero?** Here its discount is spread over the whole bundle, so that a shopper who returns the other items doesn't keep that one for nothing. But it then still has a price, which a later sale on that item discounts again.
-- **Should an offer be near if a rival of its own priority is used?** Here it is, so that a shopper who has "$5 off $50" hears of "$15 off $100". But the rival isn't listed as a reason, and may still win after the shopper has added what's missing.
 
 ## What must always hold
 1. No unit fills two bundles.
@@ -18,6 +17,7 @@
 9. Each unit names its own line in the cart.
 10. No offers and no cart make the library panic or hang.
 11. Short of its limits, a two-slot "buy X, get Y" offer never misses a bundle that would save the shopper something.
+12. A near offer names every used rival of its priority, and none of them has already saved as much as its ceiling.
 
 ## Other rules that a user would notice
 - A percentage is rounded once for each discount, and half a cent goes to the shopper.
@@ -30,8 +30,9 @@
 - An amount off doesn't have to mix dear and cheap units to save more. "$5 off two teas" saves $7 on two at $10 and two at $1, where mixed pairs would save $10.
 - A threshold counts the rewarded units too, unless its selector leaves them out.
 - Coupons ignore case and surrounding spaces, count once however often they're typed, and may unlock several offers. SKUs, tags, groups and ids have to match exactly.
-- An offer is near if it only lacks items or spend, and the cart already has a usable unit for it, some spend toward it, or its coupon.
-- Reasons describe the moment at which an offer was ruled out. After what's missing is added, another offer may still go first and take its units, lower the spend or shut it out.
+- An offer is near if it only lacked items or spend when it was ruled out, and the cart already has a usable unit for it, some spend toward it, or its coupon. A rival that's used later only changes that by saving at least the offer's ceiling.
+- An offer's conditions are listed first, then its rivals, and then what it lacks in units.
+- Reasons other than rivals describe the moment at which an offer was ruled out. After what's missing is added, another offer may still go first and take its units, lower the spend or shut it out.
 - One invalid offer stops the whole list from compiling, and so does excluding an id that isn't in the list.
 - A line with a quantity of zero is ignored. A cart is refused if a price or a quantity is negative, or if its subtotal doesn't fit in 64 bits.
 - From Go, a cart with no time is refused, and so is a time outside the years 1 to 10000 or text that isn't UTF-8. In a typed coupon, such bytes just become U+FFFD. Times are rounded down to the microsecond.

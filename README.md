@@ -72,6 +72,7 @@ func main() {
 - **A "buy X, get Y" bundle goes by its reward instead.** That's any bundle with two slots, one of which only qualifies. Its best bundle is the one whose rewarded units cost the most, given that of two units that could trade places the cheaper is the reward. In a tie, it's the one with fewer units that could be a reward. The offer takes that again and again, unless another way that it tries, such as the dearest units, saves more.
 - **A discount is spread over all of its units** in proportion to their prices, so a free item's discount is shared by its whole bundle.
 - **A skipped offer lists its reasons.** Show shoppers the ones that are `IsNear`, since the rest include offers that are secret or haven't started.
+- **It names its rivals,** which are all the used offers of its own or a higher priority that it can't be combined with, in the order of use. A near offer may have some, since "$15 off $100" can replace "$5 off $50". But it isn't near if one of them saved at least its ceiling, which is the lesser of its saving limit and, unless it's a bundle, its amount off. **A named rival may still win** once the shopper has added what's missing.
 - **A cart may have 10,000 units,** unless you set another limit with `CompileWithLimit`.
 
 With 60 offers, a quote takes 0.2 to 0.5 ms for 30 units. For 10,000 it takes 100 to 500 ms, or about a second if all 60 are overlapping bundles of one priority. A single bundle with thousands of overlapping places, some of which only qualify, can take over a second by itself.
@@ -104,16 +105,17 @@ These hold for every quote that the Stet library returns, whatever the offers an
 
 **The offers that aren't used**
 - Every offer is listed just once, as used or skipped. A used one saves something, and its saving and its times match its discounts.
-- A skipped offer has a reason. Each condition that it lists is unmet, and each rival was used and has no lower a priority. If it's said to lack units or to save nothing, that was so at some point before any offer of a lower priority was used.
+- A skipped offer has a reason. Each condition that it lists is unmet. If it's said to lack units or to save nothing, that was so at some point before any offer of a lower priority was used.
+- It names as conflicts just the used offers of its own or a higher priority that it can't be combined with, each once and in the order of use.
 - An offer that's named as taking another's units did keep from it a unit that it selects.
-- An offer that's near is within its dates, and the shopper has its coupon and its customer tag.
+- An offer that's near is within its dates, and the shopper has its coupon and its customer tag. Each rival that it names has its own priority, and saved less than its ceiling.
 
 **Neither compiling nor quoting can panic or loop forever.** A call can still run out of memory, and then returns `ErrAborted`.
 
 ### Where the proofs stop
 
 - They don't say which units a bundle takes, which slot each goes in, or how many bundles are made beyond the first. So "no saving" is proved to mean that some way of filling the bundle saves nothing, but not that every way does, and for some bundles another way would (see above).
-- They show that an offer really lacked units, but not which slot or how many, or that an offer named as taking units went first and took them from the slot that's short. Nor do they show that every reason is listed.
+- They show that an offer really lacked units, but not which slot or how many, or that an offer named as taking units went first and took them from the slot that's short. Nor do they show that every reason other than a rival is listed, or that an offer which should be near is.
 - Two coupons count as the same if `unicode.name_key` says so.
 - They assume that Stet's own libraries do what their authors claim, and that the library calls which the claims make, such as that one, return.
 

@@ -103,7 +103,7 @@ export fn Engine.quote(self, cart: Cart) -> Quote fails CartError {
 
   // Pricing only ever sees the sorted lines, so their order in the cart can't affect it.
   sorted = lines_to_price(cart.lines)
-  (ledger, verdicts) = price(@rulebook, sorted, Shopper(cart))
+  (ledger, used, skipped) = price(@rulebook, sorted, Shopper(cart))
   units =
     name_origins(ledger.units, origins_of(cart.lines), proof_only(sorted), proof_only(cart.lines))
   prove goods_of(units, cart.lines) == goods_of(ledger.units, sorted)
@@ -116,8 +116,8 @@ export fn Engine.quote(self, cart: Cart) -> Quote fails CartError {
     total: ledger.units.sum(unit => unit.price),
     units,
     discounts: ledger.discounts,
-    used: verdicts.used,
-    skipped: verdicts.skipped,
+    used,
+    skipped,
     unknown_coupons: cart.coupons.filter(code => not @rulebook.has_coupon(code)),
   }
 }

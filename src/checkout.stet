@@ -139,6 +139,7 @@ pub spec fn Checkout.are_all_unmet(
   discounts: [Discount],
 ) -> Bool {
   @are_true(reasons, offer, discounts)
+    and (every reason in reasons { reason is not :conflicts_with(_) })
     and (if reasons.is_empty() { @meets_conditions(offer, discounts) })
     and if reasons.all(reason => reason.is_mended_by_buying()) { @is_open(offer) }
 }

@@ -1,8 +1,9 @@
 // What a quote says about each offer, and how a skipped one is explained.
 
+import ./checkout { Checkout, are_tallies }
 import ./ledger { Discount, Ledger, Share }
 import ./offer { Offer }
-import ./rulebook { Rule }
+import ./rulebook { Rule, are_in_order }
 import ./selector { Matches }
 import ./terms { goods_of, saved_by, times_used, took_a_unit }
 
@@ -16,7 +17,9 @@ pub spec fn UsedOffer.is_tally_of(self, discounts: [Discount]) -> Bool {
 pub data SkippedOffer {
   offer: Text,
   reasons: List<Reason>,
-  is_near: Bool,  // The shopper has made a start on it, and only lacks items.
+
+  // The shopper has made a start on it, and only lacks items. A rival that it names may still win.
+  is_near: Bool,
 } where not reasons.is_empty()
 
 pub type Reason =
@@ -41,20 +44,57 @@ pub fn Reason.is_mended_by_buying(self) -> Bool {
   }
 }
 
-pub fn conflicts(rule: Rule, used: [UsedOffer]) -> List<Reason> {
-  claim result.is_empty() == not used.any(other => rule.rivals.has(other.offer))
-  claim every reason in result {
-    reason is :conflicts_with(id)
-      and rule.rivals.has(id)
-      and any other in used { other.offer == id }
+// An offer as it stood when it was ruled out. Its rivals are left out, since more may yet be used.
+pub data Refusal {
+  rule: Size,
+  unmet: List<Reason>,      // These are about its conditions.
+  shortfall: List<Reason>,  // These are about its units.
+  is_near: Bool,
+}
+
+// Its reasons are true, and something stands in its way. If it's near, no rival outranks it.
+pub spec fn Refusal.is_right(self, checkout: Checkout, discounts: [Discount]) -> Bool {
+  offer = checkout.offers.get(@rule) else return false
+  checkout.are_true(@unmet, offer, discounts)
+    and checkout.are_true(@shortfall, offer, discounts)
+    and (every reason in @unmet { reason is not :conflicts_with(_) })
+    and (every reason in @shortfall { reason is not :conflicts_with(_) })
+    and (@unmet.size + @shortfall.size > 0
+      or any discount in discounts { checkout.yields_to(offer, discount.offer) })
+    and if @is_near {
+      checkout.is_open(offer) and every discount in discounts {
+        not (checkout.yields_to(offer, discount.offer)
+          and checkout.is_above(offer.priority, discount.offer))
+      }
+    }
+}
+
+// Completes the explanation, once all of the used offers are known.
+pub fn Refusal.explain(
+  self,
+  rule: Rule,
+  used: [UsedOffer],
+  checkout: ProofOnly<Checkout>,
+  discounts: ProofOnly<List<Discount>>,
+) -> SkippedOffer {
+  proved require @is_right(checkout, discounts) and rule.offer == checkout.offers[@rule]
+  proved require are_in_order(checkout.offers) and rule.knows_its_rivals(checkout.offers)
+  proved require are_tallies(used, discounts) and every each in used {
+    times_used(each.offer, discounts) > 0
+      and any offer in checkout.offers { offer.id == each.offer }
   }
 
-  var reasons = List<Reason>()
-  for other in used {
-    if rule.rivals.has(other.offer) { reasons.push(:conflicts_with(other.offer)) }
-  }
+  claim checkout.explains(result, rule.offer, discounts)
+  claim checkout.names_rivals(result.reasons, rule.offer, used)
+  claim if result.is_near { checkout.might_win(rule.offer, used) }
 
-  reasons
+  rivals = used.filter(each => rule.rivals.has(each.offer))
+  is_outdone = rule.offer.ceiling() is some(most) and rivals.any(rival => rival.saving >= most)
+  SkippedOffer {
+    offer: rule.offer.id,
+    reasons: @unmet + rivals.map(rival => Reason.conflicts_with(rival.offer)) + @shortfall,
+    is_near: @is_near and not is_outdone,
+  }
 }
 
 // Lists the gaps, and then the offers that took units which could have filled them.

@@ -27,6 +27,15 @@ pub data Offer {
 
 pub fn Offer.is_bundle(self) -> Bool { @target is :bundles(_) }
 
+// Returns the most that the offer could save on any cart, if its terms set such a limit.
+pub fn Offer.ceiling(self) -> Int? {
+  if @reward is :amount_off(amount) and not @is_bundle() {
+    return min(amount, @max_saving else amount)
+  }
+
+  @max_saving
+}
+
 pub fn Offer.conflicts_with(self, other: Offer) -> Bool {
   claim result == (@id != other.id and not @combines_with(other))
 

@@ -3,9 +3,9 @@
 part proofs/pricing
 
 import ./cart { Line, are_all_units_of, are_units_of, open_ledger, worth }
-import ./checkout { Checkout, are_tallies, times_listed }
+import ./checkout { Checkout, are_tallies }
 import ./conditions { Shopper, spend_toward, unmet_conditions }
-import ./explanation { Reason, SkippedOffer, UsedOffer, conflicts, explain_gaps, is_partly_filled }
+import ./explanation { Reason, Refusal, SkippedOffer, UsedOffer, explain_gaps, is_partly_filled }
 import ./ledger { Cents, Discount, Ledger, are_same_units }
 import ./offer { Offer }
 import ./plan { Attempt, Plan, adds_rewards, an_empty_plan_saves_nothing, attempt, ledger_replays }
@@ -14,14 +14,18 @@ import ./selector { Matches }
 import ./terms { goods_of, saved_by, times_used }
 
 // The offers that have been settled so far.
-pub data Verdicts { used: List<UsedOffer> = [], skipped: List<SkippedOffer> = [] }
+type Verdicts { used: List<UsedOffer> = [], refusals: List<Refusal> = [] }
 
 // An offer of the current priority that hasn't been settled yet.
 type Contender { rule: Size, spend: Cents, unmet: List<Reason> }
 
 type Choice { rule: Size, plan: Plan }
 
-pub fn price(rulebook: Rulebook, lines: [Line], shopper: Shopper) -> (Ledger, Verdicts) {
+pub fn price(
+  rulebook: Rulebook,
+  lines: [Line],
+  shopper: Shopper,
+) -> (Ledger, List<UsedOffer>, List<SkippedOffer>) {
   // Every line has a unit, so the limit on units bounds the work for each line too.
   proved require lines.all(line => line.price >= 0 and line.quantity >= 1)
   proved require worth(lines) <= Int.max_value()
@@ -29,11 +33,12 @@ pub fn price(rulebook: Rulebook, lines: [Line], shopper: Shopper) -> (Ledger, Ve
   claim result.0.units.size == lines.sum(line => line.quantity)
     and are_all_units_of(result.0.units, lines)
   claim result.0.units.sum(unit => unit.list_price) == worth(lines)
-  claim result.0.units.sum(unit => unit.price)
-    == worth(lines) - result.1.used.sum(used => used.saving)
-  claim terms.allows_all(result.0.discounts) and are_tallies(result.1.used, result.0.discounts)
-  claim terms.is_covered_by(result.1.used, result.1.skipped)
-  claim terms.explains_all(result.1.skipped, result.0.discounts)
+  claim result.0.units.sum(unit => unit.price) == worth(lines) - result.1.sum(used => used.saving)
+  claim terms.allows_all(result.0.discounts) and are_tallies(result.1, result.0.discounts)
+  claim terms.is_covered_by(result.1, result.2)
+  claim terms.explains_all(result.2, result.0.discounts)
+  claim terms.names_all_rivals(result.2, result.1)
+    and terms.raises_no_false_hope(result.2, result.1)
 
   matches = rulebook.selectors.matches(lines)
   var ledger = open_ledger(lines), verdicts = Verdicts {}
@@ -77,7 +82,36 @@ pub fn price(rulebook: Rulebook, lines: [Line], shopper: Shopper) -> (Ledger, Ve
     ledger.units.count(unit => unit.line == at) == opened.count(unit => unit.line == at)
   }
 
-  (ledger, verdicts)
+  skipped = verdicts.explain(rulebook.rules, proof_only(checkout), proof_only(ledger.discounts))
+  (ledger, verdicts.used, skipped)
+}
+
+fn Verdicts.explain(
+  self,
+  rules: [Rule],
+  checkout: ProofOnly<Checkout>,
+  discounts: ProofOnly<List<Discount>>,
+) -> List<SkippedOffer> {
+  proved require has_rules(checkout, rules) and is_right_so_far(checkout, discounts, self)
+  proved require is_settled_up_to(rules.size, checkout.offers, self, [])
+  claim checkout.is_covered_by(@used, result) and checkout.explains_all(result, discounts)
+  claim checkout.names_all_rivals(result, @used) and checkout.raises_no_false_hope(result, @used)
+
+  proof used_offers_are_known(checkout, @used, discounts)
+  var skipped = List<SkippedOffer>()
+  for done, refusal in @refusals {
+    invariant skipped.size == done and every at, offer in checkout.offers {
+      skipped.count(each => each.offer == offer.id) == times_refused(at, @refusals[..done])
+    }
+
+    invariant checkout.explains_all(skipped, discounts)
+    invariant checkout.names_all_rivals(skipped, @used)
+      and checkout.raises_no_false_hope(skipped, @used)
+
+    skipped.push(refusal.explain(rules[refusal.rule], @used, checkout, discounts))
+  }
+
+  skipped
 }
 
 fn Contender.new(
@@ -159,8 +193,7 @@ fn use(
   prove tier.has_all(waiting, ledger.discounts)
 }
 
-// Returns the waiting offer that would save the most. Those that can't apply are removed, and
-// explained.
+// Returns the waiting offer that would save the most. Those that can't apply are ruled out.
 fn choose(
   edit waiting: List<Contender>,
   rules: [Rule],
@@ -192,8 +225,8 @@ fn choose(
     outcome = attempt(rule, ledger.units, matches)
     prove all[at..] == [contender] + all[at + 1..]
     if contender.refusal(rule, outcome, verdicts.used, ledger, matches, proof_only(tier.checkout))
-        is some(skipped) {
-      verdicts.skipped.push(skipped)
+        is some(refusal) {
+      verdicts.refusals.push(refusal)
       continue
     }
 
@@ -215,7 +248,8 @@ fn Contender.refusal(
   ledger: Ledger,
   matches: Matches,
   checkout: ProofOnly<Checkout>,
-) -> SkippedOffer? {
+) -> Refusal? {
+  proved require @rule < checkout.offers.size and rule.offer == checkout.offers[@rule]
   proved require checkout.goods == goods_of(ledger.units, matches.lines)
     and rule.knows_its_rivals(checkout.offers)
   proved require checkout.allows_all(ledger.discounts) and are_tallies(used, ledger.discounts)
@@ -224,33 +258,35 @@ fn Contender.refusal(
   proved require rule.is_ready_for(ledger.units, matches)
     and outcome.is_right(rule.offer, ledger.units, matches.lines)
   claim match result {
-    some(skipped) => checkout.explains(skipped, rule.offer, ledger.discounts)
+    some(refusal) => refusal.rule == @rule and refusal.is_right(checkout, ledger.discounts)
     none => @unmet.is_empty()
       and not used.any(each => rule.rivals.has(each.offer))
       and outcome is :planned(plan)
       and plan.saving > 0
   }
 
-  var reasons = @unmet + conflicts(rule, used), has_units = true
+  var shortfall = List<Reason>(), has_units = true
   proof used_offers_are_known(checkout, used, ledger.discounts)
   proof ledger_replays(ledger, matches.lines)
   match outcome {
     :planned(plan) => if plan.saving == 0 {
       proof an_empty_plan_saves_nothing(plan, rule.offer, ledger.units, matches.lines)
       prove checkout.came_to_nothing(rule.offer, ledger.discounts)
-      reasons.push(:no_saving)
+      shortfall.push(:no_saving)
     }
     :short(gaps) => {
       prove checkout.ran_short(rule.offer, ledger.discounts)
-      reasons += explain_gaps(gaps, rule, ledger, matches)
+      shortfall = explain_gaps(gaps, rule, ledger, matches)
       has_units = is_partly_filled(rule.offer, gaps)
     }
   }
 
-  if reasons.is_empty() { return none }
+  reasons = @unmet + shortfall
+  has_rival = used.any(each => rule.rivals.has(each.offer))
+  if reasons.is_empty() and not has_rival { return none }
 
   has_coupon = rule.coupon_key is not none and not reasons.has(:needs_coupon)
   has_started = has_units or has_coupon or @spend > 0
-  is_near = has_started and reasons.all(reason => reason.is_mended_by_buying())
-  SkippedOffer { offer: rule.offer.id, reasons, is_near }
+  is_near = has_started and not has_rival and reasons.all(reason => reason.is_mended_by_buying())
+  Refusal { rule: @rule, unmet: @unmet, shortfall, is_near }
 }

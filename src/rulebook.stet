@@ -12,7 +12,9 @@ pub data Rule {
   selectors: List<SelectorId>,  // There's one for each slot of the target.
   threshold_selector: SelectorId?,
   coupon_key: Text?,
-  rivals: Set<Text>,  // The ids of the offers that it can't be combined with.
+
+  // The ids of the offers that it can't be combined with, and whose priority is at least its own.
+  rivals: Set<Text>,
 }
 
 // The rule says what its offer says, given the index's selectors and all of the shop's offers.
@@ -53,7 +55,10 @@ pub spec fn Rule.knows_its_coupon(self) -> Bool {
 
 pub spec fn Rule.knows_its_rivals(self, offers: [Offer]) -> Bool {
   every other in offers {
-    @rivals.has(other.id) == (other.id != @offer.id and not @offer.combines_with(other))
+    @rivals.has(other.id)
+      == (other.id != @offer.id
+        and other.priority >= @offer.priority
+        and not @offer.combines_with(other))
   }
 }
 
@@ -165,7 +170,13 @@ fn compile_rule(offer: Offer, all: [Offer], edit index: SelectorIndex) -> Rule {
     }
   }
 
-  rivals = all.filter_map(other => if offer.conflicts_with(other) { copy other.id } else { none })
+  rivals = all.filter_map(
+    other => if other.priority >= offer.priority and offer.conflicts_with(other) {
+      copy other.id
+    } else {
+      none
+    }
+  )
   Rule {
     offer,
     selectors,

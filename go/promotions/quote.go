@@ -65,7 +65,10 @@ type UsedOffer struct {
 type SkippedOffer struct {
 	Offer   string
 	Reasons []Reason
-	IsNear  bool // The shopper has made a start on it, and only lacks items.
+
+	// IsNear means that the shopper has made a start on it, and only lacks
+	// items. It may name rivals that it would replace, and those may still win.
+	IsNear bool
 }
 
 // A Reason is one of the types below.
@@ -84,6 +87,7 @@ type (
 	// the offers of higher priority.
 	NeedsSpend struct{ Amount Cents }
 	// ConflictsWith names a used offer that this one can't be combined with.
+	// Each one of the same or a higher priority is named, in the order of use.
 	ConflictsWith struct{ Offer string }
 	// NeedsUnits says how many units a slot lacks. A Selector target is slot 0.
 	NeedsUnits struct{ Slot, Count int }

@@ -13,6 +13,12 @@ spec fn is_set_up(checkout: Checkout, rules: [Rule], matches: Matches, ledger: L
     and checkout.goods == goods_of(ledger.units, matches.lines)
 }
 
+spec fn has_rules(checkout: Checkout, rules: [Rule]) -> Bool {
+  are_in_order(checkout.offers) and checkout.offers.size == rules.size and every at, rule in rules {
+    rule.offer == checkout.offers[at] and rule.knows_its_rivals(checkout.offers)
+  }
+}
+
 // The rules before `end` are each listed or waiting just once, and the rest are neither.
 spec fn is_settled_up_to(
   end: Int,
@@ -20,10 +26,16 @@ spec fn is_settled_up_to(
   verdicts: Verdicts,
   waiting: [Contender],
 ) -> Bool {
-  verdicts.used.size + verdicts.skipped.size + waiting.size == end and every at, offer in offers {
-    times_listed(offer.id, verdicts.used, verdicts.skipped) + times_waiting(at, waiting)
+  verdicts.used.size + verdicts.refusals.size + waiting.size == end and every at, offer in offers {
+    verdicts.used.count(each => each.offer == offer.id)
+        + times_refused(at, verdicts.refusals)
+        + times_waiting(at, waiting)
       == Int(at < end)
   }
+}
+
+spec fn times_refused(rule: Int, refusals: [Refusal]) -> Int {
+  refusals.count(refusal => refusal.rule == rule)
 }
 
 spec fn times_waiting(rule: Int, waiting: [Contender]) -> Int {
@@ -33,7 +45,11 @@ spec fn times_waiting(rule: Int, waiting: [Contender]) -> Int {
 spec fn is_right_so_far(checkout: Checkout, discounts: [Discount], verdicts: Verdicts) -> Bool {
   checkout.allows_all(discounts)
     and are_tallies(verdicts.used, discounts)
-    and checkout.explains_all(verdicts.skipped, discounts)
+    and are_right(verdicts.refusals, checkout, discounts)
+}
+
+spec fn are_right(refusals: [Refusal], checkout: Checkout, discounts: [Discount]) -> Bool {
+  every refusal in refusals { refusal.is_right(checkout, discounts) }
 }
 
 spec fn Contender.is_right(self, checkout: Checkout, discounts: [Discount]) -> Bool {
@@ -239,12 +255,19 @@ proof fn verdicts_stay_right(
     any each in checkout.offers { each == offer }
   require offer.priority == tier.priority, adds_only(offer, before, after)
   require is_settled_up_to(tier.end, checkout.offers, verdicts, waiting)
-  require tier.has_all(waiting, before), checkout.explains_all(verdicts.skipped, before)
+  require tier.has_all(waiting, before), are_right(verdicts.refusals, checkout, before)
 
-  claim tier.has_all(waiting, after) and checkout.explains_all(verdicts.skipped, after)
+  claim tier.has_all(waiting, after) and are_right(verdicts.refusals, checkout, after)
 
   spend_is_kept(checkout, offer, before, after)
   prove every contender in waiting { contender.is_right(checkout, after) } by {
     reasons_stay_true(checkout, contender.unmet, checkout.offers[contender.rule], before, after)
+  }
+
+  prove every refusal in verdicts.refusals { refusal.is_right(checkout, after) } by {
+    prove times_refused(refusal.rule, verdicts.refusals) >= 1
+    prove checkout.offers[refusal.rule].priority >= offer.priority
+    reasons_stay_true(checkout, refusal.unmet, checkout.offers[refusal.rule], before, after)
+    reasons_stay_true(checkout, refusal.shortfall, checkout.offers[refusal.rule], before, after)
   }
 }
