@@ -22,7 +22,7 @@ Saved $7.00 with "3 teas for 2"
 Saved $4.60 with "Welcome 10%"
 Saved $5.00 with "$5 off $50"
 Add 1 × mug for "Tea set for $49"
-Add $41.60 for "$15 off $100"
+Add $41.60 for "$15 off $100", instead of "$5 off $50"
 ```
 
 ## Use it

@@ -63,7 +63,7 @@ func printReceipt(cart promotions.Cart, quote promotions.Quote) {
 	}
 	for _, skipped := range quote.Skipped {
 		if skipped.IsNear {
-			fmt.Printf("Add %s for %q\n", missing(skipped), skipped.Offer)
+			fmt.Printf("Add %s for %q%s\n", missing(skipped), skipped.Offer, insteadOf(skipped))
 		}
 	}
 	for _, code := range quote.UnknownCoupons {
@@ -82,6 +82,19 @@ func missing(skipped promotions.SkippedOffer) string {
 		}
 	}
 	return strings.Join(parts, " and ")
+}
+
+func insteadOf(skipped promotions.SkippedOffer) string {
+	var rivals []string
+	for _, reason := range skipped.Reasons {
+		if rival, ok := reason.(promotions.ConflictsWith); ok {
+			rivals = append(rivals, fmt.Sprintf("%q", rival.Offer))
+		}
+	}
+	if len(rivals) == 0 {
+		return ""
+	}
+	return ", instead of " + strings.Join(rivals, " and ")
 }
 
 func slotName(id string, slot int) string {
