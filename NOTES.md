@@ -1,9 +1,7 @@
 # Notes
 
 ## Open questions
-- **Should priorities win, or the lowest total?** The spec gives offers priorities, so they win, and there's no search for the cheapest mix of offers. An offer can therefore shut out others that would have saved more, and entering an exclusive coupon can raise the total.
-- **Does a spending threshold count prices before or after discounts?** Here it's after the offers of higher priority, and before all others. So the missing spend is after discounts too: under a 10% sale, a shopper who lacks $55 and adds a $55 item still lacks $5.50.
-- **Is the free item of a bundle priced at zero?** Here its discount is spread over the whole bundle, so that a shopper who returns the other items doesn't keep that one for nothing. But it then still has a price, which a later sale on that item discounts again.
+- **Should a bundle's amount off count toward its ceiling if it has `MaxTimes`?** Here it never does, as the owner asked. So "$5 off a tea set, once" is still near beside an exclusive sale that saved $27, though it could never save more than $5.
 
 ## What must always hold
 1. No unit fills two bundles.
@@ -20,6 +18,9 @@
 12. A near offer names every used rival of its priority, and none of them has already saved as much as its ceiling.
 
 ## Other rules that a user would notice
+- Priorities win over the lowest total, and there's no search for the cheapest mix of offers. An offer can shut out others that would have saved more, and entering an exclusive coupon can raise the total.
+- A threshold, and the spend that's missing, count prices after the offers of higher priority and before all others. Under a 10% sale, a shopper who lacks $55 and adds a $55 item still lacks $5.50.
+- A free item's discount is spread over its bundle, so the item still has a price, and a later sale may discount it again.
 - A percentage is rounded once for each discount, and half a cent goes to the shopper.
 - A discount's odd cents go to the units with the largest remainders. Ties between units, here and in bundles, go by SKU.
 - An offer that would save nothing isn't used, so it holds no units and shuts out no other offer. The same goes for bundles beyond an offer's saving limit, which it reaches with no more bundles than the dearest ones would take.
