@@ -102,6 +102,7 @@ These hold for every quote that the Stet library returns, whatever the offers an
 - No offer goes over its limits, is used together with one that it can't be combined with, or is used after one of a lower priority.
 - A bundle's discount is spread over units that fill its slots exactly. Any other is spread over all the units that its offer selects and may use. An offer for full prices only gets units that are neither discounted nor bundled.
 - A discount is exactly its offer's reward on what the rewarded units cost at that point, or as much of that as the offer's saving limit still allows.
+- A "buy X, get Y" offer that's used either reaches one of its limits, or leaves no units that would make a bundle that saves something. It's only said to save nothing if no bundle would.
 
 **The offers that aren't used**
 - Every offer is listed just once, as used or skipped. A used one saves something, and its saving and its times match its discounts.
@@ -114,7 +115,7 @@ These hold for every quote that the Stet library returns, whatever the offers an
 
 ### Where the proofs stop
 
-- They don't say which units a bundle takes, which slot each goes in, or how many bundles are made beyond the first. So "no saving" is proved to mean that some way of filling the bundle saves nothing, but not that every way does, and for some bundles another way would (see above).
+- They don't say which units a bundle takes, or which slot each goes in. Unless it's "buy X, get Y", nor do they say how many bundles are made beyond the first, and "no saving" is proved to mean that some way of filling the bundle saves nothing, but not that every way does, and for some bundles another way would (see above).
 - They show that an offer really lacked units, but not which slot or how many, or that an offer named as taking units went first and took them from the slot that's short. Nor do they show that every reason other than a rival is listed, or that an offer which should be near is.
 - Two coupons count as the same if `unicode.name_key` says so.
 - They assume that Stet's own libraries do what their authors claim, and that the library calls which the claims make, such as that one, return.
@@ -123,8 +124,8 @@ These hold for every quote that the Stet library returns, whatever the offers an
 
 - **Which offer goes first within a priority, and the rest of each explanation.** A referee follows the quotes of generated shops, and works out which offer should go next, every reason, and `IsNear`. An audit also replays each discount against its offer's terms.
 - **The choice of units for a bundle,** including that the cheaper unit is the reward. One offer's bundles are compared with exhaustive searches. Where slots overlap and only a part is rewarded, the saving is only checked to lie between that of taking the dearest bundle again and again and that of the best arrangement.
-- **That a "buy X, get Y" offer saves at least as much as its best bundle again and again,** and as the dearest units would, and that it leaves no bundle that would save something.
-- **How many bundles are made.** Short of its limits, an offer only stops when the dearest bundle that's left would save nothing, and it reaches a saving limit with no more bundles than the dearest ones would take.
+- **That a "buy X, get Y" offer saves at least as much as its best bundle again and again,** and as the dearest units would.
+- **How many bundles any other offer makes.** Short of its limits, an offer only stops when the dearest bundle that's left would save nothing. Every offer reaches a saving limit with no more bundles than the dearest ones would take.
 - **That shares are in proportion to prices,** and who gets the odd cents.
 - **Which faults make an offer invalid,** and which typed coupons are reported as unknown.
 - **That splitting a line or reordering the offers changes no total.**

@@ -96,6 +96,10 @@ export fn Engine.quote(self, cart: Cart) -> Quote fails CartError {
     @checkout(cart, result).raises_no_false_hope(result.skipped, result.used)
   }
 
+  claim if succeeds {
+    @checkout(cart, result).misses_no_gift(result.used, result.discounts)
+  }
+
   // The shop never gives away more than it meant to.
   claim if succeeds { @checkout(cart, result).does_no_harm(result.discounts) }
 

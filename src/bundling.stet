@@ -1,9 +1,9 @@
 // Decides how many bundles of one offer to make, and which units fill each of them.
 
-part proofs/bundling
+part proofs/bundling, proofs/best_gift
 
 import ./explanation { Gap }
-import ./gifts { Stock, Ties, go_from_the_dearest }
+import ./gifts { Gift, Stock, Ties, at_least, go_from_the_dearest, held_from }
 import ./ledger {
   Cents, Unit, are_positions, price_at, prices_are_in_range, some_cost_no_more_than_all,
 }
@@ -188,6 +188,48 @@ pub spec fn Pool.has_seats(self, seats: [Seat]) -> Bool {
   }
 }
 
+// The baskets that save something are as many as the offer allows, or leave no other that would.
+pub spec fn Pool.misses_no_gift(self, baskets: [Basket], reward: Reward) -> Bool {
+  (@bundle.max_times is some(most) and times_saving(baskets, reward) == most)
+    or @leaves_no_gift(baskets, reward)
+}
+
+pub spec fn times_saving(baskets: [Basket], reward: Reward) -> Int {
+  baskets.count(basket => reward.takes_off(basket.worth) > 0)
+}
+
+pub spec fn Pool.leaves_no_gift(self, baskets: [Basket], reward: Reward) -> Bool {
+  every other: Basket {
+    if @is_fair_gift(other) and is_left_by(baskets, other, reward) {
+      reward.takes_off(other.worth) == 0
+    }
+  }
+}
+
+// A basket that saves nothing is never granted, so it holds no units.
+pub spec fn is_left_by(baskets: [Basket], other: Basket, reward: Reward) -> Bool {
+  every basket in baskets {
+    reward.takes_off(basket.worth) == 0 or are_apart(basket.seats, other.seats)
+  }
+}
+
+// It's one of the pool's bundles, and of two units that could trade places the cheaper is rewarded.
+pub spec fn Pool.is_fair_gift(self, basket: Basket) -> Bool {
+  basket.is_one_of(@bundle)
+    and @has_seats(basket.seats)
+    and basket.seats.all_distinct(seat => seat.unit)
+    and every paid in basket.seats {
+      every other in basket.seats {
+        if @bundle.is_paid(paid.slot)
+            and not @bundle.is_paid(other.slot)
+            and slots_of(paid.unit, @units, @fits_by_line).has(other.slot)
+            and slots_of(other.unit, @units, @fits_by_line).has(paid.slot) {
+          other.price <= paid.price
+        }
+      }
+    }
+}
+
 pub spec fn Pool.is_short_of(self, count: Int) -> Bool { is_short(sizes_of(@bundle), count, @fits) }
 
 pub spec fn sizes_of(bundle: Bundle) -> [Int] { bundle.slots.map(slot => slot.count) }
@@ -204,6 +246,10 @@ pub fn Pool.new(
   proved require every unit in units { unit.line < fits_by_line.size }
   claim result.bundle == bundle and result.units == units and result.fits_by_line == fits_by_line
   claim every at in result.candidates { available.has(at) }
+  claim every at in available {
+    slots_of(at, units, fits_by_line).is_empty() or result.candidates.has(at)
+  }
+
   claim every chosen: List<Bool> {
     supply(chosen, result.fits) == available.count(
       at => slots_of(at, units, fits_by_line).any(slot => is_chosen(chosen, slot))
@@ -256,6 +302,7 @@ pub fn Pool.gaps(self) -> List<Gap> {
 pub fn Pool.best_layout(self, reward: Reward, max_saving: Int?) -> Layout {
   proved require not @is_short_of(1) and reward.is_valid()
   claim @admits(result) and result.baskets.size <= (@bundle.max_times else result.baskets.size)
+  claim if @bundle.is_gift() { @misses_no_gift(result.baskets, reward) }
 
   paid_slot = @bundle.paid_slot() else return @dearest_layout(reward, max_saving)
   var best = @add_gifts([], paid_slot, :dearest, reward) else return @dearest_bundle()
@@ -283,6 +330,11 @@ fn Pool.add_gifts(self, start: [Basket], paid_slot: Size, ties: Ties, reward: Re
     @admits(layout) and layout.baskets.size <= (@bundle.max_times else layout.baskets.size)
   }
 
+  claim match result {
+    some(layout) => @misses_no_gift(layout.baskets, reward)
+    none => @leaves_no_gift([], reward)
+  }
+
   var (baskets, leftovers) = @keep_those_that_save(start, reward)
   paid_only = @free_units(leftovers.free, paid_slot, fit_both: false)
   either = @free_units(leftovers.free, paid_slot, fit_both: true)
@@ -291,17 +343,28 @@ fn Pool.add_gifts(self, start: [Basket], paid_slot: Size, ties: Ties, reward: Re
 
   paid_count = @bundle.slots[paid_slot].count
   reward_count = @bundle.slots[1 - paid_slot].count
-  most = @bundle.max_times else Int.max_value()
-  while baskets.size < most {
-    invariant @is_split_into(baskets, leftovers.free) and baskets.size <= most
+  while @bundle.max_times != baskets.size {
+    invariant @is_split_into(baskets, leftovers.free) and all_save(baskets, reward)
+    invariant baskets.size <= (@bundle.max_times else baskets.size)
     invariant @is_stock_of(leftovers.free, stock, paid_slot)
-    decreases most - baskets.size
+    decreases stock.either.size + stock.reward_only.size
 
-    gift = stock.take_best(paid_count, reward_count, ties, @units) else break
+    spec before = stock
+    gift = stock.take_best(paid_count, reward_count, ties, @units) else {
+      proof no_gift_is_left(self, baskets, leftovers.free, before, paid_slot, reward)
+      break
+    }
+
     seats = gift.seats(paid_slot, @units)
     proof seats_cost_no_more_than_all(self, seats)
     basket = Basket(seats, @bundle)
-    if reward.saving(basket.worth) == 0 { break }
+    if reward.saving(basket.worth) == 0 {
+      proof no_gift_is_better(
+        self, baskets, leftovers.free, before, paid_slot, gift, basket, reward,
+      )
+      break
+    }
+
     @keep(basket, edit baskets, edit leftovers)
   }
 
@@ -391,6 +454,7 @@ fn Pool.top_up(self, layout: Layout, reward: Reward) -> Layout {
 fn Pool.keep_those_that_save(self, start: [Basket], reward: Reward) -> (List<Basket>, Leftovers) {
   proved require @may_start_with(start) and reward.is_valid()
   claim @is_split_into(result.0, result.1.free) and result.0.size <= start.size
+  claim all_save(result.0, reward)
 
   var baskets = List<Basket>(), leftovers = Leftovers(@candidates, @fits, @bundle.slots.size)
   for at, basket in start {
@@ -405,7 +469,7 @@ fn Pool.keep_those_that_save(self, start: [Basket], reward: Reward) -> (List<Bas
 fn Pool.keep(self, basket: Basket, edit baskets: List<Basket>, edit leftovers: Leftovers) {
   proved require @is_split_into(baskets, leftovers.free)
   proved require @has_basket(basket) and are_free(basket.seats, leftovers.free)
-  claim @is_split_into(baskets, leftovers.free) and baskets.size == old baskets.size + 1
+  claim @is_split_into(baskets, leftovers.free) and baskets == old baskets + [basket]
   claim is_without(basket.seats, old leftovers.free, leftovers.free)
 
   for at, seat in basket.seats {

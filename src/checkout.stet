@@ -11,8 +11,8 @@ import ./ledger { Discount }
 import ./offer { Offer }
 import ./rulebook { are_in_order }
 import ./terms {
-  Item, is_reward, is_reward_for, lacks_units, replay, saved_by, saves_nothing, times_used,
-  took_a_unit,
+  Item, is_at_a_limit, leaves_no_gift, is_reward, is_reward_for, lacks_units, replay, saved_by,
+  saves_nothing, times_used, took_a_unit,
 }
 
 // Everything that a quote depends on. `goods` has the line of each of its units.
@@ -215,6 +215,24 @@ pub spec fn Checkout.came_to_nothing(self, offer: Offer, discounts: [Discount]) 
 pub spec fn Checkout.has_none_below(self, priority: Int, discounts: [Discount]) -> Bool {
   every offer in @offers {
     if times_used(offer.id, discounts) > 0 { offer.priority >= priority }
+  }
+}
+
+// Each "buy X, get Y" offer that's used either reaches a limit, or goes on until no bundle that's
+// left would save anything.
+pub spec fn Checkout.misses_no_gift(self, used: [UsedOffer], discounts: [Discount]) -> Bool {
+  every each in used {
+    any offer in @offers {
+      offer.id == each.offer
+        and (is_at_a_limit(offer, each.saving, each.times) or @ran_out_of_gifts(offer, discounts))
+    }
+  }
+}
+
+pub spec fn Checkout.ran_out_of_gifts(self, offer: Offer, discounts: [Discount]) -> Bool {
+  any count in 1..=discounts.size {
+    discounts[count - 1].offer == offer.id
+      and leaves_no_gift(offer, replay(@goods, discounts[..count]))
   }
 }
 

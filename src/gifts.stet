@@ -31,6 +31,12 @@ pub fn Stock.take_best(
     gift.paid.size == paid_count
       and gift.rewarded.size == reward_count
       and (old self).is_split_into(gift, self, units)
+      and @either.size + @reward_only.size < old @either.size + old @reward_only.size
+  }
+
+  claim match result {
+    some(gift) => (old self).has_no_dearer_rewards(gift.rewarded, paid_count, units)
+    none => (old self).is_too_small(paid_count, reward_count)
   }
 
   // A unit that could be a reward only pays if it has to.
@@ -54,6 +60,23 @@ pub fn Stock.take_best(
     @either = @either[borrowed + shared..]
   }
 
+  prove gift.rewarded
+    == (old @reward_only)[..reward_count - shared] + (old @either)[borrowed..][..shared]
+  prove every price: Int {
+    at_least(price, gift.rewarded, units)
+      >= min(reward_count, (old self).most_rewards(price, paid_count, units))
+  } by {
+    the_dearest_reach_most(
+      price,
+      (old @either)[borrowed..],
+      shared,
+      old @reward_only,
+      reward_count - shared,
+      units,
+    )
+    prove old @either == (old @either)[..borrowed] + (old @either)[borrowed..]
+  }
+
   gift
 }
 
@@ -67,11 +90,11 @@ fn count_among_dearest(
 ) -> Int {
   proved require 0 <= count <= first.size + second.size
   proved require go_from_the_dearest(first, units) and go_from_the_dearest(second, units)
-  claim 0 <= result <= first.size and 0 <= count - result <= second.size
+  claim are_dearest(first, result, second, count - result, units)
 
   var found = 0
   for taken in 0..count {
-    invariant 0 <= found <= first.size and 0 <= taken - found <= second.size
+    invariant are_dearest(first, found, second, taken - found, units)
 
     unit = first.get(found) else continue
     if second.get(taken - found) is some(other) and not ties.prefers(unit, other, units) {
@@ -98,7 +121,22 @@ pub fn Gift.seats(self, paid_slot: Size, units: [Unit]) -> List<Seat> {
   claim @is_seated_in(result, paid_slot, units)
 
   var seats = seats_in(paid_slot, @paid, units) + seats_in(1 - paid_slot, @rewarded, units)
+  spec unsorted = seats
+  prove every price: Int {
+    held_from(price, 1 - paid_slot, unsorted) == at_least(price, @rewarded, units)
+  } by {
+    prove held_from(price, 1 - paid_slot, unsorted[..@paid.size]) == 0
+    prove held_from(price, 1 - paid_slot, unsorted[@paid.size..])
+      == at_least(price, @rewarded, units)
+  }
+
   seats.sort_by_int(seat => seat.price)
+  prove every price: Int {
+    held_from(price, 1 - paid_slot, seats) == held_from(price, 1 - paid_slot, unsorted)
+  } by {
+    prove is_permutation(seats, unsorted)
+  }
+
   seats
 }
 

@@ -81,8 +81,18 @@ pub data Slot {
   only_qualifies: Bool = false,  // Its units have to be bought, but the reward isn't on them.
 }
 
-// Returns the slot that only qualifies, if this is a "buy X, get Y" bundle with just one other.
+// A "buy X, get Y" bundle has two slots, one of which only qualifies.
+pub spec fn Bundle.is_gift(self) -> Bool { @slots.size == 2 and @is_paid(0) != @is_paid(1) }
+
+pub spec fn Bundle.is_paid(self, slot: Int) -> Bool {
+  @slots.get(slot) is some(each) and each.only_qualifies
+}
+
+// Returns the slot that only qualifies, if this is a "buy X, get Y" bundle.
 pub fn Bundle.paid_slot(self) -> Size? {
+  claim (result is not none) == @is_gift()
+  claim if result is some(slot) { @is_paid(slot) }
+
   [first, second] = @slots[..] else return none
   if first.only_qualifies == second.only_qualifies { return none }
   if first.only_qualifies { 0 } else { 1 }

@@ -2,7 +2,9 @@
 
 part proofs/plan
 
-import ./bundling { Basket, Layout, Pool, Seat, are_apart, cost, slots_of }
+import ./bundling {
+  Basket, Layout, Pool, Seat, are_apart, cost, is_left_by, slots_of, times_saving,
+}
 import ./cart { Line, are_units_of }
 import ./explanation { Gap, UsedOffer }
 import ./ledger {
@@ -14,9 +16,9 @@ import ./offer { Bundle, Offer }
 import ./rulebook { Rule }
 import ./selector { Matches }
 import ./terms {
-  Item, are_seated, capped, could_fill, could_fill_any, goods_of, is_basket_for, is_reward,
-  is_reward_for, items_of, lacks_units, may_be_used, may_use, replay, saved_by, saves_nothing,
-  times_used,
+  Item, are_seated, capped, could_fill, could_fill_any, goods_of, is_at_a_limit, is_basket_for,
+  is_gift_for, leaves_no_gift, is_reward, is_reward_for, items_of, lacks_units, may_be_used,
+  may_use, replay, saved_by, saves_nothing, times_used,
 }
 
 pub data Plan { layout: Layout, saving: Int }
@@ -25,6 +27,7 @@ pub spec fn Plan.suits(self, offer: Offer, units: [Unit], lines: [Line]) -> Bool
   @layout.is_sound()
     and may_be_used(offer, @layout.baskets.size)
     and (every basket in @layout.baskets { is_basket_for(offer, basket, items_of(units, lines)) })
+    and has_every_gift(@layout.baskets, offer, items_of(units, lines))
     and @saving
       == capped(@layout.baskets.sum(basket => offer.reward.takes_off(basket.worth)), offer)
 }
@@ -122,6 +125,7 @@ fn attempt_bundles(rule: Rule, bundle: Bundle, units: [Unit], matches: Matches) 
     }
   }
 
+  proof pool_has_every_gift(pool, layout.baskets, rule.offer, matches.lines, usable)
   :planned(Plan(rule.offer, layout))
 }
 
@@ -181,6 +185,8 @@ pub fn Plan.apply(
     and result.is_tally_of(ledger.discounts)
   claim ledger.units.sum(unit => unit.price)
     == (old ledger.units).sum(unit => unit.price) - result.saving
+  claim is_at_a_limit(offer, result.saving, result.times)
+    or leaves_no_gift(offer, items_of(ledger.units, lines))
 
   var saving = 0, times = 0
   for done, basket in @layout.baskets {
@@ -194,6 +200,11 @@ pub fn Plan.apply(
     invariant times == times_used(offer.id, ledger.discounts) and 0 <= times <= done
     invariant saving
       == capped(@layout.baskets[..done].sum(each => offer.reward.takes_off(each.worth)), offer)
+
+    invariant if offer.is_bundle() and offer.max_saving != saving {
+      times == times_saving(@layout.baskets[..done], offer.reward)
+        and are_granted(@layout.baskets[..done], offer, old ledger.units, ledger.units)
+    }
 
     // The units of the baskets that are still to come haven't been touched.
     invariant every at in done..@layout.baskets.size {
@@ -227,6 +238,7 @@ pub fn Plan.apply(
     }
   }
 
+  proof granting_leaves_no_gift(@layout.baskets, offer, old ledger.units, ledger.units, lines)
   UsedOffer { offer: offer.id, saving, times }
 }
 
@@ -251,6 +263,7 @@ fn grant_basket(
     offer,
     goods_of(old ledger.units, lines),
   )
+  claim if offer.is_bundle() { are_bundled(basket.seats, ledger.units) }
   claim saved_by(offer.id, ledger.discounts) == saved_by(offer.id, old ledger.discounts) + amount
   claim times_used(offer.id, ledger.discounts) == times_used(offer.id, old ledger.discounts) + 1
   claim ledger.units.sum(unit => unit.price) == (old ledger.units).sum(unit => unit.price) - amount

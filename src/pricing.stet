@@ -11,7 +11,7 @@ import ./offer { Offer }
 import ./plan { Attempt, Plan, adds_rewards, an_empty_plan_saves_nothing, attempt, ledger_replays }
 import ./rulebook { Rule, Rulebook, are_in_order }
 import ./selector { Matches }
-import ./terms { goods_of, saved_by, times_used }
+import ./terms { goods_of, is_at_a_limit, leaves_no_gift, replay, saved_by, times_used }
 
 // The offers that have been settled so far.
 type Verdicts { used: List<UsedOffer> = [], refusals: List<Refusal> = [] }
@@ -37,6 +37,7 @@ pub fn price(
   claim terms.allows_all(result.0.discounts) and are_tallies(result.1, result.0.discounts)
   claim terms.is_covered_by(result.1, result.2)
   claim terms.explains_all(result.2, result.0.discounts)
+  claim terms.misses_no_gift(result.1, result.0.discounts)
   claim terms.names_all_rivals(result.2, result.1)
     and terms.raises_no_false_hope(result.2, result.1)
 
@@ -186,6 +187,15 @@ fn use(
   proof rewards_are_allowed(checkout, offer, old ledger.discounts, ledger.discounts)
   proof one_more_tally(offer, verdicts.used, tally, old ledger.discounts, ledger.discounts)
   proof verdicts_stay_right(tier, offer, waiting, verdicts, old ledger.discounts, ledger.discounts)
+  proof ledger_replays(ledger, matches.lines)
+  proof still_misses_no_gift(
+    checkout,
+    offer,
+    verdicts.used,
+    tally,
+    old ledger.discounts,
+    ledger.discounts,
+  )
   verdicts.used.push(tally)
   waiting.retain(contender => contender.rule != choice.rule)
   proof one_less_is_waiting(choice.rule, old waiting, waiting)

@@ -97,11 +97,42 @@ pub spec fn takes_its_unit(share: Share, is_bundled: Bool, offer: Offer, goods: 
     and any selector in offer.target.selectors() { selector.selects(line) }
 }
 
-// The offer has a basket that's worth too little for its reward to take anything off.
+// The offer has a basket that's worth too little for its reward to take anything off. If it's a
+// "buy X, get Y" offer, so is every one.
 pub spec fn saves_nothing(offer: Offer, items: [Item]) -> Bool {
-  any basket: Basket {
+  leaves_no_gift(offer, items) and any basket: Basket {
     is_basket_for(offer, basket, items) and offer.reward.takes_off(basket.worth) == 0
   }
+}
+
+// If it's a "buy X, get Y" offer, no bundle of these items would save anything.
+pub spec fn leaves_no_gift(offer: Offer, items: [Item]) -> Bool {
+  every basket: Basket {
+    if is_gift_for(offer, basket, items) { offer.reward.takes_off(basket.worth) == 0 }
+  }
+}
+
+// The basket is one "buy X, get Y" bundle. Of two units that could trade places, the cheaper is the
+// reward.
+pub spec fn is_gift_for(offer: Offer, basket: Basket, items: [Item]) -> Bool {
+  offer.target is :bundles(bundle)
+    and bundle.is_gift()
+    and is_basket_for(offer, basket, items)
+    and every paid in basket.seats {
+      every other in basket.seats {
+        if bundle.is_paid(paid.slot)
+            and not bundle.is_paid(other.slot)
+            and could_fill(items[paid.unit], offer, other.slot)
+            and could_fill(items[other.unit], offer, paid.slot) {
+          other.price <= paid.price
+        }
+      }
+    }
+}
+
+pub spec fn is_at_a_limit(offer: Offer, saving: Int, times: Int) -> Bool {
+  (offer.max_saving is some(most) and saving == most)
+    or (offer.target is :bundles(bundle) and bundle.max_times is some(most) and times == most)
 }
 
 pub spec fn saved_by(id: Text, discounts: [Discount]) -> Int {

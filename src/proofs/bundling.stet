@@ -105,6 +105,11 @@ spec fn Pool.is_split_into(self, baskets: [Basket], free: Set<Size>) -> Bool {
     and (every unit: Size {
       if free.has(unit) { @candidates.has(unit) }
     })
+    and (every unit in @candidates {
+      free.has(unit) or any basket in baskets {
+        any seat in basket.seats { seat.unit == unit }
+      }
+    })
     and every at, basket in baskets {
       @has_basket(basket)
         and (every seat in basket.seats { not free.has(seat.unit) })

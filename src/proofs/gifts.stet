@@ -55,6 +55,9 @@ pub spec fn Gift.is_seated_in(self, seats: [Seat], paid_slot: Size, units: [Unit
     and seats.all_distinct(seat => seat.unit)
     and seats.count(seat => seat.slot == paid_slot) == @paid.size
     and seats.count(seat => seat.slot == 1 - paid_slot) == @rewarded.size
+    and (every price: Int {
+      held_from(price, 1 - paid_slot, seats) == at_least(price, @rewarded, units)
+    })
     and (every seat in seats {
       seat.price == price_at(units, seat.unit)
         and if seat.slot == paid_slot {
@@ -68,4 +71,84 @@ pub spec fn Gift.is_seated_in(self, seats: [Seat], paid_slot: Size, units: [Unit
         any seat in seats { seat.unit == unit }
       }
     }
+}
+
+// How many of these units cost at least this much.
+pub spec fn at_least(price: Int, members: [Size], units: [Unit]) -> Int {
+  members.count(unit => price_at(units, unit) >= price)
+}
+
+// The same for the units in one of a bundle's slots.
+pub spec fn held_from(price: Int, slot: Int, seats: [Seat]) -> Int {
+  seats.count(seat => seat.slot == slot and seat.price >= price)
+}
+
+// How many units that could be a reward have to pay instead.
+pub spec fn Stock.borrowed(self, paid_count: Int) -> Int { max(paid_count - @paid_only.size, 0) }
+
+pub spec fn Stock.is_too_small(self, paid_count: Int, reward_count: Int) -> Bool {
+  @either.size < @borrowed(paid_count)
+    or @either.size - @borrowed(paid_count) + @reward_only.size < reward_count
+}
+
+// No bundle rewards more units than this that cost at least this much.
+pub spec fn Stock.most_rewards(self, price: Int, paid_count: Int, units: [Unit]) -> Int {
+  at_least(price, @reward_only, units)
+    + max(at_least(price, @either, units) - @borrowed(paid_count), 0)
+}
+
+pub spec fn Stock.has_no_dearer_rewards(
+  self,
+  rewarded: [Size],
+  paid_count: Int,
+  units: [Unit],
+) -> Bool {
+  every price: Int {
+    at_least(price, rewarded, units) >= min(rewarded.size, @most_rewards(price, paid_count, units))
+  }
+}
+
+// Taking this many from the start of each list leaves no unit that's dearer than one that's taken.
+spec fn are_dearest(
+  first: [Size],
+  from_first: Int,
+  second: [Size],
+  from_second: Int,
+  units: [Unit],
+) -> Bool {
+  0 <= from_first <= first.size
+    and 0 <= from_second <= second.size
+    and (from_first == 0
+      or from_second == second.size
+      or price_at(units, first[from_first - 1]) >= price_at(units, second[from_second]))
+    and (from_second == 0
+      or from_first == first.size
+      or price_at(units, second[from_second - 1]) >= price_at(units, first[from_first]))
+}
+
+// Either all of the units that are taken reach the price, or none of those that are left does.
+proof fn the_dearest_reach_most(
+  price: Int,
+  first: [Size],
+  from_first: Int,
+  second: [Size],
+  from_second: Int,
+  units: [Unit],
+) {
+  require go_from_the_dearest(first, units), go_from_the_dearest(second, units)
+  require are_dearest(first, from_first, second, from_second, units)
+  claim at_least(price, first[..from_first], units) + at_least(price, second[..from_second], units)
+    == min(from_first + from_second, at_least(price, first, units) + at_least(price, second, units))
+
+  prove first == first[..from_first] + first[from_first..]
+  prove second == second[..from_second] + second[from_second..]
+
+  if (from_first < first.size and price_at(units, first[from_first]) >= price)
+      or (from_second < second.size and price_at(units, second[from_second]) >= price) {
+    prove every unit in first[..from_first] { price_at(units, unit) >= price }
+    prove every unit in second[..from_second] { price_at(units, unit) >= price }
+  } else {
+    prove every unit in first[from_first..] { price_at(units, unit) < price }
+    prove every unit in second[from_second..] { price_at(units, unit) < price }
+  }
 }

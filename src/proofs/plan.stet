@@ -109,3 +109,90 @@ pub proof fn an_empty_plan_saves_nothing(plan: Plan, offer: Offer, units: [Unit]
   require offer.is_workable(), plan.suits(offer, units, lines), plan.saving == 0
   claim saves_nothing(offer, items_of(units, lines))
 }
+
+// The baskets that save something are as many as the offer allows, or leave no gift that would.
+spec fn has_every_gift(baskets: [Basket], offer: Offer, items: [Item]) -> Bool {
+  has_most_baskets(baskets, offer) or every other: Basket {
+    if is_gift_for(offer, other, items) and is_left_by(baskets, other, offer.reward) {
+      offer.reward.takes_off(other.worth) == 0
+    }
+  }
+}
+
+spec fn has_most_baskets(baskets: [Basket], offer: Offer) -> Bool {
+  offer.target is :bundles(bundle)
+    and bundle.max_times is some(most)
+    and times_saving(baskets, offer.reward) == most
+}
+
+proof fn pool_has_every_gift(
+  pool: Pool,
+  baskets: [Basket],
+  offer: Offer,
+  lines: [Line],
+  usable: [Size],
+) {
+  spec items = items_of(pool.units, lines)
+
+  require offer.target is :bundles(bundle) and bundle == pool.bundle
+  require are_units_of(pool.units, lines),
+    are_usable(usable, offer, items),
+    are_fits(pool.fits_by_line, offer, lines)
+  require every at in usable {
+    slots_of(at, pool.units, pool.fits_by_line).is_empty() or pool.candidates.has(at)
+  }
+
+  require if pool.bundle.is_gift() { pool.misses_no_gift(baskets, offer.reward) }
+
+  claim has_every_gift(baskets, offer, items)
+
+  prove every other: Basket {
+    if is_gift_for(offer, other, items) { pool.is_fair_gift(other) }
+  } by {
+    prove every seat in other.seats {
+      usable.has(seat.unit) and slots_of(seat.unit, pool.units, pool.fits_by_line).has(seat.slot)
+    }
+
+    prove pool.has_seats(other.seats)
+  }
+}
+
+spec fn are_bundled(seats: [Seat], units: [Unit]) -> Bool {
+  every seat in seats {
+    seat.unit < units.size and units[seat.unit].bundle is not none
+  }
+}
+
+// The baskets that save something have their units, and no unit outside a bundle has changed.
+spec fn are_granted(baskets: [Basket], offer: Offer, before: [Unit], after: [Unit]) -> Bool {
+  before.size == after.size
+    and (every at, unit in after { unit.bundle is not none or unit == before[at] })
+    and every basket in baskets {
+      offer.reward.takes_off(basket.worth) == 0 or are_bundled(basket.seats, after)
+    }
+}
+
+proof fn granting_leaves_no_gift(
+  baskets: [Basket],
+  offer: Offer,
+  before: [Unit],
+  after: [Unit],
+  lines: [Line],
+) {
+  require has_every_gift(baskets, offer, items_of(before, lines))
+  claim if are_granted(baskets, offer, before, after) {
+    has_most_baskets(baskets, offer) or leaves_no_gift(offer, items_of(after, lines))
+  }
+
+  prove every other: Basket {
+    if are_granted(baskets, offer, before, after)
+        and is_gift_for(offer, other, items_of(after, lines)) {
+      is_gift_for(offer, other, items_of(before, lines))
+        and is_left_by(baskets, other, offer.reward)
+    }
+  } by {
+    prove every seat in other.seats {
+      after[seat.unit].bundle is none and after[seat.unit] == before[seat.unit]
+    }
+  }
+}

@@ -45,6 +45,7 @@ spec fn times_waiting(rule: Int, waiting: [Contender]) -> Int {
 spec fn is_right_so_far(checkout: Checkout, discounts: [Discount], verdicts: Verdicts) -> Bool {
   checkout.allows_all(discounts)
     and are_tallies(verdicts.used, discounts)
+    and checkout.misses_no_gift(verdicts.used, discounts)
     and are_right(verdicts.refusals, checkout, discounts)
 }
 
@@ -188,6 +189,26 @@ proof fn one_more_tally(
   claim are_tallies(used + [tally], after)
 
   prove every each in used { each.is_tally_of(after) }
+}
+
+proof fn still_misses_no_gift(
+  checkout: Checkout,
+  offer: Offer,
+  used: [UsedOffer],
+  tally: UsedOffer,
+  before: [Discount],
+  after: [Discount],
+) {
+  require checkout.misses_no_gift(used, before), any each in checkout.offers { each == offer }
+  require adds_only(offer, before, after), before.size < after.size, tally.offer == offer.id
+  require is_at_a_limit(offer, tally.saving, tally.times)
+    or leaves_no_gift(offer, replay(checkout.goods, after))
+  claim checkout.misses_no_gift(used + [tally], after)
+
+  prove every count in 0..=before.size { after[..count] == before[..count] }
+  prove after[..after.size] == after and after[after.size - 1].offer == offer.id
+  prove is_at_a_limit(offer, tally.saving, tally.times) or checkout.ran_out_of_gifts(offer, after)
+  prove checkout.misses_no_gift(used, after)
 }
 
 proof fn may_be_next(

@@ -1,0 +1,201 @@
+// Why no "buy X, get Y" bundle is worth more than the one that a stock gives as its best. At each
+// price, no bundle rewards more units that cost at least that much.
+
+part of bundling
+
+spec fn all_save(baskets: [Basket], reward: Reward) -> Bool {
+  every basket in baskets { reward.takes_off(basket.worth) > 0 }
+}
+
+spec fn Pool.has_left(
+  self,
+  baskets: [Basket],
+  free: Set<Size>,
+  stock: Stock,
+  paid_slot: Size,
+  reward: Reward,
+) -> Bool {
+  @bundle.is_gift()
+    and @bundle.is_paid(paid_slot)
+    and reward.is_valid()
+    and @is_split_into(baskets, free)
+    and all_save(baskets, reward)
+    and @is_stock_of(free, stock, paid_slot)
+}
+
+proof fn no_gift_is_left(
+  pool: Pool,
+  baskets: [Basket],
+  free: Set<Size>,
+  stock: Stock,
+  paid_slot: Size,
+  reward: Reward,
+) {
+  require pool.has_left(baskets, free, stock, paid_slot, reward)
+  require stock.is_too_small(
+    pool.bundle.slots[paid_slot].count,
+    pool.bundle.slots[1 - paid_slot].count,
+  )
+  claim pool.leaves_no_gift(baskets, reward)
+
+  prove every other: Basket {
+    if pool.is_fair_gift(other) and is_left_by(baskets, other, reward) { false }
+  } by {
+    prove are_free(other.seats, free)
+    rewards_are_limited(pool, other, free, stock, paid_slot, 0)
+    prove held_from(0, 1 - paid_slot, other.seats)
+      == other.seats.count(seat => seat.slot == 1 - paid_slot)
+  }
+}
+
+proof fn no_gift_is_better(
+  pool: Pool,
+  baskets: [Basket],
+  free: Set<Size>,
+  stock: Stock,
+  paid_slot: Size,
+  gift: Gift,
+  best: Basket,
+  reward: Reward,
+) {
+  require pool.has_left(baskets, free, stock, paid_slot, reward)
+  require stock.has_no_dearer_rewards(gift.rewarded, pool.bundle.slots[paid_slot].count, pool.units)
+  require best.is_one_of(pool.bundle), gift.is_seated_in(best.seats, paid_slot, pool.units)
+  require reward.takes_off(best.worth) == 0
+  claim pool.leaves_no_gift(baskets, reward)
+
+  prove every other: Basket {
+    if pool.is_fair_gift(other) and is_left_by(baskets, other, reward) { other.worth <= best.worth }
+  } by {
+    prove are_free(other.seats, free)
+    prove every price: Int {
+      held_from(price, 1 - paid_slot, other.seats) <= held_from(price, 1 - paid_slot, best.seats)
+    } by {
+      rewards_are_limited(pool, other, free, stock, paid_slot, price)
+      prove other.seats.count(seat => seat.slot == 1 - paid_slot)
+        == pool.bundle.slots[1 - paid_slot].count
+      prove gift.rewarded.size == pool.bundle.slots[1 - paid_slot].count
+      prove held_from(price, 1 - paid_slot, best.seats)
+        == at_least(price, gift.rewarded, pool.units)
+      prove held_from(price, 1 - paid_slot, other.seats)
+        <= other.seats.count(seat => seat.slot == 1 - paid_slot)
+    }
+
+    dearer_rewards_are_worth_more(other, best, pool.bundle, paid_slot)
+  }
+}
+
+proof fn rewards_are_limited(
+  pool: Pool,
+  basket: Basket,
+  free: Set<Size>,
+  stock: Stock,
+  paid_slot: Size,
+  price: Int,
+) {
+  require pool.bundle.is_gift(),
+    pool.bundle.is_paid(paid_slot),
+    pool.is_stock_of(free, stock, paid_slot)
+  require pool.is_fair_gift(basket), are_free(basket.seats, free)
+
+  spec seats = basket.seats
+  spec paid_count = pool.bundle.slots[paid_slot].count
+  claim stock.borrowed(paid_count) <= stock.either.size
+  claim held_from(price, 1 - paid_slot, seats) <= stock.most_rewards(price, paid_count, pool.units)
+
+  spec borrowed = seats.count(seat => seat.slot == paid_slot and stock.either.has(seat.unit))
+  spec shared = seats.count(
+    seat => seat.slot != paid_slot and stock.either.has(seat.unit) and seat.price >= price
+  )
+  some_are_no_more_than_all(seats, stock.paid_only, 0, pool.units)
+  some_are_no_more_than_all(seats, stock.either, 0, pool.units)
+  some_are_no_more_than_all(seats, stock.either, price, pool.units)
+  some_are_no_more_than_all(seats, stock.reward_only, price, pool.units)
+  prove seats.count(seat => seat.slot == paid_slot)
+    <= borrowed + seated_from(0, stock.paid_only, seats)
+  prove borrowed <= seated_from(0, stock.either, seats)
+  prove held_from(price, 1 - paid_slot, seats)
+    <= shared + seated_from(price, stock.reward_only, seats)
+
+  // If one of the units that fit either slot is rewarded, all of those that pay are as dear.
+  if shared > 0 {
+    prove every seat in seats {
+      if seat.slot == paid_slot and stock.either.has(seat.unit) { seat.price >= price }
+    }
+
+    prove borrowed + shared <= seated_from(price, stock.either, seats)
+  }
+}
+
+spec fn seated_from(price: Int, members: [Size], seats: [Seat]) -> Int {
+  seats.count(seat => members.has(seat.unit) and seat.price >= price)
+}
+
+proof fn some_are_no_more_than_all(seats: [Seat], members: [Size], price: Int, units: [Unit]) {
+  require seats.all_distinct(seat => seat.unit),
+    every seat in seats { seat.price == price_at(units, seat.unit) }
+  claim seated_from(price, members, seats) <= at_least(price, members, units)
+
+  spec among = seats.filter(seat => members.has(seat.unit))
+  some_weigh_no_more_than_all(among, members, unit => Int(price_at(units, unit) >= price))
+}
+
+spec fn priced_from(price: Int, seats: [Seat]) -> Int { seats.count(seat => seat.price >= price) }
+
+proof fn dearer_rewards_are_worth_more(
+  basket: Basket,
+  best: Basket,
+  bundle: Bundle,
+  paid_slot: Size,
+) {
+  require bundle.is_gift(),
+    bundle.is_paid(paid_slot),
+    basket.is_one_of(bundle),
+    best.is_one_of(bundle)
+  require every price: Int {
+    held_from(price, 1 - paid_slot, basket.seats) <= held_from(price, 1 - paid_slot, best.seats)
+  }
+
+  claim basket.worth <= best.worth
+
+  spec ours = basket.seats.filter(
+    seat => bundle.slots.get(seat.slot) is some(slot) and not slot.only_qualifies
+  )
+  spec theirs =
+    best.seats.filter(seat => bundle.slots.get(seat.slot) is some(slot) and not slot.only_qualifies)
+  prove ours.size == basket.seats.count(seat => seat.slot == 1 - paid_slot)
+  prove theirs.size == best.seats.count(seat => seat.slot == 1 - paid_slot)
+  prove ours.size == bundle.slots[1 - paid_slot].count
+    and theirs.size == bundle.slots[1 - paid_slot].count
+  prove every price: Int { priced_from(price, ours) <= priced_from(price, theirs) } by {
+    prove priced_from(price, ours) == held_from(price, 1 - paid_slot, basket.seats)
+    prove priced_from(price, theirs) == held_from(price, 1 - paid_slot, best.seats)
+  }
+
+  the_cheapest_cost_more(ours, theirs, rewarded(basket.seats, bundle).size)
+}
+
+proof fn the_cheapest_cost_more(seats: [Seat], others: [Seat], count: Int) {
+  require seats.size == others.size, 0 <= count <= seats.size
+  require seats.sorted((a, b) => a.price < b.price), others.sorted((a, b) => a.price < b.price)
+  require every price: Int { priced_from(price, seats) <= priced_from(price, others) }
+
+  claim cost(seats[..count]) <= cost(others[..count])
+  decreases count
+
+  if count > 0 {
+    the_cheapest_cost_more(seats, others, count - 1)
+    spec price = seats[count - 1].price
+    prove seats == seats[..count - 1] + seats[count - 1..]
+    prove others == others[..count] + others[count..]
+    prove priced_from(price, seats[count - 1..]) == seats.size - count + 1
+    count_join(seats[..count - 1], seats[count - 1..], seat => seat.price >= price)
+    count_join(others[..count], others[count..], seat => seat.price >= price)
+    prove priced_from(price, seats) >= seats.size - count + 1
+    prove priced_from(price, seats) <= priced_from(price, others)
+    prove priced_from(price, others) >= seats.size - count + 1
+    prove priced_from(price, others[count..]) <= seats.size - count
+    prove priced_from(price, others[..count]) > 0
+    prove others[count - 1].price >= price
+  }
+}
