@@ -577,7 +577,6 @@ fn Pool.basket_of(self, take seats: List<Seat>) -> Basket {
   claim @is_made_of(result, old seats)
 
   if @may_reward_too_much(seats) { @reward_the_cheapest(edit seats) }
-  prove cost(seats) == cost(old seats)
   Basket(seats, @bundle)
 }
 

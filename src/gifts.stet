@@ -74,7 +74,6 @@ pub fn Stock.take_best(
       reward_count - shared,
       units,
     )
-    prove old @either == (old @either)[..borrowed] + (old @either)[borrowed..]
   }
 
   gift
@@ -94,6 +93,7 @@ fn count_among_dearest(
 
   var found = 0
   for taken in 0..count {
+    // No unit that's left in either list is dearer than one that's been taken.
     invariant are_dearest(first, found, second, taken - found, units)
 
     unit = first.get(found) else continue

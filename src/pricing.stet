@@ -105,10 +105,6 @@ fn Verdicts.explain(
       skipped.count(each => each.offer == offer.id) == times_refused(at, @refusals[..done])
     }
 
-    invariant checkout.explains_all(skipped, discounts)
-    invariant checkout.names_all_rivals(skipped, @used)
-      and checkout.raises_no_false_hope(skipped, @used)
-
     skipped.push(refusal.explain(rules[refusal.rule], @used, checkout, discounts))
   }
 

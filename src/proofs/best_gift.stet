@@ -41,10 +41,7 @@ proof fn no_gift_is_left(
   prove every other: Basket {
     if pool.is_fair_gift(other) and is_left_by(baskets, other, reward) { false }
   } by {
-    prove are_free(other.seats, free)
     rewards_are_limited(pool, other, free, stock, paid_slot, 0)
-    prove held_from(0, 1 - paid_slot, other.seats)
-      == other.seats.count(seat => seat.slot == 1 - paid_slot)
   }
 }
 
@@ -163,8 +160,6 @@ proof fn dearer_rewards_are_worth_more(
   )
   spec theirs =
     best.seats.filter(seat => bundle.slots.get(seat.slot) is some(slot) and not slot.only_qualifies)
-  prove ours.size == basket.seats.count(seat => seat.slot == 1 - paid_slot)
-  prove theirs.size == best.seats.count(seat => seat.slot == 1 - paid_slot)
   prove ours.size == bundle.slots[1 - paid_slot].count
     and theirs.size == bundle.slots[1 - paid_slot].count
   prove every price: Int { priced_from(price, ours) <= priced_from(price, theirs) } by {
@@ -186,16 +181,11 @@ proof fn the_cheapest_cost_more(seats: [Seat], others: [Seat], count: Int) {
   if count > 0 {
     the_cheapest_cost_more(seats, others, count - 1)
     spec price = seats[count - 1].price
+
+    // The others have as many that reach this price, so theirs in this place is one of them.
     prove seats == seats[..count - 1] + seats[count - 1..]
     prove others == others[..count] + others[count..]
     prove priced_from(price, seats[count - 1..]) == seats.size - count + 1
-    count_join(seats[..count - 1], seats[count - 1..], seat => seat.price >= price)
-    count_join(others[..count], others[count..], seat => seat.price >= price)
-    prove priced_from(price, seats) >= seats.size - count + 1
-    prove priced_from(price, seats) <= priced_from(price, others)
-    prove priced_from(price, others) >= seats.size - count + 1
-    prove priced_from(price, others[count..]) <= seats.size - count
-    prove priced_from(price, others[..count]) > 0
     prove others[count - 1].price >= price
   }
 }

@@ -140,14 +140,12 @@ proof fn the_dearest_reach_most(
   claim at_least(price, first[..from_first], units) + at_least(price, second[..from_second], units)
     == min(from_first + from_second, at_least(price, first, units) + at_least(price, second, units))
 
-  prove first == first[..from_first] + first[from_first..]
-  prove second == second[..from_second] + second[from_second..]
-
   if (from_first < first.size and price_at(units, first[from_first]) >= price)
       or (from_second < second.size and price_at(units, second[from_second]) >= price) {
     prove every unit in first[..from_first] { price_at(units, unit) >= price }
     prove every unit in second[..from_second] { price_at(units, unit) >= price }
   } else {
+    // Neither list has a unit left that reaches the price.
     prove every unit in first[from_first..] { price_at(units, unit) < price }
     prove every unit in second[from_second..] { price_at(units, unit) < price }
   }

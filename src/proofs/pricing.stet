@@ -204,11 +204,6 @@ proof fn still_misses_no_gift(
   require is_at_a_limit(offer, tally.saving, tally.times)
     or leaves_no_gift(offer, replay(checkout.goods, after))
   claim checkout.misses_no_gift(used + [tally], after)
-
-  prove every count in 0..=before.size { after[..count] == before[..count] }
-  prove after[..after.size] == after and after[after.size - 1].offer == offer.id
-  prove is_at_a_limit(offer, tally.saving, tally.times) or checkout.ran_out_of_gifts(offer, after)
-  prove checkout.misses_no_gift(used, after)
 }
 
 proof fn may_be_next(
@@ -283,12 +278,5 @@ proof fn verdicts_stay_right(
   spend_is_kept(checkout, offer, before, after)
   prove every contender in waiting { contender.is_right(checkout, after) } by {
     reasons_stay_true(checkout, contender.unmet, checkout.offers[contender.rule], before, after)
-  }
-
-  prove every refusal in verdicts.refusals { refusal.is_right(checkout, after) } by {
-    prove times_refused(refusal.rule, verdicts.refusals) >= 1
-    prove checkout.offers[refusal.rule].priority >= offer.priority
-    reasons_stay_true(checkout, refusal.unmet, checkout.offers[refusal.rule], before, after)
-    reasons_stay_true(checkout, refusal.shortfall, checkout.offers[refusal.rule], before, after)
   }
 }
