@@ -305,27 +305,54 @@ pub fn Pool.best_layout(self, reward: Reward, max_saving: Int?) -> Layout {
   claim if @bundle.is_gift() { @misses_no_gift(result.baskets, reward) }
 
   paid_slot = @bundle.paid_slot() else return @dearest_layout(reward, max_saving)
-  var best = @add_gifts([], paid_slot, :dearest, reward) else return @dearest_bundle()
-  if @fits.all(slots => slots.size == 1) { return best }
+  paid_only = @candidates_for(paid_slot, fit_both: false)
+  either = @candidates_for(paid_slot, fit_both: true)
+  reward_only = @candidates_for(1 - paid_slot, fit_both: false)
+  stock = Stock { paid_only, either, reward_only }
+  var best = @add_gifts([], stock, paid_slot, :dearest, reward) else return @dearest_bundle()
+  if either.is_empty() { return best }
 
   // The best bundle can use up units that would have saved more in two, so other ways are tried.
-  if @add_gifts([], paid_slot, :thrifty, reward) is some(other) {
+  if @add_gifts([], stock, paid_slot, :thrifty, reward) is some(other) {
     best.improve(other, reward, max_saving)
   }
 
   dearest = @dearest_layout(reward, max_saving)
-  if @add_gifts(dearest.baskets, paid_slot, :dearest, reward) is some(other) {
+  if @add_gifts(dearest.baskets, stock, paid_slot, :dearest, reward) is some(other) {
     best.improve(other, reward, max_saving)
   }
 
   best
 }
 
+// Returns the units that fit this one of two slots, and either do or don't fit the other.
+fn Pool.candidates_for(self, slot: Size, fit_both: Bool) -> List<Size> {
+  proved require slot <= 1
+  claim go_from_the_dearest(result, @units)
+  claim every unit: Size {
+    slots = slots_of(unit, @units, @fits_by_line)
+    result.has(unit)
+      == (@candidates.has(unit) and slots.has(slot) and slots.has(1 - slot) == fit_both)
+  }
+
+  @candidates.filter(unit => {
+    slots = @fits_by_line[@units[unit].line][..]
+    slots.has(slot) and slots.has(1 - slot) == fit_both
+  })
+}
+
 // Keeps the baskets that save something, and adds the best "buy X, get Y" bundle of the other units
 // for as long as that saves something too. Returns none if nothing does.
-fn Pool.add_gifts(self, start: [Basket], paid_slot: Size, ties: Ties, reward: Reward) -> Layout? {
-  proved require @bundle.paid_slot() == paid_slot and reward.is_valid() and @may_start_with(start)
-  proved require start.size <= (@bundle.max_times else start.size)
+fn Pool.add_gifts(
+  self,
+  start: [Basket],
+  whole: Stock,
+  paid_slot: Size,
+  ties: Ties,
+  reward: Reward,
+) -> Layout? {
+  proved require @has_left([], whole, paid_slot, reward) and @has_baskets(start)
+  proved require reward.is_valid() and start.size <= (@bundle.max_times else start.size)
   claim if result is some(layout) {
     @admits(layout) and layout.baskets.size <= (@bundle.max_times else layout.baskets.size)
   }
@@ -335,23 +362,23 @@ fn Pool.add_gifts(self, start: [Basket], paid_slot: Size, ties: Ties, reward: Re
     none => @leaves_no_gift([], reward)
   }
 
-  var (baskets, leftovers) = @keep_those_that_save(start, reward)
-  paid_only = @free_units(leftovers.free, paid_slot, fit_both: false)
-  either = @free_units(leftovers.free, paid_slot, fit_both: true)
-  reward_only = @free_units(leftovers.free, 1 - paid_slot, fit_both: false)
+  var baskets = start.filter(basket => reward.saving(basket.worth) > 0)
+  held = units_in(baskets)
+  paid_only = without(held, whole.paid_only, proof_only(@units))
+  either = without(held, whole.either, proof_only(@units))
+  reward_only = without(held, whole.reward_only, proof_only(@units))
   var stock = Stock { paid_only, either, reward_only }
 
   paid_count = @bundle.slots[paid_slot].count
   reward_count = @bundle.slots[1 - paid_slot].count
   while @bundle.max_times != baskets.size {
-    invariant @is_split_into(baskets, leftovers.free) and all_save(baskets, reward)
+    invariant @has_baskets(baskets) and @has_left(baskets, stock, paid_slot, reward)
     invariant baskets.size <= (@bundle.max_times else baskets.size)
-    invariant @is_stock_of(leftovers.free, stock, paid_slot)
     decreases stock.either.size + stock.reward_only.size
 
     spec before = stock
     gift = stock.take_best(paid_count, reward_count, ties, @units) else {
-      proof no_gift_is_left(self, baskets, leftovers.free, before, paid_slot, reward)
+      proof no_gift_is_left(self, baskets, before, paid_slot, reward)
       break
     }
 
@@ -359,35 +386,32 @@ fn Pool.add_gifts(self, start: [Basket], paid_slot: Size, ties: Ties, reward: Re
     proof seats_cost_no_more_than_all(self, seats)
     basket = Basket(seats, @bundle)
     if reward.saving(basket.worth) == 0 {
-      proof no_gift_is_better(
-        self, baskets, leftovers.free, before, paid_slot, gift, basket, reward,
-      )
+      proof no_gift_is_better(self, baskets, before, paid_slot, gift, basket, reward)
       break
     }
 
-    @keep(basket, edit baskets, edit leftovers)
+    proof keeping_a_gift(self, baskets, before, stock, paid_slot, gift, basket)
+    baskets.push(basket)
   }
 
+  proof baskets_are_worth_no_more_than_all(self, baskets)
   if baskets.is_empty() { none } else { Layout { baskets } }
 }
 
-// Returns the free units that fit this one of two slots, and either do or don't fit the other.
-fn Pool.free_units(self, free: Set<Size>, slot: Size, fit_both: Bool) -> List<Size> {
-  proved require slot <= 1
-  claim go_from_the_dearest(result, @units)
+fn units_in(baskets: [Basket]) -> Set<Size> {
+  claim every unit: Size { result.has(unit) == is_held(unit, baskets) }
+
+  Set.of(baskets.flat_map(basket => basket.seats.map(seat => seat.unit)))
+}
+
+fn without(held: Set<Size>, members: [Size], units: ProofOnly<List<Unit>>) -> List<Size> {
+  proved require go_from_the_dearest(members, units)
+  claim go_from_the_dearest(result, units)
   claim every unit: Size {
-    slots = slots_of(unit, @units, @fits_by_line)
-    result.has(unit)
-      == (@candidates.has(unit)
-        and free.has(unit)
-        and slots.has(slot)
-        and slots.has(1 - slot) == fit_both)
+    result.has(unit) == (members.has(unit) and not held.has(unit))
   }
 
-  @candidates.filter(unit => {
-    slots = @fits_by_line[@units[unit].line][..]
-    slots.has(slot) and slots.has(1 - slot) == fit_both and free.has(unit)
-  })
+  members.filter(unit => not held.has(unit))
 }
 
 // Makes bundles of the dearest units, whichever of them are rewarded.
@@ -435,7 +459,15 @@ fn Pool.top_up(self, layout: Layout, reward: Reward) -> Layout {
   claim @admits(result)
   claim result.baskets.size <= max(layout.baskets.size, @bundle.max_times else result.baskets.size)
 
-  var (baskets, leftovers) = @keep_those_that_save(layout.baskets, reward)
+  var baskets = List<Basket>(), leftovers = Leftovers(@candidates, @fits, @bundle.slots.size)
+  for at, basket in layout.baskets {
+    invariant every later in at..layout.baskets.size {
+      are_free(layout.baskets[later].seats, leftovers.free)
+    }
+
+    if reward.saving(basket.worth) > 0 { @keep(basket, edit baskets, edit leftovers) }
+  }
+
   places = layout.baskets[0].seats.size
   most = @most_bundles()
   while baskets.size < most {
@@ -451,25 +483,10 @@ fn Pool.top_up(self, layout: Layout, reward: Reward) -> Layout {
   if baskets.is_empty() { layout } else { Layout { baskets } }
 }
 
-fn Pool.keep_those_that_save(self, start: [Basket], reward: Reward) -> (List<Basket>, Leftovers) {
-  proved require @may_start_with(start) and reward.is_valid()
-  claim @is_split_into(result.0, result.1.free) and result.0.size <= start.size
-  claim all_save(result.0, reward)
-
-  var baskets = List<Basket>(), leftovers = Leftovers(@candidates, @fits, @bundle.slots.size)
-  for at, basket in start {
-    invariant every later in at..start.size { are_free(start[later].seats, leftovers.free) }
-
-    if reward.saving(basket.worth) > 0 { @keep(basket, edit baskets, edit leftovers) }
-  }
-
-  (baskets, leftovers)
-}
-
 fn Pool.keep(self, basket: Basket, edit baskets: List<Basket>, edit leftovers: Leftovers) {
   proved require @is_split_into(baskets, leftovers.free)
   proved require @has_basket(basket) and are_free(basket.seats, leftovers.free)
-  claim @is_split_into(baskets, leftovers.free) and baskets == old baskets + [basket]
+  claim @is_split_into(baskets, leftovers.free) and baskets.size == old baskets.size + 1
   claim is_without(basket.seats, old leftovers.free, leftovers.free)
 
   for at, seat in basket.seats {

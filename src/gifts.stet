@@ -15,8 +15,7 @@ pub data Gift { paid: List<Size>, rewarded: List<Size> }
 // How to choose among bundles that are equally good. Neither way always saves more in the end.
 pub type Ties =
   | dearest  // The dearest units pay, and a tie in price goes by SKU, as in any other bundle.
-  // Of the units that fit either slot, the cheapest pay, and they win a tie for a reward.
-  | thrifty
+  | thrifty  // The cheapest units that fit either slot pay, and such units win a tie in price.
 
 // Takes the bundle whose rewarded units cost the most, or returns none if there are too few units.
 pub fn Stock.take_best(

@@ -7,10 +7,39 @@ spec fn all_save(baskets: [Basket], reward: Reward) -> Bool {
   every basket in baskets { reward.takes_off(basket.worth) > 0 }
 }
 
+spec fn is_held(unit: Size, baskets: [Basket]) -> Bool {
+  any basket in baskets {
+    any seat in basket.seats { seat.unit == unit }
+  }
+}
+
+spec fn are_left(seats: [Seat], baskets: [Basket]) -> Bool {
+  every seat in seats { not is_held(seat.unit, baskets) }
+}
+
+spec fn Pool.has_baskets(self, baskets: [Basket]) -> Bool {
+  every at, basket in baskets {
+    @has_basket(basket)
+      and every earlier in 0..at { are_apart(baskets[earlier].seats, basket.seats) }
+  }
+}
+
+// The stock has all of the units that the baskets don't, each in the list for the slots that it
+// fits.
+spec fn Pool.is_stock_of(self, baskets: [Basket], stock: Stock, paid_slot: Size) -> Bool {
+  stock.is_sound(@units) and every unit: Size {
+    is_left = @candidates.has(unit) and not is_held(unit, baskets)
+    can_pay = is_left and slots_of(unit, @units, @fits_by_line).has(paid_slot)
+    can_be_rewarded = is_left and slots_of(unit, @units, @fits_by_line).has(1 - paid_slot)
+    stock.paid_only.has(unit) == (can_pay and not can_be_rewarded)
+      and stock.either.has(unit) == (can_pay and can_be_rewarded)
+      and stock.reward_only.has(unit) == (can_be_rewarded and not can_pay)
+  }
+}
+
 spec fn Pool.has_left(
   self,
   baskets: [Basket],
-  free: Set<Size>,
   stock: Stock,
   paid_slot: Size,
   reward: Reward,
@@ -18,20 +47,87 @@ spec fn Pool.has_left(
   @bundle.is_gift()
     and @bundle.is_paid(paid_slot)
     and reward.is_valid()
-    and @is_split_into(baskets, free)
     and all_save(baskets, reward)
-    and @is_stock_of(free, stock, paid_slot)
+    and @is_stock_of(baskets, stock, paid_slot)
+}
+
+proof fn keeping_a_gift(
+  pool: Pool,
+  baskets: [Basket],
+  stock: Stock,
+  rest: Stock,
+  paid_slot: Size,
+  gift: Gift,
+  basket: Basket,
+) {
+  require paid_slot <= 1
+  require pool.has_baskets(baskets),
+    pool.is_stock_of(baskets, stock, paid_slot),
+    pool.has_basket(basket)
+  require stock.is_split_into(gift, rest, pool.units),
+    gift.is_seated_in(basket.seats, paid_slot, pool.units)
+  claim pool.has_baskets(baskets + [basket])
+    and pool.is_stock_of(baskets + [basket], rest, paid_slot)
+
+  prove are_left(basket.seats, baskets)
+  prove every unit: Size {
+    is_held(unit, baskets + [basket]) == (is_held(unit, baskets) or gift.has(unit))
+  }
+}
+
+proof fn baskets_are_worth_no_more_than_all(pool: Pool, baskets: [Basket]) {
+  require pool.has_baskets(baskets)
+  claim baskets.sum(basket => basket.worth) <= pool.cost_held_by(baskets) <= Int.max_value()
+  decreases baskets.size
+
+  if baskets.last() is some(last) {
+    spec earlier = baskets[..baskets.size - 1]
+    baskets_are_worth_no_more_than_all(pool, earlier)
+    some_weigh_no_more_than_all(last.seats, pool.candidates, unit => if is_held(unit, [last]) {
+      price_at(pool.units, unit)
+    } else {
+      0
+    })
+
+    prove cost(last.seats) <= pool.cost_held_by([last])
+    prove every unit: Size {
+      Int(is_held(unit, baskets)) == Int(is_held(unit, earlier)) + Int(is_held(unit, [last]))
+    }
+
+    prove pool.cost_held_by(baskets) == pool.cost_held_by(earlier) + pool.cost_held_by([last])
+  }
+}
+
+spec fn Pool.cost_held_by(self, baskets: [Basket]) -> Int {
+  @candidates.sum(unit => if is_held(unit, baskets) { price_at(@units, unit) } else { 0 })
+}
+
+proof fn seats_cost_no_more_than_all(pool: Pool, seats: [Seat]) {
+  require pool.has_seats(seats), seats.all_distinct(seat => seat.unit)
+  claim cost(seats) <= Int.max_value()
+
+  some_weigh_no_more_than_all(seats, pool.candidates, unit => price_at(pool.units, unit))
+}
+
+proof fn some_weigh_no_more_than_all(seats: [Seat], members: [Size], weight: fn(Size) -> Int) {
+  require seats.all_distinct(seat => seat.unit), every seat in seats { members.has(seat.unit) }
+  require every unit in members { weight(unit) >= 0 }
+  claim seats.sum(seat => weight(seat.unit)) <= members.sum(weight)
+  decreases seats.size
+
+  if seats.last() is some(last) and members.find(last.unit) is some(at) {
+    some_weigh_no_more_than_all(seats[..seats.size - 1], members.without(at), weight)
+  }
 }
 
 proof fn no_gift_is_left(
   pool: Pool,
   baskets: [Basket],
-  free: Set<Size>,
   stock: Stock,
   paid_slot: Size,
   reward: Reward,
 ) {
-  require pool.has_left(baskets, free, stock, paid_slot, reward)
+  require pool.has_left(baskets, stock, paid_slot, reward)
   require stock.is_too_small(
     pool.bundle.slots[paid_slot].count,
     pool.bundle.slots[1 - paid_slot].count,
@@ -41,21 +137,20 @@ proof fn no_gift_is_left(
   prove every other: Basket {
     if pool.is_fair_gift(other) and is_left_by(baskets, other, reward) { false }
   } by {
-    rewards_are_limited(pool, other, free, stock, paid_slot, 0)
+    rewards_are_limited(pool, other, baskets, stock, paid_slot, 0)
   }
 }
 
 proof fn no_gift_is_better(
   pool: Pool,
   baskets: [Basket],
-  free: Set<Size>,
   stock: Stock,
   paid_slot: Size,
   gift: Gift,
   best: Basket,
   reward: Reward,
 ) {
-  require pool.has_left(baskets, free, stock, paid_slot, reward)
+  require pool.has_left(baskets, stock, paid_slot, reward)
   require stock.has_no_dearer_rewards(gift.rewarded, pool.bundle.slots[paid_slot].count, pool.units)
   require best.is_one_of(pool.bundle), gift.is_seated_in(best.seats, paid_slot, pool.units)
   require reward.takes_off(best.worth) == 0
@@ -64,11 +159,11 @@ proof fn no_gift_is_better(
   prove every other: Basket {
     if pool.is_fair_gift(other) and is_left_by(baskets, other, reward) { other.worth <= best.worth }
   } by {
-    prove are_free(other.seats, free)
+    prove are_left(other.seats, baskets)
     prove every price: Int {
       held_from(price, 1 - paid_slot, other.seats) <= held_from(price, 1 - paid_slot, best.seats)
     } by {
-      rewards_are_limited(pool, other, free, stock, paid_slot, price)
+      rewards_are_limited(pool, other, baskets, stock, paid_slot, price)
       prove other.seats.count(seat => seat.slot == 1 - paid_slot)
         == pool.bundle.slots[1 - paid_slot].count
       prove gift.rewarded.size == pool.bundle.slots[1 - paid_slot].count
@@ -85,15 +180,15 @@ proof fn no_gift_is_better(
 proof fn rewards_are_limited(
   pool: Pool,
   basket: Basket,
-  free: Set<Size>,
+  baskets: [Basket],
   stock: Stock,
   paid_slot: Size,
   price: Int,
 ) {
   require pool.bundle.is_gift(),
     pool.bundle.is_paid(paid_slot),
-    pool.is_stock_of(free, stock, paid_slot)
-  require pool.is_fair_gift(basket), are_free(basket.seats, free)
+    pool.is_stock_of(baskets, stock, paid_slot)
+  require pool.is_fair_gift(basket), are_left(basket.seats, baskets)
 
   spec seats = basket.seats
   spec paid_count = pool.bundle.slots[paid_slot].count

@@ -105,11 +105,6 @@ spec fn Pool.is_split_into(self, baskets: [Basket], free: Set<Size>) -> Bool {
     and (every unit: Size {
       if free.has(unit) { @candidates.has(unit) }
     })
-    and (every unit in @candidates {
-      free.has(unit) or any basket in baskets {
-        any seat in basket.seats { seat.unit == unit }
-      }
-    })
     and every at, basket in baskets {
       @has_basket(basket)
         and (every seat in basket.seats { not free.has(seat.unit) })
@@ -136,40 +131,4 @@ spec fn is_without(seats: [Seat], before: Set<Size>, after: Set<Size>) -> Bool {
 
 spec fn Pool.cost_of(self, free: Set<Size>) -> Int {
   @candidates.sum(at => if free.has(at) { price_at(@units, at) } else { 0 })
-}
-
-spec fn Pool.may_start_with(self, baskets: [Basket]) -> Bool {
-  every at, basket in baskets {
-    @has_basket(basket)
-      and every earlier in 0..at { are_apart(baskets[earlier].seats, basket.seats) }
-  }
-}
-
-// The stock has all of the free units, each in the list for the slots that it fits.
-spec fn Pool.is_stock_of(self, free: Set<Size>, stock: Stock, paid_slot: Size) -> Bool {
-  stock.is_sound(@units) and every unit: Size {
-    can_pay = free.has(unit) and slots_of(unit, @units, @fits_by_line).has(paid_slot)
-    can_be_rewarded = free.has(unit) and slots_of(unit, @units, @fits_by_line).has(1 - paid_slot)
-    stock.paid_only.has(unit) == (can_pay and not can_be_rewarded)
-      and stock.either.has(unit) == (can_pay and can_be_rewarded)
-      and stock.reward_only.has(unit) == (can_be_rewarded and not can_pay)
-  }
-}
-
-proof fn seats_cost_no_more_than_all(pool: Pool, seats: [Seat]) {
-  require pool.has_seats(seats), seats.all_distinct(seat => seat.unit)
-  claim cost(seats) <= Int.max_value()
-
-  some_weigh_no_more_than_all(seats, pool.candidates, unit => price_at(pool.units, unit))
-}
-
-proof fn some_weigh_no_more_than_all(seats: [Seat], members: [Size], weight: fn(Size) -> Int) {
-  require seats.all_distinct(seat => seat.unit), every seat in seats { members.has(seat.unit) }
-  require every unit in members { weight(unit) >= 0 }
-  claim seats.sum(seat => weight(seat.unit)) <= members.sum(weight)
-  decreases seats.size
-
-  if seats.last() is some(last) and members.find(last.unit) is some(at) {
-    some_weigh_no_more_than_all(seats[..seats.size - 1], members.without(at), weight)
-  }
 }
