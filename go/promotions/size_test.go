@@ -161,3 +161,38 @@ func BenchmarkQuote(b *testing.B) {
 		}
 	}
 }
+
+// overlappingShop has five dozen bundles of one priority. Each has a slot for
+// anything, and its other slots each take the next `width` shelves.
+func overlappingShop(slots, width, maxTimes int) []Offer {
+	offers := make([]Offer, 60)
+	for i := range offers {
+		bundle := Bundle{Slots: []Slot{{everything, 1, true}}, MaxTimes: maxTimes}
+		for slot := 1; slot < slots; slot++ {
+			var items Selector
+			for n := range width {
+				items.Tags = append(items.Tags, shelf(i+slot+n).Tags...)
+			}
+			bundle.Slots = append(bundle.Slots, Slot{items, 1, false})
+		}
+		offers[i] = Offer{ID: fmt.Sprint("offer ", i), Target: bundle, Reward: PercentOff(int32(10 + i))}
+	}
+	return offers
+}
+
+// With a limit on times, every offer gets units, and the rest are tried again after each.
+func BenchmarkOverlappingBundles(b *testing.B) {
+	cart := randomCart(DefaultMaxUnits, 1)
+	for _, maxTimes := range []int{0, 50} {
+		for _, slots := range []int{2, 3} {
+			for _, width := range []int{1, 6} {
+				b.Run(fmt.Sprintf("maxTimes=%d/slots=%d/width=%d", maxTimes, slots, width), func(b *testing.B) {
+					engine := mustCompile(b, overlappingShop(slots, width, maxTimes)...)
+					for b.Loop() {
+						mustQuote(b, engine, cart)
+					}
+				})
+			}
+		}
+	}
+}
