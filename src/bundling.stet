@@ -352,7 +352,7 @@ fn Pool.add_gifts(
   reward: Reward,
 ) -> Layout? {
   proved require @has_left([], whole, paid_slot, reward) and @has_baskets(start)
-  proved require reward.is_valid() and start.size <= (@bundle.max_times else start.size)
+  proved require start.size <= (@bundle.max_times else start.size)
   claim if result is some(layout) {
     @admits(layout) and layout.baskets.size <= (@bundle.max_times else layout.baskets.size)
   }
@@ -362,7 +362,7 @@ fn Pool.add_gifts(
     none => @leaves_no_gift([], reward)
   }
 
-  var baskets = start.filter(basket => reward.saving(basket.worth) > 0)
+  var baskets = @those_that_save(start, reward)
   held = units_in(baskets)
   paid_only = without(held, whole.paid_only, proof_only(@units))
   either = without(held, whole.either, proof_only(@units))
@@ -396,6 +396,22 @@ fn Pool.add_gifts(
 
   proof baskets_are_worth_no_more_than_all(self, baskets)
   if baskets.is_empty() { none } else { Layout { baskets } }
+}
+
+fn Pool.those_that_save(self, baskets: [Basket], reward: Reward) -> List<Basket> {
+  proved require @has_baskets(baskets) and reward.is_valid()
+  claim @has_baskets(result) and all_save(result, reward) and result.size <= baskets.size
+
+  var kept = List<Basket>()
+  for at, basket in baskets {
+    invariant every each in kept {
+      every later in at..baskets.size { are_apart(each.seats, baskets[later].seats) }
+    }
+
+    if reward.saving(basket.worth) > 0 { kept.push(basket) }
+  }
+
+  kept
 }
 
 fn units_in(baskets: [Basket]) -> Set<Size> {
