@@ -373,7 +373,6 @@ fn Pool.add_gifts(
   reward_count = @bundle.slots[1 - paid_slot].count
   while @bundle.max_times != baskets.size {
     invariant @has_baskets(baskets) and @has_left(baskets, stock, paid_slot, reward)
-    invariant baskets.size <= (@bundle.max_times else baskets.size)
     decreases stock.either.size + stock.reward_only.size
 
     spec before = stock

@@ -90,6 +90,8 @@ proof fn baskets_are_worth_no_more_than_all(pool: Pool, baskets: [Basket]) {
     })
 
     prove cost(last.seats) <= pool.cost_held_by([last])
+
+    // No unit is in both the last basket and an earlier one, so none is counted twice.
     prove every unit: Size {
       Int(is_held(unit, baskets)) == Int(is_held(unit, earlier)) + Int(is_held(unit, [last]))
     }

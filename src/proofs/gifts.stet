@@ -142,6 +142,7 @@ proof fn the_dearest_reach_most(
 
   if (from_first < first.size and price_at(units, first[from_first]) >= price)
       or (from_second < second.size and price_at(units, second[from_second]) >= price) {
+    // A unit that's left reaches the price, and those that are taken are no cheaper.
     prove every unit in first[..from_first] { price_at(units, unit) >= price }
     prove every unit in second[..from_second] { price_at(units, unit) >= price }
   } else {
