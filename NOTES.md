@@ -27,7 +27,7 @@
 - A unit in a bundle can still get offers that aren't bundles, and a unit that costs nothing can still fill a slot.
 - If two units could each be a bundle's paid item or its reward, the cheaper one is the reward, even if others in that bundle have to change slots for it.
 - An offer saves at least as much as taking its dearest bundle again and again, and a "buy X, get Y" offer at least as much as taking its best one. Rounding can cost a cent for each bundle.
-- Where two "buy X, get Y" bundles are equally good, the dearest units pay, unless the offer saves more by paying with the cheapest and by rewarding a unit that fits both slots before another of its price.
+- Where two "buy X, get Y" bundles are equally good, the dearest units pay, unless the offer saves more by paying with the cheapest and by rewarding a unit that fits both slots before another of its price. No other way of breaking such ties is tried.
 - An amount off doesn't have to mix dear and cheap units to save more. "$5 off two teas" saves $7 on two at $10 and two at $1, where mixed pairs would save $10.
 - A threshold counts the rewarded units too, unless its selector leaves them out.
 - Coupons ignore case and surrounding spaces, count once however often they're typed, and may unlock several offers. SKUs, tags, groups and ids have to match exactly.

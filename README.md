@@ -75,7 +75,7 @@ func main() {
 - **It names its rivals,** which are all the used offers of its own or a higher priority that it can't be combined with, in the order of use. A near offer may have some, since "$15 off $100" can replace "$5 off $50". But it isn't near if one of them saved at least its ceiling, which is the lesser of its saving limit and, unless it's a bundle, its amount off. **A named rival may still win** once the shopper has added what's missing.
 - **A cart may have 10,000 units,** unless you set another limit with `CompileWithLimit`.
 
-With 60 offers, a quote takes 0.2 to 0.5 ms for 30 units. For 10,000 it takes 100 to 600 ms. If all 60 are overlapping bundles of one priority, that's up to 1.5 seconds with two slots each, and **up to two seconds with three.** It's three to four seconds if each also has a `MaxTimes` that leaves units for all the rest. `go test -bench . ./promotions` measures these. A single bundle with thousands of overlapping places, some of which only qualify, can take over a second by itself.
+With 60 offers, a quote takes 0.2 to 0.5 ms for 30 units. For 10,000 it takes 100 to 600 ms. If all 60 are overlapping bundles of one priority, that's up to 1.5 seconds with two slots each, and **up to two seconds with three.** It's three to four seconds if each also has a `MaxTimes` that leaves units for all the rest. In go/, `go test -bench . ./promotions` measures these. A single bundle with thousands of overlapping places, some of which only qualify, can take over a second by itself.
 
 ### Which bundles can miss a saving
 
@@ -115,7 +115,7 @@ These hold for every quote that the Stet library returns, whatever the offers an
 
 ### Where the proofs stop
 
-- They don't say which units a bundle takes, or which slot each goes in. Unless it's "buy X, get Y", nor do they say how many bundles are made beyond the first, and "no saving" is proved to mean that some way of filling the bundle saves nothing, but not that every way does, and for some bundles another way would (see above).
+- They don't say which units a bundle takes, or which slot each goes in. For a bundle that isn't "buy X, get Y", they also don't say how many are made beyond the first. There "no saving" is proved to mean that some way of filling it saves nothing, but not that every way does, and another way sometimes would (see above).
 - They show that an offer really lacked units, but not which slot or how many, or that an offer named as taking units went first and took them from the slot that's short. Nor do they show that every reason other than a rival is listed, or that an offer which should be near is.
 - Two coupons count as the same if `unicode.name_key` says so.
 - They assume that Stet's own libraries do what their authors claim, and that the library calls which the claims make, such as that one, return.
