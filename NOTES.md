@@ -1,7 +1,7 @@
 # Notes
 
 ## Open questions
-- **Should a bundle's amount off count toward its ceiling if it has `MaxTimes`?** Here it never does, as the owner asked. So "$5 off a tea set, once" is still near beside an exclusive sale that saved $27, though it could never save more than $5.
+- **May a best-price quote give an offer a limit that isn't one of its settings?** Here it may, if that's cheaper. Beside other offers, one can be used more often than it would be alone, as when a sale makes it take longer to reach its saving limit. Without such limits, allowing it a use fewer could lower the total, and a coupon that saves nothing alone could raise it. "Certain" still only covers the settings.
 
 ## What must always hold
 1. No unit fills two bundles.
@@ -16,9 +16,14 @@
 10. No offers and no cart make the library panic or hang.
 11. Short of its limits, a two-slot "buy X, get Y" offer never misses a bundle that would save the shopper something.
 12. A near offer names every used rival of its priority, and none of them has already saved as much as its ceiling.
+13. The best price is never above the ordinary total, and typing one more coupon never raises it, whether or not it's certain.
+14. A best-price quote keeps the rules above, with holding back counted as a limit, and no firm offer is held back.
+15. Nothing is held back needlessly: releasing any one offer would raise the total, by just what the quote says. If the ordinary quote is as cheap, it's the answer.
+16. A best-price quote is certain if the settings make at most 2,000 combinations, and is only certain if none is cheaper. Either way, leaving out one more offer, or allowing one a use fewer, wouldn't lower the total.
+17. The offers that are held back never depend on the order of lines, offers or coupons, or on how fast the machine is.
 
 ## Other rules that a user would notice
-- Priorities win over the lowest total, and there's no search for the cheapest mix of offers. An offer can shut out others that would have saved more, and entering an exclusive coupon can raise the total.
+- In an ordinary quote, priorities win over the lowest total, and there's no search for the cheapest mix of offers. An offer can shut out others that would have saved more, and entering an exclusive coupon can raise the total.
 - A threshold, and the spend that's missing, count prices after the offers of higher priority and before all others. Under a 10% sale, a shopper who lacks $55 and adds a $55 item still lacks $5.50.
 - A free item's discount is spread over its bundle, so the item still has a price, and a later sale may discount it again.
 - A percentage is rounded once for each discount, and half a cent goes to the shopper.
@@ -32,8 +37,11 @@
 - A threshold counts the rewarded units too, unless its selector leaves them out.
 - Coupons ignore case and surrounding spaces, count once however often they're typed, and may unlock several offers. SKUs, tags, groups and ids have to match exactly.
 - An offer is near if it only lacked items or spend when it was ruled out, and the cart already has a usable unit for it, some spend toward it, or its coupon. A rival that's used later only changes that by saving at least the offer's ceiling.
+- A bundle's ceiling is at most its amount off times its limit on uses, if it has both.
+- A held-back offer that isn't used has that as its first reason, then its rivals, and no others. It's never near.
+- A best-price quote refuses more than 100 units, or more than four different codes that the shop's offers have, even offers that have ended. A cart that the ordinary quote refuses is reported as a bad cart, whatever its size.
 - An offer's conditions are listed first, then its rivals, and then what it lacks in units.
 - Reasons other than rivals describe the moment at which an offer was ruled out. After what's missing is added, another offer may still go first and take its units, lower the spend or shut it out.
-- One invalid offer stops the whole list from compiling, and so does excluding an id that isn't in the list.
+- One invalid offer stops the whole list from compiling, and so does excluding an id that isn't in the list. A firm offer with a coupon is invalid.
 - A line with a quantity of zero is ignored. A cart is refused if a price or a quantity is negative, or if its subtotal doesn't fit in 64 bits.
 - From Go, a cart with no time is refused, and so is a time outside the years 1 to 10000 or text that isn't UTF-8. In a typed coupon, such bytes just become U+FFFD. Times are rounded down to the microsecond.
