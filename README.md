@@ -72,7 +72,7 @@ func main() {
 - **A "buy X, get Y" bundle goes by its reward instead.** That's any bundle with two slots, one of which only qualifies. Its best bundle is the one whose rewarded units cost the most, given that of two units that could trade places the cheaper is the reward. In a tie, it's the one with fewer units that could be a reward. The offer takes that again and again, unless another way that it tries, such as the dearest units, saves more.
 - **A discount is spread over all of its units** in proportion to their prices, so a free item's discount is shared by its whole bundle.
 - **A skipped offer lists its reasons.** Show shoppers the ones that are `IsNear`, since the rest include offers that are secret or haven't started.
-- **It names its rivals,** which are all the used offers of its own or a higher priority that it can't be combined with, in the order of use. A near offer may have some, since "$15 off $100" can replace "$5 off $50". But it isn't near if one of them saved at least its ceiling, which is the lesser of its saving limit and, unless it's a bundle, its amount off. **A named rival may still win** once the shopper has added what's missing.
+- **It names its rivals,** which are all the used offers of its own or a higher priority that it can't be combined with, in the order of use. A near offer may have some, since "$15 off $100" can replace "$5 off $50". But it isn't near if one of them saved at least its ceiling, which is the lesser of its saving limit and its amount off. A bundle's amount off is multiplied by its `MaxTimes`, and doesn't count without one. **A named rival may still win** once the shopper has added what's missing.
 - **A cart may have 10,000 units,** unless you set another limit with `CompileWithLimit`.
 
 With 60 offers, a quote takes 0.2 to 0.5 ms for 30 units. For 10,000 it takes 100 to 600 ms. If all 60 are overlapping bundles of one priority, that's up to 1.5 seconds with two slots each, and **up to two seconds with three.** It's three to four seconds if each also has a `MaxTimes` that leaves units for all the rest. In go/, `go test -bench . ./promotions` measures these. A single bundle with thousands of overlapping places, some of which only qualify, can take over a second by itself.

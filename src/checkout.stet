@@ -189,8 +189,11 @@ pub spec fn Checkout.might_win(self, offer: Offer, used: [UsedOffer]) -> Bool {
     if @yields_to(offer, rival.offer) {
       not @is_above(offer.priority, rival.offer)
         and (if offer.max_saving is some(most) { rival.saving < most })
-        and if offer.target is :items(_) and offer.reward is :amount_off(amount) {
-          rival.saving < amount
+        and if offer.reward is :amount_off(amount) {
+          match offer.target {
+            :items(_) => rival.saving < amount
+            :bundles(bundle) => if bundle.max_times is some(most) { rival.saving < amount * most }
+          }
         }
     }
   }

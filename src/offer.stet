@@ -29,11 +29,22 @@ pub fn Offer.is_bundle(self) -> Bool { @target is :bundles(_) }
 
 // Returns the most that the offer could save on any cart, if its terms set such a limit.
 pub fn Offer.ceiling(self) -> Int? {
-  if @reward is :amount_off(amount) and not @is_bundle() {
-    return min(amount, @max_saving else amount)
+  // A product that doesn't fit is more than any cart costs, so it limits nothing.
+  if @reward is :amount_off(amount)
+      and @max_times() is some(times)
+      and amount.checked_mul(times) is some(most) {
+    return min(most, @max_saving else most)
   }
 
   @max_saving
+}
+
+// Returns the most times that one cart gets the offer, if there's a limit.
+fn Offer.max_times(self) -> Int? {
+  match @target {
+    :items(_) => 1
+    :bundles(bundle) => bundle.max_times
+  }
 }
 
 pub fn Offer.conflicts_with(self, other: Offer) -> Bool {

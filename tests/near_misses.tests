@@ -2,6 +2,7 @@ import /promotions { Quote, compile }
 import /src/cart { Cart, Line }
 import /src/explanation { Gap, SkippedOffer }
 import /src/offer { Bundle, Offer, Threshold }
+import /src/selector { Selector }
 import ./shop {
   cart_of, deal, everything, mug, mugs, quote_for, reasons, sale, slot, spend_and_save, tea, teas,
 }
@@ -102,6 +103,18 @@ test "a bundle's amount off isn't the most that it can save, but its limit is" {
 
   limited = Offer { ..tea_set, max_saving: 500 }
   expect not has_near_miss(quote_for([big_sale, limited], [coat, mug(900)]))
+}
+
+test "a bundle's amount off times its limit on uses is the most that it can save" {
+  (max_times, is_near): (Int?, Bool) =
+    each((5, false), (6, true), (none, true), (Int.max_value(), true))
+  slots = [slot(Selector { skus: ["coat"] }), slot(Selector { skus: ["scarf"] })]
+  offer = deal("with a scarf", Bundle { slots, max_times }, :amount_off(500))
+  quote = quote_for([big_sale, offer], [coat])
+  expect quote.total == 6300 and has_near_miss(quote) == is_near
+  expect reasons(quote, offer.id)
+    == [:conflicts_with("30%"), :needs_units(Gap { slot: 1, count: 1 })]
+  expect not has_near_miss(quote_for([big_sale, Offer { ..offer, max_saving: 2700 }], [coat]))
 }
 
 test "rivals are named in the order of use, and their savings aren't added up" {

@@ -26,14 +26,14 @@ test "an offer applies whenever it can, the best goes first, and every reason is
     == cart.coupons.filter(typed => not offers.any(offer => unlocks(typed, offer)))
 }
 
-// A bundle's amount off depends on how many are bought, so those are left out.
+// With no limit on uses, a bundle's amount off depends on how many are bought, so it's left out.
 test "with enough in the cart, a near offer saves more than any rival of its priority did" (
   seed: u64,
 ) {
   plenty = Product.all.map(product => Line {
     ..DrawnLine { product, price: 0, quantity: 0 }.line(),
     price: 1_000_000_000,
-    quantity: 6,
+    quantity: 18,  // This fills the largest bundle three times.
   })
 
   for nudge in 0..10 {
@@ -41,7 +41,8 @@ test "with enough in the cart, a near offer saves more than any rival of its pri
     quote = compile(offers).quote(cart)
     for offer in offers {
       if not quote.skipped.any(each => each.offer == offer.id and each.is_near) { continue }
-      if offer.is_bundle() and offer.reward is :amount_off(_) { continue }
+      is_unlimited = offer.target is :bundles(bundle) and bundle.max_times is none
+      if is_unlimited and offer.reward is :amount_off(_) { continue }
       alone = compile([Offer { ..offer, excludes: [] }]).quote(Cart { ..cart, lines: plenty })
       for rival in offers.filter(
         other => other.priority >= offer.priority and are_rivals(offer, other)
@@ -88,6 +89,12 @@ fn add_rival(edit skipped: SkippedOffer, offer: Offer, rival: Offer, saving: Int
   var ceilings = List<Int>()
   if offer.max_saving is some(most) { ceilings.push(most) }
   if offer.reward is :amount_off(amount) and not offer.is_bundle() { ceilings.push(amount) }
+  if offer.reward is :amount_off(amount)
+      and offer.target is :bundles(bundle)
+      and bundle.max_times is some(times) {
+    ceilings.push(amount * times)
+  }
+
   if ceilings.min() is some(ceiling) and saving >= ceiling { skipped.is_near = false }
 }
 
