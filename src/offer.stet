@@ -23,6 +23,8 @@ pub data Offer {
   group: Text? = none,            // It combines with no other offer of this group.
   excludes: List<Text> = [],      // It combines with none of the offers that have these ids.
   full_price_only: Bool = false,  // It leaves out units that are already discounted or bundled.
+
+  is_firm: Bool = false,  // A best-price quote never holds it back.
 }
 
 pub fn Offer.is_bundle(self) -> Bool { @target is :bundles(_) }
@@ -165,6 +167,7 @@ pub table Fault     | message: Str {
   unknown_exclusion | "it excludes an offer that doesn't exist"
   invalid_slot      | "a slot's count is less than 1"
   nothing_rewarded  | "its bundle has no slot for the reward to be on"
+  firm_coupon       | "it's firm and has a coupon, so typing that could raise the best price"
 }
 
 pub data OfferError { offer: Text, fault: Fault }
@@ -196,6 +199,7 @@ pub fn Offer.fault(self) -> Fault? {
   if allows_nothing(@max_saving) { return :invalid_limit }
   if @starts is some(starts) and @ends is some(ends) and ends <= starts { return :invalid_dates }
   if @coupon is some(code) and unicode.trim(code).is_empty() { return :blank_coupon }
+  if @is_firm and @coupon is not none { return :firm_coupon }
   if @threshold is some(threshold) {
     if threshold.amount < 0 { return :invalid_threshold }
     if threshold.items.is_empty() { return :empty_selector }

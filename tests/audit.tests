@@ -125,6 +125,12 @@ test "splitting lines, and reordering them or the offers, changes nothing" (seed
   expect Quote { ..other, units: [] } == Quote { ..quote, units: [] }
 }
 
+test "an ordinary quote ignores which offers are firm" (seed: u64) {
+  Visit { offers, cart } = Visit(seed)
+  firm = offers.map(offer => Offer { ..offer, is_firm: offer.coupon is none })
+  expect compile(firm).quote(cart) == compile(offers).quote(cart)
+}
+
 // Without this, a change to the drawing could leave the other tests with nothing to audit.
 test "the drawn shops use every kind of offer, and give every kind of reason" {
   var used = List<Offer>(), reasons = List<Reason>()

@@ -38,6 +38,11 @@ test "a condition that makes no sense is refused" {
   expect fault_of(Offer { ..valid, threshold: on_nothing }) == :empty_selector
 }
 
+test "a firm offer can't have a coupon" {
+  expect fault_of(Offer { ..valid, is_firm: true }) is none
+  expect fault_of(Offer { ..valid, is_firm: true, coupon: "A" }) == :firm_coupon
+}
+
 test "an offer can only exclude one that exists" {
   expect fault_of(Offer { ..valid, excludes: ["missing"] }) == :unknown_exclusion
 }

@@ -135,6 +135,7 @@ func (e *encoder) offer(o Offer, out *C.promotions_Offer) {
 		group:           e.optionalText(o.Group),
 		excludes:        e.texts(o.Excludes),
 		full_price_only: C.bool(o.FullPriceOnly),
+		is_firm:         C.bool(o.Firm),
 	}
 	out.reward.kind = C.uint8_t(o.Reward.kind)
 	*member[int64](&out.reward.anon0) = o.Reward.value

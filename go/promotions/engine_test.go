@@ -132,6 +132,7 @@ func TestInvalidOffersAreRefused(t *testing.T) {
 	for detail, offer := range map[string]Offer{
 		`offer "unset": its reward`:    {ID: "unset", Target: teas},
 		`offer "too much": its reward`: {ID: "too much", Target: teas, Reward: PercentOff(101)},
+		"it's firm and has a coupon":   {ID: "a", Target: teas, Reward: AmountOff(1), Coupon: "A", Firm: true},
 		"it has no target":             {ID: "a", Reward: AmountOff(1)},
 		"isn't UTF-8":                  {ID: "\xff", Target: teas, Reward: AmountOff(1)},
 		"is out of range":              {ID: "a", Target: teas, Reward: AmountOff(1), Ends: time.Unix(1<<60, 0)},

@@ -26,6 +26,8 @@ type Offer struct {
 	Group         string   // It combines with no other offer of this group.
 	Excludes      []string // It combines with none of the offers that have these IDs.
 	FullPriceOnly bool     // It leaves out units that are already discounted or bundled.
+
+	Firm bool // A best-price quote never holds it back. It can't have a Coupon.
 }
 
 // A Target is a [Selector], to reward all of its units together, or a
