@@ -10,6 +10,7 @@ import ./src/cart {
 import ./src/checkout { Checkout, are_tallies, no_harm_is_done }
 import ./src/conditions { Shopper }
 import ./src/explanation { SkippedOffer, UsedOffer }
+import ./src/holding { Hold, explain_holds }
 import ./src/ledger {
   Discount, Unit, no_unit_is_bundled_twice, only_bundled_units_are_marked, prices_are_in_range,
   prices_follow_shares, shares_add_up,
@@ -124,6 +125,12 @@ export fn Engine.quote(self, cart: Cart) -> Quote fails CartError {
     skipped,
     unknown_coupons: cart.coupons.filter(code => not @rulebook.has_coupon(code)),
   }
+}
+
+// Prices the cart as though the shop had set these limits.
+fn Engine.quote_holding(self, cart: Cart, holds: [Hold]) -> Quote fails CartError {
+  quote = Engine { rulebook: @rulebook.holding(holds), max_units: @max_units }.quote(cart)
+  Quote { ..quote, skipped: explain_holds(quote.skipped, quote.used, holds, @rulebook.rules) }
 }
 
 export fn offer_error_message(error: OfferError) -> Text { error.text() }

@@ -128,6 +128,7 @@ pub spec fn Checkout.is_true(self, reason: Reason, offer: Offer, discounts: [Dis
     :units_taken_by(id) =>
       took_a_unit(id, offer, @goods, discounts) and @ran_short(offer, discounts)
     :no_saving => @came_to_nothing(offer, discounts)
+    :held_back => false  // A checkout's offers are the ones that are left, with their new limits.
   }
 }
 

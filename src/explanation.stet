@@ -32,6 +32,7 @@ pub type Reason =
   | needs_units(Gap)
   | units_taken_by(Text)  // This offer used units that would have fit a slot that's short.
   | no_saving             // The units already cost no more than the offer would make them.
+  | held_back             // A best-price quote left it out, or limited it and then didn't use it.
 
 // A slot is short of this many units. An offer that isn't a bundle has just slot 0.
 pub data Gap { slot: Size, count: Int }
@@ -40,7 +41,7 @@ pub fn Reason.is_mended_by_buying(self) -> Bool {
   match self {
     :needs_spend(_) | :needs_units(_) | :units_taken_by(_) => true
     :not_started | :ended | :needs_customer_tag(_) | :needs_coupon => false
-    :conflicts_with(_) | :no_saving => false
+    :conflicts_with(_) | :no_saving | :held_back => false
   }
 }
 

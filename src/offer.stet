@@ -49,6 +49,17 @@ fn Offer.max_times(self) -> Int? {
   }
 }
 
+// Returns the offer as though the shop had also limited it to this many uses.
+pub fn Offer.limited_to(self, uses: Int) -> Offer {
+  proved require uses >= 1
+
+  :bundles(bundle) = @target else return self
+  Offer {
+    ..self,
+    target: :bundles(Bundle { ..bundle, max_times: min(uses, bundle.max_times else uses) }),
+  }
+}
+
 pub fn Offer.conflicts_with(self, other: Offer) -> Bool {
   claim result == (@id != other.id and not @combines_with(other))
 

@@ -2,6 +2,7 @@
 
 import ./cart { are_units_of }
 import ./conditions { coupon_key, key_of }
+import ./holding { Hold, allowance }
 import ./ledger { Unit, prices_are_in_range }
 import ./offer { Offer, OfferError }
 import ./selector { Matches, Selector, SelectorId, SelectorIndex }
@@ -15,6 +16,12 @@ pub data Rule {
 
   // The ids of the offers that it can't be combined with, and whose priority is at least its own.
   rivals: Set<Text>,
+}
+
+pub fn Rule.limited_to(self, uses: Int) -> Rule {
+  proved require uses >= 1
+
+  Rule { ..self, offer: @offer.limited_to(uses) }
 }
 
 // The rule says what its offer says, given the index's selectors and all of the shop's offers.
@@ -105,6 +112,19 @@ pub fn Rulebook.new(offers: [Offer]) -> Rulebook fails OfferError {
   prove rules.map(rule => rule.offer) == sorted
   coupon_keys = Set.of(rules.filter_map(rule => rule.coupon_key))
   Rulebook { rules, selectors, coupon_keys }
+}
+
+// Returns the rulebook as though the shop had set these limits. It still knows every coupon.
+pub fn Rulebook.holding(self, holds: [Hold]) -> Rulebook {
+  var rules = List<Rule>()
+  for rule in @rules {
+    match allowance(holds, rule.offer.id) {
+      none => rules.push(rule)
+      some(uses) => if uses > 0 { rules.push(rule.limited_to(uses)) }
+    }
+  }
+
+  Rulebook { ..self, rules }
 }
 
 // Returns the position just past the rules that have the same priority as this one.
