@@ -89,6 +89,22 @@ pub fn Visit.new(seed: u64) -> Visit {
   Visit { offers, cart }
 }
 
+// A visit in which most offers could apply, so that there's a lot to choose among. Some are firm.
+pub fn Visit.busy(seed: u64) -> Visit {
+  var rng = random.new(~seed), visit = Visit(seed)
+  visit.cart.lines += List.filled_by(2, _ => draw_line(edit rng))
+  for edit offer in visit.offers {
+    if rng.below(4) > 0 {
+      offer = Offer { ..offer, starts: none, ends: none, customer_tag: none }
+    }
+
+    if rng.below(5) == 0 { offer.coupon = pick(edit rng, names) }
+    offer.is_firm = offer.coupon is none and rng.below(6) == 0
+  }
+
+  visit
+}
+
 pub fn draw_line(edit rng: Rng) -> Line {
   DrawnLine {
     product: pick(edit rng, Product.all),

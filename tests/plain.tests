@@ -1,6 +1,7 @@
 // Slow and obvious versions of the rules, which share no code with the library.
 
 import /src/cart { Line }
+import /src/holding { Hold }
 import /src/offer { Bundle, Offer, Reward, Slot }
 import /src/selector { Selector }
 
@@ -94,4 +95,19 @@ pub fn unfilled(slots: [Slot], units: [Line]) -> Int {
   })
 
   shortfalls.max() else 0
+}
+
+// Returns the offers as the shop would write them, if it had set these limits itself.
+pub fn with_holds(offers: [Offer], holds: [Hold]) -> List<Offer> {
+  left_out = holds.filter(hold => hold.uses == 0).map(hold => hold.offer)
+  var kept = offers.filter(offer => not left_out.has(offer.id))
+  for edit offer in kept {
+    offer.excludes.retain(id => not left_out.has(id))
+    hold = holds.first_where(each => each.offer == offer.id) else continue
+    if edit offer.target is :bundles(bundle) {
+      bundle.max_times = min(hold.uses, bundle.max_times else hold.uses)
+    }
+  }
+
+  kept
 }

@@ -1,0 +1,97 @@
+// Works out what one cart would cost under many choices of limits. A trial takes offers in the same
+// order as pricing does, but explains nothing, and ignores the offers that the cart could never
+// get.
+
+import ./cart { Line, open_ledger, worth }
+import ./conditions { Shopper, spend_toward, unmet_conditions }
+import ./holding { Hold }
+import ./ledger { Cents, Ledger, Unit }
+import ./plan { Attempt, attempt }
+import ./rulebook { Rule, Rulebook }
+import ./selector { Matches }
+import ./terms { goods_of }
+
+// The uses that each of the trials' rules is allowed, or none for one that isn't held back.
+pub type Limits = List<Size?>
+
+// `times` has how often each rule was used.
+pub data Trial { limits: Limits, total: Cents, times: List<Size> }
+
+pub type Trials {
+  pub readonly rules: List<Rule>,  // These are in the rulebook's order.
+  matches: Matches,
+  opened: Ledger,
+}
+
+pub fn Trials.new(rulebook: Rulebook, lines: [Line], shopper: Shopper) -> Trials {
+  matches = rulebook.selectors.matches(lines)
+  opened = open_ledger(lines)
+  rules = rulebook.rules.filter(rule => is_in_play(rule, shopper, opened, matches))
+  Trials { rules, matches, opened }
+}
+
+// Other offers only ever lower the spend and take units. But one that saves nothing at list prices
+// is in play, since it may save something once its dearest units are gone.
+fn is_in_play(rule: Rule, shopper: Shopper, opened: Ledger, matches: Matches) -> Bool {
+  spend = spend_toward(rule, opened.units, matches)
+  spec checkout = shopper.checkout([], goods_of(opened.units, matches.lines))
+  unmet_conditions(rule, shopper, spend, proof_only(checkout), proof_only(opened.discounts))
+      .is_empty()
+    and attempt(rule, opened.units, matches) is :planned(_)
+}
+
+pub fn Trials.holds(self, limits: Limits) -> List<Hold> {
+  var holds = List<Hold>()
+  for at, limit in limits {
+    if limit is some(uses) { holds.push(Hold { offer: @rules[at].offer.id, uses }) }
+  }
+
+  holds
+}
+
+pub fn Trials.run(edit self, take limits: Limits) -> Trial {
+  var ledger = copy @opened, times: List<Size> = List.filled(@rules.size, 0)
+  var later: List<Size> = List.filled_by(@rules.size, at => at)
+  later.retain(at => limits[at] != 0)
+  while later.first() is some(first) {
+    priority = @rules[first].offer.priority
+    var waiting = later.filter(at => {
+      @rules[at].offer.priority == priority and @meets_threshold(at, ledger.units)
+    })
+
+    later.retain(at => @rules[at].offer.priority != priority)
+    while @choose(edit waiting, limits, ledger.units) is some(winner) {
+      rule = @limited(winner, limits[winner])
+      :planned(plan) = attempt(rule, ledger.units, @matches) else panic("it saves something")
+      times[winner] = plan.apply(rule.offer, edit ledger, @matches.lines).times
+      waiting.retain(at => at != winner and not @rules[at].rivals.has(rule.offer.id))
+      later.retain(at => not @rules[at].rivals.has(rule.offer.id))
+    }
+  }
+
+  Trial { limits, total: ledger.units.sum(unit => unit.price), times }
+}
+
+fn Trials.meets_threshold(self, at: Size, units: [Unit]) -> Bool {
+  spend_toward(@rules[at], units, @matches) >= (@rules[at].offer.threshold?.amount else 0)
+}
+
+// Returns the waiting rule that would save the most, and drops those that would save nothing.
+fn Trials.choose(edit self, edit waiting: List<Size>, limits: Limits, units: [Unit]) -> Size? {
+  var best: Size? = none, most = 0
+  for at in replace(edit waiting, []) {
+    saving = @saving(at, limits[at], units)
+    if saving > 0 { waiting.push(at) }
+    if saving > most { (best, most) = (at, saving) }
+  }
+
+  best
+}
+
+fn Trials.saving(edit self, at: Size, limit: Size?, units: [Unit]) -> Int {
+  if attempt(@limited(at, limit), units, @matches) is :planned(plan) { plan.saving } else { 0 }
+}
+
+fn Trials.limited(self, at: Size, limit: Size?) -> Rule {
+  if limit is some(uses) { @rules[at].limited_to(uses) } else { @rules[at] }
+}

@@ -1,0 +1,19 @@
+import random
+import /promotions { compile }
+import /tests/drawn { Visit }
+import /tests/plain { with_holds }
+
+test "a trial costs what an ordinary quote would, if the shop had set its limits" (seed: u64) {
+  Visit { offers, cart } = Visit.busy(seed)
+  var rng = random.new(seed)
+  var trials =
+    Trials(Rulebook(offers), cart.lines.sorted().filter(line => line.quantity > 0), Shopper(cart))
+  for _ in 0..20 {
+    limits: Limits = trials.rules.map(_ => if rng.below(3) == 0 { rng.below(4) } else { none })
+    trial = trials.run(limits)
+    quote = compile(with_holds(offers, trials.holds(limits))).quote(cart)
+    expect trial.total == quote.total
+    expect trial.times
+      == trials.rules.map(rule => quote.discounts.count(each => each.offer == rule.offer.id))
+  }
+}
