@@ -10,7 +10,7 @@ import ./src/cart {
 import ./src/checkout { Checkout, are_tallies, no_harm_is_done }
 import ./src/conditions { Shopper }
 import ./src/explanation { SkippedOffer, UsedOffer }
-import ./src/holding { Hold, explain_holds }
+import ./src/holding { HeldOffer, Hold, explain_holds, holds_of, weigh }
 import ./src/ledger {
   Discount, Unit, no_unit_is_bundled_twice, only_bundled_units_are_marked, prices_are_in_range,
   prices_follow_shares, shares_add_up,
@@ -18,10 +18,19 @@ import ./src/ledger {
 import ./src/offer { Offer, OfferError }
 import ./src/pricing { price }
 import ./src/rulebook { Rulebook, are_valid }
+import ./src/search { propose }
 import ./src/terms { goods_of }
+import ./src/trials { Trials }
 
 // A quote lists every unit, so without a limit a shopper could fill the memory with one quantity.
 export const default_max_units = 10_000
+
+// A best-price quote prices its cart many times, and one more coupon can double that.
+export const max_best_units = 100
+export const max_best_coupons = 4
+
+// It's certain if the offers' settings make no more combinations than this.
+const max_combinations = 2000
 
 // A shop's offers, ready to price carts. Pricing never changes it, so threads can share one.
 pub type Engine { rulebook: Rulebook, max_units: Int }
@@ -34,6 +43,25 @@ pub data Quote {
   used: List<UsedOffer>,
   skipped: List<SkippedOffer>,
   unknown_coupons: List<Text>,  // The cart's codes that no offer has, as they were typed.
+}
+
+pub data BestQuote {
+  quote: Quote,
+  held_back: List<HeldOffer>,  // These are sorted by id.
+  is_certain: Bool,            // No combination of the offers' settings is cheaper.
+}
+
+// After `too_many_units` or `too_many_coupons`, the cart can still have an ordinary quote.
+pub type BestQuoteError = bad_cart(CartError) | too_many_units | too_many_coupons
+
+BestQuoteError is Shown {
+  fn text(self) -> Text {
+    match self {
+      :bad_cart(error) => error.text()
+      :too_many_units => "the cart has more than {max_best_units} units"
+      :too_many_coupons => "the cart has more than {max_best_coupons} of the shop's coupons"
+    }
+  }
 }
 
 export fn compile(offers: [Offer], max_units: Int = default_max_units) -> Engine fails OfferError {
@@ -127,6 +155,20 @@ export fn Engine.quote(self, cart: Cart) -> Quote fails CartError {
   }
 }
 
+// Like `quote`, but holds offers back where that makes the cart cheaper.
+export fn Engine.best_quote(self, cart: Cart) -> BestQuote fails BestQuoteError {
+  check_lines(cart.lines, @max_units) catch e { fail :bad_cart(e) }
+  if cart.lines.sum(line => i128(line.quantity)) > max_best_units { fail :too_many_units }
+  if @rulebook.count_coupons(cart.coupons) > max_best_coupons { fail :too_many_coupons }
+
+  sorted = lines_to_price(cart.lines)
+  shopper = Shopper(cart)
+  proposal = propose(Trials(@rulebook, sorted, shopper), max_combinations)
+  held_back = weigh(proposal.holds, @rulebook, sorted, shopper)
+  quote = @quote_holding(cart, holds_of(held_back)) catch e { fail :bad_cart(e) }
+  BestQuote { quote, held_back, is_certain: proposal.is_certain }
+}
+
 // Prices the cart as though the shop had set these limits.
 fn Engine.quote_holding(self, cart: Cart, holds: [Hold]) -> Quote fails CartError {
   quote = Engine { rulebook: @rulebook.holding(holds), max_units: @max_units }.quote(cart)
@@ -136,6 +178,8 @@ fn Engine.quote_holding(self, cart: Cart, holds: [Hold]) -> Quote fails CartErro
 export fn offer_error_message(error: OfferError) -> Text { error.text() }
 
 export fn cart_error_message(error: CartError) -> Text { error.text() }
+
+export fn best_quote_error_message(error: BestQuoteError) -> Text { error.text() }
 
 pub proof fn order_never_changes_the_total(engine: Engine, a: Cart, b: Cart) {
   require is_permutation(a.lines, b.lines)

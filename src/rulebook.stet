@@ -145,6 +145,11 @@ pub fn Rulebook.tier_end(self, start: Size) -> Size {
 
 pub fn Rulebook.has_coupon(self, code: Str) -> Bool { @coupon_keys.has(coupon_key(code)) }
 
+// Returns how many different coupons of the shop's are among these codes.
+pub fn Rulebook.count_coupons(self, codes: [Text]) -> Int {
+  Set.of(codes.map(code => coupon_key(code))).count(key => @coupon_keys.has(key))
+}
+
 // No offer has a fault, each has an id of its own, and each one that's excluded exists.
 pub spec fn are_valid(offers: [Offer]) -> Bool {
   offers.all_distinct(offer => offer.id) and every offer in offers {

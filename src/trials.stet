@@ -17,6 +17,13 @@ pub type Limits = List<Size?>
 // `times` has how often each rule was used.
 pub data Trial { limits: Limits, total: Cents, times: List<Size> }
 
+// A tie goes to the one that holds back fewer offers, and then to the one with no uses to spare.
+pub fn Trial.beats(self, other: Trial) -> Bool { @rank() < other.rank() }
+
+fn Trial.rank(self) -> (Int, Int, i128) {
+  (@total, @limits.count(limit => limit is not none), @limits.sum(limit => i128(limit else 0)))
+}
+
 pub type Trials {
   pub readonly rules: List<Rule>,  // These are in the rulebook's order.
   matches: Matches,

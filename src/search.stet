@@ -1,0 +1,83 @@
+// Searches for the offers to hold back, so that a cart costs the least.
+
+import ./holding { Hold }
+import ./trials { Limits, Trial, Trials }
+
+pub data Proposal { holds: List<Hold>, is_certain: Bool }
+
+// `times_alone` has how often each of the trials' rules would be used as the only offer.
+type Search { trials: Trials, times_alone: List<Size>, max_combinations: Int }
+
+// If the offers' settings make no more than `max_combinations`, all of them are tried.
+pub fn propose(take trials: Trials, max_combinations: Int) -> Proposal {
+  nothing_held: Limits = List.filled(trials.rules.size, none)
+  all_left_out: Limits = List.filled(trials.rules.size, 0)
+  times_alone = List.filled_by(
+    trials.rules.size,
+    at => trials.run(with_limit(all_left_out, at, none)).times[at],
+  )
+
+  var search = Search { trials, times_alone, max_combinations }
+  best = search.best_from(nothing_held)
+  Proposal {
+    holds: search.trials.holds(best.limits),
+    is_certain: search.combinations(nothing_held) is not none,
+  }
+}
+
+// Returns the best trial that's found by adding limits to these.
+fn Search.best_from(edit self, base: Limits) -> Trial {
+  var best = @trials.run(base)
+  if @combinations(base) is some(all) {
+    for limits in take all { @consider(limits, edit best) }
+  }
+
+  loop {
+    before = copy best
+    for at in 0..base.size {
+      if @may_hold(at, base) { @adjust(at, edit best) }
+    }
+
+    if not best.beats(before) { return best }
+  }
+}
+
+fn Search.may_hold(self, at: Size, base: Limits) -> Bool {
+  base[at] is none and not @trials.rules[at].offer.is_firm
+}
+
+// Returns every combination of the offers' settings, or none if there are too many.
+fn Search.combinations(self, base: Limits) -> List<Limits>? {
+  var all: List<Limits> = [base]
+  for at, times in @times_alone {
+    if not @may_hold(at, base) { continue }
+    if all.size * (times + 1) > @max_combinations { return none }
+    all += all.flat_map(limits => List.filled_by(times, uses => with_limit(limits, at, uses)))
+  }
+
+  all
+}
+
+// Tries releasing one offer, and allowing it fewer uses. Beside others it may be used more often
+// than it would be alone, so these limits needn't be among its settings.
+fn Search.adjust(edit self, at: Size, edit best: Trial) {
+  start = best
+  if start.limits[at] is not none { @consider(with_limit(start.limits, at, none), edit best) }
+  for uses in 0..start.times[at] { @consider(with_limit(start.limits, at, uses), edit best) }
+
+  // Even a limit that the offer doesn't reach can change which units its bundles take.
+  allowed = start.limits[at] else @times_alone[at]
+  if allowed > start.times[at] {
+    @consider(with_limit(start.limits, at, allowed - 1), edit best)
+  }
+}
+
+fn Search.consider(edit self, take limits: Limits, edit best: Trial) {
+  trial = @trials.run(limits)
+  if trial.beats(best) { best = trial }
+}
+
+fn with_limit(take limits: Limits, at: Size, limit: Size?) -> Limits {
+  limits[at] = limit
+  limits
+}

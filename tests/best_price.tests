@@ -1,0 +1,151 @@
+import /promotions { BestQuote, compile }
+import /src/cart { Cart, Line }
+import /src/offer { Bundle, Offer, Reward }
+import /src/selector { Selector }
+import ./shop {
+  cart_of, deal, everything, quote_for, reasons, sale, savings, slot, spend_and_save, tea, teas,
+}
+
+const coat = item("coat", 10_000)
+const big_sale = sale("30%", everything, :percent_off(3000))
+
+const three_for_two =
+  deal("3 for 2", Bundle { slots: [slot(teas, 3)], cheapest: 1 }, :percent_off(10_000))
+
+const two_for_13 = deal("2 for $13", Bundle { slots: [slot(teas, 2)] }, :fixed_price(1300))
+
+fn item(sku: Str, price: Int) -> Line { Line { sku, price } }
+
+fn own_sale(line: Line, basis_points: Int) -> Offer {
+  sale(line.sku, Selector { skus: [line.sku] }, :percent_off(basis_points))
+}
+
+fn exclusive(id: Str, reward: Reward, priority: Int = 1) -> Offer {
+  Offer { ..sale(id, everything, reward, priority), is_exclusive: true }
+}
+
+fn coupon(offer: Offer) -> Offer { Offer { ..offer, coupon: offer.id } }
+
+// Types every coupon, and checks the ordinary total and the best one.
+fn best_for(offers: [Offer], lines: [Line], ordinary: Int, total: Int) -> BestQuote {
+  engine = compile(offers)
+  cart = Cart { ..cart_of(lines), coupons: offers.filter_map(offer => offer.coupon) }
+  best = engine.best_quote(cart)
+  expect (engine.quote(cart).total, best.quote.total) == (ordinary, total)
+  if total == ordinary {
+    expect best.quote == engine.quote(cart) and best.held_back.is_empty()
+  }
+
+  best
+}
+
+// Returns each held-back offer's id, uses and saving.
+fn held(best: BestQuote) -> List<(Text, Int, Int)> {
+  best.held_back.map(each => (each.offer, Int(each.uses), each.saving))
+}
+
+fn has_near_miss(best: BestQuote) -> Bool { best.quote.skipped.any(skipped => skipped.is_near) }
+
+test "a coupon that shuts out a better sale is left out" {
+  best = best_for([big_sale, coupon(exclusive("10%", :percent_off(1000)))], [coat], 9000, 7000)
+  expect held(best) == [("10%", 0, 2000)] and best.is_certain
+  expect reasons(best.quote, "10%") == [:held_back] and not has_near_miss(best)
+  expect best.quote.unknown_coupons.is_empty()
+}
+
+test "if the ordinary quote is as cheap, it's the answer" {
+  (basis_points, total) = each((4000, 6000), (3000, 7000))
+  offers = [big_sale, coupon(exclusive("coupon", :percent_off(basis_points)))]
+  expect best_for(offers, [coat], total, total).is_certain
+}
+
+test "an offer that's left out names its rivals" {
+  boots = item("boots", 10_000)
+  offers = [
+    own_sale(coat, 2000),
+    own_sale(boots, 2000),
+    coupon(exclusive("$25", :amount_off(2500), 0)),
+  ]
+  best = best_for(offers, [coat, boots], 17_500, 16_000)
+  expect held(best) == [("$25", 0, 1500)] and best.is_certain
+  expect reasons(best.quote, "$25")
+    == [:held_back, :conflicts_with("boots"), :conflicts_with("coat")]
+}
+
+test "a bundle is limited to leave units for another, unless it's firm" {
+  best = best_for([three_for_two, two_for_13], [tea(1000, 5)], 3600, 3300)
+  expect savings(best.quote) == [("3 for 2", 1000), ("2 for $13", 700)]
+  expect held(best) == [("2 for $13", 1, 300)] and best.is_certain and best.quote.skipped.is_empty()
+
+  firm = Offer { ..two_for_13, is_firm: true }
+  expect best_for([three_for_two, firm], [tea(1000, 5)], 3600, 3600).is_certain
+}
+
+test "a sale that spoils a threshold is left out, unless it's firm" {
+  early = sale("10%", everything, :percent_off(1000), priority: 1)
+  spend = spend_and_save("$15 off $100", 10_000, 1500)
+  best = best_for([early, spend], [item("coat", 10_500)], 9450, 9000)
+  expect held(best) == [("10%", 0, 450)] and best.is_certain
+
+  firm = best_for([Offer { ..early, is_firm: true }, spend], [item("coat", 10_500)], 9450, 9450)
+  expect reasons(firm.quote, spend.id) == [:needs_spend(550)] and has_near_miss(firm)
+  expect firm.is_certain
+}
+
+test "two offers are left out, though leaving out either alone wouldn't help" {
+  offers = [
+    big_sale,
+    exclusive("10% off", :percent_off(1000)),
+    exclusive("$12 off", :amount_off(1200)),
+  ]
+  expect quote_for(offers[..2], [coat]).total == 9000
+  best = best_for(offers, [coat], 8800, 7000)
+  expect held(best) == [("$12 off", 0, 1800), ("10% off", 0, 2000)] and best.is_certain
+}
+
+test "offers are held back even if there are too many combinations to try" {
+  others = List.filled_by(12, at => item("item {at}", 1000))
+  offers = others.map(line => own_sale(line, 1000))
+    + [three_for_two, two_for_13, coupon(exclusive("5%", :percent_off(500)))]
+  best = best_for(offers, others + [tea(1000, 5)], 16_150, 14_100)
+  expect held(best) == [("2 for $13", 1, 300), ("5%", 0, 2050)]
+}
+
+test "2,000 combinations are certain, and firm offers don't add to them" {
+  lines = [tea(1000, 24), Line { ..coat, quantity: 19 }, item("hat", 100), item("cap", 100)]
+  offers = [
+    deal("teas", Bundle { slots: [slot(teas)] }, :amount_off(1)),
+    deal("coats", Bundle { slots: [slot(Selector { skus: ["coat"] })] }, :amount_off(1)),
+    own_sale(lines[2], 1000),
+    own_sale(lines[3], 1000),
+  ]
+
+  is_firm = each(true, false)
+  best = compile(offers + [Offer { ..big_sale, is_firm }]).best_quote(cart_of(lines))
+  expect best.is_certain == is_firm
+}
+
+const five_coupons =
+  ["A", "B", "C", "D", "E"].map(code => coupon(sale(code, everything, :amount_off(100))))
+
+test "only four different codes that the shop has are accepted" {
+  engine = compile(five_coupons)
+  best = engine.best_quote(Cart { ..cart_of([coat]), coupons: ["A", "B", "C", "D", " a ", "NOPE"] })
+  expect best.quote.total == 9600 and best.quote.unknown_coupons == ["NOPE"]
+
+  cart = Cart { ..cart_of([coat]), coupons: ["A", "B", "C", "D", "E"] }
+  expect engine.best_quote(cart) fails :too_many_coupons
+  expect engine.quote(cart).total == 9500
+}
+
+test "from 0 to 100 units are priced, and a bad cart is refused as one" {
+  engine = compile(five_coupons)
+  empty = engine.best_quote(cart_of([]))
+  expect empty.quote.total == 0 and empty.is_certain
+  expect engine.best_quote(cart_of([tea(100, 99), coat])).quote.total == 19_900
+  expect engine.best_quote(cart_of([tea(100, 100), coat])) fails :too_many_units
+  expect engine.best_quote(cart_of([tea(-1, 101)])) fails :bad_cart(:negative_price(0))
+  expect compile([], max_units: 3).best_quote(cart_of([tea(100, each(4, 101))])) fails :bad_cart(
+    :too_many_units(3)
+  )
+}
