@@ -58,7 +58,6 @@ pub fn DrawnSlot.slot(self) -> Slot {
 // so far toward their first cases that an offer with a coupon is hardly ever used.
 pub data Visit { offers: List<Offer>, cart: Cart }
 
-const offer_count = 6
 const names: List<Text> = ["red", "gold", "blue"]  // These are coupons, customer tags and groups.
 
 const rewards: List<Reward> = [
@@ -76,9 +75,9 @@ const rewards: List<Reward> = [
   :fixed_price(2000),
 ]
 
-pub fn Visit.new(seed: u64) -> Visit {
+pub fn Visit.new(seed: u64, offer_count: Int = 6) -> Visit {
   var rng = random.new(seed)
-  offers = List.filled_by(offer_count, number => draw_offer(edit rng, number))
+  offers = List.filled_by(offer_count, number => draw_offer(edit rng, number, offer_count))
   cart = Cart {
     lines: List.filled_by(rng.below(7), _ => draw_line(edit rng)),
     now: draw_moment(edit rng),
@@ -90,8 +89,8 @@ pub fn Visit.new(seed: u64) -> Visit {
 }
 
 // A visit in which most offers could apply, so that there's a lot to choose among. Some are firm.
-pub fn Visit.busy(seed: u64) -> Visit {
-  var rng = random.new(~seed), visit = Visit(seed)
+pub fn Visit.busy(seed: u64, offer_count: Int = 6) -> Visit {
+  var rng = random.new(~seed), visit = Visit(seed, offer_count)
   visit.cart.lines += List.filled_by(2, _ => draw_line(edit rng))
   for edit offer in visit.offers {
     if rng.below(4) > 0 {
@@ -113,7 +112,7 @@ pub fn draw_line(edit rng: Rng) -> Line {
   }.line()
 }
 
-fn draw_offer(edit rng: Rng, number: Int) -> Offer {
+fn draw_offer(edit rng: Rng, number: Int, offer_count: Int) -> Offer {
   var offer = Offer {
     id: "{number}",
     priority: rng.below(3) - 1,

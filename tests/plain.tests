@@ -111,3 +111,11 @@ pub fn with_holds(offers: [Offer], holds: [Hold]) -> List<Offer> {
 
   kept
 }
+
+pub fn are_rivals(a: Offer, b: Offer) -> Bool {
+  if a.is_exclusive or b.is_exclusive or a.excludes.has(b.id) or b.excludes.has(a.id) {
+    return true
+  }
+
+  a.group is some(group) and b.group == group
+}

@@ -7,7 +7,7 @@ import /src/explanation { Gap, Reason, SkippedOffer }
 import /src/ledger { Discount }
 import /src/offer { Offer, Slot }
 import ./drawn { DrawnLine, Product, Visit }
-import ./plain { Item, saving_of, selects, unfilled, usable }
+import ./plain { Item, are_rivals, saving_of, selects, unfilled, usable }
 import ./shop { quote_for, slot }
 
 type Referee { cart: Cart, quote: Quote, items: List<Item>, used: List<Offer> = [] }
@@ -217,11 +217,3 @@ fn spend(offer: Offer, items: [Item]) -> Int {
 }
 
 fn unlocks(typed: Str, offer: Offer) -> Bool { offer.coupon == typed.trim().lower_ascii() }
-
-fn are_rivals(a: Offer, b: Offer) -> Bool {
-  if a.is_exclusive or b.is_exclusive or a.excludes.has(b.id) or b.excludes.has(a.id) {
-    return true
-  }
-
-  a.group is some(group) and b.group == group
-}
