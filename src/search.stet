@@ -8,6 +8,9 @@ pub data Proposal { holds: List<Hold>, is_certain: Bool }
 // `times_alone` has how often each of the trials' rules would be used as the only offer.
 type Search { trials: Trials, times_alone: List<Size>, max_combinations: Int }
 
+// The best trial for a shopper who had only typed these coupons.
+type Answer { coupons: List<Text>, trial: Trial }
+
 // If the offers' settings make no more than `max_combinations`, all of them are tried.
 pub fn propose(take trials: Trials, max_combinations: Int) -> Proposal {
   nothing_held: Limits = List.filled(trials.rules.size, none)
@@ -18,16 +21,47 @@ pub fn propose(take trials: Trials, max_combinations: Int) -> Proposal {
   )
 
   var search = Search { trials, times_alone, max_combinations }
-  best = search.best_from(nothing_held)
+  best = search.best_overall()
   Proposal {
     holds: search.trials.holds(best.limits),
     is_certain: search.combinations(nothing_held) is not none,
   }
 }
 
-// Returns the best trial that's found by adding limits to these.
-fn Search.best_from(edit self, base: Limits) -> Trial {
+// A search that stops short could be led astray by one more coupon. So this first finds the very
+// answer that each smaller set of the coupons would get, and only goes on from the best of those.
+fn Search.best_overall(edit self) -> Trial {
+  var coupons = @trials.rules.filter_map(rule => rule.coupon_key).sorted()
+  coupons.dedup()
+  var answers = List<Answer>()
+  for fewer in proper_subsets(coupons) {
+    answers.push(Answer { coupons: fewer, trial: @best_with(fewer, answers) })
+  }
+
+  @best_with(coupons, answers)
+}
+
+// Each one comes after all of its own subsets.
+fn proper_subsets(coupons: [Text]) -> List<List<Text>> {
+  var subsets: List<List<Text>> = [[]]
+  for coupon in coupons { subsets += subsets.map(subset => subset + [copy coupon]) }
+  _ = subsets.pop()
+  subsets
+}
+
+// Searches as though only these coupons had been typed, by leaving out the offers of any others.
+fn Search.best_with(edit self, coupons: [Text], answers: [Answer]) -> Trial {
+  base: Limits = @trials.rules.map(rule => {
+    if rule.coupon_key is some(key) and not coupons.has(key) { 0 } else { none }
+  })
+
   var best = @trials.run(base)
+  for answer in answers {
+    if answer.coupons.all(key => coupons.has(key)) and answer.trial.beats(best) {
+      best = answer.trial
+    }
+  }
+
   if @combinations(base) is some(all) {
     for limits in take all { @consider(limits, edit best) }
   }
