@@ -39,6 +39,18 @@ func decodeQuote(q *C.promotions_Quote) Quote {
 	}
 }
 
+func decodeBestQuote(q *C.promotions_BestQuote) BestQuote {
+	return BestQuote{
+		Quote:     decodeQuote(&q.quote),
+		HeldBack:  decodeList(q.held_back.data, q.held_back.size, decodeHeld),
+		IsCertain: bool(q.is_certain),
+	}
+}
+
+func decodeHeld(h *C.promotions_HeldOffer) HeldOffer {
+	return HeldOffer{Offer: decodeText(&h.offer), Uses: int(h.uses), Saving: Cents(h.saving)}
+}
+
 func decodeUnit(u *C.promotions_Unit) Unit {
 	unit := Unit{Line: int(u.line), ListPrice: Cents(u.list_price), Price: Cents(u.price), Bundle: NoBundle}
 	if u.bundle.is_some {
@@ -93,6 +105,8 @@ func decodeReason(r *C.promotions_Reason) Reason {
 		return UnitsTakenBy{decodeText(member[C.promotions_Text](&r.anon0))}
 	case C.promotions_Reason_no_saving:
 		return NoSaving{}
+	case C.promotions_Reason_held_back:
+		return HeldBack{}
 	}
 	panic("promotions: the library has a reason that this package doesn't know")
 }

@@ -23,10 +23,18 @@ var _ string
 // DefaultMaxUnits is the most units in a cart, unless [CompileWithLimit] sets another.
 const DefaultMaxUnits = C.promotions_default_max_units
 
+// A best-price quote takes at most this many units, and this many different
+// codes that the shop's offers have.
+const (
+	MaxBestUnits   = C.promotions_max_best_units
+	MaxBestCoupons = C.promotions_max_best_coupons
+)
+
 // Errors wrap these, and add the details.
 var (
 	ErrInvalidOffers = errors.New("promotions: invalid offers")
 	ErrInvalidCart   = errors.New("promotions: invalid cart")
+	ErrOverBestLimit = errors.New("promotions: too much for a best-price quote")
 	ErrClosed        = errors.New("promotions: the engine is closed")
 	ErrAborted       = errors.New("promotions: the library had a bug, or ran out of memory")
 )
@@ -81,34 +89,65 @@ func CompileWithLimit(offers []Offer, maxUnits int) (_ *Engine, err error) {
 
 // Quote prices a cart.
 func (e *Engine) Quote(cart Cart) (Quote, error) {
+	return withCart(e, cart, func(in *encoder, heap *C.promotions_Heap, encoded *C.promotions_Cart) (Quote, error) {
+		result := allocate[C.promotions_QuoteOrCartError](in, 1)
+		err := call(func() status { return C.promotions_try_Engine_quote(heap, e.handle, encoded, result) })
+		if err != nil {
+			return Quote{}, err
+		}
+		if result.kind == C.promotions_QuoteOrCartError_failed {
+			failure := member[C.promotions_CartError](&result.anon0)
+			return Quote{}, refusal(ErrInvalidCart, func(message *C.promotions_Text) status {
+				return C.promotions_try_cart_error_message(heap, failure, message)
+			})
+		}
+		return decodeQuote(member[C.promotions_Quote](&result.anon0)), nil
+	})
+}
+
+// BestQuote is like [Engine.Quote], but holds offers back where that makes the
+// cart cheaper. After [ErrOverBestLimit], the cart can still have an ordinary quote.
+func (e *Engine) BestQuote(cart Cart) (BestQuote, error) {
+	return withCart(e, cart, func(in *encoder, heap *C.promotions_Heap, encoded *C.promotions_Cart) (BestQuote, error) {
+		result := allocate[C.promotions_BestQuoteOrBestQuoteError](in, 1)
+		err := call(func() status { return C.promotions_try_Engine_best_quote(heap, e.handle, encoded, result) })
+		if err != nil {
+			return BestQuote{}, err
+		}
+		if result.kind == C.promotions_BestQuoteOrBestQuoteError_failed {
+			failure := member[C.promotions_BestQuoteError](&result.anon0)
+			kind := ErrOverBestLimit
+			if failure.kind == C.promotions_BestQuoteError_bad_cart {
+				kind = ErrInvalidCart
+			}
+			return BestQuote{}, refusal(kind, func(message *C.promotions_Text) status {
+				return C.promotions_try_best_quote_error_message(heap, failure, message)
+			})
+		}
+		return decodeBestQuote(member[C.promotions_BestQuote](&result.anon0)), nil
+	})
+}
+
+// withCart encodes the cart, and keeps it and the engine alive while price runs.
+func withCart[Q any](e *Engine, cart Cart, price func(*encoder, *C.promotions_Heap, *C.promotions_Cart) (Q, error)) (Q, error) {
+	var none Q
 	e.closing.RLock()
 	defer e.closing.RUnlock()
 	if e.heap == nil {
-		return Quote{}, ErrClosed
+		return none, ErrClosed
 	}
 
 	var in encoder
 	defer in.free()
 	encoded := in.cart(cart)
 	if in.err != nil {
-		return Quote{}, fmt.Errorf("%w: %w", ErrInvalidCart, in.err)
+		return none, fmt.Errorf("%w: %w", ErrInvalidCart, in.err)
 	}
 
 	// With a heap of its own, a call can run beside others, and can't harm the engine if it aborts.
 	heap := newHeap()
 	defer freeHeap(heap)
-	result := allocate[C.promotions_QuoteOrCartError](&in, 1)
-	err := call(func() status { return C.promotions_try_Engine_quote(heap, e.handle, encoded, result) })
-	if err != nil {
-		return Quote{}, err
-	}
-	if result.kind == C.promotions_QuoteOrCartError_failed {
-		failure := member[C.promotions_CartError](&result.anon0)
-		return Quote{}, refusal(ErrInvalidCart, func(message *C.promotions_Text) status {
-			return C.promotions_try_cart_error_message(heap, failure, message)
-		})
-	}
-	return decodeQuote(member[C.promotions_Quote](&result.anon0)), nil
+	return price(&in, heap, encoded)
 }
 
 // Close waits for running quotes, and frees the engine. One that isn't closed

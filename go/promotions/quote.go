@@ -29,6 +29,20 @@ type Quote struct {
 	UnknownCoupons []string // The cart's codes that no offer has.
 }
 
+// A BestQuote prices a cart as though the shop had set the limits in HeldBack.
+type BestQuote struct {
+	Quote
+	HeldBack  []HeldOffer // These are sorted by ID.
+	IsCertain bool        // No combination of the offers' settings is cheaper.
+}
+
+// A HeldOffer was left out or limited, to make the cart cheaper.
+type HeldOffer struct {
+	Offer  string
+	Uses   int   // The most uses that it was allowed, which is 0 if it was left out.
+	Saving Cents // How much the total would rise if just this offer were released.
+}
+
 // NoBundle is the Bundle of a unit that isn't in one.
 const NoBundle = -1
 
@@ -97,6 +111,9 @@ type (
 	// bundle, those are the dearest units that fill it. If it has two slots and
 	// one only qualifies, no other units would save anything either.
 	NoSaving struct{}
+	// HeldBack means that a best-price quote left the offer out, or limited it
+	// and then didn't use it. Only its rivals are listed after this.
+	HeldBack struct{}
 )
 
 func (NotStarted) isReason()       {}
@@ -108,3 +125,4 @@ func (ConflictsWith) isReason()    {}
 func (NeedsUnits) isReason()       {}
 func (UnitsTakenBy) isReason()     {}
 func (NoSaving) isReason()         {}
+func (HeldBack) isReason()         {}
