@@ -1,9 +1,11 @@
 // Checkout prints a tea shop's receipt. Each argument adds one unit to the cart:
 //
 //	checkout -coupon welcome sencha sencha assam teapot mug
+//	checkout -best assam assam assam teapot teapot mug
 package main
 
 import (
+	"errors"
 	"flag"
 	"fmt"
 	"os"
@@ -20,14 +22,15 @@ func main() {
 		coupons = append(coupons, code)
 		return nil
 	})
+	best := flag.Bool("best", false, "hold offers back where that's cheaper")
 	flag.Parse()
-	if err := checkOut(flag.Args(), coupons); err != nil {
+	if err := checkOut(flag.Args(), coupons, *best); err != nil {
 		fmt.Fprintln(os.Stderr, err)
 		os.Exit(1)
 	}
 }
 
-func checkOut(skus, coupons []string) error {
+func checkOut(skus, coupons []string, best bool) error {
 	// A server would compile once, and share the engine among its requests.
 	engine, err := promotions.Compile(offers)
 	if err != nil {
@@ -43,6 +46,17 @@ func checkOut(skus, coupons []string) error {
 		}
 		cart.Lines = append(cart.Lines, promotions.Line{SKU: sku, Price: product.price, Quantity: 1, Tags: product.tags})
 	}
+	if best {
+		quote, err := engine.BestQuote(cart)
+		if err == nil {
+			printReceipt(cart, quote.Quote, quote.HeldBack...)
+			return nil
+		}
+		if !errors.Is(err, promotions.ErrOverBestLimit) {
+			return err
+		}
+		fmt.Fprintf(os.Stderr, "%v, so this is an ordinary quote\n", err)
+	}
 	quote, err := engine.Quote(cart)
 	if err != nil {
 		return err
@@ -51,7 +65,7 @@ func checkOut(skus, coupons []string) error {
 	return nil
 }
 
-func printReceipt(cart promotions.Cart, quote promotions.Quote) {
+func printReceipt(cart promotions.Cart, quote promotions.Quote, heldBack ...promotions.HeldOffer) {
 	const row = "%-10s %8s %8s\n"
 	for _, unit := range quote.Units {
 		fmt.Printf(row, cart.Lines[unit.Line].SKU, dollars(unit.ListPrice), dollars(unit.Price))
@@ -60,6 +74,13 @@ func printReceipt(cart promotions.Cart, quote promotions.Quote) {
 
 	for _, used := range quote.Used {
 		fmt.Printf("Saved %s with %q\n", dollars(used.Saving), used.Offer)
+	}
+	for _, held := range heldBack {
+		if held.Uses == 0 {
+			fmt.Printf("Left out %q, to save %s\n", held.Offer, dollars(held.Saving))
+		} else {
+			fmt.Printf("Limited %q to %d, to save %s\n", held.Offer, held.Uses, dollars(held.Saving))
+		}
 	}
 	for _, skipped := range quote.Skipped {
 		if skipped.IsNear {

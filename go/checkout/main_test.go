@@ -2,12 +2,14 @@ package main
 
 import (
 	"fmt"
+	"slices"
+	"testing"
 
 	"shop/promotions"
 )
 
 func Example() {
-	err := checkOut([]string{"sencha", "sencha", "assam", "teapot", "mug"}, []string{"welcome"})
+	err := checkOut([]string{"sencha", "sencha", "assam", "teapot", "mug"}, []string{"welcome"}, false)
 	if err != nil {
 		fmt.Println(err)
 	}
@@ -38,4 +40,47 @@ func Example_twoRivals() {
 	// Output:
 	// Total         $0.00    $0.00
 	// Add $10.00 for "Half price", instead of "Welcome 10%" and "$5 off $50"
+}
+
+func Example_best() {
+	for _, best := range []bool{false, true} {
+		if err := checkOut([]string{"assam", "assam", "assam", "teapot", "teapot", "mug"}, nil, best); err != nil {
+			fmt.Println(err)
+		}
+	}
+	// Output:
+	// assam         $7.00    $4.42
+	// assam         $7.00    $4.42
+	// assam         $7.00    $4.42
+	// mug          $12.00   $11.36
+	// teapot       $34.00   $32.19
+	// teapot       $34.00   $32.19
+	// Total       $101.00   $89.00
+	// Saved $7.00 with "3 teas for 2"
+	// Saved $5.00 with "$5 off $50"
+	// Add 1 × mug for "Tea set for $49"
+	// Add $6.00 for "$15 off $100", instead of "$5 off $50"
+	// assam         $7.00    $5.96
+	// assam         $7.00    $5.96
+	// assam         $7.00    $5.96
+	// mug          $12.00   $10.22
+	// teapot       $34.00   $28.95
+	// teapot       $34.00   $28.95
+	// Total       $101.00   $86.00
+	// Saved $15.00 with "$15 off $100"
+	// Left out "3 teas for 2", to save $3.00
+	// Add 1 × mug for "Tea set for $49"
+}
+
+func Example_limited() {
+	printReceipt(promotions.Cart{}, promotions.Quote{}, promotions.HeldOffer{Offer: "2 for $13", Uses: 1, Saving: 300})
+	// Output:
+	// Total         $0.00    $0.00
+	// Limited "2 for $13" to 1, to save $3.00
+}
+
+func TestALargeCartFallsBackOnTheOrdinaryQuote(t *testing.T) {
+	if err := checkOut(slices.Repeat([]string{"mug"}, promotions.MaxBestUnits+1), nil, true); err != nil {
+		t.Error(err)
+	}
 }
