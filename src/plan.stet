@@ -145,12 +145,16 @@ fn available(units: [Unit], offer: Offer, lines: ProofOnly<List<Line>>) -> List<
 
   var positions = List<Size>()
   for at, unit in units {
-    is_untouched = unit.bundle is none and unit.price == unit.list_price
-    is_taken = unit.bundle is not none and offer.is_bundle()
-    if not is_taken and (is_untouched or not offer.full_price_only) { positions.push(at) }
+    if may_have(offer, unit) { positions.push(at) }
   }
 
   positions
+}
+
+pub fn may_have(offer: Offer, unit: Unit) -> Bool {
+  is_untouched = unit.bundle is none and unit.price == unit.list_price
+  is_taken = unit.bundle is not none and offer.is_bundle()
+  not is_taken and (is_untouched or not offer.full_price_only)
 }
 
 fn Plan.new(offer: Offer, take layout: Layout) -> Plan {
