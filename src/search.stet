@@ -5,6 +5,9 @@ import ./trials { Limits, Trial, Trials }
 
 pub data Proposal { holds: List<Hold>, is_certain: Bool }
 
+// In generated shops, pushing out more offers in a row found nothing cheaper.
+const max_pushed_out = 3
+
 // `times_alone` has how often each of the trials' rules would be used as the only offer.
 type Search { trials: Trials, times_alone: List<Size>, max_combinations: Int }
 
@@ -70,6 +73,8 @@ fn Search.best_with(edit self, coupons: [Text], answers: [Answer]) -> Trial {
     before = copy best
     for at in 0..base.size {
       if @may_hold(at, base) { @adjust(at, edit best) }
+      if best.times[at] > 0 { @push_out(at, base, edit best) }
+      if best.times[at] == 0 and base[at] is none { @make_way_for(at, base, edit best) }
     }
 
     if not best.beats(before) { return best }
@@ -104,6 +109,48 @@ fn Search.adjust(edit self, at: Size, edit best: Trial) {
   if allowed > start.times[at] {
     @consider(with_limit(start.limits, at, allowed - 1), edit best)
   }
+}
+
+// Leaving out one offer may only let in another like it, so this goes on to leave that out too.
+fn Search.push_out(edit self, first: Size, base: Limits, edit best: Trial) {
+  if not @may_hold(first, base) { return }
+
+  var trial = copy best, at = first
+  for _ in 0..max_pushed_out {
+    next = @trials.run(with_limit(trial.limits, at, 0))
+    if next.beats(best) {
+      best = next
+      return
+    }
+
+    at = @newcomer(trial, next, base) else return
+    trial = next
+  }
+}
+
+// Returns the first offer that's only used afterward, and that may be held back.
+fn Search.newcomer(self, before: Trial, after: Trial, base: Limits) -> Size? {
+  for at in 0..base.size {
+    if before.times[at] == 0 and after.times[at] > 0 and @may_hold(at, base) { return at }
+  }
+
+  none
+}
+
+// An unused offer may be worth more than all that stand in its way, though not more than the rest
+// once any one has gone. So this leaves out all of its rivals, and then all higher priorities too.
+fn Search.make_way_for(edit self, at: Size, base: Limits, edit best: Trial) {
+  favored = @trials.rules[at]
+  var unrivaled = with_limit(best.limits, at, none), first = copy unrivaled
+  for other, rule in @trials.rules {
+    if not @may_hold(other, base) { continue }
+    is_rival = favored.rivals.has(rule.offer.id)
+    if is_rival { unrivaled[other] = 0 }
+    if is_rival or rule.offer.priority > favored.offer.priority { first[other] = 0 }
+  }
+
+  @consider(unrivaled, edit best)
+  @consider(first, edit best)
 }
 
 fn Search.consider(edit self, take limits: Limits, edit best: Trial) {

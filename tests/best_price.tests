@@ -1,6 +1,6 @@
 import /promotions { BestQuote, compile }
 import /src/cart { Cart, Line }
-import /src/offer { Bundle, Offer, Reward }
+import /src/offer { Bundle, Offer, Reward, Threshold }
 import /src/selector { Selector }
 import ./shop {
   cart_of, deal, everything, quote_for, reasons, sale, savings, slot, spend_and_save, tea, teas,
@@ -103,12 +103,33 @@ test "two offers are left out, though leaving out either alone wouldn't help" {
   expect held(best) == [("$12 off", 0, 1800), ("10% off", 0, 2000)] and best.is_certain
 }
 
+// These alone make 4,096 combinations.
+const others = List.filled_by(12, at => item("item {at}", 1000))
+const their_sales = others.map(line => own_sale(line, 1000))
+
 test "offers are held back even if there are too many combinations to try" {
-  others = List.filled_by(12, at => item("item {at}", 1000))
-  offers = others.map(line => own_sale(line, 1000))
-    + [three_for_two, two_for_13, coupon(exclusive("5%", :percent_off(500)))]
+  offers = their_sales + [three_for_two, two_for_13, coupon(exclusive("5%", :percent_off(500)))]
   best = best_for(offers, others + [tea(1000, 5)], 16_150, 14_100)
   expect held(best) == [("2 for $13", 1, 300), ("5%", 0, 2050)]
+}
+
+test "a search that stops short still leaves out two offers that shut out the rest" {
+  offers =
+    their_sales + [exclusive("$10 off", :amount_off(1000)), exclusive("$11 off", :amount_off(1100))]
+  best = best_for(offers, others, 10_900, 10_800)
+  expect held(best) == [("$10 off", 0, 200), ("$11 off", 0, 100)] and not best.is_certain
+}
+
+test "it also makes way for an offer that many smaller ones shut out" {
+  last = sale("30%", everything, :percent_off(3000), priority: -1)
+  offer = each(
+    Offer { ..last, is_exclusive: true },
+    Offer { ..last, is_exclusive: true, is_firm: true },
+    Offer { ..last, threshold: Threshold { items: everything, amount: 12_000 } },
+  )
+
+  best = best_for(their_sales + [offer], others, 10_800, 8400)
+  expect best.held_back.size == 12 and not best.is_certain
 }
 
 test "2,000 combinations are certain, and firm offers don't add to them" {
