@@ -2,6 +2,8 @@ package promotions
 
 import (
 	"fmt"
+	"math"
+	"slices"
 	"testing"
 )
 
@@ -13,6 +15,32 @@ func withCoupons(offers []Offer, cart Cart, count int) ([]Offer, Cart) {
 		cart.Coupons = append(cart.Coupons, code)
 	}
 	return offers, cart
+}
+
+func TestTheLargestBestQuoteInAnyOrder(t *testing.T) {
+	offers, cart := withCoupons(busyShop(10), randomCart(MaxBestUnits, 1), MaxBestCoupons)
+	engine := mustCompile(t, offers...)
+	best := mustBestQuote(t, engine, cart)
+	expectToAddUp(t, cart, best.Quote)
+	expectEqual(t, best.Total < mustQuote(t, engine, cart).Total, true)
+
+	slices.Reverse(offers)
+	slices.Reverse(cart.Lines)
+	slices.Reverse(cart.Coupons)
+	other := mustBestQuote(t, mustCompile(t, offers...), cart)
+	expectEqual(t, other.Total, best.Total)
+	expectEqual(t, other.HeldBack, best.HeldBack)
+
+	cart.Coupons = cart.Coupons[1:]
+	expectEqual(t, mustBestQuote(t, engine, cart).Total >= best.Total, true)
+}
+
+func TestTheDearestBestQuote(t *testing.T) {
+	cart := randomCart(49, 1) // 49 divides the largest int64.
+	for i := range cart.Lines {
+		cart.Lines[i].Price = math.MaxInt64 / 49
+	}
+	expectToAddUp(t, cart, mustBestQuote(t, mustCompile(t, busyShop(1)...), cart).Quote)
 }
 
 func benchmarkBest(b *testing.B, name string, offers []Offer, cart Cart, coupons int) {
@@ -47,4 +75,27 @@ func BenchmarkBestOfOverlappingBundles(b *testing.B) {
 			}
 		}
 	}
+}
+
+// These are the slowest shops that are known. An offer that goes before the
+// bundles changes their prices, so little can be reused from one trial to the next.
+func BenchmarkBestAtItsWorst(b *testing.B) {
+	cart := randomCart(MaxBestUnits, 1)
+
+	mixed := overlappingShop(2, 6, 1)
+	for i := 0; i < len(mixed); i += 3 {
+		mixed[i].Target, mixed[i].Reward = everything, BasisPointsOff(int64(50+3*i))
+	}
+	benchmarkBest(b, "sales among bundles", mixed, cart, MaxBestCoupons)
+
+	// Nine sales and a bundle that's used twice make 1,536 combinations, which are all tried.
+	firm := overlappingShop(2, 6, 1)
+	for i := range 50 {
+		firm[i].Firm = true
+	}
+	for i := 50; i < 60; i++ {
+		firm[i].Priority, firm[i].Target, firm[i].Reward = 1, shelf(i), PercentOff(7)
+	}
+	firm[59].Target = Bundle{Slots: []Slot{{shelf(59), 1, false}}, MaxTimes: 2}
+	benchmarkBest(b, "sales before firm bundles", firm, cart, 0)
 }
