@@ -10,7 +10,10 @@ import ./src/cart {
 import ./src/checkout { Checkout, are_tallies, no_harm_is_done }
 import ./src/conditions { Shopper }
 import ./src/explanation { SkippedOffer, UsedOffer }
-import ./src/holding { HeldOffer, Hold, explain_holds, holds_of, weigh }
+import ./src/holding {
+  HeldOffer, Hold, are_held, are_kept, explain_holds, explains_holds, holding_does_no_harm,
+  holds_of, releasing, total_holding, weigh,
+}
 import ./src/ledger {
   Discount, Unit, no_unit_is_bundled_twice, only_bundled_units_are_marked, prices_are_in_range,
   prices_follow_shares, shares_add_up,
@@ -157,10 +160,46 @@ export fn Engine.quote(self, cart: Cart) -> Quote fails CartError {
 
 // Like `quote`, but holds offers back where that makes the cart cheaper.
 export fn Engine.best_quote(self, cart: Cart) -> BestQuote fails BestQuoteError {
+  claim never panics
+  claim terminates
+  claim (fails :bad_cart(_)) == not are_acceptable(cart.lines, @max_units)
+  claim succeeds
+    == (are_acceptable(cart.lines, @max_units)
+      and cart.lines.sum(line => line.quantity) <= 100
+      and @rulebook.count_coupons(cart.coupons) <= 4)
+
+  claim if succeeds {
+    result.quote == @quote_holding(cart, holds_of(result.held_back))
+  }
+
+  claim if succeeds {
+    every held in result.held_back {
+      any offer in @rulebook.offers() { offer.id == held.offer and not offer.is_firm }
+    }
+  }
+
+  // Asking for the best price never costs the shopper money, and nothing is held back needlessly.
+  claim if succeeds and @quote(cart) returns ordinary {
+    if result.held_back.is_empty() {
+      result.quote == ordinary
+    } else {
+      result.quote.total < ordinary.total
+    }
+  }
+
+  claim if succeeds {
+    every held in result.held_back {
+      if @quote_holding(cart, releasing(holds_of(result.held_back), held.offer)) returns released {
+        held.saving > 0 and held.saving == released.total - result.quote.total
+      }
+    }
+  }
+
   check_lines(cart.lines, @max_units) catch e { fail :bad_cart(e) }
   if cart.lines.sum(line => i128(line.quantity)) > max_best_units { fail :too_many_units }
   if @rulebook.count_coupons(cart.coupons) > max_best_coupons { fail :too_many_coupons }
 
+  // As in `quote`, the order of the lines can't affect what follows.
   sorted = lines_to_price(cart.lines)
   shopper = Shopper(cart)
   proposal = propose(Trials(@rulebook, sorted, shopper), max_combinations)
@@ -171,8 +210,43 @@ export fn Engine.best_quote(self, cart: Cart) -> BestQuote fails BestQuoteError 
 
 // Prices the cart as though the shop had set these limits.
 fn Engine.quote_holding(self, cart: Cart, holds: [Hold]) -> Quote fails CartError {
-  quote = Engine { rulebook: @rulebook.holding(holds), max_units: @max_units }.quote(cart)
-  Quote { ..quote, skipped: explain_holds(quote.skipped, quote.used, holds, @rulebook.rules) }
+  claim succeeds == are_acceptable(cart.lines, @max_units)
+
+  // It's an ordinary quote under the tighter terms, so all of the claims about one hold.
+  claim if succeeds and @holding(holds).quote(cart) returns ordinary {
+    result == Quote { ..ordinary, skipped: result.skipped }
+      and explains_holds(
+        result.skipped,
+        ordinary.skipped,
+        result.used,
+        holds,
+        @checkout(cart, result),
+      )
+  }
+
+  claim if succeeds and holds.is_empty() { result == @quote(cart) }
+  claim if succeeds
+      and total_holding(holds, @rulebook, lines_to_price(cart.lines), Shopper(cart)) returns total {
+    result.total == total
+  }
+
+  claim if succeeds {
+    @checkout(cart, result).does_no_harm(result.discounts)
+      and are_kept(holds, @rulebook.offers(), result.discounts)
+  }
+
+  engine = @holding(holds)
+  quote = engine.quote(cart)
+  spec checkout = @checkout(cart, quote)
+  proof holding_does_no_harm(checkout, engine.checkout(cart, quote), holds, quote.discounts)
+  skipped = explain_holds(quote.skipped, quote.used, holds, @rulebook.rules, proof_only(checkout))
+  Quote { ..quote, skipped }
+}
+
+fn Engine.holding(self, holds: [Hold]) -> Engine {
+  claim are_held(result.rulebook.offers(), @rulebook.offers(), holds)
+
+  Engine { rulebook: @rulebook.holding(holds), max_units: @max_units }
 }
 
 export fn offer_error_message(error: OfferError) -> Text { error.text() }
@@ -187,6 +261,16 @@ pub proof fn order_never_changes_the_total(engine: Engine, a: Cart, b: Cart) {
   claim are_acceptable(a.lines, engine.max_units) == are_acceptable(b.lines, engine.max_units)
   claim if engine.quote(a) returns first and engine.quote(b) returns second {
     first.total == second.total
+  }
+
+  sorting_forgets_the_order(a.lines, b.lines)
+}
+
+pub proof fn order_never_changes_the_best_price(engine: Engine, a: Cart, b: Cart) {
+  require is_permutation(a.lines, b.lines)
+  require a.now == b.now and a.coupons == b.coupons and a.customer_tags == b.customer_tags
+  claim if engine.best_quote(a) returns first and engine.best_quote(b) returns second {
+    first.quote.total == second.quote.total and first.held_back == second.held_back
   }
 
   sorting_forgets_the_order(a.lines, b.lines)

@@ -53,6 +53,11 @@ pub spec fn are_acceptable(lines: [Line], max_units: Int) -> Bool {
 
 pub spec fn worth(lines: [Line]) -> Int { lines.sum(line => line.price * line.quantity) }
 
+// Each line has a unit, and the prices add up to an Int.
+pub spec fn are_ready_to_price(lines: [Line]) -> Bool {
+  lines.all(line => line.price >= 0 and line.quantity >= 1) and worth(lines) <= Int.max_value()
+}
+
 // Each unit names one of the lines, and has its list price.
 pub spec fn are_units_of(units: [Unit], lines: [Line]) -> Bool {
   every unit in units {

@@ -166,10 +166,11 @@ pub spec fn Checkout.names_rivals(
   offer: Offer,
   used: [UsedOffer],
 ) -> Bool {
-  reasons.filter(reason => reason is :conflicts_with(_))
-    == used
-      .filter(each => @yields_to(offer, each.offer))
-      .map(each => Reason.conflicts_with(each.offer))
+  reasons.filter(reason => reason is :conflicts_with(_)) == @conflicts(offer, used)
+}
+
+pub spec fn Checkout.conflicts(self, offer: Offer, used: [UsedOffer]) -> [Reason] {
+  used.filter(each => @yields_to(offer, each.offer)).map(each => Reason.conflicts_with(each.offer))
 }
 
 // No shopper is told to buy more for an offer that a used rival would always go before.
@@ -249,7 +250,7 @@ pub spec fn Checkout.does_no_harm(self, discounts: [Discount]) -> Bool {
     and every discount in discounts { @is_on_its_own_products(discount) }
 }
 
-spec fn is_within_limits(offer: Offer, discounts: [Discount]) -> Bool {
+pub spec fn is_within_limits(offer: Offer, discounts: [Discount]) -> Bool {
   times = times_used(offer.id, discounts)
   (if offer.max_saving is some(most) { saved_by(offer.id, discounts) <= most })
     and match offer.target {

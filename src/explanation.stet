@@ -79,6 +79,7 @@ pub fn Refusal.explain(
   discounts: ProofOnly<List<Discount>>,
 ) -> SkippedOffer {
   proved require @is_right(checkout, discounts) and rule.offer == checkout.offers[@rule]
+  proved require rule.offer.is_workable()
   proved require are_in_order(checkout.offers) and rule.knows_its_rivals(checkout.offers)
   proved require are_tallies(used, discounts) and every each in used {
     times_used(each.offer, discounts) > 0
@@ -89,13 +90,32 @@ pub fn Refusal.explain(
   claim checkout.names_rivals(result.reasons, rule.offer, used)
   claim if result.is_near { checkout.might_win(rule.offer, used) }
 
-  rivals = used.filter(each => rule.rivals.has(each.offer))
-  is_outdone = rule.offer.ceiling() is some(most) and rivals.any(rival => rival.saving >= most)
+  is_outdone = rule.offer.ceiling() is some(most)
+    and used.any(each => rule.rivals.has(each.offer) and each.saving >= most)
+  conflicts = name_rivals(rule, used, checkout)
+  prove @unmet.filter(reason => reason is :conflicts_with(_)).is_empty()
+  prove @shortfall.filter(reason => reason is :conflicts_with(_)).is_empty()
+  prove conflicts.filter(reason => reason is :conflicts_with(_)) == conflicts
   SkippedOffer {
     offer: rule.offer.id,
-    reasons: @unmet + rivals.map(rival => Reason.conflicts_with(rival.offer)) + @shortfall,
+    reasons: @unmet + conflicts + @shortfall,
     is_near: @is_near and not is_outdone,
   }
+}
+
+pub fn name_rivals(rule: Rule, used: [UsedOffer], checkout: ProofOnly<Checkout>) -> List<Reason> {
+  proved require are_in_order(checkout.offers) and rule.knows_its_rivals(checkout.offers)
+  proved require every each in used {
+    any offer in checkout.offers { offer.id == each.offer }
+  }
+
+  claim result == checkout.conflicts(rule.offer, used)
+
+  prove every each in used {
+    rule.rivals.has(each.offer) == checkout.yields_to(rule.offer, each.offer)
+  }
+
+  used.filter(each => rule.rivals.has(each.offer)).map(rival => Reason.conflicts_with(rival.offer))
 }
 
 // Lists the gaps, and then the offers that took units which could have filled them.

@@ -1,10 +1,16 @@
 // Holds some of a shop's offers back, and explains the ones that then go unused.
 
-import ./cart { Line }
+part proofs/holding
+
+import ./cart { Line, are_ready_to_price }
+import ./checkout { Checkout, is_within_limits }
 import ./conditions { Shopper }
-import ./explanation { Reason, SkippedOffer, UsedOffer }
+import ./explanation { Reason, SkippedOffer, UsedOffer, name_rivals }
+import ./ledger { Cents, Discount }
+import ./offer { Offer }
 import ./pricing { price }
-import ./rulebook { Rule, Rulebook }
+import ./rulebook { Rule, Rulebook, are_in_order }
+import ./terms { saved_by, times_used }
 
 // The offer with this id may only be used this many times. With none, it's left out.
 pub data Hold { offer: Text, uses: Size }
@@ -18,6 +24,8 @@ pub fn holds_of(held: [HeldOffer]) -> List<Hold> {
 
 // Returns the uses that the offer is allowed, or none if it isn't held back.
 pub fn allowance(holds: [Hold], id: Str) -> Size? {
+  claim result == uses_allowed(id, holds)
+
   holds.first_where(hold => hold.offer == id)?.uses
 }
 
@@ -29,16 +37,32 @@ pub fn weigh(
   lines: [Line],
   shopper: Shopper,
 ) -> List<HeldOffer> {
+  proved require are_ready_to_price(lines)
+  claim every each in result {
+    any hold in old holds { hold.offer == each.offer }
+  }
+
+  claim if not result.is_empty() {
+    total_holding(holds_of(result), rulebook, lines, shopper)
+      < total_holding([], rulebook, lines, shopper)
+  }
+
+  claim every each in result {
+    each.saving > 0
+      and each.saving
+        == total_holding(releasing(holds_of(result), each.offer), rulebook, lines, shopper)
+          - total_holding(holds_of(result), rulebook, lines, shopper)
+  }
+
   holds.sort_by(hold => hold.offer[..])
   while not holds.is_empty() {
+    invariant every hold in holds { (old holds).has(hold) }
+    decreases holds.size
+
     total = total_holding(holds, rulebook, lines, shopper)
     if total >= total_holding([], rulebook, lines, shopper) { break }
 
-    held = holds.map(hold => {
-      released = total_holding(releasing(holds, hold.offer), rulebook, lines, shopper)
-      HeldOffer { offer: hold.offer, uses: hold.uses, saving: released - total }
-    })
-
+    held = weigh_each(holds, total, rulebook, lines, shopper)
     needless = held.first_where(each => each.saving <= 0) else return held
     holds = releasing(holds, needless.offer)
   }
@@ -46,11 +70,43 @@ pub fn weigh(
   []
 }
 
-fn releasing(holds: [Hold], id: Str) -> List<Hold> { holds.filter(hold => hold.offer != id) }
+fn weigh_each(
+  holds: [Hold],
+  total: Cents,
+  rulebook: Rulebook,
+  lines: [Line],
+  shopper: Shopper,
+) -> List<HeldOffer> {
+  proved require are_ready_to_price(lines)
+  claim holds_of(result) == holds
+  claim every each in result {
+    each.saving == total_holding(releasing(holds, each.offer), rulebook, lines, shopper) - total
+  }
 
-fn total_holding(holds: [Hold], rulebook: Rulebook, lines: [Line], shopper: Shopper) -> Int {
+  var held = List<HeldOffer>()
+  for at, hold in holds {
+    invariant held.size == at and every i, each in held {
+      each.offer == holds[i].offer
+        and each.uses == holds[i].uses
+        and each.saving
+          == total_holding(releasing(holds, each.offer), rulebook, lines, shopper) - total
+    }
+
+    released = total_holding(releasing(holds, hold.offer), rulebook, lines, shopper)
+    held.push(HeldOffer { offer: hold.offer, uses: hold.uses, saving: released - total })
+  }
+
+  held
+}
+
+pub fn releasing(holds: [Hold], id: Str) -> List<Hold> { holds.filter(hold => hold.offer != id) }
+
+pub fn total_holding(holds: [Hold], rulebook: Rulebook, lines: [Line], shopper: Shopper) -> Int {
+  proved require are_ready_to_price(lines)
+  claim result >= 0
+
   (ledger, _, _) = price(rulebook.holding(holds), lines, shopper)
-  ledger.units.sum(unit => unit.price)
+  ledger.total()
 }
 
 // Gives each held-back offer that isn't used that as its reason, in place of any that it had.
@@ -59,21 +115,42 @@ pub fn explain_holds(
   used: [UsedOffer],
   holds: [Hold],
   rules: [Rule],
+  checkout: ProofOnly<Checkout>,
 ) -> List<SkippedOffer> {
-  unused = rules.filter(rule => {
-    allowance(holds, rule.offer.id) is not none
-      and not used.any(each => each.offer == rule.offer.id)
-  })
-
-  skipped.filter(each => allowance(holds, each.offer) is none)
-    + unused.map(rule => explain_hold(rule, used))
-}
-
-fn explain_hold(rule: Rule, used: [UsedOffer]) -> SkippedOffer {
-  rivals = used.filter(each => rule.rivals.has(each.offer))
-  SkippedOffer {
-    offer: rule.offer.id,
-    reasons: [Reason.held_back] + rivals.map(rival => Reason.conflicts_with(rival.offer)),
-    is_near: false,
+  proved require are_in_order(checkout.offers) and checkout.offers.size == rules.size
+  proved require every at, rule in rules {
+    rule.offer == checkout.offers[at] and rule.knows_its_rivals(checkout.offers)
   }
+
+  proved require every each in used {
+    any offer in checkout.offers { offer.id == each.offer }
+  }
+
+  claim explains_holds(result, skipped, used, holds, checkout)
+  claim if holds.is_empty() { result == skipped }
+
+  var explained = skipped.filter(each => allowance(holds, each.offer) is none)
+  spec kept = explained
+  prove kept == not_held(skipped, holds)
+  for at, rule in rules {
+    invariant kept.is_prefix_of(explained) and if holds.is_empty() { explained.size == kept.size }
+    invariant every i in kept.size..explained.size {
+      any offer in checkout.offers {
+        is_idle(offer.id, used, holds) and says_held_back(explained[i], offer, used, checkout)
+      }
+    }
+
+    invariant every i, offer in checkout.offers {
+      explained[kept.size..].count(each => each.offer == offer.id)
+        == Int(i < at and is_idle(offer.id, used, holds))
+    }
+
+    id = rule.offer.id
+    if allowance(holds, id) is none or used.any(each => each.offer == id) { continue }
+
+    reasons = [Reason.held_back] + name_rivals(rule, used, checkout)
+    explained.push(SkippedOffer { offer: id, reasons, is_near: false })
+  }
+
+  explained
 }

@@ -89,6 +89,13 @@ pub fn Ledger.new(take units: List<Unit>) -> Ledger {
   Ledger { units, discounts: [] }
 }
 
+pub fn Ledger.total(self) -> Cents {
+  claim result == @units.sum(unit => unit.price)
+
+  prove 0 <= @units.sum(unit => unit.price) <= @units.sum(unit => unit.list_price)
+  @units.sum(unit => unit.price)
+}
+
 // Spreads a discount over the units at these positions, in proportion to their current prices.
 pub fn Ledger.grant(edit self, offer: Str, amount: Cents, members: [Size], is_bundle: Bool) {
   proved require are_positions(members, @units.size)

@@ -191,6 +191,7 @@ OfferError is Shown {
 pub spec fn Offer.is_workable(self) -> Bool {
   @reward.is_valid()
     and (@max_saving else 1) >= 1
+    and not (@is_firm and @coupon is not none)
     and if @target is :bundles(bundle) { bundle.is_workable() }
 }
 

@@ -2,7 +2,7 @@
 
 import ./cart { are_units_of }
 import ./conditions { coupon_key, key_of }
-import ./holding { Hold, allowance }
+import ./holding { Hold, allowance, are_held, is_limited }
 import ./ledger { Unit, prices_are_in_range }
 import ./offer { Offer, OfferError }
 import ./selector { Matches, Selector, SelectorId, SelectorIndex }
@@ -20,6 +20,10 @@ pub data Rule {
 
 pub fn Rule.limited_to(self, uses: Int) -> Rule {
   proved require uses >= 1
+  claim is_limited(result.offer, @offer, uses)
+    and identical(result, Rule { ..self, offer: result.offer })
+  claim result.offer.target.selectors() == @offer.target.selectors()
+  claim if @offer.is_workable() { result.offer.is_workable() }
 
   Rule { ..self, offer: @offer.limited_to(uses) }
 }
@@ -81,6 +85,10 @@ pub type Rulebook {
 
 pub spec fn Rulebook.offers(self) -> [Offer] { @rules.map(rule => rule.offer) }
 
+pub spec fn Rulebook.has_offer(self, offer: Offer) -> Bool {
+  any rule in @rules { rule.offer == offer }
+}
+
 // No two offers have the same id, and their priorities never rise.
 pub spec fn are_in_order(offers: [Offer]) -> Bool {
   every i, offer in offers {
@@ -116,8 +124,17 @@ pub fn Rulebook.new(offers: [Offer]) -> Rulebook fails OfferError {
 
 // Returns the rulebook as though the shop had set these limits. It still knows every coupon.
 pub fn Rulebook.holding(self, holds: [Hold]) -> Rulebook {
+  claim if holds.is_empty() { identical(result, self) }
+  claim are_held(result.offers(), @offers(), holds)
+
+  if holds.is_empty() { return self }
+
   var rules = List<Rule>()
-  for rule in @rules {
+  for at, rule in @rules {
+    invariant are_held(rules.map(each => each.offer), @offers()[..at], holds)
+    invariant are_in_order(rules.map(each => each.offer))
+    invariant every each in rules { each.is_faithful(@selectors.selectors, @offers()) }
+
     match allowance(holds, rule.offer.id) {
       none => rules.push(rule)
       some(uses) => if uses > 0 { rules.push(rule.limited_to(uses)) }

@@ -1,6 +1,7 @@
 // Searches for the offers to hold back, so that a cart costs the least.
 
 import ./holding { Hold }
+import ./rulebook { Rule }
 import ./trials { Limits, Trial, Trials }
 
 pub data Proposal { holds: List<Hold>, is_certain: Bool }
@@ -10,18 +11,35 @@ const max_pushed_out = 3
 
 // `times_alone` has how often each of the trials' rules would be used as the only offer.
 type Search { trials: Trials, times_alone: List<Size>, max_combinations: Int }
+  claim @times_alone.size == @trials.rules.size
+  claim every rule in @trials.rules { rule.coupon_key is none or not rule.offer.is_firm }
+
+// There's a limit or none for each rule, and none for a firm one.
+spec fn are_allowed(limits: [Size?], rules: [Rule]) -> Bool {
+  limits.size == rules.size
+    and every at, rule in rules { limits[at] is none or not rule.offer.is_firm }
+}
+
+spec fn is_allowed(trial: Trial, rules: [Rule]) -> Bool {
+  are_allowed(trial.limits, rules) and trial.times.size == rules.size
+}
 
 // The best trial for a shopper who had only typed these coupons.
 type Answer { coupons: List<Text>, trial: Trial }
 
 // If the offers' settings make no more than `max_combinations`, all of them are tried.
 pub fn propose(take trials: Trials, max_combinations: Int) -> Proposal {
+  proved require every rule in trials.rules { rule.offer.is_workable() and rule.knows_its_coupon() }
+  claim every hold in result.holds {
+    any rule in (old trials).rules { rule.offer.id == hold.offer and not rule.offer.is_firm }
+  }
+
   nothing_held: Limits = List.filled(trials.rules.size, none)
   all_left_out: Limits = List.filled(trials.rules.size, 0)
-  times_alone = List.filled_by(
-    trials.rules.size,
-    at => trials.run(with_limit(all_left_out, at, none)).times[at],
-  )
+  var times_alone = List<Size>()
+  for at in 0..trials.rules.size {
+    times_alone.push(trials.run(with_limit(all_left_out, at, none)).times[at])
+  }
 
   var search = Search { trials, times_alone, max_combinations }
   best = search.best_overall()
@@ -34,6 +52,8 @@ pub fn propose(take trials: Trials, max_combinations: Int) -> Proposal {
 // A search that stops short could be led astray by one more coupon. So this first finds the very
 // answer that each smaller set of the coupons would get, and only goes on from the best of those.
 fn Search.best_overall(edit self) -> Trial {
+  claim identical(@trials.rules, old @trials.rules) and is_allowed(result, @trials.rules)
+
   var coupons = @trials.rules.filter_map(rule => rule.coupon_key).sorted()
   coupons.dedup()
   var answers = List<Answer>()
@@ -54,6 +74,9 @@ fn proper_subsets(coupons: [Text]) -> List<List<Text>> {
 
 // Searches as though only these coupons had been typed, by leaving out the offers of any others.
 fn Search.best_with(edit self, coupons: [Text], answers: [Answer]) -> Trial {
+  proved require every answer in answers { is_allowed(answer.trial, @trials.rules) }
+  claim identical(@trials.rules, old @trials.rules) and is_allowed(result, @trials.rules)
+
   base: Limits = @trials.rules.map(rule => {
     if rule.coupon_key is some(key) and not coupons.has(key) { 0 } else { none }
   })
@@ -70,6 +93,9 @@ fn Search.best_with(edit self, coupons: [Text], answers: [Answer]) -> Trial {
   }
 
   loop {
+    invariant is_allowed(best, @trials.rules)
+    decreases (best.rank().0, best.rank().1, best.rank().2)
+
     before = copy best
     for at in 0..base.size {
       if @may_hold(at, base) { @adjust(at, edit best) }
@@ -82,16 +108,25 @@ fn Search.best_with(edit self, coupons: [Text], answers: [Answer]) -> Trial {
 }
 
 fn Search.may_hold(self, at: Size, base: Limits) -> Bool {
+  proved require at < base.size == @trials.rules.size
+
   base[at] is none and not @trials.rules[at].offer.is_firm
 }
 
 // Returns every combination of the offers' settings, or none if there are too many.
 fn Search.combinations(self, base: Limits) -> List<Limits>? {
+  proved require are_allowed(base, @trials.rules)
+  claim if result is some(all) {
+    every limits in all { are_allowed(limits, @trials.rules) }
+  }
+
   var all: List<Limits> = [base]
   for at, times in @times_alone {
     if not @may_hold(at, base) { continue }
-    if all.size * (times + 1) > @max_combinations { return none }
-    all += all.flat_map(limits => List.filled_by(times, uses => with_limit(limits, at, uses)))
+    if i128(all.size) * (times + 1) > @max_combinations { return none }
+    for limits in copy all {
+      for uses in 0..times { all.push(with_limit(limits, at, uses)) }
+    }
   }
 
   all
@@ -100,6 +135,10 @@ fn Search.combinations(self, base: Limits) -> List<Limits>? {
 // Tries releasing one offer, and allowing it fewer uses. Beside others it may be used more often
 // than it would be alone, so these limits needn't be among its settings.
 fn Search.adjust(edit self, at: Size, edit best: Trial) {
+  proved require is_allowed(best, @trials.rules)
+  proved require at < @trials.rules.size and not @trials.rules[at].offer.is_firm
+  claim identical(@trials.rules, old @trials.rules) and is_allowed(best, @trials.rules)
+
   start = best
   if start.limits[at] is not none { @consider(with_limit(start.limits, at, none), edit best) }
   for uses in 0..start.times[at] { @consider(with_limit(start.limits, at, uses), edit best) }
@@ -113,6 +152,9 @@ fn Search.adjust(edit self, at: Size, edit best: Trial) {
 
 // Leaving out one offer may only let in another like it, so this goes on to leave that out too.
 fn Search.push_out(edit self, first: Size, base: Limits, edit best: Trial) {
+  proved require is_allowed(best, @trials.rules) and first < base.size == @trials.rules.size
+  claim identical(@trials.rules, old @trials.rules) and is_allowed(best, @trials.rules)
+
   if not @may_hold(first, base) { return }
 
   var trial = copy best, at = first
@@ -130,6 +172,9 @@ fn Search.push_out(edit self, first: Size, base: Limits, edit best: Trial) {
 
 // Returns the first offer that's only used afterward, and that may be held back.
 fn Search.newcomer(self, before: Trial, after: Trial, base: Limits) -> Size? {
+  proved require before.times.size == after.times.size == base.size == @trials.rules.size
+  claim if result is some(at) { at < base.size and @may_hold(at, base) }
+
   for at in 0..base.size {
     if before.times[at] == 0 and after.times[at] > 0 and @may_hold(at, base) { return at }
   }
@@ -140,6 +185,9 @@ fn Search.newcomer(self, before: Trial, after: Trial, base: Limits) -> Size? {
 // An unused offer may be worth more than all that stand in its way, though not more than the rest
 // once any one has gone. So this leaves out all of its rivals, and then all higher priorities too.
 fn Search.make_way_for(edit self, at: Size, base: Limits, edit best: Trial) {
+  proved require is_allowed(best, @trials.rules) and at < base.size == @trials.rules.size
+  claim identical(@trials.rules, old @trials.rules) and is_allowed(best, @trials.rules)
+
   favored = @trials.rules[at]
   var unrivaled = with_limit(best.limits, at, none), first = copy unrivaled
   for other, rule in @trials.rules {
@@ -154,11 +202,20 @@ fn Search.make_way_for(edit self, at: Size, base: Limits, edit best: Trial) {
 }
 
 fn Search.consider(edit self, take limits: Limits, edit best: Trial) {
+  proved require is_allowed(best, @trials.rules) and are_allowed(limits, @trials.rules)
+  claim identical(@trials.rules, old @trials.rules) and is_allowed(best, @trials.rules)
+
   trial = @trials.run(limits)
   if trial.beats(best) { best = trial }
 }
 
 fn with_limit(take limits: Limits, at: Size, limit: Size?) -> Limits {
+  proved require at < limits.size
+  claim result.size == (old limits).size
+  claim every other, each in result {
+    each == if other == at { limit } else { (old limits)[other] }
+  }
+
   limits[at] = limit
   limits
 }

@@ -15,7 +15,9 @@ spec fn is_set_up(checkout: Checkout, rules: [Rule], matches: Matches, ledger: L
 
 spec fn has_rules(checkout: Checkout, rules: [Rule]) -> Bool {
   are_in_order(checkout.offers) and checkout.offers.size == rules.size and every at, rule in rules {
-    rule.offer == checkout.offers[at] and rule.knows_its_rivals(checkout.offers)
+    rule.offer == checkout.offers[at]
+      and rule.offer.is_workable()
+      and rule.knows_its_rivals(checkout.offers)
   }
 }
 
