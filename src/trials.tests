@@ -4,7 +4,7 @@ import /tests/drawn { Visit }
 import /tests/plain { with_holds }
 
 test "a trial costs what an ordinary quote would, if the shop had set its limits" (seed: u64) {
-  Visit { offers, cart } = Visit.busy(seed)
+  Visit { offers, cart } = Visit.busy(seed, each(6, 24))
   var rng = random.new(seed)
   var trials =
     Trials(Rulebook(offers), cart.lines.sorted().filter(line => line.quantity > 0), Shopper(cart))

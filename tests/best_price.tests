@@ -1,9 +1,10 @@
 import /promotions { BestQuote, compile }
 import /src/cart { Cart, Line }
-import /src/offer { Bundle, Offer, Reward, Threshold }
+import /src/offer { Bundle, Offer, Reward, Slot, Threshold }
 import /src/selector { Selector }
 import ./shop {
-  cart_of, deal, everything, quote_for, reasons, sale, savings, slot, spend_and_save, tea, teas,
+  cart_of, deal, everything, mug, mugs, quote_for, reasons, sale, savings, slot, spend_and_save,
+  tea, teas,
 }
 
 const coat = item("coat", 10_000)
@@ -146,6 +147,37 @@ test "2,000 combinations are certain, and firm offers don't add to them" {
   expect best.is_certain == is_firm
 }
 
+test "an offer that's used more often than it would be alone can still be allowed a use fewer" {
+  one_tea = Bundle { slots: [slot(teas)] }
+  offers = [
+    Offer { ..sale("60%", teas, :percent_off(6000), priority: 2), is_firm: true },
+    Offer { ..deal("half", one_tea, :percent_off(5000), priority: 1), max_saving: 500 },
+    deal("$1.50", Bundle { ..one_tea, max_times: 1 }, :amount_off(150)),
+  ]
+
+  expect quote_for([offers[1]], [tea(1000, 3)]).discounts.size == 1
+  expect held(best_for(offers, [tea(1000, 3)], 700, 650)) == [("half", 2, 50)]
+}
+
+test "a coupon that would save nothing alone still never raises the price" {
+  lines = [tea(3200), tea(1000), mug(500), item("spoon", 600)]
+  slots = [
+    Slot { items: everything, only_qualifies: true },
+    slot(teas),
+    Slot { items: mugs, only_qualifies: true },
+  ]
+  set = deal("set", Bundle { slots }, :fixed_price(1500), priority: 1)
+  cheap_tea = Bundle { slots: [slot(Selector { skus: ["tea-1000"] })] }
+  offers = [
+    Offer { ..deal("$1", cheap_tea, :amount_off(100), priority: 2), is_firm: true },
+    Offer { ..coupon(set), excludes: ["90%"] },
+    sale("90%", everything, :percent_off(9000)),
+  ]
+
+  expect reasons(quote_for([set], lines), "set") == [:no_saving]
+  expect held(best_for(offers, lines, 3500, 520)) == [("set", 0, 2980)]
+}
+
 const five_coupons =
   ["A", "B", "C", "D", "E"].map(code => coupon(sale(code, everything, :amount_off(100))))
 
@@ -157,6 +189,15 @@ test "only four different codes that the shop has are accepted" {
   cart = Cart { ..cart_of([coat]), coupons: ["A", "B", "C", "D", "E"] }
   expect engine.best_quote(cart) fails :too_many_coupons
   expect engine.quote(cart).total == 9500
+}
+
+test "a code counts once, however many offers it unlocks and even if they've ended" {
+  cart = Cart { ..cart_of([coat]), coupons: ["A", "B", "C", "D", "E"] }
+  expect compile(five_coupons.map(offer => Offer { ..offer, coupon: "A" }))
+      .best_quote(cart).quote.total
+    == 9500
+  ended = five_coupons.map(offer => Offer { ..offer, ends: Moment.epoch() })
+  expect compile(ended).best_quote(cart) fails :too_many_coupons
 }
 
 test "from 0 to 100 units are priced, and a bad cart is refused as one" {
