@@ -124,9 +124,12 @@ fn Search.combinations(self, base: Limits) -> List<Limits>? {
   for at, times in @times_alone {
     if not @may_hold(at, base) { continue }
     if i128(all.size) * (times + 1) > @max_combinations { return none }
-    for limits in copy all {
-      for uses in 0..times { all.push(with_limit(limits, at, uses)) }
+    var limited = List<Limits>()
+    for limits in all {
+      for uses in 0..times { limited.push(with_limit(limits, at, uses)) }
     }
+
+    all.append(limited)
   }
 
   all
