@@ -42,6 +42,7 @@
 - A best-price quote refuses more than 100 units, or more than four different codes that the shop's offers have, even offers that have ended. A cart that the ordinary quote refuses is reported as a bad cart, whatever its size.
 - An offer's conditions are listed first, then its rivals, and then what it lacks in units.
 - Reasons other than rivals describe the moment at which an offer was ruled out. After what's missing is added, another offer may still go first and take its units, lower the spend or shut it out.
+- With more than 2,000 combinations, a best-price quote never says that it's certain. Of choices that it finds to be equally cheap, it takes the one that holds back the fewest offers.
 - One invalid offer stops the whole list from compiling, and so does excluding an id that isn't in the list. A firm offer with a coupon is invalid.
 - A line with a quantity of zero is ignored. A cart is refused if a price or a quantity is negative, or if its subtotal doesn't fit in 64 bits.
 - From Go, a cart with no time is refused, and so is a time outside the years 1 to 10000 or text that isn't UTF-8. In a typed coupon, such bytes just become U+FFFD. Times are rounded down to the microsecond.

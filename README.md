@@ -1,6 +1,6 @@
 # Shopping Cart Promotions
 
-A library, written in Stet and called from Go, that applies bundles, coupons and spending thresholds to a cart. It returns a price for every unit, the offers that were used, and what's missing for each of the others. All money is in whole cents.
+A library, written in Stet and called from Go, that applies bundles, coupons and spending thresholds to a cart. It returns a price for every unit, the offers that were used, and what's missing for each of the others. A best-price quote also holds offers back where that's cheaper. All money is in whole cents.
 
 ## Try it
 
@@ -24,6 +24,8 @@ Saved $5.00 with "$5 off $50"
 Add 1 × mug for "Tea set for $49"
 Add $41.60 for "$15 off $100", instead of "$5 off $50"
 ```
+
+With `-best`, as in `go run ./checkout -best assam assam assam teapot teapot mug`, it asks for the best price. Over that quote's limits, it says so and prints the ordinary one.
 
 ## Use it
 
@@ -85,9 +87,44 @@ Nothing searches every arrangement, so these can save less than the best one wou
 - **A "buy X, get Y" offer that's used more than once,** if its slots share units. It leaves no bundle that would save something, but its units might have saved more if they were grouped another way. So in rare carts, adding an item still lowers its saving.
 - **An amount off that's more than some bundles cost,** since dear and cheap units aren't mixed to use all of it.
 
+## The best price
+
+Taking offers one at a time can overcharge, as when an exclusive 10% coupon shuts out a 30% sale. `BestQuote` takes the same cart and gives the same details, but leaves offers out, or limits how many bundles they make, where that's cheaper. The cart is then priced as though the shop had set those limits.
+
+```go
+best, err := engine.BestQuote(cart)
+if errors.Is(err, promotions.ErrOverBestLimit) {
+	best.Quote, err = engine.Quote(cart)
+}
+```
+
+- **It's never above the ordinary total, and one more coupon never raises it.** If the ordinary quote is as cheap, that's the answer.
+- **`HeldBack` lists the offers by ID,** with the uses that each was allowed, and how much the total would rise if it alone were released. Those savings needn't add up to the difference from the ordinary total. One that isn't used is skipped with the reason `HeldBack`, names its rivals, and is never near.
+- **An offer that's `Firm` is never held back,** though others can still shut it out. It can't have a coupon.
+- **It takes up to 100 units, and four different codes that the shop's offers have.** Beyond that it returns `ErrOverBestLimit`. A cart that `Quote` refuses gets `ErrInvalidCart`.
+
+### What "certain" covers
+
+An offer that would be used n times as the only offer has n + 1 settings: no limit, or 0 to n − 1 uses. A firm one has only the first. If the settings make at most 2,000 combinations, all are tried, none is cheaper than the answer, and `IsCertain` is true. That doesn't cover taking the offers in another order, or giving a bundle other units than it would choose.
+
+With more, `IsCertain` is false and a cheaper choice may exist. Leaving out one more offer, or allowing one a use fewer, still wouldn't lower the total. Eleven offers that each apply once are enough to be over 2,000, so a busy shop's quotes are seldom certain. In a trial on 334 generated shops of 16 offers, the shorter search found the cheapest combination in 88% of them, and 96% of all the money that there was to save.
+
+### How long it takes
+
+With 60 offers:
+
+| Units | No coupon, or one | Four coupons |
+|-|-|-|
+| 10 | 4 to 10 ms | 13 ms |
+| 30 | 30 to 60 ms | 60 to 220 ms |
+| 100 | 160 to 220 ms | 240 to 800 ms |
+| 100, if all the offers are overlapping bundles of one priority | 90 to 420 ms with none | 0.3 to 7 s |
+
+**The worst that's been measured is 30 to 40 seconds,** for 100 units under some 50 overlapping bundles of one priority that are each used once or twice, with sales that go before them. An ordinary quote takes about 20 ms there, and a best-price one may need thousands. There's no time limit, since the answer mustn't depend on the machine, so measure your own offers. In go/, `go test -bench Best ./promotions` measures these.
+
 ## What's proved
 
-These hold for every quote that the Stet library returns, whatever the offers and the cart.
+These hold for every ordinary quote that the Stet library returns, whatever the offers and the cart.
 
 **The receipt**
 - Each unit names its own line and has that line's list price, and each line has as many units as its quantity.
@@ -111,12 +148,21 @@ These hold for every quote that the Stet library returns, whatever the offers an
 - An offer that's named as taking another's units did keep from it a unit that it selects.
 - An offer that's near is within its dates, and the shopper has its coupon and its customer tag. Each rival that it names has its own priority, and saved less than its ceiling.
 
+**A best-price quote**
+- It's the ordinary quote of the shop's offers, less those that are left out and with the listed limits, so all of the above holds under those terms. Only the explanations of the held-back offers differ. Each that isn't used is skipped once, with that reason and then its rivals, and isn't near.
+- No offer is used more often than it was allowed or goes over the shop's own limits, and no firm offer is held back.
+- If nothing is held back it's the ordinary quote, and otherwise it's cheaper.
+- Releasing any one held-back offer would raise the total, by just the saving that's listed. This and the last are checked on every call, by pricing the cart again and dropping any hold that fails.
+- Reordering the cart's lines never changes its total, or what's held back.
+- It's refused as a bad cart just when the ordinary quote is. Otherwise it's only refused for more than 100 units or four coupons. Counting the coupons is only tested.
+
 **Neither compiling nor quoting can panic or loop forever.** A call can still run out of memory, and then returns `ErrAborted`.
 
 ### Where the proofs stop
 
 - They don't say which units a bundle takes, or which slot each goes in. For a bundle that isn't "buy X, get Y", they also don't say how many are made beyond the first. There "no saving" is proved to mean that some way of filling it saves nothing, but not that every way does, and another way sometimes would (see above).
 - They show that an offer really lacked units, but not which slot or how many, or that an offer named as taking units went first and took them from the slot that's short. Nor do they show that every reason other than a rival is listed, or that an offer which should be near is.
+- They don't say that the search for the best price finds anything. One that never held an offer back would meet them.
 - Two coupons count as the same if `unicode.name_key` says so.
 - They assume that Stet's own libraries do what their authors claim, and that the library calls which the claims make, such as that one, return.
 
@@ -127,6 +173,9 @@ These hold for every quote that the Stet library returns, whatever the offers an
 - **That a "buy X, get Y" offer saves at least as much as its best bundle again and again,** and as the dearest units would.
 - **How many bundles any other offer makes.** Short of its limits, an offer only stops when the dearest bundle that's left would save nothing. Every offer reaches a saving limit with no more bundles than the dearest ones would take.
 - **That shares are in proportion to prices,** and who gets the odd cents.
+- **That no combination is cheaper than a certain quote,** and that up to 2,000 are certain. Small generated shops are compared with an ordinary quote for every combination.
+- **That one more coupon never raises the best price.** The search starts from the answer for each smaller set of the coupons, so that it can't.
+- **That one more hold wouldn't lower the best price,** that the held-back offers are sorted, and that they don't depend on the order of offers or coupons. The search uses a faster way of working out totals, which is compared with ordinary quotes.
 - **Which faults make an offer invalid,** and which typed coupons are reported as unknown.
 - **That splitting a line or reordering the offers changes no total.**
 - **The Go package,** including from many goroutines at once.
@@ -140,6 +189,7 @@ These hold for every quote that the Stet library returns, whatever the offers an
 | src/offer, selector, rulebook | Describing, checking and compiling offers |
 | src/pricing, conditions, plan, explanation | Choosing offers, and explaining the rest |
 | src/bundling, matching, leftovers, gifts | Choosing the units for bundles |
+| src/search, trials, holding | Searching for the best price, totaling each choice, and holding offers back |
 | src/cart, ledger | Units, their prices and their shares |
 | src/proofs/, proofs/found/ | Lemmas, and proofs that the prover has saved |
 | tests/, test/hosts.sh | Tests of whole quotes, and the script that runs Go's tests |
