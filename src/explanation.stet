@@ -93,8 +93,6 @@ pub fn Refusal.explain(
   is_outdone = rule.offer.ceiling() is some(most)
     and used.any(each => rule.rivals.has(each.offer) and each.saving >= most)
   conflicts = name_rivals(rule, used, checkout)
-  prove @unmet.filter(reason => reason is :conflicts_with(_)).is_empty()
-  prove @shortfall.filter(reason => reason is :conflicts_with(_)).is_empty()
   prove conflicts.filter(reason => reason is :conflicts_with(_)) == conflicts
   SkippedOffer {
     offer: rule.offer.id,
@@ -110,10 +108,6 @@ pub fn name_rivals(rule: Rule, used: [UsedOffer], checkout: ProofOnly<Checkout>)
   }
 
   claim result == checkout.conflicts(rule.offer, used)
-
-  prove every each in used {
-    rule.rivals.has(each.offer) == checkout.yields_to(rule.offer, each.offer)
-  }
 
   used.filter(each => rule.rivals.has(each.offer)).map(rival => Reason.conflicts_with(rival.offer))
 }

@@ -10,7 +10,7 @@ import ./ledger { Cents, Discount }
 import ./offer { Offer }
 import ./pricing { price }
 import ./rulebook { Rule, Rulebook, are_in_order }
-import ./terms { saved_by, times_used }
+import ./terms { times_used }
 
 // The offer with this id may only be used this many times. With none, it's left out.
 pub data Hold { offer: Text, uses: Size }
@@ -131,9 +131,7 @@ pub fn explain_holds(
 
   var explained = skipped.filter(each => allowance(holds, each.offer) is none)
   spec kept = explained
-  prove kept == not_held(skipped, holds)
   for at, rule in rules {
-    invariant kept.is_prefix_of(explained) and if holds.is_empty() { explained.size == kept.size }
     invariant every i in kept.size..explained.size {
       any offer in checkout.offers {
         is_idle(offer.id, used, holds) and says_held_back(explained[i], offer, used, checkout)

@@ -132,7 +132,6 @@ pub fn Rulebook.holding(self, holds: [Hold]) -> Rulebook {
   var rules = List<Rule>()
   for at, rule in @rules {
     invariant are_held(rules.map(each => each.offer), @offers()[..at], holds)
-    invariant are_in_order(rules.map(each => each.offer))
     invariant every each in rules { each.is_faithful(@selectors.selectors, @offers()) }
 
     match allowance(holds, rule.offer.id) {

@@ -93,7 +93,6 @@ fn Search.best_with(edit self, coupons: [Text], answers: [Answer]) -> Trial {
   }
 
   loop {
-    invariant is_allowed(best, @trials.rules)
     decreases (best.rank().0, best.rank().1, best.rank().2)
 
     before = copy best

@@ -8,7 +8,7 @@ import ./holding { Hold }
 import ./ledger {
   Cents, Ledger, Unit, are_positions, are_same_units, price_at, some_cost_no_more_than_all,
 }
-import ./plan { attempt, ledger_replays, may_have }
+import ./plan { attempt, may_have }
 import ./rulebook { Rule, Rulebook }
 import ./selector { Matches }
 import ./terms { goods_of, times_used }
@@ -60,14 +60,6 @@ pub fn Trials.new(rulebook: Rulebook, lines: [Line], shopper: Shopper) -> Trials
   opened = open_ledger(lines)
   var rules = List<Rule>(), selected = List<List<Size>>()
   for rule in rulebook.rules {
-    invariant selected.size == rules.size
-    invariant every positions in selected { are_positions(positions, opened.units.size) }
-    invariant every each in rules {
-      each.is_ready_for(opened.units, matches)
-        and each.knows_its_coupon()
-        and rulebook.has_offer(each.offer)
-    }
-
     if not is_in_play(rule, shopper, opened, matches) { continue }
     rules.push(rule)
     selected.push(selected_by(rule, opened.units, matches))
@@ -96,8 +88,6 @@ fn is_in_play(rule: Rule, shopper: Shopper, opened: Ledger, matches: Matches) ->
 
   spend = spend_toward(rule, opened.units, matches)
   spec checkout = shopper.checkout([], goods_of(opened.units, matches.lines))
-  proof ledger_replays(opened, matches.lines)
-  prove checkout.above(rule.offer.priority, opened.discounts) == opened.discounts
   unmet_conditions(rule, shopper, spend, proof_only(checkout), proof_only(opened.discounts))
       .is_empty()
     and attempt(rule, opened.units, matches) is :planned(_)

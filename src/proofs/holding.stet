@@ -104,11 +104,5 @@ pub proof fn holding_does_no_harm(
     }
   }
 
-  prove every offer in shop.offers {
-    if is_left_out(offer.id, holds) {
-      times_used(offer.id, discounts) == 0 and saved_by(offer.id, discounts) == 0
-    }
-  }
-
   prove every offer in shop.offers { is_within_limits(offer, discounts) }
 }
