@@ -1,13 +1,13 @@
 # Notes
 
 ## Open questions
-- **May a best-price quote give an offer a limit that isn't one of its settings?** Here it may, if that's cheaper. Beside other offers, one can be used more often than it would be alone, as when a sale makes it take longer to reach its saving limit. Without such limits, allowing it a use fewer could lower the total, and a coupon that saves nothing alone could raise it. "Certain" still only covers the settings.
+- **May a product have two rows when its average price isn't a whole number of cents?** The ticket asks for one row at the average. But three $10 teas under "3 for 2" cost $20.00, where 3 × $6.67 is $20.01 and 3 × $6.66 is $19.98, and an invoice made from either wouldn't match the total (rule 4). So here such a product has two rows, a cent apart and the cheaper first: 1 × $6.66 and 2 × $6.67. Keeping to one row would take an amount or a rounding adjustment beside the price, or a change to the total.
 
 ## What must always hold
 1. No unit fills two bundles.
 2. No unit's price drops below zero, or rises above its list price.
 3. The shares of a discount add up to it exactly, in cents.
-4. The receipt adds up: a unit's price is its list price less its shares, and the total is both the sum of the units' prices and the cart's worth less the discounts.
+4. The receipt adds up: a unit's price is its list price less its shares, and the total is both the sum of the units' prices and the cart's worth less the discounts. The rows' quantities times their prices add up to the total too, and a product's rows to what its units cost.
 5. The order in which items were added to the cart never changes the total.
 6. Nobody gets an offer without meeting its conditions, beyond its limits, or together with one that it can't be combined with.
 7. Every offer is either used or explained, and each reason is true.
@@ -21,6 +21,8 @@
 15. Nothing is held back needlessly: releasing any one offer would raise the total, by just what the quote says. If the ordinary quote is as cheap, it's the answer.
 16. A best-price quote is certain if the settings make at most 2,000 combinations, and is only certain if none is cheaper. Either way, leaving out one more offer, or allowing one a use fewer, wouldn't lower the total.
 17. The offers that are held back never depend on the order of lines, offers or coupons, or on how fast the machine is.
+18. Every unit is counted in just one row, which is of its own product: its SKU at its list price.
+19. The rows never depend on the order in which items were added, or on how they're split into lines.
 
 ## Other rules that a user would notice
 - In an ordinary quote, priorities win over the lowest total, and there's no search for the cheapest mix of offers. An offer can shut out others that would have saved more, and entering an exclusive coupon can raise the total.
@@ -42,7 +44,9 @@
 - A best-price quote refuses more than 100 units, or more than four different codes that the shop's offers have, even offers that have ended. A cart that the ordinary quote refuses is reported as a bad cart, whatever its size.
 - An offer's conditions are listed first, then its rivals, and then what it lacks in units.
 - Reasons other than rivals describe the moment at which an offer was ruled out. After what's missing is added, another offer may still go first and take its units, lower the spend or shut it out.
+- A best-price quote may give an offer a limit that isn't one of its settings, if that's cheaper. "Certain" still only covers the settings.
 - With more than 2,000 combinations, a best-price quote never says that it's certain. Of choices that it finds to be equally cheap, it takes the one that holds back the fewest offers.
 - One invalid offer stops the whole list from compiling, and so does excluding an id that isn't in the list. A firm offer with a coupon is invalid.
+- A row's price is an average, so it may be a price that none of its units has. The units and the discounts' shares aren't evened out to match.
 - A line with a quantity of zero is ignored. A cart is refused if a price or a quantity is negative, or if its subtotal doesn't fit in 64 bits.
 - From Go, a cart with no time is refused, and so is a time outside the years 1 to 10000 or text that isn't UTF-8. In a typed coupon, such bytes just become U+FFFD. Times are rounded down to the microsecond.
