@@ -20,6 +20,7 @@ import ./src/ledger {
 }
 import ./src/offer { Offer, OfferError }
 import ./src/pricing { price }
+import ./src/rows { Row, rows_of }
 import ./src/rulebook { Rulebook, are_valid }
 import ./src/search { propose }
 import ./src/terms { goods_of }
@@ -42,6 +43,7 @@ pub data Quote {
   subtotal: Int,  // What the cart costs at its list prices.
   total: Int,
   units: List<Unit>,          // These are sorted by SKU, and each names its line in the cart.
+  rows: List<Row>,            // These are sorted by SKU, then list price, then price.
   discounts: List<Discount>,  // These are in the order that they were applied.
   used: List<UsedOffer>,
   skipped: List<SkippedOffer>,
@@ -151,6 +153,7 @@ export fn Engine.quote(self, cart: Cart) -> Quote fails CartError {
     subtotal: ledger.units.sum(unit => unit.list_price),
     total: ledger.units.sum(unit => unit.price),
     units,
+    rows: rows_of(ledger.units, sorted),
     discounts: ledger.discounts,
     used,
     skipped,

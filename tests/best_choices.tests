@@ -125,6 +125,7 @@ test "splitting lines, and reordering them, the offers or the coupons, changes n
   best = visit.best()
   other = Visit { offers: visit.offers.reversed(), cart }.best()
   expect (other.quote.total, other.held_back) == (best.quote.total, best.held_back)
+  expect other.quote.rows == best.quote.rows
 }
 
 // Without this, a change to the drawing could leave the other tests with nothing to check.
