@@ -29,6 +29,7 @@ func TestTheLargestBestQuoteInAnyOrder(t *testing.T) {
 	slices.Reverse(cart.Coupons)
 	other := mustBestQuote(t, mustCompile(t, offers...), cart)
 	expectEqual(t, other.Total, best.Total)
+	expectEqual(t, other.Rows, best.Rows)
 	expectEqual(t, other.HeldBack, best.HeldBack)
 
 	cart.Coupons = cart.Coupons[1:]

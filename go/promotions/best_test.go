@@ -35,6 +35,7 @@ func TestWholeBestQuote(t *testing.T) {
 	want.Skipped = []SkippedOffer{{"5%", []Reason{HeldBack{}}, false}}
 	expectEqual(t, best, BestQuote{want, []HeldOffer{{"2 for $13", 1, 300}, {"5%", 0, 1450}}, true})
 	expectEqual(t, best.Total, 3300)
+	expectEqual(t, best.Rows, []Row{{"tea", 1000, 5, 660}})
 }
 
 func TestAFirmOfferIsNotHeldBack(t *testing.T) {

@@ -32,6 +32,7 @@ func decodeQuote(q *C.promotions_Quote) Quote {
 		Subtotal:       Cents(q.subtotal),
 		Total:          Cents(q.total),
 		Units:          decodeList(q.units.data, q.units.size, decodeUnit),
+		Rows:           decodeList(q.rows.data, q.rows.size, decodeRow),
 		Discounts:      decodeList(q.discounts.data, q.discounts.size, decodeDiscount),
 		Used:           decodeList(q.used.data, q.used.size, decodeUsed),
 		Skipped:        decodeList(q.skipped.data, q.skipped.size, decodeSkipped),
@@ -57,6 +58,10 @@ func decodeUnit(u *C.promotions_Unit) Unit {
 		unit.Bundle = int(u.bundle.value)
 	}
 	return unit
+}
+
+func decodeRow(r *C.promotions_Row) Row {
+	return Row{SKU: decodeText(&r.sku), ListPrice: Cents(r.list_price), Quantity: int(r.quantity), Price: Cents(r.price)}
 }
 
 func decodeDiscount(d *C.promotions_Discount) Discount {

@@ -62,6 +62,7 @@ func TestWholeQuote(t *testing.T) {
 		Subtotal: 2100,
 		Total:    1549,
 		Units:    []Unit{{1, 900, 450, NoBundle}, {0, 400, 349, 0}, {0, 400, 350, 0}, {0, 400, 400, NoBundle}},
+		Rows:     []Row{{"mug", 900, 1, 450}, {"sencha", 400, 2, 366}, {"sencha", 400, 1, 367}},
 		Discounts: []Discount{
 			{"pair", 101, true, []Share{{1, 51}, {2, 50}}},
 			{"mugs", 450, false, []Share{{0, 450}}},

@@ -23,6 +23,7 @@ type Quote struct {
 	Subtotal       Cents // What the cart costs at its list prices.
 	Total          Cents
 	Units          []Unit     // These are sorted by SKU.
+	Rows           []Row      // These are sorted by SKU, then list price, then price.
 	Discounts      []Discount // These are in the order that they were applied.
 	Used           []UsedOffer
 	Skipped        []SkippedOffer
@@ -52,6 +53,16 @@ type Unit struct {
 	ListPrice Cents
 	Price     Cents
 	Bundle    int // An index into Quote.Discounts, or NoBundle.
+}
+
+// A Row is some units of one product, which is a SKU at one list price. A product
+// has one row, at its units' average price. If that isn't a whole number of cents
+// it has two, a cent apart, so that the rows always add up to the quote's total.
+type Row struct {
+	SKU       string
+	ListPrice Cents
+	Quantity  int
+	Price     Cents // What the shopper pays for each.
 }
 
 // A Discount is one use of an offer. Its shares add up to its amount.

@@ -71,6 +71,15 @@ func expectToAddUp(t *testing.T, cart Cart, quote Quote) {
 		total += unit.Price
 	}
 	expectEqual(t, total, quote.Total)
+
+	var invoiced Cents
+	var units int
+	for _, row := range quote.Rows {
+		invoiced += Cents(row.Quantity) * row.Price
+		units += row.Quantity
+	}
+	expectEqual(t, invoiced, quote.Total)
+	expectEqual(t, units, len(quote.Units))
 }
 
 func TestTheLargestCartInAnyOrder(t *testing.T) {
@@ -81,7 +90,9 @@ func TestTheLargestCartInAnyOrder(t *testing.T) {
 
 	lines := cart.Lines
 	rand.New(rand.NewPCG(3, 4)).Shuffle(len(lines), func(i, j int) { lines[i], lines[j] = lines[j], lines[i] })
-	expectEqual(t, mustQuote(t, engine, cart).Total, quote.Total)
+	shuffled := mustQuote(t, engine, cart)
+	expectEqual(t, shuffled.Total, quote.Total)
+	expectEqual(t, shuffled.Rows, quote.Rows)
 }
 
 // The paid places first go to the mugs, and then to the cheaper tea, so this one
