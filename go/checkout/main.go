@@ -2,6 +2,7 @@
 //
 //	checkout -coupon welcome sencha sencha assam teapot mug
 //	checkout -best assam assam assam teapot teapot mug
+//	checkout -rows sencha sencha mug
 package main
 
 import (
@@ -23,14 +24,15 @@ func main() {
 		return nil
 	})
 	best := flag.Bool("best", false, "hold offers back where that's cheaper")
+	rows := flag.Bool("rows", false, "print rows of quantity and price, in place of single units")
 	flag.Parse()
-	if err := checkOut(flag.Args(), coupons, *best); err != nil {
+	if err := checkOut(flag.Args(), coupons, *best, *rows); err != nil {
 		fmt.Fprintln(os.Stderr, err)
 		os.Exit(1)
 	}
 }
 
-func checkOut(skus, coupons []string, best bool) error {
+func checkOut(skus, coupons []string, best, rows bool) error {
 	// A server would compile once, and share the engine among its requests.
 	engine, err := promotions.Compile(offers)
 	if err != nil {
@@ -49,7 +51,7 @@ func checkOut(skus, coupons []string, best bool) error {
 	if best {
 		quote, err := engine.BestQuote(cart)
 		if err == nil {
-			printReceipt(cart, quote.Quote, quote.HeldBack...)
+			printReceipt(cart, quote.Quote, rows, quote.HeldBack...)
 			return nil
 		}
 		if !errors.Is(err, promotions.ErrOverBestLimit) {
@@ -61,16 +63,22 @@ func checkOut(skus, coupons []string, best bool) error {
 	if err != nil {
 		return err
 	}
-	printReceipt(cart, quote)
+	printReceipt(cart, quote, rows)
 	return nil
 }
 
-func printReceipt(cart promotions.Cart, quote promotions.Quote, heldBack ...promotions.HeldOffer) {
-	const row = "%-10s %8s %8s\n"
-	for _, unit := range quote.Units {
-		fmt.Printf(row, cart.Lines[unit.Line].SKU, dollars(unit.ListPrice), dollars(unit.Price))
+func printReceipt(cart promotions.Cart, quote promotions.Quote, rows bool, heldBack ...promotions.HeldOffer) {
+	const columns = "%-10s %8s %8s\n"
+	if rows {
+		for _, row := range quote.Rows {
+			fmt.Printf("%d × %s at %s\n", row.Quantity, row.SKU, dollars(row.Price))
+		}
+	} else {
+		for _, unit := range quote.Units {
+			fmt.Printf(columns, cart.Lines[unit.Line].SKU, dollars(unit.ListPrice), dollars(unit.Price))
+		}
 	}
-	fmt.Printf(row, "Total", dollars(quote.Subtotal), dollars(quote.Total))
+	fmt.Printf(columns, "Total", dollars(quote.Subtotal), dollars(quote.Total))
 
 	for _, used := range quote.Used {
 		fmt.Printf("Saved %s with %q\n", dollars(used.Saving), used.Offer)
