@@ -20,10 +20,10 @@ import ./src/ledger {
 }
 import ./src/offer { Offer, OfferError }
 import ./src/pricing { price }
-import ./src/rows { Row, rows_of }
+import ./src/rows { Row, account_for, are_in_row_order, rows_are_in_range, rows_of }
 import ./src/rulebook { Rulebook, are_valid }
 import ./src/search { propose }
-import ./src/terms { goods_of }
+import ./src/terms { goods_of, items_of }
 import ./src/trials { Trials }
 
 // A quote lists every unit, so without a limit a shopper could fill the memory with one quantity.
@@ -111,6 +111,17 @@ export fn Engine.quote(self, cart: Cart) -> Quote fails CartError {
       and result.total == result.subtotal - result.used.sum(used => used.saving)
   }
 
+  // Each product's rows have just its units and cost what they do, at prices as even as cents
+  // allow.
+  claim if succeeds { account_for(result.rows, items_of(result.units, cart.lines)) }
+  claim if succeeds { are_in_row_order(result.rows) }
+
+  // An invoice that's made from the rows charges the total, and nothing above its list price.
+  claim if succeeds {
+    result.rows.sum(row => row.quantity * row.price) == result.total
+      and rows_are_in_range(result.rows)
+  }
+
   // Each discount is just what an offer's terms give, and every offer is either used or explained.
   claim if succeeds { @checkout(cart, result).allows_all(result.discounts) }
   claim if succeeds {
@@ -145,6 +156,7 @@ export fn Engine.quote(self, cart: Cart) -> Quote fails CartError {
   units =
     name_origins(ledger.units, origins_of(cart.lines), proof_only(sorted), proof_only(cart.lines))
   prove goods_of(units, cart.lines) == goods_of(ledger.units, sorted)
+  prove items_of(units, cart.lines) == items_of(ledger.units, sorted)
   proof no_harm_is_done(
     Shopper(cart).checkout(@rulebook.offers(), goods_of(units, cart.lines)),
     ledger.discounts,
@@ -263,7 +275,7 @@ pub proof fn order_never_changes_the_total(engine: Engine, a: Cart, b: Cart) {
   require a.now == b.now and a.coupons == b.coupons and a.customer_tags == b.customer_tags
   claim are_acceptable(a.lines, engine.max_units) == are_acceptable(b.lines, engine.max_units)
   claim if engine.quote(a) returns first and engine.quote(b) returns second {
-    first.total == second.total
+    first.total == second.total and first.rows == second.rows
   }
 
   sorting_forgets_the_order(a.lines, b.lines)
@@ -273,7 +285,9 @@ pub proof fn order_never_changes_the_best_price(engine: Engine, a: Cart, b: Cart
   require is_permutation(a.lines, b.lines)
   require a.now == b.now and a.coupons == b.coupons and a.customer_tags == b.customer_tags
   claim if engine.best_quote(a) returns first and engine.best_quote(b) returns second {
-    first.quote.total == second.quote.total and first.held_back == second.held_back
+    first.quote.total == second.quote.total
+      and first.held_back == second.held_back
+      and first.quote.rows == second.quote.rows
   }
 
   sorting_forgets_the_order(a.lines, b.lines)

@@ -71,6 +71,12 @@ pub spec fn are_all_units_of(units: [Unit], lines: [Line]) -> Bool {
     and every at, line in lines { units.count(unit => unit.line == at) == line.quantity }
 }
 
+pub spec fn are_in_line_order(units: [Unit]) -> Bool {
+  every i, unit in units {
+    every j in 0..i { units[j].line <= unit.line }
+  }
+}
+
 // Starts a ledger that has every unit of these lines at its list price.
 pub fn open_ledger(lines: [Line]) -> Ledger {
   proved require lines.all(line => line.price >= 0 and line.quantity >= 0)
@@ -78,10 +84,11 @@ pub fn open_ledger(lines: [Line]) -> Ledger {
   claim result.units.size == lines.sum(line => line.quantity)
   claim result.units.sum(unit => unit.list_price) == worth(lines)
   claim result.discounts.is_empty() and are_all_units_of(result.units, lines)
+  claim are_in_line_order(result.units)
 
   var units = List<Unit>()
   for at, line in lines {
-    invariant are_all_units_of(units, lines[..at])
+    invariant are_all_units_of(units, lines[..at]) and are_in_line_order(units)
 
     // The ledger needs this total to fit, and the prover is slow to find it.
     invariant units.sum(unit => unit.list_price) == worth(lines[..at])
@@ -92,15 +99,24 @@ pub fn open_ledger(lines: [Line]) -> Ledger {
   Ledger(units)
 }
 
+pub spec fn are_sorted_by_product(lines: [Line]) -> Bool {
+  every i, line in lines {
+    every j in 0..i {
+      lines[j].sku < line.sku or (lines[j].sku == line.sku and lines[j].price <= line.price)
+    }
+  }
+}
+
 // Returns the lines that have any units, sorted.
 pub fn lines_to_price(lines: [Line]) -> List<Line> {
   proved require lines.all(line => line.price >= 0 and line.quantity >= 0)
   claim result == lines.sorted().filter(line => line.quantity > 0)
   claim result.all(line => line.price >= 0 and line.quantity >= 1)
-  claim worth(result) == worth(lines)
+  claim worth(result) == worth(lines) and are_sorted_by_product(result)
   claim result.sum(line => line.quantity) == lines.sum(line => line.quantity)
 
   var sorted = lines.sorted()
+  proof sorting_sorts_by_product(sorted)
   sorted.retain(line => line.quantity > 0)
   sorted
 }
@@ -180,6 +196,12 @@ proof fn one_sorted_order(a: [Line], b: [Line]) {
   }
 
   permutation_sorted(a, sorted, (x, y) => x < y)
+}
+
+proof fn sorting_sorts_by_product(lines: [Line]) {
+  require lines.sorted((a, b) => a < b)
+  claim are_sorted_by_product(lines)
+    and are_sorted_by_product(lines.filter(line => line.quantity > 0))
 }
 
 proof fn only_equal_lines_tie(a: Line, b: Line) { claim a < b or b < a or identical(a, b) }

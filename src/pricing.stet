@@ -2,7 +2,7 @@
 
 part proofs/pricing
 
-import ./cart { Line, are_all_units_of, are_units_of, open_ledger, worth }
+import ./cart { Line, are_all_units_of, are_in_line_order, are_units_of, open_ledger, worth }
 import ./checkout { Checkout, are_tallies }
 import ./conditions { Shopper, spend_toward, unmet_conditions }
 import ./explanation { Reason, Refusal, SkippedOffer, UsedOffer, explain_gaps, is_partly_filled }
@@ -32,6 +32,7 @@ pub fn price(
   spec terms = shopper.checkout(rulebook.offers(), goods_of(result.0.units, lines))
   claim result.0.units.size == lines.sum(line => line.quantity)
     and are_all_units_of(result.0.units, lines)
+  claim are_in_line_order(result.0.units)
   claim result.0.units.sum(unit => unit.list_price) == worth(lines)
   claim result.0.units.sum(unit => unit.price) == worth(lines) - result.1.sum(used => used.saving)
   claim terms.allows_all(result.0.discounts) and are_tallies(result.1, result.0.discounts)
