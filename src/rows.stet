@@ -22,9 +22,12 @@ pub fn rows_of(units: [Unit], lines: [Line]) -> List<Row> {
   spec items = items_of(units, lines)
   var rows = List<Row>(), start: Size = 0
   while start < units.size {
+    // The rows so far are just those of the units before `start`.
     invariant start <= units.size and account_for(rows, items[..start])
-    invariant are_in_row_order(rows) and rows_are_in_range(rows)
     invariant rows.sum(row => row.quantity * row.price) == units[..start].sum(unit => unit.price)
+
+    // They stay in order, since each product that's left comes after all of theirs.
+    invariant are_in_row_order(rows) and rows_are_in_range(rows)
     invariant start == units.size or every row in rows {
       is_before(row, items[start].line.sku, items[start].line.price)
     }
@@ -36,7 +39,6 @@ pub fn rows_of(units: [Unit], lines: [Line]) -> List<Row> {
     proof a_run_fits(units, start, end)
     added = average(line, units[start..end])
     proof one_more_product(rows, added, items[..start], items[start..end], line)
-    prove items[..start] + items[start..end] == items[..end]
     rows.append(added)
     start = end
   }
