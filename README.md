@@ -1,6 +1,6 @@
 # Shopping Cart Promotions
 
-A library, written in Stet and called from Go, that applies bundles, coupons and spending thresholds to a cart. It returns a price for every unit, the offers that were used, and what's missing for each of the others. A best-price quote also holds offers back where that's cheaper. All money is in whole cents.
+A library, written in Stet and called from Go, that applies bundles, coupons and spending thresholds to a cart. It returns a price for every unit, rows for an invoice, the offers that were used, and what's missing for each of the others. A best-price quote also holds offers back where that's cheaper. All money is in whole cents.
 
 ## Try it
 
@@ -25,7 +25,7 @@ Add 1 × mug for "Tea set for $49"
 Add $41.60 for "$15 off $100", instead of "$5 off $50"
 ```
 
-With `-best`, as in `go run ./checkout -best assam assam assam teapot teapot mug`, it asks for the best price. Over that quote's limits, it says so and prints the ordinary one.
+With `-best`, as in `go run ./checkout -best assam assam assam teapot teapot mug`, it asks for the best price. Over that quote's limits, it says so and prints the ordinary one. With `-rows`, it prints rows such as `2 × sencha at $5.50` in place of the single units. The two can be used together.
 
 ## Use it
 
@@ -87,6 +87,15 @@ Nothing searches every arrangement, so these can save less than the best one wou
 - **A "buy X, get Y" offer that's used more than once,** if its slots share units. It leaves no bundle that would save something, but its units might have saved more if they were grouped another way. So in rare carts, adding an item still lowers its saving.
 - **An amount off that's more than some bundles cost,** since dear and cheap units aren't mixed to use all of it.
 
+## Rows for an invoice
+
+Every quote, ordinary or best-price, has `Rows`. Each has a SKU, a list price, a quantity, and the one price that the shopper pays for each.
+
+- **A product is a SKU at one list price.** Its units go together, even if they came from several lines or have different tags.
+- **Its row has their average price.** Four $9 teas under "3 for 2" cost $6, $6, $6 and $9 in `Units`, and make one row of 4 at $6.75.
+- **If the average isn't a whole number of cents, the product has two rows,** a cent apart. Three $10 teas under "3 for 2" cost $20, which is 1 at $6.66 and 2 at $6.67. So quantity times price always adds up to the total, and a SKU and a list price may not be enough to tell two rows apart.
+- **Rows are sorted** by SKU, then by list price, and then by price, lowest first. A line with a quantity of zero adds nothing, and an empty cart has no rows.
+
 ## The best price
 
 Taking offers one at a time can overcharge, as when an exclusive 10% coupon shuts out a 30% sale. `BestQuote` takes the same cart and gives the same details, but leaves offers out, or limits how many bundles they make, where that's cheaper. The cart is then priced as though the shop had set those limits.
@@ -134,6 +143,11 @@ These hold for every ordinary quote that the Stet library returns, whatever the 
 - Each unit's price is its list price less its shares. The total is the sum of the units' prices, and also what the cart's lines cost less the discounts.
 - Reordering the cart's lines never changes the total, or whether the cart is accepted.
 
+**The rows**
+- Each product's rows count just as many units as it has, and charge just what those cost. No row is empty, and together they add up to the total.
+- A product has one row, or two that are a cent apart. No row's price is below zero, or above its list price.
+- They're sorted, and reordering the cart's lines never changes them.
+
 **What an offer gives**
 - An offer is only used within its dates, with its coupon and its customer tag, and if its threshold is met after the offers of higher priority.
 - No offer goes over its limits, is used together with one that it can't be combined with, or is used after one of a lower priority.
@@ -153,7 +167,7 @@ These hold for every ordinary quote that the Stet library returns, whatever the 
 - No offer is used more often than it was allowed or goes over the shop's own limits, and no firm offer is held back.
 - If nothing is held back it's the ordinary quote, and otherwise it's cheaper.
 - Releasing any one held-back offer would raise the total, by just the saving that's listed. This and the last are checked on every call, by pricing the cart again and dropping any hold that fails.
-- Reordering the cart's lines never changes its total, or what's held back.
+- Reordering the cart's lines never changes its total, its rows, or what's held back.
 - It's refused as a bad cart just when the ordinary quote is. Otherwise it's only refused for more than 100 units or four coupons. Counting the coupons is only tested.
 
 **Neither compiling nor quoting can panic or loop forever.** A call can still run out of memory, and then returns `ErrAborted`.
@@ -177,7 +191,7 @@ These hold for every ordinary quote that the Stet library returns, whatever the 
 - **That one more coupon never raises the best price.** The search starts from the answer for each smaller set of the coupons, so that it can't.
 - **That one more hold wouldn't lower the best price,** that the held-back offers are sorted, and that they don't depend on the order of offers or coupons. The search uses a faster way of working out totals, which is compared with ordinary quotes.
 - **Which faults make an offer invalid,** and which typed coupons are reported as unknown.
-- **That splitting a line or reordering the offers changes no total.**
+- **That splitting a line or reordering the offers changes no total and no row.**
 - **The Go package,** including from many goroutines at once.
 
 ## Where things are
@@ -191,6 +205,7 @@ These hold for every ordinary quote that the Stet library returns, whatever the 
 | src/bundling, matching, leftovers, gifts | Choosing the units for bundles |
 | src/search, trials, holding | Searching for the best price, totaling each choice, and holding offers back |
 | src/cart, ledger | Units, their prices and their shares |
+| src/rows | Grouping the units into rows |
 | src/proofs/, proofs/found/ | Lemmas, and proofs that the prover has saved |
 | tests/, test/hosts.sh | Tests of whole quotes, and the script that runs Go's tests |
 | go/promotions, go/checkout | The Go package, and a small caller |
