@@ -133,7 +133,7 @@ With 60 offers:
 
 ## What's proved
 
-These hold for every ordinary quote that the Stet library returns, whatever the offers and the cart.
+These hold for every ordinary quote that the Stet library returns, whatever the offers and the cart. The Go package, which passes carts in and quotes out, is only tested.
 
 **The receipt**
 - Each unit names its own line and has that line's list price, and each line has as many units as its quantity.
@@ -151,34 +151,39 @@ These hold for every ordinary quote that the Stet library returns, whatever the 
 **What an offer gives**
 - An offer is only used within its dates, with its coupon and its customer tag, and if its threshold is met after the offers of higher priority.
 - No offer goes over its limits, is used together with one that it can't be combined with, or is used after one of a lower priority.
-- A bundle's discount is spread over units that fill its slots exactly. Any other is spread over all the units that its offer selects and may use. An offer for full prices only gets units that are neither discounted nor bundled.
+- A bundle's discount is spread over units that fill its slots exactly. Any other discount is spread over all the units that its offer selects and may use.
+- A `FullPriceOnly` offer gets no unit that's already discounted or bundled. A later offer may still discount its units.
 - A discount is exactly its offer's reward on what the rewarded units cost at that point, or as much of that as the offer's saving limit still allows.
-- A "buy X, get Y" offer that's used either reaches one of its limits, or leaves no units that would make a bundle that saves something. It's only said to save nothing if no bundle would.
+- A "buy X, get Y" offer that's used either reaches one of its limits, or leaves no units that would make a bundle that saves something. It's only said to save nothing if no bundle would. Both count only bundles that reward the cheaper of any two units that could trade places.
 
 **The offers that aren't used**
 - Every offer is listed just once, as used or skipped. A used one saves something, and its saving and its times match its discounts.
-- A skipped offer has a reason. Each condition that it lists is unmet. If it's said to lack units or to save nothing, that was so at some point before any offer of a lower priority was used.
-- It names as conflicts just the used offers of its own or a higher priority that it can't be combined with, each once and in the order of use.
+- A skipped offer has a reason, and each condition that it lists is unmet. If it's said to lack units or to save nothing, that was so at some point before any offer of a lower priority was used.
+- A skipped offer names all of its rivals and no others, each once and in the order of use.
 - An offer that's named as taking another's units did keep from it a unit that it selects.
-- An offer that's near is within its dates, and the shopper has its coupon and its customer tag. Each rival that it names has its own priority, and saved less than its ceiling.
+- An offer that's near is within its dates, and the shopper has its coupon and its customer tag. Any rival that it names has the same priority, and saved less than the near offer's ceiling.
 
 **A best-price quote**
-- It's the ordinary quote of the shop's offers, less those that are left out and with the listed limits, so all of the above holds under those terms. Only the explanations of the held-back offers differ. Each that isn't used is skipped once, with that reason and then its rivals, and isn't near.
+- It's the ordinary quote that the shop would give if it had set the limits in `HeldBack`, so all of the above holds under those limits.
+- The one difference is that a held-back offer that isn't used is skipped with the reason `HeldBack` and then its rivals, and isn't near.
 - No offer is used more often than it was allowed or goes over the shop's own limits, and no firm offer is held back.
-- If nothing is held back it's the ordinary quote, and otherwise it's cheaper.
-- Releasing any one held-back offer would raise the total, by just the saving that's listed. This and the last are checked on every call, by pricing the cart again and dropping any hold that fails.
+- If nothing is held back, it's the ordinary quote. Otherwise it's cheaper, and releasing any one held-back offer would raise the total by just the saving that's listed. That's checked on every call, by pricing the cart again and releasing any offer that was held back needlessly.
 - Reordering the cart's lines never changes its total, its rows, or what's held back.
-- It's refused as a bad cart just when the ordinary quote is. Otherwise it's only refused for more than 100 units or four coupons. Counting the coupons is only tested.
+- It's refused as a bad cart just when the ordinary quote is. Otherwise it's only refused for more than 100 units, or more than four of the shop's coupons. Counting the coupons is only tested.
 
-**Neither compiling nor quoting can panic or loop forever.** A call can still run out of memory, and then returns `ErrAborted`.
+**Neither compiling nor quoting can panic or loop forever.**
 
 ### Where the proofs stop
 
-- They don't say which units a bundle takes, or which slot each goes in. For a bundle that isn't "buy X, get Y", they also don't say how many are made beyond the first. There "no saving" is proved to mean that some way of filling it saves nothing, but not that every way does, and another way sometimes would (see above).
-- They show that an offer really lacked units, but not which slot or how many, or that an offer named as taking units went first and took them from the slot that's short. Nor do they show that every reason other than a rival is listed, or that an offer which should be near is.
+- They don't say which units a bundle takes, or which slot each goes in.
+- For a bundle that isn't "buy X, get Y", they don't say how many are made beyond the first. And "no saving" only means that one way of filling it saves nothing. Another way [sometimes would save](#which-bundles-can-miss-a-saving).
+- They cover the order of a cart's lines, but not the order of the tags within a line. **That can change the total,** if two lines have the same SKU and price but different tags, so always list a product's tags in the same order.
+- They show that an offer really lacked units, but not how many or in which slot. An offer that's named as taking units isn't proved to have gone first, or to have taken them from that slot.
+- Apart from rivals, they don't show that every reason is listed. Nor do they show that every offer that should be near is.
 - They don't say that the search for the best price finds anything. One that never held an offer back would meet them.
-- Two coupons count as the same if `unicode.name_key` says so.
-- They assume that Stet's own libraries do what their authors claim, and that the library calls which the claims make, such as that one, return.
+- They set no limit on time or memory. A call that's refused memory should return `ErrAborted`, but no proof or test covers that.
+- They leave it to Stet's `unicode.name_key` to ignore a coupon's case and surrounding spaces.
+- They assume that Stet's own libraries do what their authors claim, and that the functions of theirs which the claims use, such as `name_key`, always return.
 
 ## What's only tested
 
