@@ -34,7 +34,7 @@ The right answer is one total for both, since it's the same cart. No page gives 
 README.md or NOTES.md names each of these gaps, and each can cost someone money or time.
 
 1. **Going over a best-price limit can raise the price sharply,** for a caller that falls back to `Quote` as README.md shows. Under a 30% sale and an exclusive 10% coupon of higher priority, 100 units at $1 cost $70.00, and 101 cost $90.90. The 100 cost $90.00 once a fifth code is typed, even if the other four codes have all ended. Should codes that can't apply count toward the four?
-2. **A best-price quote can take over a minute,** and can't be cancelled. With 100 units, 48 firm two-slot bundles from the tests' `overlappingShop(2, 6, 1)`, and twelve 7% sales of higher priority, four of them behind typed coupons, it took 68 seconds. The slowest of the project's own benchmarks took 40 seconds beside it, so this is worse than the times that the ticket accepts. It takes an unusual shop: 60 generated shops of 60 offers took about a second at most.
+2. **A best-price quote can take over a minute,** and can't be cancelled. With 100 units, 48 firm two-slot bundles from the tests' `overlappingShop(2, 6, 1)`, and twelve 7% sales of higher priority, four of them behind typed coupons, it took 68 seconds. The slowest of the project's own benchmarks took 40 seconds beside it, so this is worse than the times that the ticket accepts. In a later session the two took 41 and 24 seconds, so it's about 1.7 times the worst that README.md gives. It takes an unusual shop: 60 generated shops of 60 offers took about a second at most.
 3. **Some bundles miss a saving, and the best-price quote doesn't recover it.**
    - Under "buy any item and a mug, get a tea free", two $3 mugs and a $12 tea save $12. Adding a $5 tea cuts the saving to $5, so that tea costs the shopper $12.
    - "$5 off two teas" saves $7 on two at $10 and two at $1, where $10 is possible. The best-price quote calls that certain.
