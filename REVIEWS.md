@@ -41,3 +41,39 @@ README.md or NOTES.md names each of these gaps, and each can cost someone money 
    - README.md says that a "buy X, get Y" offer can miss when it's used more than once. It can also make one bundle where two would save more. Take "buy one `b`, get two `b` or `c` at 40% off", with `b` units at $5, $5, $3.99, $0 and $0, and `c` units at $5 and $0.01. It saves $4.00, where $5.60 is possible.
 4. **`FullPriceOnly` doesn't stop a later sale from stacking.** A full-price-only 40% coupon and a 30% sale of the same priority sell a $100 item for $42. A shop that means "not with sale prices" has to give the sale a higher priority, or use `Excludes`.
 5. **A product often has two rows,** which is the open question in NOTES.md. The sample shop's `-rows sencha sencha sencha` prints 1 at $5.66 and 2 at $5.67. The rows did always add up to the total.
+
+## 2027-01-07, at dcea9e1
+
+One small bug was found, in a hint. No money failed to add up, and nothing panicked. The code hasn't changed since the last review, so its bugs and questions are still open.
+
+### What was tried
+This looked where the last review didn't, again from Go callers that aren't committed.
+
+- 60,000 generated shops of up to 60 offers and 120 units, against a separate pricing model in Go. They had every kind of condition and limit, and bundles whose slots share no units. Every unit's price and the order of the offers matched. In 2,997 certain best-price quotes, the model found no cheaper combination.
+- 60,000 carts under one offer written in several ways. "3 for 2" and its kin cost the same with one slot, with two, or as "buy X, get Y". Swapping two overlapping slots only changed a percentage's rounding, or an amount off, which README.md says can miss a saving. In one cart that came to $10.
+- Following the hints of near offers, by adding what they ask for.
+- Coupons in other scripts, with invisible characters, and with up to a megabyte of combining marks.
+- 20,000 engines at once, 80,000 compiled and closed, closing during quotes, and 12,000 short-lived threads. Nothing leaked. README.md's example runs in a module of its own, and passes `cgocheck2`.
+- Bundles of up to 100 slots or 500 places on 10,000 units, and best-price quotes for 20 shops of 60 bundle offers. None took over 0.6 seconds.
+
+### Bugs
+
+**1. A hint asks for another of what the shopper already has, when any item would do.** The only offer is "buy any three items, get a teapot at half price": a slot of 3 for `Everything` that only qualifies, a slot of 1 for the SKU `teapot`, and `PercentOff(50)`. The cart has a $34 teapot and two $7 teas, and costs $48.00.
+
+The right answer is that the first slot lacks one unit. The teapot is there, and one more of anything completes the bundle, so that is "what's missing" in SPEC.md's words. The quote is near, with `NeedsUnits{Slot: 1, Count: 1}`, which says to add a teapot. A shopper who does so pays $65.00. One who adds a third tea pays $38.00, and nothing in the quote says that this would work.
+
+- It asks for the teapot with the slots in either order.
+- Under "20% off any item and a teapot", where neither slot only qualifies, a cart of one teapot is told to add a teapot if `Everything` is the first slot, and any item if it's the second.
+- The offer that took the missing units can go unnamed. With five teas, and a "3 for 2" on teas of higher priority, the first offer again lacks a teapot, and has no `UnitsTakenBy`.
+
+### For the owner to decide
+README.md or NOTES.md names each of these gaps, and the last review didn't list them.
+
+1. **Following a hint can cost the shopper a better offer, with no warning,** since rivals of a lower priority aren't named. Under an exclusive "$5 off $100" and a 30% sale of lower priority, a $90 cart costs $63.00, and is told that it lacks $10. With a $10 item added, `Quote` charges $95.00, and `BestQuote` $70.00.
+2. **A free item isn't always free, once a later sale applies.** Under "buy a teapot, get a mug free" and 50% off teapots at a lower priority, a $34 teapot costs $17.00, and the hint says to add the mug. With the $12 mug, the total is $21.43, and the best-price quote calls that certain. If the sale is on mugs instead, the two cost $29.56, which is less than the teapot alone.
+3. **A shop can give away more than it meant to.**
+   - "Spend $50, get a $34 teapot free" is met by the teapot itself and $16 of tea, unless the threshold leaves teapots out.
+   - Under "buy any item, get a mug free", a $0 sample earns the mug, and the total is $0.00.
+   - `FullPriceOnly` counts a unit as full price if its share of an earlier discount rounded to nothing. After "$5 off the order", a full-price-only 40% coupon gives nothing on 500 units at $20, but $4,000 on 1,000 of them.
+4. **Thousands of offers that can't be combined take gigabytes.** SPEC.md only speaks of dozens, but an offer has one code, so a shop that issues personal vouchers needs an offer for each. With 5,000 exclusive vouchers and one sale, compiling took 2.4 seconds and 1.8 GB. A best-price quote that held one back, for a cart of one unit, took 3 to 4 seconds and 1.3 GB more. An ordinary quote took about 10 ms. With 1,000 vouchers, the engine takes 65 MB, and the best-price quote 120 ms.
+5. **Turkish coupons don't ignore case.** The code `KIŞ` typed as `kış`, or `İNDİRİM` as `indirim`, is unknown. A code that's pasted with a zero-width space after it is unknown too.
