@@ -4,7 +4,7 @@
 must not panic
 
 import ./src/cart {
-  Cart, CartError, are_acceptable, are_all_units_of, check_lines, lines_to_price, name_origins,
+  Cart, CartError, are_acceptable, are_alike, are_all_units_of, check_lines, lines_to_price, name_origins,
   origins_of, sorting_forgets_the_order, worth,
 }
 import ./src/checkout { Checkout, are_tallies, no_harm_is_done }
@@ -291,4 +291,15 @@ pub proof fn order_never_changes_the_best_price(engine: Engine, a: Cart, b: Cart
   }
 
   sorting_forgets_the_order(a.lines, b.lines)
+}
+
+// Nothing in either kind of quote depends on the order of a line's tags, or on their repeats.
+pub proof fn listing_tags_differently_changes_nothing(engine: Engine, a: Cart, b: Cart) {
+  require are_alike(a.lines, b.lines)
+  require a.now == b.now and a.coupons == b.coupons and a.customer_tags == b.customer_tags
+  claim are_acceptable(a.lines, engine.max_units) == are_acceptable(b.lines, engine.max_units)
+  claim if engine.quote(a) returns first and engine.quote(b) returns second { first == second }
+  claim if engine.best_quote(a) returns first and engine.best_quote(b) returns second {
+    first == second
+  }
 }

@@ -53,6 +53,18 @@ pub spec fn are_acceptable(lines: [Line], max_units: Int) -> Bool {
 
 pub spec fn worth(lines: [Line]) -> Int { lines.sum(line => line.price * line.quantity) }
 
+// The lines only differ in the order of their tags, and in how often each is listed.
+pub spec fn are_alike(lines: [Line], others: [Line]) -> Bool {
+  lines.size == others.size and every at, line in lines { line.is_like(others[at]) }
+}
+
+spec fn Line.is_like(self, other: Line) -> Bool {
+  @sku == other.sku
+    and @price == other.price
+    and @quantity == other.quantity
+    and every tag: Text { @tags.has(tag) == other.tags.has(tag) }
+}
+
 // Each line has a unit, and the prices add up to an Int.
 pub spec fn are_ready_to_price(lines: [Line]) -> Bool {
   lines.all(line => line.price >= 0 and line.quantity >= 1) and worth(lines) <= Int.max_value()

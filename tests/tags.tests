@@ -1,7 +1,9 @@
+import random { Rng }
 import /promotions { compile }
-import /src/cart { Line }
+import /src/cart { Cart, Line }
 import /src/offer { Bundle, Offer }
 import /src/selector { Selector }
+import ./drawn { Visit, pick }
 import ./shop { cart_of, deal, prices, sale, slot }
 
 const shirt_offers = [
@@ -47,4 +49,43 @@ test "of shirts with equally many tags, the one whose sorted tags are lower goes
   engine = compile(shirt_offers)
   expect engine.quote(cart_of(lines)).total == 3500
   expect engine.best_quote(cart_of(lines)).quote.total == 3000
+}
+
+const all_tags: List<Text> = ["tea", "organic", "mug", "new"]
+
+// A visit whose cart has each product on two lines, with tags that are drawn separately.
+fn visit_with_ties(seed: u64, edit rng: Rng) -> Visit {
+  var visit = Visit.busy(seed)
+  visit.cart.lines += copy visit.cart.lines
+  for edit line in visit.cart.lines {
+    line.tags = List.filled_by(rng.below(5), _ => pick(edit rng, all_tags))
+  }
+
+  visit
+}
+
+test "reordering and repeating tags changes nothing in a quote" (seed: u64) {
+  var rng = random.new(seed)
+  Visit { offers, cart } = visit_with_ties(seed, edit rng)
+  var lines = copy cart.lines
+  for edit line in lines {
+    line.tags += line.tags.filter(_ => rng.below(2) == 0)
+    rng.shuffle(edit line.tags)
+  }
+
+  engine = compile(offers)
+  expect engine.quote(Cart { ..cart, lines }) == engine.quote(cart)
+  expect engine.best_quote(Cart { ..cart, lines }) == engine.best_quote(cart)
+}
+
+test "units go by SKU, list price, how many different tags, and then those tags" (seed: u64) {
+  var rng = random.new(seed)
+  Visit { offers, cart } = visit_with_ties(seed, edit rng)
+  ranks = compile(offers).quote(cart).units.map(unit => {
+    line = cart.lines[unit.line]
+    tags = all_tags.sorted().filter(tag => line.tags.has(tag))
+    (copy line.sku, line.price, tags.size, tags)
+  })
+
+  expect ranks.is_sorted()
 }
