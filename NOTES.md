@@ -23,13 +23,14 @@
 17. The offers that are held back never depend on the order of lines, offers or coupons, or on how fast the machine is.
 18. Every unit is counted in just one row, which is of its own product: its SKU at its list price.
 19. The rows never depend on the order in which items were added, or on how they're split into lines.
+20. Reordering or repeating a line's tags never changes the total, the rows, the explanations or what's held back.
 
 ## Other rules that a user would notice
 - In an ordinary quote, priorities win over the lowest total, and there's no search for the cheapest mix of offers. An offer can shut out others that would have saved more, and entering an exclusive coupon can raise the total.
 - A threshold, and the spend that's missing, count prices after the offers of higher priority and before all others. Under a 10% sale, a shopper who lacks $55 and adds a $55 item still lacks $5.50.
 - A free item's discount is spread over its bundle, so the item still has a price, and a later sale may discount it again.
 - A percentage is rounded once for each discount, and half a cent goes to the shopper.
-- A discount's odd cents go to the units with the largest remainders. Ties between units, here and in bundles, go by SKU.
+- A discount's odd cents go to the units with the largest remainders. Ties between units, here and in bundles, go by SKU and then by list price. After that, the unit with fewer different tags goes first, and with equally many, the one whose sorted tags are lower.
 - An offer that would save nothing isn't used, so it holds no units and shuts out no other offer. The same goes for bundles beyond an offer's saving limit, which it reaches with no more bundles than the dearest ones would take.
 - A unit in a bundle can still get offers that aren't bundles, and a unit that costs nothing can still fill a slot.
 - If two units could each be a bundle's paid item or its reward, the cheaper one is the reward, even if others in that bundle have to change slots for it.

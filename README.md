@@ -142,6 +142,7 @@ These hold for every ordinary quote that the Stet library returns, whatever the 
 - The shares of a discount add up to it exactly, and none is negative.
 - Each unit's price is its list price less its shares. The total is the sum of the units' prices, and also what the cart's lines cost less the discounts.
 - Reordering the cart's lines never changes the total, or whether the cart is accepted.
+- Reordering or repeating a line's tags changes nothing in the quote, or whether the cart is accepted.
 
 **The rows**
 - Each product's rows count just as many units as it has, and charge just what those cost. No row is empty, and together they add up to the total.
@@ -168,7 +169,7 @@ These hold for every ordinary quote that the Stet library returns, whatever the 
 - The one difference is that a held-back offer that isn't used is skipped with the reason `HeldBack` and then its rivals, and isn't near.
 - No offer is used more often than it was allowed or goes over the shop's own limits, and no firm offer is held back.
 - If nothing is held back, it's the ordinary quote. Otherwise it's cheaper, and releasing any one held-back offer would raise the total by just the saving that's listed. That's checked on every call, by pricing the cart again and releasing any offer that was held back needlessly.
-- Reordering the cart's lines never changes its total, its rows, or what's held back.
+- Reordering the cart's lines never changes its total, its rows, or what's held back. Reordering or repeating a line's tags changes nothing in it.
 - It's refused as a bad cart just when the ordinary quote is. Otherwise it's only refused for more than 100 units, or more than four of the shop's coupons. Counting the coupons is only tested.
 
 **Neither compiling nor quoting can panic or loop forever.**
@@ -177,7 +178,6 @@ These hold for every ordinary quote that the Stet library returns, whatever the 
 
 - They don't say which units a bundle takes, or which slot each goes in.
 - For a bundle that isn't "buy X, get Y", they don't say how many are made beyond the first. And "no saving" only means that one way of filling it saves nothing. Another way [sometimes would save](#which-bundles-can-miss-a-saving).
-- They cover the order of a cart's lines, but not the order of the tags within a line. **That can change the total,** if two lines have the same SKU and price but different tags, so always list a product's tags in the same order.
 - They show that an offer really lacked units, but not how many or in which slot. An offer that's named as taking units isn't proved to have gone first, or to have taken them from that slot.
 - Apart from rivals, they don't show that every reason is listed. Nor do they show that every offer that should be near is.
 - They don't say that the search for the best price finds anything. One that never held an offer back would meet them.
@@ -192,6 +192,7 @@ These hold for every ordinary quote that the Stet library returns, whatever the 
 - **That a "buy X, get Y" offer saves at least as much as its best bundle again and again,** and as the dearest units would.
 - **How many bundles any other offer makes.** Short of its limits, an offer only stops when the dearest bundle that's left would save nothing. Every offer reaches a saving limit with no more bundles than the dearest ones would take.
 - **That shares are in proportion to prices,** and who gets the odd cents.
+- **Which unit goes first in a tie,** such as the one with fewer different tags.
 - **That no combination is cheaper than a certain quote,** and that up to 2,000 are certain. Small generated shops are compared with an ordinary quote for every combination.
 - **That one more coupon never raises the best price.** The search starts from the answer for each smaller set of the coupons, so that it can't.
 - **That one more hold wouldn't lower the best price,** that the held-back offers are sorted, and that they don't depend on the order of offers or coupons. The search uses a faster way of working out totals, which is compared with ordinary quotes.

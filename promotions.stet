@@ -4,8 +4,8 @@
 must not panic
 
 import ./src/cart {
-  Cart, CartError, are_acceptable, are_alike, are_all_units_of, check_lines, lines_to_price, name_origins,
-  origins_of, sorting_forgets_the_order, worth,
+  Cart, CartError, are_acceptable, are_alike, are_all_units_of, check_lines, lines_to_price,
+  name_origins, origins_of, sorting_forgets_the_order, tidy, tidying_forgets_the_listing, worth,
 }
 import ./src/checkout { Checkout, are_tallies, no_harm_is_done }
 import ./src/conditions { Shopper }
@@ -80,10 +80,11 @@ export fn compile(offers: [Offer], max_units: Int = default_max_units) -> Engine
   Engine { rulebook: Rulebook(offers), max_units }
 }
 
+// Tidying keeps each line's SKU, price and tags, so it changes nothing that an offer selects by.
 spec fn Engine.checkout(self, cart: Cart, quote: Quote) -> Checkout {
   Checkout {
     offers: @rulebook.offers(),
-    goods: goods_of(quote.units, cart.lines),
+    goods: goods_of(quote.units, tidy(cart.lines)),
     now: cart.now,
     coupons: cart.coupons,
     customer_tags: cart.customer_tags,
@@ -113,7 +114,10 @@ export fn Engine.quote(self, cart: Cart) -> Quote fails CartError {
 
   // Each product's rows have just its units and cost what they do, at prices as even as cents
   // allow.
-  claim if succeeds { account_for(result.rows, items_of(result.units, cart.lines)) }
+  claim if succeeds {
+    account_for(result.rows, items_of(result.units, tidy(cart.lines)))
+  }
+
   claim if succeeds { are_in_row_order(result.rows) }
 
   // An invoice that's made from the rows charges the total, and nothing above its list price.
@@ -150,15 +154,15 @@ export fn Engine.quote(self, cart: Cart) -> Quote fails CartError {
 
   check_lines(cart.lines, @max_units)
 
-  // Pricing only ever sees the sorted lines, so their order in the cart can't affect it.
-  sorted = lines_to_price(cart.lines)
+  // Pricing only sees tidy, sorted lines, so neither their order nor their tags' can affect it.
+  lines = tidy(cart.lines)
+  sorted = lines_to_price(lines)
   (ledger, used, skipped) = price(@rulebook, sorted, Shopper(cart))
-  units =
-    name_origins(ledger.units, origins_of(cart.lines), proof_only(sorted), proof_only(cart.lines))
-  prove goods_of(units, cart.lines) == goods_of(ledger.units, sorted)
-  prove items_of(units, cart.lines) == items_of(ledger.units, sorted)
+  units = name_origins(ledger.units, origins_of(lines), proof_only(sorted), proof_only(lines))
+  prove goods_of(units, lines) == goods_of(ledger.units, sorted)
+  prove items_of(units, lines) == items_of(ledger.units, sorted)
   proof no_harm_is_done(
-    Shopper(cart).checkout(@rulebook.offers(), goods_of(units, cart.lines)),
+    Shopper(cart).checkout(@rulebook.offers(), goods_of(units, lines)),
     ledger.discounts,
   )
   Quote {
@@ -214,8 +218,8 @@ export fn Engine.best_quote(self, cart: Cart) -> BestQuote fails BestQuoteError 
   if cart.lines.sum(line => i128(line.quantity)) > max_best_units { fail :too_many_units }
   if @rulebook.count_coupons(cart.coupons) > max_best_coupons { fail :too_many_coupons }
 
-  // As in `quote`, the order of the lines can't affect what follows.
-  sorted = lines_to_price(cart.lines)
+  // As in `quote`, the order of the lines and their tags can't affect what follows.
+  sorted = lines_to_price(tidy(cart.lines))
   shopper = Shopper(cart)
   proposal = propose(Trials(@rulebook, sorted, shopper), max_combinations)
   held_back = weigh(proposal.holds, @rulebook, sorted, shopper)
@@ -241,7 +245,12 @@ fn Engine.quote_holding(self, cart: Cart, holds: [Hold]) -> Quote fails CartErro
 
   claim if succeeds and holds.is_empty() { result == @quote(cart) }
   claim if succeeds
-      and total_holding(holds, @rulebook, lines_to_price(cart.lines), Shopper(cart)) returns total {
+      and total_holding(
+        holds,
+        @rulebook,
+        lines_to_price(tidy(cart.lines)),
+        Shopper(cart),
+      ) returns total {
     result.total == total
   }
 
@@ -278,7 +287,7 @@ pub proof fn order_never_changes_the_total(engine: Engine, a: Cart, b: Cart) {
     first.total == second.total and first.rows == second.rows
   }
 
-  sorting_forgets_the_order(a.lines, b.lines)
+  sorting_forgets_the_order(tidy(a.lines), tidy(b.lines))
 }
 
 pub proof fn order_never_changes_the_best_price(engine: Engine, a: Cart, b: Cart) {
@@ -290,7 +299,7 @@ pub proof fn order_never_changes_the_best_price(engine: Engine, a: Cart, b: Cart
       and first.quote.rows == second.quote.rows
   }
 
-  sorting_forgets_the_order(a.lines, b.lines)
+  sorting_forgets_the_order(tidy(a.lines), tidy(b.lines))
 }
 
 // Nothing in either kind of quote depends on the order of a line's tags, or on their repeats.
@@ -302,4 +311,6 @@ pub proof fn listing_tags_differently_changes_nothing(engine: Engine, a: Cart, b
   claim if engine.best_quote(a) returns first and engine.best_quote(b) returns second {
     first == second
   }
+
+  tidying_forgets_the_listing(a.lines, b.lines)
 }

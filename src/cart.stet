@@ -3,11 +3,13 @@
 import ./ledger { Ledger, Unit }
 
 // Several lines may have the same SKU. The price of one unit is in cents, and the tags are whatever
-// the caller's catalog says about the product, such as its category and its brand.
+// the caller's catalog says about the product, such as its category and its brand. Their order and
+// their repeats mean nothing.
 pub data Line { sku: Text, price: Int, tags: List<Text> = [], quantity: Int = 1 }
 
-// The quantity is compared last, so that splitting a line doesn't change the order of the units.
-Line is Ordered
+// Tidy lines are priced in this order, which settles ties between their units. The quantity is
+// compared last, so that splitting a line doesn't change the order of the units.
+fn Line.rank(self) -> (Str, Int, Int, [Text], Int) { (@sku, @price, @tags.size, @tags, @quantity) }
 
 pub data Cart {
   lines: List<Line>,
@@ -119,15 +121,33 @@ pub spec fn are_sorted_by_product(lines: [Line]) -> Bool {
   }
 }
 
+// Returns the lines with their tags sorted, and each listed once.
+pub fn tidy(lines: [Line]) -> List<Line> {
+  claim are_alike(result, lines) and worth(result) == worth(lines)
+  claim result.sum(line => line.quantity) == lines.sum(line => line.quantity)
+
+  lines.map(line => line.tidied())
+}
+
+fn Line.tidied(self) -> Line {
+  claim result.is_like(self) and result.tags.strictly_sorted((a, b) => a < b)
+
+  var tags = @tags.sorted()
+  tags.dedup()
+  Line { ..self, tags }
+}
+
+fn in_order(lines: [Line]) -> List<Line> { lines.sorted_by(line => line.rank()) }
+
 // Returns the lines that have any units, sorted.
 pub fn lines_to_price(lines: [Line]) -> List<Line> {
   proved require lines.all(line => line.price >= 0 and line.quantity >= 0)
-  claim result == lines.sorted().filter(line => line.quantity > 0)
+  claim result == in_order(lines).filter(line => line.quantity > 0)
   claim result.all(line => line.price >= 0 and line.quantity >= 1)
   claim worth(result) == worth(lines) and are_sorted_by_product(result)
   claim result.sum(line => line.quantity) == lines.sum(line => line.quantity)
 
-  var sorted = lines.sorted()
+  var sorted = in_order(lines)
   proof sorting_sorts_by_product(sorted)
   sorted.retain(line => line.quantity > 0)
   sorted
@@ -136,11 +156,11 @@ pub fn lines_to_price(lines: [Line]) -> List<Line> {
 // Returns the position in the cart of each of those lines.
 pub fn origins_of(lines: [Line]) -> List<Size> {
   proved require lines.all(line => line.quantity >= 0)
-  claim are_origins(result, lines.sorted().filter(line => line.quantity > 0), lines)
+  claim are_origins(result, in_order(lines).filter(line => line.quantity > 0), lines)
 
   positions = sorted_positions(lines)
   origins = positions.filter(at => lines[at].quantity > 0)
-  prove positions.map(at => lines[at]) == lines.sorted()
+  prove positions.map(at => lines[at]) == in_order(lines)
   prove origins.map(at => lines[at])
     == positions.map(at => lines[at]).filter(line => line.quantity > 0)
   origins
@@ -148,16 +168,16 @@ pub fn origins_of(lines: [Line]) -> List<Size> {
 
 // Returns the position that each of the sorted lines had before sorting.
 fn sorted_positions(lines: [Line]) -> List<Size> {
-  claim are_origins(result, lines.sorted(), lines)
+  claim are_origins(result, in_order(lines), lines)
 
   var positions: List<Size> = List.filled_by(lines.size, at => at)
   spec unsorted = positions
-  positions.sort_with((a, b) => lines[a] < lines[b])
+  positions.sort_with((a, b) => lines[a].rank() < lines[b].rank())
   prove positions.all_distinct(at => at) and every at in positions { at < lines.size }
   spec moved = positions.map(at => lines[at])
   prove unsorted.map(at => lines[at]) == lines
   prove is_permutation(moved, lines)
-  prove moved.sorted((a, b) => a < b)
+  prove moved.sorted((a, b) => a.rank() < b.rank())
   proof one_sorted_order(moved, lines)
   prove every at in 0..lines.size { unsorted[at] == at and positions.has(at) }
   positions
@@ -189,34 +209,45 @@ pub fn name_origins(
   units.map(unit => Unit { ..unit, line: origins[unit.line] })
 }
 
+pub proof fn tidying_forgets_the_listing(a: [Line], b: [Line]) {
+  require are_alike(a, b)
+  claim tidy(a) == tidy(b)
+
+  prove every at, line in a { line.tidied() == b[at].tidied() } by {
+    same_members_sorted(line.tidied().tags, b[at].tidied().tags, (x, y) => x < y)
+  }
+}
+
 pub proof fn sorting_forgets_the_order(a: [Line], b: [Line]) {
   require is_permutation(a, b)
-  claim a.sorted() == b.sorted()
+  claim in_order(a) == in_order(b)
 
-  one_sorted_order(a.sorted(), b)
+  one_sorted_order(in_order(a), b)
 }
 
 proof fn one_sorted_order(a: [Line], b: [Line]) {
-  require is_permutation(a, b), a.sorted((x, y) => x < y)
-  claim a == b.sorted()
+  require is_permutation(a, b), a.sorted((x, y) => x.rank() < y.rank())
+  claim a == in_order(b)
 
-  spec sorted = b.sorted()
+  spec sorted = in_order(b)
   prove every i in 1..sorted.size {
-    sorted[i - 1] < sorted[i] or identical(sorted[i - 1], sorted[i])
+    sorted[i - 1].rank() < sorted[i].rank() or identical(sorted[i - 1], sorted[i])
   } by {
     only_equal_lines_tie(sorted[i - 1], sorted[i])
   }
 
-  permutation_sorted(a, sorted, (x, y) => x < y)
+  permutation_sorted(a, sorted, (x, y) => x.rank() < y.rank())
 }
 
 proof fn sorting_sorts_by_product(lines: [Line]) {
-  require lines.sorted((a, b) => a < b)
+  require lines.sorted((a, b) => a.rank() < b.rank())
   claim are_sorted_by_product(lines)
     and are_sorted_by_product(lines.filter(line => line.quantity > 0))
 }
 
-proof fn only_equal_lines_tie(a: Line, b: Line) { claim a < b or b < a or identical(a, b) }
+proof fn only_equal_lines_tie(a: Line, b: Line) {
+  claim a.rank() < b.rank() or b.rank() < a.rank() or identical(a, b)
+}
 
 proof fn worth_is_bounded(lines: [Line]) {
   require lines.all(line => line.price >= 0 and line.quantity >= 0)

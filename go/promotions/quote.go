@@ -15,7 +15,7 @@ type Line struct {
 	SKU      string
 	Price    Cents // The list price of one unit.
 	Quantity int
-	Tags     []string // What the catalog says of the product, such as its category.
+	Tags     []string // What the catalog says of the product, such as its category. Order and repeats mean nothing.
 }
 
 // A Quote prices a cart. Every offer is in either Used or Skipped.
