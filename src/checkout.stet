@@ -7,7 +7,7 @@ import ./bundling { Basket }
 import ./cart { Line }
 import ./conditions { key_of }
 import ./explanation { Reason, SkippedOffer, UsedOffer }
-import ./ledger { Discount }
+import ./ledger { Discount, Share }
 import ./offer { Offer }
 import ./rulebook { are_in_order }
 import ./terms {
@@ -242,12 +242,13 @@ pub spec fn Checkout.ran_out_of_gifts(self, offer: Offer, discounts: [Discount])
 }
 
 // This is about the whole quote, as the shop would check it at the end of the day. No offer goes
-// over a limit or is used beside a rival, and no discount touches a product that its offer doesn't
-// name.
+// over a limit or is used beside a rival, no discount touches a product that its offer doesn't
+// name, and none that's only for full prices is stacked on another.
 pub spec fn Checkout.does_no_harm(self, discounts: [Discount]) -> Bool {
   (every offer in @offers { is_within_limits(offer, discounts) })
     and @has_no_rivals(discounts)
-    and every discount in discounts { @is_on_its_own_products(discount) }
+    and (every discount in discounts { @is_on_its_own_products(discount) })
+    and every at, discount in discounts { @respects_full_price(discount, discounts[..at]) }
 }
 
 pub spec fn is_within_limits(offer: Offer, discounts: [Discount]) -> Bool {
@@ -278,6 +279,20 @@ spec fn Checkout.is_on_its_own_products(self, discount: Discount) -> Bool {
       share.unit < @goods.size
         and any selector in offer.target.selectors() { selector.selects(@goods[share.unit]) }
     }
+  }
+}
+
+spec fn Checkout.respects_full_price(self, discount: Discount, earlier: [Discount]) -> Bool {
+  every offer in @offers {
+    if offer.id == discount.offer and offer.full_price_only {
+      every other in earlier { have_no_unit_in_common(discount.shares, other.shares) }
+    }
+  }
+}
+
+spec fn have_no_unit_in_common(shares: [Share], others: [Share]) -> Bool {
+  every share in shares {
+    every other in others { share.unit != other.unit }
   }
 }
 

@@ -99,11 +99,14 @@ fn replay(discount: Discount, offer: Offer, edit items: List<Item>) {
   worth = discount.shares.sum(share => items[share.unit].price)
   for share in discount.shares {
     edit item = items[share.unit]
-    if offer.full_price_only { expect item.price == item.line.price and not item.is_bundled }
+    if offer.full_price_only {
+      expect item.price == item.line.price and not item.has_had_a_share
+    }
 
     // A share is within a cent of its exact proportion.
     expect (share.amount * worth - discount.amount * item.price).abs() < worth
     item.price -= share.amount
+    item.has_had_a_share = true
     if discount.is_bundle { item.is_bundled = true }
   }
 }

@@ -73,13 +73,13 @@ pub fn rewarded_worth(bundle: Bundle, units: [Line], arrangement: [Size]) -> Int
 }
 
 // A unit, partway through a replay of a quote's discounts.
-pub data Item { line: Line, price: Int, is_bundled: Bool = false }
+pub data Item { line: Line, price: Int, is_bundled: Bool = false, has_had_a_share: Bool = false }
 
 // Returns the units that the offer may still use, at their current prices.
 pub fn usable(offer: Offer, items: [Item]) -> List<Line> {
   var free = copy items
-  if offer.is_bundle() or offer.full_price_only { free.retain(item => not item.is_bundled) }
-  if offer.full_price_only { free.retain(item => item.price == item.line.price) }
+  if offer.is_bundle() { free.retain(item => not item.is_bundled) }
+  if offer.full_price_only { free.retain(item => not item.has_had_a_share) }
   free.map(item => item.at_current_price())
 }
 

@@ -104,6 +104,7 @@ fn Referee.apply(edit self, offer: Offer) {
   for discount in @discounts_of(offer) {
     for share in discount.shares {
       @items[share.unit].price -= share.amount
+      @items[share.unit].has_had_a_share = true
       if offer.is_bundle() { @items[share.unit].is_bundled = true }
     }
   }
@@ -182,7 +183,13 @@ fn Referee.shortage(self, offer: Offer) -> List<Reason> {
 fn Referee.units_withheld(self, other: Offer, offer: Offer) -> List<Line> {
   @discounts_of(other).flat_map(discount => discount.shares).filter_map(share => {
     line = @items[share.unit].line
-    item = Item { line, price: line.price - share.amount, is_bundled: other.is_bundle() }
+    item = Item {
+      line,
+      price: line.price - share.amount,
+      is_bundled: other.is_bundle(),
+      has_had_a_share: true,
+    }
+
     if usable(offer, [item]).is_empty() { line } else { none }
   })
 }
