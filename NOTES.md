@@ -24,6 +24,7 @@
 18. Every unit is counted in just one row, which is of its own product: its SKU at its list price.
 19. The rows never depend on the order in which items were added, or on how they're split into lines.
 20. Reordering or repeating a line's tags never changes the total, the rows, the explanations or what's held back.
+21. A full-price-only offer never gets a unit that an earlier discount was spread over, even if that unit's share was nothing.
 
 ## Other rules that a user would notice
 - In an ordinary quote, priorities win over the lowest total, and there's no search for the cheapest mix of offers. An offer can shut out others that would have saved more, and entering an exclusive coupon can raise the total.
@@ -37,6 +38,7 @@
 - An offer saves at least as much as taking its dearest bundle again and again, and a "buy X, get Y" offer at least as much as taking its best one. Rounding can cost a cent for each bundle.
 - Where two "buy X, get Y" bundles are equally good, the dearest units pay, unless the offer saves more by paying with the cheapest and by rewarding a unit that fits both slots before another of its price. No other way of breaking such ties is tried.
 - An amount off doesn't have to mix dear and cheap units to save more. "$5 off two teas" saves $7 on two at $10 and two at $1, where mixed pairs would save $10.
+- An offer whose discount was spread over a unit counts as having taken it from a full-price-only offer, whatever the unit's share.
 - A threshold counts the rewarded units too, unless its selector leaves them out.
 - Coupons ignore case and surrounding spaces, count once however often they're typed, and may unlock several offers. SKUs, tags, groups and ids have to match exactly.
 - An offer is near if it only lacked items or spend when it was ruled out, and the cart already has a usable unit for it, some spend toward it, or its coupon. A rival that's used later only changes that by saving at least the offer's ceiling.

@@ -153,7 +153,7 @@ These hold for every ordinary quote that the Stet library returns, whatever the 
 - An offer is only used within its dates, with its coupon and its customer tag, and if its threshold is met after the offers of higher priority.
 - No offer goes over its limits, is used together with one that it can't be combined with, or is used after one of a lower priority.
 - A bundle's discount is spread over units that fill its slots exactly. Any other discount is spread over all the units that its offer selects and may use.
-- A `FullPriceOnly` offer gets no unit that's already discounted or bundled. A later offer may still discount its units.
+- A `FullPriceOnly` offer gets no unit that an earlier discount was spread over, even if that unit's share was nothing. A later offer may still discount its units.
 - A discount is exactly its offer's reward on what the rewarded units cost at that point, or as much of that as the offer's saving limit still allows.
 - A "buy X, get Y" offer that's used either reaches one of its limits, or leaves no units that would make a bundle that saves something. It's only said to save nothing if no bundle would. Both count only bundles that reward the cheaper of any two units that could trade places.
 

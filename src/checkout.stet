@@ -7,7 +7,7 @@ import ./bundling { Basket }
 import ./cart { Line }
 import ./conditions { key_of }
 import ./explanation { Reason, SkippedOffer, UsedOffer }
-import ./ledger { Discount, Share }
+import ./ledger { Discount, Share, has_a_share }
 import ./offer { Offer }
 import ./rulebook { are_in_order }
 import ./terms {

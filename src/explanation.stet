@@ -1,7 +1,7 @@
 // What a quote says about each offer, and how a skipped one is explained.
 
 import ./checkout { Checkout, are_tallies }
-import ./ledger { Discount, Ledger, Share }
+import ./ledger { Discount, Ledger }
 import ./offer { Offer }
 import ./rulebook { Rule, are_in_order }
 import ./selector { Matches }
@@ -125,10 +125,9 @@ pub fn explain_gaps(gaps: [Gap], rule: Rule, ledger: Ledger, matches: Matches) -
 
   var reasons = gaps.map(gap => Reason.needs_units(gap))
   for discount in ledger.discounts {
-    is_in_the_way = discount.shares.any(share => {
+    is_in_the_way = withholds(discount, rule.offer) and discount.shares.any(share => {
       line = ledger.units[share.unit].line
-      withholds(discount, share, rule.offer)
-        and gaps.any(gap => matches.selects(rule.selectors[gap.slot], line))
+      gaps.any(gap => matches.selects(rule.selectors[gap.slot], line))
     })
 
     if is_in_the_way { _ = reasons.push_unique(:units_taken_by(discount.offer)) }
@@ -137,10 +136,9 @@ pub fn explain_gaps(gaps: [Gap], rule: Rule, ledger: Ledger, matches: Matches) -
   reasons
 }
 
-// Says whether having this share of a discount stops a unit from getting the offer.
-fn withholds(discount: Discount, share: Share, offer: Offer) -> Bool {
-  if offer.full_price_only { return discount.is_bundle or share.amount > 0 }
-  discount.is_bundle and offer.is_bundle()
+// Says whether the discount stops the units that it's spread over from getting the offer.
+fn withholds(discount: Discount, offer: Offer) -> Bool {
+  offer.full_price_only or (discount.is_bundle and offer.is_bundle())
 }
 
 // Says whether some of the offer's places are filled, despite these gaps.

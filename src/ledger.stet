@@ -8,13 +8,14 @@ pub data Unit {
   line: Size,  // The position of the line that it came from.
   list_price: Cents,
   price: Int,
-  bundle: Size? = none,  // The position among the discounts of the bundle that it fills.
+  bundle: Size? = none,         // The position among the discounts of the bundle that it fills.
+  is_discounted: Bool = false,  // A discount was spread over it, even if its share was zero.
 }
 
 // The part of a discount that falls on the unit at this position.
 pub data Share { unit: Size, amount: Int }
 
-// One use of an offer. A bundle has a share for each of its units, even if that share is zero.
+// One use of an offer. It has a share for each of its units, even if that share is zero.
 pub data Discount { offer: Text, amount: Cents, is_bundle: Bool, shares: List<Share> }
 
 pub type Ledger { pub readonly units: List<Unit>, pub readonly discounts: List<Discount> }
@@ -24,6 +25,7 @@ pub type Ledger { pub readonly units: List<Unit>, pub readonly discounts: List<D
   claim no_unit_is_bundled_twice(@units, @discounts)
   claim prices_follow_shares(@units, @discounts)
   claim only_bundled_units_are_marked(@units, @discounts)
+  claim every at, unit in @units { unit.is_discounted == has_a_share(at, @discounts) }
   claim @units.sum(unit => unit.price)
     == @units.sum(unit => unit.list_price) - @discounts.sum(discount => discount.amount)
 
@@ -58,7 +60,13 @@ pub spec fn is_in_a_bundle(unit: Int, discounts: [Discount]) -> Bool {
   }
 }
 
-// Only the prices and the bundles differ.
+pub spec fn has_a_share(unit: Int, discounts: [Discount]) -> Bool {
+  any discount in discounts {
+    any share in discount.shares { share.unit == unit }
+  }
+}
+
+// Only what discounts do to them differs.
 pub spec fn are_same_units(units: [Unit], others: [Unit]) -> Bool {
   units.size == others.size and every at, unit in units {
     unit.line == others[at].line and unit.list_price == others[at].list_price
@@ -82,7 +90,10 @@ pub spec fn share_of(unit: Int, shares: [Share]) -> Int {
 }
 
 pub fn Ledger.new(take units: List<Unit>) -> Ledger {
-  proved require every unit in units { unit.price == unit.list_price and unit.bundle is none }
+  proved require every unit in units {
+    unit.price == unit.list_price and unit.bundle is none and not unit.is_discounted
+  }
+
   proved require units.sum(unit => unit.list_price) <= Int.max_value()
   claim result.units == old units and result.discounts.is_empty()
 
@@ -216,6 +227,7 @@ fn deduct(edit units: List<Unit>, shares: [Share], bundle: Size?) {
     invariant is_deducted(old units, units, shares[..at], bundle)
 
     units[share.unit].price -= share.amount
+    units[share.unit].is_discounted = true
     if bundle is not none { units[share.unit].bundle = bundle }
   }
 }
@@ -231,6 +243,7 @@ spec fn is_deducted(before: [Unit], after: [Unit], shares: [Share], bundle: Size
     and every share in shares {
       share.unit < after.size
         and after[share.unit].price == before[share.unit].price - share.amount
+        and after[share.unit].is_discounted
         and after[share.unit].bundle == (bundle else before[share.unit].bundle)
     }
 }

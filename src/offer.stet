@@ -22,7 +22,7 @@ pub data Offer {
   is_exclusive: Bool = false,     // It combines with no other offer.
   group: Text? = none,            // It combines with no other offer of this group.
   excludes: List<Text> = [],      // It combines with none of the offers that have these ids.
-  full_price_only: Bool = false,  // It leaves out units that are already discounted or bundled.
+  full_price_only: Bool = false,  // It leaves out units that a discount was spread over.
 
   is_firm: Bool = false,  // A best-price quote never holds it back.
 }

@@ -152,9 +152,8 @@ fn available(units: [Unit], offer: Offer, lines: ProofOnly<List<Line>>) -> List<
 }
 
 pub fn may_have(offer: Offer, unit: Unit) -> Bool {
-  is_untouched = unit.bundle is none and unit.price == unit.list_price
   is_taken = unit.bundle is not none and offer.is_bundle()
-  not is_taken and (is_untouched or not offer.full_price_only)
+  not is_taken and not (unit.is_discounted and offer.full_price_only)
 }
 
 fn Plan.new(offer: Offer, take layout: Layout) -> Plan {

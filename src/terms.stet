@@ -3,12 +3,12 @@
 
 import ./bundling { Basket, Seat, cost, sizes_of }
 import ./cart { Line }
-import ./ledger { Discount, Share, Unit, is_in_a_bundle, share_of }
+import ./ledger { Discount, Share, Unit, has_a_share, is_in_a_bundle, share_of }
 import ./matching { demand, is_chosen }
 import ./offer { Offer }
 
 // A unit at some point in the pricing.
-pub spec data Item { line: Line, price: Int, is_bundled: Bool }
+pub spec data Item { line: Line, price: Int, is_bundled: Bool, is_discounted: Bool }
 
 pub spec fn line_of(unit: Unit, lines: [Line]) -> Line {
   if unit.line < lines.size { lines[unit.line] } else { Line { sku: "", price: 0 } }
@@ -24,6 +24,7 @@ pub spec fn items_of(units: [Unit], lines: [Line]) -> [Item] {
     line: line_of(unit, lines),
     price: unit.price,
     is_bundled: unit.bundle is not none,
+    is_discounted: unit.is_discounted,
   })
 }
 
@@ -32,16 +33,18 @@ pub spec fn replay(goods: [Line], discounts: [Discount]) -> [Item] {
   range_list(0, goods.size).map(at => {
     line = goods.get(at) else Line { sku: "", price: 0 }
     price = line.price - discounts.sum(discount => share_of(at, discount.shares))
-    Item { line, price, is_bundled: is_in_a_bundle(at, discounts) }
+    Item {
+      line,
+      price,
+      is_bundled: is_in_a_bundle(at, discounts),
+      is_discounted: has_a_share(at, discounts),
+    }
   })
 }
 
 pub spec fn may_use(offer: Offer, item: Item) -> Bool {
-  if offer.full_price_only {
-    not item.is_bundled and item.price == item.line.price
-  } else {
-    not (item.is_bundled and offer.target is :bundles(_))
-  }
+  not (item.is_discounted and offer.full_price_only)
+    and not (item.is_bundled and offer.target is :bundles(_))
 }
 
 pub spec fn could_fill(item: Item, offer: Offer, slot: Int) -> Bool {
@@ -83,7 +86,7 @@ pub spec fn could_fill_any(item: Item, offer: Offer, slots: [Bool]) -> Bool {
   any slot in 0..slots.size { is_chosen(slots, slot) and could_fill(item, offer, slot) }
 }
 
-// The offer with this id gave a share that's enough to keep one of `offer`'s own units from it.
+// The offer with this id gave a share that keeps one of `offer`'s own units from it.
 pub spec fn took_a_unit(id: Text, offer: Offer, goods: [Line], discounts: [Discount]) -> Bool {
   any discount in discounts {
     discount.offer == id
@@ -93,7 +96,12 @@ pub spec fn took_a_unit(id: Text, offer: Offer, goods: [Line], discounts: [Disco
 
 pub spec fn takes_its_unit(share: Share, is_bundled: Bool, offer: Offer, goods: [Line]) -> Bool {
   goods.get(share.unit) is some(line)
-    and not may_use(offer, Item { line, price: line.price - share.amount, is_bundled })
+    and not may_use(offer, Item {
+      line,
+      price: line.price - share.amount,
+      is_bundled,
+      is_discounted: true,
+    })
     and any selector in offer.target.selectors() { selector.selects(line) }
 }
 

@@ -25,7 +25,7 @@ type Offer struct {
 	Exclusive     bool     // It combines with no other offer.
 	Group         string   // It combines with no other offer of this group.
 	Excludes      []string // It combines with none of the offers that have these IDs.
-	FullPriceOnly bool     // It leaves out units that are already discounted or bundled.
+	FullPriceOnly bool     // It leaves out units that a discount was spread over, even if their share was zero.
 
 	Firm bool // A best-price quote never holds it back. It can't have a Coupon.
 }

@@ -20,6 +20,12 @@ pub proof fn no_harm_is_done(checkout: Checkout, discounts: [Discount]) {
       shares_are_seated(basket, discount, offer, checkout.goods, discounts[..at])
     }
   }
+
+  prove every at, discount in discounts {
+    checkout.respects_full_price(discount, discounts[..at])
+  } by {
+    an_allowed_discount_respects_full_price(checkout, discount, discounts[..at])
+  }
 }
 
 proof fn shares_are_seated(
@@ -33,6 +39,25 @@ proof fn shares_are_seated(
   claim every share in discount.shares {
     share.unit < goods.size
       and any selector in offer.target.selectors() { selector.selects(goods[share.unit]) }
+  }
+}
+
+proof fn an_allowed_discount_respects_full_price(
+  checkout: Checkout,
+  discount: Discount,
+  earlier: [Discount],
+) {
+  require are_in_order(checkout.offers), checkout.allows(discount, earlier)
+  claim checkout.respects_full_price(discount, earlier)
+
+  prove every offer in checkout.offers {
+    every basket: Basket {
+      if offer.full_price_only and is_reward_for(basket, discount, offer, checkout.goods, earlier) {
+        every share in discount.shares { not has_a_share(share.unit, earlier) }
+      }
+    }
+  } by {
+    prove every seat in basket.seats { not has_a_share(seat.unit, earlier) }
   }
 }
 
