@@ -1,0 +1,55 @@
+import /src/cart { Line }
+import /src/explanation { Gap, Reason }
+import /src/offer { Bundle, Offer, Slot }
+import /src/selector { Selector }
+import ./shop { deal, everything, quote_for, reasons, slot, tea, teas }
+
+const teapot = Line { sku: "teapot", price: 3400 }
+const teapots = Selector { skus: ["teapot"] }
+const sencha = Line { sku: "sencha", price: 850, tags: ["tea", "green"] }
+const assam = Line { sku: "assam", price: 700, tags: ["tea"] }
+
+fn paid(items: Selector, count: Int) -> Slot { Slot { items, count, only_qualifies: true } }
+
+// Returns an offer that has this slot at this position, and the other slot at the other.
+fn two_slots(at: Size, own: Slot, other: Slot, basis_points: Int) -> Offer {
+  slots = if at == 0 { [own, other] } else { [other, own] }
+  deal("deal", Bundle { slots }, :percent_off(basis_points))
+}
+
+fn lacks_one(slot: Size) -> Reason { :needs_units(Gap { slot, count: 1 }) }
+
+test "a shopper who has the teapot is asked for any item, and one who hasn't for the teapot" {
+  at = each(0, 1)
+  offer = two_slots(at, paid(everything, 3), slot(teapots), 5000)
+  quote = quote_for([offer], [teapot, tea(700, 2)])
+  expect quote.total == 4800 and quote.skipped.map(skipped => skipped.is_near) == [true]
+  expect reasons(quote, "deal") == [lacks_one(at)]
+  expect quote_for([offer], [teapot, tea(700, 3)]).total == 3800
+  expect reasons(quote_for([offer], [tea(700, 3)]), "deal") == [lacks_one(1 - at)]
+}
+
+test "the offer that's named is the one that took units of the slot that's short" {
+  offers = [
+    two_slots(0, paid(everything, 3), slot(teapots), 5000),
+    deal("3 for 2", Bundle { slots: [slot(teas, 3)], cheapest: 1 }, :percent_off(10_000), 1),
+  ]
+
+  quote = quote_for(offers, [teapot, tea(700, 5)])
+  expect quote.total == 6200
+  expect reasons(quote, "deal") == [lacks_one(0), :units_taken_by("3 for 2")]
+}
+
+test "a slot for a SKU is filled before one for any item, or for a tag" {
+  at = each(0, 1)
+  with_a_teapot = two_slots(at, slot(everything), slot(teapots), 2000)
+  expect reasons(quote_for([with_a_teapot], [teapot]), "deal") == [lacks_one(at)]
+
+  free_sencha = two_slots(at, paid(teas, 2), slot(Selector { skus: ["sencha"] }), 10_000)
+  expect reasons(quote_for([free_sencha], [sencha, assam]), "deal") == [lacks_one(at)]
+}
+
+test "of two slots for tags, the first is filled first" {
+  offer = two_slots(each(0, 1), paid(teas, 1), slot(Selector { tags: ["green"] }), 10_000)
+  expect reasons(quote_for([offer], [sencha]), "deal") == [lacks_one(1)]
+}
