@@ -1,7 +1,10 @@
+import random { Rng }
 import /src/cart { Line }
 import /src/explanation { Gap, Reason }
 import /src/offer { Bundle, Offer, Slot }
 import /src/selector { Selector }
+import ./drawn { pick }
+import ./plain { gaps_of, most_placed, selects }
 import ./shop { deal, everything, quote_for, reasons, slot, tea, teas }
 
 const teapot = Line { sku: "teapot", price: 3400 }
@@ -52,4 +55,77 @@ test "a slot for a SKU is filled before one for any item, or for a tag" {
 test "of two slots for tags, the first is filled first" {
   offer = two_slots(each(0, 1), paid(teas, 1), slot(Selector { tags: ["green"] }), 10_000)
   expect reasons(quote_for([offer], [sencha]), "deal") == [lacks_one(1)]
+}
+
+test "a slot may lack more units than any cart has" {
+  most = Int.max_value()
+  offer = two_slots(0, slot(everything, most), slot(teapots, most), 2000)
+  expect reasons(quote_for([offer], [teapot, assam]), "deal") == [
+    :needs_units(Gap { slot: 0, count: most - 1 }),
+    :needs_units(Gap { slot: 1, count: most - 1 }),
+  ]
+}
+
+const products = [teapot, sencha, assam, Line { sku: "mug", price: 1200, tags: ["green"] }]
+
+// There are several of each kind, and each selects one of the products.
+const selectors = [
+  teapots,
+  Selector { skus: ["sencha", "teapot"] },
+  Selector { skus: ["assam", "mug", "sencha"], except_tags: ["green"] },
+  teas,
+  Selector { tags: ["green"] },
+  Selector { skus: ["teapot"], tags: ["green"], except_skus: ["mug"] },
+  everything,
+  Selector { everything: true, skus: ["mug"], except_tags: ["tea"] },
+  Selector { everything: true, tags: ["tea"], except_skus: ["sencha"] },
+]
+
+fn draw_slots(edit rng: Rng) -> List<Slot> {
+  var slots = List.filled_by(1 + rng.below(5), _ => Slot {
+    items: pick(edit rng, selectors),
+    count: pick(edit rng, [1, 1, 2, 3]),
+    only_qualifies: rng.below(2) == 0,
+  })
+
+  rewarded = rng.below(slots.size)
+  slots[rewarded].only_qualifies = false
+  slots
+}
+
+// Returns what the quote says that the bundle lacks. If that's nothing, it must be used.
+fn quoted_gaps(slots: [Slot], units: [Line]) -> List<Gap> {
+  quote = quote_for([deal("deal", Bundle { slots }, :amount_off(1))], units)
+  if not quote.used.is_empty() { return [] }
+  reasons(quote, "deal").map(reason => {
+    :needs_units(gap) = reason else panic("the offer has no conditions or rivals")
+    gap
+  })
+}
+
+test "slots for SKUs, for tags and for everything each get all the units that they can" (
+  seed: u64,
+) {
+  var rng = random.new(seed)
+  for _ in 0..10 {
+    slots = draw_slots(edit rng)
+    units = List.filled_by(rng.below(9), _ => pick(edit rng, products))
+    expect quoted_gaps(slots, units) == gaps_of(slots, units)
+  }
+}
+
+test "adding just what a bundle lacks fills it, and no fewer units would" (seed: u64) {
+  var rng = random.new(seed)
+  slots = draw_slots(edit rng)
+  var units = List.filled_by(rng.below(7), _ => pick(edit rng, products))
+  gaps = quoted_gaps(slots, units)
+
+  // One more unit can only fill one more place.
+  expect gaps.sum(gap => gap.count) == slots.sum(slot => slot.count) - most_placed(slots, units)
+  for gap in gaps {
+    fitting = products.filter(product => selects(slots[gap.slot].items, product))
+    units += List.filled_by(gap.count, _ => pick(edit rng, fitting))
+  }
+
+  expect quoted_gaps(slots, units).is_empty()
 }

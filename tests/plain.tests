@@ -1,6 +1,7 @@
 // Slow and obvious versions of the rules, which share no code with the library.
 
 import /src/cart { Line }
+import /src/explanation { Gap }
 import /src/holding { Hold }
 import /src/offer { Bundle, Offer, Reward, Slot }
 import /src/selector { Selector }
@@ -95,6 +96,25 @@ pub fn unfilled(slots: [Slot], units: [Line]) -> Int {
   })
 
   shortfalls.max() else 0
+}
+
+// Gives each slot in turn as many units as it can have while the earlier ones keep their numbers,
+// and returns what the slots then lack.
+pub fn gaps_of(slots: [Slot], units: [Line]) -> List<Gap> {
+  positions: List<Size> = List.filled_by(slots.size, at => at)
+  for_all = positions.filter(at => slots[at].items.everything)
+  by_sku = positions.filter(at => not for_all.has(at) and slots[at].items.tags.is_empty())
+  by_tag = positions.filter(at => not for_all.has(at) and not by_sku.has(at))
+
+  var filled = slots.map(slot => Slot { ..slot, count: 0 })
+  for at in by_sku + by_tag + for_all {
+    filled[at].count = slots[at].count
+    while unfilled(filled, units) > 0 { filled[at].count -= 1 }
+  }
+
+  positions
+    .map(at => Gap { slot: at, count: slots[at].count - filled[at].count })
+    .filter(gap => gap.count > 0)
 }
 
 // Returns the offers as the shop would write them, if it had set these limits itself.

@@ -3,11 +3,11 @@
 
 import /promotions { Quote, compile }
 import /src/cart { Cart, Line }
-import /src/explanation { Gap, Reason, SkippedOffer }
+import /src/explanation { Reason, SkippedOffer }
 import /src/ledger { Discount }
 import /src/offer { Offer, Slot }
 import ./drawn { DrawnLine, Product, Visit }
-import ./plain { Item, are_rivals, saving_of, selects, unfilled, usable }
+import ./plain { Item, are_rivals, gaps_of, saving_of, selects, unfilled, usable }
 import ./shop { quote_for, slot }
 
 type Referee { cart: Cart, quote: Quote, items: List<Item>, used: List<Offer> = [] }
@@ -148,30 +148,18 @@ fn Referee.verdict(self, offer: Offer, spent: Int) -> SkippedOffer? {
   SkippedOffer { offer: offer.id, reasons, is_near }
 }
 
-// Returns the reasons that are about missing units. Where slots overlap, several sets of gaps can
-// be right, so this takes the quote's own, after checking that they're the fewest that would do.
+// Returns the reasons that are about missing units, after checking that they ask for the fewest
+// that would do.
 fn Referee.shortage(self, offer: Offer) -> List<Reason> {
   slots = slots_of(offer)
   units = usable(offer, @items)
-  if unfilled(slots, units) == 0 { return [] }
+  gaps = gaps_of(slots, units)
+  expect gaps.sum(gap => gap.count) == unfilled(slots, units)
 
-  var reasons = List<Reason>(), rest = copy slots, short = List<Slot>()
-  for skipped in @quote.skipped.filter(each => each.offer == offer.id) {
-    for reason in skipped.reasons {
-      :needs_units(Gap { slot: at, count }) = reason else continue
-      expect 0 < count <= rest[at].count
-      rest[at].count -= count
-      short.push(slots[at])
-      reasons.push(reason)
-    }
-  }
-
-  expect unfilled(rest, units) == 0
-  expect slots.sum(slot => slot.count) - rest.sum(slot => slot.count) == unfilled(slots, units)
-
+  var reasons = gaps.map(gap => Reason.needs_units(gap))
   for other in @used {
     taken = @units_withheld(other, offer)
-    if taken.any(unit => short.any(slot => selects(slot.items, unit))) {
+    if taken.any(unit => gaps.any(gap => selects(slots[gap.slot].items, unit))) {
       reasons.push(:units_taken_by(other.id))
     }
   }
