@@ -25,6 +25,7 @@
 19. The rows never depend on the order in which items were added, or on how they're split into lines.
 20. Reordering or repeating a line's tags never changes the total, the rows, the explanations or what's held back.
 21. A full-price-only offer never gets a unit that an earlier discount was spread over, even if that unit's share was nothing.
+22. Adding just what a bundle is said to lack, in units that it may use, fills it, and no fewer units would.
 
 ## Other rules that a user would notice
 - In an ordinary quote, priorities win over the lowest total, and there's no search for the cheapest mix of offers. An offer can shut out others that would have saved more, and entering an exclusive coupon can raise the total.

@@ -74,10 +74,11 @@ func main() {
 - **A "buy X, get Y" bundle goes by its reward instead.** That's any bundle with two slots, one of which only qualifies. Its best bundle is the one whose rewarded units cost the most, given that of two units that could trade places the cheaper is the reward. In a tie, it's the one with fewer units that could be a reward. The offer takes that again and again, unless another way that it tries, such as the dearest units, saves more.
 - **A discount is spread over all of its units** in proportion to their prices, so a free item's discount is shared by its whole bundle.
 - **A skipped offer lists its reasons.** Show shoppers the ones that are `IsNear`, since the rest include offers that are secret or haven't started.
+- **It says which of a bundle's slots lack units.** For that, the slots that select only by SKU are filled first, then those that select by any tag, and then those that select everything, whatever their exceptions. Within a kind they go in their own order, and each gets as many units as it can without leaving an earlier one with fewer. `UnitsTakenBy` goes by the slots that are then short. A quote can't tell which of two tags is narrower, so **list the narrower slot first.**
 - **It names its rivals,** which are all the used offers of its own or a higher priority that it can't be combined with, in the order of use. A near offer may have some, since "$15 off $100" can replace "$5 off $50". But it isn't near if one of them saved at least its ceiling, which is the lesser of its saving limit and its amount off. A bundle's amount off is multiplied by its `MaxTimes`, and doesn't count without one. **A named rival may still win** once the shopper has added what's missing.
 - **A cart may have 10,000 units,** unless you set another limit with `CompileWithLimit`.
 
-With 60 offers, a quote takes 0.2 to 0.5 ms for 30 units. For 10,000 it takes 100 to 600 ms. If all 60 are overlapping bundles of one priority, that's up to 1.5 seconds with two slots each, and **up to two seconds with three.** It's three to four seconds if each also has a `MaxTimes` that leaves units for all the rest. In go/, `go test -bench . ./promotions` measures these. A single bundle with thousands of overlapping places, some of which only qualify, can take over a second by itself.
+With 60 offers, a quote takes 0.2 to 0.5 ms for 30 units. For 10,000 it takes 100 to 600 ms. If all 60 are overlapping bundles of one priority, that's up to 1.5 seconds with two slots each, and **up to two seconds with three.** It's three to four seconds if each also has a `MaxTimes` that leaves units for all the rest. In go/, `go test -bench . ./promotions` measures these. A single bundle with thousands of overlapping places, some of which only qualify, can take over a second by itself, and up to four if it has a thousand slots and can't be filled.
 
 ### Which bundles can miss a saving
 
@@ -188,6 +189,7 @@ These hold for every ordinary quote that the Stet library returns, whatever the 
 ## What's only tested
 
 - **Which offer goes first within a priority, and the rest of each explanation.** A referee follows the quotes of generated shops, and works out which offer should go next, every reason, and `IsNear`. An audit also replays each discount against its offer's terms.
+- **Which slots lack units, and how many.** Generated bundles are compared with a plain model. Adding just what's lacking fills them, and an exhaustive search finds that no fewer units would.
 - **The choice of units for a bundle,** including that the cheaper unit is the reward. One offer's bundles are compared with exhaustive searches. Where slots overlap and only a part is rewarded, the saving is only checked to lie between that of taking the dearest bundle again and again and that of the best arrangement.
 - **That a "buy X, get Y" offer saves at least as much as its best bundle again and again,** and as the dearest units would.
 - **How many bundles any other offer makes.** Short of its limits, an offer only stops when the dearest bundle that's left would save nothing. Every offer reaches a saving limit with no more bundles than the dearest ones would take.
@@ -207,7 +209,7 @@ These hold for every ordinary quote that the Stet library returns, whatever the 
 | promotions.stet | The exports, and the claims about a quote |
 | src/terms, checkout | What those claims mean by an offer's terms and a true reason |
 | src/offer, selector, rulebook | Describing, checking and compiling offers |
-| src/pricing, conditions, plan, explanation | Choosing offers, and explaining the rest |
+| src/pricing, conditions, plan, explanation, gaps | Choosing offers, and explaining the rest |
 | src/bundling, matching, leftovers, gifts | Choosing the units for bundles |
 | src/search, trials, holding | Searching for the best price, totaling each choice, and holding offers back |
 | src/cart, ledger | Units, their prices and their shares |

@@ -3,6 +3,7 @@
 part proofs/bundling, proofs/best_gift
 
 import ./explanation { Gap }
+import ./gaps { find_gaps }
 import ./gifts { Gift, Stock, Ties, at_least, go_from_the_dearest, held_from }
 import ./ledger {
   Cents, Unit, are_positions, price_at, prices_are_in_range, some_cost_no_more_than_all,
@@ -284,18 +285,7 @@ pub fn Pool.gaps(self) -> List<Gap> {
   claim result.is_empty() == not @is_short_of(1)
   claim every gap in result { gap.slot < @bundle.slots.size }
 
-  matching = @match_units(1, @fits)
-  var gaps = List<Gap>()
-  for slot in 0..@bundle.slots.size {
-    invariant every gap in gaps { gap.slot < slot }
-    invariant gaps.is_empty()
-      == every each in 0..slot { held_by(each, matching.slot_of) == @bundle.slots[each].count }
-
-    count = matching.room_in(slot)
-    if count > 0 { gaps.push(Gap { slot, count }) }
-  }
-
-  gaps
+  if @match_units(1, @fits).is_full() { [] } else { find_gaps(@bundle, @fits) }
 }
 
 // Makes bundles for as long as another adds to the saving. The pool must have no gaps.

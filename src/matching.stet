@@ -106,7 +106,7 @@ pub fn Matching.new(sizes: [Int], bundle_count: Int, fits: [[Size]]) -> Matching
   matching
 }
 
-pub fn Matching.room_in(self, slot: Size) -> Int {
+fn Matching.room_in(self, slot: Size) -> Int {
   proved require @is_counted() and slot < @sizes.size
   claim result == @sizes[slot] * @bundle_count - held_by(slot, @slot_of) and result >= 0
 

@@ -15,6 +15,12 @@ pub data Selector {
 
 pub fn Selector.is_empty(self) -> Bool { not @everything and @skus.is_empty() and @tags.is_empty() }
 
+// Selecting by SKU alone is narrowest, then by any tag, and then everything. Exceptions don't
+// count.
+pub fn Selector.breadth(self) -> Int {
+  if @everything { 2 } else if not @tags.is_empty() { 1 } else { 0 }
+}
+
 pub spec fn Selector.selects(self, line: Line) -> Bool {
   (@everything or @skus.has(line.sku) or line.tags.any(tag => @tags.has(tag)))
     and not @except_skus.has(line.sku)

@@ -115,6 +115,7 @@ type (
 	// Each one of the same or a higher priority is named, in the order of use.
 	ConflictsWith struct{ Offer string }
 	// NeedsUnits says how many units a slot lacks. A Selector target is slot 0.
+	// Units count toward slots for SKUs first, then tags, and then everything.
 	NeedsUnits struct{ Slot, Count int }
 	// UnitsTakenBy names an offer that used units which a short slot could have.
 	UnitsTakenBy struct{ Offer string }

@@ -142,6 +142,20 @@ proof fn supply_bounds_what_is_held(
   held_adds_up(chosen, slot_count, slot_of)
 }
 
+pub proof fn filling_shows_no_shortage(slot_of: [Size?], sizes: [Int], count: Int, fits: [[Size]]) {
+  require slot_of.size == fits.size, is_assignment(slot_of, fits)
+
+  spec is_filled = every slot, size in sizes { held_by(slot, slot_of) >= size * count }
+  claim if is_filled { not is_short(sizes, count, fits) }
+
+  if is_filled {
+    prove every chosen: List<Bool> { demand(chosen, sizes, count) <= supply(chosen, fits) } by {
+      supply_bounds_what_is_held(chosen, sizes.size, slot_of, fits)
+      prove held_by_all(chosen, sizes.size, slot_of) >= demand(chosen, sizes, count)
+    }
+  }
+}
+
 // This is Hall's theorem. If a slot has room, then the open slots are short.
 proof fn fills_unless_short(matching: Matching, fits: [[Size]]) {
   require matching.slot_of.size == fits.size,
@@ -154,10 +168,7 @@ proof fn fills_unless_short(matching: Matching, fits: [[Size]]) {
   spec slot_of = matching.slot_of
   spec count = matching.bundle_count
   if fills(slot_of, sizes, count) {
-    prove every chosen: List<Bool> { demand(chosen, sizes, count) <= supply(chosen, fits) } by {
-      supply_bounds_what_is_held(chosen, sizes.size, slot_of, fits)
-      prove held_by_all(chosen, sizes.size, slot_of) == demand(chosen, sizes, count)
-    }
+    filling_shows_no_shortage(slot_of, sizes, count, fits)
   } else {
     spec open = matching.is_closed.map(is_closed => not is_closed)
     held_adds_up(open, sizes.size, slot_of)
