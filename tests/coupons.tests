@@ -1,6 +1,9 @@
+import random { Rng }
+import unicode
 import /promotions { compile }
 import /src/cart { Cart }
 import /src/offer { Offer, OfferError }
+import ./drawn { pick }
 import ./shop { cart_of, everything, sale, tea }
 
 fn offer_for(code: Str) -> Offer {
@@ -42,4 +45,70 @@ test "two spellings of a code count as one of the best price's four" {
   engine = compile(["KIŞ", "A", "B", "C"].map(code => offer_for(code)))
   quote = engine.best_quote(typing(["KIŞ", "kış", "a", "b", "c"])).quote
   expect quote.used.size == 4 and quote.unknown_coupons.is_empty()
+}
+
+// Each row has the spellings of one letter.
+const letters: List<List<Text>> = [
+  ["I", "İ", "i", "ı", "I\u{307}", "i\u{307}", "ı\u{307}", "İ\u{307}"],
+  ["Í", "í", "İ\u{301}", "i\u{301}", "ı\u{301}"],
+  ["Ị", "ị", "İ\u{323}", "ı\u{323}", "I\u{323}\u{307}"],
+  ["Í\u{307}", "ı\u{301}\u{307}"],  // This dot is above the accent, so it isn't the i's own.
+  ["S", "s"],
+  ["Ş", "ş", "s\u{327}"],
+  ["Ṡ", "ṡ", "s\u{307}"],
+  ["\u{200c}"],
+  ["\u{feff}"],
+]
+
+const spaces: List<Text> = [" ", "\t", "\u{a0}", "\u{3000}", "\u{200b}", "\u{200b}"]
+
+fn draw_text(edit rng: Rng, parts: [Text], most: Int) -> Text {
+  List.filled_by(rng.below(most + 1), _ => pick(edit rng, parts)).join("")
+}
+
+fn spell(edit rng: Rng, word: [Int]) -> Text {
+  spelled = word.map(letter => pick(edit rng, letters[letter])).join("")
+  "{draw_text(edit rng, spaces, 3)}{spelled}{draw_text(edit rng, spaces, 3)}"
+}
+
+test "a code works just when it has the same letters, however either is spelled" (seed: u64) {
+  var rng = random.new(seed)
+  word = List.filled_by(1 + rng.below(4), _ => rng.below(letters.size))
+  changed = rng.below(word.size)
+  for letter in 0..letters.size {
+    var other = copy word
+    other[changed] = letter
+    expect unlocks(spell(edit rng, other), spell(edit rng, word)) == (other == word)
+  }
+}
+
+// These are marks that go above, below and through a letter, and letters that fold to several.
+const odd_parts: List<Text> = [
+  "I",
+  "İ",
+  "i",
+  "ı",
+  "į",
+  "ß",
+  "ﬁ",
+  " ",
+  "\u{200b}",
+  "\u{307}",
+  "\u{301}",
+  "\u{323}",
+  "\u{334}",
+  "\u{345}",
+]
+
+test "any code works with another of the four i's, and wherever Unicode's rules match it" (
+  seed: u64,
+) {
+  var rng = random.new(seed)
+  start = draw_text(edit rng, odd_parts, 3)
+  end = draw_text(edit rng, odd_parts, 5)
+  code = "{start}i{end}"
+  for letter in ["I", "İ", "ı"] { expect unlocks("{start}{letter}{end}", code) }
+  for typed in [unicode.nfc(code), unicode.nfd(code), unicode.upper(code), unicode.lower(code)] {
+    if unicode.name_key(typed) == unicode.name_key(code) { expect unlocks(typed, code) }
+  }
 }
