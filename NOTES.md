@@ -41,7 +41,7 @@
 - An amount off doesn't have to mix dear and cheap units to save more. "$5 off two teas" saves $7 on two at $10 and two at $1, where mixed pairs would save $10.
 - An offer whose discount was spread over a unit counts as having taken it from a full-price-only offer, whatever the unit's share.
 - A threshold counts the rewarded units too, unless its selector leaves them out.
-- Coupons ignore case and surrounding spaces, count once however often they're typed, and may unlock several offers. SKUs, tags, groups and ids have to match exactly.
+- Coupons count once however often they're typed and however they're spelled, and may unlock several offers. A space inside a code, even a zero-width one, only matches the same kind of space. A shop's code that's only spaces, even zero-width ones, is blank and so invalid. SKUs, tags, groups and ids have to match exactly.
 - An offer is near if it only lacked items or spend when it was ruled out, and the cart already has a usable unit for it, some spend toward it, or its coupon. A rival that's used later only changes that by saving at least the offer's ceiling.
 - A bundle's ceiling is at most its amount off times its limit on uses, if it has both.
 - A held-back offer that isn't used has that as its first reason, then its rivals, and no others. It's never near.

@@ -76,6 +76,7 @@ func main() {
 - **A skipped offer lists its reasons.** Show shoppers the ones that are `IsNear`, since the rest include offers that are secret or haven't started.
 - **It says which of a bundle's slots lack units.** For that, the slots that select only by SKU are filled first, then those that select by any tag, and then those that select everything, whatever their exceptions. Within a kind they go in their own order, and each gets as many units as it can without leaving an earlier one with fewer. `UnitsTakenBy` goes by the slots that are then short. A quote can't tell which of two tags is narrower, so **list the narrower slot first.**
 - **It names its rivals,** which are all the used offers of its own or a higher priority that it can't be combined with, in the order of use. A near offer may have some, since "$15 off $100" can replace "$5 off $50". But it isn't near if one of them saved at least its ceiling, which is the lesser of its saving limit and its amount off. A bundle's amount off is multiplied by its `MaxTimes`, and doesn't count without one. **A named rival may still win** once the shopper has added what's missing.
+- **Coupons ignore case and surrounding spaces,** in the shop's codes as well as typed ones. I, İ, i and ı are one letter, and a zero-width space (U+200B) is a space. **Other accents and invisible characters still count,** so KIŞ works as "kış" or "kiş", but not as "kis".
 - **A cart may have 10,000 units,** unless you set another limit with `CompileWithLimit`.
 
 With 60 offers, a quote takes 0.2 to 0.5 ms for 30 units. For 10,000 it takes 100 to 600 ms. If all 60 are overlapping bundles of one priority, that's up to 1.5 seconds with two slots each, and **up to two seconds with three.** It's three to four seconds if each also has a `MaxTimes` that leaves units for all the rest. In go/, `go test -bench . ./promotions` measures these. A single bundle with thousands of overlapping places, some of which only qualify, can take over a second by itself, and up to four if it has a thousand slots and can't be filled.
@@ -183,7 +184,7 @@ These hold for every ordinary quote that the Stet library returns, whatever the 
 - Apart from rivals, they don't show that every reason is listed. Nor do they show that every offer that should be near is.
 - They don't say that the search for the best price finds anything. One that never held an offer back would meet them.
 - They set no limit on time or memory. A call that's refused memory should return `ErrAborted`, but no proof or test covers that.
-- They leave it to Stet's `unicode.name_key` to ignore a coupon's case and surrounding spaces.
+- They don't say which spellings of a coupon are the same code.
 - They assume that Stet's own libraries do what their authors claim, and that the functions of theirs which the claims use, such as `name_key`, always return.
 
 ## What's only tested
@@ -198,6 +199,7 @@ These hold for every ordinary quote that the Stet library returns, whatever the 
 - **That no combination is cheaper than a certain quote,** and that up to 2,000 are certain. Small generated shops are compared with an ordinary quote for every combination.
 - **That one more coupon never raises the best price.** The search starts from the answer for each smaller set of the coupons, so that it can't.
 - **That one more hold wouldn't lower the best price,** that the held-back offers are sorted, and that they don't depend on the order of offers or coupons. The search uses a faster way of working out totals, which is compared with ordinary quotes.
+- **Which spellings of a coupon match,** with generated codes that mix the four i's, accents and spaces.
 - **Which faults make an offer invalid,** and which typed coupons are reported as unknown.
 - **That splitting a line or reordering the offers changes no total and no row.**
 - **The Go package,** including from many goroutines at once.
@@ -208,7 +210,7 @@ These hold for every ordinary quote that the Stet library returns, whatever the 
 |-|-|
 | promotions.stet | The exports, and the claims about a quote |
 | src/terms, checkout | What those claims mean by an offer's terms and a true reason |
-| src/offer, selector, rulebook | Describing, checking and compiling offers |
+| src/offer, selector, spelling, rulebook | Describing, checking and compiling offers and their coupons |
 | src/pricing, conditions, plan, explanation, gaps | Choosing offers, and explaining the rest |
 | src/bundling, matching, leftovers, gifts | Choosing the units for bundles |
 | src/search, trials, holding | Searching for the best price, totaling each choice, and holding offers back |

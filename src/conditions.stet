@@ -1,6 +1,5 @@
 // Tests an offer's dates, coupon, customer and spending threshold against a cart.
 
-import unicode
 import ./cart { Cart, Line }
 import ./checkout { Checkout, spend_in }
 import ./explanation { Reason }
@@ -8,6 +7,7 @@ import ./ledger { Cents, Discount, Unit }
 import ./offer { Offer }
 import ./rulebook { Rule }
 import ./selector { Matches }
+import ./spelling { standard_spelling }
 import ./terms { items_of }
 
 // Everything about a cart apart from its lines. The coupons are in the form that they're compared
@@ -34,18 +34,18 @@ pub fn Shopper.new(cart: Cart) -> Shopper {
   }
 }
 
-// People type coupons, so case and surrounding spaces don't count.
+// Two codes are the same coupon if they have the same key.
 pub fn coupon_key(code: Str) -> Text {
   claim key_of(code) == result
 
-  unicode.name_key(code)
+  standard_spelling(code)
 }
 
 // The same for a proof's text, which may be too long for code to hold.
 pub spec fn key_of(code: Text) -> Text? {
   opaque
-  if code.size <= Size.max_items() and unicode.name_key(code) returns _ {
-    unicode.name_key(code)
+  if code.size <= Size.max_items() and standard_spelling(code) returns _ {
+    standard_spelling(code)
   } else {
     none
   }
