@@ -90,6 +90,14 @@ func run(command string) {
 	main()
 }
 
+func Example_exceptions() {
+	run("checkout -coupon welcome giftcard")
+	// Output:
+	// giftcard     $25.00   $25.00
+	// Total        $25.00   $25.00
+	// Add 1 × any item except giftcard for "Welcome 10%"
+}
+
 func Example_rows() {
 	run("checkout -rows -coupon welcome sencha sencha assam teapot mug")
 	// Output:
