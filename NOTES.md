@@ -53,4 +53,5 @@
 - One invalid offer stops the whole list from compiling, and so does excluding an id that isn't in the list. A firm offer with a coupon is invalid.
 - A row's price is an average, so it may be a price that none of its units has. The units and the discounts' shares aren't evened out to match.
 - A line with a quantity of zero is ignored. A cart is refused if a price or a quantity is negative, or if its subtotal doesn't fit in 64 bits.
+- When the small checkout asks for units of a slot that has exceptions, it names them, SKUs before tags, as in "any item except giftcard". Its hints about spend don't.
 - From Go, a cart with no time is refused, and so is a time outside the years 1 to 10000 or text that isn't UTF-8. In a typed coupon, such bytes just become U+FFFD. Times are rounded down to the microsecond.

@@ -135,10 +135,14 @@ func slotName(id string, slot int) string {
 	case promotions.Bundle:
 		items = target.Slots[slot].Items
 	}
-	if items.Everything {
-		return "any item"
+	name := "any item"
+	if !items.Everything {
+		name = strings.Join(slices.Concat(items.SKUs, items.Tags), " or ")
 	}
-	return strings.Join(slices.Concat(items.SKUs, items.Tags), " or ")
+	if exceptions := slices.Concat(items.ExceptSKUs, items.ExceptTags); len(exceptions) > 0 {
+		name += " except " + strings.Join(exceptions, " or ")
+	}
+	return name
 }
 
 func dollars(amount promotions.Cents) string {
