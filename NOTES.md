@@ -1,7 +1,7 @@
 # Notes
 
 ## Open questions
-- **May a product have two rows when its average price isn't a whole number of cents?** The ticket asks for one row at the average. But three $10 teas under "3 for 2" cost $20.00, where 3 × $6.67 is $20.01 and 3 × $6.66 is $19.98, and an invoice made from either wouldn't match the total (rule 4). So here such a product has two rows, a cent apart and the cheaper first: 1 × $6.66 and 2 × $6.67. Keeping to one row would take an amount or a rounding adjustment beside the price, or a change to the total.
+None.
 
 ## What must always hold
 1. No unit fills two bundles.
