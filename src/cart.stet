@@ -160,7 +160,6 @@ pub fn origins_of(lines: [Line]) -> List<Size> {
 
   positions = sorted_positions(lines)
   origins = positions.filter(at => lines[at].quantity > 0)
-  prove positions.map(at => lines[at]) == in_order(lines)
   prove origins.map(at => lines[at])
     == positions.map(at => lines[at]).filter(line => line.quantity > 0)
   origins

@@ -93,7 +93,6 @@ pub fn Refusal.explain(
   is_outdone = rule.offer.ceiling() is some(most)
     and used.any(each => rule.rivals.has(each.offer) and each.saving >= most)
   conflicts = name_rivals(rule, used, checkout)
-  prove conflicts.filter(reason => reason is :conflicts_with(_)) == conflicts
   SkippedOffer {
     offer: rule.offer.id,
     reasons: @unmet + conflicts + @shortfall,

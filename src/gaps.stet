@@ -8,8 +8,7 @@ import ./matching {
 import ./offer { Bundle }
 
 // Returns the fewest units that would complete the bundle, given the slots that each unit fits. The
-// narrower a slot is, the sooner it gets its units, so the shopper has a wide choice of what to
-// add.
+// narrowest slots are filled first, so that the shopper has a wide choice of what to add.
 pub fn find_gaps(bundle: Bundle, fits: [[Size]]) -> List<Gap> {
   proved require is_problem(sizes_of(bundle), 1, fits) and is_short(sizes_of(bundle), 1, fits)
   claim not result.is_empty() and every gap in result { gap.slot < bundle.slots.size }
@@ -25,7 +24,6 @@ pub fn find_gaps(bundle: Bundle, fits: [[Size]]) -> List<Gap> {
 
   var gaps = List<Gap>()
   for at, slot in bundle.slots {
-    invariant every gap in gaps { gap.slot < at }
     invariant gaps.is_empty() == every each in 0..at { filled[each] >= bundle.slots[each].count }
 
     if filled[at] < slot.count { gaps.push(Gap { slot: at, count: slot.count - filled[at] }) }

@@ -48,12 +48,14 @@ pub fn price(
   spec checkout = shopper.checkout(rulebook.offers(), goods_of(ledger.units, lines))
   var start: Size = 0
   while start < rulebook.rules.size {
+    // Only the prices change, and they fall by just what the used offers save.
     invariant start <= rulebook.rules.size and are_same_units(ledger.units, opened)
+    invariant ledger.units.sum(unit => unit.price)
+      == worth(lines) - verdicts.used.sum(used => used.saving)
+
     invariant is_set_up(checkout, rulebook.rules, matches, ledger)
     invariant is_right_so_far(checkout, ledger.discounts, verdicts)
     invariant is_settled_up_to(start, checkout.offers, verdicts, [])
-    invariant ledger.units.sum(unit => unit.price)
-      == worth(lines) - verdicts.used.sum(used => used.saving)
     invariant start == rulebook.rules.size or every at in 0..start {
       checkout.offers[at].priority > checkout.offers[start].priority
     }
@@ -78,10 +80,6 @@ pub fn price(
 
     settle(waiting, rulebook.rules, matches, edit ledger, edit verdicts, proof_only(tier))
     start = end
-  }
-
-  prove every at in 0..lines.size {
-    ledger.units.count(unit => unit.line == at) == opened.count(unit => unit.line == at)
   }
 
   skipped = verdicts.explain(rulebook.rules, proof_only(checkout), proof_only(ledger.discounts))

@@ -283,6 +283,5 @@ proof fn the_cheapest_cost_more(seats: [Seat], others: [Seat], count: Int) {
     prove seats == seats[..count - 1] + seats[count - 1..]
     prove others == others[..count] + others[count..]
     prove priced_from(price, seats[count - 1..]) == seats.size - count + 1
-    prove others[count - 1].price >= price
   }
 }

@@ -151,7 +151,6 @@ pub proof fn filling_shows_no_shortage(slot_of: [Size?], sizes: [Int], count: In
   if is_filled {
     prove every chosen: List<Bool> { demand(chosen, sizes, count) <= supply(chosen, fits) } by {
       supply_bounds_what_is_held(chosen, sizes.size, slot_of, fits)
-      prove held_by_all(chosen, sizes.size, slot_of) >= demand(chosen, sizes, count)
     }
   }
 }
@@ -177,7 +176,6 @@ proof fn fills_unless_short(matching: Matching, fits: [[Size]]) {
         == (slot_of[unit] is some(home) and home < sizes.size and is_chosen(open, home))
     }
 
-    prove supply(open, fits) == held_by_all(open, sizes.size, slot_of)
     prove every slot in 0..sizes.size {
       if held_by(slot, slot_of) != sizes[slot] * count {
         held_by_all(open, sizes.size, slot_of) < demand(open, sizes, count)
@@ -187,6 +185,8 @@ proof fn fills_unless_short(matching: Matching, fits: [[Size]]) {
       prove range_list(0, sizes.size)[slot] == slot
     }
 
+    // The open slots hold every unit that fits one of them, and that isn't enough.
+    prove supply(open, fits) == held_by_all(open, sizes.size, slot_of)
     prove supply(open, fits) < demand(open, sizes, count)
   }
 }
