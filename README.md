@@ -79,7 +79,7 @@ func main() {
 - **Coupons ignore case and surrounding spaces,** in the shop's codes as well as typed ones. I, İ, i and ı are one letter, and a zero-width space (U+200B) is a space. **Other accents and invisible characters still count,** so KIŞ works as "kış" or "kiş", but not as "kis".
 - **A cart may have 10,000 units,** unless you set another limit with `CompileWithLimit`.
 
-With 60 offers, a quote takes 0.2 to 0.5 ms for 30 units. For 10,000 it takes 100 to 600 ms. If all 60 are overlapping bundles of one priority, that's up to 1.5 seconds with two slots each, and **up to two seconds with three.** It's three to four seconds if each also has a `MaxTimes` that leaves units for all the rest. In go/, `go test -bench . ./promotions` measures these. A single bundle with thousands of overlapping places, some of which only qualify, can take over a second by itself, and up to four if it has a thousand slots and can't be filled.
+With 60 offers, a quote takes 0.2 to 0.5 ms for 30 units. For 10,000 it takes 100 to 600 ms. If all 60 are overlapping bundles of one priority, that's up to 1.5 seconds with two slots each, and **up to two seconds with three.** It's three to four seconds if each also has a `MaxTimes` that leaves units for all the rest. In go/, `go test -bench . ./promotions` measures these. A single bundle with thousands of overlapping places, some of which only qualify, can take over a second by itself. A bundle with a thousand overlapping slots took about four seconds when it couldn't be filled.
 
 ### Which bundles can miss a saving
 
