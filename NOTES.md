@@ -1,31 +1,21 @@
 # Notes
 
-## Open questions
-None.
-
 ## What must always hold
 1. No unit fills two bundles.
 2. No unit's price drops below zero, or rises above its list price.
-3. The shares of a discount add up to it exactly, in cents.
-4. The receipt adds up: a unit's price is its list price less its shares, and the total is both the sum of the units' prices and the cart's worth less the discounts. The rows' quantities times their prices add up to the total too, and a product's rows to what its units cost.
-5. The order in which items were added to the cart never changes the total.
+3. The receipt adds up, in cents. Each unit names its own line in the cart, and costs its list price less its shares. A discount's shares add up to it exactly. The total is both the sum of the units' prices and the cart's worth less the discounts.
+4. The rows add up too. Every unit is counted in just one row, which is of its own product: its SKU at its list price. A product's rows charge just what its units cost, and all of the rows charge the total.
+5. How things are listed never matters. The total, the rows and what's held back don't depend on the order of lines, offers or coupons, on how units are split into lines, or on how fast the machine is. Reordering or repeating a line's tags changes none of those, and no explanation either.
 6. Nobody gets an offer without meeting its conditions, beyond its limits, or together with one that it can't be combined with.
-7. Every offer is either used or explained, and each reason is true.
-8. A discount is its offer's reward and no more, on units that the offer selects.
-9. Each unit names its own line in the cart.
-10. No offers and no cart make the library panic or hang.
-11. Short of its limits, a two-slot "buy X, get Y" offer never misses a bundle that would save the shopper something.
-12. A near offer names every used rival of its priority, and none of them has already saved as much as its ceiling.
-13. The best price is never above the ordinary total, and typing one more coupon never raises it, whether or not it's certain.
-14. A best-price quote keeps the rules above, with holding back counted as a limit, and no firm offer is held back.
-15. Nothing is held back needlessly: releasing any one offer would raise the total, by just what the quote says. If the ordinary quote is as cheap, it's the answer.
-16. A best-price quote is certain if the settings make at most 2,000 combinations, and is only certain if none is cheaper. Either way, leaving out one more offer, or allowing one a use fewer, wouldn't lower the total.
-17. The offers that are held back never depend on the order of lines, offers or coupons, or on how fast the machine is.
-18. Every unit is counted in just one row, which is of its own product: its SKU at its list price.
-19. The rows never depend on the order in which items were added, or on how they're split into lines.
-20. Reordering or repeating a line's tags never changes the total, the rows, the explanations or what's held back.
-21. A full-price-only offer never gets a unit that an earlier discount was spread over, even if that unit's share was nothing.
-22. Adding just what a bundle is said to lack, in units that it may use, fills it, and no fewer units would.
+7. A discount is its offer's reward and no more, on units that the offer selects. A full-price-only offer never gets a unit that an earlier discount was spread over, even if that unit's share was nothing.
+8. Short of its limits, a two-slot "buy X, get Y" offer never misses a bundle that would save the shopper something.
+9. Every offer is either used or explained, and each reason is true. Adding just what a bundle is said to lack, in units that it may use, fills it, and no fewer units would.
+10. A near offer names every used rival of its priority, and none of them has already saved as much as its ceiling.
+11. A best-price quote keeps the rules above, with holding back counted as a limit, and no firm offer is held back.
+12. The best price is never above the ordinary total, and typing one more coupon never raises it, whether or not it's certain.
+13. Nothing is held back needlessly: releasing any one offer would raise the total, by just what the quote says. If the ordinary quote is as cheap, it's the answer.
+14. A best-price quote is certain if the settings make at most 2,000 combinations, and is only certain if none is cheaper. Either way, leaving out one more offer, or allowing one a use fewer, wouldn't lower the total.
+15. No offers and no cart make the library panic or hang.
 
 ## Other rules that a user would notice
 - In an ordinary quote, priorities win over the lowest total, and there's no search for the cheapest mix of offers. An offer can shut out others that would have saved more, and entering an exclusive coupon can raise the total.
