@@ -104,6 +104,11 @@ test "two offers are left out, though leaving out either alone wouldn't help" {
   expect held(best) == [("$12 off", 0, 1800), ("10% off", 0, 2000)] and best.is_certain
 }
 
+test "dear and cheap units aren't mixed to use all of an amount off, even in a certain quote" {
+  offers = [deal("$5 off two teas", Bundle { slots: [slot(teas, 2)] }, :amount_off(500))]
+  expect best_for(offers, [tea(1000, 2), tea(100, 2)], 1500, 1500).is_certain
+}
+
 // These alone make 4,096 combinations.
 const others = List.filled_by(12, at => item("item {at}", 1000))
 const their_sales = others.map(line => own_sale(line, 1000))

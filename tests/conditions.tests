@@ -1,8 +1,12 @@
 import /promotions { compile }
 import /src/cart { Cart }
-import /src/explanation { Gap }
-import /src/offer { Offer, Threshold }
-import ./shop { cart_of, everything, mug, quote_for, reasons, sale, spend_and_save, tea, teas }
+import /src/explanation { Gap, SkippedOffer }
+import /src/offer { Bundle, Offer, Threshold }
+import /src/selector { Selector }
+import ./shop {
+  cart_of, deal, everything, mug, quote_for, reasons, sale, slot, spend_and_save, tea, teapot,
+  teapots, teas,
+}
 
 const dollar = sale("dollar", everything, :amount_off(100))
 const one_tea = cart_of([tea(1000)])
@@ -46,6 +50,29 @@ test "a threshold counts prices after higher priorities, and before its own" {
 
   quote = quote_for([Offer { ..dollar, priority: 1 }, spend], [tea(1000)])
   expect reasons(quote, "spend") == [:needs_spend(100)]
+}
+
+fn free_teapot_for_50(counted: Selector) -> Offer {
+  Offer {
+    ..deal("teapot", Bundle { slots: [slot(teapots)], max_times: 1 }, :percent_off(10_000)),
+    threshold: Threshold { items: counted, amount: 5000 },
+  }
+}
+
+test "a threshold counts the rewarded units too, unless it leaves them out" {
+  offers = [free_teapot_for_50(everything)]
+  expect quote_for(offers, [teapot, tea(1600)]).total == 1600
+
+  short = quote_for(offers, [teapot, tea(1599)])
+  expect short.total == 4999
+  expect short.skipped
+    == [SkippedOffer { offer: "teapot", reasons: [:needs_spend(1)], is_near: true }]
+
+  all_but_teapots = Selector { everything: true, except_skus: ["teapot"] }
+  strict = quote_for([free_teapot_for_50(all_but_teapots)], [teapot, tea(1600)])
+  expect strict.total == 5000
+  expect strict.skipped
+    == [SkippedOffer { offer: "teapot", reasons: [:needs_spend(3400)], is_near: true }]
 }
 
 test "everything that's missing is listed" {

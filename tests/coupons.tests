@@ -47,6 +47,13 @@ test "two spellings of a code count as one of the best price's four" {
   expect quote.used.size == 4 and quote.unknown_coupons.is_empty()
 }
 
+test "two of a shop's codes that differ only in their i's are one coupon" {
+  codes: List<Text> = ["KIS", "KİS", "A", "B", "C"]
+  engine = compile(codes.map(code => Offer { ..offer_for(code), reward: :amount_off(100) }))
+  expect engine.quote(typing(["kis"])).total == 800
+  expect engine.best_quote(typing(codes)).quote.total == 500
+}
+
 // Each row has the spellings of one letter.
 const letters: List<List<Text>> = [
   ["I", "İ", "i", "ı", "I\u{307}", "i\u{307}", "ı\u{307}", "İ\u{307}"],

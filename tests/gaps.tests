@@ -5,10 +5,8 @@ import /src/offer { Bundle, Offer, Slot }
 import /src/selector { Selector }
 import ./drawn { pick }
 import ./plain { gaps_of, most_placed, selects }
-import ./shop { deal, everything, quote_for, reasons, slot, tea, teas }
+import ./shop { deal, everything, quote_for, reasons, slot, tea, teapot, teapots, teas }
 
-const teapot = Line { sku: "teapot", price: 3400 }
-const teapots = Selector { skus: ["teapot"] }
 const sencha = Line { sku: "sencha", price: 850, tags: ["tea", "green"] }
 const assam = Line { sku: "assam", price: 700, tags: ["tea"] }
 

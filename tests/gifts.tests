@@ -2,9 +2,12 @@
 
 import /promotions { Quote }
 import /src/cart { Line }
+import /src/explanation { Gap }
 import /src/offer { Bundle, Offer, Slot }
 import /src/selector { Selector }
-import ./shop { deal, everything, prices, quote_for, slot, tea, teas }
+import ./shop {
+  deal, everything, mug, mugs, prices, quote_for, reasons, sale, slot, tea, teapot, teapots, teas,
+}
 
 const any_item = Slot { items: everything, only_qualifies: true }
 const anything_and_a_tea = Bundle { slots: [any_item, slot(teas)] }
@@ -85,4 +88,29 @@ test "a cheap tea pays for a biscuit, if that leaves dearer teas for another bun
 test "a tea is the reward before a biscuit of its price, if that leaves a dearer bundle" {
   lines = [tea(300), biscuit(1000), organic_tea(1000), organic_tea(300)]
   expect free_organic(lines).total == 600
+}
+
+test "a later sale sees the prices that a gift's shares left, even on the free item" {
+  bundle = Bundle { slots: [Slot { ..any_item, items: teapots }, slot(mugs)] }
+  free_mug = deal("free mug", bundle, :percent_off(10_000), priority: 1)
+  lines = [teapot, mug(1200)]
+
+  on_teapots = quote_for([free_mug, sale("half", teapots, :percent_off(5000))], lines)
+  expect prices(on_teapots) == [1256, 887] and on_teapots.total == 2143
+
+  on_mugs = quote_for([free_mug, sale("half", mugs, :percent_off(5000))], lines)
+  expect prices(on_mugs) == [2513, 443] and on_mugs.total == 2956
+}
+
+test "a sample that costs nothing earns a full-price gift, until a discount is spread over it" {
+  bundle = Bundle { slots: [any_item, slot(Selector { skus: ["mug"] })] }
+  free_mug = Offer { ..deal("free mug", bundle, :percent_off(10_000)), full_price_only: true }
+  lines = [tea(1000), Line { sku: "sample", price: 0 }, Line { sku: "mug", price: 1200 }]
+  expect quote_for([free_mug, sale("$1 off", teas, :amount_off(100), 1)], lines).total == 900
+
+  teas_and_samples = Selector { ..teas, skus: ["sample"] }
+  quote = quote_for([free_mug, sale("$1 off", teas_and_samples, :amount_off(100), 1)], lines)
+  expect quote.total == 2100
+  expect reasons(quote, "free mug")
+    == [:needs_units(Gap { slot: 0, count: 1 }), :units_taken_by("$1 off")]
 }

@@ -1,6 +1,7 @@
 import /promotions { Quote, compile }
 import /src/cart { Cart, Line }
 import /src/explanation { Gap, SkippedOffer }
+import /src/holding { HeldOffer }
 import /src/offer { Bundle, Offer, Threshold }
 import /src/selector { Selector }
 import ./shop {
@@ -139,4 +140,21 @@ test "an offer that a rival rules out names the later ones too, and still isn't 
   quote = quote_for(offers, [coat])
   expect reasons(quote, "alone") == [:conflicts_with("b"), :conflicts_with("a")]
   expect not has_near_miss(quote)
+}
+
+test "following a hint can shut out a better offer of a lower priority, but not at the best price" {
+  spend = Offer { ..spend_and_save("$5 off $100", 10_000, 500), priority: 1, is_exclusive: true }
+  engine = compile([spend, sale("30%", everything, :percent_off(3000))])
+  before = engine.quote(cart_of([coat]))
+  expect before.total == 6300
+  expect before.skipped
+    == [SkippedOffer { offer: spend.id, reasons: [:needs_spend(1000)], is_near: true }]
+
+  with_a_scarf = cart_of([coat, Line { sku: "scarf", price: 1000 }])
+  after = engine.quote(with_a_scarf)
+  expect after.total == 9500 and reasons(after, "30%") == [:conflicts_with(spend.id)]
+
+  best = engine.best_quote(with_a_scarf)
+  expect best.quote.total == 7000 and best.is_certain
+  expect best.held_back == [HeldOffer { offer: spend.id, uses: 0, saving: 2500 }]
 }

@@ -9,6 +9,9 @@ import /src/selector { Selector }
 pub const everything = Selector { everything: true }
 pub const teas = Selector { tags: ["tea"] }
 pub const mugs = Selector { tags: ["mug"] }
+pub const teapots = Selector { skus: ["teapot"] }
+
+pub const teapot = Line { sku: "teapot", price: 3400 }
 
 pub fn tea(price: Int, quantity: Int = 1) -> Line {
   Line { sku: "tea-{price}", price, tags: ["tea"], quantity }

@@ -122,6 +122,29 @@ func TestEachReasonComesBack(t *testing.T) {
 	})
 }
 
+func TestTimesAreRoundedDownToTheMicrosecond(t *testing.T) {
+	const justUnder = 999 * time.Nanosecond
+	for name, c := range map[string]struct {
+		offer   Offer
+		reasons []Reason
+	}{
+		"starts within it": {Offer{Starts: now.Add(justUnder)}, nil},
+		"starts after it":  {Offer{Starts: now.Add(time.Microsecond)}, []Reason{NotStarted{}}},
+		"ends within it":   {Offer{Ends: now.Add(justUnder)}, []Reason{Ended{}}},
+		"ends after it":    {Offer{Ends: now.Add(time.Microsecond)}, nil},
+	} {
+		t.Run(name, func(t *testing.T) {
+			c.offer.ID, c.offer.Target, c.offer.Reward = name, mugs, AmountOff(100)
+			quote := mustQuote(t, mustCompile(t, c.offer), teaCart())
+			if c.reasons == nil {
+				expectEqual(t, quote.Used, []UsedOffer{{name, 100, 1}})
+			} else {
+				expectEqual(t, quote.Skipped, []SkippedOffer{{name, c.reasons, false}})
+			}
+		})
+	}
+}
+
 func expectError(t *testing.T, err, kind error, detail string) {
 	t.Helper()
 	if !errors.Is(err, kind) || !strings.Contains(err.Error(), detail) {
