@@ -38,18 +38,16 @@ func asksFor(hint, sku string) bool {
 	return names(wanted) && !names(unwanted)
 }
 
-// hintFor makes this the shop's only offer, and returns what an empty cart is told to add.
+// hintFor returns what an empty cart is told to add, in a shop that has just this offer.
 func hintFor(t *testing.T, target promotions.Target) (string, *promotions.Engine) {
 	t.Helper()
-	original := offers
-	defer func() { offers = original }()
-	offers = []promotions.Offer{{ID: "offer", Target: target, Reward: promotions.PercentOff(10)}}
-	engine, err := promotions.Compile(offers)
+	only := []promotions.Offer{{ID: "offer", Target: target, Reward: promotions.PercentOff(10)}}
+	engine, err := promotions.Compile(only)
 	if err != nil {
 		t.Fatal(err)
 	}
 	t.Cleanup(engine.Close)
-	return missing(quoteFor(t, engine).Skipped[0]), engine
+	return missing(quoteFor(t, engine).Skipped[0], only), engine
 }
 
 func quoteFor(t *testing.T, engine *promotions.Engine, lines ...promotions.Line) promotions.Quote {

@@ -9,30 +9,57 @@ import (
 	"errors"
 	"flag"
 	"fmt"
+	"io"
 	"os"
-	"slices"
-	"strings"
 	"time"
 
 	"shop/promotions"
 )
 
-func main() {
-	var coupons []string
-	flag.Func("coupon", "a coupon's `code`, which may be given several times", func(code string) error {
-		coupons = append(coupons, code)
-		return nil
-	})
-	best := flag.Bool("best", false, "hold offers back where that's cheaper")
-	rows := flag.Bool("rows", false, "print rows of quantity and price, in place of single units")
-	flag.Parse()
-	if err := checkOut(flag.Args(), coupons, *best, *rows); err != nil {
-		fmt.Fprintln(os.Stderr, err)
-		os.Exit(1)
-	}
+// A request is what the command line asks for.
+type request struct {
+	skus, coupons []string
+	best          bool
+	rows          bool
 }
 
-func checkOut(skus, coupons []string, best, rows bool) error {
+func main() {
+	os.Exit(run(os.Args, os.Stdout, os.Stderr))
+}
+
+// run carries out a command line, which starts with the program's name, and returns the exit code.
+func run(args []string, stdout, stderr io.Writer) int {
+	req, err := parse(args, stderr)
+	if errors.Is(err, flag.ErrHelp) {
+		return 0
+	}
+	if err != nil {
+		return 2
+	}
+	if err := checkOut(req, stdout, stderr); err != nil {
+		fmt.Fprintln(stderr, err)
+		return 1
+	}
+	return 0
+}
+
+// parse has already written the mistake and the usage to stderr, if it returns an error.
+func parse(args []string, stderr io.Writer) (request, error) {
+	var req request
+	flags := flag.NewFlagSet(args[0], flag.ContinueOnError)
+	flags.SetOutput(stderr)
+	flags.Func("coupon", "a coupon's `code`, which may be given several times", func(code string) error {
+		req.coupons = append(req.coupons, code)
+		return nil
+	})
+	flags.BoolVar(&req.best, "best", false, "hold offers back where that's cheaper")
+	flags.BoolVar(&req.rows, "rows", false, "print rows of quantity and price, in place of single units")
+	err := flags.Parse(args[1:])
+	req.skus = flags.Args()
+	return req, err
+}
+
+func checkOut(req request, stdout, stderr io.Writer) error {
 	// A server would compile once, and share the engine among its requests.
 	engine, err := promotions.Compile(offers)
 	if err != nil {
@@ -40,111 +67,47 @@ func checkOut(skus, coupons []string, best, rows bool) error {
 	}
 	defer engine.Close()
 
-	cart := promotions.Cart{Now: time.Now(), Coupons: coupons}
-	for _, sku := range skus {
-		product, ok := catalog[sku]
-		if !ok {
-			return fmt.Errorf("the shop doesn't sell %q", sku)
-		}
-		cart.Lines = append(cart.Lines, promotions.Line{SKU: sku, Price: product.price, Quantity: 1, Tags: product.tags})
-	}
-	if best {
-		quote, err := engine.BestQuote(cart)
-		if err == nil {
-			printReceipt(cart, quote.Quote, rows, quote.HeldBack...)
-			return nil
-		}
-		if !errors.Is(err, promotions.ErrOverBestLimit) {
-			return err
-		}
-		fmt.Fprintf(os.Stderr, "%v, so this is an ordinary quote\n", err)
-	}
-	quote, err := engine.Quote(cart)
+	cart, err := req.cart()
 	if err != nil {
 		return err
 	}
-	printReceipt(cart, quote, rows)
+	quote, err := req.quote(engine, cart, stderr)
+	if err != nil {
+		return err
+	}
+
+	r := receipt{offers: offers, lines: cart.Lines, quote: quote}
+	if req.rows {
+		r.printRows(stdout)
+	} else {
+		r.printUnits(stdout)
+	}
+	r.printSummary(stdout)
 	return nil
 }
 
-func printReceipt(cart promotions.Cart, quote promotions.Quote, rows bool, heldBack ...promotions.HeldOffer) {
-	const columns = "%-10s %8s %8s\n"
-	if rows {
-		for _, row := range quote.Rows {
-			fmt.Printf("%d × %s at %s\n", row.Quantity, row.SKU, dollars(row.Price))
+func (req request) cart() (promotions.Cart, error) {
+	cart := promotions.Cart{Now: time.Now(), Coupons: req.coupons}
+	for _, sku := range req.skus {
+		product, ok := catalog[sku]
+		if !ok {
+			return promotions.Cart{}, fmt.Errorf("the shop doesn't sell %q", sku)
 		}
-	} else {
-		for _, unit := range quote.Units {
-			fmt.Printf(columns, cart.Lines[unit.Line].SKU, dollars(unit.ListPrice), dollars(unit.Price))
-		}
+		cart.Lines = append(cart.Lines, promotions.Line{SKU: sku, Price: product.price, Quantity: 1, Tags: product.tags})
 	}
-	fmt.Printf(columns, "Total", dollars(quote.Subtotal), dollars(quote.Total))
-
-	for _, used := range quote.Used {
-		fmt.Printf("Saved %s with %q\n", dollars(used.Saving), used.Offer)
-	}
-	for _, held := range heldBack {
-		if held.Uses == 0 {
-			fmt.Printf("Left out %q, to save %s\n", held.Offer, dollars(held.Saving))
-		} else {
-			fmt.Printf("Limited %q to %d, to save %s\n", held.Offer, held.Uses, dollars(held.Saving))
-		}
-	}
-	for _, skipped := range quote.Skipped {
-		if skipped.IsNear {
-			fmt.Printf("Add %s for %q%s\n", missing(skipped), skipped.Offer, insteadOf(skipped))
-		}
-	}
-	for _, code := range quote.UnknownCoupons {
-		fmt.Printf("There's no coupon %q\n", code)
-	}
+	return cart, nil
 }
 
-func missing(skipped promotions.SkippedOffer) string {
-	var parts []string
-	for _, reason := range skipped.Reasons {
-		switch reason := reason.(type) {
-		case promotions.NeedsSpend:
-			parts = append(parts, dollars(reason.Amount))
-		case promotions.NeedsUnits:
-			parts = append(parts, fmt.Sprint(reason.Count, " × ", slotName(skipped.Offer, reason.Slot)))
+// quote returns the best price if that's asked for and the cart is within its
+// limits. Otherwise it returns the ordinary quote, with nothing held back.
+func (req request) quote(engine *promotions.Engine, cart promotions.Cart, stderr io.Writer) (promotions.BestQuote, error) {
+	if req.best {
+		best, err := engine.BestQuote(cart)
+		if !errors.Is(err, promotions.ErrOverBestLimit) {
+			return best, err
 		}
+		fmt.Fprintf(stderr, "%v, so this is an ordinary quote\n", err)
 	}
-	return strings.Join(parts, " and ")
-}
-
-func insteadOf(skipped promotions.SkippedOffer) string {
-	var rivals []string
-	for _, reason := range skipped.Reasons {
-		if rival, ok := reason.(promotions.ConflictsWith); ok {
-			rivals = append(rivals, fmt.Sprintf("%q", rival.Offer))
-		}
-	}
-	if len(rivals) == 0 {
-		return ""
-	}
-	return ", instead of " + strings.Join(rivals, " and ")
-}
-
-func slotName(id string, slot int) string {
-	offer := offers[slices.IndexFunc(offers, func(o promotions.Offer) bool { return o.ID == id })]
-	var items promotions.Selector
-	switch target := offer.Target.(type) {
-	case promotions.Selector:
-		items = target
-	case promotions.Bundle:
-		items = target.Slots[slot].Items
-	}
-	name := "any item"
-	if !items.Everything {
-		name = strings.Join(slices.Concat(items.SKUs, items.Tags), " or ")
-	}
-	if exceptions := slices.Concat(items.ExceptSKUs, items.ExceptTags); len(exceptions) > 0 {
-		name += " except " + strings.Join(exceptions, " or ")
-	}
-	return name
-}
-
-func dollars(amount promotions.Cents) string {
-	return fmt.Sprintf("$%d.%02d", amount/100, amount%100)
+	ordinary, err := engine.Quote(cart)
+	return promotions.BestQuote{Quote: ordinary}, err
 }

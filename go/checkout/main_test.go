@@ -1,21 +1,44 @@
 package main
 
 import (
-	"flag"
 	"fmt"
 	"os"
-	"slices"
 	"strings"
 	"testing"
 
 	"shop/promotions"
 )
 
-func Example() {
-	err := checkOut([]string{"sencha", "sencha", "assam", "teapot", "mug"}, []string{"welcome"}, false, false)
-	if err != nil {
-		fmt.Println(err)
+// An outcome is all that a command gives back.
+type outcome struct {
+	stdout, stderr string
+	code           int
+}
+
+func outcomeOf(command string) outcome {
+	var stdout, stderr strings.Builder
+	code := run(strings.Fields(command), &stdout, &stderr)
+	return outcome{stdout.String(), stderr.String(), code}
+}
+
+func expectOutcome(t *testing.T, command string, want outcome) {
+	t.Helper()
+	if got := outcomeOf(command); got != want {
+		t.Errorf("got  %#v\nwant %#v", got, want)
 	}
+}
+
+// show prints a command's receipt. If anything went wrong it prints that too, so the example fails.
+func show(command string) {
+	got := outcomeOf(command)
+	fmt.Print(got.stdout)
+	if got.stderr != "" || got.code != 0 {
+		fmt.Printf("exit code %d, with %q\n", got.code, got.stderr)
+	}
+}
+
+func Example() {
+	show("checkout -coupon welcome sencha sencha assam teapot mug")
 	// Output:
 	// assam         $7.00    $4.54
 	// mug          $12.00    $9.88
@@ -31,7 +54,8 @@ func Example() {
 }
 
 func Example_twoRivals() {
-	printReceipt(promotions.Cart{}, promotions.Quote{Skipped: []promotions.SkippedOffer{{
+	var r receipt
+	r.quote.Skipped = []promotions.SkippedOffer{{
 		Offer:  "Half price",
 		IsNear: true,
 		Reasons: []promotions.Reason{
@@ -39,18 +63,16 @@ func Example_twoRivals() {
 			promotions.ConflictsWith{Offer: "Welcome 10%"},
 			promotions.ConflictsWith{Offer: "$5 off $50"},
 		},
-	}}}, false)
+	}}
+	r.printSummary(os.Stdout)
 	// Output:
 	// Total         $0.00    $0.00
 	// Add $10.00 for "Half price", instead of "Welcome 10%" and "$5 off $50"
 }
 
 func Example_best() {
-	for _, best := range []bool{false, true} {
-		if err := checkOut([]string{"assam", "assam", "assam", "teapot", "teapot", "mug"}, nil, best, false); err != nil {
-			fmt.Println(err)
-		}
-	}
+	show("checkout assam assam assam teapot teapot mug")
+	show("checkout -best assam assam assam teapot teapot mug")
 	// Output:
 	// assam         $7.00    $4.42
 	// assam         $7.00    $4.42
@@ -76,22 +98,16 @@ func Example_best() {
 }
 
 func Example_limited() {
-	printReceipt(promotions.Cart{}, promotions.Quote{}, false, promotions.HeldOffer{Offer: "2 for $13", Uses: 1, Saving: 300})
+	var r receipt
+	r.quote.HeldBack = []promotions.HeldOffer{{Offer: "2 for $13", Uses: 1, Saving: 300}}
+	r.printSummary(os.Stdout)
 	// Output:
 	// Total         $0.00    $0.00
 	// Limited "2 for $13" to 1, to save $3.00
 }
 
-// run goes through main, so that the options are parsed too.
-func run(command string) {
-	args, flags := os.Args, flag.CommandLine
-	defer func() { os.Args, flag.CommandLine = args, flags }()
-	os.Args, flag.CommandLine = strings.Fields(command), flag.NewFlagSet("checkout", flag.PanicOnError)
-	main()
-}
-
 func Example_exceptions() {
-	run("checkout -coupon welcome giftcard")
+	show("checkout -coupon welcome giftcard")
 	// Output:
 	// giftcard     $25.00   $25.00
 	// Total        $25.00   $25.00
@@ -99,7 +115,7 @@ func Example_exceptions() {
 }
 
 func Example_rows() {
-	run("checkout -rows -coupon welcome sencha sencha assam teapot mug")
+	show("checkout -rows -coupon welcome sencha sencha assam teapot mug")
 	// Output:
 	// 1 × assam at $4.54
 	// 1 × mug at $9.88
@@ -114,7 +130,7 @@ func Example_rows() {
 }
 
 func Example_bestRows() {
-	run("checkout -rows -best assam assam assam teapot teapot mug")
+	show("checkout -rows -best assam assam assam teapot teapot mug")
 	// Output:
 	// 3 × assam at $5.96
 	// 1 × mug at $10.22
@@ -126,7 +142,7 @@ func Example_bestRows() {
 }
 
 func Example_rowsWithOddCents() {
-	run("checkout -rows assam assam assam")
+	show("checkout -rows assam assam assam")
 	// Output:
 	// 1 × assam at $4.66
 	// 2 × assam at $4.67
@@ -136,15 +152,47 @@ func Example_rowsWithOddCents() {
 	// Add $36.00 for "$5 off $50"
 }
 
-func Example_rowsOverTheBestLimit() {
-	run("checkout -rows -best" + strings.Repeat(" giftcard", promotions.MaxBestUnits+1))
+func Example_unknownCoupon() {
+	show("checkout -coupon nope mug")
 	// Output:
-	// 101 × giftcard at $25.00
-	// Total      $2525.00 $2525.00
+	// mug          $12.00   $12.00
+	// Total        $12.00   $12.00
+	// Add 1 × teapot and 1 × mug for "Tea set for $49"
+	// Add $88.00 for "$15 off $100"
+	// Add $38.00 for "$5 off $50"
+	// There's no coupon "nope"
 }
 
 func TestALargeCartFallsBackOnTheOrdinaryQuote(t *testing.T) {
-	if err := checkOut(slices.Repeat([]string{"mug"}, promotions.MaxBestUnits+1), nil, true, false); err != nil {
-		t.Error(err)
+	const notice = "promotions: too much for a best-price quote: the cart has more than 100 units, so this is an ordinary quote\n"
+	const total = "Total      $2525.00 $2525.00\n"
+	giftCards := strings.Repeat(" giftcard", 101)
+	expectOutcome(t, "checkout -best"+giftCards, outcome{
+		stdout: strings.Repeat("giftcard     $25.00   $25.00\n", 101) + total,
+		stderr: notice,
+	})
+	expectOutcome(t, "checkout -rows -best"+giftCards, outcome{stdout: "101 × giftcard at $25.00\n" + total, stderr: notice})
+
+	mugs := strings.Repeat(" mug", promotions.MaxBestUnits+1)
+	expectOutcome(t, "checkout -best"+mugs, outcome{stdout: outcomeOf("checkout" + mugs).stdout, stderr: notice})
+}
+
+func TestAProductThatIsNotSoldGetsNoReceipt(t *testing.T) {
+	expectOutcome(t, "checkout mug spoon", outcome{stderr: "the shop doesn't sell \"spoon\"\n", code: 1})
+}
+
+func TestACartThatIsRefusedGetsNoReceipt(t *testing.T) {
+	mugs := strings.Repeat(" mug", promotions.DefaultMaxUnits+1)
+	want := outcome{stderr: "promotions: invalid cart: the cart has more units than the limit of 10000\n", code: 1}
+	expectOutcome(t, "checkout"+mugs, want)
+	expectOutcome(t, "checkout -best"+mugs, want)
+}
+
+func TestTheUsageIsShownForHelpOrAMistake(t *testing.T) {
+	usage := outcomeOf("checkout -h").stderr
+	if !strings.HasPrefix(usage, "Usage of checkout:\n  -best\n") {
+		t.Errorf("the usage is %q", usage)
 	}
+	expectOutcome(t, "checkout -h", outcome{stderr: usage})
+	expectOutcome(t, "checkout -cheap mug", outcome{stderr: "flag provided but not defined: -cheap\n" + usage, code: 2})
 }
