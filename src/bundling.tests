@@ -28,8 +28,8 @@ fn Case.new(edit rng: Rng, kinds: [List<Size>]) -> Case {
   Case { bundle, reward: rewards[rng.below(3)], units, fits }
 }
 
-fn Layout.members(self) -> List<List<Size>> {
-  @baskets.map(basket => basket.seats.map(seat => seat.unit).sorted())
+fn members(layout: Layout) -> List<List<Size>> {
+  layout.baskets.map(basket => basket.seats.map(seat => seat.unit).sorted())
 }
 
 // Returns the layout that the offer gets and that of the dearest units, if there are enough units.
@@ -53,6 +53,6 @@ test "if its slots share no units, it takes just the dearest" (seed: u64) {
   var rng = random.new(seed)
   for _ in 0..20 {
     (best, dearest) = Case(edit rng, [[0], [1]]).layouts() else continue
-    expect best.members() == dearest.members()
+    expect members(best) == members(dearest)
   }
 }

@@ -3,7 +3,7 @@
 
 part proofs/checkout
 
-import ./bundling { Basket }
+import ./basket { Basket }
 import ./cart { Line }
 import ./conditions { key_of }
 import ./explanation { Reason, SkippedOffer, UsedOffer }
@@ -11,7 +11,7 @@ import ./ledger { Discount, Share, has_a_share }
 import ./offer { Offer }
 import ./rulebook { are_in_order }
 import ./terms {
-  Item, is_at_a_limit, leaves_no_gift, is_reward, is_reward_for, lacks_units, replay, saved_by,
+  Item, is_at_a_limit, is_reward, is_reward_for, lacks_units, leaves_no_gift, replay, saved_by,
   saves_nothing, times_used, took_a_unit,
 }
 

@@ -1,11 +1,10 @@
 // Decides which slots are said to lack units, when a bundle can't be filled.
 
-import ./bundling { sizes_of }
 import ./explanation { Gap }
 import ./matching {
   Matching, filling_shows_no_shortage, held_by, is_assignment, is_problem, is_short,
 }
-import ./offer { Bundle }
+import ./offer { Bundle, sizes_of }
 
 // Returns the fewest units that would complete the bundle, given the slots that each unit fits. The
 // narrowest slots are filled first, so that the shopper has a wide choice of what to add.

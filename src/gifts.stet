@@ -3,7 +3,7 @@
 
 part proofs/gifts
 
-import ./bundling { Seat }
+import ./basket { Seat }
 import ./ledger { Unit, price_at }
 
 // The units that are left, by the slots that they fit. Each list goes from the dearest.

@@ -105,6 +105,8 @@ pub data Slot {
   only_qualifies: Bool = false,  // Its units have to be bought, but the reward isn't on them.
 }
 
+pub spec fn sizes_of(bundle: Bundle) -> [Int] { bundle.slots.map(slot => slot.count) }
+
 // A "buy X, get Y" bundle has two slots, one of which only qualifies.
 pub spec fn Bundle.is_gift(self) -> Bool { @slots.size == 2 and @is_paid(0) != @is_paid(1) }
 

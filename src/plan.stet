@@ -2,9 +2,8 @@
 
 part proofs/plan
 
-import ./bundling {
-  Basket, Layout, Pool, Seat, are_apart, cost, is_left_by, slots_of, times_saving,
-}
+import ./basket { Basket, Layout, Seat, are_apart, cost }
+import ./bundling { Pool, is_left_by, slots_of, times_saving }
 import ./cart { Line, are_units_of }
 import ./explanation { Gap, UsedOffer }
 import ./ledger {
@@ -17,8 +16,8 @@ import ./rulebook { Rule }
 import ./selector { Matches }
 import ./terms {
   Item, are_seated, capped, could_fill, could_fill_any, goods_of, is_at_a_limit, is_basket_for,
-  is_gift_for, leaves_no_gift, is_reward, is_reward_for, items_of, lacks_units, may_be_used,
-  may_use, replay, saved_by, saves_nothing, times_used,
+  is_gift_for, is_reward, items_of, lacks_units, leaves_no_gift, may_be_used, may_use, replay,
+  saved_by, saves_nothing, times_used,
 }
 
 pub data Plan { layout: Layout, saving: Int }
