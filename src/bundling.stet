@@ -9,10 +9,11 @@ import ./gifts { Gift, Stock, Ties, at_least, go_from_the_dearest, held_from }
 import ./ledger { Unit, are_positions, price_at, prices_are_in_range, some_cost_no_more_than_all }
 import ./leftovers { Leftovers }
 import ./matching {
-  Matching, every_unit_has_a_place, fills, held_by, is_assignment, is_chosen, is_problem, is_short,
+  Matching, fills, held_by, is_assignment, is_chosen, is_problem, is_short,
   more_bundles_are_shorter, supply,
 }
 import ./offer { Bundle, Reward, sizes_of }
+import ./reseating { have_same_units, reward_the_cheapest }
 
 // The units that could go in a bundle.
 pub type Pool {
@@ -465,84 +466,11 @@ fn Pool.basket_of(self, take seats: List<Seat>) -> Basket {
     and cost(seats) <= Int.max_value()
   claim @is_made_of(result, old seats)
 
-  if @may_reward_too_much(seats) { @reward_the_cheapest(edit seats) }
+  reward_the_cheapest(self, edit seats)
   Basket(seats, @bundle)
 }
 
-// Says whether a unit that only qualifies might trade roles with a dearer one. It's rare, since the
-// slots that only qualify get first pick, but making room for a later unit can undo that.
-fn Pool.may_reward_too_much(self, seats: [Seat]) -> Bool {
-  proved require @has_seats(seats)
-
-  paid = seats.first_where(seat => @only_qualifies(seat.slot) and @could_change_roles(seat))
-    else return false
-  seats.any(
-    seat => seat.price > paid.price and not @only_qualifies(seat.slot) and @could_change_roles(seat)
-  )
-}
-
-fn Pool.could_change_roles(self, seat: Seat) -> Bool {
-  proved require @candidates.has(seat.unit) and seat.slot < @bundle.slots.size
-
-  @slots_for(seat).any(slot => @only_qualifies(slot) != @only_qualifies(seat.slot))
-}
-
-// From the cheapest unit up, holds each to the rewarded slots if the bundle can still be filled.
-fn Pool.reward_the_cheapest(self, edit seats: List<Seat>) {
-  proved require are_a_bundle(seats, @bundle) and @has_seats(seats)
-  claim are_a_bundle(seats, @bundle) and @has_seats(seats) and have_same_units(seats, old seats)
-
-  var fits = seats.map(seat => copy @slots_for(seat))
-  for at in 0..seats.size {
-    invariant @are_choices_for(fits, old seats)
-
-    slots = @slots_for(seats[at])
-    fits[at] = slots.filter(slot => not @bundle.slots[slot].only_qualifies)
-    if not @only_qualifies(seats[at].slot) { continue }
-    if not @rearrange(edit seats, fits) { fits[at] = slots }
-  }
-}
-
-// Puts each unit in one of the slots that `fits` gives it, or returns false if they can't all be.
-fn Pool.rearrange(self, edit seats: List<Seat>, fits: [List<Size>]) -> Bool {
-  proved require are_a_bundle(seats, @bundle)
-    and @has_seats(seats)
-    and @are_choices_for(fits, seats)
-  claim are_a_bundle(seats, @bundle) and @has_seats(seats) and have_same_units(seats, old seats)
-
-  matching = @match_units(1, fits.map(slots => slots[..]))
-  if not matching.is_full() { return false }
-
-  proof a_full_bundle_has_every_unit(seats, @bundle, matching.slot_of)
-  for at in 0..seats.size {
-    invariant have_same_units(seats, old seats)
-      and every i in 0..at { matching.slot_of[i] == seats[i].slot }
-
-    seats[at].slot = matching.slot_of[at] else panic("there are as many places as units")
-  }
-
-  prove every slot in 0..@bundle.slots.size {
-    seats.count(seat => seat.slot == slot) == held_by(slot, matching.slot_of)
-  }
-
-  true
-}
-
-fn Pool.slots_for(self, seat: Seat) -> [Size] {
-  proved require @candidates.has(seat.unit)
-  claim result == slots_of(seat.unit, @units, @fits_by_line)
-  claim every slot in result { slot < @bundle.slots.size }
-
-  @fits_by_line[@units[seat.unit].line]
-}
-
-fn Pool.only_qualifies(self, slot: Size) -> Bool {
-  proved require slot < @bundle.slots.size
-
-  @bundle.slots[slot].only_qualifies
-}
-
-fn Pool.match_units(self, count: Int, fits: [[Size]]) -> Matching {
+pub fn Pool.match_units(self, count: Int, fits: [[Size]]) -> Matching {
   proved require is_problem(sizes_of(@bundle), count, fits)
 
   Matching(@bundle.slots.map(slot => slot.count), count, fits)

@@ -55,12 +55,6 @@ proof fn dealing_one_more(bundles: [List<Seat>], sizes: [Int], unplaced: [Int], 
   prove at * sizes[seat.slot] <= left < (at + 1) * sizes[seat.slot]
 }
 
-spec fn have_same_units(seats: [Seat], others: [Seat]) -> Bool {
-  seats.size == others.size and every i, seat in seats {
-    seat.unit == others[i].unit and seat.price == others[i].price
-  }
-}
-
 spec fn Pool.is_made_of(self, basket: Basket, seats: [Seat]) -> Bool {
   basket.is_one_of(@bundle)
     and @has_seats(basket.seats)
@@ -76,26 +70,6 @@ proof fn baskets_are_sound(pool: Pool, baskets: [Basket], dealt: [List<Seat>]) {
     basket.seats.all_distinct(seat => seat.unit)
       and every earlier in 0..at { are_apart(baskets[earlier].seats, basket.seats) }
   }
-}
-
-// Each seat's unit fits all of the slots that are listed for it.
-spec fn Pool.are_choices_for(self, fits: [List<Size>], seats: [Seat]) -> Bool {
-  fits.size == seats.size and every i, slots in fits {
-    every slot in slots {
-      slot < @bundle.slots.size and slots_of(seats[i].unit, @units, @fits_by_line).has(slot)
-    }
-  }
-}
-
-proof fn a_full_bundle_has_every_unit(seats: [Seat], bundle: Bundle, slot_of: [Size?]) {
-  require are_a_bundle(seats, bundle),
-    slot_of.size == seats.size,
-    fills(slot_of, sizes_of(bundle), 1)
-  claim every placed in slot_of { placed is not none }
-
-  spec before: [Size?] = seats.map(seat => some(seat.slot))
-
-  every_unit_has_a_place(before, slot_of, bundle.slots.size)
 }
 
 // The baskets and the free units are separate parts of the pool.
