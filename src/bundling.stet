@@ -2,18 +2,14 @@
 
 part proofs/bundling, proofs/best_gift
 
-import ./basket { Basket, Layout, Seat, are_a_bundle, are_apart, cost, rewarded }
+import ./basket { Basket, Layout, Seat, are_apart, cost, rewarded }
+import ./dearest { dearest_bundle, dearest_layout }
 import ./explanation { Gap }
 import ./gaps { find_gaps }
 import ./gifts { Gift, Stock, Ties, at_least, go_from_the_dearest, held_from }
 import ./ledger { Unit, are_positions, price_at, prices_are_in_range, some_cost_no_more_than_all }
-import ./leftovers { Leftovers }
-import ./matching {
-  Matching, fills, held_by, is_assignment, is_chosen, is_problem, is_short,
-  more_bundles_are_shorter, supply,
-}
+import ./matching { Matching, is_chosen, is_problem, is_short, supply }
 import ./offer { Bundle, Reward, sizes_of }
-import ./reseating { have_same_units, reward_the_cheapest }
 
 // The units that could go in a bundle.
 pub type Pool {
@@ -162,12 +158,12 @@ pub fn Pool.best_layout(self, reward: Reward, max_saving: Int?) -> Layout {
   claim @admits(result) and result.baskets.size <= (@bundle.max_times else result.baskets.size)
   claim if @bundle.is_gift() { @misses_no_gift(result.baskets, reward) }
 
-  paid_slot = @bundle.paid_slot() else return @dearest_layout(reward, max_saving)
+  paid_slot = @bundle.paid_slot() else return dearest_layout(self, reward, max_saving)
   paid_only = @candidates_for(paid_slot, fit_both: false)
   either = @candidates_for(paid_slot, fit_both: true)
   reward_only = @candidates_for(1 - paid_slot, fit_both: false)
   stock = Stock { paid_only, either, reward_only }
-  var best = @add_gifts([], stock, paid_slot, :dearest, reward) else return @dearest_bundle()
+  var best = @add_gifts([], stock, paid_slot, :dearest, reward) else return dearest_bundle(self)
   if either.is_empty() { return best }
 
   // The best bundle can use up units that would have saved more in two, so other ways are tried.
@@ -175,7 +171,7 @@ pub fn Pool.best_layout(self, reward: Reward, max_saving: Int?) -> Layout {
     best.improve(other, reward, max_saving)
   }
 
-  dearest = @dearest_layout(reward, max_saving)
+  dearest = dearest_layout(self, reward, max_saving)
   if @add_gifts(dearest.baskets, stock, paid_slot, :dearest, reward) is some(other) {
     best.improve(other, reward, max_saving)
   }
@@ -285,189 +281,6 @@ fn without(held: Set<Size>, members: [Size], units: ProofOnly<List<Unit>>) -> Li
   }
 
   members.filter(unit => not held.has(unit))
-}
-
-// Makes bundles of the dearest units, whichever of them are rewarded.
-//
-// Bisection finds the best count if each bundle adds no more than the one before. Where slots
-// overlap that may not be so, and then it only finds a count that one more wouldn't improve.
-fn Pool.dearest_layout(self, reward: Reward, max_saving: Int?) -> Layout {
-  proved require not @is_short_of(1) and reward.is_valid()
-  claim @admits(result) and result.baskets.size <= (@bundle.max_times else result.baskets.size)
-
-  var low = 1, high = @most_bundles()
-  var count = high  // Usually every bundle pays, so that's tried first.
-  spec most = high
-  while low < high {
-    invariant 1 <= low and high <= most and not @is_short_of(low) and low <= max(most, 1)
-    invariant if low < high { low < count <= high }
-    decreases high - low
-
-    if @last_one_pays(count, reward) { low = count } else { high = count - 1 }
-    count = (low + high).ceil_div(2)
-  }
-
-  found = @lay_out(low) else panic("that many bundles are known to fill")
-  if @fits.all(slots => slots.size == 1) { return found }
-
-  // Where slots overlap, making many bundles at once can split up dear units that would save more
-  // together, so making them one at a time is tried too.
-  at_once = @top_up(found, reward)
-  if low == 1 { return at_once }
-  in_turn = @top_up(@dearest_bundle(), reward)
-  if in_turn.beats(at_once, reward, max_saving) { in_turn } else { at_once }
-}
-
-fn Pool.dearest_bundle(self) -> Layout {
-  proved require not @is_short_of(1)
-  claim @admits(result) and result.baskets.size == 1
-
-  @lay_out(1) else panic("the pool has no gaps")
-}
-
-// Keeps the baskets that save something, and adds the dearest bundle of the other units for as long
-// as that saves something too.
-fn Pool.top_up(self, layout: Layout, reward: Reward) -> Layout {
-  proved require @admits(layout) and reward.is_valid()
-  claim @admits(result)
-  claim result.baskets.size <= max(layout.baskets.size, @bundle.max_times else result.baskets.size)
-
-  var baskets = List<Basket>(), leftovers = Leftovers(@candidates, @fits, @bundle.slots.size)
-  for at, basket in layout.baskets {
-    invariant every later in at..layout.baskets.size {
-      are_free(layout.baskets[later].seats, leftovers.free)
-    }
-
-    if reward.saving(basket.worth) > 0 { @keep(basket, edit baskets, edit leftovers) }
-  }
-
-  places = layout.baskets[0].seats.size
-  most = @most_bundles()
-  while baskets.size < most {
-    invariant @is_split_into(baskets, leftovers.free)
-    decreases most - baskets.size
-
-    pool = Pool(@bundle, @units, leftovers.shortlist(places), @fits_by_line)
-    next = pool.lay_out(1) else break
-    if next.saving(reward) == 0 { break }
-    @keep(next.baskets[0], edit baskets, edit leftovers)
-  }
-
-  if baskets.is_empty() { layout } else { Layout { baskets } }
-}
-
-fn Pool.keep(self, basket: Basket, edit baskets: List<Basket>, edit leftovers: Leftovers) {
-  proved require @is_split_into(baskets, leftovers.free)
-  proved require @has_basket(basket) and are_free(basket.seats, leftovers.free)
-  claim @is_split_into(baskets, leftovers.free) and baskets.size == old baskets.size + 1
-  claim is_without(basket.seats, old leftovers.free, leftovers.free)
-
-  for at, seat in basket.seats {
-    invariant is_without(basket.seats[..at], old leftovers.free, leftovers.free)
-    invariant @cost_of(leftovers.free) + cost(basket.seats[..at]) <= @cost_of(old leftovers.free)
-
-    leftovers.remove(seat.unit)
-  }
-
-  baskets.push(basket)
-}
-
-// Returns an upper bound, which is exact unless slots overlap.
-fn Pool.most_bundles(self) -> Int {
-  claim 0 <= result <= @candidates.size and result <= (@bundle.max_times else result)
-  claim every slot in @bundle.slots { slot.count * result <= @candidates.size }
-
-  var most = Int(@candidates.size / @bundle.slots.sum(slot => i128(slot.count)))
-  for at, slot in @bundle.slots {
-    most = min(most, @fits.count(slots => slots.has(at)) / slot.count)
-  }
-
-  min(most, @bundle.max_times else most)
-}
-
-fn Pool.last_one_pays(self, count: Int, reward: Reward) -> Bool {
-  proved require count >= 2 and @has_room_for(count) and reward.is_valid()
-  claim if result { not @is_short_of(count) }
-
-  including = @lay_out(count) else return false
-  proof more_bundles_are_shorter(sizes_of(@bundle), count - 1, count, @fits)
-  excluding = @lay_out(count - 1) else panic("fewer bundles are easier to fill")
-
-  // An amount comes off each bundle, so more bundles can save more even if they're worth less.
-  if reward is :amount_off(_) { return including.saving(reward) > excluding.saving(reward) }
-  added = including.worth() - excluding.worth()
-  added > 0 and reward.saving(added) > 0
-}
-
-// Fills this many bundles with the dearest units that can, or returns none if there are too few.
-fn Pool.lay_out(self, count: Int) -> Layout? {
-  proved require @has_room_for(count)
-  claim (result is none) == @is_short_of(count)
-  claim if result is some(layout) { @admits(layout) and layout.baskets.size == count }
-
-  matching = @match_units(count, @fits)
-  if not matching.is_full() { return none }
-
-  bundles = @deal(count, matching.slot_of)
-  spec dealt = bundles
-  var baskets = List<Basket>()
-  for at, seats in take bundles {
-    invariant baskets.size == at
-    invariant baskets.sum(basket => basket.worth) <= dealt[..at].sum(each => cost(each))
-
-    baskets.push(@basket_of(seats))
-  }
-
-  proof baskets_are_sound(self, baskets, dealt)
-  Layout { baskets }
-}
-
-// Deals each slot's units out to the bundles, so that the first bundle gets its dearest ones. Each
-// bundle's seats go from the cheapest.
-fn Pool.deal(self, count: Int, slot_of: [Size?]) -> List<List<Seat>> {
-  proved require @has_room_for(count) and slot_of.size == @fits.size
-  proved require is_assignment(slot_of, @fits) and fills(slot_of, sizes_of(@bundle), count)
-  claim result.size == count and are_all_apart(result)
-  claim result.sum(seats => cost(seats)) <= Int.max_value()
-  claim every seats in result { are_a_bundle(seats, @bundle) and @has_seats(seats) }
-
-  var bundles = List.filled(count, List<Seat>())
-  var unplaced = @bundle.slots.map(slot => slot.count * count)
-  for candidate, unit in reverse @candidates {
-    invariant bundles.size == count and unplaced.size == @bundle.slots.size
-    invariant every slot, left in unplaced {
-      left == held_by(slot, slot_of[..candidate]) and left <= @bundle.slots[slot].count * count
-    }
-
-    invariant are_dealt(bundles, sizes_of(@bundle), unplaced) and are_all_apart(bundles)
-    invariant bundles.sum(seats => cost(seats))
-      <= @candidates[candidate..].sum(at => price_at(@units, at))
-    invariant every seats in bundles {
-      seats.sorted((a, b) => a.price < b.price)
-        and @has_seats(seats)
-        and come_after(seats, @candidates[..candidate], @units)
-    }
-
-    slot = slot_of[candidate] else continue
-    prove @fits[candidate].has(slot) and slot < unplaced.size
-    prove unplaced[slot] >= 1
-    seat = Seat { unit, slot, price: @units[unit].price }
-    proof dealing_one_more(bundles, sizes_of(@bundle), unplaced, seat)
-    unplaced[slot] -= 1
-    bundles[unplaced[slot] / @bundle.slots[slot].count].push(seat)
-  }
-
-  bundles
-}
-
-fn Pool.basket_of(self, take seats: List<Seat>) -> Basket {
-  proved require are_a_bundle(seats, @bundle)
-    and @has_seats(seats)
-    and cost(seats) <= Int.max_value()
-  claim @is_made_of(result, old seats)
-
-  reward_the_cheapest(self, edit seats)
-  Basket(seats, @bundle)
 }
 
 pub fn Pool.match_units(self, count: Int, fits: [[Size]]) -> Matching {

@@ -37,7 +37,7 @@ fn Case.layouts(self) -> (Layout, Layout)? {
   available = @units.map(unit => unit.line)
   pool = Pool(@bundle, @units, available, @fits)
   if not pool.gaps().is_empty() { return none }
-  (pool.best_layout(@reward, none), pool.dearest_layout(@reward, none))
+  (pool.best_layout(@reward, none), dearest_layout(pool, @reward, none))
 }
 
 test "a gift offer never saves less than the dearest units would" (seed: u64) {
