@@ -1,24 +1,141 @@
-// Chooses the units for a "buy X, get Y" bundle, which has one slot that only qualifies and one
-// that's rewarded.
+// Fills "buy X, get Y" bundles, which have one slot that only qualifies and one that's rewarded.
+// They go by what their rewarded units cost, so these needn't be the dearest units.
 
-part proofs/gifts
+part proofs/gifts, proofs/best_gift
 
-import ./basket { Seat }
+import ./basket { Basket, Layout, Seat, are_apart, cost, rewarded }
+import ./bundling {
+  Pool, all_save, baskets_are_worth_no_more_than_all, is_in_a_basket, seats_cost_no_more_than_all,
+  slots_of, some_weigh_no_more_than_all, units_in,
+}
+import ./dearest { dearest_bundle, dearest_layout }
 import ./ledger { Unit, price_at }
+import ./offer { Bundle, Reward }
 
 // The units that are left, by the slots that they fit. Each list goes from the dearest.
-pub data Stock { paid_only: [Size], either: [Size], reward_only: [Size] }
+data Stock { paid_only: [Size], either: [Size], reward_only: [Size] }
 
 // One bundle's units.
-pub data Gift { paid: List<Size>, rewarded: List<Size> }
+data Gift { paid: List<Size>, rewarded: List<Size> }
 
 // How to choose among bundles that are equally good. Neither way always saves more in the end.
-pub type Ties =
+type Ties =
   | dearest  // The dearest units pay, and a tie in price goes by SKU, as in any other bundle.
   | thrifty  // The cheapest units that fit either slot pay, and such units win a tie in price.
 
+// Takes the best bundle again and again, unless another way that's tried saves more.
+pub fn gift_layout(pool: Pool, paid_slot: Size, reward: Reward, max_saving: Int?) -> Layout {
+  proved require pool.bundle.is_gift() and pool.bundle.is_paid(paid_slot)
+  proved require not pool.is_short_of(1) and reward.is_valid()
+  claim pool.admits(result)
+    and result.baskets.size <= (pool.bundle.max_times else result.baskets.size)
+  claim misses_no_gift(pool, result.baskets, reward)
+
+  paid_only = candidates_for(pool, paid_slot, fit_both: false)
+  either = candidates_for(pool, paid_slot, fit_both: true)
+  reward_only = candidates_for(pool, 1 - paid_slot, fit_both: false)
+  stock = Stock { paid_only, either, reward_only }
+  var best =
+    add_gifts(pool, [], stock, paid_slot, :dearest, reward) else return dearest_bundle(pool)
+  if either.is_empty() { return best }
+
+  // The best bundle can use up units that would have saved more in two, so other ways are tried.
+  if add_gifts(pool, [], stock, paid_slot, :thrifty, reward) is some(other) {
+    best.improve(other, reward, max_saving)
+  }
+
+  dearest = dearest_layout(pool, reward, max_saving)
+  if add_gifts(pool, dearest.baskets, stock, paid_slot, :dearest, reward) is some(other) {
+    best.improve(other, reward, max_saving)
+  }
+
+  best
+}
+
+// Returns the units that fit this one of two slots, and either do or don't fit the other.
+fn candidates_for(pool: Pool, slot: Size, fit_both: Bool) -> List<Size> {
+  proved require slot <= 1
+  claim go_from_the_dearest(result, pool.units)
+  claim every unit: Size {
+    slots = slots_of(unit, pool.units, pool.fits_by_line)
+    result.has(unit)
+      == (pool.candidates.has(unit) and slots.has(slot) and slots.has(1 - slot) == fit_both)
+  }
+
+  pool.candidates.filter(unit => {
+    slots = pool.fits_by_line[pool.units[unit].line][..]
+    slots.has(slot) and slots.has(1 - slot) == fit_both
+  })
+}
+
+// Keeps the baskets that save something, and adds the best "buy X, get Y" bundle of the other units
+// for as long as that saves something too. Returns none if nothing does.
+fn add_gifts(
+  pool: Pool,
+  start: [Basket],
+  whole: Stock,
+  paid_slot: Size,
+  ties: Ties,
+  reward: Reward,
+) -> Layout? {
+  proved require has_left(pool, [], whole, paid_slot, reward) and pool.has_baskets(start)
+  proved require start.size <= (pool.bundle.max_times else start.size)
+  claim if result is some(layout) {
+    pool.admits(layout) and layout.baskets.size <= (pool.bundle.max_times else layout.baskets.size)
+  }
+
+  claim match result {
+    some(layout) => misses_no_gift(pool, layout.baskets, reward)
+    none => has_no_gift_left(pool, [], reward)
+  }
+
+  var baskets = pool.those_that_save(start, reward)
+  held = units_in(baskets)
+  paid_only = without(held, whole.paid_only, proof_only(pool.units))
+  either = without(held, whole.either, proof_only(pool.units))
+  reward_only = without(held, whole.reward_only, proof_only(pool.units))
+  var stock = Stock { paid_only, either, reward_only }
+
+  paid_count = pool.bundle.slots[paid_slot].count
+  reward_count = pool.bundle.slots[1 - paid_slot].count
+  while pool.bundle.max_times != baskets.size {
+    invariant pool.has_baskets(baskets) and has_left(pool, baskets, stock, paid_slot, reward)
+    decreases stock.either.size + stock.reward_only.size
+
+    spec before = stock
+    gift = stock.take_best(paid_count, reward_count, ties, pool.units) else {
+      proof no_gift_is_left(pool, baskets, before, paid_slot, reward)
+      break
+    }
+
+    seats = gift.seats(paid_slot, pool.units)
+    proof seats_cost_no_more_than_all(pool, seats)
+    basket = Basket(seats, pool.bundle)
+    if reward.saving(basket.worth) == 0 {
+      proof no_gift_is_better(pool, baskets, before, paid_slot, gift, basket, reward)
+      break
+    }
+
+    proof keeping_a_gift(pool, baskets, before, stock, paid_slot, gift, basket)
+    baskets.push(basket)
+  }
+
+  proof baskets_are_worth_no_more_than_all(pool, baskets)
+  if baskets.is_empty() { none } else { Layout { baskets } }
+}
+
+fn without(held: Set<Size>, members: [Size], units: ProofOnly<List<Unit>>) -> List<Size> {
+  proved require go_from_the_dearest(members, units)
+  claim go_from_the_dearest(result, units)
+  claim every unit: Size {
+    result.has(unit) == (members.has(unit) and not held.has(unit))
+  }
+
+  members.filter(unit => not held.has(unit))
+}
+
 // Takes the bundle whose rewarded units cost the most, or returns none if there are too few units.
-pub fn Stock.take_best(
+fn Stock.take_best(
   edit self,
   paid_count: Int,
   reward_count: Int,
@@ -115,7 +232,7 @@ fn Ties.prefers(self, unit: Size, other: Size, units: [Unit]) -> Bool {
 }
 
 // Returns the bundle's seats, from the cheapest.
-pub fn Gift.seats(self, paid_slot: Size, units: [Unit]) -> List<Seat> {
+fn Gift.seats(self, paid_slot: Size, units: [Unit]) -> List<Seat> {
   proved require paid_slot <= 1 and @is_sound(units)
   claim @is_seated_in(result, paid_slot, units)
 

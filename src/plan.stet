@@ -3,9 +3,10 @@
 part proofs/plan
 
 import ./basket { Basket, Layout, Seat, are_apart, cost }
-import ./bundling { Pool, is_left_by, slots_of, times_saving }
+import ./bundling { Pool, slots_of }
 import ./cart { Line, are_units_of }
 import ./explanation { Gap, UsedOffer }
+import ./gifts { is_fair_gift, is_left_by, misses_no_gift, times_saving }
 import ./ledger {
   Cents, Discount, Ledger, Unit, are_positions, are_same_units, price_at,
   some_cost_no_more_than_all,

@@ -1,54 +1,79 @@
 // Why no "buy X, get Y" bundle is worth more than the one that a stock gives as its best. At each
 // price, no bundle rewards more units that cost at least that much.
 
-part of bundling
+part of gifts
 
-spec fn all_save(baskets: [Basket], reward: Reward) -> Bool {
-  every basket in baskets { reward.takes_off(basket.worth) > 0 }
+// The baskets that save something are as many as the offer allows, or leave no other that would.
+pub spec fn misses_no_gift(pool: Pool, baskets: [Basket], reward: Reward) -> Bool {
+  (pool.bundle.max_times is some(most) and times_saving(baskets, reward) == most)
+    or has_no_gift_left(pool, baskets, reward)
 }
 
-spec fn is_held(unit: Size, baskets: [Basket]) -> Bool {
-  any basket in baskets {
-    any seat in basket.seats { seat.unit == unit }
+pub spec fn times_saving(baskets: [Basket], reward: Reward) -> Int {
+  baskets.count(basket => reward.takes_off(basket.worth) > 0)
+}
+
+spec fn has_no_gift_left(pool: Pool, baskets: [Basket], reward: Reward) -> Bool {
+  every other: Basket {
+    if is_fair_gift(pool, other) and is_left_by(baskets, other, reward) {
+      reward.takes_off(other.worth) == 0
+    }
   }
+}
+
+// A basket that saves nothing is never granted, so it holds no units.
+pub spec fn is_left_by(baskets: [Basket], other: Basket, reward: Reward) -> Bool {
+  every basket in baskets {
+    reward.takes_off(basket.worth) == 0 or are_apart(basket.seats, other.seats)
+  }
+}
+
+// It's one of the pool's bundles, and of two units that could trade places the cheaper is rewarded.
+pub spec fn is_fair_gift(pool: Pool, basket: Basket) -> Bool {
+  basket.is_one_of(pool.bundle)
+    and pool.has_seats(basket.seats)
+    and basket.seats.all_distinct(seat => seat.unit)
+    and every paid in basket.seats {
+      every other in basket.seats {
+        if pool.bundle.is_paid(paid.slot)
+            and not pool.bundle.is_paid(other.slot)
+            and slots_of(paid.unit, pool.units, pool.fits_by_line).has(other.slot)
+            and slots_of(other.unit, pool.units, pool.fits_by_line).has(paid.slot) {
+          other.price <= paid.price
+        }
+      }
+    }
 }
 
 spec fn are_left(seats: [Seat], baskets: [Basket]) -> Bool {
-  every seat in seats { not is_held(seat.unit, baskets) }
-}
-
-spec fn Pool.has_baskets(self, baskets: [Basket]) -> Bool {
-  every at, basket in baskets {
-    @has_basket(basket)
-      and every earlier in 0..at { are_apart(baskets[earlier].seats, basket.seats) }
-  }
+  every seat in seats { not is_in_a_basket(seat.unit, baskets) }
 }
 
 // The stock has all of the units that the baskets don't, each in the list for the slots that it
 // fits.
-spec fn Pool.is_stock_of(self, baskets: [Basket], stock: Stock, paid_slot: Size) -> Bool {
-  stock.is_sound(@units) and every unit: Size {
-    is_left = @candidates.has(unit) and not is_held(unit, baskets)
-    can_pay = is_left and slots_of(unit, @units, @fits_by_line).has(paid_slot)
-    can_be_rewarded = is_left and slots_of(unit, @units, @fits_by_line).has(1 - paid_slot)
+spec fn is_stock_of(pool: Pool, baskets: [Basket], stock: Stock, paid_slot: Size) -> Bool {
+  stock.is_sound(pool.units) and every unit: Size {
+    is_left = pool.candidates.has(unit) and not is_in_a_basket(unit, baskets)
+    can_pay = is_left and slots_of(unit, pool.units, pool.fits_by_line).has(paid_slot)
+    can_be_rewarded = is_left and slots_of(unit, pool.units, pool.fits_by_line).has(1 - paid_slot)
     stock.paid_only.has(unit) == (can_pay and not can_be_rewarded)
       and stock.either.has(unit) == (can_pay and can_be_rewarded)
       and stock.reward_only.has(unit) == (can_be_rewarded and not can_pay)
   }
 }
 
-spec fn Pool.has_left(
-  self,
+spec fn has_left(
+  pool: Pool,
   baskets: [Basket],
   stock: Stock,
   paid_slot: Size,
   reward: Reward,
 ) -> Bool {
-  @bundle.is_gift()
-    and @bundle.is_paid(paid_slot)
+  pool.bundle.is_gift()
+    and pool.bundle.is_paid(paid_slot)
     and reward.is_valid()
     and all_save(baskets, reward)
-    and @is_stock_of(baskets, stock, paid_slot)
+    and is_stock_of(pool, baskets, stock, paid_slot)
 }
 
 proof fn keeping_a_gift(
@@ -62,63 +87,16 @@ proof fn keeping_a_gift(
 ) {
   require paid_slot <= 1
   require pool.has_baskets(baskets),
-    pool.is_stock_of(baskets, stock, paid_slot),
+    is_stock_of(pool, baskets, stock, paid_slot),
     pool.has_basket(basket)
   require stock.is_split_into(gift, rest, pool.units),
     gift.is_seated_in(basket.seats, paid_slot, pool.units)
   claim pool.has_baskets(baskets + [basket])
-    and pool.is_stock_of(baskets + [basket], rest, paid_slot)
+    and is_stock_of(pool, baskets + [basket], rest, paid_slot)
 
   prove are_left(basket.seats, baskets)
   prove every unit: Size {
-    is_held(unit, baskets + [basket]) == (is_held(unit, baskets) or gift.has(unit))
-  }
-}
-
-proof fn baskets_are_worth_no_more_than_all(pool: Pool, baskets: [Basket]) {
-  require pool.has_baskets(baskets)
-  claim baskets.sum(basket => basket.worth) <= pool.cost_held_by(baskets) <= Int.max_value()
-  decreases baskets.size
-
-  if baskets.last() is some(last) {
-    spec earlier = baskets[..baskets.size - 1]
-    baskets_are_worth_no_more_than_all(pool, earlier)
-    some_weigh_no_more_than_all(last.seats, pool.candidates, unit => if is_held(unit, [last]) {
-      price_at(pool.units, unit)
-    } else {
-      0
-    })
-
-    prove cost(last.seats) <= pool.cost_held_by([last])
-
-    // No unit is in both the last basket and an earlier one, so none is counted twice.
-    prove every unit: Size {
-      Int(is_held(unit, baskets)) == Int(is_held(unit, earlier)) + Int(is_held(unit, [last]))
-    }
-
-    prove pool.cost_held_by(baskets) == pool.cost_held_by(earlier) + pool.cost_held_by([last])
-  }
-}
-
-spec fn Pool.cost_held_by(self, baskets: [Basket]) -> Int {
-  @candidates.sum(unit => if is_held(unit, baskets) { price_at(@units, unit) } else { 0 })
-}
-
-proof fn seats_cost_no_more_than_all(pool: Pool, seats: [Seat]) {
-  require pool.has_seats(seats), seats.all_distinct(seat => seat.unit)
-  claim cost(seats) <= Int.max_value()
-
-  some_weigh_no_more_than_all(seats, pool.candidates, unit => price_at(pool.units, unit))
-}
-
-proof fn some_weigh_no_more_than_all(seats: [Seat], members: [Size], weight: fn(Size) -> Int) {
-  require seats.all_distinct(seat => seat.unit), every seat in seats { members.has(seat.unit) }
-  require every unit in members { weight(unit) >= 0 }
-  claim seats.sum(seat => weight(seat.unit)) <= members.sum(weight)
-  decreases seats.size
-
-  if seats.last() is some(last) and members.find(last.unit) is some(at) {
-    some_weigh_no_more_than_all(seats[..seats.size - 1], members.without(at), weight)
+    is_in_a_basket(unit, baskets + [basket]) == (is_in_a_basket(unit, baskets) or gift.has(unit))
   }
 }
 
@@ -129,15 +107,15 @@ proof fn no_gift_is_left(
   paid_slot: Size,
   reward: Reward,
 ) {
-  require pool.has_left(baskets, stock, paid_slot, reward)
+  require has_left(pool, baskets, stock, paid_slot, reward)
   require stock.is_too_small(
     pool.bundle.slots[paid_slot].count,
     pool.bundle.slots[1 - paid_slot].count,
   )
-  claim pool.leaves_no_gift(baskets, reward)
+  claim has_no_gift_left(pool, baskets, reward)
 
   prove every other: Basket {
-    if pool.is_fair_gift(other) and is_left_by(baskets, other, reward) { false }
+    if is_fair_gift(pool, other) and is_left_by(baskets, other, reward) { false }
   } by {
     rewards_are_limited(pool, other, baskets, stock, paid_slot, 0)
   }
@@ -152,14 +130,16 @@ proof fn no_gift_is_better(
   best: Basket,
   reward: Reward,
 ) {
-  require pool.has_left(baskets, stock, paid_slot, reward)
+  require has_left(pool, baskets, stock, paid_slot, reward)
   require stock.has_no_dearer_rewards(gift.rewarded, pool.bundle.slots[paid_slot].count, pool.units)
   require best.is_one_of(pool.bundle), gift.is_seated_in(best.seats, paid_slot, pool.units)
   require reward.takes_off(best.worth) == 0
-  claim pool.leaves_no_gift(baskets, reward)
+  claim has_no_gift_left(pool, baskets, reward)
 
   prove every other: Basket {
-    if pool.is_fair_gift(other) and is_left_by(baskets, other, reward) { other.worth <= best.worth }
+    if is_fair_gift(pool, other) and is_left_by(baskets, other, reward) {
+      other.worth <= best.worth
+    }
   } by {
     prove are_left(other.seats, baskets)
     prove every price: Int {
@@ -189,8 +169,8 @@ proof fn rewards_are_limited(
 ) {
   require pool.bundle.is_gift(),
     pool.bundle.is_paid(paid_slot),
-    pool.is_stock_of(baskets, stock, paid_slot)
-  require pool.is_fair_gift(basket), are_left(basket.seats, baskets)
+    is_stock_of(pool, baskets, stock, paid_slot)
+  require is_fair_gift(pool, basket), are_left(basket.seats, baskets)
 
   spec seats = basket.seats
   spec paid_count = pool.bundle.slots[paid_slot].count

@@ -6,7 +6,7 @@ spec fn are_priced(members: [Size], units: [Unit]) -> Bool {
   every unit in members { unit < units.size and units[unit].price >= 0 }
 }
 
-pub spec fn go_from_the_dearest(members: [Size], units: [Unit]) -> Bool {
+spec fn go_from_the_dearest(members: [Size], units: [Unit]) -> Bool {
   are_priced(members, units)
     and members.all_distinct(unit => unit)
     and members.sorted((a, b) => price_at(units, a) > price_at(units, b))
@@ -16,7 +16,7 @@ spec fn share_nothing(members: [Size], others: [Size]) -> Bool {
   every unit in members { not others.has(unit) }
 }
 
-pub spec fn Stock.is_sound(self, units: [Unit]) -> Bool {
+spec fn Stock.is_sound(self, units: [Unit]) -> Bool {
   go_from_the_dearest(@paid_only, units)
     and go_from_the_dearest(@either, units)
     and go_from_the_dearest(@reward_only, units)
@@ -25,7 +25,7 @@ pub spec fn Stock.is_sound(self, units: [Unit]) -> Bool {
     and share_nothing(@either, @reward_only)
 }
 
-pub spec fn Gift.is_sound(self, units: [Unit]) -> Bool {
+spec fn Gift.is_sound(self, units: [Unit]) -> Bool {
   are_priced(@paid, units)
     and are_priced(@rewarded, units)
     and @paid.all_distinct(unit => unit)
@@ -33,10 +33,10 @@ pub spec fn Gift.is_sound(self, units: [Unit]) -> Bool {
     and share_nothing(@paid, @rewarded)
 }
 
-pub spec fn Gift.has(self, unit: Size) -> Bool { @paid.has(unit) or @rewarded.has(unit) }
+spec fn Gift.has(self, unit: Size) -> Bool { @paid.has(unit) or @rewarded.has(unit) }
 
 // The gift's units are in slots that they fit, and all of the others are left.
-pub spec fn Stock.is_split_into(self, gift: Gift, rest: Stock, units: [Unit]) -> Bool {
+spec fn Stock.is_split_into(self, gift: Gift, rest: Stock, units: [Unit]) -> Bool {
   gift.is_sound(units)
     and rest.is_sound(units)
     and (every unit in gift.paid { @paid_only.has(unit) or @either.has(unit) })
@@ -50,7 +50,7 @@ spec fn is_rest_of(members: [Size], gift: Gift, rest: [Size]) -> Bool {
   every unit: Size { rest.has(unit) == (members.has(unit) and not gift.has(unit)) }
 }
 
-pub spec fn Gift.is_seated_in(self, seats: [Seat], paid_slot: Size, units: [Unit]) -> Bool {
+spec fn Gift.is_seated_in(self, seats: [Seat], paid_slot: Size, units: [Unit]) -> Bool {
   seats.sorted((a, b) => a.price < b.price)
     and seats.all_distinct(seat => seat.unit)
     and seats.count(seat => seat.slot == paid_slot) == @paid.size
@@ -74,30 +74,30 @@ pub spec fn Gift.is_seated_in(self, seats: [Seat], paid_slot: Size, units: [Unit
 }
 
 // How many of these units cost at least this much.
-pub spec fn at_least(price: Int, members: [Size], units: [Unit]) -> Int {
+spec fn at_least(price: Int, members: [Size], units: [Unit]) -> Int {
   members.count(unit => price_at(units, unit) >= price)
 }
 
 // The same for the units in one of a bundle's slots.
-pub spec fn held_from(price: Int, slot: Int, seats: [Seat]) -> Int {
+spec fn held_from(price: Int, slot: Int, seats: [Seat]) -> Int {
   seats.count(seat => seat.slot == slot and seat.price >= price)
 }
 
 // How many units that could be a reward have to pay instead.
-pub spec fn Stock.borrowed(self, paid_count: Int) -> Int { max(paid_count - @paid_only.size, 0) }
+spec fn Stock.borrowed(self, paid_count: Int) -> Int { max(paid_count - @paid_only.size, 0) }
 
-pub spec fn Stock.is_too_small(self, paid_count: Int, reward_count: Int) -> Bool {
+spec fn Stock.is_too_small(self, paid_count: Int, reward_count: Int) -> Bool {
   @either.size < @borrowed(paid_count)
     or @either.size - @borrowed(paid_count) + @reward_only.size < reward_count
 }
 
 // No bundle rewards more units than this that cost at least this much.
-pub spec fn Stock.most_rewards(self, price: Int, paid_count: Int, units: [Unit]) -> Int {
+spec fn Stock.most_rewards(self, price: Int, paid_count: Int, units: [Unit]) -> Int {
   at_least(price, @reward_only, units)
     + max(at_least(price, @either, units) - @borrowed(paid_count), 0)
 }
 
-pub spec fn Stock.has_no_dearer_rewards(
+spec fn Stock.has_no_dearer_rewards(
   self,
   rewarded: [Size],
   paid_count: Int,

@@ -142,12 +142,12 @@ proof fn pool_has_every_gift(
     slots_of(at, pool.units, pool.fits_by_line).is_empty() or pool.candidates.has(at)
   }
 
-  require if pool.bundle.is_gift() { pool.misses_no_gift(baskets, offer.reward) }
+  require if pool.bundle.is_gift() { misses_no_gift(pool, baskets, offer.reward) }
 
   claim has_every_gift(baskets, offer, items)
 
   prove every other: Basket {
-    if is_gift_for(offer, other, items) { pool.is_fair_gift(other) }
+    if is_gift_for(offer, other, items) { is_fair_gift(pool, other) }
   } by {
     prove every seat in other.seats {
       usable.has(seat.unit) and slots_of(seat.unit, pool.units, pool.fits_by_line).has(seat.slot)
