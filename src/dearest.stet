@@ -3,11 +3,11 @@
 part proofs/dearest
 
 import ./basket { Basket, Layout, Seat, are_a_bundle, are_apart, cost }
-import ./bundling { Pool }
 import ./ledger { Unit, price_at }
 import ./leftovers { Leftovers }
 import ./matching { fills, held_by, is_assignment, more_bundles_are_shorter }
 import ./offer { Reward, sizes_of }
+import ./pool { Pool }
 import ./reseating { have_same_units, reward_the_cheapest }
 
 // Makes bundles of the dearest units, whichever of them are rewarded.

@@ -5,10 +5,19 @@ import ./matching {
   Matching, filling_shows_no_shortage, held_by, is_assignment, is_problem, is_short,
 }
 import ./offer { Bundle, sizes_of }
+import ./pool { Pool }
 
-// Returns the fewest units that would complete the bundle, given the slots that each unit fits. The
-// narrowest slots are filled first, so that the shopper has a wide choice of what to add.
-pub fn find_gaps(bundle: Bundle, fits: [[Size]]) -> List<Gap> {
+// Returns the fewest units that would complete one bundle, which is none if the pool can fill one.
+pub fn find_gaps(pool: Pool) -> List<Gap> {
+  claim result.is_empty() == not pool.is_short_of(1)
+  claim every gap in result { gap.slot < pool.bundle.slots.size }
+
+  if pool.match_units(1, pool.fits).is_full() { [] } else { short_slots(pool.bundle, pool.fits) }
+}
+
+// `fits` has the slots that each unit fits. The narrowest slots are filled first, so that the
+// shopper has a wide choice of what to add.
+fn short_slots(bundle: Bundle, fits: [[Size]]) -> List<Gap> {
   proved require is_problem(sizes_of(bundle), 1, fits) and is_short(sizes_of(bundle), 1, fits)
   claim not result.is_empty() and every gap in result { gap.slot < bundle.slots.size }
 

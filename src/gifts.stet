@@ -4,13 +4,13 @@
 part proofs/gifts, proofs/best_gift
 
 import ./basket { Basket, Layout, Seat, are_apart, cost, rewarded }
-import ./bundling {
-  Pool, all_save, baskets_are_worth_no_more_than_all, is_in_a_basket, seats_cost_no_more_than_all,
-  slots_of, some_weigh_no_more_than_all, units_in,
-}
 import ./dearest { dearest_bundle, dearest_layout }
 import ./ledger { Unit, price_at }
 import ./offer { Bundle, Reward }
+import ./pool {
+  Pool, all_save, baskets_are_worth_no_more_than_all, is_in_a_basket, seats_cost_no_more_than_all,
+  slots_of, some_weigh_no_more_than_all, units_in,
+}
 
 // The units that are left, by the slots that they fit. Each list goes from the dearest.
 data Stock { paid_only: [Size], either: [Size], reward_only: [Size] }

@@ -1,6 +1,7 @@
 // Compares a "buy X, get Y" offer's bundles with those of the dearest units, which any other gets.
 
 import random { Rng }
+import ./gaps { find_gaps }
 import ./offer { Slot }
 import ./selector { Selector }
 
@@ -36,8 +37,8 @@ fn members(layout: Layout) -> List<List<Size>> {
 fn Case.layouts(self) -> (Layout, Layout)? {
   available = @units.map(unit => unit.line)
   pool = Pool(@bundle, @units, available, @fits)
-  if not pool.gaps().is_empty() { return none }
-  (pool.best_layout(@reward, none), dearest_layout(pool, @reward, none))
+  if not find_gaps(pool).is_empty() { return none }
+  (gift_layout(pool, 0, @reward, none), dearest_layout(pool, @reward, none))
 }
 
 test "a gift offer never saves less than the dearest units would" (seed: u64) {

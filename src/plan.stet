@@ -3,16 +3,18 @@
 part proofs/plan
 
 import ./basket { Basket, Layout, Seat, are_apart, cost }
-import ./bundling { Pool, slots_of }
 import ./cart { Line, are_units_of }
+import ./dearest { dearest_layout }
 import ./explanation { Gap, UsedOffer }
-import ./gifts { is_fair_gift, is_left_by, misses_no_gift, times_saving }
+import ./gaps { find_gaps }
+import ./gifts { gift_layout, is_fair_gift, is_left_by, misses_no_gift, times_saving }
 import ./ledger {
   Cents, Discount, Ledger, Unit, are_positions, are_same_units, price_at,
   some_cost_no_more_than_all,
 }
 import ./matching { is_chosen, supply }
-import ./offer { Bundle, Offer }
+import ./offer { Bundle, Offer, Reward }
+import ./pool { Pool, slots_of }
 import ./rulebook { Rule }
 import ./selector { Matches }
 import ./terms {
@@ -101,7 +103,7 @@ fn attempt_bundles(rule: Rule, bundle: Bundle, units: [Unit], matches: Matches) 
   prove are_fits(fits_by_line, rule.offer, matches.lines)
   usable = available(units, rule.offer, matches.lines)
   pool = Pool(bundle, units, usable, fits_by_line)
-  gaps = pool.gaps()
+  gaps = find_gaps(pool)
   if not gaps.is_empty() {
     prove every chosen: List<Bool> {
       supply(chosen, pool.fits)
@@ -113,7 +115,7 @@ fn attempt_bundles(rule: Rule, bundle: Bundle, units: [Unit], matches: Matches) 
     return :short(gaps)
   }
 
-  layout = pool.best_layout(rule.offer.reward, rule.offer.max_saving)
+  layout = best_layout(pool, rule.offer.reward, rule.offer.max_saving)
   prove every basket in layout.baskets {
     are_seated(basket.seats, rule.offer, items_of(units, matches.lines))
   } by {
@@ -127,6 +129,19 @@ fn attempt_bundles(rule: Rule, bundle: Bundle, units: [Unit], matches: Matches) 
 
   proof pool_has_every_gift(pool, layout.baskets, rule.offer, matches.lines, usable)
   :planned(Plan(rule.offer, layout))
+}
+
+// Makes bundles for as long as another adds to the saving. The pool must have no gaps.
+fn best_layout(pool: Pool, reward: Reward, max_saving: Int?) -> Layout {
+  proved require not pool.is_short_of(1) and reward.is_valid()
+  claim pool.admits(result)
+    and result.baskets.size <= (pool.bundle.max_times else result.baskets.size)
+  claim if pool.bundle.is_gift() { misses_no_gift(pool, result.baskets, reward) }
+
+  match pool.bundle.paid_slot() {
+    some(paid_slot) => gift_layout(pool, paid_slot, reward, max_saving)
+    none => dearest_layout(pool, reward, max_saving)
+  }
 }
 
 // Returns those of the slots that the line's units fit, in the same order.

@@ -4,9 +4,9 @@
 part proofs/reseating
 
 import ./basket { Seat, are_a_bundle }
-import ./bundling { Pool, slots_of }
 import ./matching { every_unit_has_a_place, fills, held_by }
 import ./offer { Bundle, sizes_of }
+import ./pool { Pool, slots_of }
 
 // From the cheapest unit up, holds each to the rewarded slots if the bundle can still be filled.
 pub fn reward_the_cheapest(pool: Pool, edit seats: List<Seat>) {

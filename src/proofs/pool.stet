@@ -1,6 +1,6 @@
 // What stays true of a pool, and of the baskets that are made from it.
 
-part of bundling
+part of pool
 
 spec fn are_dearest_first(candidates: [Size], units: [Unit]) -> Bool {
   candidates.all_distinct(at => at)

@@ -1,17 +1,12 @@
-// Decides how many bundles of one offer to make, and which units fill each of them.
+// The units that one offer's bundles could have. Each way of filling bundles starts from these.
 
-part proofs/bundling
+part proofs/pool
 
 import ./basket { Basket, Layout, Seat, are_apart, cost }
-import ./dearest { dearest_layout }
-import ./explanation { Gap }
-import ./gaps { find_gaps }
-import ./gifts { gift_layout, misses_no_gift }
 import ./ledger { Unit, are_positions, price_at, prices_are_in_range, some_cost_no_more_than_all }
 import ./matching { Matching, is_chosen, is_problem, is_short, supply }
 import ./offer { Bundle, Reward, sizes_of }
 
-// The units that could go in a bundle.
 pub type Pool {
   pub readonly bundle: read Bundle,
   pub readonly units: [Unit],
@@ -100,26 +95,6 @@ pub fn Pool.new(
   }
 
   Pool { bundle, units, fits_by_line, candidates, fits }
-}
-
-// Returns the fewest units that would complete one bundle.
-pub fn Pool.gaps(self) -> List<Gap> {
-  claim result.is_empty() == not @is_short_of(1)
-  claim every gap in result { gap.slot < @bundle.slots.size }
-
-  if @match_units(1, @fits).is_full() { [] } else { find_gaps(@bundle, @fits) }
-}
-
-// Makes bundles for as long as another adds to the saving. The pool must have no gaps.
-pub fn Pool.best_layout(self, reward: Reward, max_saving: Int?) -> Layout {
-  proved require not @is_short_of(1) and reward.is_valid()
-  claim @admits(result) and result.baskets.size <= (@bundle.max_times else result.baskets.size)
-  claim if @bundle.is_gift() { misses_no_gift(self, result.baskets, reward) }
-
-  match @bundle.paid_slot() {
-    some(paid_slot) => gift_layout(self, paid_slot, reward, max_saving)
-    none => dearest_layout(self, reward, max_saving)
-  }
 }
 
 pub fn Pool.those_that_save(self, baskets: [Basket], reward: Reward) -> List<Basket> {
