@@ -7,8 +7,8 @@ import ./ledger { Unit, price_at }
 import ./leftovers { Leftovers }
 import ./matching { fills, held_by, is_assignment, more_bundles_are_shorter }
 import ./offer { Reward, sizes_of }
-import ./pool { Pool }
-import ./reseating { have_same_units, reward_the_cheapest }
+import ./pool { Pool, baskets_are_worth_no_more_than_all, is_in_a_basket, units_in }
+import ./reseating { have_same_units, may_reward_too_much, reward_the_cheapest }
 
 // Makes bundles of the dearest units, whichever of them are rewarded.
 //
@@ -50,53 +50,33 @@ pub fn dearest_bundle(pool: Pool) -> Layout {
 }
 
 // Keeps the baskets that save something, and adds the dearest bundle of the other units for as long
-// as that saves something too.
+// as that saves something too. Finding that bundle takes a matching, so the other units are kept as
+// Leftovers, which give each matching just a shortlist.
 fn top_up(pool: Pool, layout: Layout, reward: Reward) -> Layout {
   proved require pool.admits(layout) and reward.is_valid()
   claim pool.admits(result)
   claim result.baskets.size
     <= max(layout.baskets.size, pool.bundle.max_times else result.baskets.size)
 
-  var baskets = List<Basket>()
-  var leftovers = Leftovers(pool.candidates, pool.fits, pool.bundle.slots.size)
-  for at, basket in layout.baskets {
-    invariant every later in at..layout.baskets.size {
-      are_free(layout.baskets[later].seats, leftovers.free)
-    }
-
-    if reward.saving(basket.worth) > 0 { keep(pool, basket, edit baskets, edit leftovers) }
-  }
+  var baskets = pool.those_that_save(layout.baskets, reward)
+  var leftovers = Leftovers(pool, units_in(baskets))
 
   places = layout.baskets[0].seats.size
   most = most_bundles(pool)
   while baskets.size < most {
-    invariant is_split_into(pool, baskets, leftovers.free)
+    invariant pool.has_baskets(baskets) and leftovers.candidates == pool.candidates
+    invariant every unit: Size { leftovers.held.has(unit) == is_in_a_basket(unit, baskets) }
     decreases most - baskets.size
 
     shortlisted = Pool(pool.bundle, pool.units, leftovers.shortlist(places), pool.fits_by_line)
     next = lay_out(shortlisted, 1) else break
     if next.saving(reward) == 0 { break }
-    keep(pool, next.baskets[0], edit baskets, edit leftovers)
+    leftovers.remove(next.baskets[0].seats)
+    baskets.push(next.baskets[0])
   }
 
+  proof baskets_are_worth_no_more_than_all(pool, baskets)
   if baskets.is_empty() { layout } else { Layout { baskets } }
-}
-
-fn keep(pool: Pool, basket: Basket, edit baskets: List<Basket>, edit leftovers: Leftovers) {
-  proved require is_split_into(pool, baskets, leftovers.free)
-  proved require pool.has_basket(basket) and are_free(basket.seats, leftovers.free)
-  claim is_split_into(pool, baskets, leftovers.free) and baskets.size == old baskets.size + 1
-  claim is_without(basket.seats, old leftovers.free, leftovers.free)
-
-  for at, seat in basket.seats {
-    invariant is_without(basket.seats[..at], old leftovers.free, leftovers.free)
-    invariant cost_of(pool, leftovers.free) + cost(basket.seats[..at])
-      <= cost_of(pool, old leftovers.free)
-
-    leftovers.remove(seat.unit)
-  }
-
-  baskets.push(basket)
 }
 
 // Returns an upper bound, which is exact unless slots overlap.
@@ -193,6 +173,6 @@ fn basket_of(pool: Pool, take seats: List<Seat>) -> Basket {
     and cost(seats) <= Int.max_value()
   claim is_made_of(pool, result, old seats)
 
-  reward_the_cheapest(pool, edit seats)
+  if may_reward_too_much(pool, seats) { reward_the_cheapest(pool, edit seats) }
   Basket(seats, pool.bundle)
 }

@@ -70,6 +70,9 @@ fn candidates_for(pool: Pool, slot: Size, fit_both: Bool) -> List<Size> {
 
 // Keeps the baskets that save something, and adds the best "buy X, get Y" bundle of the other units
 // for as long as that saves something too. Returns none if nothing does.
+//
+// It starts as dearest's `top_up` does, but can't share its loop. The best bundle needn't have the
+// dearest units, so Leftovers' shortlist could miss it. With two slots, a Stock gives it directly.
 fn add_gifts(
   pool: Pool,
   start: [Basket],

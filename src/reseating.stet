@@ -8,29 +8,9 @@ import ./matching { every_unit_has_a_place, fills, held_by }
 import ./offer { Bundle, sizes_of }
 import ./pool { Pool, slots_of }
 
-// From the cheapest unit up, holds each to the rewarded slots if the bundle can still be filled.
-pub fn reward_the_cheapest(pool: Pool, edit seats: List<Seat>) {
-  proved require are_a_bundle(seats, pool.bundle) and pool.has_seats(seats)
-  claim are_a_bundle(seats, pool.bundle)
-    and pool.has_seats(seats)
-    and have_same_units(seats, old seats)
-
-  if not may_reward_too_much(pool, seats) { return }
-
-  var fits = seats.map(seat => copy slots_for(pool, seat))
-  for at in 0..seats.size {
-    invariant are_choices_for(pool, fits, old seats)
-
-    slots = slots_for(pool, seats[at])
-    fits[at] = slots.filter(slot => not pool.bundle.slots[slot].only_qualifies)
-    if not only_qualifies(pool, seats[at].slot) { continue }
-    if not rearrange(pool, edit seats, fits) { fits[at] = slots }
-  }
-}
-
 // Says whether a unit that only qualifies might trade roles with a dearer one. It's rare, since the
 // slots that only qualify get first pick, but making room for a later unit can undo that.
-fn may_reward_too_much(pool: Pool, seats: [Seat]) -> Bool {
+pub fn may_reward_too_much(pool: Pool, seats: [Seat]) -> Bool {
   proved require pool.has_seats(seats)
 
   paid = seats.first_where(
@@ -47,6 +27,24 @@ fn could_change_roles(pool: Pool, seat: Seat) -> Bool {
   proved require pool.candidates.has(seat.unit) and seat.slot < pool.bundle.slots.size
 
   slots_for(pool, seat).any(slot => only_qualifies(pool, slot) != only_qualifies(pool, seat.slot))
+}
+
+// From the cheapest unit up, holds each to the rewarded slots if the bundle can still be filled.
+pub fn reward_the_cheapest(pool: Pool, edit seats: List<Seat>) {
+  proved require are_a_bundle(seats, pool.bundle) and pool.has_seats(seats)
+  claim are_a_bundle(seats, pool.bundle)
+    and pool.has_seats(seats)
+    and have_same_units(seats, old seats)
+
+  var fits = seats.map(seat => copy slots_for(pool, seat))
+  for at in 0..seats.size {
+    invariant are_choices_for(pool, fits, old seats)
+
+    slots = slots_for(pool, seats[at])
+    fits[at] = slots.filter(slot => not pool.bundle.slots[slot].only_qualifies)
+    if not only_qualifies(pool, seats[at].slot) { continue }
+    if not rearrange(pool, edit seats, fits) { fits[at] = slots }
+  }
 }
 
 // Puts each unit in one of the slots that `fits` gives it, or returns false if they can't all be.

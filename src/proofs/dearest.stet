@@ -64,31 +64,3 @@ proof fn baskets_are_sound(pool: Pool, baskets: [Basket], dealt: [List<Seat>]) {
       and every earlier in 0..at { are_apart(baskets[earlier].seats, basket.seats) }
   }
 }
-
-// The baskets and the free units are separate parts of the pool.
-spec fn is_split_into(pool: Pool, baskets: [Basket], free: Set<Size>) -> Bool {
-  baskets.sum(basket => basket.worth) + cost_of(pool, free) <= Int.max_value()
-    and cost_of(pool, free) >= 0
-    and (every unit: Size {
-      if free.has(unit) { pool.candidates.has(unit) }
-    })
-    and every at, basket in baskets {
-      pool.has_basket(basket)
-        and (every seat in basket.seats { not free.has(seat.unit) })
-        and every earlier in 0..at { are_apart(baskets[earlier].seats, basket.seats) }
-    }
-}
-
-spec fn are_free(seats: [Seat], free: Set<Size>) -> Bool {
-  every seat in seats { free.has(seat.unit) }
-}
-
-spec fn is_without(seats: [Seat], before: Set<Size>, after: Set<Size>) -> Bool {
-  every unit: Size {
-    after.has(unit) == (before.has(unit) and every seat in seats { seat.unit != unit })
-  }
-}
-
-spec fn cost_of(pool: Pool, free: Set<Size>) -> Int {
-  pool.candidates.sum(at => if free.has(at) { price_at(pool.units, at) } else { 0 })
-}
