@@ -5,11 +5,11 @@ part proofs/checkout
 
 import ./basket { Basket }
 import ./cart { Line }
-import ./conditions { key_of }
 import ./explanation { Reason, SkippedOffer, UsedOffer }
 import ./ledger { Discount, Share, has_a_share }
 import ./offer { Offer }
 import ./rulebook { are_in_order }
+import ./spelling { key_of }
 import ./terms {
   Item, is_at_a_limit, is_reward, is_reward_for, lacks_units, leaves_no_gift, replay, saved_by,
   saves_nothing, times_used, took_a_unit,

@@ -7,7 +7,7 @@ import ./ledger { Cents, Discount, Unit }
 import ./offer { Offer }
 import ./rulebook { Rule }
 import ./selector { Matches }
-import ./spelling { standard_spelling }
+import ./spelling { coupon_key, key_of }
 import ./terms { items_of }
 
 // Everything about a cart apart from its lines. The coupons are in the form that they're compared
@@ -31,23 +31,6 @@ pub fn Shopper.new(cart: Cart) -> Shopper {
     typed: proof_only(cart.coupons),
     coupon_keys: cart.coupons.map(code => coupon_key(code)),
     tags: cart.customer_tags,
-  }
-}
-
-// Two codes are the same coupon if they have the same key.
-pub fn coupon_key(code: Str) -> Text {
-  claim key_of(code) == result
-
-  standard_spelling(code)
-}
-
-// The same for a proof's text, which may be too long for code to hold.
-pub spec fn key_of(code: Text) -> Text? {
-  opaque
-  if code.size <= Size.max_items() and standard_spelling(code) returns _ {
-    standard_spelling(code)
-  } else {
-    none
   }
 }
 

@@ -2,7 +2,7 @@
 
 import ./ledger { Cents }
 import ./selector { Selector }
-import ./spelling { standard_spelling }
+import ./spelling { coupon_key }
 
 pub data Offer {
   id: Text,
@@ -212,7 +212,7 @@ pub fn Offer.fault(self) -> Fault? {
   if not @reward.is_valid() { return :invalid_reward }
   if allows_nothing(@max_saving) { return :invalid_limit }
   if @starts is some(starts) and @ends is some(ends) and ends <= starts { return :invalid_dates }
-  if @coupon is some(code) and standard_spelling(code).is_empty() { return :blank_coupon }
+  if @coupon is some(code) and coupon_key(code).is_empty() { return :blank_coupon }
   if @is_firm and @coupon is not none { return :firm_coupon }
   if @threshold is some(threshold) {
     if threshold.amount < 0 { return :invalid_threshold }

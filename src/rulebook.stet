@@ -1,11 +1,11 @@
 // Compiles offers, doing once all the work that doesn't depend on a cart.
 
 import ./cart { are_units_of }
-import ./conditions { coupon_key, key_of }
 import ./holding { Hold, allowance, are_held, is_limited }
 import ./ledger { Unit, prices_are_in_range }
 import ./offer { Offer, OfferError }
 import ./selector { Matches, Selector, SelectorId, SelectorIndex }
+import ./spelling { coupon_key, key_of }
 
 // A valid offer, with its selectors indexed.
 pub data Rule {

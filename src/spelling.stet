@@ -5,9 +5,26 @@ import unicode
 const zero_width_space = '\u{200b}'
 const dot_above = '\u{307}'
 
-// Returns the one spelling that all of a code's spellings share. People type and paste coupons, so
-// case and surrounding spaces don't count, and I, İ, i and ı are one letter.
-pub fn standard_spelling(code: Str) -> Text {
+// Two codes are the same coupon if they have the same key. People type and paste coupons, so case
+// and surrounding spaces don't count, and I, İ, i and ı are one letter.
+pub fn coupon_key(code: Str) -> Text {
+  claim key_of(code) == result
+
+  standard_spelling(code)
+}
+
+// The same for a proof's text, which may be too long for code to hold.
+pub spec fn key_of(code: Text) -> Text? {
+  opaque
+  if code.size <= Size.max_items() and standard_spelling(code) returns _ {
+    standard_spelling(code)
+  } else {
+    none
+  }
+}
+
+// This is apart from `coupon_key`, whose claim can't use a spec function that calls it back.
+fn standard_spelling(code: Str) -> Text {
   // With its accents apart, İ is an i and a dot, though a mark that's below it comes between them.
   separated = unicode.nfd(unicode.name_key(code))
   var spelling = "", is_on_an_i = false
