@@ -124,7 +124,7 @@ pub fn explain_gaps(gaps: [Gap], rule: Rule, ledger: Ledger, matches: Matches) -
 
   var reasons = gaps.map(gap => Reason.needs_units(gap))
   for discount in ledger.discounts {
-    is_in_the_way = withholds(discount, rule.offer) and discount.shares.any(share => {
+    is_in_the_way = not rule.offer.may_have(discount.marks()) and discount.shares.any(share => {
       line = ledger.units[share.unit].line
       gaps.any(gap => matches.selects(rule.selectors[gap.slot], line))
     })
@@ -133,11 +133,6 @@ pub fn explain_gaps(gaps: [Gap], rule: Rule, ledger: Ledger, matches: Matches) -
   }
 
   reasons
-}
-
-// Says whether the discount stops the units that it's spread over from getting the offer.
-fn withholds(discount: Discount, offer: Offer) -> Bool {
-  offer.full_price_only or (discount.is_bundle and offer.is_bundle())
 }
 
 // Says whether some of the offer's places are filled, despite these gaps.

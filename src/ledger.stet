@@ -18,6 +18,16 @@ pub data Share { unit: Size, amount: Int }
 // One use of an offer. It has a share for each of its units, even if that share is zero.
 pub data Discount { offer: Text, amount: Cents, is_bundle: Bool, shares: List<Share> }
 
+// What discounts have done to a unit, apart from lowering its price. Later offers go by these.
+pub data Marks { is_discounted: Bool, is_bundled: Bool }
+
+pub fn Unit.marks(self) -> Marks {
+  Marks { is_discounted: @is_discounted, is_bundled: @bundle is not none }
+}
+
+// Returns what the discount leaves on each unit that it's spread over.
+pub fn Discount.marks(self) -> Marks { Marks { is_discounted: true, is_bundled: @is_bundle } }
+
 pub type Ledger { pub readonly units: List<Unit>, pub readonly discounts: List<Discount> }
   claim prices_are_in_range(@units)
   claim @units.sum(unit => unit.list_price) <= Int.max_value()

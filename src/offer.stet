@@ -1,6 +1,6 @@
 // Offers as a shop describes them, and what makes one invalid.
 
-import ./ledger { Cents }
+import ./ledger { Cents, Marks }
 import ./selector { Selector }
 import ./spelling { coupon_key }
 
@@ -28,6 +28,11 @@ pub data Offer {
 }
 
 pub fn Offer.is_bundle(self) -> Bool { @target is :bundles(_) }
+
+// Says whether earlier discounts have left a unit free for this offer.
+pub fn Offer.may_have(self, marks: Marks) -> Bool {
+  not (marks.is_bundled and @is_bundle()) and not (marks.is_discounted and @full_price_only)
+}
 
 // Returns the most that the offer could save on any cart, if its terms set such a limit.
 pub fn Offer.ceiling(self) -> Int? {

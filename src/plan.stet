@@ -160,15 +160,10 @@ fn available(units: [Unit], offer: Offer, lines: ProofOnly<List<Line>>) -> List<
 
   var positions = List<Size>()
   for at, unit in units {
-    if may_have(offer, unit) { positions.push(at) }
+    if offer.may_have(unit.marks()) { positions.push(at) }
   }
 
   positions
-}
-
-pub fn may_have(offer: Offer, unit: Unit) -> Bool {
-  is_taken = unit.bundle is not none and offer.is_bundle()
-  not is_taken and not (unit.is_discounted and offer.full_price_only)
 }
 
 fn Plan.new(offer: Offer, take layout: Layout) -> Plan {

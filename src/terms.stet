@@ -43,8 +43,11 @@ pub spec fn replay(goods: [Line], discounts: [Discount]) -> [Item] {
 }
 
 pub spec fn may_use(offer: Offer, item: Item) -> Bool {
-  not (item.is_discounted and offer.full_price_only)
-    and not (item.is_bundled and offer.target is :bundles(_))
+  not is_kept_from(offer, item.is_discounted, item.is_bundled)
+}
+
+spec fn is_kept_from(offer: Offer, is_discounted: Bool, is_bundled: Bool) -> Bool {
+  (is_discounted and offer.full_price_only) or (is_bundled and offer.target is :bundles(_))
 }
 
 pub spec fn could_fill(item: Item, offer: Offer, slot: Int) -> Bool {
@@ -96,12 +99,7 @@ pub spec fn took_a_unit(id: Text, offer: Offer, goods: [Line], discounts: [Disco
 
 pub spec fn takes_its_unit(share: Share, is_bundled: Bool, offer: Offer, goods: [Line]) -> Bool {
   goods.get(share.unit) is some(line)
-    and not may_use(offer, Item {
-      line,
-      price: line.price - share.amount,
-      is_bundled,
-      is_discounted: true,
-    })
+    and is_kept_from(offer, is_discounted: true, is_bundled: is_bundled)
     and any selector in offer.target.selectors() { selector.selects(line) }
 }
 

@@ -8,7 +8,7 @@ import ./holding { Hold }
 import ./ledger {
   Cents, Ledger, Unit, are_positions, are_same_units, price_at, some_cost_no_more_than_all,
 }
-import ./plan { attempt, may_have }
+import ./plan { attempt }
 import ./rulebook { Rule, Rulebook }
 import ./selector { Matches }
 import ./terms { goods_of, times_used }
@@ -254,7 +254,7 @@ fn Trials.sale_saving(self, at: Size, ledger: Ledger) -> Int {
   for done, unit in @selected[at] {
     invariant 0 <= cost <= @selected[at][..done].sum(each => price_at(units, each))
 
-    if may_have(offer, units[unit]) { cost += units[unit].price }
+    if offer.may_have(units[unit].marks()) { cost += units[unit].price }
   }
 
   saving = offer.reward.saving(cost)
@@ -266,7 +266,7 @@ fn Trials.bundle_saving(edit self, at: Size, limit: Size?, ledger: Ledger) -> In
 
   rule = @rules[at]
   units = ledger.units
-  prices = @selected[at].map(unit => if may_have(rule.offer, units[unit]) {
+  prices = @selected[at].map(unit => if rule.offer.may_have(units[unit].marks()) {
     units[unit].price
   } else {
     -1

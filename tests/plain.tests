@@ -78,10 +78,14 @@ pub data Item { line: Line, price: Int, is_bundled: Bool = false, has_had_a_shar
 
 // Returns the units that the offer may still use, at their current prices.
 pub fn usable(offer: Offer, items: [Item]) -> List<Line> {
-  var free = copy items
-  if offer.is_bundle() { free.retain(item => not item.is_bundled) }
-  if offer.full_price_only { free.retain(item => not item.has_had_a_share) }
-  free.map(item => item.at_current_price())
+  items
+    .filter(item => is_free_for(offer, item.is_bundled, item.has_had_a_share))
+    .map(item => item.at_current_price())
+}
+
+pub fn is_free_for(offer: Offer, is_bundled: Bool, has_had_a_share: Bool) -> Bool {
+  if offer.is_bundle() and is_bundled { return false }
+  not (offer.full_price_only and has_had_a_share)
 }
 
 pub fn Item.at_current_price(self) -> Line { Line { ..@line, price: @price, quantity: 1 } }

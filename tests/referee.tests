@@ -7,7 +7,7 @@ import /src/explanation { Reason, SkippedOffer }
 import /src/ledger { Discount }
 import /src/offer { Offer, Slot }
 import ./drawn { DrawnLine, Product, Visit }
-import ./plain { Item, are_rivals, gaps_of, saving_of, selects, unfilled, usable }
+import ./plain { Item, are_rivals, gaps_of, is_free_for, saving_of, selects, unfilled, usable }
 import ./shop { quote_for, slot }
 
 type Referee { cart: Cart, quote: Quote, items: List<Item>, used: List<Offer> = [] }
@@ -169,17 +169,8 @@ fn Referee.shortage(self, offer: Offer) -> List<Reason> {
 
 // Returns the units that an offer couldn't use, if `other` had been the only one before it.
 fn Referee.units_withheld(self, other: Offer, offer: Offer) -> List<Line> {
-  @discounts_of(other).flat_map(discount => discount.shares).filter_map(share => {
-    line = @items[share.unit].line
-    item = Item {
-      line,
-      price: line.price - share.amount,
-      is_bundled: other.is_bundle(),
-      has_had_a_share: true,
-    }
-
-    if usable(offer, [item]).is_empty() { line } else { none }
-  })
+  if is_free_for(offer, is_bundled: other.is_bundle(), has_had_a_share: true) { return [] }
+  @discounts_of(other).flat_map(discount => discount.shares).map(share => @items[share.unit].line)
 }
 
 // Returns what the offer would save now. For bundles that's what the library gives when the offer
