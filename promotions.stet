@@ -4,8 +4,7 @@
 must not panic
 
 import ./src/cart {
-  Cart, CartError, are_acceptable, are_alike, are_all_units_of, check_lines, lines_to_price,
-  name_origins, origins_of, sorting_forgets_the_order, tidy, tidying_forgets_the_listing, worth,
+  Cart, CartError, are_acceptable, are_alike, are_all_units_of, check_lines, worth,
 }
 import ./src/checkout { Checkout, are_tallies, no_harm_is_done }
 import ./src/conditions { Shopper }
@@ -20,6 +19,7 @@ import ./src/ledger {
 }
 import ./src/offer { Offer, OfferError }
 import ./src/pricing { price }
+import ./src/ready { prepare, sorting_forgets_the_order, tidy, tidying_forgets_the_listing }
 import ./src/rows { Row, account_for, are_in_row_order, rows_are_in_range, rows_of }
 import ./src/rulebook { Rulebook, are_valid }
 import ./src/search { propose }
@@ -154,11 +154,11 @@ export fn Engine.quote(self, cart: Cart) -> Quote fails CartError {
 
   check_lines(cart.lines, @max_units)
 
-  // Pricing only sees tidy, sorted lines, so neither their order nor their tags' can affect it.
-  lines = tidy(cart.lines)
-  sorted = lines_to_price(lines)
-  (ledger, used, skipped) = price(@rulebook, sorted, Shopper(cart))
-  units = name_origins(ledger.units, origins_of(lines), proof_only(sorted), proof_only(lines))
+  prepared = prepare(cart.lines)
+  (ledger, used, skipped) = price(@rulebook, prepared.ready, Shopper(cart))
+  units = prepared.name_origins(ledger.units)
+  spec lines = tidy(cart.lines)
+  spec sorted = prepared.ready.lines
   prove goods_of(units, lines) == goods_of(ledger.units, sorted)
   prove items_of(units, lines) == items_of(ledger.units, sorted)
   proof no_harm_is_done(
@@ -169,7 +169,7 @@ export fn Engine.quote(self, cart: Cart) -> Quote fails CartError {
     subtotal: ledger.units.sum(unit => unit.list_price),
     total: ledger.units.sum(unit => unit.price),
     units,
-    rows: rows_of(ledger.units, sorted),
+    rows: rows_of(ledger.units, prepared.ready.lines),
     discounts: ledger.discounts,
     used,
     skipped,
@@ -218,11 +218,10 @@ export fn Engine.best_quote(self, cart: Cart) -> BestQuote fails BestQuoteError 
   if cart.lines.sum(line => i128(line.quantity)) > max_best_units { fail :too_many_units }
   if @rulebook.count_coupons(cart.coupons) > max_best_coupons { fail :too_many_coupons }
 
-  // As in `quote`, the order of the lines and their tags can't affect what follows.
-  sorted = lines_to_price(tidy(cart.lines))
+  ready = prepare(cart.lines).ready
   shopper = Shopper(cart)
-  proposal = propose(Trials(@rulebook, sorted, shopper), max_combinations)
-  held_back = weigh(proposal.holds, @rulebook, sorted, shopper)
+  proposal = propose(Trials(@rulebook, ready, shopper), max_combinations)
+  held_back = weigh(proposal.holds, @rulebook, ready, shopper)
   quote = @quote_holding(cart, holds_of(held_back)) catch e { fail :bad_cart(e) }
   BestQuote { quote, held_back, is_certain: proposal.is_certain }
 }
@@ -245,12 +244,7 @@ fn Engine.quote_holding(self, cart: Cart, holds: [Hold]) -> Quote fails CartErro
 
   claim if succeeds and holds.is_empty() { result == @quote(cart) }
   claim if succeeds
-      and total_holding(
-        holds,
-        @rulebook,
-        lines_to_price(tidy(cart.lines)),
-        Shopper(cart),
-      ) returns total {
+      and total_holding(holds, @rulebook, prepare(cart.lines).ready, Shopper(cart)) returns total {
     result.total == total
   }
 

@@ -2,13 +2,13 @@
 
 part proofs/holding
 
-import ./cart { Line, are_ready_to_price }
 import ./checkout { Checkout, is_within_limits }
 import ./conditions { Shopper }
 import ./explanation { Reason, SkippedOffer, UsedOffer, name_rivals }
 import ./ledger { Cents, Discount }
 import ./offer { Offer }
 import ./pricing { price }
+import ./ready { ReadyLines }
 import ./rulebook { Rule, Rulebook, are_in_order }
 import ./terms { times_used }
 
@@ -34,24 +34,23 @@ pub fn allowance(holds: [Hold], id: Str) -> Size? {
 pub fn weigh(
   take holds: List<Hold>,
   rulebook: Rulebook,
-  lines: [Line],
+  ready: ReadyLines,
   shopper: Shopper,
 ) -> List<HeldOffer> {
-  proved require are_ready_to_price(lines)
   claim every each in result {
     any hold in old holds { hold.offer == each.offer }
   }
 
   claim if not result.is_empty() {
-    total_holding(holds_of(result), rulebook, lines, shopper)
-      < total_holding([], rulebook, lines, shopper)
+    total_holding(holds_of(result), rulebook, ready, shopper)
+      < total_holding([], rulebook, ready, shopper)
   }
 
   claim every each in result {
     each.saving > 0
       and each.saving
-        == total_holding(releasing(holds_of(result), each.offer), rulebook, lines, shopper)
-          - total_holding(holds_of(result), rulebook, lines, shopper)
+        == total_holding(releasing(holds_of(result), each.offer), rulebook, ready, shopper)
+          - total_holding(holds_of(result), rulebook, ready, shopper)
   }
 
   holds.sort_by(hold => hold.offer[..])
@@ -59,10 +58,10 @@ pub fn weigh(
     invariant every hold in holds { (old holds).has(hold) }
     decreases holds.size
 
-    total = total_holding(holds, rulebook, lines, shopper)
-    if total >= total_holding([], rulebook, lines, shopper) { break }
+    total = total_holding(holds, rulebook, ready, shopper)
+    if total >= total_holding([], rulebook, ready, shopper) { break }
 
-    held = weigh_each(holds, total, rulebook, lines, shopper)
+    held = weigh_each(holds, total, rulebook, ready, shopper)
     needless = held.first_where(each => each.saving <= 0) else return held
     holds = releasing(holds, needless.offer)
   }
@@ -74,13 +73,12 @@ fn weigh_each(
   holds: [Hold],
   total: Cents,
   rulebook: Rulebook,
-  lines: [Line],
+  ready: ReadyLines,
   shopper: Shopper,
 ) -> List<HeldOffer> {
-  proved require are_ready_to_price(lines)
   claim holds_of(result) == holds
   claim every each in result {
-    each.saving == total_holding(releasing(holds, each.offer), rulebook, lines, shopper) - total
+    each.saving == total_holding(releasing(holds, each.offer), rulebook, ready, shopper) - total
   }
 
   var held = List<HeldOffer>()
@@ -89,10 +87,10 @@ fn weigh_each(
       each.offer == holds[i].offer
         and each.uses == holds[i].uses
         and each.saving
-          == total_holding(releasing(holds, each.offer), rulebook, lines, shopper) - total
+          == total_holding(releasing(holds, each.offer), rulebook, ready, shopper) - total
     }
 
-    released = total_holding(releasing(holds, hold.offer), rulebook, lines, shopper)
+    released = total_holding(releasing(holds, hold.offer), rulebook, ready, shopper)
     held.push(HeldOffer { offer: hold.offer, uses: hold.uses, saving: released - total })
   }
 
@@ -101,11 +99,15 @@ fn weigh_each(
 
 pub fn releasing(holds: [Hold], id: Str) -> List<Hold> { holds.filter(hold => hold.offer != id) }
 
-pub fn total_holding(holds: [Hold], rulebook: Rulebook, lines: [Line], shopper: Shopper) -> Int {
-  proved require are_ready_to_price(lines)
+pub fn total_holding(
+  holds: [Hold],
+  rulebook: Rulebook,
+  ready: ReadyLines,
+  shopper: Shopper,
+) -> Int {
   claim result >= 0
 
-  (ledger, _, _) = price(rulebook.holding(holds), lines, shopper)
+  (ledger, _, _) = price(rulebook.holding(holds), ready, shopper)
   ledger.total()
 }
 

@@ -9,9 +9,10 @@ import ./explanation { Reason, Refusal, SkippedOffer, UsedOffer, explain_gaps, i
 import ./ledger { Cents, Discount, Ledger, are_same_units }
 import ./offer { Offer }
 import ./plan { Attempt, Plan, adds_rewards, an_empty_plan_saves_nothing, attempt, ledger_replays }
+import ./ready { ReadyLines }
 import ./rulebook { Rule, Rulebook, are_in_order }
 import ./selector { Matches }
-import ./terms { goods_of, is_at_a_limit, leaves_no_gift, replay, saved_by, times_used }
+import ./terms { goods_of, is_at_a_limit, leaves_no_gift, replay, times_used }
 
 // The offers that have been settled so far.
 type Verdicts { used: List<UsedOffer> = [], refusals: List<Refusal> = [] }
@@ -23,18 +24,16 @@ type Choice { rule: Size, plan: Plan }
 
 pub fn price(
   rulebook: Rulebook,
-  lines: [Line],
+  ready: ReadyLines,
   shopper: Shopper,
 ) -> (Ledger, List<UsedOffer>, List<SkippedOffer>) {
-  // Every line has a unit, so the limit on units bounds the work for each line too.
-  proved require lines.all(line => line.price >= 0 and line.quantity >= 1)
-  proved require worth(lines) <= Int.max_value()
-  spec terms = shopper.checkout(rulebook.offers(), goods_of(result.0.units, lines))
-  claim result.0.units.size == lines.sum(line => line.quantity)
-    and are_all_units_of(result.0.units, lines)
+  spec terms = shopper.checkout(rulebook.offers(), goods_of(result.0.units, ready.lines))
+  claim result.0.units.size == ready.lines.sum(line => line.quantity)
+    and are_all_units_of(result.0.units, ready.lines)
   claim are_in_line_order(result.0.units)
-  claim result.0.units.sum(unit => unit.list_price) == worth(lines)
-  claim result.0.units.sum(unit => unit.price) == worth(lines) - result.1.sum(used => used.saving)
+  claim result.0.units.sum(unit => unit.list_price) == worth(ready.lines)
+  claim result.0.units.sum(unit => unit.price)
+    == worth(ready.lines) - result.1.sum(used => used.saving)
   claim terms.allows_all(result.0.discounts) and are_tallies(result.1, result.0.discounts)
   claim terms.is_covered_by(result.1, result.2)
   claim terms.explains_all(result.2, result.0.discounts)
@@ -42,6 +41,7 @@ pub fn price(
   claim terms.names_all_rivals(result.2, result.1)
     and terms.raises_no_false_hope(result.2, result.1)
 
+  lines = ready.lines
   matches = rulebook.selectors.matches(lines)
   var ledger = open_ledger(lines), verdicts = Verdicts {}
   spec opened = ledger.units

@@ -2,13 +2,14 @@
 // order as pricing does, but explains nothing, and ignores the offers that the cart could never
 // get.
 
-import ./cart { Line, are_ready_to_price, open_ledger }
+import ./cart { open_ledger }
 import ./conditions { Shopper, spend_toward, unmet_conditions }
 import ./holding { Hold }
 import ./ledger {
   Cents, Ledger, Unit, are_positions, are_same_units, price_at, some_cost_no_more_than_all,
 }
 import ./plan { attempt }
+import ./ready { ReadyLines }
 import ./rulebook { Rule, Rulebook }
 import ./selector { Matches }
 import ./terms { goods_of, times_used }
@@ -50,14 +51,13 @@ type Situation { rule: Size, limit: Size?, prices: List<Int> }
 // This bounds the memory of a long search. Forgetting only costs time.
 const max_remembered = 20_000
 
-pub fn Trials.new(rulebook: Rulebook, lines: [Line], shopper: Shopper) -> Trials {
-  proved require are_ready_to_price(lines)
+pub fn Trials.new(rulebook: Rulebook, ready: ReadyLines, shopper: Shopper) -> Trials {
   claim every rule in result.rules {
     rule.offer.is_workable() and rule.knows_its_coupon() and rulebook.has_offer(rule.offer)
   }
 
-  matches = rulebook.selectors.matches(lines)
-  opened = open_ledger(lines)
+  matches = rulebook.selectors.matches(ready.lines)
+  opened = open_ledger(ready.lines)
   var rules = List<Rule>(), selected = List<List<Size>>()
   for rule in rulebook.rules {
     if not is_in_play(rule, shopper, opened, matches) { continue }

@@ -1,13 +1,13 @@
 import random
 import /promotions { compile }
-import ./cart { lines_to_price, tidy }
+import ./ready { prepare }
 import /tests/drawn { Visit }
 import /tests/plain { with_holds }
 
 test "a trial costs what an ordinary quote would, if the shop had set its limits" (seed: u64) {
   Visit { offers, cart } = Visit.busy(seed, each(6, 24))
   var rng = random.new(seed)
-  var trials = Trials(Rulebook(offers), lines_to_price(tidy(cart.lines)), Shopper(cart))
+  var trials = Trials(Rulebook(offers), prepare(cart.lines).ready, Shopper(cart))
   for _ in 0..20 {
     limits: Limits = trials.rules.map(_ => if rng.below(3) == 0 { rng.below(4) } else { none })
     trial = trials.run(limits)
