@@ -6,7 +6,6 @@ must not panic
 import ./src/cart {
   Cart, CartError, are_acceptable, are_alike, are_all_units_of, check_lines, worth,
 }
-import ./src/checkout { Checkout, are_tallies, no_harm_is_done }
 import ./src/conditions { Shopper }
 import ./src/explanation { SkippedOffer, UsedOffer }
 import ./src/holding {
@@ -17,13 +16,15 @@ import ./src/ledger {
   Discount, Unit, no_unit_is_bundled_twice, only_bundled_units_are_marked, prices_are_in_range,
   prices_follow_shares, shares_add_up,
 }
+import ./src/meanings/purchase { Purchase, are_tallies }
+import ./src/meanings/terms { goods_of, items_of }
 import ./src/offer { Offer, OfferError }
 import ./src/pricing { price }
+import ./src/proofs/harm { no_harm_is_done }
 import ./src/ready { prepare, sorting_forgets_the_order, tidy, tidying_forgets_the_listing }
 import ./src/rows { Row, account_for, are_in_row_order, rows_are_in_range, rows_of }
 import ./src/rulebook { Rulebook, are_valid }
 import ./src/search { propose }
-import ./src/terms { goods_of, items_of }
 import ./src/trials { Trials }
 
 // A quote lists every unit, so without a limit a shopper could fill the memory with one quantity.
@@ -81,8 +82,8 @@ export fn compile(offers: [Offer], max_units: Int = default_max_units) -> Engine
 }
 
 // Tidying keeps each line's SKU, price and tags, so it changes nothing that an offer selects by.
-spec fn Engine.checkout(self, cart: Cart, quote: Quote) -> Checkout {
-  Checkout {
+spec fn Engine.purchase(self, cart: Cart, quote: Quote) -> Purchase {
+  Purchase {
     offers: @rulebook.offers(),
     goods: goods_of(quote.units, tidy(cart.lines)),
     now: cart.now,
@@ -127,30 +128,30 @@ export fn Engine.quote(self, cart: Cart) -> Quote fails CartError {
   }
 
   // Each discount is just what an offer's terms give, and every offer is either used or explained.
-  claim if succeeds { @checkout(cart, result).allows_all(result.discounts) }
+  claim if succeeds { @purchase(cart, result).allows_all(result.discounts) }
   claim if succeeds {
-    @checkout(cart, result).is_covered_by(result.used, result.skipped)
+    @purchase(cart, result).is_covered_by(result.used, result.skipped)
   }
 
   claim if succeeds { are_tallies(result.used, result.discounts) }
   claim if succeeds {
-    @checkout(cart, result).explains_all(result.skipped, result.discounts)
+    @purchase(cart, result).explains_all(result.skipped, result.discounts)
   }
 
   claim if succeeds {
-    @checkout(cart, result).names_all_rivals(result.skipped, result.used)
+    @purchase(cart, result).names_all_rivals(result.skipped, result.used)
   }
 
   claim if succeeds {
-    @checkout(cart, result).raises_no_false_hope(result.skipped, result.used)
+    @purchase(cart, result).raises_no_false_hope(result.skipped, result.used)
   }
 
   claim if succeeds {
-    @checkout(cart, result).misses_no_gift(result.used, result.discounts)
+    @purchase(cart, result).misses_no_gift(result.used, result.discounts)
   }
 
   // The shop never gives away more than it meant to.
-  claim if succeeds { @checkout(cart, result).does_no_harm(result.discounts) }
+  claim if succeeds { @purchase(cart, result).does_no_harm(result.discounts) }
 
   check_lines(cart.lines, @max_units)
 
@@ -162,7 +163,7 @@ export fn Engine.quote(self, cart: Cart) -> Quote fails CartError {
   prove goods_of(units, lines) == goods_of(ledger.units, sorted)
   prove items_of(units, lines) == items_of(ledger.units, sorted)
   proof no_harm_is_done(
-    Shopper(cart).checkout(@rulebook.offers(), goods_of(units, lines)),
+    Shopper(cart).purchase(@rulebook.offers(), goods_of(units, lines)),
     ledger.discounts,
   )
   Quote {
@@ -238,7 +239,7 @@ fn Engine.quote_holding(self, cart: Cart, holds: [Hold]) -> Quote fails CartErro
         ordinary.skipped,
         result.used,
         holds,
-        @checkout(cart, result),
+        @purchase(cart, result),
       )
   }
 
@@ -249,15 +250,15 @@ fn Engine.quote_holding(self, cart: Cart, holds: [Hold]) -> Quote fails CartErro
   }
 
   claim if succeeds {
-    @checkout(cart, result).does_no_harm(result.discounts)
+    @purchase(cart, result).does_no_harm(result.discounts)
       and are_kept(holds, @rulebook.offers(), result.discounts)
   }
 
   engine = @holding(holds)
   quote = engine.quote(cart)
-  spec checkout = @checkout(cart, quote)
-  proof holding_does_no_harm(checkout, engine.checkout(cart, quote), holds, quote.discounts)
-  skipped = explain_holds(quote.skipped, quote.used, holds, @rulebook.rules, proof_only(checkout))
+  spec purchase = @purchase(cart, quote)
+  proof holding_does_no_harm(purchase, engine.purchase(cart, quote), holds, quote.discounts)
+  skipped = explain_holds(quote.skipped, quote.used, holds, @rulebook.rules, proof_only(purchase))
   Quote { ..quote, skipped }
 }
 

@@ -1,14 +1,14 @@
 // Tests an offer's dates, coupon, customer and spending threshold against a cart.
 
 import ./cart { Cart, Line }
-import ./checkout { Checkout, spend_in }
 import ./explanation { Reason }
 import ./ledger { Cents, Discount, Unit }
+import ./meanings/purchase { Purchase, spend_in }
+import ./meanings/terms { items_of }
 import ./offer { Offer }
 import ./rulebook { Rule }
 import ./selector { Matches }
 import ./spelling { coupon_key, key_of }
-import ./terms { items_of }
 
 // Everything about a cart apart from its lines. The coupons are in the form that they're compared
 // in.
@@ -21,8 +21,8 @@ pub type Shopper {
   claim @coupon_keys.size == @typed.size
     and every at, key in @coupon_keys { key_of(@typed[at]) == key }
 
-pub spec fn Shopper.checkout(self, offers: [Offer], goods: [Line]) -> Checkout {
-  Checkout { offers, goods, now: @now, coupons: @typed, customer_tags: @tags }
+pub spec fn Shopper.purchase(self, offers: [Offer], goods: [Line]) -> Purchase {
+  Purchase { offers, goods, now: @now, coupons: @typed, customer_tags: @tags }
 }
 
 pub fn Shopper.new(cart: Cart) -> Shopper {
@@ -55,13 +55,13 @@ pub fn unmet_conditions(
   rule: Rule,
   shopper: Shopper,
   spend: Cents,
-  checkout: ProofOnly<Checkout>,
+  purchase: ProofOnly<Purchase>,
   discounts: ProofOnly<List<Discount>>,
 ) -> List<Reason> {
   proved require rule.knows_its_coupon()
-    and checkout == shopper.checkout(checkout.offers, checkout.goods)
-  proved require spend == checkout.spend(rule.offer, discounts)
-  claim checkout.are_all_unmet(result, rule.offer, discounts)
+    and purchase == shopper.purchase(purchase.offers, purchase.goods)
+  proved require spend == purchase.spend(rule.offer, discounts)
+  claim purchase.are_all_unmet(result, rule.offer, discounts)
 
   offer = rule.offer
   var reasons = List<Reason>()

@@ -1,11 +1,11 @@
 // What a quote says about each offer, and how a skipped one is explained.
 
-import ./checkout { Checkout, are_tallies }
 import ./ledger { Discount, Ledger }
+import ./meanings/purchase { Purchase, are_tallies }
+import ./meanings/terms { goods_of, saved_by, times_used, took_a_unit }
 import ./offer { Offer }
 import ./rulebook { Rule, are_in_order }
 import ./selector { Matches }
-import ./terms { goods_of, saved_by, times_used, took_a_unit }
 
 // `times` counts the offer's bundles, and is 1 for any other offer.
 pub data UsedOffer { offer: Text, saving: Int, times: Int }
@@ -54,18 +54,18 @@ pub data Refusal {
 }
 
 // Its reasons are true, and something stands in its way. If it's near, no rival outranks it.
-pub spec fn Refusal.is_right(self, checkout: Checkout, discounts: [Discount]) -> Bool {
-  offer = checkout.offers.get(@rule) else return false
-  checkout.are_true(@unmet, offer, discounts)
-    and checkout.are_true(@shortfall, offer, discounts)
+pub spec fn Refusal.is_right(self, purchase: Purchase, discounts: [Discount]) -> Bool {
+  offer = purchase.offers.get(@rule) else return false
+  purchase.are_true(@unmet, offer, discounts)
+    and purchase.are_true(@shortfall, offer, discounts)
     and (every reason in @unmet { reason is not :conflicts_with(_) })
     and (every reason in @shortfall { reason is not :conflicts_with(_) })
     and (@unmet.size + @shortfall.size > 0
-      or any discount in discounts { checkout.yields_to(offer, discount.offer) })
+      or any discount in discounts { purchase.yields_to(offer, discount.offer) })
     and if @is_near {
-      checkout.is_open(offer) and every discount in discounts {
-        not (checkout.yields_to(offer, discount.offer)
-          and checkout.is_above(offer.priority, discount.offer))
+      purchase.is_open(offer) and every discount in discounts {
+        not (purchase.yields_to(offer, discount.offer)
+          and purchase.is_above(offer.priority, discount.offer))
       }
     }
 }
@@ -75,24 +75,24 @@ pub fn Refusal.explain(
   self,
   rule: Rule,
   used: [UsedOffer],
-  checkout: ProofOnly<Checkout>,
+  purchase: ProofOnly<Purchase>,
   discounts: ProofOnly<List<Discount>>,
 ) -> SkippedOffer {
-  proved require @is_right(checkout, discounts) and rule.offer == checkout.offers[@rule]
+  proved require @is_right(purchase, discounts) and rule.offer == purchase.offers[@rule]
   proved require rule.offer.is_workable()
-  proved require are_in_order(checkout.offers) and rule.knows_its_rivals(checkout.offers)
+  proved require are_in_order(purchase.offers) and rule.knows_its_rivals(purchase.offers)
   proved require are_tallies(used, discounts) and every each in used {
     times_used(each.offer, discounts) > 0
-      and any offer in checkout.offers { offer.id == each.offer }
+      and any offer in purchase.offers { offer.id == each.offer }
   }
 
-  claim checkout.explains(result, rule.offer, discounts)
-  claim checkout.names_rivals(result.reasons, rule.offer, used)
-  claim if result.is_near { checkout.might_win(rule.offer, used) }
+  claim purchase.explains(result, rule.offer, discounts)
+  claim purchase.names_rivals(result.reasons, rule.offer, used)
+  claim if result.is_near { purchase.might_win(rule.offer, used) }
 
   is_outdone = rule.offer.ceiling() is some(most)
     and used.any(each => rule.rivals.has(each.offer) and each.saving >= most)
-  conflicts = name_rivals(rule, used, checkout)
+  conflicts = name_rivals(rule, used, purchase)
   SkippedOffer {
     offer: rule.offer.id,
     reasons: @unmet + conflicts + @shortfall,
@@ -100,13 +100,13 @@ pub fn Refusal.explain(
   }
 }
 
-pub fn name_rivals(rule: Rule, used: [UsedOffer], checkout: ProofOnly<Checkout>) -> List<Reason> {
-  proved require are_in_order(checkout.offers) and rule.knows_its_rivals(checkout.offers)
+pub fn name_rivals(rule: Rule, used: [UsedOffer], purchase: ProofOnly<Purchase>) -> List<Reason> {
+  proved require are_in_order(purchase.offers) and rule.knows_its_rivals(purchase.offers)
   proved require every each in used {
-    any offer in checkout.offers { offer.id == each.offer }
+    any offer in purchase.offers { offer.id == each.offer }
   }
 
-  claim result == checkout.conflicts(rule.offer, used)
+  claim result == purchase.conflicts(rule.offer, used)
 
   used.filter(each => rule.rivals.has(each.offer)).map(rival => Reason.conflicts_with(rival.offer))
 }

@@ -2,15 +2,15 @@
 
 part proofs/holding
 
-import ./checkout { Checkout, is_within_limits }
 import ./conditions { Shopper }
 import ./explanation { Reason, SkippedOffer, UsedOffer, name_rivals }
 import ./ledger { Cents, Discount }
+import ./meanings/purchase { Purchase, is_within_limits }
+import ./meanings/terms { times_used }
 import ./offer { Offer }
 import ./pricing { price }
 import ./ready { ReadyLines }
 import ./rulebook { Rule, Rulebook, are_in_order }
-import ./terms { times_used }
 
 // The offer with this id may only be used this many times. With none, it's left out.
 pub data Hold { offer: Text, uses: Size }
@@ -117,30 +117,30 @@ pub fn explain_holds(
   used: [UsedOffer],
   holds: [Hold],
   rules: [Rule],
-  checkout: ProofOnly<Checkout>,
+  purchase: ProofOnly<Purchase>,
 ) -> List<SkippedOffer> {
-  proved require are_in_order(checkout.offers) and checkout.offers.size == rules.size
+  proved require are_in_order(purchase.offers) and purchase.offers.size == rules.size
   proved require every at, rule in rules {
-    rule.offer == checkout.offers[at] and rule.knows_its_rivals(checkout.offers)
+    rule.offer == purchase.offers[at] and rule.knows_its_rivals(purchase.offers)
   }
 
   proved require every each in used {
-    any offer in checkout.offers { offer.id == each.offer }
+    any offer in purchase.offers { offer.id == each.offer }
   }
 
-  claim explains_holds(result, skipped, used, holds, checkout)
+  claim explains_holds(result, skipped, used, holds, purchase)
   claim if holds.is_empty() { result == skipped }
 
   var explained = skipped.filter(each => allowance(holds, each.offer) is none)
   spec kept = explained
   for at, rule in rules {
     invariant every i in kept.size..explained.size {
-      any offer in checkout.offers {
-        is_idle(offer.id, used, holds) and says_held_back(explained[i], offer, used, checkout)
+      any offer in purchase.offers {
+        is_idle(offer.id, used, holds) and says_held_back(explained[i], offer, used, purchase)
       }
     }
 
-    invariant every i, offer in checkout.offers {
+    invariant every i, offer in purchase.offers {
       explained[kept.size..].count(each => each.offer == offer.id)
         == Int(i < at and is_idle(offer.id, used, holds))
     }
@@ -148,7 +148,7 @@ pub fn explain_holds(
     id = rule.offer.id
     if allowance(holds, id) is none or used.any(each => each.offer == id) { continue }
 
-    reasons = [Reason.held_back] + name_rivals(rule, used, checkout)
+    reasons = [Reason.held_back] + name_rivals(rule, used, purchase)
     explained.push(SkippedOffer { offer: id, reasons, is_near: false })
   }
 

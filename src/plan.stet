@@ -13,15 +13,15 @@ import ./ledger {
   some_cost_no_more_than_all,
 }
 import ./matching { is_chosen, supply }
-import ./offer { Bundle, Offer, Reward }
-import ./pool { Pool, slots_of }
-import ./rulebook { Rule }
-import ./selector { Matches }
-import ./terms {
+import ./meanings/terms {
   Item, are_seated, capped, could_fill, could_fill_any, goods_of, is_at_a_limit, is_basket_for,
   is_gift_for, is_reward, items_of, lacks_units, leaves_no_gift, may_be_used, may_use, replay,
   saved_by, saves_nothing, times_used,
 }
+import ./offer { Bundle, Offer, Reward }
+import ./pool { Pool, slots_of }
+import ./rulebook { Rule }
+import ./selector { Matches }
 
 pub data Plan { layout: Layout, saving: Int }
 

@@ -3,16 +3,16 @@
 part proofs/pricing
 
 import ./cart { Line, are_all_units_of, are_in_line_order, are_units_of, open_ledger, worth }
-import ./checkout { Checkout, are_tallies }
 import ./conditions { Shopper, spend_toward, unmet_conditions }
 import ./explanation { Reason, Refusal, SkippedOffer, UsedOffer, explain_gaps, is_partly_filled }
 import ./ledger { Cents, Discount, Ledger, are_same_units }
+import ./meanings/purchase { Purchase, are_tallies }
+import ./meanings/terms { goods_of, is_at_a_limit, leaves_no_gift, replay, times_used }
 import ./offer { Offer }
 import ./plan { Attempt, Plan, adds_rewards, an_empty_plan_saves_nothing, attempt, ledger_replays }
 import ./ready { ReadyLines }
 import ./rulebook { Rule, Rulebook, are_in_order }
 import ./selector { Matches }
-import ./terms { goods_of, is_at_a_limit, leaves_no_gift, replay, times_used }
 
 // The offers that have been settled so far.
 type Verdicts { used: List<UsedOffer> = [], refusals: List<Refusal> = [] }
@@ -27,7 +27,7 @@ pub fn price(
   ready: ReadyLines,
   shopper: Shopper,
 ) -> (Ledger, List<UsedOffer>, List<SkippedOffer>) {
-  spec terms = shopper.checkout(rulebook.offers(), goods_of(result.0.units, ready.lines))
+  spec terms = shopper.purchase(rulebook.offers(), goods_of(result.0.units, ready.lines))
   claim result.0.units.size == ready.lines.sum(line => line.quantity)
     and are_all_units_of(result.0.units, ready.lines)
   claim are_in_line_order(result.0.units)
@@ -45,7 +45,7 @@ pub fn price(
   matches = rulebook.selectors.matches(lines)
   var ledger = open_ledger(lines), verdicts = Verdicts {}
   spec opened = ledger.units
-  spec checkout = shopper.checkout(rulebook.offers(), goods_of(ledger.units, lines))
+  spec purchase = shopper.purchase(rulebook.offers(), goods_of(ledger.units, lines))
   var start: Size = 0
   while start < rulebook.rules.size {
     // Only the prices change, and they fall by just what the used offers save.
@@ -53,28 +53,28 @@ pub fn price(
     invariant ledger.units.sum(unit => unit.price)
       == worth(lines) - verdicts.used.sum(used => used.saving)
 
-    invariant is_set_up(checkout, rulebook.rules, matches, ledger)
-    invariant is_right_so_far(checkout, ledger.discounts, verdicts)
-    invariant is_settled_up_to(start, checkout.offers, verdicts, [])
+    invariant is_set_up(purchase, rulebook.rules, matches, ledger)
+    invariant is_right_so_far(purchase, ledger.discounts, verdicts)
+    invariant is_settled_up_to(start, purchase.offers, verdicts, [])
     invariant start == rulebook.rules.size or every at in 0..start {
-      checkout.offers[at].priority > checkout.offers[start].priority
+      purchase.offers[at].priority > purchase.offers[start].priority
     }
 
     decreases rulebook.rules.size - start
 
     end = rulebook.tier_end(start)
-    spec tier = Tier { checkout, end, priority: checkout.offers[start].priority }
-    prove only_uses_first(start, checkout.offers, verdicts.used)
-    proof all_are_above(checkout, start, tier.priority, ledger.discounts, verdicts)
+    spec tier = Tier { purchase, end, priority: purchase.offers[start].priority }
+    prove only_uses_first(start, purchase.offers, verdicts.used)
+    proof all_are_above(purchase, start, tier.priority, ledger.discounts, verdicts)
 
     // Conditions are tested up front, so that an offer can't cost an equal one its threshold.
     var waiting = List<Contender>()
     for at in start..end {
       invariant tier.has_all(waiting, ledger.discounts)
-        and is_settled_up_to(at, checkout.offers, verdicts, waiting)
+        and is_settled_up_to(at, purchase.offers, verdicts, waiting)
 
       waiting.push(
-        Contender(at, rulebook.rules[at], shopper, ledger, matches, proof_only(checkout))
+        Contender(at, rulebook.rules[at], shopper, ledger, matches, proof_only(purchase))
       )
     }
 
@@ -82,29 +82,29 @@ pub fn price(
     start = end
   }
 
-  skipped = verdicts.explain(rulebook.rules, proof_only(checkout), proof_only(ledger.discounts))
+  skipped = verdicts.explain(rulebook.rules, proof_only(purchase), proof_only(ledger.discounts))
   (ledger, verdicts.used, skipped)
 }
 
 fn Verdicts.explain(
   self,
   rules: [Rule],
-  checkout: ProofOnly<Checkout>,
+  purchase: ProofOnly<Purchase>,
   discounts: ProofOnly<List<Discount>>,
 ) -> List<SkippedOffer> {
-  proved require has_rules(checkout, rules) and is_right_so_far(checkout, discounts, self)
-  proved require is_settled_up_to(rules.size, checkout.offers, self, [])
-  claim checkout.is_covered_by(@used, result) and checkout.explains_all(result, discounts)
-  claim checkout.names_all_rivals(result, @used) and checkout.raises_no_false_hope(result, @used)
+  proved require has_rules(purchase, rules) and is_right_so_far(purchase, discounts, self)
+  proved require is_settled_up_to(rules.size, purchase.offers, self, [])
+  claim purchase.is_covered_by(@used, result) and purchase.explains_all(result, discounts)
+  claim purchase.names_all_rivals(result, @used) and purchase.raises_no_false_hope(result, @used)
 
-  proof used_offers_are_known(checkout, @used, discounts)
+  proof used_offers_are_known(purchase, @used, discounts)
   var skipped = List<SkippedOffer>()
   for done, refusal in @refusals {
-    invariant skipped.size == done and every at, offer in checkout.offers {
+    invariant skipped.size == done and every at, offer in purchase.offers {
       skipped.count(each => each.offer == offer.id) == times_refused(at, @refusals[..done])
     }
 
-    skipped.push(refusal.explain(rules[refusal.rule], @used, checkout, discounts))
+    skipped.push(refusal.explain(rules[refusal.rule], @used, purchase, discounts))
   }
 
   skipped
@@ -116,17 +116,17 @@ fn Contender.new(
   shopper: Shopper,
   ledger: Ledger,
   matches: Matches,
-  checkout: ProofOnly<Checkout>,
+  purchase: ProofOnly<Purchase>,
 ) -> Contender {
-  proved require at < checkout.offers.size and rule.offer == checkout.offers[at]
+  proved require at < purchase.offers.size and rule.offer == purchase.offers[at]
   proved require rule.is_ready_for(ledger.units, matches) and rule.knows_its_coupon()
-  proved require checkout
-    == shopper.checkout(checkout.offers, goods_of(ledger.units, matches.lines))
-  proved require checkout.above(rule.offer.priority, ledger.discounts) == ledger.discounts
-  claim result.rule == at and result.is_right(checkout, ledger.discounts)
+  proved require purchase
+    == shopper.purchase(purchase.offers, goods_of(ledger.units, matches.lines))
+  proved require purchase.above(rule.offer.priority, ledger.discounts) == ledger.discounts
+  claim result.rule == at and result.is_right(purchase, ledger.discounts)
 
   spend = spend_toward(rule, ledger.units, matches)
-  unmet = unmet_conditions(rule, shopper, spend, checkout, proof_only(ledger.discounts))
+  unmet = unmet_conditions(rule, shopper, spend, purchase, proof_only(ledger.discounts))
   Contender { rule: at, spend, unmet }
 }
 
@@ -166,7 +166,7 @@ fn use(
   tier: ProofOnly<Tier>,
 ) {
   proved require tier.is_under_way(waiting, rules, matches, ledger, verdicts)
-  proved require choice.is_right(tier.checkout, ledger, matches.lines, verdicts.used)
+  proved require choice.is_right(tier.purchase, ledger, matches.lines, verdicts.used)
   proved require any contender in waiting { contender.rule == choice.rule }
   claim tier.is_under_way(waiting, rules, matches, ledger, verdicts)
     and are_same_units(ledger.units, old ledger.units)
@@ -175,16 +175,16 @@ fn use(
   claim verdicts.used.size == old verdicts.used.size + 1
 
   offer = rules[choice.rule].offer
-  spec checkout = tier.checkout
+  spec purchase = tier.purchase
   proof may_be_next(tier, choice.rule, waiting, ledger.discounts, verdicts)
   tally = choice.plan.apply(offer, edit ledger, matches.lines)
-  prove goods_of(ledger.units, matches.lines) == checkout.goods
-  proof rewards_are_allowed(checkout, offer, old ledger.discounts, ledger.discounts)
+  prove goods_of(ledger.units, matches.lines) == purchase.goods
+  proof rewards_are_allowed(purchase, offer, old ledger.discounts, ledger.discounts)
   proof one_more_tally(offer, verdicts.used, tally, old ledger.discounts, ledger.discounts)
   proof verdicts_stay_right(tier, offer, waiting, verdicts, old ledger.discounts, ledger.discounts)
   proof ledger_replays(ledger, matches.lines)
   proof still_misses_no_gift(
-    checkout,
+    purchase,
     offer,
     verdicts.used,
     tally,
@@ -194,7 +194,7 @@ fn use(
   verdicts.used.push(tally)
   waiting.retain(contender => contender.rule != choice.rule)
   proof one_less_is_waiting(choice.rule, old waiting, waiting)
-  prove is_settled_up_to(tier.end, checkout.offers, verdicts, waiting)
+  prove is_settled_up_to(tier.end, purchase.offers, verdicts, waiting)
   prove tier.has_all(waiting, ledger.discounts)
 }
 
@@ -212,16 +212,16 @@ fn choose(
     and verdicts.used == old verdicts.used
   claim is_one_of(result, waiting)
     and if result is some(choice) {
-      choice.is_right(tier.checkout, ledger, matches.lines, verdicts.used)
+      choice.is_right(tier.purchase, ledger, matches.lines, verdicts.used)
     }
 
-  prove tier.checkout.has_none_below(tier.priority, ledger.discounts)
+  prove tier.purchase.has_none_below(tier.priority, ledger.discounts)
   var best: Choice? = none
   spec all = waiting
   for at, contender in replace(edit waiting, []) {
     invariant verdicts.used == old verdicts.used
-      and is_right_so_far(tier.checkout, ledger.discounts, verdicts)
-    invariant is_settled_up_to(tier.end, tier.checkout.offers, verdicts, waiting + all[at..])
+      and is_right_so_far(tier.purchase, ledger.discounts, verdicts)
+    invariant is_settled_up_to(tier.end, tier.purchase.offers, verdicts, waiting + all[at..])
 
     // Every offer that's kept saves something, so one is chosen unless none is kept.
     invariant is_one_of(best, waiting)
@@ -229,7 +229,7 @@ fn choose(
     rule = rules[contender.rule]
     outcome = attempt(rule, ledger.units, matches)
     prove all[at..] == [contender] + all[at + 1..]
-    if contender.refusal(rule, outcome, verdicts.used, ledger, matches, proof_only(tier.checkout))
+    if contender.refusal(rule, outcome, verdicts.used, ledger, matches, proof_only(tier.purchase))
         is some(refusal) {
       verdicts.refusals.push(refusal)
       continue
@@ -252,18 +252,18 @@ fn Contender.refusal(
   used: [UsedOffer],
   ledger: Ledger,
   matches: Matches,
-  checkout: ProofOnly<Checkout>,
+  purchase: ProofOnly<Purchase>,
 ) -> Refusal? {
-  proved require @rule < checkout.offers.size and rule.offer == checkout.offers[@rule]
-  proved require checkout.goods == goods_of(ledger.units, matches.lines)
-    and rule.knows_its_rivals(checkout.offers)
-  proved require checkout.allows_all(ledger.discounts) and are_tallies(used, ledger.discounts)
-  proved require checkout.has_none_below(rule.offer.priority, ledger.discounts)
-  proved require checkout.are_all_unmet(@unmet, rule.offer, ledger.discounts)
+  proved require @rule < purchase.offers.size and rule.offer == purchase.offers[@rule]
+  proved require purchase.goods == goods_of(ledger.units, matches.lines)
+    and rule.knows_its_rivals(purchase.offers)
+  proved require purchase.allows_all(ledger.discounts) and are_tallies(used, ledger.discounts)
+  proved require purchase.has_none_below(rule.offer.priority, ledger.discounts)
+  proved require purchase.are_all_unmet(@unmet, rule.offer, ledger.discounts)
   proved require rule.is_ready_for(ledger.units, matches)
     and outcome.is_right(rule.offer, ledger.units, matches.lines)
   claim match result {
-    some(refusal) => refusal.rule == @rule and refusal.is_right(checkout, ledger.discounts)
+    some(refusal) => refusal.rule == @rule and refusal.is_right(purchase, ledger.discounts)
     none => @unmet.is_empty()
       and not used.any(each => rule.rivals.has(each.offer))
       and outcome is :planned(plan)
@@ -271,16 +271,16 @@ fn Contender.refusal(
   }
 
   var shortfall = List<Reason>(), has_units = true
-  proof used_offers_are_known(checkout, used, ledger.discounts)
+  proof used_offers_are_known(purchase, used, ledger.discounts)
   proof ledger_replays(ledger, matches.lines)
   match outcome {
     :planned(plan) => if plan.saving == 0 {
       proof an_empty_plan_saves_nothing(plan, rule.offer, ledger.units, matches.lines)
-      prove checkout.came_to_nothing(rule.offer, ledger.discounts)
+      prove purchase.came_to_nothing(rule.offer, ledger.discounts)
       shortfall.push(:no_saving)
     }
     :short(gaps) => {
-      prove checkout.ran_short(rule.offer, ledger.discounts)
+      prove purchase.ran_short(rule.offer, ledger.discounts)
       shortfall = explain_gaps(gaps, rule, ledger, matches)
       has_units = is_partly_filled(rule.offer, gaps)
     }

@@ -4,8 +4,8 @@ part proofs/rows
 
 import ./cart { Line, are_in_line_order, are_units_of }
 import ./ledger { Cents, Unit, prices_are_in_range }
+import ./meanings/terms { Item, items_of }
 import ./ready { are_sorted_by_product }
-import ./terms { Item, items_of }
 
 // Some units of one product, which is a SKU at one list price. The shopper pays `price` for each.
 pub data Row { sku: Text, list_price: Cents, quantity: Int, price: Int }

@@ -8,11 +8,11 @@ import ./holding { Hold }
 import ./ledger {
   Cents, Ledger, Unit, are_positions, are_same_units, price_at, some_cost_no_more_than_all,
 }
+import ./meanings/terms { goods_of, times_used }
 import ./plan { attempt }
 import ./ready { ReadyLines }
 import ./rulebook { Rule, Rulebook }
 import ./selector { Matches }
-import ./terms { goods_of, times_used }
 
 // The uses that each of the trials' rules is allowed, or none for one that isn't held back.
 pub type Limits = List<Size?>
@@ -87,8 +87,8 @@ fn is_in_play(rule: Rule, shopper: Shopper, opened: Ledger, matches: Matches) ->
   proved require opened.discounts.is_empty()
 
   spend = spend_toward(rule, opened.units, matches)
-  spec checkout = shopper.checkout([], goods_of(opened.units, matches.lines))
-  unmet_conditions(rule, shopper, spend, proof_only(checkout), proof_only(opened.discounts))
+  spec purchase = shopper.purchase([], goods_of(opened.units, matches.lines))
+  unmet_conditions(rule, shopper, spend, proof_only(purchase), proof_only(opened.discounts))
       .is_empty()
     and attempt(rule, opened.units, matches) is :planned(_)
 }

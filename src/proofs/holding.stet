@@ -45,16 +45,16 @@ pub spec fn explains_holds(
   ordinary: [SkippedOffer],
   used: [UsedOffer],
   holds: [Hold],
-  checkout: Checkout,
+  purchase: Purchase,
 ) -> Bool {
   kept = not_held(ordinary, holds)
   kept.is_prefix_of(skipped)
     and (every i in kept.size..skipped.size {
-      any offer in checkout.offers {
-        is_idle(offer.id, used, holds) and says_held_back(skipped[i], offer, used, checkout)
+      any offer in purchase.offers {
+        is_idle(offer.id, used, holds) and says_held_back(skipped[i], offer, used, purchase)
       }
     })
-    and every offer in checkout.offers {
+    and every offer in purchase.offers {
       skipped[kept.size..].count(each => each.offer == offer.id)
         == Int(is_idle(offer.id, used, holds))
     }
@@ -72,11 +72,11 @@ spec fn says_held_back(
   skipped: SkippedOffer,
   offer: Offer,
   used: [UsedOffer],
-  checkout: Checkout,
+  purchase: Purchase,
 ) -> Bool {
   skipped.offer == offer.id
     and not skipped.is_near
-    and skipped.reasons == [Reason.held_back] + checkout.conflicts(offer, used)
+    and skipped.reasons == [Reason.held_back] + purchase.conflicts(offer, used)
 }
 
 // No offer that's held back is used more often than it's allowed.
@@ -88,8 +88,8 @@ pub spec fn are_kept(holds: [Hold], offers: [Offer], discounts: [Discount]) -> B
 
 // Holding back only tightens the shop's terms.
 pub proof fn holding_does_no_harm(
-  shop: Checkout,
-  held: Checkout,
+  shop: Purchase,
+  held: Purchase,
   holds: [Hold],
   discounts: [Discount],
 ) {

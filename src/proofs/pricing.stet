@@ -2,22 +2,22 @@
 
 part of pricing
 
-// The checkout describes these rules and these units.
-spec fn is_set_up(checkout: Checkout, rules: [Rule], matches: Matches, ledger: Ledger) -> Bool {
-  are_in_order(checkout.offers)
-    and checkout.offers.size == rules.size
+// The purchase describes these rules and these units.
+spec fn is_set_up(purchase: Purchase, rules: [Rule], matches: Matches, ledger: Ledger) -> Bool {
+  are_in_order(purchase.offers)
+    and purchase.offers.size == rules.size
     and (every at, rule in rules {
-      rule.offer == checkout.offers[at] and rule.is_faithful(matches.selectors, checkout.offers)
+      rule.offer == purchase.offers[at] and rule.is_faithful(matches.selectors, purchase.offers)
     })
     and are_units_of(ledger.units, matches.lines)
-    and checkout.goods == goods_of(ledger.units, matches.lines)
+    and purchase.goods == goods_of(ledger.units, matches.lines)
 }
 
-spec fn has_rules(checkout: Checkout, rules: [Rule]) -> Bool {
-  are_in_order(checkout.offers) and checkout.offers.size == rules.size and every at, rule in rules {
-    rule.offer == checkout.offers[at]
+spec fn has_rules(purchase: Purchase, rules: [Rule]) -> Bool {
+  are_in_order(purchase.offers) and purchase.offers.size == rules.size and every at, rule in rules {
+    rule.offer == purchase.offers[at]
       and rule.offer.is_workable()
-      and rule.knows_its_rivals(checkout.offers)
+      and rule.knows_its_rivals(purchase.offers)
   }
 }
 
@@ -44,23 +44,23 @@ spec fn times_waiting(rule: Int, waiting: [Contender]) -> Int {
   waiting.count(contender => contender.rule == rule)
 }
 
-spec fn is_right_so_far(checkout: Checkout, discounts: [Discount], verdicts: Verdicts) -> Bool {
-  checkout.allows_all(discounts)
+spec fn is_right_so_far(purchase: Purchase, discounts: [Discount], verdicts: Verdicts) -> Bool {
+  purchase.allows_all(discounts)
     and are_tallies(verdicts.used, discounts)
-    and checkout.misses_no_gift(verdicts.used, discounts)
-    and are_right(verdicts.refusals, checkout, discounts)
+    and purchase.misses_no_gift(verdicts.used, discounts)
+    and are_right(verdicts.refusals, purchase, discounts)
 }
 
-spec fn are_right(refusals: [Refusal], checkout: Checkout, discounts: [Discount]) -> Bool {
-  every refusal in refusals { refusal.is_right(checkout, discounts) }
+spec fn are_right(refusals: [Refusal], purchase: Purchase, discounts: [Discount]) -> Bool {
+  every refusal in refusals { refusal.is_right(purchase, discounts) }
 }
 
-spec fn Contender.is_right(self, checkout: Checkout, discounts: [Discount]) -> Bool {
-  @rule < checkout.offers.size and checkout.are_all_unmet(@unmet, checkout.offers[@rule], discounts)
+spec fn Contender.is_right(self, purchase: Purchase, discounts: [Discount]) -> Bool {
+  @rule < purchase.offers.size and purchase.are_all_unmet(@unmet, purchase.offers[@rule], discounts)
 }
 
 // The offers of one priority, which are the last ones before `end`.
-spec data Tier { checkout: Checkout, end: Int, priority: Int }
+spec data Tier { purchase: Purchase, end: Int, priority: Int }
 
 spec fn Tier.is_under_way(
   self,
@@ -70,22 +70,22 @@ spec fn Tier.is_under_way(
   ledger: Ledger,
   verdicts: Verdicts,
 ) -> Bool {
-  is_set_up(@checkout, rules, matches, ledger)
+  is_set_up(@purchase, rules, matches, ledger)
     and @is_last()
-    and is_right_so_far(@checkout, ledger.discounts, verdicts)
-    and is_settled_up_to(@end, @checkout.offers, verdicts, waiting)
+    and is_right_so_far(@purchase, ledger.discounts, verdicts)
+    and is_settled_up_to(@end, @purchase.offers, verdicts, waiting)
     and @has_all(waiting, ledger.discounts)
 }
 
 spec fn Tier.is_last(self) -> Bool {
-  @end <= @checkout.offers.size
-    and every at, offer in @checkout.offers { at >= @end or offer.priority >= @priority }
+  @end <= @purchase.offers.size
+    and every at, offer in @purchase.offers { at >= @end or offer.priority >= @priority }
 }
 
 spec fn Tier.has_all(self, waiting: [Contender], discounts: [Discount]) -> Bool {
   every contender in waiting {
-    contender.is_right(@checkout, discounts)
-      and @checkout.offers[contender.rule].priority == @priority
+    contender.is_right(@purchase, discounts)
+      and @purchase.offers[contender.rule].priority == @priority
   }
 }
 
@@ -99,16 +99,16 @@ spec fn is_one_of(choice: Choice?, waiting: [Contender]) -> Bool {
 
 spec fn Choice.is_right(
   self,
-  checkout: Checkout,
+  purchase: Purchase,
   ledger: Ledger,
   lines: [Line],
   used: [UsedOffer],
 ) -> Bool {
-  @rule < checkout.offers.size
+  @rule < purchase.offers.size
     and @plan.saving > 0
-    and @plan.suits(checkout.offers[@rule], ledger.units, lines)
-    and checkout.meets_conditions(checkout.offers[@rule], ledger.discounts)
-    and has_no_rival(checkout.offers[@rule], checkout.offers, used)
+    and @plan.suits(purchase.offers[@rule], ledger.units, lines)
+    and purchase.meets_conditions(purchase.offers[@rule], ledger.discounts)
+    and has_no_rival(purchase.offers[@rule], purchase.offers, used)
 }
 
 spec fn has_no_rival(offer: Offer, offers: [Offer], used: [UsedOffer]) -> Bool {
@@ -126,16 +126,16 @@ spec fn only_uses_first(end: Int, offers: [Offer], used: [UsedOffer]) -> Bool {
 
 // When a priority's turn comes, every discount so far has a higher one.
 proof fn all_are_above(
-  checkout: Checkout,
+  purchase: Purchase,
   start: Int,
   priority: Int,
   discounts: [Discount],
   verdicts: Verdicts,
 ) {
-  require is_right_so_far(checkout, discounts, verdicts),
-    only_uses_first(start, checkout.offers, verdicts.used)
-  require every at, offer in checkout.offers { at >= start or offer.priority > priority }
-  claim checkout.above(priority, discounts) == discounts
+  require is_right_so_far(purchase, discounts, verdicts),
+    only_uses_first(start, purchase.offers, verdicts.used)
+  require every at, offer in purchase.offers { at >= start or offer.priority > priority }
+  claim purchase.above(priority, discounts) == discounts
 }
 
 // The new discounts are all from this offer.
@@ -144,36 +144,36 @@ spec fn adds_only(offer: Offer, before: [Discount], after: [Discount]) -> Bool {
 }
 
 // An offer's discounts don't count toward a threshold of its own priority, or of a higher one.
-proof fn spend_is_kept(checkout: Checkout, offer: Offer, before: [Discount], after: [Discount]) {
-  require are_in_order(checkout.offers),
-    any each in checkout.offers { each == offer },
+proof fn spend_is_kept(purchase: Purchase, offer: Offer, before: [Discount], after: [Discount]) {
+  require are_in_order(purchase.offers),
+    any each in purchase.offers { each == offer },
     adds_only(offer, before, after)
-  claim every other in checkout.offers {
+  claim every other in purchase.offers {
     if other.priority >= offer.priority {
-      checkout.spend(other, after) == checkout.spend(other, before)
+      purchase.spend(other, after) == purchase.spend(other, before)
     }
   }
 
-  prove every other in checkout.offers {
+  prove every other in purchase.offers {
     if other.priority >= offer.priority {
-      checkout.above(other.priority, after) == checkout.above(other.priority, before)
+      purchase.above(other.priority, after) == purchase.above(other.priority, before)
     }
   }
 }
 
 proof fn rewards_are_allowed(
-  checkout: Checkout,
+  purchase: Purchase,
   offer: Offer,
   before: [Discount],
   after: [Discount],
 ) {
-  require are_in_order(checkout.offers), any each in checkout.offers { each == offer }
-  require checkout.allows_all(before), adds_rewards(before, after, offer, checkout.goods)
-  require checkout.meets_conditions(offer, before), checkout.may_follow(offer, before)
-  claim checkout.allows_all(after) and adds_only(offer, before, after)
+  require are_in_order(purchase.offers), any each in purchase.offers { each == offer }
+  require purchase.allows_all(before), adds_rewards(before, after, offer, purchase.goods)
+  require purchase.meets_conditions(offer, before), purchase.may_follow(offer, before)
+  claim purchase.allows_all(after) and adds_only(offer, before, after)
 
-  prove every at in before.size..after.size { checkout.allows(after[at], after[..at]) } by {
-    spend_is_kept(checkout, offer, before, after[..at])
+  prove every at in before.size..after.size { purchase.allows(after[at], after[..at]) } by {
+    spend_is_kept(purchase, offer, before, after[..at])
   }
 }
 
@@ -194,18 +194,18 @@ proof fn one_more_tally(
 }
 
 proof fn still_misses_no_gift(
-  checkout: Checkout,
+  purchase: Purchase,
   offer: Offer,
   used: [UsedOffer],
   tally: UsedOffer,
   before: [Discount],
   after: [Discount],
 ) {
-  require checkout.misses_no_gift(used, before), any each in checkout.offers { each == offer }
+  require purchase.misses_no_gift(used, before), any each in purchase.offers { each == offer }
   require adds_only(offer, before, after), before.size < after.size, tally.offer == offer.id
   require is_at_a_limit(offer, tally.saving, tally.times)
-    or leaves_no_gift(offer, replay(checkout.goods, after))
-  claim checkout.misses_no_gift(used + [tally], after)
+    or leaves_no_gift(offer, replay(purchase.goods, after))
+  claim purchase.misses_no_gift(used + [tally], after)
 }
 
 proof fn may_be_next(
@@ -215,7 +215,7 @@ proof fn may_be_next(
   discounts: [Discount],
   verdicts: Verdicts,
 ) {
-  spec offers = tier.checkout.offers
+  spec offers = tier.purchase.offers
 
   require tier.is_last(), tier.has_all(waiting, discounts), are_tallies(verdicts.used, discounts)
   require is_settled_up_to(tier.end, offers, verdicts, waiting)
@@ -225,7 +225,7 @@ proof fn may_be_next(
   claim times_waiting(rule, waiting) == 1 and offers[rule].priority == tier.priority
   claim not verdicts.used.any(each => each.offer == offers[rule].id)
     and times_used(offers[rule].id, discounts) == 0
-  claim tier.checkout.may_follow(offers[rule], discounts)
+  claim tier.purchase.may_follow(offers[rule], discounts)
 }
 
 proof fn one_less_is_waiting(rule: Size, before: [Contender], after: [Contender]) {
@@ -236,23 +236,23 @@ proof fn one_less_is_waiting(rule: Size, before: [Contender], after: [Contender]
   }
 }
 
-proof fn used_offers_are_known(checkout: Checkout, used: [UsedOffer], discounts: [Discount]) {
-  require checkout.allows_all(discounts), are_tallies(used, discounts)
+proof fn used_offers_are_known(purchase: Purchase, used: [UsedOffer], discounts: [Discount]) {
+  require purchase.allows_all(discounts), are_tallies(used, discounts)
   claim every each in used {
     times_used(each.offer, discounts) > 0
-      and any offer in checkout.offers { offer.id == each.offer }
+      and any offer in purchase.offers { offer.id == each.offer }
   }
 }
 
 proof fn reasons_stay_true(
-  checkout: Checkout,
+  purchase: Purchase,
   reasons: [Reason],
   offer: Offer,
   before: [Discount],
   after: [Discount],
 ) {
-  require before.is_prefix_of(after), checkout.spend(offer, after) == checkout.spend(offer, before)
-  claim if checkout.are_true(reasons, offer, before) { checkout.are_true(reasons, offer, after) }
+  require before.is_prefix_of(after), purchase.spend(offer, after) == purchase.spend(offer, before)
+  claim if purchase.are_true(reasons, offer, before) { purchase.are_true(reasons, offer, after) }
 
   prove every count in 0..=before.size { after[..count] == before[..count] }
 }
@@ -266,19 +266,19 @@ proof fn verdicts_stay_right(
   before: [Discount],
   after: [Discount],
 ) {
-  spec checkout = tier.checkout
+  spec purchase = tier.purchase
 
-  require are_in_order(checkout.offers),
+  require are_in_order(purchase.offers),
     tier.is_last(),
-    any each in checkout.offers { each == offer }
+    any each in purchase.offers { each == offer }
   require offer.priority == tier.priority, adds_only(offer, before, after)
-  require is_settled_up_to(tier.end, checkout.offers, verdicts, waiting)
-  require tier.has_all(waiting, before), are_right(verdicts.refusals, checkout, before)
+  require is_settled_up_to(tier.end, purchase.offers, verdicts, waiting)
+  require tier.has_all(waiting, before), are_right(verdicts.refusals, purchase, before)
 
-  claim tier.has_all(waiting, after) and are_right(verdicts.refusals, checkout, after)
+  claim tier.has_all(waiting, after) and are_right(verdicts.refusals, purchase, after)
 
-  spend_is_kept(checkout, offer, before, after)
-  prove every contender in waiting { contender.is_right(checkout, after) } by {
-    reasons_stay_true(checkout, contender.unmet, checkout.offers[contender.rule], before, after)
+  spend_is_kept(purchase, offer, before, after)
+  prove every contender in waiting { contender.is_right(purchase, after) } by {
+    reasons_stay_true(purchase, contender.unmet, purchase.offers[contender.rule], before, after)
   }
 }

@@ -1,11 +1,11 @@
 // Says, for the claims, what an offer's terms mean. None of this is built, and none of it calls the
 // code that prices a cart.
 
-import ./basket { Basket, Seat, cost }
-import ./cart { Line }
-import ./ledger { Discount, Share, Unit, has_a_share, is_in_a_bundle, share_of }
-import ./matching { demand, is_chosen }
-import ./offer { Offer, sizes_of }
+import ../basket { Basket, Seat, cost }
+import ../cart { Line }
+import ../ledger { Discount, Share, Unit, has_a_share, is_in_a_bundle, share_of }
+import ../matching { demand, is_chosen }
+import ../offer { Offer, sizes_of }
 
 // A unit at some point in the pricing.
 pub spec data Item { line: Line, price: Int, is_bundled: Bool, is_discounted: Bool }
