@@ -1,4 +1,5 @@
 // Applies bundles, coupons and spending thresholds to a shopping cart. All money is in cents.
+// The words that the claims here use are defined in src/meanings.
 
 // A panic would stop a checkout. This covers every module that's imported from here.
 must not panic
@@ -18,12 +19,12 @@ import ./src/ledger {
 }
 import ./src/meanings/purchase { Purchase, are_tallies }
 import ./src/meanings/terms { goods_of, items_of }
-import ./src/offer { Offer, OfferError }
+import ./src/offer { Offer, OfferError, are_valid }
 import ./src/pricing { price }
 import ./src/proofs/harm { no_harm_is_done }
 import ./src/ready { prepare, sorting_forgets_the_order, tidy, tidying_forgets_the_listing }
 import ./src/rows { Row, account_for, are_in_row_order, rows_are_in_range, rows_of }
-import ./src/rulebook { Rulebook, are_valid }
+import ./src/rulebook { Rulebook }
 import ./src/search { propose }
 import ./src/trials { Trials }
 

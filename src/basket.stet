@@ -1,5 +1,7 @@
 // The units that an offer's discounts are spread over, and what they save.
 
+part meanings/basket
+
 import ./ledger { Cents }
 import ./offer { Bundle, Reward }
 
@@ -9,28 +11,6 @@ pub data Seat { unit: Size, slot: Size, price: Cents }
 // The units that one discount is spread over, such as one bundle. The discount is worked out from
 // `worth`, which is what just the rewarded ones cost.
 pub data Basket { seats: List<Seat>, worth: Int } where worth >= 0
-
-// Each slot has just its count of units. The reward is on the cheapest of those that don't only
-// qualify.
-pub spec fn Basket.is_one_of(self, bundle: Bundle) -> Bool {
-  are_a_bundle(@seats, bundle) and @worth == rewarded(@seats, bundle).sum(seat => seat.price)
-}
-
-pub spec fn are_a_bundle(seats: [Seat], bundle: Bundle) -> Bool {
-  seats.sorted((a, b) => a.price < b.price)
-    and (every seat in seats { seat.slot < bundle.slots.size })
-    and every at, slot in bundle.slots { seats.count(seat => seat.slot == at) == slot.count }
-}
-
-pub spec fn rewarded(seats: [Seat], bundle: Bundle) -> [Seat] {
-  eligible =
-    seats.filter(seat => bundle.slots.get(seat.slot) is some(slot) and not slot.only_qualifies)
-  if bundle.cheapest is some(most) and 0 <= most < eligible.size {
-    eligible[..most]
-  } else {
-    eligible
-  }
-}
 
 pub fn Basket.new(take seats: List<Seat>, bundle: Bundle) -> Basket {
   proved require bundle.is_workable() and are_a_bundle(seats, bundle)
@@ -65,8 +45,6 @@ pub spec fn Layout.is_sound(self) -> Bool {
         and every earlier in 0..at { are_apart(@baskets[earlier].seats, basket.seats) }
     }
 }
-
-pub spec fn cost(seats: [Seat]) -> Int { seats.sum(seat => seat.price) }
 
 pub spec fn are_apart(seats: [Seat], others: [Seat]) -> Bool {
   every seat in seats {

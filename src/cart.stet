@@ -1,5 +1,7 @@
 // A shopper's cart, and how its lines become individual units.
 
+part meanings/cart
+
 import ./ledger { Ledger, Unit }
 
 // Several lines may have the same SKU. The price of one unit is in cents, and the tags are whatever
@@ -41,39 +43,6 @@ pub fn check_lines(lines: [Line], max_units: Int) fails CartError {
   // The quantities add up to an Int, so this sum fits.
   proof worth_is_bounded(lines)
   if lines.sum(line => i128(line.price) * line.quantity) > Int.max_value() { fail :too_expensive }
-}
-
-pub spec fn are_acceptable(lines: [Line], max_units: Int) -> Bool {
-  lines.all(line => line.price >= 0 and line.quantity >= 0)
-    and lines.sum(line => line.quantity) <= max_units
-    and worth(lines) <= Int.max_value()
-}
-
-pub spec fn worth(lines: [Line]) -> Int { lines.sum(line => line.price * line.quantity) }
-
-// The lines only differ in the order of their tags, and in how often each is listed.
-pub spec fn are_alike(lines: [Line], others: [Line]) -> Bool {
-  lines.size == others.size and every at, line in lines { line.is_like(others[at]) }
-}
-
-pub spec fn Line.is_like(self, other: Line) -> Bool {
-  @sku == other.sku
-    and @price == other.price
-    and @quantity == other.quantity
-    and every tag: Text { @tags.has(tag) == other.tags.has(tag) }
-}
-
-// Each unit names one of the lines, and has its list price.
-pub spec fn are_units_of(units: [Unit], lines: [Line]) -> Bool {
-  every unit in units {
-    unit.line < lines.size and unit.list_price == lines[unit.line].price
-  }
-}
-
-// Each line has as many units as its quantity.
-pub spec fn are_all_units_of(units: [Unit], lines: [Line]) -> Bool {
-  are_units_of(units, lines)
-    and every at, line in lines { units.count(unit => unit.line == at) == line.quantity }
 }
 
 pub spec fn are_in_line_order(units: [Unit]) -> Bool {

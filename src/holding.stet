@@ -1,6 +1,6 @@
 // Holds some of a shop's offers back, and explains the ones that then go unused.
 
-part proofs/holding
+part meanings/holding, proofs/holding
 
 import ./conditions { Shopper }
 import ./explanation { Reason, SkippedOffer, UsedOffer, name_rivals }

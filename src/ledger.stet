@@ -1,6 +1,8 @@
 // Keeps each unit's price and the discounts that led to it. Only this module can change a price or
 // put a unit in a bundle, so the rules about both are stated here.
 
+part meanings/ledger
+
 pub type Cents = Int where it >= 0
 
 // One physical item. A line with a quantity of three has three units.
@@ -39,64 +41,11 @@ pub type Ledger { pub readonly units: List<Unit>, pub readonly discounts: List<D
   claim @units.sum(unit => unit.price)
     == @units.sum(unit => unit.list_price) - @discounts.sum(discount => discount.amount)
 
-pub spec fn prices_are_in_range(units: [Unit]) -> Bool {
-  every unit in units { 0 <= unit.price <= unit.list_price }
-}
-
-pub spec fn shares_add_up(discounts: [Discount]) -> Bool {
-  every discount in discounts {
-    discount.shares.sum(share => share.amount) == discount.amount
-      and every share in discount.shares { share.amount >= 0 }
-  }
-}
-
-// Each unit that a bundle lists names that bundle as its only one, and is listed there just once.
-pub spec fn no_unit_is_bundled_twice(units: [Unit], discounts: [Discount]) -> Bool {
-  every at, discount in discounts {
-    names_units_once(discount.shares, units.size)
-      and if discount.is_bundle {
-        every share in discount.shares { units[share.unit].bundle == at }
-      }
-  }
-}
-
-pub spec fn only_bundled_units_are_marked(units: [Unit], discounts: [Discount]) -> Bool {
-  every at, unit in units { (unit.bundle is not none) == is_in_a_bundle(at, discounts) }
-}
-
-pub spec fn is_in_a_bundle(unit: Int, discounts: [Discount]) -> Bool {
-  any discount in discounts {
-    discount.is_bundle and any share in discount.shares { share.unit == unit }
-  }
-}
-
-pub spec fn has_a_share(unit: Int, discounts: [Discount]) -> Bool {
-  any discount in discounts {
-    any share in discount.shares { share.unit == unit }
-  }
-}
-
 // Only what discounts do to them differs.
 pub spec fn are_same_units(units: [Unit], others: [Unit]) -> Bool {
   units.size == others.size and every at, unit in units {
     unit.line == others[at].line and unit.list_price == others[at].list_price
   }
-}
-
-pub spec fn names_units_once(shares: [Share], unit_count: Int) -> Bool {
-  every i, share in shares {
-    share.unit < unit_count and every j in 0..i { shares[j].unit < share.unit }
-  }
-}
-
-pub spec fn prices_follow_shares(units: [Unit], discounts: [Discount]) -> Bool {
-  every at, unit in units {
-    unit.price == unit.list_price - discounts.sum(discount => share_of(at, discount.shares))
-  }
-}
-
-pub spec fn share_of(unit: Int, shares: [Share]) -> Int {
-  shares.sum(share => if share.unit == unit { share.amount } else { 0 })
 }
 
 pub fn Ledger.new(take units: List<Unit>) -> Ledger {

@@ -1,5 +1,7 @@
 // Offers as a shop describes them, and what makes one invalid.
 
+part meanings/offer
+
 import ./ledger { Cents, Marks }
 import ./selector { Selector }
 import ./spelling { coupon_key }
@@ -71,14 +73,6 @@ pub fn Offer.conflicts_with(self, other: Offer) -> Bool {
   @id != other.id and (@rules_out(other) or other.rules_out(self))
 }
 
-pub spec fn Offer.combines_with(self, other: Offer) -> Bool {
-  not @is_exclusive
-    and not other.is_exclusive
-    and not @excludes.has(other.id)
-    and not other.excludes.has(@id)
-    and not (@group is some(group) and other.group == group)
-}
-
 fn Offer.rules_out(self, other: Offer) -> Bool {
   @is_exclusive or @excludes.has(other.id) or (@group is not none and @group == other.group)
 }
@@ -90,14 +84,6 @@ pub type Target =
   | items(Selector)  // The reward is given once, on all of these units together.
   | bundles(Bundle)  // The reward is given for each bundle that's filled.
 
-// The selector of each slot. An offer that isn't a bundle has just slot 0.
-pub spec fn Target.selectors(self) -> [Selector] {
-  match self {
-    :items(selector) => [selector]
-    :bundles(bundle) => bundle.slots.map(slot => slot.items)
-  }
-}
-
 pub data Bundle {
   slots: List<Slot>,
   cheapest: Int? = none,  // The reward is only on this many of the cheapest units, as in "3 for 2".
@@ -108,15 +94,6 @@ pub data Slot {
   items: Selector,
   count: Int = 1,
   only_qualifies: Bool = false,  // Its units have to be bought, but the reward isn't on them.
-}
-
-pub spec fn sizes_of(bundle: Bundle) -> [Int] { bundle.slots.map(slot => slot.count) }
-
-// A "buy X, get Y" bundle has two slots, one of which only qualifies.
-pub spec fn Bundle.is_gift(self) -> Bool { @slots.size == 2 and @is_paid(0) != @is_paid(1) }
-
-pub spec fn Bundle.is_paid(self, slot: Int) -> Bool {
-  @slots.get(slot) is some(each) and each.only_qualifies
 }
 
 // Returns the slot that only qualifies, if this is a "buy X, get Y" bundle.
@@ -149,15 +126,6 @@ pub fn Reward.is_valid(self) -> Bool {
     :percent_off(basis_points) => 0 < basis_points <= hundred_percent
     :amount_off(amount) => amount > 0
     :fixed_price(price) => price >= 0
-  }
-}
-
-// Half a cent goes to the shopper, and no reward raises a price or takes off more than it.
-pub spec fn Reward.takes_off(self, worth: Int) -> Int {
-  match self {
-    :percent_off(basis_points) => (worth * basis_points + 5000) / 10_000
-    :amount_off(amount) => if worth < amount { worth } else { amount }
-    :fixed_price(price) => if worth > price { worth - price } else { 0 }
   }
 }
 

@@ -1,6 +1,6 @@
 // Groups a quote's units into rows of quantity and price, as an invoice lists them.
 
-part proofs/rows
+part meanings/rows, proofs/rows
 
 import ./cart { Line, are_in_line_order, are_units_of }
 import ./ledger { Cents, Unit, prices_are_in_range }

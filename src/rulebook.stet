@@ -3,7 +3,7 @@
 import ./cart { are_units_of }
 import ./holding { Hold, allowance, are_held, is_limited }
 import ./ledger { Unit, prices_are_in_range }
-import ./offer { Offer, OfferError }
+import ./offer { Offer, OfferError, are_valid }
 import ./selector { Matches, Selector, SelectorId, SelectorIndex }
 import ./spelling { coupon_key, key_of }
 
@@ -164,13 +164,6 @@ pub fn Rulebook.has_coupon(self, code: Str) -> Bool { @coupon_keys.has(coupon_ke
 // Returns how many different coupons of the shop's are among these codes.
 pub fn Rulebook.count_coupons(self, codes: [Text]) -> Int {
   Set.of(codes.map(code => coupon_key(code))).count(key => @coupon_keys.has(key))
-}
-
-// No offer has a fault, each has an id of its own, and each one that's excluded exists.
-pub spec fn are_valid(offers: [Offer]) -> Bool {
-  offers.all_distinct(offer => offer.id) and every offer in offers {
-    offer.fault() is none and every id in offer.excludes { offers.any(other => other.id == id) }
-  }
 }
 
 fn check_offers(offers: [Offer]) fails OfferError {

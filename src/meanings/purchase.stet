@@ -1,5 +1,4 @@
-// Says, for the claims, when a shopper may be given a discount or refused an offer. None of this is
-// built.
+// What the claims mean by a discount that a shopper may have, and a true reason to skip an offer.
 
 import ../cart { Line }
 import ../explanation { Reason, SkippedOffer, UsedOffer }

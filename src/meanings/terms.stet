@@ -1,5 +1,5 @@
-// Says, for the claims, what an offer's terms mean. None of this is built, and none of it calls the
-// code that prices a cart.
+// What the claims mean by an offer's terms: which units it may have, and what it takes off them.
+// None of this calls the code that prices a cart.
 
 import ../basket { Basket, Seat, cost }
 import ../cart { Line }
