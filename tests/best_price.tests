@@ -3,17 +3,9 @@ import /src/cart { Cart, Line }
 import /src/offer { Bundle, Offer, Reward, Slot, Threshold }
 import /src/selector { Selector }
 import ./shop {
-  cart_of, deal, everything, mug, mugs, quote_for, reasons, sale, savings, slot, spend_and_save,
-  tea, teas,
+  cart_of, coat, deal, everything, has_near_miss, mug, mugs, quote_for, reasons, sale, savings,
+  slot, spend_and_save, tea, teas, thirty_percent, three_for_two, two_for_13,
 }
-
-const coat = item("coat", 10_000)
-const big_sale = sale("30%", everything, :percent_off(3000))
-
-const three_for_two =
-  deal("3 for 2", Bundle { slots: [slot(teas, 3)], cheapest: 1 }, :percent_off(10_000))
-
-const two_for_13 = deal("2 for $13", Bundle { slots: [slot(teas, 2)] }, :fixed_price(1300))
 
 fn item(sku: Str, price: Int) -> Line { Line { sku, price } }
 
@@ -45,29 +37,32 @@ fn held(best: BestQuote) -> List<(Text, Int, Int)> {
   best.held_back.map(each => (each.offer, Int(each.uses), each.saving))
 }
 
-fn has_near_miss(best: BestQuote) -> Bool { best.quote.skipped.any(skipped => skipped.is_near) }
-
 test "a coupon that shuts out a better sale is left out" {
-  best = best_for([big_sale, coupon(exclusive("10%", :percent_off(1000)))], [coat], 9000, 7000)
+  best = best_for(
+    [thirty_percent, coupon(exclusive("10%", :percent_off(1000)))],
+    [coat(10_000)],
+    9000,
+    7000,
+  )
   expect held(best) == [("10%", 0, 2000)] and best.is_certain
-  expect reasons(best.quote, "10%") == [:held_back] and not has_near_miss(best)
+  expect reasons(best.quote, "10%") == [:held_back] and not has_near_miss(best.quote)
   expect best.quote.unknown_coupons.is_empty()
 }
 
 test "if the ordinary quote is as cheap, it's the answer" {
   (basis_points, total) = each((4000, 6000), (3000, 7000))
-  offers = [big_sale, coupon(exclusive("coupon", :percent_off(basis_points)))]
-  expect best_for(offers, [coat], total, total).is_certain
+  offers = [thirty_percent, coupon(exclusive("coupon", :percent_off(basis_points)))]
+  expect best_for(offers, [coat(10_000)], total, total).is_certain
 }
 
 test "an offer that's left out names its rivals" {
   boots = item("boots", 10_000)
   offers = [
-    own_sale(coat, 2000),
+    own_sale(coat(10_000), 2000),
     own_sale(boots, 2000),
     coupon(exclusive("$25", :amount_off(2500), 0)),
   ]
-  best = best_for(offers, [coat, boots], 17_500, 16_000)
+  best = best_for(offers, [coat(10_000), boots], 17_500, 16_000)
   expect held(best) == [("$25", 0, 1500)] and best.is_certain
   expect reasons(best.quote, "$25")
     == [:held_back, :conflicts_with("boots"), :conflicts_with("coat")]
@@ -85,22 +80,22 @@ test "a bundle is limited to leave units for another, unless it's firm" {
 test "a sale that spoils a threshold is left out, unless it's firm" {
   early = sale("10%", everything, :percent_off(1000), priority: 1)
   spend = spend_and_save("$15 off $100", 10_000, 1500)
-  best = best_for([early, spend], [item("coat", 10_500)], 9450, 9000)
+  best = best_for([early, spend], [coat(10_500)], 9450, 9000)
   expect held(best) == [("10%", 0, 450)] and best.is_certain
 
-  firm = best_for([Offer { ..early, is_firm: true }, spend], [item("coat", 10_500)], 9450, 9450)
-  expect reasons(firm.quote, spend.id) == [:needs_spend(550)] and has_near_miss(firm)
+  firm = best_for([Offer { ..early, is_firm: true }, spend], [coat(10_500)], 9450, 9450)
+  expect reasons(firm.quote, spend.id) == [:needs_spend(550)] and has_near_miss(firm.quote)
   expect firm.is_certain
 }
 
 test "two offers are left out, though leaving out either alone wouldn't help" {
   offers = [
-    big_sale,
+    thirty_percent,
     exclusive("10% off", :percent_off(1000)),
     exclusive("$12 off", :amount_off(1200)),
   ]
-  expect quote_for(offers[..2], [coat]).total == 9000
-  best = best_for(offers, [coat], 8800, 7000)
+  expect quote_for(offers[..2], [coat(10_000)]).total == 9000
+  best = best_for(offers, [coat(10_000)], 8800, 7000)
   expect held(best) == [("$12 off", 0, 1800), ("10% off", 0, 2000)] and best.is_certain
 }
 
@@ -127,7 +122,7 @@ test "a search that stops short still leaves out two offers that shut out the re
 }
 
 test "it also makes way for an offer that many smaller ones shut out" {
-  last = sale("30%", everything, :percent_off(3000), priority: -1)
+  last = Offer { ..thirty_percent, priority: -1 }
   offer = each(
     Offer { ..last, is_exclusive: true },
     Offer { ..last, is_exclusive: true, is_firm: true },
@@ -139,7 +134,7 @@ test "it also makes way for an offer that many smaller ones shut out" {
 }
 
 test "2,000 combinations are certain, and firm offers don't add to them" {
-  lines = [tea(1000, 24), Line { ..coat, quantity: 19 }, item("hat", 100), item("cap", 100)]
+  lines = [tea(1000, 24), Line { ..coat(10_000), quantity: 19 }, item("hat", 100), item("cap", 100)]
   offers = [
     deal("teas", Bundle { slots: [slot(teas)] }, :amount_off(1)),
     deal("coats", Bundle { slots: [slot(Selector { skus: ["coat"] })] }, :amount_off(1)),
@@ -148,7 +143,7 @@ test "2,000 combinations are certain, and firm offers don't add to them" {
   ]
 
   is_firm = each(true, false)
-  best = compile(offers + [Offer { ..big_sale, is_firm }]).best_quote(cart_of(lines))
+  best = compile(offers + [Offer { ..thirty_percent, is_firm }]).best_quote(cart_of(lines))
   expect best.is_certain == is_firm
 }
 
@@ -188,16 +183,20 @@ const five_coupons =
 
 test "only four different codes that the shop has are accepted" {
   engine = compile(five_coupons)
-  best = engine.best_quote(Cart { ..cart_of([coat]), coupons: ["A", "B", "C", "D", " a ", "NOPE"] })
+  best = engine.best_quote(Cart {
+    ..cart_of([coat(10_000)]),
+    coupons: ["A", "B", "C", "D", " a ", "NOPE"],
+  })
+
   expect best.quote.total == 9600 and best.quote.unknown_coupons == ["NOPE"]
 
-  cart = Cart { ..cart_of([coat]), coupons: ["A", "B", "C", "D", "E"] }
+  cart = Cart { ..cart_of([coat(10_000)]), coupons: ["A", "B", "C", "D", "E"] }
   expect engine.best_quote(cart) fails :too_many_coupons
   expect engine.quote(cart).total == 9500
 }
 
 test "a code counts once, however many offers it unlocks and even if they've ended" {
-  cart = Cart { ..cart_of([coat]), coupons: ["A", "B", "C", "D", "E"] }
+  cart = Cart { ..cart_of([coat(10_000)]), coupons: ["A", "B", "C", "D", "E"] }
   expect compile(five_coupons.map(offer => Offer { ..offer, coupon: "A" }))
       .best_quote(cart).quote.total
     == 9500
@@ -209,8 +208,8 @@ test "from 0 to 100 units are priced, and a bad cart is refused as one" {
   engine = compile(five_coupons)
   empty = engine.best_quote(cart_of([]))
   expect empty.quote.total == 0 and empty.is_certain
-  expect engine.best_quote(cart_of([tea(100, 99), coat])).quote.total == 19_900
-  expect engine.best_quote(cart_of([tea(100, 100), coat])) fails :too_many_units
+  expect engine.best_quote(cart_of([tea(100, 99), coat(10_000)])).quote.total == 19_900
+  expect engine.best_quote(cart_of([tea(100, 100), coat(10_000)])) fails :too_many_units
   expect engine.best_quote(cart_of([tea(-1, 101)])) fails :bad_cart(:negative_price(0))
   expect compile([], max_units: 3).best_quote(cart_of([tea(100, each(4, 101))])) fails :bad_cart(
     :too_many_units(3)

@@ -4,14 +4,14 @@ import /src/offer { Bundle, Offer, Reward, Slot }
 import /src/selector { Selector }
 import ./shop {
   deal, everything, mug, mugs, prices, quote_for, reasons, sale, savings, slot, tea, teas,
+  three_for_two,
 }
 
 const free = Reward.percent_off(10_000)
 const two_teas = Bundle { slots: [slot(teas, 2)] }
 
 test "3 for 2 gives the cheapest of each three, from the dearest down" {
-  offers = [deal("3 for 2", Bundle { slots: [slot(teas, 3)], cheapest: 1 }, free)]
-  quote = quote_for(offers, [1, 7, 3, 6, 2, 5, 4].map(dollars => tea(dollars * 100)))
+  quote = quote_for([three_for_two], [1, 7, 3, 6, 2, 5, 4].map(dollars => tea(dollars * 100)))
   expect quote.discounts.map(discount => Int(discount.amount)) == [500, 200]
   expect quote.units.map(unit => unit.bundle) == [none, 1, 1, 1, 0, 0, 0]
 }

@@ -5,7 +5,9 @@ import /src/offer { Bundle, Offer, Slot }
 import /src/selector { Selector }
 import ./drawn { pick }
 import ./plain { gaps_of, most_placed, selects }
-import ./shop { deal, everything, quote_for, reasons, slot, tea, teapot, teapots, teas }
+import ./shop {
+  deal, everything, quote_for, reasons, slot, tea, teapot, teapots, teas, three_for_two,
+}
 
 const sencha = Line { sku: "sencha", price: 850, tags: ["tea", "green"] }
 const assam = Line { sku: "assam", price: 700, tags: ["tea"] }
@@ -33,7 +35,7 @@ test "a shopper who has the teapot is asked for any item, and one who hasn't for
 test "the offer that's named is the one that took units of the slot that's short" {
   offers = [
     two_slots(0, paid(everything, 3), slot(teapots), 5000),
-    deal("3 for 2", Bundle { slots: [slot(teas, 3)], cheapest: 1 }, :percent_off(10_000), 1),
+    Offer { ..three_for_two, priority: 1 },
   ]
 
   quote = quote_for(offers, [teapot, tea(700, 5)])

@@ -1,19 +1,17 @@
-import /promotions { Quote, compile }
+import /promotions { compile }
 import /src/cart { Cart, Line }
 import /src/explanation { Gap, SkippedOffer }
 import /src/holding { HeldOffer }
 import /src/offer { Bundle, Offer, Threshold }
 import /src/selector { Selector }
 import ./shop {
-  cart_of, deal, everything, mug, mugs, quote_for, reasons, sale, slot, spend_and_save, tea, teas,
+  cart_of, coat, deal, everything, has_near_miss, mug, mugs, quote_for, reasons, sale, slot,
+  spend_and_save, tea, teas, thirty_percent,
 }
 
 const tea_set = deal("set", Bundle { slots: [slot(teas, 2), slot(mugs)] }, :amount_off(100))
 const mug_sale = sale("mugs", mugs, :amount_off(100))
-const coat = Line { sku: "coat", price: 9000 }
-const big_sale = Offer { ..sale("30%", everything, :percent_off(3000)), is_exclusive: true }
-
-fn has_near_miss(quote: Quote) -> Bool { quote.skipped.any(skipped => skipped.is_near) }
+const exclusive_sale = Offer { ..thirty_percent, is_exclusive: true }
 
 test "a bundle or a threshold is near once the cart has something toward it" {
   offer = each(tea_set, spend_and_save("spend", 5000, 500))
@@ -59,7 +57,7 @@ test "an offer for full prices names the sale that got there first" {
 
 // Checks that the coat costs $63, and that the offer lacks $10 and names the sale.
 fn is_near_despite_the_sale(offer: Offer) -> Bool {
-  quote = quote_for([big_sale, offer], [coat])
+  quote = quote_for([exclusive_sale, offer], [coat(9000)])
   expect quote.total == 6300
   expect reasons(quote, offer.id) == [:needs_spend(1000), :conflicts_with("30%")]
   has_near_miss(quote)
@@ -67,7 +65,7 @@ fn is_near_despite_the_sale(offer: Offer) -> Bool {
 
 test "the next step of a group is near, and names the one that it would replace" {
   steps = [spend_and_save("$5 off $50", 5000, 500), spend_and_save("$15 off $100", 10_000, 1500)]
-  quote = quote_for(steps.map(offer => Offer { ..offer, group: "spend" }), [coat])
+  quote = quote_for(steps.map(offer => Offer { ..offer, group: "spend" }), [coat(9000)])
   expect quote.total == 8500 and has_near_miss(quote)
   expect reasons(quote, "$15 off $100") == [:needs_spend(1000), :conflicts_with("$5 off $50")]
 }
@@ -84,8 +82,8 @@ test "a percentage is near, unless a rival saved as much as its limit" {
 }
 
 test "a rival of a lower priority isn't named, and doesn't stop an offer from being near" {
-  offers = [Offer { ..big_sale, priority: -1 }, spend_and_save("spend", 10_000, 500)]
-  quote = quote_for(offers, [coat])
+  offers = [Offer { ..exclusive_sale, priority: -1 }, spend_and_save("spend", 10_000, 500)]
+  quote = quote_for(offers, [coat(9000)])
   expect quote.total == 6300
   expect quote.skipped
     == [SkippedOffer { offer: "spend", reasons: [:needs_spend(1000)], is_near: true }]
@@ -98,12 +96,12 @@ test "the lesser of an amount off and a saving limit is what a rival has to save
 }
 
 test "a bundle's amount off isn't the most that it can save, but its limit is" {
-  quote = quote_for([big_sale, tea_set], [coat, mug(900)])
+  quote = quote_for([exclusive_sale, tea_set], [coat(9000), mug(900)])
   expect reasons(quote, "set") == [:conflicts_with("30%"), :needs_units(Gap { slot: 0, count: 2 })]
   expect has_near_miss(quote)
 
   limited = Offer { ..tea_set, max_saving: 500 }
-  expect not has_near_miss(quote_for([big_sale, limited], [coat, mug(900)]))
+  expect not has_near_miss(quote_for([exclusive_sale, limited], [coat(9000), mug(900)]))
 }
 
 test "a bundle's amount off times its limit on uses is the most that it can save" {
@@ -111,11 +109,13 @@ test "a bundle's amount off times its limit on uses is the most that it can save
     each((5, false), (6, true), (none, true), (Int.max_value(), true))
   slots = [slot(Selector { skus: ["coat"] }), slot(Selector { skus: ["scarf"] })]
   offer = deal("with a scarf", Bundle { slots, max_times }, :amount_off(500))
-  quote = quote_for([big_sale, offer], [coat])
+  quote = quote_for([exclusive_sale, offer], [coat(9000)])
   expect quote.total == 6300 and has_near_miss(quote) == is_near
   expect reasons(quote, offer.id)
     == [:conflicts_with("30%"), :needs_units(Gap { slot: 1, count: 1 })]
-  expect not has_near_miss(quote_for([big_sale, Offer { ..offer, max_saving: 2700 }], [coat]))
+  expect not has_near_miss(
+    quote_for([exclusive_sale, Offer { ..offer, max_saving: 2700 }], [coat(9000)])
+  )
 }
 
 test "rivals are named in the order of use, and their savings aren't added up" {
@@ -125,7 +125,7 @@ test "rivals are named in the order of use, and their savings aren't added up" {
     sale("b", everything, :amount_off(400)),
   ]
 
-  quote = quote_for(offers, [coat])
+  quote = quote_for(offers, [coat(9000)])
   expect reasons(quote, "spend") == [:needs_spend(1000), :conflicts_with("b"), :conflicts_with("a")]
   expect has_near_miss(quote)
 }
@@ -137,20 +137,20 @@ test "an offer that a rival rules out names the later ones too, and still isn't 
     sale("b", everything, :amount_off(400)),
   ]
 
-  quote = quote_for(offers, [coat])
+  quote = quote_for(offers, [coat(9000)])
   expect reasons(quote, "alone") == [:conflicts_with("b"), :conflicts_with("a")]
   expect not has_near_miss(quote)
 }
 
 test "following a hint can shut out a better offer of a lower priority, but not at the best price" {
   spend = Offer { ..spend_and_save("$5 off $100", 10_000, 500), priority: 1, is_exclusive: true }
-  engine = compile([spend, sale("30%", everything, :percent_off(3000))])
-  before = engine.quote(cart_of([coat]))
+  engine = compile([spend, thirty_percent])
+  before = engine.quote(cart_of([coat(9000)]))
   expect before.total == 6300
   expect before.skipped
     == [SkippedOffer { offer: spend.id, reasons: [:needs_spend(1000)], is_near: true }]
 
-  with_a_scarf = cart_of([coat, Line { sku: "scarf", price: 1000 }])
+  with_a_scarf = cart_of([coat(9000), Line { sku: "scarf", price: 1000 }])
   after = engine.quote(with_a_scarf)
   expect after.total == 9500 and reasons(after, "30%") == [:conflicts_with(spend.id)]
 

@@ -1,13 +1,9 @@
 import /promotions { Quote, compile }
 import /src/cart { Line }
-import /src/offer { Bundle }
 import /src/rows { Row }
 import /src/selector { Selector }
 import ./drawn { Visit }
-import ./shop { cart_of, deal, everything, prices, quote_for, sale, slot, teas }
-
-const three_for_two =
-  deal("3 for 2", Bundle { slots: [slot(teas, 3)], cheapest: 1 }, :percent_off(10_000))
+import ./shop { cart_of, everything, prices, quote_for, sale, three_for_two, two_for_13 }
 
 const ten_percent = sale("10%", everything, :percent_off(1000))
 
@@ -46,7 +42,6 @@ test "units with different tags share a row" {
 }
 
 test "a best-price quote has rows at its own prices" {
-  two_for_13 = deal("2 for $13", Bundle { slots: [slot(teas, 2)] }, :fixed_price(1300))
   engine = compile([three_for_two, two_for_13])
   cart = cart_of([line("tea", 1000, 5)])
   expect engine.quote(cart).rows == [row("tea", 1000, 5, 720)]

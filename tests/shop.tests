@@ -21,6 +21,8 @@ pub fn mug(price: Int, quantity: Int = 1) -> Line {
   Line { sku: "mug-{price}", price, tags: ["mug"], quantity }
 }
 
+pub fn coat(price: Int) -> Line { Line { sku: "coat", price } }
+
 pub fn sale(id: Str, items: Selector, reward: Reward, priority: Int = 0) -> Offer {
   Offer { id, priority, target: :items(items), reward }
 }
@@ -36,6 +38,12 @@ pub fn spend_and_save(id: Str, amount: Int, saving: Int) -> Offer {
   Offer { ..sale(id, everything, :amount_off(saving)), threshold }
 }
 
+pub const thirty_percent = sale("30%", everything, :percent_off(3000))
+pub const two_for_13 = deal("2 for $13", Bundle { slots: [slot(teas, 2)] }, :fixed_price(1300))
+
+pub const three_for_two =
+  deal("3 for 2", Bundle { slots: [slot(teas, 3)], cheapest: 1 }, :percent_off(10_000))
+
 pub fn cart_of(lines: [Line]) -> Cart { Cart { lines, now: Moment.epoch() } }
 
 pub fn quote_for(offers: [Offer], lines: [Line]) -> Quote { compile(offers).quote(cart_of(lines)) }
@@ -48,6 +56,8 @@ pub fn prices(quote: Quote) -> List<Int> {
 pub fn savings(quote: Quote) -> List<(Text, Int)> {
   quote.used.map(used => (used.offer, used.saving))
 }
+
+pub fn has_near_miss(quote: Quote) -> Bool { quote.skipped.any(skipped => skipped.is_near) }
 
 // Returns why an offer was skipped, after checking that it really was.
 pub fn reasons(quote: Quote, offer: Str) -> List<Reason> {
