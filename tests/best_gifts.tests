@@ -1,14 +1,12 @@
 // Draws "buy X, get Y" offers, and compares each with a search of every bundle that it could make.
 
 import random
-import /promotions { Quote }
 import /src/cart { Line }
-import /src/offer { Bundle, Offer, Reward, Slot }
+import /src/offer { Bundle, Slot }
 import ./drawn { Shelf, draw_limit, draw_line, draw_reward, pick }
-import ./plain { arrangements, choices, rewarded_worth, saving_of, selects }
-import ./shop { deal, quote_for, reasons }
-
-type Case { bundle: Bundle, reward: Reward, max_saving: Int?, units: List<Line> }
+import ./one_bundle { Case }
+import ./plain { choices, saving_of, selects }
+import ./shop { reasons }
 
 // One bundle's units, and what the rewarded ones cost.
 type Filling { units: List<Line>, worth: Int }
@@ -37,14 +35,8 @@ fn draw_cases(seed: u64) -> List<Case> {
   })
 }
 
-fn Case.quote(self) -> Quote {
-  quote_for([Offer { ..deal("deal", @bundle, @reward), max_saving: @max_saving }], @units)
-}
-
 // The cheaper unit is the reward, so a choice of units is worth the least of its arrangements.
-fn Case.worth(self, units: [Line]) -> Int? {
-  arrangements(@bundle.slots, units).map(each => rewarded_worth(@bundle, units, each)).min()
-}
+fn Case.worth(self, units: [Line]) -> Int? { @worths(units).min() }
 
 // Returns every bundle of these units that saves something.
 fn Case.fillings(self, units: [Line]) -> List<Filling> {

@@ -3,34 +3,23 @@
 // has.
 
 import random
-import /promotions { Quote }
 import /src/cart { Line }
-import /src/offer { Bundle, Offer, Reward }
 import ./drawn { draw_bundle, draw_line, draw_reward }
-import ./plain { arrangements, choices, rewarded_worth, saving_of }
-import ./shop { deal, quote_for }
+import ./one_bundle { Case }
+import ./plain { choices, saving_of }
 
-type Case { bundle: Bundle, reward: Reward, units: List<Line> }
-
-fn Case.new(seed: u64) -> Case {
+fn draw_case(seed: u64) -> Case {
   var rng = random.new(seed), prices: List<Int> = [20, 40, 80, 160, 320, 640, 1280, 2560]
   rng.shuffle(edit prices)
   units = prices[rng.below(5)..].map(price => Line { ..draw_line(edit rng), price, quantity: 1 })
   Case { bundle: draw_bundle(edit rng), reward: draw_reward(edit rng), units }
 }
 
-fn Case.quote(self, reward: Reward) -> Quote { quote_for([deal("deal", @bundle, reward)], @units) }
-
-// Returns what the reward could be on, for each arrangement of these units as one bundle.
-fn Case.worths(self, units: [Line]) -> List<Int> {
-  arrangements(@bundle.slots, units).map(each => rewarded_worth(@bundle, units, each))
-}
-
 test "if two units could each be the paid item or the reward, the cheaper one is the reward" (
   seed: u64,
 ) {
-  case = Case(seed)
-  quote = case.quote(:percent_off(10_000))
+  case = Case { ..draw_case(seed), reward: :percent_off(10_000) }
+  quote = case.quote()
   for discount in quote.discounts {
     units = discount.shares.map(share => case.units[quote.units[share.unit].line])
     worths = case.worths(units)
@@ -64,9 +53,9 @@ fn Case.best_saving(self, units: [Line], times: Int) -> Int {
 }
 
 test "bundles save at least what the dearest one must, and at most what any could" (seed: u64) {
-  var case = Case(seed)
+  var case = draw_case(seed)
   case.units.truncate(6)
-  quote = case.quote(case.reward)
+  quote = case.quote()
   saving = quote.subtotal - quote.total
   expect saving <= case.best_saving(case.units, case.bundle.max_times else case.units.size)
 

@@ -1,14 +1,11 @@
 // Draws one bundle offer and a cart that can fill it several times, and checks how often it's used.
 
 import random
-import /promotions { Quote }
 import /src/cart { Line }
-import /src/offer { Bundle, Offer, Reward, Slot }
+import /src/offer { Bundle, Slot }
 import ./drawn { draw_bundle, draw_line, draw_reward }
+import ./one_bundle { Case }
 import ./plain { one_by_one, unfilled }
-import ./shop { deal, quote_for }
-
-type Case { bundle: Bundle, reward: Reward, units: List<Line>, max_saving: Int? = none }
 
 // Few cases have slots that overlap in a way that matters, so each seed gives many.
 fn draw_cases(seed: u64) -> List<Case> {
@@ -21,10 +18,6 @@ fn draw_cases(seed: u64) -> List<Case> {
 
     Case { bundle: draw_bundle(edit rng), reward: draw_reward(edit rng), units: one_by_one(lines) }
   })
-}
-
-fn Case.quote(self) -> Quote {
-  quote_for([Offer { ..deal("deal", @bundle, @reward), max_saving: @max_saving }], @units)
 }
 
 fn Case.saving(self) -> Int { @quote().used.sum(used => used.saving) }
