@@ -1,10 +1,9 @@
 import /src/cart { Line }
-import /src/explanation { Gap, UsedOffer }
+import /src/explanation { UsedOffer }
 import /src/offer { Bundle, Offer, Reward, Slot }
 import /src/selector { Selector }
 import ./shop {
-  deal, everything, mug, mugs, prices, quote_for, reasons, sale, savings, slot, tea, teas,
-  three_for_two,
+  deal, everything, mug, mugs, prices, quote_for, sale, savings, slot, tea, teas, three_for_two,
 }
 
 const free = Reward.percent_off(10_000)
@@ -110,11 +109,4 @@ test "a sale applies on top of a bundle, unless it's for full prices" {
 
   picky = Offer { ..half, full_price_only: true }
   expect prices(quote_for([pair, picky], [tea(400, 3)])) == [300, 300, 200]
-}
-
-test "each slot says how many units it lacks" {
-  most = Int.max_value()
-  offers = [deal("set", Bundle { slots: [slot(teas, 3), slot(mugs), slot(mugs, most)] }, free)]
-  expect reasons(quote_for(offers, [tea(400), mug(900)]), "set")
-    == [:needs_units(Gap { slot: 0, count: 2 }), :needs_units(Gap { slot: 2, count: most })]
 }

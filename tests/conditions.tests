@@ -20,18 +20,6 @@ test "an offer runs from its start until just before its end" {
   expect reasons(engine.quote(Cart { ..one_tea, now: starts + 1h }), "dollar") == [:ended]
 }
 
-test "a coupon ignores case and spaces, and counts once however often it's typed" {
-  engine = compile([Offer { ..dollar, coupon: "Été" }])
-  quote = engine.quote(Cart { ..one_tea, coupons: [" ÉTÉ ", "été"] })
-  expect quote.total == 900 and quote.unknown_coupons.is_empty()
-}
-
-test "a mistyped coupon is reported, and unlocks nothing" {
-  quote =
-    compile([Offer { ..dollar, coupon: "SAVE" }]).quote(Cart { ..one_tea, coupons: ["Sav", ""] })
-  expect reasons(quote, "dollar") == [:needs_coupon] and quote.unknown_coupons == ["Sav", ""]
-}
-
 test "an offer for members is only for them" {
   engine = compile([Offer { ..dollar, customer_tag: "member" }])
   expect engine.quote(Cart { ..one_tea, customer_tags: ["new", "member"] }).total == 900

@@ -1,10 +1,12 @@
+// Which typed codes unlock an offer, and which are reported as unknown.
+
 import random { Rng }
 import unicode
 import /promotions { compile }
 import /src/cart { Cart }
 import /src/offer { Offer, OfferError }
 import ./drawn { pick }
-import ./shop { cart_of, everything, sale, tea }
+import ./shop { cart_of, everything, reasons, sale, tea }
 
 fn offer_for(code: Str) -> Offer {
   Offer { ..sale(code, everything, :percent_off(1000)), coupon: code }
@@ -23,6 +25,16 @@ fn unlocks(typed: Str, code: Str) -> Bool {
   }
 
   is_known
+}
+
+test "a coupon ignores case and spaces, and counts once however often it's typed" {
+  quote = compile([offer_for("Été")]).quote(typing([" ÉTÉ ", "été"]))
+  expect quote.total == 900 and quote.unknown_coupons.is_empty()
+}
+
+test "a mistyped coupon is reported, and unlocks nothing" {
+  quote = compile([offer_for("SAVE")]).quote(typing(["Sav", ""]))
+  expect reasons(quote, "SAVE") == [:needs_coupon] and quote.unknown_coupons == ["Sav", ""]
 }
 
 test "I, İ, i and ı are one letter, but other accents still count" {

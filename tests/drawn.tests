@@ -38,6 +38,10 @@ pub fn DrawnLine.line(self) -> Line {
   }
 }
 
+pub fn single_units(drawn_lines: [DrawnLine]) -> List<Line> {
+  drawn_lines.map(line => Line { ..line.line(), quantity: 1 })
+}
+
 pub fn Shelf.selector(self) -> Selector {
   match self {
     :whole_shop => everything

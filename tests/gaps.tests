@@ -1,12 +1,14 @@
+// Which of a bundle's slots are said to lack units, and how many.
+
 import random { Rng }
 import /src/cart { Line }
 import /src/explanation { Gap, Reason }
 import /src/offer { Bundle, Offer, Slot }
 import /src/selector { Selector }
-import ./drawn { pick }
+import ./drawn { DrawnLine, DrawnSlot, pick, single_units }
 import ./plain { gaps_of, most_placed, selects }
 import ./shop {
-  deal, everything, quote_for, reasons, slot, tea, teapot, teapots, teas, three_for_two,
+  deal, everything, mug, mugs, quote_for, reasons, slot, tea, teapot, teapots, teas, three_for_two,
 }
 
 const sencha = Line { sku: "sencha", price: 850, tags: ["tea", "green"] }
@@ -21,6 +23,19 @@ fn two_slots(at: Size, own: Slot, other: Slot, basis_points: Int) -> Offer {
 }
 
 fn lacks_one(slot: Size) -> Reason { :needs_units(Gap { slot, count: 1 }) }
+
+test "each slot says how many units it lacks" {
+  most = Int.max_value()
+  offers = [
+    deal(
+      "set",
+      Bundle { slots: [slot(teas, 3), slot(mugs), slot(mugs, most)] },
+      :percent_off(10_000),
+    ),
+  ]
+  expect reasons(quote_for(offers, [tea(400), mug(900)]), "set")
+    == [:needs_units(Gap { slot: 0, count: 2 }), :needs_units(Gap { slot: 2, count: most })]
+}
 
 test "a shopper who has the teapot is asked for any item, and one who hasn't for the teapot" {
   at = each(0, 1)
@@ -128,4 +143,24 @@ test "adding just what a bundle lacks fills it, and no fewer units would" (seed:
   }
 
   expect quoted_gaps(slots, units).is_empty()
+}
+
+test "the units that are said to be missing are the fewest that complete a bundle" (
+  drawn_slots: [DrawnSlot; 3],
+  lines: [DrawnLine; 4],
+) {
+  slots = drawn_slots.map(slot => Slot { ..slot.slot(), only_qualifies: false })
+  offers = [deal("deal", Bundle { slots }, :amount_off(1))]
+  units = single_units(lines)
+
+  var added = List<Line>()
+  for reason in quote_for(offers, units).skipped.flat_map(skipped => skipped.reasons) {
+    :needs_units(gap) = reason else continue
+    items = slots[gap.slot].items
+    added.push(Line { sku: "new", price: 100, tags: items.tags, quantity: gap.count })
+  }
+
+  expect added.sum(line => line.quantity)
+    == slots.sum(slot => slot.count) - most_placed(slots, units)
+  if not added.is_empty() { expect quote_for(offers, units + added).used.size == 1 }
 }

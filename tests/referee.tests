@@ -174,7 +174,7 @@ fn Referee.units_withheld(self, other: Offer, offer: Offer) -> List<Line> {
 }
 
 // Returns what the offer would save now. For bundles that's what the library gives when the offer
-// is by itself, which best_bundles.tests checks.
+// is by itself, which bundles_drawn.tests checks.
 fn Referee.saving(self, offer: Offer) -> Int {
   units = usable(offer, @items)
   uncapped = match offer.target {

@@ -1,17 +1,13 @@
-// Compares one offer's bundles, and what it says is missing, with a search of every possibility.
+// Compares what one offer's bundles save with a search of every possibility.
 
 import /src/cart { Line }
 import /src/offer { Bundle, Slot }
 import /src/selector { Selector }
-import ./drawn { DrawnLine, DrawnSlot, Few }
-import ./plain { most_placed, selects }
+import ./drawn { DrawnLine, DrawnSlot, Few, single_units }
+import ./plain { selects }
 import ./shop { deal, mugs, quote_for, teas }
 
 type SlotCount = Int where 1 <= it <= 3
-
-fn single_units(drawn_lines: [DrawnLine]) -> List<Line> {
-  drawn_lines.map(line => Line { ..line.line(), quantity: 1 })
-}
 
 // Returns the most that any choice of bundles saves, when the rewarded part of each costs `price`.
 // `chosen` has the units that fill the first places of the current bundle.
@@ -66,24 +62,4 @@ test "so do bundles that reward only a part, if their slots don't overlap" (
     List.filled_by(slot_count, at => Slot { ..drawn_slots[at].slot(), items: shelves[at] })
   slots[0].only_qualifies = false
   expect_best(Bundle { slots, cheapest }, price, single_units(lines))
-}
-
-test "the units that are said to be missing are the fewest that complete a bundle" (
-  drawn_slots: [DrawnSlot; 3],
-  lines: [DrawnLine; 4],
-) {
-  slots = drawn_slots.map(slot => Slot { ..slot.slot(), only_qualifies: false })
-  offers = [deal("deal", Bundle { slots }, :amount_off(1))]
-  units = single_units(lines)
-
-  var added = List<Line>()
-  for reason in quote_for(offers, units).skipped.flat_map(skipped => skipped.reasons) {
-    :needs_units(gap) = reason else continue
-    items = slots[gap.slot].items
-    added.push(Line { sku: "new", price: 100, tags: items.tags, quantity: gap.count })
-  }
-
-  expect added.sum(line => line.quantity)
-    == slots.sum(slot => slot.count) - most_placed(slots, units)
-  if not added.is_empty() { expect quote_for(offers, units + added).used.size == 1 }
 }
