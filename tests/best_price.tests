@@ -3,8 +3,8 @@ import /src/cart { Cart, Line }
 import /src/offer { Bundle, Offer, Reward, Slot, Threshold }
 import /src/selector { Selector }
 import ./shop {
-  cart_of, coat, deal, everything, has_near_miss, mug, mugs, quote_for, reasons, sale, savings,
-  slot, spend_and_save, tea, teas, thirty_percent, three_for_two, two_for_13,
+  cart_of, check_each_coupon, coat, deal, everything, has_near_miss, mug, mugs, quote_for, reasons,
+  sale, savings, slot, spend_and_save, tea, teas, thirty_percent, three_for_two, two_for_13,
 }
 
 fn item(sku: Str, price: Int) -> Line { Line { sku, price } }
@@ -131,6 +131,59 @@ test "it also makes way for an offer that many smaller ones shut out" {
 
   best = best_for(their_sales + [offer], others, 10_800, 8400)
   expect best.held_back.size == 12 and not best.is_certain
+}
+
+const tea_things = Selector { tags: ["tea", "mug"] }
+
+fn pairs_of(items: Selector) -> Bundle { Bundle { slots: [slot(items, 2)] } }
+
+fn over_40(items: Selector) -> Threshold { Threshold { items, amount: 4000 } }
+
+// In each, a search that ignores its answers for fewer coupons charges more with the coupons than
+// without one of them. In the last, so does one that only goes on from its answer for none. The ids
+// matter, since the search goes through the offers in their order.
+const misleading_shops: List<(List<Offer>, List<Line>)> = [
+  (
+    [
+      sale("A", mugs, :amount_off(2000), priority: 1),
+      coupon(deal("B", pairs_of(teas), :amount_off(2000), priority: 1)),
+      Offer { ..sale("C", tea_things, :amount_off(3500)), full_price_only: true },
+    ],
+    [tea(2000, 2), mug(3000)],
+  ),
+  (
+    [
+      coupon(sale("A", teas, :amount_off(500), priority: 1)),
+      deal("B", pairs_of(tea_things), :percent_off(2000), priority: 1),
+      Offer { ..sale("C", teas, :amount_off(2500)), threshold: over_40(teas) },
+    ],
+    [tea(2000, 2), mug(3000, 2)],
+  ),
+  (
+    [
+      Offer { ..coupon(sale("A", teas, :percent_off(4000))), group: "percent" },
+      deal("B", pairs_of(teas), :amount_off(4000)),
+      Offer { ..deal("C", pairs_of(tea_things), :percent_off(5000)), group: "percent" },
+    ],
+    [tea(2000, 3), mug(3000)],
+  ),
+  (
+    [
+      coupon(deal("A", pairs_of(tea_things), :percent_off(3000))),
+      coupon(sale("B", teas, :percent_off(6000))),
+      deal("C", pairs_of(tea_things), :amount_off(1500)),
+      Offer { ..sale("D", tea_things, :amount_off(3000)), full_price_only: true },
+    ],
+    [tea(2000, 2), mug(3000, 2)],
+  ),
+]
+
+test "one more coupon doesn't raise the price in shops where a single search is led astray" {
+  (own_offers, lines) = misleading_shops[each(0..misleading_shops.size)]
+  offers = their_sales + own_offers
+  cart = Cart { ..cart_of(others + lines), coupons: offers.filter_map(offer => offer.coupon) }
+  expect not compile(offers).best_quote(cart).is_certain
+  check_each_coupon(offers, cart)
 }
 
 test "2,000 combinations are certain, and firm offers don't add to them" {

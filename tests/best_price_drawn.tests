@@ -8,6 +8,7 @@ import /src/holding { Hold, holds_of }
 import /src/offer { Offer }
 import ./drawn { Visit }
 import ./plain { are_rivals, one_by_one, with_holds }
+import ./shop { check_each_coupon }
 
 // A small shop is nearly always certain, and a large one often isn't.
 const small = 6
@@ -94,22 +95,9 @@ test "the details are those of an ordinary quote, apart from the held-back offer
   }
 }
 
-fn check_each_coupon(visit: Visit) {
-  codes: List<Text> = ["red", "gold", "blue"]
-  engine = compile(visit.offers)
-  total = engine.best_quote(Cart { ..visit.cart, coupons: codes }).quote.total
-  for code in codes {
-    fewer = Cart { ..visit.cart, coupons: codes.filter(other => other != code) }
-    expect total <= engine.best_quote(fewer).quote.total
-  }
-}
-
 test "one more coupon never raises the best price" (seed: u64) {
-  check_each_coupon(Visit.busy(seed, each(small, large)))
-}
-
-test "nor does it in shops where a single search is led astray" {
-  check_each_coupon(Visit.busy(each(84, 103, 264, 389), large))
+  Visit { offers, cart } = Visit.busy(seed, each(small, large))
+  check_each_coupon(offers, Cart { ..cart, coupons: ["red", "gold", "blue"] })
 }
 
 test "splitting lines, and reordering them, the offers or the coupons, changes nothing" (

@@ -64,3 +64,13 @@ pub fn reasons(quote: Quote, offer: Str) -> List<Reason> {
   expect quote.discounts.all(discount => discount.offer != offer)
   quote.skipped.filter(skipped => skipped.offer == offer).flat_map(skipped => skipped.reasons)
 }
+
+// Checks that the best price is no higher than it would be without any one of the cart's coupons.
+pub fn check_each_coupon(offers: [Offer], cart: Cart) {
+  engine = compile(offers)
+  total = engine.best_quote(cart).quote.total
+  for code in cart.coupons {
+    fewer = Cart { ..cart, coupons: cart.coupons.filter(other => other != code) }
+    expect total <= engine.best_quote(fewer).quote.total
+  }
+}
