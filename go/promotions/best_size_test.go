@@ -99,4 +99,14 @@ func BenchmarkBestAtItsWorst(b *testing.B) {
 	}
 	firm[59].Target = Bundle{Slots: []Slot{{shelf(59), 1, false}}, MaxTimes: 2}
 	benchmarkBest(b, "sales before firm bundles", firm, cart, 0)
+
+	// This is the slowest of all, since each set of the coupons has a search of its own.
+	couponed := overlappingShop(2, 6, 1)
+	for i := range 48 {
+		couponed[i].Firm = true
+	}
+	for i := 48; i < 60; i++ {
+		couponed[i].Priority, couponed[i].Target, couponed[i].Reward = 1, shelf(i), PercentOff(7)
+	}
+	benchmarkBest(b, "sales before firm bundles", couponed, cart, MaxBestCoupons)
 }
