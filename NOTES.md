@@ -18,30 +18,31 @@
 15. No offers and no cart make the library panic or hang.
 
 ## Other rules that a user would notice
-- In an ordinary quote, priorities win over the lowest total, and there's no search for the cheapest mix of offers. An offer can shut out others that would have saved more, and entering an exclusive coupon can raise the total.
-- A threshold, and the spend that's missing, count prices after the offers of higher priority and before all others. Under a 10% sale, a shopper who lacks $55 and adds a $55 item still lacks $5.50.
-- A free item's discount is spread over its bundle, so the item still has a price, and a later sale may discount it again.
-- A percentage is rounded once for each discount, and half a cent goes to the shopper.
+
+### Prices
+- A threshold, and the spend that's missing, count prices after the offers of higher priority and before all others. Under a 10% sale, a shopper who lacks $55 and adds a $55 item still lacks $5.50. The rewarded units count too, unless the threshold's selector leaves them out.
+- A percentage is rounded once for each discount, and half a cent goes to the shopper. That can cost a bundle offer a cent for each bundle, against taking its dearest or its best bundle again and again.
 - A discount's odd cents go to the units with the largest remainders. Ties between units, here and in bundles, go by SKU and then by list price. After that, the unit with fewer different tags goes first, and with equally many, the one whose sorted tags are lower.
-- An offer that would save nothing isn't used, so it holds no units and shuts out no other offer. The same goes for bundles beyond an offer's saving limit, which it reaches with no more bundles than the dearest ones would take.
-- A unit in a bundle can still get offers that aren't bundles, and a unit that costs nothing can still fill a slot.
+- An offer that would save nothing isn't used, so it holds no units and shuts out no other offer. The same goes for bundles beyond an offer's saving limit.
+
+### Bundles
+- A unit in a bundle can still get offers that aren't bundles, so a later sale may discount a free item again. A unit that costs nothing can still fill a slot.
 - If two units could each be a bundle's paid item or its reward, the cheaper one is the reward, even if others in that bundle have to change slots for it.
-- An offer saves at least as much as taking its dearest bundle again and again, and a "buy X, get Y" offer at least as much as taking its best one. Rounding can cost a cent for each bundle.
 - Where two "buy X, get Y" bundles are equally good, the dearest units pay, unless the offer saves more by paying with the cheapest and by rewarding a unit that fits both slots before another of its price. No other way of breaking such ties is tried.
-- An amount off doesn't have to mix dear and cheap units to save more. "$5 off two teas" saves $7 on two at $10 and two at $1, where mixed pairs would save $10.
-- An offer whose discount was spread over a unit counts as having taken it from a full-price-only offer, whatever the unit's share.
-- A threshold counts the rewarded units too, unless its selector leaves them out.
-- Coupons count once however often they're typed and however they're spelled, and may unlock several offers. A space inside a code, even a zero-width one, only matches the same kind of space. A shop's code that's only spaces, even zero-width ones, is blank and so invalid. SKUs, tags, groups and ids have to match exactly.
-- An offer is near if it only lacked items or spend when it was ruled out, and the cart already has a usable unit for it, some spend toward it, or its coupon. A rival that's used later only changes that by saving at least the offer's ceiling.
-- A bundle's ceiling is at most its amount off times its limit on uses, if it has both.
-- A held-back offer that isn't used has that as its first reason, then its rivals, and no others. It's never near.
-- A best-price quote refuses more than 100 units, or more than four different codes that the shop's offers have, even offers that have ended. A cart that the ordinary quote refuses is reported as a bad cart, whatever its size.
+
+### Explanations
 - An offer's conditions are listed first, then its rivals, and then what it lacks in units.
 - Reasons other than rivals describe the moment at which an offer was ruled out. After what's missing is added, another offer may still go first and take its units, lower the spend or shut it out.
-- A best-price quote may give an offer a limit that isn't one of its settings, if that's cheaper. "Certain" still only covers the settings.
-- With more than 2,000 combinations, a best-price quote never says that it's certain. Of choices that it finds to be equally cheap, it takes the one that holds back the fewest offers.
-- One invalid offer stops the whole list from compiling, and so does excluding an id that isn't in the list. A firm offer with a coupon is invalid.
-- A row's price is an average, so it may be a price that none of its units has. The units and the discounts' shares aren't evened out to match.
-- A line with a quantity of zero is ignored. A cart is refused if a price or a quantity is negative, or if its subtotal doesn't fit in 64 bits.
+- An offer is near if it only lacked items or spend when it was ruled out, and the cart already has a usable unit for it, some spend toward it, or its coupon. A rival that's used later only changes that by saving at least the offer's ceiling.
+- An offer whose discount was spread over a unit counts as having taken it from a full-price-only offer, whatever the unit's share.
 - When the small checkout asks for units of a slot that has exceptions, it names them, SKUs before tags, as in "any item except giftcard". Its hints about spend don't.
+
+### The best price
+- A best-price quote may give an offer a limit that isn't one of its settings, if that's cheaper. "Certain" still only covers the settings.
+- Of choices that it finds to be equally cheap, it takes the one that holds back the fewest offers.
+
+### Input
+- Coupons count once however often they're typed and however they're spelled, and may unlock several offers. A space inside a code, even a zero-width one, only matches the same kind of space. SKUs, tags, groups and ids have to match exactly.
+- One invalid offer stops the whole list from compiling. That includes one that excludes an id that isn't in the list, or whose code is only spaces, even zero-width ones.
+- A line with a quantity of zero is ignored. A cart is refused if a price or a quantity is negative, or if its subtotal doesn't fit in 64 bits.
 - From Go, a cart with no time is refused, and so is a time outside the years 1 to 10000 or text that isn't UTF-8. In a typed coupon, such bytes just become U+FFFD. Times are rounded down to the microsecond.
