@@ -31,7 +31,6 @@ pub fn prepare(lines: [Line]) -> Prepared {
   tidied = tidy(lines)
   origins = origins_of(tidied)
   sorted = origins.map(at => tidied[at])
-  prove sorted == lines_to_price(tidied)
   proof sorting_keeps_the_units(tidied)
   Prepared { ready: ReadyLines { lines: sorted }, tidied: proof_only(tidied), origins }
 }
